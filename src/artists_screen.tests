@@ -1,0 +1,38 @@
+import ./register { Artist }
+import ./worker { Worker, clear_field, escape }
+
+test "an artist is added, and then corrected" {
+  var worker = Worker()
+  worker.press("n Mery Smith \rLuritja\r")
+  expect worker.state.register.artists == [Artist { name: "Mery Smith", community: "Luritja" }]
+
+  worker.press("e{clear_field}Mary Smith\r\r")
+  expect worker.state.register.artists == [Artist { name: "Mary Smith", community: "Luritja" }]
+  expect worker.sees("Mary Smith") and not worker.sees("Mery")
+}
+
+test "an artist needs a name, and the form stays open to get one" {
+  var worker = Worker()
+  worker.press("n \rLuritja\r")
+  expect worker.sees("A name is needed.") and worker.sees("Luritja")
+  expect worker.state.register.artists.is_empty()
+}
+
+test "one stray key doesn't discard typing" {
+  leave = each(escape, "\x03")
+  var worker = Worker()
+  worker.press("nMary{leave}")
+  expect worker.sees("This isn't saved.")
+
+  worker.press(" Smith{leave}")
+  expect worker.sees("Mary Smith")
+
+  worker.press(leave)
+  expect not worker.sees("Mary") and not worker.session.has_quit()
+}
+
+test "a form with nothing typed in it closes at once" {
+  var worker = Worker()
+  worker.press("n{escape}")
+  expect worker.state.prompt is none
+}

@@ -1,0 +1,67 @@
+// A dialog of text fields. What its answers are for is up to the caller.
+import unicode
+import extra/term_ui as ui
+
+pub type Field { label: Text, initial: Text, value: Text }
+
+pub fn field(label: Str, value: Str = "") -> Field { Field { label, initial: value, value } }
+
+pub type Form {
+  title: Text,
+  advice: Text,
+  fields: List<Field>,
+  pub problem: Text = "",
+  // What the fields held when the worker was warned that leaving would lose it.
+  warned_about: List<Text>? = none,
+}
+
+pub type Outcome = open | submitted | canceled
+
+pub fn Form.new(title: Str, take fields: List<Field>, advice: Str = "") -> Form {
+  Form { title, advice, fields }
+}
+
+// Returns what's in the field at this position, without spaces around it.
+pub fn Form.answer(self, at: Size) -> Text { unicode.trim(@fields[at].value) }
+
+// Typing can't be got back, so it takes two tries to leave it behind.
+fn Form.try_to_leave(edit self) -> Bool {
+  values = @fields.map(each => each.value)
+  if @fields.all(each => each.value == each.initial) or @warned_about == values { return true }
+  @warned_about = values
+  @problem = "This isn't saved. Press that key again to discard it."
+  false
+}
+
+pub fn Form.show(edit self) -> Outcome {
+  var outcome = Outcome.open
+  title = copy @title
+  ui.dialog("form", title, width: :fixed(72), () => {
+    if not @advice.is_empty() { ui.text("{@advice}\n") }
+    for at in 0..@fields.size {
+      if @show_field(at) {
+        if at + 1 < @fields.size { ui.focus("field {at + 1}") } else { outcome = :submitted }
+      }
+    }
+
+    ui.text(@problem, style: ui.theme().error)
+    enter = if @fields.size > 1 { "next field, then save" } else { "save" }
+    ui.label("Enter {enter}   Esc cancel", style: ui.theme().muted)
+    if ui.is_pressed(:escape) and @try_to_leave() { outcome = :canceled }
+    if ui.is_pressed(:char('c'), mods: :ctrl) and @try_to_leave() { outcome = :canceled }
+  })
+
+  outcome
+}
+
+// Returns true when Enter is pressed in the field.
+fn Form.show_field(edit self, at: Size) -> Bool {
+  var is_entered = false
+  edit shown = @fields[at]
+  ui.row(gap: 1, () => {
+    ui.label("{shown.label}:", style: ui.theme().muted, width: :fixed(22))
+    is_entered = ui.text_input("field {at}", edit shown.value)
+  })
+
+  is_entered
+}

@@ -1,0 +1,28 @@
+// A worker at the keyboard, for the tests of each screen. There's no terminal.
+import extra/term_ui as ui
+import ./app { App }
+import ./register { Register }
+import ./view
+
+pub const up = "\x1b[A"
+pub const down = "\x1b[B"
+pub const escape = "\x1b"
+pub const clear_field = "\x15"
+
+pub type Worker { pub state: App, pub session: ui.Session, pub screen: Text = "" }
+
+pub fn Worker.new(take records: Register = Register.new()) -> Worker {
+  var worker = Worker { state: App.new(records), session: ui.Session.new((80, 24)) }
+  worker.press("")
+  worker
+}
+
+// Escape has to be the last of the keys, since before a letter it means Alt.
+pub fn Worker.press(edit self, keys: Str) {
+  @session.send_keys(keys)
+  edit state = @state
+  frame = @session.render((edit provider) => with ui.View = edit provider { view.show(edit state) })
+  @screen = frame.text()
+}
+
+pub fn Worker.sees(self, text: Str) -> Bool { @screen.contains(text) }
