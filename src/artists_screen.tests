@@ -1,5 +1,8 @@
+import system { FakeDisk }
 import ./register { Artist }
 import ./worker { Worker, clear_field, escape }
+
+with Fs, Disk, FileInfo, FileControl = FakeDisk.new()
 
 test "an artist is added, and then corrected" {
   var worker = Worker()
@@ -35,4 +38,15 @@ test "a form with nothing typed in it closes at once" {
   var worker = Worker()
   worker.press("n{escape}")
   expect worker.state.prompt is none
+}
+
+test "a change that can't be saved isn't made, and can be tried again" {
+  var worker = Worker()
+  Fs.free_bytes = 0
+  worker.press("nMary Smith\r\r")
+  expect worker.sees("Not saved") and worker.state.register.artists.is_empty()
+
+  Fs.free_bytes = 1 << 20
+  worker.press("\r")
+  expect worker.state.register.artists == [Artist { name: "Mary Smith" }]
 }

@@ -1,4 +1,4 @@
-// story-consent
+// story-consent FOLDER
 //
 // An art center's intake form, which records where each part of an artist's story may appear.
 import cli
@@ -7,19 +7,25 @@ import screen_io { ScreenIo }
 import terminal
 import extra/term_ui as ui
 import ./app { App }
-import ./register { Register }
+import ./store { Store }
 import ./view
 
-// Records where each part of an artist's story may appear.
-data Options is cli.Cli {}
+// Records where each part of an artist's story may appear, and writes documents to match.
+data Options {
+  folder: cli.File,  // where the records are kept; it's created if it's missing
+}
+
+Options is cli.Cli { folder as "FOLDER" }
+
+type Failure { message: LogLine }
 
 // How long the program has to finish after a signal such as SIGTERM.
 const time_to_stop = 5s
 
 // Takes over the terminal, runs the view until it ends, and then puts the terminal back.
-fn run_on_screen(edit app: App) -> ui.Ending {
+fn run_on_screen(edit state: App) -> ui.Ending {
   (ending, received) = terminal.full_screen(time_to_stop, screen => with ScreenIo = screen.io() {
-    ui.run(edit app, (edit draft, edit provider) => with ui.View = edit provider {
+    ui.run(edit state, (edit draft, edit provider) => with ui.View = edit provider {
       view.show(edit draft)
     })
   })
@@ -29,13 +35,27 @@ fn run_on_screen(edit app: App) -> ui.Ending {
   ending
 }
 
-fn main() -> u8 {
-  _ = cli.read<Options>("story-consent") catch e { return cli.report(e) }
-  var app = App.new(Register.new())
-  ending = run_on_screen(edit app) catch e {
-    return io.report(1, "story-consent: can't use the terminal: {e}")
+fn run(folder: Store) -> ui.Ending {
+  _lock = folder.lock() catch e {
+    if e.reason is :busy {
+      fail Failure { message: "that folder is open in another window" }
+    }
+
+    fail Failure { message: "can't use the folder: {e}" }
   }
 
+  records = folder.load() catch e { fail Failure { message: "can't read the register: {e}" } }
+  var state = App.new(folder, records)
+  run_on_screen(edit state) catch e { fail Failure { message: "can't use the terminal: {e}" } }
+}
+
+fn main() -> u8 {
+  options = cli.read<Options>("story-consent") catch e { return cli.report(e) }
+  ending = run(Store(options.folder.path())) catch failure {
+    return io.report(1, "story-consent: {failure.message}")
+  }
+
+  // Each change was saved as it was made, so there's nothing left to do.
   match ending {
     :quit => 0
     :interrupted => 130  // as a shell reports Ctrl-C

@@ -1,4 +1,5 @@
 // Everything that the art center has on record. This module knows nothing about screens or files.
+import json { Json }
 import unicode
 
 pub type ArtistId = index of Register.artists
@@ -11,6 +12,8 @@ pub table Refusal | message: Str {
 }
 
 pub type Register { pub readonly artists: List<Artist> = [] }
+
+pub Register is Json { is_saved = true }
 
 pub fn Register.new() -> Register { Register {} }
 

@@ -1,7 +1,9 @@
-// A worker at the keyboard, for the tests of each screen. There's no terminal.
+// A worker at the keyboard, for the tests of each screen. There's no terminal, and each test file
+// provides a fake disk.
 import extra/term_ui as ui
 import ./app { App }
 import ./register { Register }
+import ./store { Store }
 import ./view
 
 pub const up = "\x1b[A"
@@ -12,7 +14,9 @@ pub const clear_field = "\x15"
 pub type Worker { pub state: App, pub session: ui.Session, pub screen: Text = "" }
 
 pub fn Worker.new(take records: Register = Register.new()) -> Worker {
-  var worker = Worker { state: App.new(records), session: ui.Session.new((80, 24)) }
+  folder = Store("center")
+  _lock = folder.lock()
+  var worker = Worker { state: App.new(folder, records), session: ui.Session.new((80, 24)) }
   worker.press("")
   worker
 }

@@ -1,0 +1,30 @@
+// The art center's folder on disk. No other module touches files.
+import io
+import json
+import ./register { Register }
+
+pub type Store { folder: Path }
+
+pub fn Store.new(folder: Path) -> Store { Store { folder } }
+
+fn Store.register_path(self) -> Path { "{@folder}/register.json" }
+
+// Makes the folder if it's new, and keeps other copies of the program out of it, since each would
+// save over what the other had recorded.
+pub fn Store.lock(self) -> io.Lock {
+  io.make_folders(@folder)
+  io.lock("{@folder}/", 0s)
+}
+
+pub fn Store.load(self) -> Register {
+  saved = io.read(@register_path()) catch io.Error { reason: :missing, .. } {
+    return Register.new()
+  }
+
+  json.decode_saved<Register>(saved)
+}
+
+// The register has words that nobody has agreed to share, so only its owner can read the file.
+pub fn Store.save(self, records: Register) {
+  io.save_private(@register_path(), json.encode(records))
+}
