@@ -1,17 +1,28 @@
 // The state of the interface, and the one path by which it changes the register.
 import ./prompts { Prompt }
-import ./register { Refusal, Register }
+import ./register { PaintingId, Refusal, Register }
 import ./store { Store }
 
 // A change wasn't made. The message tells the worker why.
 pub data NotDone { message: Text }
 
+pub table Tab | key: Char | title: Str {
+  paintings   | '1'       | "Paintings"
+  artists     | '2'       | "Artists"
+}
+
+pub type Screen = lists | story(PaintingId)
+
 pub type App {
   folder: Store,
   // The state is copied at each key, so the register is shared between the copies.
   pub readonly register: Frozen<Register>,
+  pub screen: Screen = :lists,
+  pub tab: Tab = :paintings,
+  pub painting_row: Size = 0,
   pub artist_row: Size = 0,
   pub prompt: Prompt? = none,
+  pub notice: Text = "",
 }
 
 pub fn App.new(take folder: Store, take register: Register) -> App {
@@ -26,3 +37,5 @@ pub fn App.change<R>(edit self, make: fn(edit Register) -> R fails Refusal) -> R
   @register = Frozen.of(changed)
   made
 }
+
+pub fn App.open_painting(edit self, id: PaintingId) { @screen = :story(id) }

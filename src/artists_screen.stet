@@ -24,8 +24,12 @@ pub fn show(edit state: App) {
     },
   )
 
-  id = ArtistId.at(records.artists, state.artist_row)
+  id = ArtistId(state.artist_row)
+  if ui.is_pressed(:enter, help: "new painting") {
+    state.prompt = prompts.add_painting(id, records.artist(id))
+  }
+
   if ui.is_pressed(:char('e'), help: "edit") {
-    state.prompt = prompts.edit_artist(id, records.artists[id])
+    state.prompt = prompts.edit_artist(id, records.artist(id))
   }
 }

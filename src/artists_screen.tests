@@ -6,7 +6,7 @@ with Fs, Disk, FileInfo, FileControl = FakeDisk.new()
 
 test "an artist is added, and then corrected" {
   var worker = Worker()
-  worker.press("n Mery Smith \rLuritja\r")
+  worker.press("2n Mery Smith \rLuritja\r")
   expect worker.state.register.artists == [Artist { name: "Mery Smith", community: "Luritja" }]
 
   worker.press("e{clear_field}Mary Smith\r\r")
@@ -16,7 +16,7 @@ test "an artist is added, and then corrected" {
 
 test "an artist needs a name, and the form stays open to get one" {
   var worker = Worker()
-  worker.press("n \rLuritja\r")
+  worker.press("2n \rLuritja\r")
   expect worker.sees("A name is needed.") and worker.sees("Luritja")
   expect worker.state.register.artists.is_empty()
 }
@@ -24,7 +24,7 @@ test "an artist needs a name, and the form stays open to get one" {
 test "one stray key doesn't discard typing" {
   leave = each(escape, "\x03")
   var worker = Worker()
-  worker.press("nMary{leave}")
+  worker.press("2nMary{leave}")
   expect worker.sees("This isn't saved.")
 
   worker.press(" Smith{leave}")
@@ -36,14 +36,14 @@ test "one stray key doesn't discard typing" {
 
 test "a form with nothing typed in it closes at once" {
   var worker = Worker()
-  worker.press("n{escape}")
+  worker.press("2n{escape}")
   expect worker.state.prompt is none
 }
 
 test "a change that can't be saved isn't made, and can be tried again" {
   var worker = Worker()
   Fs.free_bytes = 0
-  worker.press("nMary Smith\r\r")
+  worker.press("2nMary Smith\r\r")
   expect worker.sees("Not saved") and worker.state.register.artists.is_empty()
 
   Fs.free_bytes = 1 << 20

@@ -1,9 +1,13 @@
 // Each form that the program can open: what it asks, and what's done with the answers.
 import ./app { App }
 import ./form { Field, Form, field }
-import ./register { Artist, ArtistId }
+import ./register { Artist, ArtistId, Details, PaintingId }
 
-type Purpose = add_artist | edit_artist(ArtistId)
+type Purpose =
+  | add_artist
+  | edit_artist(ArtistId)
+  | add_painting(ArtistId)
+  | edit_painting(PaintingId)
 
 pub type Prompt { purpose: Purpose, form: Form }
 
@@ -23,6 +27,43 @@ pub fn edit_artist(id: ArtistId, artist: Artist) -> Prompt {
   Prompt { purpose: :edit_artist(id), form: Form("Edit the artist", artist_fields(artist)) }
 }
 
+fn details_fields(details: Details) -> List<Field> {
+  [
+    field("Catalog number", details.catalog_number),
+    field("Title", details.title),
+    field("Year", details.year),
+    field("Medium", details.medium),
+    field("Size", details.size),
+  ]
+}
+
+fn details_from(filled: Form) -> Details {
+  Details {
+    catalog_number: filled.answer(0),
+    title: filled.answer(1),
+    year: filled.answer(2),
+    medium: filled.answer(3),
+    size: filled.answer(4),
+  }
+}
+
+const details_advice = "These details go on every document. Leave blank any that mustn't."
+
+pub fn add_painting(id: ArtistId, artist: Artist) -> Prompt {
+  fields = details_fields(Details { catalog_number: "" })
+  Prompt {
+    purpose: :add_painting(id),
+    form: Form("New painting by {artist.name}", fields, details_advice),
+  }
+}
+
+pub fn edit_painting(id: PaintingId, details: Details) -> Prompt {
+  Prompt {
+    purpose: :edit_painting(id),
+    form: Form("Edit the details", details_fields(details), details_advice),
+  }
+}
+
 fn submit(edit state: App, prompt: Prompt) {
   filled = prompt.form
   match prompt.purpose {
@@ -31,6 +72,13 @@ fn submit(edit state: App, prompt: Prompt) {
       state.artist_row = Int(id)
     }
     :edit_artist(id) => state.change(records => records.update_artist(id, artist_from(filled)))
+    :add_painting(artist) => {
+      id = state.change(records => records.add_painting(artist, details_from(filled)))
+      state.tab = :paintings
+      state.painting_row = 0
+      state.open_painting(id)
+    }
+    :edit_painting(id) => state.change(records => records.update_details(id, details_from(filled)))
   }
 }
 

@@ -2,30 +2,78 @@
 import json { Json }
 import unicode
 
-pub type ArtistId = index of Register.artists
+// Each id is a position in one of the register's lists.
+pub type ArtistId = distinct Int
+pub type PaintingId = distinct Int
 
 // `name` is the one that the artist or their family prefers now.
 pub data Artist { name: Text, community: Text = "" }
 
-pub table Refusal | message: Str {
-  no_name         | "A name is needed."
+// These are text because a center writes things like "about 1998" and "three panels".
+pub data Details {
+  catalog_number: Text,
+  title: Text = "",
+  year: Text = "",
+  medium: Text = "",
+  size: Text = "",
 }
 
-pub type Register { pub readonly artists: List<Artist> = [] }
+pub data Painting { artist: ArtistId, details: Details }
+
+pub table Refusal      | message: Str {
+  no_name              | "A name is needed."
+  no_catalog_number    | "A catalog number is needed."
+  catalog_number_taken | "Another painting has that catalog number."
+}
+
+// Nothing is ever removed from these lists, so an id lasts.
+pub type Register {
+  pub readonly artists: List<Artist> = [],
+  pub readonly paintings: List<Painting> = [],
+}
+  // A file that breaks this is refused as it's read.
+  claim every painting in @paintings { 0 <= Int(painting.artist) < @artists.size }
 
 pub Register is Json { is_saved = true }
 
 pub fn Register.new() -> Register { Register {} }
+
+pub fn Register.artist(self, id: ArtistId) -> read Artist { @artists[Int(id)] }
+pub fn Register.painting(self, id: PaintingId) -> read Painting { @paintings[Int(id)] }
 
 fn is_blank(text: Str) -> Bool { unicode.trim(text).is_empty() }
 
 pub fn Register.add_artist(edit self, take artist: Artist) -> ArtistId {
   if is_blank(artist.name) { fail Refusal.no_name }
   @artists.push(artist)
-  ArtistId.at(@artists, @artists.size - 1)
+  ArtistId(@artists.size - 1)
 }
 
 pub fn Register.update_artist(edit self, id: ArtistId, take artist: Artist) {
   if is_blank(artist.name) { fail Refusal.no_name }
-  @artists[id] = artist
+  @artists[Int(id)] = artist
+}
+
+// `owner` is the painting that the details are for, if it's in the catalog already.
+fn Register.check_details(self, details: Details, owner: PaintingId?) {
+  if is_blank(details.catalog_number) { fail Refusal.no_catalog_number }
+  for at, other in @paintings {
+    if owner != PaintingId(at)
+        and unicode.equals_no_case(other.details.catalog_number, details.catalog_number) {
+      fail Refusal.catalog_number_taken
+    }
+  }
+}
+
+pub fn Register.add_painting(edit self, artist: ArtistId, take details: Details) -> PaintingId {
+  require 0 <= Int(artist) < @artists.size
+
+  @check_details(details, none)
+  @paintings.push(Painting { artist, details })
+  PaintingId(@paintings.size - 1)
+}
+
+pub fn Register.update_details(edit self, id: PaintingId, take details: Details) {
+  @check_details(details, id)
+  @paintings[Int(id)].details = details
 }

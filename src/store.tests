@@ -27,9 +27,9 @@ fn open_program() -> HostProcess {
 
 test "what the screen has accepted is still there after a power cut" with scenarios {
   on_machine(() => {
-    press(open_program(), "nMary Smith\r\r", "Mary Smith")
+    press(open_program(), "2nMary Smith\r\r", "Mary Smith")
     power_loss()
-    press(open_program(), "", "Mary Smith")
+    press(open_program(), "2", "Mary Smith")
   })
 }
 
@@ -44,7 +44,12 @@ test "of two copies that start at once, only one gets the folder" with scenarios
 }
 
 test "a register that's damaged, or from a later version, is left alone" with scenarios {
-  saved = each("", `{"artists":[{"name":`, `{"artists":[],"exhibitions":[]}`)
+  saved = each(
+    "",
+    `{"artists":[{"name":`,
+    `{"paintings":[{"artist":0,"details":{"catalog_number":"1"}}]}`,
+    `{"artists":[],"exhibitions":[]}`,
+  )
   on_machine(() => {
     write_file("center/register.json", saved)
     running = start_command("center", has_terminal: true)

@@ -1,17 +1,54 @@
-// The frame around every screen.
+// The frame around every screen: the tabs, the latest notice, the keys and any open form.
 import extra/term_ui as ui
-import ./app { App }
+import ./app { App, Tab }
 import ./artists_screen
+import ./look
+import ./paintings_screen
 import ./prompts
+import ./story_screen
 
 // This runs again after every key, so change the state only inside a handler, such as
 // `if ui.is_pressed(…)`.
 pub fn show(edit state: App) {
+  // A notice stays until the next key, however long it takes to read.
+  ui.intercept_keys(_ => {
+    state.notice.clear()
+    false
+  })
+
   ui.column(height: :fill, padding: (1, 0), () => {
-    ui.column(height: :fill, () => artists_screen.show(edit state))
+    ui.column(height: :fill, () => show_screen(edit state))
+    if not state.notice.is_empty() { ui.text(state.notice, style: look.caution) }
     if ui.is_pressed(:char('q'), help: "quit") { ui.quit() }
+    ui.separator()
     ui.key_help()
   })
 
   prompts.show(edit state)
+}
+
+fn show_screen(edit state: App) {
+  match state.screen {
+    :lists => show_lists(edit state)
+    :story(id) => story_screen.show(edit state, id)
+  }
+}
+
+fn show_lists(edit state: App) {
+  ui.row(
+    gap: 1,
+    () => for tab in Tab.all {
+      ui.label(
+        " {tab.key} {tab.title} ",
+        style: if tab == state.tab { look.chosen } else { look.plain },
+      )
+      if ui.is_pressed(:char(tab.key)) { state.tab = tab }
+    },
+  )
+
+  ui.separator()
+  match state.tab {
+    :paintings => paintings_screen.show(edit state)
+    :artists => artists_screen.show(edit state)
+  }
 }

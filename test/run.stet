@@ -28,8 +28,8 @@ fn main() {
   :started(child) = exec.start("{program} center", options) else panic("it didn't start")
   terminal = Exec.stream(child, :input) else panic("it has no terminal")
   var screen = tui.Pane.new(80, 24, 0)
-  wait_for(terminal, edit screen, "No artists yet")
-  terminal.add("nMary Smith\r\r".bytes)
+  wait_for(terminal, edit screen, "No paintings yet")
+  terminal.add("2nMary Smith\r\r".bytes)
   wait_for(terminal, edit screen, "Mary Smith")
   terminal.add("q".bytes)
 

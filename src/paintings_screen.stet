@@ -1,0 +1,40 @@
+// The catalog, with the newest painting first.
+import extra/term_ui as ui
+import ./app { App }
+import ./register { PaintingId, Register }
+
+const columns = [
+  ui.TableColumn { title: "Catalog no.", width: :at_most(16) },
+  ui.TableColumn { title: "Title" },
+  ui.TableColumn { title: "Artist" },
+]
+
+fn cell(records: Register, id: PaintingId, column: Size) -> Text {
+  painting = records.painting(id)
+  match column {
+    0 => painting.details.catalog_number
+    1 => painting.details.title
+    else => records.artist(painting.artist).name
+  }
+}
+
+pub fn show(edit state: App) {
+  records = copy state.register
+  if ui.is_pressed(:char('n'), help: "new painting") {
+    state.tab = :artists
+    state.notice = "Choose the artist and press Enter, or press n to add them."
+  }
+
+  if records.paintings.is_empty() { return ui.text("No paintings yet. Press n to catalog one.") }
+
+  ids = List.filled_by(records.paintings.size, at => PaintingId(at)).reversed()
+  state.painting_row = ui.table_list(
+    "paintings",
+    columns,
+    ids.size,
+    state.painting_row,
+    (row, column) => { ui.label(cell(records.value, ids[row], column)) },
+  )
+
+  if ui.is_pressed(:enter, help: "open") { state.open_painting(ids[state.painting_row]) }
+}
