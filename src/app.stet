@@ -21,6 +21,8 @@ pub type App {
   pub tab: Tab = :paintings,
   pub painting_row: Size = 0,
   pub artist_row: Size = 0,
+  pub passage_row: Size = 0,
+  pub is_removing_passage: Bool = false,
   pub prompt: Prompt? = none,
   pub notice: Text = "",
 }
@@ -38,4 +40,17 @@ pub fn App.change<R>(edit self, make: fn(edit Register) -> R fails Refusal) -> R
   made
 }
 
-pub fn App.open_painting(edit self, id: PaintingId) { @screen = :story(id) }
+// For a change that one key makes, with no form to show a problem in. Returns whether it was made.
+pub fn App.try_change(edit self, make: fn(edit Register) fails Refusal) -> Bool {
+  @change(make) catch not_done {
+    @notice = not_done.message
+    return false
+  }
+
+  true
+}
+
+pub fn App.open_painting(edit self, id: PaintingId) {
+  @screen = :story(id)
+  @passage_row = 0
+}

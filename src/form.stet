@@ -2,9 +2,16 @@
 import unicode
 import extra/term_ui as ui
 
-pub type Field { label: Text, initial: Text, value: Text }
+pub type Field { label: Text, initial: Text, value: Text, is_long: Bool = false }
 
 pub fn field(label: Str, value: Str = "") -> Field { Field { label, initial: value, value } }
+
+// A field of several lines.
+pub fn long_field(label: Str, value: Str = "") -> Field {
+  Field { ..field(label, value), is_long: true }
+}
+
+const long_field_rows = 10
 
 pub type Form {
   title: Text,
@@ -23,6 +30,8 @@ pub fn Form.new(title: Str, take fields: List<Field>, advice: Str = "") -> Form 
 
 // Returns what's in the field at this position, without spaces around it.
 pub fn Form.answer(self, at: Size) -> Text { unicode.trim(@fields[at].value) }
+
+pub fn Form.exact_answer(self, at: Size) -> Str { @fields[at].value }
 
 // Typing can't be got back, so it takes two tries to leave it behind.
 fn Form.try_to_leave(edit self) -> Bool {
@@ -46,7 +55,8 @@ pub fn Form.show(edit self) -> Outcome {
 
     ui.text(@problem, style: ui.theme().error)
     enter = if @fields.size > 1 { "next field, then save" } else { "save" }
-    ui.label("Enter {enter}   Esc cancel", style: ui.theme().muted)
+    new_line = if @fields.any(each => each.is_long) { "   Ctrl-J new line" } else { "" }
+    ui.label("Enter {enter}{new_line}   Esc cancel", style: ui.theme().muted)
     if ui.is_pressed(:escape) and @try_to_leave() { outcome = :canceled }
     if ui.is_pressed(:char('c'), mods: :ctrl) and @try_to_leave() { outcome = :canceled }
   })
@@ -58,6 +68,11 @@ pub fn Form.show(edit self) -> Outcome {
 fn Form.show_field(edit self, at: Size) -> Bool {
   var is_entered = false
   edit shown = @fields[at]
+  if shown.is_long {
+    ui.label("{shown.label}:", style: ui.theme().muted)
+    return ui.text_input("field {at}", edit shown.value, max_rows: long_field_rows)
+  }
+
   ui.row(gap: 1, () => {
     ui.label("{shown.label}:", style: ui.theme().muted, width: :fixed(22))
     is_entered = ui.text_input("field {at}", edit shown.value)

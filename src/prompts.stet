@@ -1,6 +1,6 @@
 // Each form that the program can open: what it asks, and what's done with the answers.
 import ./app { App }
-import ./form { Field, Form, field }
+import ./form { Field, Form, field, long_field }
 import ./register { Artist, ArtistId, Details, PaintingId }
 
 type Purpose =
@@ -8,6 +8,8 @@ type Purpose =
   | edit_artist(ArtistId)
   | add_painting(ArtistId)
   | edit_painting(PaintingId)
+  | add_passage(PaintingId)
+  | reword_passage(PaintingId, Size)
 
 pub type Prompt { purpose: Purpose, form: Form }
 
@@ -64,6 +66,19 @@ pub fn edit_painting(id: PaintingId, details: Details) -> Prompt {
   }
 }
 
+pub fn add_passage(id: PaintingId) -> Prompt {
+  advice = "Start another passage wherever the artist might choose differently."
+  Prompt {
+    purpose: :add_passage(id),
+    form: Form("New passage", [long_field("The artist's words")], advice),
+  }
+}
+
+pub fn reword_passage(id: PaintingId, at: Size, words: Str) -> Prompt {
+  fields = [long_field("The artist's words", words)]
+  Prompt { purpose: :reword_passage(id, at), form: Form("Edit passage {at + 1}", fields) }
+}
+
 fn submit(edit state: App, prompt: Prompt) {
   filled = prompt.form
   match prompt.purpose {
@@ -79,6 +94,13 @@ fn submit(edit state: App, prompt: Prompt) {
       state.open_painting(id)
     }
     :edit_painting(id) => state.change(records => records.update_details(id, details_from(filled)))
+    :add_passage(id) => {
+      at = state.change(records => records.add_passage(id, filled.exact_answer(0)))
+      state.passage_row = at
+    }
+    :reword_passage(id, at) => {
+      state.change(records => records.reword_passage(id, at, filled.exact_answer(0)))
+    }
   }
 }
 

@@ -1,6 +1,7 @@
 // Everything that the art center has on record. This module knows nothing about screens or files.
 import json { Json }
 import unicode
+import ./story { Passage }
 
 // Each id is a position in one of the register's lists.
 pub type ArtistId = distinct Int
@@ -18,12 +19,14 @@ pub data Details {
   size: Text = "",
 }
 
-pub data Painting { artist: ArtistId, details: Details }
+pub data Painting { artist: ArtistId, details: Details, story: List<Passage> = [] }
 
 pub table Refusal      | message: Str {
   no_name              | "A name is needed."
   no_catalog_number    | "A catalog number is needed."
   catalog_number_taken | "Another painting has that catalog number."
+  no_words             | "A passage needs some words."
+  control_character    | "The words have a control character in them, which can't be printed."
 }
 
 // Nothing is ever removed from these lists, so an id lasts.
@@ -76,4 +79,35 @@ pub fn Register.add_painting(edit self, artist: ArtistId, take details: Details)
 pub fn Register.update_details(edit self, id: PaintingId, take details: Details) {
   @check_details(details, id)
   @paintings[Int(id)].details = details
+}
+
+// Words that couldn't be reproduced exactly are refused, and never tidied.
+fn check_words(words: Str) {
+  if is_blank(words) { fail Refusal.no_words }
+  for char in words.chars {
+    if unicode.category(char) is :control and char is not '\n' | '\t' {
+      fail Refusal.control_character
+    }
+  }
+}
+
+// Returns the new passage's position in the story.
+pub fn Register.add_passage(edit self, id: PaintingId, words: Str) -> Size {
+  check_words(words)
+  edit passages = @paintings[Int(id)].story
+  passages.push(Passage.new(words))
+  passages.size - 1
+}
+
+pub fn Register.reword_passage(edit self, id: PaintingId, at: Size, words: Str) {
+  check_words(words)
+  @paintings[Int(id)].story[at].reword(words)
+}
+
+pub fn Register.swap_passages(edit self, id: PaintingId, first: Size, second: Size) {
+  @paintings[Int(id)].story.swap(first, second)
+}
+
+pub fn Register.remove_passage(edit self, id: PaintingId, at: Size) {
+  _ = @paintings[Int(id)].story.remove(at)
 }

@@ -4,6 +4,7 @@ import ./app { App }
 import ./look
 import ./prompts
 import ./register { PaintingId }
+import ./story { Passage }
 
 pub fn show(edit state: App, id: PaintingId) {
   records = copy state.register
@@ -14,9 +15,60 @@ pub fn show(edit state: App, id: PaintingId) {
   ui.label(facts.filter(fact => not fact.is_empty()).join(" · "))
   ui.separator()
 
+  if ui.is_pressed(:char('a'), help: "add passage") { state.prompt = prompts.add_passage(id) }
+  if painting.story.is_empty() {
+    ui.text("No story yet. Press a to add its first passage.")
+  } else {
+    show_passages(edit state, id, painting.story)
+  }
+
   if ui.is_pressed(:char('d'), help: "details") {
     state.prompt = prompts.edit_painting(id, details)
   }
 
   if ui.is_pressed(:escape, help: "back") { state.screen = :lists }
+}
+
+fn show_passages(edit state: App, id: PaintingId, passages: [Passage]) {
+  at = ui.list("passages", passages.size, state.passage_row, row => {
+    ui.label("Passage {row + 1}", style: look.strong)
+    ui.text("{passages[row].words}\n")
+  })
+
+  state.passage_row = at
+
+  if ui.is_pressed(:char('e'), help: "edit") {
+    state.prompt = prompts.reword_passage(id, at, passages[at].words)
+  }
+
+  if ui.is_pressed(:char('-'), help: "earlier") and at > 0 {
+    move_passage(edit state, id, at, at - 1)
+  }
+
+  if ui.is_pressed(:char('+'), help: "later") and at + 1 < passages.size {
+    move_passage(edit state, id, at, at + 1)
+  }
+
+  if ui.is_pressed(:char('x'), help: "remove") { state.is_removing_passage = true }
+  if state.is_removing_passage { confirm_removal(edit state, id, at) }
+}
+
+fn move_passage(edit state: App, id: PaintingId, from: Size, to: Size) {
+  if state.try_change(records => records.swap_passages(id, from, to)) { state.passage_row = to }
+}
+
+fn confirm_removal(edit state: App, id: PaintingId, at: Size) {
+  ui.dialog("remove", "Remove passage {at + 1}?", () => {
+    ui.text("Its words can't be got back.\n")
+    if ui.is_pressed(:char('y'), help: "remove") {
+      _ = state.try_change(records => records.remove_passage(id, at))
+      state.is_removing_passage = false
+    }
+
+    if ui.is_pressed(:char('n'), help: "keep") or ui.is_pressed(:escape) {
+      state.is_removing_passage = false
+    }
+
+    ui.key_help()
+  })
 }

@@ -21,6 +21,14 @@ pub fn Worker.new(take records: Register = Register.new()) -> Worker {
   worker
 }
 
+// Catalogs a painting by Mary Smith, and stays at its story, on the last passage.
+pub fn Worker.with_story(passages: [Str]) -> Worker {
+  var worker = Worker()
+  worker.press("2nMary Smith\rLuritja\r\r27-001\rRockhole\r2027\r\r\r")
+  for words in passages { worker.press("a{words}\r") }
+  worker
+}
+
 // Escape has to be the last of the keys, since before a letter it means Alt.
 pub fn Worker.press(edit self, keys: Str) {
   @session.send_keys(keys)
