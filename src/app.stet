@@ -1,7 +1,9 @@
 // The state of the interface, and the one path by which it changes the register.
+import zone { Zone }
 import ./prompts { Prompt }
 import ./register { PaintingId, Refusal, Register }
 import ./store { Store }
+import ./story { Stamp }
 
 // A change wasn't made. The message tells the worker why.
 pub data NotDone { message: Text }
@@ -11,10 +13,11 @@ pub table Tab | key: Char | title: Str {
   artists     | '2'       | "Artists"
 }
 
-pub type Screen = lists | story(PaintingId)
+pub type Screen = lists | story(PaintingId) | consent(PaintingId, Size)
 
 pub type App {
   folder: Store,
+  local_zone: Zone,
   // The state is copied at each key, so the register is shared between the copies.
   pub readonly register: Frozen<Register>,
   pub screen: Screen = :lists,
@@ -22,13 +25,16 @@ pub type App {
   pub painting_row: Size = 0,
   pub artist_row: Size = 0,
   pub passage_row: Size = 0,
+  pub question_row: Size = 0,
+  // Who is giving the answers for the open painting. It's empty until the worker has been asked.
+  pub decider: Text = "",
   pub is_removing_passage: Bool = false,
   pub prompt: Prompt? = none,
   pub notice: Text = "",
 }
 
-pub fn App.new(take folder: Store, take register: Register) -> App {
-  App { folder, register: Frozen.of(register) }
+pub fn App.new(take folder: Store, take register: Register, take local_zone: Zone) -> App {
+  App { folder, local_zone, register: Frozen.of(register) }
 }
 
 // Makes a change completely or not at all. The screen shows it only once it's on disk.
@@ -53,4 +59,14 @@ pub fn App.try_change(edit self, make: fn(edit Register) fails Refusal) -> Bool 
 pub fn App.open_painting(edit self, id: PaintingId) {
   @screen = :story(id)
   @passage_row = 0
+  @decider.clear()
+}
+
+pub fn App.open_consent(edit self, id: PaintingId, at: Size) {
+  @screen = :consent(id, at)
+  @question_row = 0
+}
+
+pub fn App.stamp(self, by: Str) -> Stamp {
+  Stamp { by, on: @local_zone.to_local(Clock.now()).date }
 }

@@ -4,7 +4,9 @@
 import cli
 import io
 import screen_io { ScreenIo }
+import system
 import terminal
+import zone
 import extra/term_ui as ui
 import ./app { App }
 import ./store { Store }
@@ -45,7 +47,8 @@ fn run(folder: Store) -> ui.Ending {
   }
 
   records = folder.load() catch e { fail Failure { message: "can't read the register: {e}" } }
-  var state = App.new(folder, records)
+  local_zone = zone.local(system.time_zone()) catch e { fail Failure { message: "{e}" } }
+  var state = App.new(folder, records, local_zone)
   run_on_screen(edit state) catch e { fail Failure { message: "can't use the terminal: {e}" } }
 }
 

@@ -1,7 +1,7 @@
 // Each form that the program can open: what it asks, and what's done with the answers.
-import ./app { App }
+import ./app { App, NotDone }
 import ./form { Field, Form, field, long_field }
-import ./register { Artist, ArtistId, Details, PaintingId }
+import ./register { Artist, ArtistId, Details, PaintingId, Refusal }
 
 type Purpose =
   | add_artist
@@ -10,6 +10,7 @@ type Purpose =
   | edit_painting(PaintingId)
   | add_passage(PaintingId)
   | reword_passage(PaintingId, Size)
+  | decider(PaintingId, Size)
 
 pub type Prompt { purpose: Purpose, form: Form }
 
@@ -76,7 +77,16 @@ pub fn add_passage(id: PaintingId) -> Prompt {
 
 pub fn reword_passage(id: PaintingId, at: Size, words: Str) -> Prompt {
   fields = [long_field("The artist's words", words)]
-  Prompt { purpose: :reword_passage(id, at), form: Form("Edit passage {at + 1}", fields) }
+  advice = "Consent is for exact words. If you change them, the artist has to be asked again."
+  Prompt { purpose: :reword_passage(id, at), form: Form("Edit passage {at + 1}", fields, advice) }
+}
+
+pub fn decider(id: PaintingId, at: Size) -> Prompt {
+  advice = "Write \"the artist\", or a family member's name and relationship. It's kept with each answer, and never goes in a document."
+  Prompt {
+    purpose: :decider(id, at),
+    form: Form("Who is deciding?", [field("Decided by")], advice),
+  }
 }
 
 fn submit(edit state: App, prompt: Prompt) {
@@ -100,6 +110,11 @@ fn submit(edit state: App, prompt: Prompt) {
     }
     :reword_passage(id, at) => {
       state.change(records => records.reword_passage(id, at, filled.exact_answer(0)))
+    }
+    :decider(id, at) => {
+      if filled.answer(0).is_empty() { fail NotDone { message: Refusal.no_name.message } }
+      state.decider = filled.answer(0)
+      state.open_consent(id, at)
     }
   }
 }

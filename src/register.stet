@@ -1,7 +1,7 @@
 // Everything that the art center has on record. This module knows nothing about screens or files.
 import json { Json }
 import unicode
-import ./story { Passage }
+import ./story { Decision, Passage }
 
 // Each id is a position in one of the register's lists.
 pub type ArtistId = distinct Int
@@ -110,4 +110,9 @@ pub fn Register.swap_passages(edit self, id: PaintingId, first: Size, second: Si
 
 pub fn Register.remove_passage(edit self, id: PaintingId, at: Size) {
   _ = @paintings[Int(id)].story.remove(at)
+}
+
+pub fn Register.decide(edit self, id: PaintingId, at: Size, take decision: Decision) {
+  if is_blank(decision.stamp.by) { fail Refusal.no_name }
+  @paintings[Int(id)].story[at].decide(decision)
 }

@@ -1,4 +1,4 @@
-// The art center's folder on disk. No other module touches files.
+// The art center's folder on disk. No other module changes files.
 import io
 import json
 import ./register { Register }

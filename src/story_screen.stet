@@ -1,10 +1,11 @@
 // One painting, as the worker and the artist go through it.
 import extra/term_ui as ui
+import extra/tui { Run }
 import ./app { App }
 import ./look
 import ./prompts
 import ./register { PaintingId }
-import ./story { Passage }
+import ./story { Kind, Passage }
 
 pub fn show(edit state: App, id: PaintingId) {
   records = copy state.register
@@ -31,11 +32,19 @@ pub fn show(edit state: App, id: PaintingId) {
 
 fn show_passages(edit state: App, id: PaintingId, passages: [Passage]) {
   at = ui.list("passages", passages.size, state.passage_row, row => {
-    ui.label("Passage {row + 1}", style: look.strong)
+    ui.styled_text(summary(row, passages[row]))
     ui.text("{passages[row].words}\n")
   })
 
   state.passage_row = at
+
+  if ui.is_pressed(:enter, help: "consent") {
+    if state.decider.is_empty() {
+      state.prompt = prompts.decider(id, at)
+    } else {
+      state.open_consent(id, at)
+    }
+  }
 
   if ui.is_pressed(:char('e'), help: "edit") {
     state.prompt = prompts.reword_passage(id, at, passages[at].words)
@@ -53,13 +62,23 @@ fn show_passages(edit state: App, id: PaintingId, passages: [Passage]) {
   if state.is_removing_passage { confirm_removal(edit state, id, at) }
 }
 
+fn summary(at: Size, passage: Passage) -> List<Run> {
+  var runs: List<Run> = [Run { text: "{at + 1}.", style: look.strong }]
+  for kind in Kind.all {
+    runs.push(Run { text: "  {kind.title}: " })
+    runs.push(look.answer(passage, kind))
+  }
+
+  runs
+}
+
 fn move_passage(edit state: App, id: PaintingId, from: Size, to: Size) {
   if state.try_change(records => records.swap_passages(id, from, to)) { state.passage_row = to }
 }
 
 fn confirm_removal(edit state: App, id: PaintingId, at: Size) {
   ui.dialog("remove", "Remove passage {at + 1}?", () => {
-    ui.text("Its words can't be got back.\n")
+    ui.text("Its words and its answers can't be got back.\n")
     if ui.is_pressed(:char('y'), help: "remove") {
       _ = state.try_change(records => records.remove_passage(id, at))
       state.is_removing_passage = false

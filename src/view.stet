@@ -2,6 +2,7 @@
 import extra/term_ui as ui
 import ./app { App, Tab }
 import ./artists_screen
+import ./consent_screen
 import ./look
 import ./paintings_screen
 import ./prompts
@@ -31,6 +32,7 @@ fn show_screen(edit state: App) {
   match state.screen {
     :lists => show_lists(edit state)
     :story(id) => story_screen.show(edit state, id)
+    :consent(id, at) => consent_screen.show(edit state, id, at)
   }
 }
 

@@ -1,5 +1,6 @@
 // A worker at the keyboard, for the tests of each screen. There's no terminal, and each test file
 // provides a fake disk.
+import zone { Zone }
 import extra/term_ui as ui
 import ./app { App }
 import ./register { Register }
@@ -16,7 +17,11 @@ pub type Worker { pub state: App, pub session: ui.Session, pub screen: Text = ""
 pub fn Worker.new(take records: Register = Register.new()) -> Worker {
   folder = Store("center")
   _lock = folder.lock()
-  var worker = Worker { state: App.new(folder, records), session: ui.Session.new((80, 24)) }
+  var worker = Worker {
+    state: App.new(folder, records, Zone.new_utc()),
+    session: ui.Session.new((80, 24)),
+  }
+
   worker.press("")
   worker
 }

@@ -1,0 +1,70 @@
+// One passage in full, and the question for each kind of document.
+import extra/term_ui as ui
+import ./app { App }
+import ./look
+import ./prompts
+import ./register { PaintingId }
+import ./story { Decision, Kind, Passage }
+
+pub fn show(edit state: App, id: PaintingId, at: Size) {
+  records = copy state.register
+  passage = records.painting(id).story[at]
+  look.heading("Passage {at + 1}")
+  ui.separator()
+  ui.scroll("words", takes_focus: false, () => {
+    ui.text(passage.words)
+    show_history(passage)
+  })
+
+  ui.separator()
+  ui.label("Deciding: {state.decider}")
+  show_questions(edit state, passage)
+
+  if ui.is_pressed(:char('y'), help: "yes") { answer(edit state, id, at, true) }
+  if ui.is_pressed(:char('n'), help: "no") { answer(edit state, id, at, false) }
+  if ui.is_pressed(:char('w'), help: "who is deciding") { state.prompt = prompts.decider(id, at) }
+  if ui.is_pressed(:escape, help: "back") { state.screen = :story(id) }
+}
+
+// These aren't a `ui.list`, which would take Page Up and Page Down from the passage.
+fn show_questions(edit state: App, passage: Passage) {
+  for row, kind in Kind.all {
+    style = if row == state.question_row { look.chosen } else { look.plain }
+    ui.row(gap: 1, () => {
+      ui.label("May it appear {kind.place}?", style: style, width: :fixed(40))
+      ui.styled_text([look.answer(passage, kind)])
+    })
+  }
+
+  if ui.is_pressed(:up, help: "previous") and state.question_row > 0 { state.question_row -= 1 }
+  if ui.is_pressed(:down, help: "next") and state.question_row + 1 < Kind.all.size {
+    state.question_row += 1
+  }
+}
+
+fn show_history(passage: Passage) {
+  if not passage.decisions.is_empty() { ui.text("\nAnswers, the latest first:", style: look.muted) }
+  for _, decision in reverse passage.decisions {
+    word = if decision.is_yes { "yes" } else { "no" }
+    ui.text(
+      "{decision.stamp.on}  {decision.kind.title}: {word}, from {decision.stamp.by}",
+      style: look.muted,
+    )
+  }
+}
+
+// Records the answer to the selected question, and goes on to the next.
+fn answer(edit state: App, id: PaintingId, at: Size, is_yes: Bool) {
+  decision = Decision {
+    kind: Kind.all[state.question_row],
+    is_yes,
+    stamp: state.stamp(state.decider),
+  }
+
+  if not state.try_change(records => records.decide(id, at, decision)) { return }
+  if state.question_row + 1 < Kind.all.size {
+    state.question_row += 1
+  } else {
+    state.screen = :story(id)
+  }
+}

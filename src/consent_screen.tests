@@ -1,0 +1,68 @@
+import system { FakeDisk }
+import ./worker { Worker, down, escape }
+
+with Fs, Disk, FileInfo, FileControl = FakeDisk.new()
+
+test "a new passage has no consent" {
+  worker = Worker.with_story(["One."])
+  expect worker.sees("Certificate: not asked  Wall label: not asked  Public listing: not asked")
+}
+
+test "each kind of document gets its own answer" {
+  var worker = Worker.with_story(["One."])
+  worker.press("\rthe artist\ryny")
+  expect worker.sees("Certificate: yes  Wall label: no  Public listing: yes")
+}
+
+test "nothing is recorded until it's known who is deciding" {
+  var worker = Worker.with_story(["One."])
+  worker.press("\r \r")
+  expect worker.sees("A name is needed.")
+
+  worker.press("yyy{escape}")
+  worker.press(escape)
+  expect worker.state.register.paintings[0].story[0].decisions.is_empty()
+}
+
+test "the family changes one answer, and both are kept with who gave them" {
+  var worker = Worker.with_story(["One."])
+  worker.press("\rthe artist\ryyy\rwJune, her daughter\r{down}n")
+  expect worker.sees("Wall label: no, from June, her daughter")
+  expect worker.sees("Wall label: yes, from the artist")
+
+  worker.press(escape)
+  expect worker.sees("Certificate: yes  Wall label: no  Public listing: yes")
+}
+
+test "who is deciding is asked again each time that a painting is opened" {
+  var worker = Worker.with_story(["One."])
+  worker.press("\rthe artist\ryyy{escape}")
+  worker.press("\r\r")
+  expect worker.sees("Who is deciding?")
+}
+
+test "consent lasts only while the words are the same" {
+  var worker = Worker.with_story(["One."])
+  worker.press("\rthe artist\ryyye\r")
+  expect worker.sees("Certificate: yes")
+
+  worker.press("e And more.\r")
+  expect worker.sees("Certificate: not asked  Wall label: not asked  Public listing: not asked")
+}
+
+test "an answer that can't be saved is asked for again" {
+  var worker = Worker.with_story(["One."])
+  worker.press("\rthe artist\r")
+  Fs.free_bytes = 0
+  worker.press("y")
+  expect worker.sees("Not saved") and worker.state.question_row == 0
+}
+
+test "the end of a long passage can be read before answering" {
+  var worker = Worker.with_story(["{"A line.\n".repeat(25)}The end."])
+  worker.press("\rthe artist\r")
+  expect not worker.sees("The end.")
+
+  worker.press("\x1b[6~")
+  expect worker.sees("The end.") and worker.state.question_row == 0
+}
