@@ -1,6 +1,7 @@
 // A dialog of text fields. What its answers are for is up to the caller.
 import unicode
 import extra/term_ui as ui
+import ./look
 
 pub type Field { label: Text, initial: Text, value: Text, is_long: Bool = false }
 
@@ -46,7 +47,11 @@ pub fn Form.show(edit self) -> Outcome {
   var outcome = Outcome.open
   title = copy @title
   ui.dialog("form", title, width: :fixed(72), () => {
-    if not @advice.is_empty() { ui.text("{@advice}\n") }
+    if not @advice.is_empty() {
+      ui.text(@advice)
+      look.blank_line()
+    }
+
     for at in 0..@fields.size {
       if @show_field(at) {
         if at + 1 < @fields.size { ui.focus("field {at + 1}") } else { outcome = :submitted }

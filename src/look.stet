@@ -18,3 +18,5 @@ pub fn answer(passage: Passage, kind: Kind) -> Run {
   decision = passage.latest(kind) else return Run { text: "not asked", style: caution }
   if decision.is_yes { Run { text: "yes", style: good } } else { Run { text: "no", style: bad } }
 }
+
+pub fn blank_line() { ui.label("") }

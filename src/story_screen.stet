@@ -33,7 +33,8 @@ pub fn show(edit state: App, id: PaintingId) {
 fn show_passages(edit state: App, id: PaintingId, passages: [Passage]) {
   at = ui.list("passages", passages.size, state.passage_row, row => {
     ui.styled_text(summary(row, passages[row]))
-    ui.text("{passages[row].words}\n")
+    ui.text(passages[row].words)
+    look.blank_line()
   })
 
   state.passage_row = at
@@ -78,7 +79,8 @@ fn move_passage(edit state: App, id: PaintingId, from: Size, to: Size) {
 
 fn confirm_removal(edit state: App, id: PaintingId, at: Size) {
   ui.dialog("remove", "Remove passage {at + 1}?", () => {
-    ui.text("Its words and its answers can't be got back.\n")
+    ui.text("Its words and its answers can't be got back.")
+    look.blank_line()
     if ui.is_pressed(:char('y'), help: "remove") {
       _ = state.try_change(records => records.remove_passage(id, at))
       state.is_removing_passage = false
