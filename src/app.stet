@@ -13,7 +13,7 @@ pub table Tab | key: Char | title: Str {
   artists     | '2'       | "Artists"
 }
 
-pub type Screen = lists | story(PaintingId) | consent(PaintingId, Size)
+pub type Screen = lists | story(PaintingId) | consent(PaintingId, Size) | preview(PaintingId)
 
 pub type App {
   folder: Store,
@@ -26,6 +26,7 @@ pub type App {
   pub artist_row: Size = 0,
   pub passage_row: Size = 0,
   pub question_row: Size = 0,
+  pub preview_tab: Size = 0,
   // Who is giving the answers for the open painting. It's empty until the worker has been asked.
   pub decider: Text = "",
   pub is_removing_passage: Bool = false,

@@ -1,7 +1,8 @@
 // Everything that the art center has on record. This module knows nothing about screens or files.
 import json { Json }
 import unicode
-import ./story { Decision, Passage }
+import ./story { Decision, Kind, Passage }
+import ./wording { Wording, approved_words }
 
 // Each id is a position in one of the register's lists.
 pub type ArtistId = distinct Int
@@ -115,4 +116,18 @@ pub fn Register.remove_passage(edit self, id: PaintingId, at: Size) {
 pub fn Register.decide(edit self, id: PaintingId, at: Size, take decision: Decision) {
   if is_blank(decision.stamp.by) { fail Refusal.no_name }
   @paintings[Int(id)].story[at].decide(decision)
+}
+
+// Returns what this document would say if it were written now.
+pub fn Register.wording(self, id: PaintingId, kind: Kind) -> Wording {
+  claim result.kind == kind and result.story == approved_words(@painting(id).story, kind)
+  claim result.artist == @artist(@painting(id).artist) and result.details == @painting(id).details
+
+  painting = @painting(id)
+  Wording {
+    kind,
+    artist: @artist(painting.artist),
+    details: painting.details,
+    story: approved_words(painting.story, kind),
+  }
 }

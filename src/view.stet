@@ -5,6 +5,7 @@ import ./artists_screen
 import ./consent_screen
 import ./look
 import ./paintings_screen
+import ./preview_screen
 import ./prompts
 import ./story_screen
 
@@ -33,6 +34,7 @@ fn show_screen(edit state: App) {
     :lists => show_lists(edit state)
     :story(id) => story_screen.show(edit state, id)
     :consent(id, at) => consent_screen.show(edit state, id, at)
+    :preview(id) => preview_screen.show(edit state, id)
   }
 }
 

@@ -1,0 +1,52 @@
+// What one document says. Previews and files are made from a Wording alone, so a passage that was
+// left out of it can't reach them.
+import ./register { Artist, Details }
+import ./story { Kind, Passage, has_consent }
+
+pub data Wording { kind: Kind, artist: Artist, details: Details, story: List<Text> }
+
+// Everything in a document apart from the story, in the order that it's shown.
+pub table Fact   | label: Str {
+  artist         | "Artist"
+  community      | "Language or community"
+  title          | "Title"
+  year           | "Year"
+  medium         | "Medium"
+  size           | "Size"
+  catalog_number | "Catalog number"
+}
+
+pub fn Wording.fact(self, fact: Fact) -> Str {
+  match fact {
+    :artist => @artist.name
+    :community => @artist.community
+    :title => @details.title
+    :year => @details.year
+    :medium => @details.medium
+    :size => @details.size
+    :catalog_number => @details.catalog_number
+  }
+}
+
+// The facts that weren't left blank.
+pub fn Wording.facts(self) -> List<Fact> { Fact.all.filter(fact => not @fact(fact).is_empty()) }
+
+pub fn approved_words(passages: [Passage], kind: Kind) -> List<Text> {
+  claim result == passages.filter(passage => passage.may_appear(kind)).map(passage => passage.words)
+
+  // Nothing is there without consent, and nothing that has consent is dropped or shortened.
+  claim every words in result {
+    any passage in passages { passage.words == words and has_consent(passage, kind) }
+  }
+
+  claim every passage in passages {
+    if has_consent(passage, kind) { result.has(passage.words) }
+  }
+
+  var approved = List<Text>()
+  for passage in passages {
+    if passage.may_appear(kind) { approved.push(passage.words) }
+  }
+
+  approved
+}
