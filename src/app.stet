@@ -1,4 +1,5 @@
 // The state of the interface, and the one path by which it changes the register.
+import time { Date }
 import zone { Zone }
 import ./prompts { Prompt }
 import ./register { PaintingId, Refusal, Register }
@@ -20,6 +21,10 @@ pub type App {
   local_zone: Zone,
   // The state is copied at each key, so the register is shared between the copies.
   pub readonly register: Frozen<Register>,
+  // How many documents had been issued when the documents folder was last known to be right.
+  published: Size,
+  // Why that folder isn't right now, or empty if it is.
+  pub readonly folder_problem: Text = "",
   pub screen: Screen = :lists,
   pub tab: Tab = :paintings,
   pub painting_row: Size = 0,
@@ -35,7 +40,10 @@ pub type App {
 }
 
 pub fn App.new(take folder: Store, take register: Register, take local_zone: Zone) -> App {
-  App { folder, local_zone, register: Frozen.of(register) }
+  published = register.issues.size
+  var state = App { folder, local_zone, published, register: Frozen.of(register) }
+  state.publish()
+  state
 }
 
 // Makes a change completely or not at all. The screen shows it only once it's on disk.
@@ -44,7 +52,19 @@ pub fn App.change<R>(edit self, make: fn(edit Register) -> R fails Refusal) -> R
   made = make(edit changed) catch refusal { fail NotDone { message: refusal.message } }
   @folder.save(changed) catch e { fail NotDone { message: "Not saved: {e}" } }
   @register = Frozen.of(changed)
+  @publish()
   made
+}
+
+// A failure here doesn't undo the change, which is saved already.
+pub fn App.publish(edit self) {
+  @folder.publish(@register.value, @published) catch e {
+    @folder_problem = "Don't use the documents folder, which isn't up to date: {e}"
+    return
+  }
+
+  @published = @register.issues.size
+  @folder_problem.clear()
 }
 
 // For a change that one key makes, with no form to show a problem in. Returns whether it was made.
@@ -68,6 +88,6 @@ pub fn App.open_consent(edit self, id: PaintingId, at: Size) {
   @question_row = 0
 }
 
-pub fn App.stamp(self, by: Str) -> Stamp {
-  Stamp { by, on: @local_zone.to_local(Clock.now()).date }
-}
+pub fn App.today(self) -> Date { @local_zone.to_local(Clock.now()).date }
+
+pub fn App.stamp(self, by: Str) -> Stamp { Stamp { by, on: @today() } }

@@ -2,6 +2,7 @@
 import extra/term_ui as ui
 import ./app { App }
 import ./look
+import ./prompts
 import ./register { PaintingId }
 import ./story { Kind, Passage }
 import ./wording { Wording }
@@ -15,6 +16,7 @@ pub fn show(edit state: App, id: PaintingId) {
   ui.separator()
   ui.text(left_out(records.painting(id).story, kind), style: look.muted)
 
+  if ui.is_pressed(:char('w'), help: "write") { state.prompt = prompts.issue(id, kind) }
   if ui.is_pressed(:escape, help: "back") { state.screen = :story(id) }
 }
 

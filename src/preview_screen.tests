@@ -1,3 +1,4 @@
+import io
 import system { FakeDisk }
 import ./worker { Worker, right, up }
 
@@ -28,4 +29,45 @@ test "a long passage wraps and scrolls, and every word of it can be read" {
   }
 
   expect numbered.all(word => seen.contains(word))
+}
+
+test "the document that's written is the one that was previewed, and it's on record" {
+  var worker = Worker.with_story(["For buyers.", "For everyone."])
+  worker.press("\rthe artist\ryyy{up}\rynnpwA. Buyer\r")
+  expect worker.sees("Wrote documents/0001-certificate.html")
+  expect io.read_text("center/documents/0001-certificate.html")
+    .contains("<p>For buyers.</p>\n<p>For everyone.</p>")
+
+  worker.press("{right}wFront gallery\r")
+  label = io.read_text("center/documents/0002-wall-label.html")
+  expect label.contains("For everyone.") and not label.contains("For buyers.")
+  expect worker.state.register.issues.map(issued => issued.destination)
+    == ["A. Buyer", "Front gallery"]
+}
+
+test "a document that can't be recorded isn't written" {
+  var worker = Worker.with_story([])
+  Fs.free_bytes = 0
+  worker.press("pw\r")
+  expect worker.sees("Not saved") and io.list_names("center/documents").is_empty()
+}
+
+test "a document that can't be written yet is written once it can be" {
+  var worker = Worker.with_story([])
+  Fs.denied = ["center/documents"]
+  worker.press("pw\r")
+  expect worker.sees("Don't use the documents folder") and not worker.sees("Wrote")
+
+  Fs.denied = []
+  worker.session.advance(5s)
+  worker.press("")
+  expect io.list_names("center/documents") == ["0001-certificate.html"]
+    and not worker.sees("Don't use")
+}
+
+test "a leftover file isn't mistaken for a new document" {
+  var worker = Worker.with_story([])
+  io.save("center/documents/0001-certificate.html", "From before the backup was restored")
+  worker.press("pw\r")
+  expect io.read_text("center/documents/0001-certificate.html").contains("Mary Smith")
 }

@@ -1,7 +1,9 @@
 // Each form that the program can open: what it asks, and what's done with the answers.
 import ./app { App, NotDone }
 import ./form { Field, Form, field, long_field }
+import ./page
 import ./register { Artist, ArtistId, Details, PaintingId, Refusal }
+import ./story { Kind }
 
 type Purpose =
   | add_artist
@@ -11,6 +13,7 @@ type Purpose =
   | add_passage(PaintingId)
   | reword_passage(PaintingId, Size)
   | decider(PaintingId, Size)
+  | issue(PaintingId, Kind)
 
 pub type Prompt { purpose: Purpose, form: Form }
 
@@ -89,6 +92,14 @@ pub fn decider(id: PaintingId, at: Size) -> Prompt {
   }
 }
 
+pub fn issue(id: PaintingId, kind: Kind) -> Prompt {
+  advice = "Say who will have it or where it will be, so that it can be found if it has to be replaced. This doesn't go in the document."
+  Prompt {
+    purpose: :issue(id, kind),
+    form: Form("Write: {kind.title}", [field("Going to")], advice),
+  }
+}
+
 fn submit(edit state: App, prompt: Prompt) {
   filled = prompt.form
   match prompt.purpose {
@@ -115,6 +126,16 @@ fn submit(edit state: App, prompt: Prompt) {
       if filled.answer(0).is_empty() { fail NotDone { message: Refusal.no_name.message } }
       state.decider = filled.answer(0)
       state.open_consent(id, at)
+    }
+    :issue(painting, kind) => {
+      today = state.today()
+      id = state.change(records => records.issue(painting, kind, filled.answer(0), today))
+      name = page.file_name(id, state.register.value.issued(id))
+      state.notice = if state.folder_problem.is_empty() {
+        "Wrote documents/{name}"
+      } else {
+        "Document {id.number()} is on record. Its file will be written when that's mended."
+      }
     }
   }
 }

@@ -1,5 +1,6 @@
 // Everything that the art center has on record. This module knows nothing about screens or files.
 import json { Json }
+import time { Date }
 import unicode
 import ./story { Decision, Kind, Passage }
 import ./wording { Wording, approved_words }
@@ -7,6 +8,10 @@ import ./wording { Wording, approved_words }
 // Each id is a position in one of the register's lists.
 pub type ArtistId = distinct Int
 pub type PaintingId = distinct Int
+pub type IssueId = distinct Int
+
+// The number that's printed on the document.
+pub fn IssueId.number(self) -> Int { Int(self) + 1 }
 
 // `name` is the one that the artist or their family prefers now.
 pub data Artist { name: Text, community: Text = "" }
@@ -22,6 +27,9 @@ pub data Details {
 
 pub data Painting { artist: ArtistId, details: Details, story: List<Passage> = [] }
 
+// A document that went out, and exactly what it said.
+pub data Issue { painting: PaintingId, wording: Wording, destination: Text, on: Date }
+
 pub table Refusal      | message: Str {
   no_name              | "A name is needed."
   no_catalog_number    | "A catalog number is needed."
@@ -34,9 +42,18 @@ pub table Refusal      | message: Str {
 pub type Register {
   pub readonly artists: List<Artist> = [],
   pub readonly paintings: List<Painting> = [],
+  pub readonly issues: List<Issue> = [],
 }
   // A file that breaks this is refused as it's read.
   claim every painting in @paintings { 0 <= Int(painting.artist) < @artists.size }
+  claim every issued in @issues { 0 <= Int(issued.painting) < @paintings.size }
+
+  // Whatever happens later, the record of an issued document stays.
+  claim every method { keeps_issues((old self).issues, @issues) }
+
+spec fn keeps_issues(before: [Issue], after: [Issue]) -> Bool {
+  before.size <= after.size and every at in 0..before.size { after[at] == before[at] }
+}
 
 pub Register is Json { is_saved = true }
 
@@ -44,6 +61,7 @@ pub fn Register.new() -> Register { Register {} }
 
 pub fn Register.artist(self, id: ArtistId) -> read Artist { @artists[Int(id)] }
 pub fn Register.painting(self, id: PaintingId) -> read Painting { @paintings[Int(id)] }
+pub fn Register.issued(self, id: IssueId) -> read Issue { @issues[Int(id)] }
 
 fn is_blank(text: Str) -> Bool { unicode.trim(text).is_empty() }
 
@@ -130,4 +148,19 @@ pub fn Register.wording(self, id: PaintingId, kind: Kind) -> Wording {
     details: painting.details,
     story: approved_words(painting.story, kind),
   }
+}
+
+pub fn Register.issue(
+  edit self,
+  painting: PaintingId,
+  kind: Kind,
+  destination: Str,
+  on: Date,
+) -> IssueId {
+  claim Int(result) == (old self).issues.size and @issues.size == Int(result) + 1
+  claim @issued(result).painting == painting
+    and @issued(result).wording == (old self).wording(painting, kind)
+
+  @issues.push(Issue { painting, wording: @wording(painting, kind), destination, on })
+  IssueId(@issues.size - 1)
 }

@@ -1,13 +1,16 @@
 // The art center's folder on disk. No other module changes files.
 import io
 import json
-import ./register { Register }
+import ./page
+import ./register { IssueId, Register }
 
 pub type Store { folder: Path }
 
 pub fn Store.new(folder: Path) -> Store { Store { folder } }
 
 fn Store.register_path(self) -> Path { "{@folder}/register.json" }
+
+fn Store.documents(self) -> Path { "{@folder}/documents" }
 
 // Makes the folder if it's new, and keeps other copies of the program out of it, since each would
 // save over what the other had recorded.
@@ -27,4 +30,18 @@ pub fn Store.load(self) -> Register {
 // The register has words that nobody has agreed to share, so only its owner can read the file.
 pub fn Store.save(self, records: Register) {
   io.save_private(@register_path(), json.encode(records))
+}
+
+// Brings the documents folder into line with the saved register, so it also finishes what a crash
+// interrupted. Documents from position `first_new` on are written even if a file has their name,
+// as one may if the register was restored from a backup.
+pub fn Store.publish(self, records: Register, first_new: Size) {
+  io.make_folders(@documents())
+  present = Set.of(io.list_names(@documents()))
+  for at, issued in records.issues {
+    name = page.file_name(IssueId(at), issued)
+    if at >= first_new or not present.has(name) {
+      io.save("{@documents()}/{name}", page.render(IssueId(at), issued).text())
+    }
+  }
 }

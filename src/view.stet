@@ -9,6 +9,8 @@ import ./preview_screen
 import ./prompts
 import ./story_screen
 
+const retry_interval = 5s
+
 // This runs again after every key, so change the state only inside a handler, such as
 // `if ui.is_pressed(…)`.
 pub fn show(edit state: App) {
@@ -20,6 +22,11 @@ pub fn show(edit state: App) {
 
   ui.column(height: :fill, padding: (1, 0), () => {
     ui.column(height: :fill, () => show_screen(edit state))
+    if not state.folder_problem.is_empty() {
+      ui.text(state.folder_problem, style: look.bad)
+      if ui.every("publish", retry_interval) { state.publish() }
+    }
+
     if not state.notice.is_empty() { ui.text(state.notice, style: look.caution) }
     if ui.is_pressed(:char('q'), help: "quit") { ui.quit() }
     ui.separator()

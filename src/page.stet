@@ -1,0 +1,47 @@
+// An issued document as a web page, which any browser can print.
+import markup
+import ./register { Issue, IssueId }
+
+const style: Html = embed "page_style.html"
+
+// The name has nothing that anybody typed, so it can't show a name that's later withdrawn.
+pub fn file_name(id: IssueId, issue: Issue) -> Text {
+  "{id.number().zero_pad(4)}-{issue.wording.kind.name.replace("_", "-")}.html"
+}
+
+pub fn render(id: IssueId, issue: Issue) -> Html {
+  wording = issue.wording
+  var facts = List<Html>(), passages = List<Html>()
+  for fact in wording.facts() {
+    facts.push("<dt>{fact.label}</dt><dd class=\"{fact.name}\">{wording.fact(fact)}</dd>\n")
+  }
+
+  for words in wording.story { passages.push("<p>{words}</p>\n") }
+
+  is_certificate = wording.kind is :certificate
+  heading: Html = if is_certificate { "<h1>Certificate</h1>" } else { "" }
+  signature: Html = if is_certificate {
+    "<div class=\"signature\">Signed for the art center</div>"
+  } else {
+    ""
+  }
+
+  """
+    <!doctype html>
+    <html>
+    <head>
+    <meta charset="utf-8">
+    <meta name="viewport" content="width=device-width">
+    <title>{wording.kind.title} {wording.details.catalog_number}</title>
+    {style}</head>
+    <body class="{wording.kind.name}">
+    {heading}
+    <dl>
+    {facts}</dl>
+    {passages}{signature}
+    <footer>Document {id.number()}, issued {issue.on.text()}</footer>
+    </body>
+    </html>
+
+    """
+}
