@@ -5,6 +5,7 @@ import ./prompts { Prompt }
 import ./register { PaintingId, Refusal, Register }
 import ./store { Store }
 import ./story { Stamp }
+import ./survey { Survey }
 
 // A change wasn't made. The message tells the worker why.
 pub data NotDone { message: Text }
@@ -20,7 +21,7 @@ pub type App {
   folder: Store,
   local_zone: Zone,
   // The state is copied at each key, so the register is shared between the copies.
-  pub readonly register: Frozen<Register>,
+  pub readonly survey: Frozen<Survey>,
   // How many documents had been issued when the documents folder was last known to be right.
   published: Size,
   // Why that folder isn't right now, or empty if it is.
@@ -41,29 +42,29 @@ pub type App {
 
 pub fn App.new(take folder: Store, take register: Register, take local_zone: Zone) -> App {
   published = register.issues.size
-  var state = App { folder, local_zone, published, register: Frozen.of(register) }
+  var state = App { folder, local_zone, published, survey: Frozen.of(Survey(register)) }
   state.publish()
   state
 }
 
 // Makes a change completely or not at all. The screen shows it only once it's on disk.
 pub fn App.change<R>(edit self, make: fn(edit Register) -> R fails Refusal) -> R {
-  var changed = copy @register.value
+  var changed = copy @survey.records
   made = make(edit changed) catch refusal { fail NotDone { message: refusal.message } }
   @folder.save(changed) catch e { fail NotDone { message: "Not saved: {e}" } }
-  @register = Frozen.of(changed)
+  @survey = Frozen.of(Survey(changed))
   @publish()
   made
 }
 
 // A failure here doesn't undo the change, which is saved already.
 pub fn App.publish(edit self) {
-  @folder.publish(@register.value, @published) catch e {
+  @folder.publish(@survey.value, @published) catch e {
     @folder_problem = "Don't use the documents folder, which isn't up to date: {e}"
     return
   }
 
-  @published = @register.issues.size
+  @published = @survey.records.issues.size
   @folder_problem.clear()
 }
 

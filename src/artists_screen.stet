@@ -10,7 +10,8 @@ const columns = [
 ]
 
 pub fn show(edit state: App) {
-  records = copy state.register
+  surveyed = copy state.survey
+  records = surveyed.records
   if ui.is_pressed(:char('n'), help: "new artist") { state.prompt = prompts.add_artist() }
   if records.artists.is_empty() { return ui.text("No artists yet. Press n to add one.") }
 

@@ -7,10 +7,12 @@ with Fs, Disk, FileInfo, FileControl = FakeDisk.new()
 test "an artist is added, and then corrected" {
   var worker = Worker()
   worker.press("2n Mery Smith \rLuritja\r")
-  expect worker.state.register.artists == [Artist { name: "Mery Smith", community: "Luritja" }]
+  expect worker.state.survey.records.artists
+    == [Artist { name: "Mery Smith", community: "Luritja" }]
 
   worker.press("e{clear_field}Mary Smith\r\r")
-  expect worker.state.register.artists == [Artist { name: "Mary Smith", community: "Luritja" }]
+  expect worker.state.survey.records.artists
+    == [Artist { name: "Mary Smith", community: "Luritja" }]
   expect worker.sees("Mary Smith") and not worker.sees("Mery")
 }
 
@@ -18,7 +20,7 @@ test "an artist needs a name, and the form stays open to get one" {
   var worker = Worker()
   worker.press("2n \rLuritja\r")
   expect worker.sees("A name is needed.") and worker.sees("Luritja")
-  expect worker.state.register.artists.is_empty()
+  expect worker.state.survey.records.artists.is_empty()
 }
 
 test "one stray key doesn't discard typing" {
@@ -44,9 +46,9 @@ test "a change that can't be saved isn't made, and can be tried again" {
   var worker = Worker()
   Fs.free_bytes = 0
   worker.press("2nMary Smith\r\r")
-  expect worker.sees("Not saved") and worker.state.register.artists.is_empty()
+  expect worker.sees("Not saved") and worker.state.survey.records.artists.is_empty()
 
   Fs.free_bytes = 1 << 20
   worker.press("\r")
-  expect worker.state.register.artists == [Artist { name: "Mary Smith" }]
+  expect worker.state.survey.records.artists == [Artist { name: "Mary Smith" }]
 }

@@ -7,7 +7,8 @@ import ./register { PaintingId }
 import ./story { Decision, Kind, Passage }
 
 pub fn show(edit state: App, id: PaintingId, at: Size) {
-  records = copy state.register
+  surveyed = copy state.survey
+  records = surveyed.records
   passage = records.painting(id).story[at]
   look.heading("Passage {at + 1}")
   ui.separator()

@@ -21,7 +21,7 @@ test "nothing is recorded until it's known who is deciding" {
 
   worker.press("yyy{escape}")
   worker.press(escape)
-  expect worker.state.register.paintings[0].story[0].decisions.is_empty()
+  expect worker.state.survey.records.paintings[0].story[0].decisions.is_empty()
 }
 
 test "the family changes one answer, and both are kept with who gave them" {

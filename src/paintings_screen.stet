@@ -19,7 +19,8 @@ fn cell(records: Register, id: PaintingId, column: Size) -> Text {
 }
 
 pub fn show(edit state: App) {
-  records = copy state.register
+  surveyed = copy state.survey
+  records = surveyed.records
   if ui.is_pressed(:char('n'), help: "new painting") {
     state.tab = :artists
     state.notice = "Choose the artist and press Enter, or press n to add them."
@@ -33,7 +34,7 @@ pub fn show(edit state: App) {
     columns,
     ids.size,
     state.painting_row,
-    (row, column) => { ui.label(cell(records.value, ids[row], column)) },
+    (row, column) => { ui.label(cell(records, ids[row], column)) },
   )
 
   if ui.is_pressed(:enter, help: "open") { state.open_painting(ids[state.painting_row]) }

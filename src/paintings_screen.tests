@@ -8,7 +8,7 @@ test "a painting by a new artist is cataloged, and opens for its story" {
   var worker = Worker()
   worker.press("nnMary Smith\r\r\r27-001\rSeven Sisters\r2027\rAcrylic on linen\r91 x 122 cm\r")
   expect worker.sees("Mary Smith · 2027 · Acrylic on linen · 91 x 122 cm")
-  expect worker.state.register.paintings.map(painting => painting.details) == [
+  expect worker.state.survey.records.paintings.map(painting => painting.details) == [
     Details {
       catalog_number: "27-001",
       title: "Seven Sisters",
@@ -36,7 +36,7 @@ test "each painting needs a catalog number of its own" {
   worker.press("\rA-1\r\r\r\r\r{escape}")
   worker.press("n\ra-1\r\r\r\r\r")
   expect worker.sees("Another painting has that catalog number.")
-  expect worker.state.register.paintings.size == 1
+  expect worker.state.survey.records.paintings.size == 1
 }
 
 test "a painting can't be given another's number later" {

@@ -8,7 +8,8 @@ import ./story { Kind, Passage }
 import ./wording { Wording }
 
 pub fn show(edit state: App, id: PaintingId) {
-  records = copy state.register
+  surveyed = copy state.survey
+  records = surveyed.records
   ui.tabs("kind", Kind.all.map(kind => kind.title), edit state.preview_tab, takes_focus: false)
   kind = Kind.all[state.preview_tab]
   ui.separator()

@@ -1,6 +1,6 @@
 import io
 import system { FakeDisk }
-import ./worker { Worker, right, up }
+import ./worker { Worker, escape, right, up }
 
 with Fs, Disk, FileInfo, FileControl = FakeDisk.new()
 
@@ -41,7 +41,7 @@ test "the document that's written is the one that was previewed, and it's on rec
   worker.press("{right}wFront gallery\r")
   label = io.read_text("center/documents/0002-wall-label.html")
   expect label.contains("For everyone.") and not label.contains("For buyers.")
-  expect worker.state.register.issues.map(issued => issued.destination)
+  expect worker.state.survey.records.issues.map(issued => issued.destination)
     == ["A. Buyer", "Front gallery"]
 }
 
@@ -70,4 +70,15 @@ test "a leftover file isn't mistaken for a new document" {
   io.save("center/documents/0001-certificate.html", "From before the backup was restored")
   worker.press("pw\r")
   expect io.read_text("center/documents/0001-certificate.html").contains("Mary Smith")
+}
+
+test "a document leaves the folder while it's wrong, and nothing else there is touched" {
+  var worker = Worker.with_story(["One."])
+  io.save("center/documents/price list.txt", "")
+  worker.press("\rthe artist\ryyypw\r{right}w\r{escape}")
+  worker.press("\rn")
+  expect io.list_names("center/documents") == ["0002-wall-label.html", "price list.txt"]
+
+  worker.press("{up}y")
+  expect io.read_text("center/documents/0001-certificate.html").contains("One.")
 }

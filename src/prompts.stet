@@ -130,7 +130,7 @@ fn submit(edit state: App, prompt: Prompt) {
     :issue(painting, kind) => {
       today = state.today()
       id = state.change(records => records.issue(painting, kind, filled.answer(0), today))
-      name = page.file_name(id, state.register.value.issued(id))
+      name = page.file_name(id, state.survey.records.issued(id))
       state.notice = if state.folder_problem.is_empty() {
         "Wrote documents/{name}"
       } else {

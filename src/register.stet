@@ -2,7 +2,7 @@
 import json { Json }
 import time { Date }
 import unicode
-import ./story { Decision, Kind, Passage }
+import ./story { Decision, Kind, Passage, Stamp }
 import ./wording { Wording, approved_words }
 
 // Each id is a position in one of the register's lists.
@@ -28,7 +28,13 @@ pub data Details {
 pub data Painting { artist: ArtistId, details: Details, story: List<Passage> = [] }
 
 // A document that went out, and exactly what it said.
-pub data Issue { painting: PaintingId, wording: Wording, destination: Text, on: Date }
+pub data Issue {
+  painting: PaintingId,
+  wording: Wording,
+  destination: Text,
+  on: Date,
+  taken_back: Stamp? = none,
+}
 
 pub table Refusal      | message: Str {
   no_name              | "A name is needed."
@@ -36,6 +42,7 @@ pub table Refusal      | message: Str {
   catalog_number_taken | "Another painting has that catalog number."
   no_words             | "A passage needs some words."
   control_character    | "The words have a control character in them, which can't be printed."
+  already_taken_back   | "That document has been taken back already."
 }
 
 // Nothing is ever removed from these lists, so an id lasts.
@@ -48,11 +55,15 @@ pub type Register {
   claim every painting in @paintings { 0 <= Int(painting.artist) < @artists.size }
   claim every issued in @issues { 0 <= Int(issued.painting) < @paintings.size }
 
-  // Whatever happens later, the record of an issued document stays.
+  // Whatever happens later, the record of an issued document stays. All that can be added to it is
+  // who took it back, and only once.
   claim every method { keeps_issues((old self).issues, @issues) }
 
 spec fn keeps_issues(before: [Issue], after: [Issue]) -> Bool {
-  before.size <= after.size and every at in 0..before.size { after[at] == before[at] }
+  before.size <= after.size and every at in 0..before.size {
+    after[at] == Issue { ..before[at], taken_back: after[at].taken_back }
+      and (before[at].taken_back is none or after[at].taken_back == before[at].taken_back)
+  }
 }
 
 pub Register is Json { is_saved = true }
@@ -163,4 +174,11 @@ pub fn Register.issue(
 
   @issues.push(Issue { painting, wording: @wording(painting, kind), destination, on })
   IssueId(@issues.size - 1)
+}
+
+// Records that a document has been taken down, returned or destroyed.
+pub fn Register.take_back(edit self, id: IssueId, take stamp: Stamp) {
+  if is_blank(stamp.by) { fail Refusal.no_name }
+  if @issued(id).taken_back is not none { fail Refusal.already_taken_back }
+  @issues[Int(id)].taken_back = stamp
 }

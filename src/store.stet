@@ -3,6 +3,7 @@ import io
 import json
 import ./page
 import ./register { IssueId, Register }
+import ./survey { Survey }
 
 pub type Store { folder: Path }
 
@@ -32,16 +33,35 @@ pub fn Store.save(self, records: Register) {
   io.save_private(@register_path(), json.encode(records))
 }
 
-// Brings the documents folder into line with the saved register, so it also finishes what a crash
-// interrupted. Documents from position `first_new` on are written even if a file has their name,
-// as one may if the register was restored from a backup.
-pub fn Store.publish(self, records: Register, first_new: Size) {
+// Makes the documents folder hold the current documents, and none that it would be wrong to send.
+// It goes by the saved register, so it also finishes what a crash interrupted. Documents from
+// position `first_new` on are written even if a file has their name, as one may if the register was
+// restored from a backup.
+pub fn Store.publish(self, surveyed: Survey, first_new: Size) {
   io.make_folders(@documents())
   present = Set.of(io.list_names(@documents()))
-  for at, issued in records.issues {
-    name = page.file_name(IssueId(at), issued)
-    if at >= first_new or not present.has(name) {
-      io.save("{@documents()}/{name}", page.render(IssueId(at), issued).text())
+  names = List.filled_by(
+    surveyed.standings.size,
+    at => page.file_name(IssueId(at), surveyed.records.issues[at]),
+  )
+
+  // Removals come first, since they matter more and work on a full disk.
+  for at, name in names {
+    if surveyed.standing(IssueId(at)) is not :current and present.has(name) {
+      io.remove("{@documents()}/{name}")
     }
   }
+
+  for at, name in names {
+    if surveyed.standing(IssueId(at)) is :current and (at >= first_new or not present.has(name)) {
+      @write_document(surveyed, IssueId(at))
+    }
+  }
+}
+
+fn Store.write_document(self, surveyed: Survey, id: IssueId) {
+  proved require surveyed.standing(id) is :current
+
+  issued = surveyed.records.issued(id)
+  io.save("{@documents()}/{page.file_name(id, issued)}", page.render(id, issued).text())
 }

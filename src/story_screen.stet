@@ -8,7 +8,8 @@ import ./register { PaintingId }
 import ./story { Kind, Passage }
 
 pub fn show(edit state: App, id: PaintingId) {
-  records = copy state.register
+  surveyed = copy state.survey
+  records = surveyed.records
   painting = records.painting(id)
   details = painting.details
   look.heading("{details.catalog_number}  {details.title}")

@@ -4,7 +4,7 @@ import ./worker { Worker, clear_field, down, escape, up }
 with Fs, Disk, FileInfo, FileControl = FakeDisk.new()
 
 fn words(worker: Worker) -> List<Text> {
-  worker.state.register.paintings[0].story.map(passage => passage.words)
+  worker.state.survey.records.paintings[0].story.map(passage => passage.words)
 }
 
 test "a passage is kept exactly as it was typed" {

@@ -1,0 +1,72 @@
+// Which issued documents are still right. This is worked out once after each change.
+import ./register { Issue, IssueId, Register }
+import ./story { has_consent }
+
+pub table Standing | title: Str    | needs_replacing: Bool {
+  shows_withdrawn  | "Urgent"      | true
+  outdated         | "Out of date" | true
+  current          | "Current"     | false
+  taken_back       | "Taken back"  | false
+}
+
+// Every passage in this document has consent today, and it has the name that the artist prefers.
+spec fn does_no_harm(records: Register, issued: Issue) -> Bool {
+  painting = records.paintings[Int(issued.painting)]
+  issued.wording.artist.name == records.artists[Int(painting.artist)].name
+    and every words in issued.wording.story {
+      any passage in painting.story {
+        passage.words == words and has_consent(passage, issued.wording.kind)
+      }
+    }
+}
+
+fn standing_of(records: Register, issued: Issue) -> Standing {
+  if issued.taken_back is not none { return :taken_back }
+  now = records.wording(issued.painting, issued.wording.kind)
+  if issued.wording == now { return :current }
+  if issued.wording.story.all(words => now.story.has(words)) { :outdated } else { :shows_withdrawn }
+}
+
+pub type Survey { pub readonly records: Register, pub readonly standings: List<Standing> }
+  claim @standings.size == @records.issues.size
+  claim every at in 0..@standings.size {
+    @standings[at] == standing_of(@records, @records.issues[at])
+  }
+
+pub fn Survey.new(take records: Register) -> Survey {
+  claim result.records == records
+
+  standings = records.issues.map(issued => standing_of(records, issued))
+  Survey { records, standings }
+}
+
+pub fn Survey.standing(self, id: IssueId) -> Standing {
+  spec issued = @records.issued(id)
+  claim (result is :taken_back) == (issued.taken_back is not none)
+  claim (result is :current)
+    == (issued.taken_back is none
+      and issued.wording == @records.wording(issued.painting, issued.wording.kind))
+  claim if result is :current { does_no_harm(@records, issued) }
+
+  @standings[Int(id)]
+}
+
+// Returns the documents that need replacing, the urgent ones first.
+pub fn Survey.to_replace(self) -> List<IssueId> {
+  claim every at in 0..@standings.size {
+    result.has(IssueId(at)) == (@standings[at] is not :current | :taken_back)
+  }
+
+  @with_standing(:shows_withdrawn) + @with_standing(:outdated)
+}
+
+fn Survey.with_standing(self, wanted: Standing) -> List<IssueId> {
+  claim every at in 0..@standings.size { result.has(IssueId(at)) == (@standings[at] == wanted) }
+
+  var ids = List<IssueId>()
+  for at, standing in @standings {
+    if standing == wanted { ids.push(IssueId(at)) }
+  }
+
+  ids
+}
