@@ -13,6 +13,7 @@ pub data NotDone { message: Text }
 pub table Tab | key: Char | title: Str {
   paintings   | '1'       | "Paintings"
   artists     | '2'       | "Artists"
+  documents   | '3'       | "Documents"
 }
 
 pub type Screen = lists | story(PaintingId) | consent(PaintingId, Size) | preview(PaintingId)
@@ -30,6 +31,8 @@ pub type App {
   pub tab: Tab = :paintings,
   pub painting_row: Size = 0,
   pub artist_row: Size = 0,
+  pub document_row: Size = 0,
+  pub shows_all_documents: Bool = false,
   pub passage_row: Size = 0,
   pub question_row: Size = 0,
   pub preview_tab: Size = 0,

@@ -18,7 +18,9 @@ pub fn show(edit state: App, id: PaintingId) {
   ui.text(left_out(records.painting(id).story, kind), style: look.muted)
 
   if ui.is_pressed(:char('w'), help: "write") { state.prompt = prompts.issue(id, kind) }
-  if ui.is_pressed(:escape, help: "back") { state.screen = :story(id) }
+  if ui.is_pressed(:escape, help: "back") {
+    state.screen = if state.tab is :documents { :lists } else { :story(id) }
+  }
 }
 
 fn show_wording(shown: Wording) {

@@ -2,7 +2,7 @@
 import ./app { App, NotDone }
 import ./form { Field, Form, field, long_field }
 import ./page
-import ./register { Artist, ArtistId, Details, PaintingId, Refusal }
+import ./register { Artist, ArtistId, Details, IssueId, PaintingId, Refusal }
 import ./story { Kind }
 
 type Purpose =
@@ -14,6 +14,7 @@ type Purpose =
   | reword_passage(PaintingId, Size)
   | decider(PaintingId, Size)
   | issue(PaintingId, Kind)
+  | take_back(IssueId)
 
 pub type Prompt { purpose: Purpose, form: Form }
 
@@ -100,6 +101,14 @@ pub fn issue(id: PaintingId, kind: Kind) -> Prompt {
   }
 }
 
+pub fn take_back(id: IssueId) -> Prompt {
+  advice = "Go on only if it has been taken down, returned or destroyed. It will never be listed for replacement again."
+  Prompt {
+    purpose: :take_back(id),
+    form: Form("Document {id.number()} has been taken back", [field("Confirmed by")], advice),
+  }
+}
+
 fn submit(edit state: App, prompt: Prompt) {
   filled = prompt.form
   match prompt.purpose {
@@ -136,6 +145,10 @@ fn submit(edit state: App, prompt: Prompt) {
       } else {
         "Document {id.number()} is on record. Its file will be written when that's mended."
       }
+    }
+    :take_back(id) => {
+      stamp = state.stamp(filled.answer(0))
+      state.change(records => records.take_back(id, stamp))
     }
   }
 }

@@ -3,6 +3,7 @@ import extra/term_ui as ui
 import ./app { App, Tab }
 import ./artists_screen
 import ./consent_screen
+import ./documents_screen
 import ./look
 import ./paintings_screen
 import ./preview_screen
@@ -22,6 +23,7 @@ pub fn show(edit state: App) {
 
   ui.column(height: :fill, padding: (1, 0), () => {
     ui.column(height: :fill, () => show_screen(edit state))
+    show_reminder(state)
     if not state.folder_problem.is_empty() {
       ui.text(state.folder_problem, style: look.bad)
       if ui.every("publish", retry_interval) { state.publish() }
@@ -34,6 +36,16 @@ pub fn show(edit state: App) {
   })
 
   prompts.show(edit state)
+}
+
+fn show_reminder(state: App) {
+  count = state.survey.standings.count(standing => standing.needs_replacing)
+  if count > 0 {
+    ui.label(
+      "{count.with_noun("issued document needs", "issued documents need")} replacing. See Documents.",
+      style: look.bad,
+    )
+  }
 }
 
 fn show_screen(edit state: App) {
@@ -61,5 +73,6 @@ fn show_lists(edit state: App) {
   match state.tab {
     :paintings => paintings_screen.show(edit state)
     :artists => artists_screen.show(edit state)
+    :documents => documents_screen.show(edit state)
   }
 }

@@ -50,3 +50,30 @@ pub fn approved_words(passages: [Passage], kind: Kind) -> List<Text> {
 
   approved
 }
+
+// Tells a worker how an issued document differs from the one that would be written now.
+pub fn differences(was: Wording, now: Wording) -> List<Text> {
+  var lines = List<Text>()
+  withdrawn = was.story.count(words => not now.story.has(words))
+  added = now.story.count(words => not was.story.has(words))
+  if withdrawn > 0 {
+    lines.push("It has {withdrawn.with_noun("passage", "passages")} without consent now.")
+  }
+
+  if added > 0 {
+    lines.push("It lacks {added.with_noun("passage", "passages")} approved since.")
+  }
+
+  if lines.is_empty() and was.story != now.story {
+    lines.push("Its passages have been rearranged.")
+  }
+
+  for fact in Fact.all {
+    text = now.fact(fact)
+    if text != was.fact(fact) {
+      lines.push("{fact.label} is now {if text.is_empty() { "blank" } else { text }}.")
+    }
+  }
+
+  lines
+}

@@ -1,0 +1,86 @@
+// The issued documents: those that need replacing, or all of them.
+import extra/term_ui as ui
+import ./app { App }
+import ./look
+import ./page
+import ./prompts
+import ./register { IssueId }
+import ./survey { Survey }
+import ./wording { differences }
+
+const columns = [
+  ui.TableColumn { title: "No.", width: :fit, align: :right },
+  ui.TableColumn { title: "State", width: :fixed(11) },
+  ui.TableColumn { title: "Kind", width: :fixed(14) },
+  ui.TableColumn { title: "Catalog no.", width: :at_most(16) },
+  ui.TableColumn { title: "Went to" },
+]
+
+fn cell(surveyed: Survey, id: IssueId, column: Size) -> Text {
+  issued = surveyed.records.issued(id)
+  match column {
+    0 => "{id.number()}"
+    1 => surveyed.standing(id).title
+    2 => issued.wording.kind.title
+    3 => issued.wording.details.catalog_number
+    else => issued.destination
+  }
+}
+
+pub fn show(edit state: App) {
+  surveyed = copy state.survey
+  if ui.is_pressed(
+    :char('a'),
+    help: if state.shows_all_documents { "only to replace" } else { "all issued" },
+  ) {
+    state.shows_all_documents = not state.shows_all_documents
+    state.document_row = 0
+  }
+
+  ids = if state.shows_all_documents {
+    List.filled_by(surveyed.standings.size, at => IssueId(at)).reversed()
+  } else {
+    surveyed.value.to_replace()
+  }
+
+  look.heading(
+    if state.shows_all_documents { "All issued: {ids.size}" } else { "To replace: {ids.size}" }
+  )
+  if ids.is_empty() { return }
+
+  state.document_row = ui.table_list(
+    "documents",
+    columns,
+    ids.size,
+    state.document_row,
+    (row, column) => { ui.label(cell(surveyed.value, ids[row], column)) },
+  )
+
+  id = ids[state.document_row]
+  issued = surveyed.records.issued(id)
+  ui.separator()
+  ui.text(explain(surveyed.value, id).join("\n"))
+  if ui.is_pressed(:enter, help: "preview the replacement") {
+    state.screen = :preview(issued.painting)
+    state.preview_tab = Int(issued.wording.kind)
+  }
+
+  if issued.taken_back is none and ui.is_pressed(:char('t'), help: "taken back") {
+    state.prompt = prompts.take_back(id)
+  }
+}
+
+fn explain(surveyed: Survey, id: IssueId) -> List<Text> {
+  issued = surveyed.records.issued(id)
+  to = if issued.destination.is_empty() { "" } else { " to {issued.destination}" }
+  var lines: List<Text> = ["Issued {issued.on}{to}, as {page.file_name(id, issued)}."]
+  if issued.taken_back is some(stamp) {
+    lines.push("Taken back {stamp.on} by {stamp.by}.")
+  } else {
+    lines.append(
+      differences(issued.wording, surveyed.records.wording(issued.painting, issued.wording.kind))
+    )
+  }
+
+  lines
+}
