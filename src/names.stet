@@ -1,0 +1,111 @@
+// Finds withdrawn names in free text. Where it's in doubt it finds too much, since a person then
+// looks at the document.
+import unicode
+import ./story { Stamp }
+
+// A position in the register's list of withdrawals.
+pub type NameId = distinct Int
+
+// `name` is either the whole of `full_name` or one word of it.
+pub data Withdrawal { name: Text, full_name: Text, stamp: Stamp, restored: Stamp? = none }
+
+// A text's letters and digits, in lower case and without accents, and where each word starts.
+type Letters { bytes: List<u8> = [], starts: List<Size> = [] }
+
+fn is_apostrophe(char: Char) -> Bool { char is '\'' | '’' | 'ʼ' | 'ʻ' }
+
+fn is_letter(char: Char) -> Bool {
+  (unicode.is_letter(char) or unicode.is_digit(char)) and not is_apostrophe(char)
+}
+
+// Accents, underlines and invisible characters don't count, and don't end a word.
+fn is_ignored(char: Char) -> Bool {
+  unicode.category(char) is :nonspacing_mark | :spacing_mark | :enclosing_mark
+    or unicode.is_default_ignorable(char)
+}
+
+fn letters_of(text: Str) -> Letters {
+  var kept = "", starts = List<Size>(), is_in_word = false
+  for char in unicode.fold_full(unicode.nfkd(text)).chars {
+    if is_ignored(char) { continue }
+    if is_letter(char) {
+      if not is_in_word { starts.push(kept.size) }
+
+      // Spelling systems differ on how to write this sound.
+      if char == 'ŋ' { kept.add("ng") } else { kept.push_char(char) }
+    }
+
+    is_in_word = is_letter(char)
+  }
+
+  Letters { bytes: kept.into_bytes(), starts }
+}
+
+// Returns whether `name` begins at this word. It may run on into an ending, as in "Maryku". It may
+// also be broken up differently, as in "Mary-Anne" for "Maryanne", but if its last part is, then
+// the word has to end with it, or "to meet" would count as "Tom".
+fn Letters.has_at(self, word: Size, name: Letters) -> Bool {
+  start = @starts[word]
+  if not @bytes[start..].starts_with(name.bytes) { return false }
+
+  end = start + name.bytes.size
+  var last = word
+  while last + 1 < @starts.size and @starts[last + 1] < end { last += 1 }
+  end == (@starts.get(last + 1) else @bytes.size) or name.starts.has(@starts[last] - start)
+}
+
+pub fn has_letters(name: Str) -> Bool { not letters_of(name).bytes.is_empty() }
+
+fn words_of(name: Str) -> List<Text> {
+  parts = unicode.split_where(
+    name,
+    char => not (is_letter(char) or is_ignored(char) or is_apostrophe(char)),
+  )
+  parts.map(part => Text(part))
+}
+
+// Returns what to watch for when `name` is withdrawn: all of it, and each of its words apart from
+// initials and those that are kept in `new_name`.
+pub fn parts_to_withdraw(name: Str, new_name: Str) -> List<Text> {
+  var parts: List<Text> = [name], seen = words_of(new_name).map(word => letters_of(word).bytes)
+  seen.push(letters_of(name).bytes)
+  for word in words_of(name) {
+    key = letters_of(word).bytes
+    if key.size > 1 and not seen.has(key) {
+      parts.push(word)
+      seen.push(key)
+    }
+  }
+
+  parts
+}
+
+// The names that are withdrawn now, filed under their first byte.
+pub type Watchlist { by_initial: List<List<(NameId, Letters)>> }
+
+pub fn Watchlist.new(withdrawals: [Withdrawal]) -> Watchlist {
+  var by_initial = List.filled(256, List<(NameId, Letters)>())
+  for at, withdrawal in withdrawals {
+    name = letters_of(withdrawal.name)
+    if withdrawal.restored is none and name.bytes.first() is some(initial) {
+      by_initial[initial].push((NameId(at), name))
+    }
+  }
+
+  Watchlist { by_initial }
+}
+
+// Returns each name that's in any of the texts, once.
+pub fn Watchlist.found_in(self, texts: [Str]) -> List<NameId> {
+  var found = List<NameId>()
+  for text in texts {
+    letters = letters_of(text)
+    for word, start in letters.starts {
+      for (id, name) in @by_initial[letters.bytes[start]] {
+        if letters.has_at(word, name) { _ = found.push_unique(id) }
+      }
+    }
+  }
+
+  found
+}

@@ -1,0 +1,75 @@
+import time { Date }
+
+fn withdrawn(name: Str) -> Withdrawal {
+  on = Date.of(2027, 1, 7) else panic("that's a date")
+  Withdrawal { name, full_name: name, stamp: Stamp { by: "June", on } }
+}
+
+fn finds(name: Str, text: Str) -> Bool {
+  not Watchlist([withdrawn(name)]).found_in([text]).is_empty()
+}
+
+test "a name is found whatever its case, punctuation or ending" {
+  expect finds(
+    "Mary",
+    each(
+      "Mary",
+      "said MARY.",
+      "(mary)",
+      "Mary's",
+      "Maryku ngura",
+      "Mary-kenhe",
+      "old\nMary",
+      "Anne-Mary",
+      "ʼMaryʼ",
+    ),
+  )
+}
+
+test "accents, underlines and invisible characters don't hide a name" {
+  expect finds(
+    "Tjuḻa",
+    each(
+      "Tjula",
+      "Tjuḻa",
+      "Tjul\u{331}a",
+      "Tjul\u{332}a",
+      "Tju\u{200b}laku",
+      "Tju\u{ad}la",
+      "Ｔｊｕｌａ",
+    ),
+  )
+  expect finds("Tjula", "TJUḺA") and finds("Nangala", "Naŋala") and finds("Naŋala", "NANGALA")
+}
+
+test "a name is found however it's broken up" {
+  expect finds(
+    each("Mary Anne", "Mary-Anne", "Maryanne"),
+    each("Mary  Anne", "Mary-\nAnne's", "MaryAnne"),
+  )
+  expect finds(each("O'Brien", "OBrien"), each("O’Brien", "O Brien", "Obrien"))
+  expect finds("Mary Smith", "Mary Smithku")
+}
+
+test "a name isn't found in the middle of a word, or across the start of one" {
+  expect not finds("Mary", each("Rosemary", "primary", "Mar", "Marty", ""))
+  expect not finds("Tom", "to meet") and not finds("Mary Smith", "Mary Jones")
+}
+
+test "each name is reported once, and a restored one isn't" {
+  restored = Withdrawal { ..withdrawn("Smith"), restored: withdrawn("").stamp }
+  watched = Watchlist([withdrawn("Mary"), restored, withdrawn("Max"), withdrawn("Tom")])
+  expect watched.found_in(["Mary Smith", "Mary and Max"]) == [NameId(0), NameId(2)]
+}
+
+test "no text around a name can hide it" (before: Text, name: Text, after: Text) {
+  expect finds(name, "{before} {name}{after}") == has_letters(name)
+}
+
+expect parts_to_withdraw("Mary Napaljarri Smith", "Kumanjayi napaljarri")
+  == ["Mary Napaljarri Smith", "Mary", "Smith"]
+
+expect parts_to_withdraw("Mary-Anne J. O'Brien", "")
+  == ["Mary-Anne J. O'Brien", "Mary", "Anne", "O'Brien"]
+
+expect parts_to_withdraw("Tjuḻa", "") == ["Tjuḻa"]
