@@ -51,7 +51,7 @@ fn Letters.has_at(self, word: Size, name: Letters) -> Bool {
   end = start + name.bytes.size
   var last = word
   while last + 1 < @starts.size and @starts[last + 1] < end { last += 1 }
-  end == (@starts.get(last + 1) else @bytes.size) or name.starts.has(@starts[last] - start)
+  end == (@starts.get(last + 1) else @bytes.size) or name.starts.has(Size(@starts[last] - start))
 }
 
 pub fn has_letters(name: Str) -> Bool { not letters_of(name).bytes.is_empty() }
@@ -96,7 +96,7 @@ pub fn Watchlist.new(withdrawals: [Withdrawal]) -> Watchlist {
 }
 
 // Returns each name that's in any of the texts, once.
-pub fn Watchlist.found_in(self, texts: [Str]) -> List<NameId> {
+pub fn Watchlist.found_in(self, texts: [Text]) -> List<NameId> {
   var found = List<NameId>()
   for text in texts {
     letters = letters_of(text)

@@ -2,6 +2,7 @@
 import json { Json }
 import time { Date }
 import unicode
+import ./names { NameId, Watchlist, Withdrawal }
 import ./story { Decision, Kind, Passage, Stamp }
 import ./wording { Wording, approved_words }
 
@@ -25,7 +26,15 @@ pub data Details {
   size: Text = "",
 }
 
-pub data Painting { artist: ArtistId, details: Details, story: List<Passage> = [] }
+// Somebody read this exact wording, and let it go out with these withdrawn names found in it.
+pub data Review { wording: Wording, passed: List<NameId>, stamp: Stamp }
+
+pub data Painting {
+  artist: ArtistId,
+  details: Details,
+  story: List<Passage> = [],
+  reviews: List<Review> = [],
+}
 
 // A document that went out, and exactly what it said.
 pub data Issue {
@@ -43,6 +52,7 @@ pub table Refusal      | message: Str {
   no_words             | "A passage needs some words."
   control_character    | "The words have a control character in them, which can't be printed."
   already_taken_back   | "That document has been taken back already."
+  held                 | "It has a withdrawn name in it, so someone has to review it first."
 }
 
 // Nothing is ever removed from these lists, so an id lasts.
@@ -50,6 +60,7 @@ pub type Register {
   pub readonly artists: List<Artist> = [],
   pub readonly paintings: List<Painting> = [],
   pub readonly issues: List<Issue> = [],
+  pub readonly withdrawals: List<Withdrawal> = [],
 }
   // A file that breaks this is refused as it's read.
   claim every painting in @paintings { 0 <= Int(painting.artist) < @artists.size }
@@ -161,6 +172,43 @@ pub fn Register.wording(self, id: PaintingId, kind: Kind) -> Wording {
   }
 }
 
+pub fn Register.watchlist(self) -> Watchlist { Watchlist(@withdrawals) }
+
+// For each withdrawn name that's found in this wording, somebody has reviewed the very same
+// wording.
+pub spec fn is_cleared(records: Register, id: PaintingId, wording: Wording) -> Bool {
+  every name in records.watchlist().found_in(wording.texts()) {
+    any review in records.paintings[Int(id)].reviews {
+      review.wording == wording and review.passed.has(name)
+    }
+  }
+}
+
+// Returns the withdrawn names that hold this document back. The caller passes the watchlist so that
+// it can use one for many documents.
+pub fn Register.unreviewed(
+  self,
+  id: PaintingId,
+  wording: Wording,
+  watched: Watchlist,
+) -> List<NameId> {
+  proved require watched == @watchlist()
+  claim result.is_empty() == is_cleared(self, id, wording)
+
+  reviews = @painting(id).reviews
+  watched.found_in(wording.texts()).filter(name => {
+    not reviews.any(review => review.wording == wording and review.passed.has(name))
+  })
+}
+
+// Lets this document go out as it reads now.
+pub fn Register.review(edit self, id: PaintingId, kind: Kind, take stamp: Stamp) {
+  if is_blank(stamp.by) { fail Refusal.no_name }
+  wording = @wording(id, kind)
+  passed = @unreviewed(id, wording, @watchlist())
+  @paintings[Int(id)].reviews.push(Review { wording, passed, stamp })
+}
+
 pub fn Register.issue(
   edit self,
   painting: PaintingId,
@@ -168,11 +216,19 @@ pub fn Register.issue(
   destination: Str,
   on: Date,
 ) -> IssueId {
-  claim Int(result) == (old self).issues.size and @issues.size == Int(result) + 1
-  claim @issued(result).painting == painting
-    and @issued(result).wording == (old self).wording(painting, kind)
+  claim succeeds == is_cleared(old self, painting, (old self).wording(painting, kind))
+  claim if succeeds {
+    Int(result) == (old self).issues.size and @issues.size == Int(result) + 1
+  }
 
-  @issues.push(Issue { painting, wording: @wording(painting, kind), destination, on })
+  claim if succeeds {
+    @issued(result).painting == painting
+      and @issued(result).wording == (old self).wording(painting, kind)
+  }
+
+  wording = @wording(painting, kind)
+  if not @unreviewed(painting, wording, @watchlist()).is_empty() { fail Refusal.held }
+  @issues.push(Issue { painting, wording, destination, on })
   IssueId(@issues.size - 1)
 }
 
@@ -181,4 +237,24 @@ pub fn Register.take_back(edit self, id: IssueId, take stamp: Stamp) {
   if is_blank(stamp.by) { fail Refusal.no_name }
   if @issued(id).taken_back is not none { fail Refusal.already_taken_back }
   @issues[Int(id)].taken_back = stamp
+}
+
+// A name that's withdrawn already is added again. It's another person's this time, so the reviews
+// that passed it before don't count, and restoring it for one family doesn't speak for the other.
+// Returns what's now watched for.
+pub fn Register.withdraw_name(
+  edit self,
+  full_name: Str,
+  stamp: Stamp,
+  new_name: Str = "",
+) -> List<Text> {
+  if not names.has_letters(full_name) or is_blank(stamp.by) { fail Refusal.no_name }
+  parts = names.parts_to_withdraw(full_name, new_name)
+  for name in parts { @withdrawals.push(Withdrawal { name, full_name, stamp }) }
+  parts
+}
+
+pub fn Register.restore_name(edit self, id: NameId, take stamp: Stamp) {
+  if is_blank(stamp.by) { fail Refusal.no_name }
+  @withdrawals[Int(id)].restored = stamp
 }

@@ -1,6 +1,84 @@
-test "words with a control character are refused" {
+const painting = PaintingId(0)
+
+fn stamp(by: Str = "June") -> Stamp {
+  Stamp { by, on: Date.of(2027, 1, 7) else panic("that's a date") }
+}
+
+fn add_approved(edit records: Register, words: Str) {
+  at = records.add_passage(painting, words)
+  for kind in Kind.all {
+    records.decide(painting, at, Decision { kind, is_yes: true, stamp: stamp() })
+  }
+}
+
+// Tom's painting, after another artist's name has been withdrawn.
+fn without_mary() -> Register {
   var records = Register.new()
-  artist = records.add_artist(Artist { name: "Mary" })
-  id = records.add_painting(artist, Details { catalog_number: "1" })
-  expect records.add_passage(id, each("a\x00b", "a\rb", "a\x1b[2Jb")) fails :control_character
+  artist = records.add_artist(Artist { name: "Tom" })
+  _ = records.add_painting(artist, Details { catalog_number: "1" })
+  _ = records.withdraw_name("Mary Smith", stamp())
+  records
+}
+
+fn is_held(take records: Register, kind: Kind = :listing) -> Bool {
+  _ = records.issue(painting, kind, "", stamp().on) catch :held { return true }
+  false
+}
+
+test "words with a control character are refused" {
+  var records = without_mary()
+  expect records.add_passage(painting, each("a\x00b", "a\rb", "a\x1b[2Jb")) fails :control_character
+}
+
+test "a withdrawn name holds a document, whichever field it's in" {
+  var records = without_mary()
+  expect not is_held(records)
+
+  details = Details { catalog_number: "1" }
+  match each(0..8) {
+    0 => records.update_artist(ArtistId(0), Artist { name: "Tom Smith" })
+    1 => records.update_artist(ArtistId(0), Artist { name: "Tom", community: "Mary's outstation" })
+    2 => records.update_details(painting, Details { catalog_number: "MARY-1" })
+    3 => records.update_details(painting, Details { ..details, title: "For Mary" })
+    4 => records.update_details(painting, Details { ..details, year: "When Mary left" })
+    5 => records.update_details(painting, Details { ..details, medium: "Mary's ochre" })
+    6 => records.update_details(painting, Details { ..details, size: "As tall as Mary" })
+    else => add_approved(edit records, "Maryku ngura.")
+  }
+
+  expect is_held(records, each(Kind.all))
+}
+
+test "a name in a passage that's left out holds nothing" {
+  var records = without_mary()
+  _ = records.add_passage(painting, "Mary taught me.")
+  expect not is_held(records)
+}
+
+test "a review needs a reviewer, and frees just the document that was read" {
+  var records = without_mary()
+  add_approved(edit records, "Mary taught me.")
+  expect records.review(painting, :listing, stamp(" ")) fails :no_name
+
+  records.review(painting, :listing, stamp())
+  expect not is_held(records) and is_held(records, :certificate) and is_held(records, :wall_label)
+}
+
+test "a review doesn't cover other words, another name or a second withdrawal of the same one" {
+  var records = without_mary()
+  add_approved(edit records, "Mary taught me.")
+  records.review(painting, :listing, stamp())
+  match each(0..3) {
+    0 => add_approved(edit records, "She was my aunt.")
+    1 => _ = records.withdraw_name("Tom", stamp())
+    else => _ = records.withdraw_name("Mary Jones", stamp())
+  }
+
+  expect is_held(records)
+}
+
+test "a withdrawal needs a name that could be found, and somebody who asked for it" {
+  var records = without_mary()
+  expect records.withdraw_name(each("", " - "), stamp()) fails :no_name
+  expect records.withdraw_name("Tom", stamp("")) fails :no_name
 }

@@ -1,5 +1,6 @@
 // Which issued documents are still right. This is worked out once after each change.
-import ./register { Issue, IssueId, Register }
+import ./names { Watchlist }
+import ./register { Issue, IssueId, Register, is_cleared }
 import ./story { has_consent }
 
 pub table Standing | title: Str    | needs_replacing: Bool {
@@ -7,6 +8,13 @@ pub table Standing | title: Str    | needs_replacing: Bool {
   outdated         | "Out of date" | true
   current          | "Current"     | false
   taken_back       | "Taken back"  | false
+}
+
+// This document is still out, it would read the same if it were written now, and it could be.
+spec fn is_still_right(records: Register, issued: Issue) -> Bool {
+  issued.taken_back is none
+    and issued.wording == records.wording(issued.painting, issued.wording.kind)
+    and is_cleared(records, issued.painting, issued.wording)
 }
 
 // Every passage in this document has consent today, and it has the name that the artist prefers.
@@ -20,8 +28,14 @@ spec fn does_no_harm(records: Register, issued: Issue) -> Bool {
     }
 }
 
-fn standing_of(records: Register, issued: Issue) -> Standing {
+fn standing_of(records: Register, issued: Issue, watched: Watchlist) -> Standing {
+  proved require watched == records.watchlist()
+
   if issued.taken_back is not none { return :taken_back }
+  if not records.unreviewed(issued.painting, issued.wording, watched).is_empty() {
+    return :shows_withdrawn
+  }
+
   now = records.wording(issued.painting, issued.wording.kind)
   if issued.wording == now { return :current }
   if issued.wording.story.all(words => now.story.has(words)) { :outdated } else { :shows_withdrawn }
@@ -29,23 +43,23 @@ fn standing_of(records: Register, issued: Issue) -> Standing {
 
 pub type Survey { pub readonly records: Register, pub readonly standings: List<Standing> }
   claim @standings.size == @records.issues.size
-  claim every at in 0..@standings.size {
-    @standings[at] == standing_of(@records, @records.issues[at])
+  claim every at, issued in @records.issues {
+    (@standings[at] is :taken_back) == (issued.taken_back is not none)
+      and (@standings[at] is :current) == is_still_right(@records, issued)
   }
 
 pub fn Survey.new(take records: Register) -> Survey {
   claim result.records == records
 
-  standings = records.issues.map(issued => standing_of(records, issued))
+  watched = records.watchlist()
+  standings = records.issues.map(issued => standing_of(records, issued, watched))
   Survey { records, standings }
 }
 
 pub fn Survey.standing(self, id: IssueId) -> Standing {
   spec issued = @records.issued(id)
   claim (result is :taken_back) == (issued.taken_back is not none)
-  claim (result is :current)
-    == (issued.taken_back is none
-      and issued.wording == @records.wording(issued.painting, issued.wording.kind))
+  claim (result is :current) == is_still_right(@records, issued)
   claim if result is :current { does_no_harm(@records, issued) }
 
   @standings[Int(id)]

@@ -1,4 +1,5 @@
 import time { Date }
+import ./names { NameId }
 import ./register { Artist, ArtistId, Details, PaintingId }
 import ./story { Decision, Kind, Stamp }
 
@@ -80,4 +81,16 @@ test "writing a replacement doesn't take the old one off the wall" {
   records.take_back(IssueId(1), stamp())
   expect Survey(records).to_replace().is_empty()
   expect records.take_back(IssueId(1), stamp()) fails :already_taken_back
+}
+
+test "a withdrawn name makes each document that has it urgent, until it's reviewed or restored" {
+  var records = all_issued()
+  _ = records.withdraw_name("Mary", stamp())
+  expect Survey(records).standings.all(standing => standing is :shows_withdrawn)
+
+  records.review(painting, :listing, stamp())
+  expect Survey(records).standings == [:shows_withdrawn, :shows_withdrawn, :current]
+
+  records.restore_name(NameId(0), stamp())
+  expect Survey(records).to_replace().is_empty()
 }

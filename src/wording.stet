@@ -31,6 +31,14 @@ pub fn Wording.fact(self, fact: Fact) -> Str {
 // The facts that weren't left blank.
 pub fn Wording.facts(self) -> List<Fact> { Fact.all.filter(fact => not @fact(fact).is_empty()) }
 
+// Everything in the document that anybody typed.
+pub fn Wording.texts(self) -> List<Text> {
+  claim every fact: Fact { result.has(@fact(fact)) }
+  claim every words in @story { result.has(words) }
+
+  Fact.all.map(fact => Text(@fact(fact))) + @story
+}
+
 pub fn approved_words(passages: [Passage], kind: Kind) -> List<Text> {
   claim result == passages.filter(passage => passage.may_appear(kind)).map(passage => passage.words)
 
