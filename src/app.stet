@@ -14,6 +14,7 @@ pub table Tab | key: Char | title: Str {
   paintings   | '1'       | "Paintings"
   artists     | '2'       | "Artists"
   documents   | '3'       | "Documents"
+  names       | '4'       | "Withdrawn names"
 }
 
 pub type Screen = lists | story(PaintingId) | consent(PaintingId, Size) | preview(PaintingId)
@@ -33,6 +34,7 @@ pub type App {
   pub artist_row: Size = 0,
   pub document_row: Size = 0,
   pub shows_all_documents: Bool = false,
+  pub name_row: Size = 0,
   pub passage_row: Size = 0,
   pub question_row: Size = 0,
   pub preview_tab: Size = 0,

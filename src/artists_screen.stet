@@ -30,6 +30,10 @@ pub fn show(edit state: App) {
     state.prompt = prompts.add_painting(id, records.artist(id))
   }
 
+  if ui.is_pressed(:char('w'), help: "withdraw their name") {
+    state.prompt = prompts.replace_name(id, records.artist(id))
+  }
+
   if ui.is_pressed(:char('e'), help: "edit") {
     state.prompt = prompts.edit_artist(id, records.artist(id))
   }

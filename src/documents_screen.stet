@@ -77,6 +77,9 @@ fn explain(surveyed: Survey, id: IssueId) -> List<Text> {
   if issued.taken_back is some(stamp) {
     lines.push("Taken back {stamp.on} by {stamp.by}.")
   } else {
+    held =
+      surveyed.records.unreviewed(issued.painting, issued.wording, surveyed.records.watchlist())
+    if not held.is_empty() { lines.push("It has a withdrawn name.") }
     lines.append(
       differences(issued.wording, surveyed.records.wording(issued.painting, issued.wording.kind))
     )

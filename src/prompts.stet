@@ -1,6 +1,7 @@
 // Each form that the program can open: what it asks, and what's done with the answers.
 import ./app { App, NotDone }
 import ./form { Field, Form, field, long_field }
+import ./names { NameId }
 import ./page
 import ./register { Artist, ArtistId, Details, IssueId, PaintingId, Refusal }
 import ./story { Kind }
@@ -15,6 +16,9 @@ type Purpose =
   | decider(PaintingId, Size)
   | issue(PaintingId, Kind)
   | take_back(IssueId)
+  | replace_name(ArtistId)
+  | withdraw_name
+  | restore_name(NameId)
 
 pub type Prompt { purpose: Purpose, form: Form }
 
@@ -31,7 +35,9 @@ pub fn add_artist() -> Prompt {
 }
 
 pub fn edit_artist(id: ArtistId, artist: Artist) -> Prompt {
-  Prompt { purpose: :edit_artist(id), form: Form("Edit the artist", artist_fields(artist)) }
+  advice =
+    "This doesn't withdraw the old name. If it mustn't be used any more, press Esc and then w."
+  Prompt { purpose: :edit_artist(id), form: Form("Edit the artist", artist_fields(artist), advice) }
 }
 
 fn details_fields(details: Details) -> List<Field> {
@@ -109,6 +115,34 @@ pub fn take_back(id: IssueId) -> Prompt {
   }
 }
 
+pub fn replace_name(id: ArtistId, artist: Artist) -> Prompt {
+  advice = "The old name will be watched for in every document, and so will each word of it that the new name doesn't keep."
+  fields = [field("Name to use now"), field("Asked for by")]
+  Prompt {
+    purpose: :replace_name(id),
+    form: Form("Withdraw the name {artist.name}", fields, advice),
+  }
+}
+
+pub fn withdraw_name() -> Prompt {
+  advice = "This name, and each word of it, will be watched for in every document. Leave out any word that may still be used, such as a skin name."
+  fields = [field("Name to withdraw"), field("Asked for by")]
+  Prompt { purpose: :withdraw_name, form: Form("Withdraw a name", fields, advice) }
+}
+
+pub fn restore_name(id: NameId, name: Str) -> Prompt {
+  advice = "Just this line is restored. Any others that came from the same name stay withdrawn."
+  Prompt {
+    purpose: :restore_name(id),
+    form: Form("Restore {name}", [field("Asked for by")], advice),
+  }
+}
+
+fn report_withdrawn(edit state: App, parts: [Text]) {
+  state.notice = "Now watching for: {parts.join(", ")}."
+  state.name_row = 0
+}
+
 fn submit(edit state: App, prompt: Prompt) {
   filled = prompt.form
   match prompt.purpose {
@@ -149,6 +183,20 @@ fn submit(edit state: App, prompt: Prompt) {
     :take_back(id) => {
       stamp = state.stamp(filled.answer(0))
       state.change(records => records.take_back(id, stamp))
+    }
+    :replace_name(id) => {
+      stamp = state.stamp(filled.answer(1))
+      parts = state.change(records => records.replace_name(id, filled.answer(0), stamp))
+      report_withdrawn(edit state, parts)
+    }
+    :withdraw_name => {
+      stamp = state.stamp(filled.answer(1))
+      parts = state.change(records => records.withdraw_name(filled.answer(0), stamp))
+      report_withdrawn(edit state, parts)
+    }
+    :restore_name(id) => {
+      stamp = state.stamp(filled.answer(0))
+      state.change(records => records.restore_name(id, stamp))
     }
   }
 }

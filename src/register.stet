@@ -258,3 +258,12 @@ pub fn Register.restore_name(edit self, id: NameId, take stamp: Stamp) {
   if is_blank(stamp.by) { fail Refusal.no_name }
   @withdrawals[Int(id)].restored = stamp
 }
+
+// Gives an artist a new name and withdraws the old one. Returns what's now watched for.
+pub fn Register.replace_name(edit self, id: ArtistId, new_name: Str, stamp: Stamp) -> List<Text> {
+  if is_blank(new_name) { fail Refusal.no_name }
+  old_name = copy @artist(id).name
+  parts = @withdraw_name(old_name, stamp, new_name)
+  @artists[Int(id)].name = new_name
+  parts
+}

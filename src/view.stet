@@ -5,6 +5,7 @@ import ./artists_screen
 import ./consent_screen
 import ./documents_screen
 import ./look
+import ./names_screen
 import ./paintings_screen
 import ./preview_screen
 import ./prompts
@@ -74,5 +75,6 @@ fn show_lists(edit state: App) {
     :paintings => paintings_screen.show(edit state)
     :artists => artists_screen.show(edit state)
     :documents => documents_screen.show(edit state)
+    :names => names_screen.show(edit state)
   }
 }
