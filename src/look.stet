@@ -9,6 +9,7 @@ pub const strong = Style { bold: true }
 pub const muted = Style { dim: true }
 pub const good = Style { color: :green, bold: true }
 pub const bad = Style { color: :red, bold: true }
+pub const marked = Style { color: :red, reverse: true }
 pub const caution = Style { color: :yellow, bold: true }
 
 pub fn heading(text: Str) { ui.label(text, style: strong) }

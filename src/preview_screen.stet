@@ -1,11 +1,15 @@
 // Each of a painting's documents, as it would be written now.
 import extra/term_ui as ui
+import extra/tui { Run }
 import ./app { App }
 import ./look
+import ./names { Watchlist }
 import ./prompts
-import ./register { PaintingId }
+import ./register { PaintingId, Refusal }
 import ./story { Kind, Passage }
 import ./wording { Wording }
+
+const spaces = ascii_set(" \t\n")
 
 pub fn show(edit state: App, id: PaintingId) {
   surveyed = copy state.survey
@@ -13,28 +17,56 @@ pub fn show(edit state: App, id: PaintingId) {
   ui.tabs("kind", Kind.all.map(kind => kind.title), edit state.preview_tab, takes_focus: false)
   kind = Kind.all[state.preview_tab]
   ui.separator()
-  ui.scroll(kind.name, () => show_wording(records.wording(id, kind)))
+  shown = records.wording(id, kind)
+  watched = records.watchlist()
+  held = records.unreviewed(id, shown, watched).map(name => records.withdrawal(name).name)
+  ui.scroll(kind.name, () => show_wording(shown, watched))
   ui.separator()
   ui.text(left_out(records.painting(id).story, kind), style: look.muted)
 
-  if ui.is_pressed(:char('w'), help: "write") { state.prompt = prompts.issue(id, kind) }
+  if held.is_empty() {
+    if ui.is_pressed(:char('w'), help: "write") { state.prompt = prompts.issue(id, kind) }
+  } else {
+    ui.text("Held for review. Withdrawn names in it: {held.join(", ")}", style: look.bad)
+    if ui.is_pressed(:char('r'), help: "review") { state.prompt = prompts.review(id, kind, held) }
+    if ui.is_pressed(:char('w')) { state.notice = Refusal.held.message }
+  }
+
+  if ui.is_pressed(:char('e'), help: "edit the story") { state.open_painting(id) }
   if ui.is_pressed(:escape, help: "back") {
     state.screen = if state.tab is :documents { :lists } else { :story(id) }
   }
 }
 
-fn show_wording(shown: Wording) {
+fn show_wording(shown: Wording, watched: Watchlist) {
   for fact in shown.facts() {
     ui.row(gap: 1, () => {
       ui.label(fact.label, style: look.muted, width: :fixed(22))
-      ui.text(shown.fact(fact), width: :fill)
+      ui.styled_text(marked(shown.fact(fact), watched), width: :fill)
     })
   }
 
   for words in shown.story {
     look.blank_line()
-    ui.text(words)
+    ui.styled_text(marked(words, watched))
   }
+}
+
+// Highlights each word that has a withdrawn name in it, to show the reviewer where to look.
+fn marked(text: Str, watched: Watchlist) -> List<Run> {
+  var runs = List<Run>(), rest = text
+  while not rest.is_empty() {
+    end = rest.find_in(spaces) else rest.size
+    word = Text(rest[..end])
+    style = if watched.found_in([word]).is_empty() { look.plain } else { look.marked }
+    runs.push(Run { text: word, style })
+
+    next = rest.skip(end, spaces)
+    runs.push(Run { text: rest[end..next] })
+    rest = rest[next..]
+  }
+
+  runs
 }
 
 // This is for the worker. The document itself gives no sign that anything was left out.

@@ -82,3 +82,37 @@ test "a document leaves the folder while it's wrong, and nothing else there is t
   worker.press("{up}y")
   expect io.read_text("center/documents/0001-certificate.html").contains("One.")
 }
+
+// The worker is at the preview of a certificate whose story has the artist's withdrawn name.
+fn at_held_certificate() -> Worker {
+  var worker = Worker.with_story(["They call this Mary's rockhole."])
+  worker.press("\rthe artist\ryyy{escape}")
+  worker.press("2wKumanjayi Smith\rJune\r1\rp")
+  worker
+}
+
+test "a withdrawn name in the story is pointed out, and blocks writing until a review" {
+  var worker = at_held_certificate()
+  expect worker.sees("Held for review. Withdrawn names in it: Mary")
+  expect worker.highlighted.lines() == ["Certificate", "Mary's"]
+
+  worker.press("w\r")
+  expect worker.state.survey.records.issues.is_empty()
+
+  worker.press("rJune\rw\r")
+  expect io.read_text("center/documents/0001-certificate.html").contains("rockhole")
+
+  worker.press(right)
+  expect worker.sees("Held for review.")
+}
+
+test "a held document is freed by leaving the passage out" {
+  var worker = at_held_certificate()
+  worker.press("e\rJune\rn{escape}")
+  worker.press("pw\r")
+  expect not io.read_text("center/documents/0001-certificate.html").contains("Mary")
+}
+
+test "marking names never changes the words" (text: Text, withdrawals: List<names.Withdrawal>) {
+  expect marked(text, Watchlist(withdrawals)).map(run => run.text).join("") == text
+}

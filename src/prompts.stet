@@ -19,6 +19,7 @@ type Purpose =
   | replace_name(ArtistId)
   | withdraw_name
   | restore_name(NameId)
+  | review(PaintingId, Kind)
 
 pub type Prompt { purpose: Purpose, form: Form }
 
@@ -138,6 +139,14 @@ pub fn restore_name(id: NameId, name: Str) -> Prompt {
   }
 }
 
+pub fn review(id: PaintingId, kind: Kind, held: [Text]) -> Prompt {
+  advice = "Sign only if you've read all of this document, and it may go out as it is, with: {held.join(", ")}. If it may not, press Esc, and change its words or its consent."
+  Prompt {
+    purpose: :review(id, kind),
+    form: Form("Review: {kind.title}", [field("Reviewed by")], advice),
+  }
+}
+
 fn report_withdrawn(edit state: App, parts: [Text]) {
   state.notice = "Now watching for: {parts.join(", ")}."
   state.name_row = 0
@@ -197,6 +206,10 @@ fn submit(edit state: App, prompt: Prompt) {
     :restore_name(id) => {
       stamp = state.stamp(filled.answer(0))
       state.change(records => records.restore_name(id, stamp))
+    }
+    :review(id, kind) => {
+      stamp = state.stamp(filled.answer(0))
+      state.change(records => records.review(id, kind, stamp))
     }
   }
 }

@@ -84,6 +84,7 @@ pub fn Register.new() -> Register { Register {} }
 pub fn Register.artist(self, id: ArtistId) -> read Artist { @artists[Int(id)] }
 pub fn Register.painting(self, id: PaintingId) -> read Painting { @paintings[Int(id)] }
 pub fn Register.issued(self, id: IssueId) -> read Issue { @issues[Int(id)] }
+pub fn Register.withdrawal(self, id: NameId) -> read Withdrawal { @withdrawals[Int(id)] }
 
 fn is_blank(text: Str) -> Bool { unicode.trim(text).is_empty() }
 

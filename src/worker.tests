@@ -13,7 +13,12 @@ pub const right = "\x1b[C"
 pub const escape = "\x1b"
 pub const clear_field = "\x15"
 
-pub type Worker { pub state: App, pub session: ui.Session, pub screen: Text = "" }
+pub type Worker {
+  pub state: App,
+  pub session: ui.Session,
+  pub screen: Text = "",
+  pub highlighted: Text = "",
+}
 
 pub fn Worker.new(take records: Register = Register.new()) -> Worker {
   folder = Store("center")
@@ -41,6 +46,7 @@ pub fn Worker.press(edit self, keys: Str) {
   edit state = @state
   frame = @session.render((edit provider) => with ui.View = edit provider { view.show(edit state) })
   @screen = frame.text()
+  @highlighted = ui.highlighted_text(frame)
 }
 
 pub fn Worker.sees(self, text: Str) -> Bool { @screen.contains(text) }
