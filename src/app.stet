@@ -30,6 +30,8 @@ pub type App {
   pub readonly folder_problem: Text = "",
   pub screen: Screen = :lists,
   pub tab: Tab = :paintings,
+  // What the lists of paintings and artists are narrowed to.
+  pub readonly query: Text = "",
   pub painting_row: Size = 0,
   pub artist_row: Size = 0,
   pub document_row: Size = 0,
@@ -81,6 +83,18 @@ pub fn App.try_change(edit self, make: fn(edit Register) fails Refusal) -> Bool 
   }
 
   true
+}
+
+pub fn App.set_query(edit self, query: Str) {
+  @query = query
+  @painting_row = 0
+  @artist_row = 0
+}
+
+pub fn App.open_tab(edit self, tab: Tab) {
+  @screen = :lists
+  @tab = tab
+  if not @query.is_empty() { @set_query("") }
 }
 
 pub fn App.open_painting(edit self, id: PaintingId) {

@@ -1,8 +1,9 @@
 // The list of artists.
 import extra/term_ui as ui
 import ./app { App }
+import ./find
 import ./prompts
-import ./register { ArtistId }
+import ./register { ArtistId, Register }
 
 const columns = [
   ui.TableColumn { title: "Preferred name" },
@@ -15,17 +16,7 @@ pub fn show(edit state: App) {
   if ui.is_pressed(:char('n'), help: "new artist") { state.prompt = prompts.add_artist() }
   if records.artists.is_empty() { return ui.text("No artists yet. Press n to add one.") }
 
-  state.artist_row = ui.table_list(
-    "artists",
-    columns,
-    records.artists.size,
-    state.artist_row,
-    (row, column) => {
-      ui.label(if column == 0 { records.artists[row].name } else { records.artists[row].community })
-    },
-  )
-
-  id = ArtistId(state.artist_row)
+  id = choose(edit state, records) else return
   if ui.is_pressed(:enter, help: "new painting") {
     state.prompt = prompts.add_painting(id, records.artist(id))
   }
@@ -37,4 +28,26 @@ pub fn show(edit state: App) {
   if ui.is_pressed(:char('e'), help: "edit") {
     state.prompt = prompts.edit_artist(id, records.artist(id))
   }
+}
+
+// Draws the list, and returns the artist who is selected, unless a search has found nobody.
+fn choose(edit state: App, records: Register) -> ArtistId? {
+  ids = List.filled_by(records.artists.size, at => ArtistId(at)).filter(id => {
+    find.matches(state.query, [records.artist(id).name, records.artist(id).community])
+  })
+
+  find.show(edit state, ids.size)
+
+  state.artist_row = ui.table_list(
+    "artists",
+    columns,
+    ids.size,
+    state.artist_row,
+    (row, column) => {
+      artist = records.artist(ids[row])
+      ui.label(if column == 0 { artist.name } else { artist.community })
+    },
+  )
+
+  ids.get(state.artist_row)
 }

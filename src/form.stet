@@ -17,6 +17,8 @@ const long_field_rows = 10
 pub type Form {
   title: Text,
   advice: Text,
+  // What Enter does in the last field.
+  action: Text,
   fields: List<Field>,
   pub problem: Text = "",
   // What the fields held when the worker was warned that leaving would lose it.
@@ -25,8 +27,13 @@ pub type Form {
 
 pub type Outcome = open | submitted | canceled
 
-pub fn Form.new(title: Str, take fields: List<Field>, advice: Str = "") -> Form {
-  Form { title, advice, fields }
+pub fn Form.new(
+  title: Str,
+  take fields: List<Field>,
+  advice: Str = "",
+  action: Str = "save",
+) -> Form {
+  Form { title, advice, action, fields }
 }
 
 // Returns what's in the field at this position, without spaces around it.
@@ -59,7 +66,7 @@ pub fn Form.show(edit self) -> Outcome {
     }
 
     ui.text(@problem, style: ui.theme().error)
-    enter = if @fields.size > 1 { "next field, then save" } else { "save" }
+    enter = if @fields.size > 1 { "next field, then {@action}" } else { @action }
     new_line = if @fields.any(each => each.is_long) { "   Ctrl-J new line" } else { "" }
     ui.label("Enter {enter}{new_line}   Esc cancel", style: ui.theme().muted)
     if ui.is_pressed(:escape) and @try_to_leave() { outcome = :canceled }

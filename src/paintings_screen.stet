@@ -1,6 +1,7 @@
 // The catalog, with the newest painting first.
 import extra/term_ui as ui
 import ./app { App }
+import ./find
 import ./register { PaintingId, Register }
 
 const columns = [
@@ -22,13 +23,25 @@ pub fn show(edit state: App) {
   surveyed = copy state.survey
   records = surveyed.records
   if ui.is_pressed(:char('n'), help: "new painting") {
-    state.tab = :artists
+    state.open_tab(:artists)
     state.notice = "Choose the artist and press Enter, or press n to add them."
   }
 
   if records.paintings.is_empty() { return ui.text("No paintings yet. Press n to catalog one.") }
 
-  ids = List.filled_by(records.paintings.size, at => PaintingId(at)).reversed()
+  ids = List.filled_by(records.paintings.size, at => PaintingId(at)).reversed().filter(id => {
+    painting = records.painting(id)
+    artist = records.artist(painting.artist)
+    find.matches(state.query, [
+      painting.details.catalog_number,
+      painting.details.title,
+      artist.name,
+    ])
+  })
+
+  find.show(edit state, ids.size)
+  if ids.is_empty() { return }
+
   state.painting_row = ui.table_list(
     "paintings",
     columns,

@@ -20,6 +20,7 @@ type Purpose =
   | withdraw_name
   | restore_name(NameId)
   | review(PaintingId, Kind)
+  | find
 
 pub type Prompt { purpose: Purpose, form: Form }
 
@@ -147,6 +148,10 @@ pub fn review(id: PaintingId, kind: Kind, held: [Text]) -> Prompt {
   }
 }
 
+pub fn find() -> Prompt {
+  Prompt { purpose: :find, form: Form("Find", [field("Look for")], action: "find") }
+}
+
 fn report_withdrawn(edit state: App, parts: [Text]) {
   state.notice = "Now watching for: {parts.join(", ")}."
   state.name_row = 0
@@ -157,12 +162,13 @@ fn submit(edit state: App, prompt: Prompt) {
   match prompt.purpose {
     :add_artist => {
       id = state.change(records => records.add_artist(artist_from(filled)))
+      state.set_query("")
       state.artist_row = Int(id)
     }
     :edit_artist(id) => state.change(records => records.update_artist(id, artist_from(filled)))
     :add_painting(artist) => {
       id = state.change(records => records.add_painting(artist, details_from(filled)))
-      state.tab = :paintings
+      state.open_tab(:paintings)
       state.painting_row = 0
       state.open_painting(id)
     }
@@ -211,6 +217,7 @@ fn submit(edit state: App, prompt: Prompt) {
       stamp = state.stamp(filled.answer(0))
       state.change(records => records.review(id, kind, stamp))
     }
+    :find => state.set_query(filled.answer(0))
   }
 }
 

@@ -66,7 +66,7 @@ fn show_lists(edit state: App) {
         " {tab.key} {tab.title} ",
         style: if tab == state.tab { look.chosen } else { look.plain },
       )
-      if ui.is_pressed(:char(tab.key)) { state.tab = tab }
+      if ui.is_pressed(:char(tab.key)) { state.open_tab(tab) }
     },
   )
 
