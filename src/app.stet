@@ -17,7 +17,12 @@ pub table Tab | key: Char | title: Str {
   names       | '4'       | "Withdrawn names"
 }
 
-pub type Screen = lists | story(PaintingId) | consent(PaintingId, Size) | preview(PaintingId)
+pub type Screen =
+  | lists
+  | story(PaintingId)
+  | consent(PaintingId, Size)
+  | preview(PaintingId)
+  | reassign(PaintingId)
 
 pub type App {
   folder: Store,

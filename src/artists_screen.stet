@@ -2,8 +2,9 @@
 import extra/term_ui as ui
 import ./app { App }
 import ./find
+import ./look
 import ./prompts
-import ./register { ArtistId, Register }
+import ./register { ArtistId, PaintingId, Register }
 
 const columns = [
   ui.TableColumn { title: "Preferred name" },
@@ -27,6 +28,23 @@ pub fn show(edit state: App) {
 
   if ui.is_pressed(:char('e'), help: "edit") {
     state.prompt = prompts.edit_artist(id, records.artist(id))
+  }
+}
+
+// For a painting that was cataloged under the wrong artist.
+pub fn show_reassign(edit state: App, painting: PaintingId) {
+  surveyed = copy state.survey
+  look.heading("Whose painting is {surveyed.records.painting(painting).details.catalog_number}?")
+  ui.separator()
+  if choose(edit state, surveyed.records) is some(artist)
+      and ui.is_pressed(:enter, help: "reassign")
+      and state.try_change(records => records.reassign(painting, artist)) {
+    state.set_query("")
+    state.open_painting(painting)
+  }
+
+  if state.query.is_empty() and ui.is_pressed(:escape, help: "back") {
+    state.screen = :story(painting)
   }
 }
 

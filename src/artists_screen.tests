@@ -1,6 +1,6 @@
 import system { FakeDisk }
 import ./register { Artist }
-import ./worker { Worker, clear_field, escape }
+import ./worker { Worker, clear_field, down, escape }
 
 with Fs, Disk, FileInfo, FileControl = FakeDisk.new()
 
@@ -51,4 +51,15 @@ test "a change that can't be saved isn't made, and can be tried again" {
   Fs.free_bytes = 1 << 20
   worker.press("\r")
   expect worker.state.survey.records.artists == [Artist { name: "Mary Smith" }]
+}
+
+test "a painting under the wrong artist is reassigned, and its documents are listed" {
+  var worker = Worker.with_story([])
+  worker.press("pw\r{escape}")
+  worker.press(escape)
+  worker.press("2nTom Jones\r\r1\rr{down}{escape}")
+  expect worker.sees("Mary Smith · 2027")
+
+  worker.press("r{down}\r")
+  expect worker.sees("Tom Jones · 2027") and worker.sees("1 issued document needs replacing")
 }

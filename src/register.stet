@@ -123,6 +123,12 @@ pub fn Register.update_details(edit self, id: PaintingId, take details: Details)
   @paintings[Int(id)].details = details
 }
 
+pub fn Register.reassign(edit self, id: PaintingId, artist: ArtistId) {
+  require 0 <= Int(artist) < @artists.size
+
+  @paintings[Int(id)].artist = artist
+}
+
 // Words that couldn't be reproduced exactly are refused, and never tidied.
 fn check_words(words: Str) {
   if is_blank(words) { fail Refusal.no_words }

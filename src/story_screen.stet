@@ -29,6 +29,11 @@ pub fn show(edit state: App, id: PaintingId) {
     state.prompt = prompts.edit_painting(id, details)
   }
 
+  if ui.is_pressed(:char('r'), help: "reassign") {
+    state.set_query("")
+    state.screen = :reassign(id)
+  }
+
   if ui.is_pressed(:escape, help: "back") { state.screen = :lists }
 }
 

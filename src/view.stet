@@ -55,6 +55,7 @@ fn show_screen(edit state: App) {
     :story(id) => story_screen.show(edit state, id)
     :consent(id, at) => consent_screen.show(edit state, id, at)
     :preview(id) => preview_screen.show(edit state, id)
+    :reassign(id) => artists_screen.show_reassign(edit state, id)
   }
 }
 
