@@ -50,3 +50,5 @@ pub fn Worker.press(edit self, keys: Str) {
 }
 
 pub fn Worker.sees(self, text: Str) -> Bool { @screen.contains(text) }
+
+pub fn Worker.saved() -> Register { Store("center").load() }

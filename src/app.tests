@@ -1,0 +1,164 @@
+// Runs generated days at the art center, and compares the files and the list of replacements with
+// a plain model that's written from the spec.
+import io
+import system { FakeDisk }
+import ./register { Artist, ArtistId, Details, IssueId }
+import ./story { Decision, Kind }
+
+with Fs, Disk, FileInfo, FileControl = FakeDisk.new()
+
+// There are few choices, so that steps often meet.
+table Sentence | text: Str {
+  water        | "There is water here."
+  aunt         | "Mary showed me."
+  uncle        | "Tom and Mary came."
+}
+
+table Name | text: Str {
+  mary     | "Mary"
+  tom      | "Tom"
+  other    | "Kumanjayi"
+}
+
+type Step =
+  | answer(Bool, Kind, Bool)  // whether it's the second passage, where, and whether it's a yes
+  | reword(Bool, Sentence)
+  | rename(Name)
+  | withdraw(Name)
+  | review(Kind)
+  | write(Kind)
+  | take_back(u8)
+  | restart
+
+type Paper { kind: Kind, lines: List<Text> }
+
+type Model {
+  name: Text = "Mary",
+  passages: List<(Text, List<Kind>)>,
+  withdrawn: List<Text> = [],
+  // Each has how many withdrawals there had been by then.
+  reviewed: List<(Paper, Int)> = [],
+  // A document that has been taken back is none.
+  out: List<Paper?> = [],
+}
+
+fn Model.paper(self, kind: Kind) -> Paper {
+  var lines: List<Text> = [@name]
+  for (words, kinds) in @passages {
+    if kinds.has(kind) { lines.push(words) }
+  }
+
+  Paper { kind, lines }
+}
+
+fn Model.is_blocked(self, paper: Paper) -> Bool {
+  for at, name in @withdrawn {
+    is_reviewed = @reviewed.any(((seen, known)) => seen == paper and at < known)
+    if paper.lines.any(line => line.contains(name)) and not is_reviewed { return true }
+  }
+
+  false
+}
+
+fn Model.apply(edit self, step: Step) {
+  match step {
+    :answer(second, kind, is_yes) => {
+      edit kinds = @passages[position(second)].1
+      kinds.retain(other => other != kind)
+      if is_yes { kinds.push(kind) }
+    }
+    :reword(second, sentence) => if @passages[position(second)].0 != sentence.text {
+      @passages[position(second)] = (sentence.text, [])
+    }
+    :rename(name) => @name = name.text
+    :withdraw(name) => @withdrawn.push(name.text)
+    :review(kind) => @reviewed.push((@paper(kind), @withdrawn.size))
+    :write(kind) => if not @is_blocked(@paper(kind)) { @out.push(@paper(kind)) }
+    :take_back(pick) => if not @out.is_empty() { @out[Int(pick) % @out.size] = none }
+    :restart => {}
+  }
+}
+
+fn position(is_second: Bool) -> Size {
+  if is_second { 1 } else { 0 }
+}
+
+const painting = PaintingId(0)
+
+fn open_center() -> App {
+  folder = Store("center")
+  _lock = folder.lock()
+  App.new(folder, folder.load(), Zone.new_utc())
+}
+
+fn App.apply(edit self, step: Step) {
+  stamp = @stamp("June")
+  if step is :restart { self = open_center() }
+  _ = @try_change(records => match step {
+    :answer(second, kind, is_yes) =>
+      records.decide(painting, position(second), Decision { kind, is_yes, stamp })
+    :reword(second, sentence) => records.reword_passage(painting, position(second), sentence.text)
+    :rename(name) => records.update_artist(ArtistId(0), Artist { name: name.text })
+    :withdraw(name) => _ = records.withdraw_name(name.text, stamp)
+    :review(kind) => records.review(painting, kind, stamp)
+    :write(kind) => _ = records.issue(painting, kind, "", stamp.on)
+    :take_back(pick) => if not records.issues.is_empty() {
+      records.take_back(IssueId(Int(pick) % records.issues.size), stamp)
+    }
+    :restart => {}
+  })
+}
+
+// Returns the artist's name and the passages in a file.
+fn lines_in(name: Str) -> List<Text> {
+  var lines = List<Text>()
+  for line in io.read_text("center/documents/{name}").lines() {
+    if line.strip_prefix(`<dt>Artist</dt><dd class="artist">`) is some(rest) {
+      lines.push(rest.trim_suffix("</dd>"))
+    }
+
+    if line.strip_prefix("<p>") is some(rest) { lines.push(rest.trim_suffix("</p>")) }
+  }
+
+  lines
+}
+
+fn expect_agreement(state: App, model: Model) {
+  var right = List<List<Text>>(), wrong = List<Int>()
+  for at, slot in model.out {
+    paper = slot else continue
+    if paper == model.paper(paper.kind) and not model.is_blocked(paper) {
+      right.push(paper.lines)
+    } else {
+      wrong.push(at)
+    }
+  }
+
+  expect state.survey.records.issues.size == model.out.size
+  expect state.survey.value.to_replace().map(id => Int(id)).sorted() == wrong
+  expect io.list_names("center/documents").map(name => lines_in(name)) == right
+}
+
+type Day = List<Step> where it.size <= 30
+
+test "the files and the list of replacements always match a plain model" (day: Day) {
+  first: [Sentence] = [:water, :aunt]
+  var state = open_center()
+  var model = Model { passages: first.map(each => (Text(each.text), List<Kind>())) }
+  state.change(records => {
+    artist = records.add_artist(Artist { name: "Mary" })
+    _ = records.add_painting(artist, Details { catalog_number: "1" })
+    for sentence in first { _ = records.add_passage(painting, sentence.text) }
+  })
+
+  opening: List<Step> = [
+    :answer(false, :certificate, true),
+    :answer(true, :certificate, true),
+    :write(:certificate),
+  ]
+  for step in opening + day {
+    state.apply(step)
+    model.apply(step)
+    expect_agreement(state, model)
+  }
+}

@@ -1,0 +1,45 @@
+import system { FakeDisk }
+import ./worker { Worker, escape }
+
+with Fs, Disk, FileInfo, FileControl = FakeDisk.new()
+
+// A painting has a story, a document that needs replacing and a withdrawn name.
+fn busy_worker() -> Worker {
+  var worker = Worker.with_story(["One.", "Mary's place."])
+  worker.press("\rthe artist\ryyypw\r{escape}")
+  worker.press(escape)
+  worker.press("2wKumanjayi\rJune\r")
+  worker
+}
+
+// The keys that lead to each screen and to a dialog.
+const routes: List<Text> = [
+  "1", "2", "3", "4", "1\r", "1\rp", "1\rr", "1\rx", "1\ra", "1\r\rJune\r",
+]
+
+type Choices = List<u8> where it.size <= 60
+
+test "no keys or clicks crash it, or leave the disk behind the screen" (
+  route: u8,
+  choices: Choices,
+) {
+  var worker = busy_worker()
+  worker.press(routes[Int(route) % routes.size])
+  for choice in choices {
+    events = worker.session.active_events()
+    worker.session.send_event(events[choice % events.size])
+    worker.press("")
+  }
+
+  expect Worker.saved() == worker.state.survey.records
+}
+
+test "every screen can be drawn at any size" (columns: u8, rows: u8) {
+  var worker = busy_worker()
+  for keys in routes {
+    worker.press(keys)
+    worker.session.resize((Int(columns), Int(rows)))
+    worker.press("")
+    for _ in 0..3 { worker.press(escape) }
+  }
+}
