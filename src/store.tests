@@ -1,7 +1,7 @@
 // These tests run the real main on a simulated machine, to see what reaches its disk.
 import extra/tui
 import server/scenarios {
-  HostProcess, becomes_true, power_loss, read_file, start_command, write_file,
+  HostProcess, becomes_true, power_loss, read_file, start_command, wait, write_file,
 }
 import ./main as program
 
@@ -56,5 +56,66 @@ test "a register that's damaged, or from a later version, is left alone" with sc
     expect running.wait_for_exit(5s) == 1
     expect screen(running).contains("can't read the register")
     expect read_file("center/register.json") == saved
+  })
+}
+
+fn saved_register() -> Register {
+  json.decode_saved<Register>(read_file("center/register.json") else panic("the register is gone"))
+}
+
+fn document_files() -> List<Text> {
+  paths = scenarios.main_host().edit_disk(disk => disk.files.keys())
+  paths.filter(path => path.contains("documents/")).sorted()
+}
+
+// Types the keys into a program that may be killed at any point, and then opens it afresh.
+fn type_through_faults(running: HostProcess, keys: Str) {
+  simulate(() => {
+    running.type_text(keys)
+    wait(1s)
+  })
+
+  if running.exit_code() is none { running.signal(:kill) }
+  wait(1s)
+}
+
+// The program is at the story of a painting whose one passage may appear anywhere.
+fn with_approved_story() -> HostProcess {
+  running = open_program()
+  press(running, "2nMary Smith\r\r\r27-001\r\r\r\r\raOne.\r\rthe artist\ryyy", "listing: yes")
+  running
+}
+
+test "whatever fails while writing, no file is without its record, and none is partly written"
+    with scenarios {
+  on_machine(() => {
+    type_through_faults(with_approved_story(), "pw\r")
+    records = saved_register()
+    expect records.paintings[0].story[0].decisions.size == 3
+    expect document_files().is_empty() or records.issues.size == 1
+
+    _ = open_program()
+    expect document_files().size == records.issues.size
+    for at, issued in records.issues {
+      expect read_file("center/documents/0001-certificate.html")
+        == page.render(IssueId(at), issued).text()
+    }
+  })
+}
+
+test "whatever fails while consent is withdrawn, the next start has no file with the passage"
+    with scenarios {
+  on_machine(() => {
+    running = with_approved_story()
+    press(running, "pw\r", "Wrote")
+    press(running, "e\rJune\r", "Deciding: June")
+    type_through_faults(running, "n")
+    was_accepted = screen(running).contains("needs replacing")
+
+    reopened = open_program()
+    is_withdrawn = not saved_register().paintings[0].story[0].may_appear(:certificate)
+    expect is_withdrawn or not was_accepted
+    expect document_files().is_empty() == is_withdrawn
+    expect screen(reopened).contains("1 issued document needs replacing") == is_withdrawn
   })
 }

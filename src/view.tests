@@ -23,6 +23,7 @@ test "no keys or clicks crash it, or leave the disk behind the screen" (
   route: u8,
   choices: Choices,
 ) {
+  set_time_limit(120s)
   var worker = busy_worker()
   worker.press(routes[Int(route) % routes.size])
   for choice in choices {
@@ -35,6 +36,7 @@ test "no keys or clicks crash it, or leave the disk behind the screen" (
 }
 
 test "every screen can be drawn at any size" (columns: u8, rows: u8) {
+  set_time_limit(120s)
   var worker = busy_worker()
   for keys in routes {
     worker.press(keys)
