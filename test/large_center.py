@@ -1,0 +1,93 @@
+#!/usr/bin/env python3
+"""Runs the built program, $PROGRAM, on years of records, and prints how long each step takes.
+
+Pass a number of paintings to try another size.
+"""
+import fcntl
+import json
+import os
+import pty
+import re
+import select
+import struct
+import subprocess
+import sys
+import termios
+import time
+
+PAINTINGS = int(sys.argv[1]) if len(sys.argv) > 1 else 1000
+ARTISTS = 200
+KINDS = ["certificate", "wall_label", "listing"]
+STAMP = {"by": "the artist", "on": "2027-01-07"}
+SENTENCE = "The women walked from Uluṟu to the rockhole, and sat down there to sing all night. "
+
+
+def make_register():
+    """Each painting has a story of 180 words and two documents. One in ten mentions Maisie."""
+    artists = [{"name": f"Painter {n}"} for n in range(ARTISTS)]
+    decisions = [{"kind": kind, "is_yes": True, "stamp": STAMP} for kind in KINDS]
+    paintings, issues = [], []
+    for n in range(PAINTINGS):
+        story = [f"{part} of {n}. {SENTENCE * 4}" for part in range(3)]
+        if n % 10 == 0:
+            story.append("Maisie showed me.")
+        details = {"catalog_number": f"C-{n}", "title": "Rockhole"}
+        passages = [{"words": words, "decisions": decisions} for words in story]
+        paintings.append({"artist": n % ARTISTS, "details": details, "story": passages})
+        for kind in KINDS[:2]:
+            wording = {"kind": kind, "artist": artists[n % ARTISTS], "details": details, "story": story}
+            issues.append({"painting": n, "wording": wording, "destination": "", "on": STAMP["on"]})
+
+    names = [f"{chr(ord('A') + n % 26)}xname{n}" for n in range(300)]
+    withdrawals = [{"name": name, "full_name": name, "stamp": STAMP} for name in names]
+    return {"artists": artists, "paintings": paintings, "issues": issues, "withdrawals": withdrawals}
+
+
+def letters(output):
+    """Leaves out escape sequences, and spaces, since the program may move the cursor past those."""
+    return re.sub(rb"\x1b\[[0-9;?]*[A-Za-z]| ", b"", output)
+
+
+def press(step, keys, expected):
+    """Types the keys, and then Ctrl-L so that the whole screen is sent, and waits for the text."""
+    started, output = time.monotonic(), b""
+    if keys:
+        os.write(keyboard, keys.encode() + b"\x0c")
+    while letters(expected.encode()) not in letters(output):
+        assert select.select([keyboard], [], [], 120)[0], f"{step}: it didn't show {expected}"
+        output += os.read(keyboard, 65536)
+    print(f"{step}: {time.monotonic() - started:.2f} s")
+
+
+os.mkdir("center")
+with open("center/register.json", "w") as file:
+    json.dump(make_register(), file)
+
+keyboard, terminal = pty.openpty()
+fcntl.ioctl(terminal, termios.TIOCSWINSZ, struct.pack("4H", 24, 80, 0, 0))
+program = subprocess.Popen([os.environ["PROGRAM"], "center"], stdin=terminal, stdout=terminal)
+os.close(terminal)
+try:
+    press("start, and write every file", "", "quit")
+    assert len(os.listdir("center/documents")) == 2 * PAINTINGS
+
+    press("find", f"/C-{PAINTINGS - 1}\r", "Found 1")
+    press("open", "\r\rJune\r", "Deciding: June")
+    press("record a no", "n", "1 issued document needs")
+    press("leave", "yy", "add passage")
+    press("back", "\x1b[27u", "Paintings")
+
+    wrong = 1 + 2 * len(range(0, PAINTINGS, 10))
+    press("withdraw a name", "4wMaisie\rJune\r", f"{wrong} issued documents need")
+    press("list the documents", "3", f"To replace: {wrong}")
+    assert len(os.listdir("center/documents")) == 2 * PAINTINGS - wrong
+
+    os.write(keyboard, b"q")
+    try:
+        while os.read(keyboard, 65536):
+            pass
+    except OSError:
+        pass  # On Linux, this is how a read says that the program has closed the terminal.
+    assert program.wait() == 0
+finally:
+    program.kill()
