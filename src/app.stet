@@ -64,7 +64,7 @@ pub fn App.change<R>(edit self, make: fn(edit Register) -> R fails Refusal) -> R
   var changed = copy @survey.records
   made = make(edit changed) catch refusal { fail NotDone { message: refusal.message } }
   @folder.save(changed) catch e { fail NotDone { message: "Not saved: {e}" } }
-  @survey = Frozen.of(Survey(changed))
+  @survey = Frozen.of(@survey.value.after_change(changed))
   @publish()
   made
 }

@@ -134,6 +134,7 @@ fn expect_agreement(state: App, model: Model) {
     }
   }
 
+  expect state.survey.standings == Survey(state.survey.records).standings
   expect state.survey.records.issues.size == model.out.size
   expect state.survey.value.to_replace().map(id => Int(id)).sorted() == wrong
   expect io.list_names("center/documents").map(name => lines_in(name)) == right

@@ -46,11 +46,16 @@ pub fn Store.publish(self, surveyed: Survey, first_new: Size) {
   )
 
   // Removals come first, since they matter more and work on a full disk.
+  var has_removed = false
   for at, name in names {
     if surveyed.standing(IssueId(at)) is not :current and present.has(name) {
-      io.remove("{@documents()}/{name}")
+      io.remove("{@documents()}/{name}", durable: false)
+      has_removed = true
     }
   }
+
+  // One name can affect thousands of files, so they share a sync.
+  if has_removed { io.sync(@documents()) }
 
   for at, name in names {
     if surveyed.standing(IssueId(at)) is :current and (at >= first_new or not present.has(name)) {

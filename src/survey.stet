@@ -56,6 +56,36 @@ pub fn Survey.new(take records: Register) -> Survey {
   Survey { records, standings }
 }
 
+// Like `new`, for the register after a change. Looking for names takes most of the time, so this
+// keeps the standing of each document that the change didn't touch.
+pub fn Survey.after_change(self, take records: Register) -> Survey {
+  claim result.records == records
+
+  if records.withdrawals != @records.withdrawals { return Survey(records) }
+
+  watched = records.watchlist()
+  var standings = List<Standing>()
+  for at, issued in records.issues {
+    standings.push(
+      if is_untouched(@records, records, at) {
+        @standings[at]
+      } else {
+        standing_of(records, issued, watched)
+      }
+    )
+  }
+
+  Survey { records, standings }
+}
+
+// Whether the document at this position, its painting and its artist are all as they were.
+fn is_untouched(was: Register, now: Register, at: Size) -> Bool {
+  if at >= was.issues.size or was.issues[at] != now.issues[at] { return false }
+  id = now.issues[at].painting
+  artist = now.painting(id).artist
+  was.painting(id) == now.painting(id) and was.artist(artist) == now.artist(artist)
+}
+
 pub fn Survey.standing(self, id: IssueId) -> Standing {
   spec issued = @records.issued(id)
   claim (result is :taken_back) == (issued.taken_back is not none)

@@ -78,7 +78,7 @@ try:
     press("back", "\x1b[27u", "Paintings")
 
     wrong = 1 + 2 * len(range(0, PAINTINGS, 10))
-    press("withdraw a name", "4wMaisie\rJune\r", f"{wrong} issued documents need")
+    press("withdraw a name", "4wMaisie\rJune\r", f"{wrong:,} issued documents need")
     press("list the documents", "3", f"To replace: {wrong}")
     assert len(os.listdir("center/documents")) == 2 * PAINTINGS - wrong
 
