@@ -25,6 +25,10 @@ pub fn show(edit state: App, id: PaintingId) {
   ui.text(left_out(records.painting(id).story, kind), style: look.muted)
 
   if held.is_empty() {
+    if records.painting(id).reviews.last_where(review => review.wording == shown) is some(review) {
+      ui.text("Reviewed {review.stamp.on} by {review.stamp.by}.", style: look.good)
+    }
+
     if ui.is_pressed(:char('w'), help: "write") { state.prompt = prompts.issue(id, kind) }
   } else {
     ui.text("Held for review. Withdrawn names in it: {held.join(", ")}", style: look.bad)

@@ -101,6 +101,7 @@ test "a withdrawn name in the story is pointed out, and blocks writing until a r
 
   worker.press("rJune\rw\r")
   expect io.read_text("center/documents/0001-certificate.html").contains("rockhole")
+  expect worker.sees("by June.")
 
   worker.press(right)
   expect worker.sees("Held for review.")
