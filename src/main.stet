@@ -19,6 +19,18 @@ data Options {
 
 Options is cli.Cli { folder as "FOLDER" }
 
+// Only two functions put anything in a file. One saves the register, and the other has to be given
+// a document that's on record and still right.
+claim never uses files except [
+  files.read,
+  io.lock,
+  io.make_folders,
+  io.remove,
+  io.sync,
+  Store.save,
+  Store.write_document,
+]
+
 type Failure { message: LogLine }
 
 // How long the program has to finish after a signal such as SIGTERM.
