@@ -25,3 +25,30 @@
 4. When we change a permission or a name, every issued document that is now wrong is listed, and
    stays listed until someone records that it has been taken back.
 5. Nothing goes out without being on record, and that record is never lost or rewritten.
+
+## Other rules that a user would notice
+
+- A painting's details and its artist's name need no consent, and go on all three documents. A blank
+  one is left out. Only the name and the catalog number are required.
+- Catalog numbers are unique, whatever their case. Artists may share a name.
+- Artists and paintings can't be deleted. A painting can be reassigned, and keeps its answers.
+- Who is deciding is asked once each time that a painting is opened. It's kept with each answer,
+  with the local date. There's no sign-in, so it's whatever the worker types.
+- The answer that was recorded last stands, whatever the dates say. Earlier ones are kept until the
+  passage is reworded or removed.
+- Spaces and line breaks in a passage are kept. One that's blank, or has a control character other
+  than a tab or a line break, is refused.
+- A document gives no sign that a passage was left out, and may have no story at all.
+- Each write is a new document with its own number, so each copy can be tracked down.
+- Writing a replacement doesn't take the old document off the list. Taking it back does, for good.
+  So does undoing the change, or a review of a document that still reads the same, and then its
+  file comes back.
+- Words that were issued or reviewed stay in the register after their passage is removed.
+- A review covers one painting's document of one kind, for as long as it reads exactly the same.
+  If a name is withdrawn a second time, as for a namesake, it needs a new review.
+- A withdrawn name isn't looked for in the middle of a word, so "Mary" doesn't hold "Rosemary".
+- A document's file that has gone missing is written again. Other files in `documents/` are left
+  alone. While that folder can't be put right, every screen says so, and it's tried every 5 seconds.
+- A change that can't be saved isn't made, and its form stays open. If the disk fails at the very
+  end of a save, the change may still be there at the next start.
+- Leaving a form with typing in it takes Esc or Ctrl-C twice. Closing the terminal loses that typing.
