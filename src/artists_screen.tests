@@ -1,6 +1,6 @@
 import system { FakeDisk }
-import ./register { Artist }
-import ./worker { Worker, clear_field, down, escape }
+import ./register { Artist, Details }
+import ./worker { Worker, catalog, clear_field, down, escape }
 
 with Fs, Disk, FileInfo, FileControl = FakeDisk.new()
 
@@ -62,4 +62,28 @@ test "a painting under the wrong artist is reassigned, and its documents are lis
 
   worker.press("r{down}\r")
   expect worker.sees("Tom Jones · 2027") and worker.sees("1 issued document needs replacing")
+}
+
+test "each key acts on the selected artist, and nobody else" {
+  (choice, at) = each((down, 1), ("{down}{down}", 2), ("/Ada\r", 2))
+  id = ArtistId(at)
+  var expected = catalog()
+  var worker = Worker(expected)
+  worker.press("2{choice}")
+  match each(0..3) {
+    0 => {
+      worker.press("e{clear_field}Kumanjayi\r\r")
+      expected.update_artist(id, Artist { name: "Kumanjayi" })
+    }
+    1 => {
+      worker.press("wKumanjayi\rJune\r")
+      _ = expected.replace_name(id, "Kumanjayi", worker.stamp())
+    }
+    else => {
+      worker.press("\rC-3\r\r\r\r\r")
+      _ = expected.add_painting(id, Details { catalog_number: "C-3" })
+    }
+  }
+
+  expect Worker.saved() == expected
 }

@@ -1,5 +1,5 @@
 import system { FakeDisk }
-import ./worker { Worker, down, escape }
+import ./worker { Worker, catalog, down, escape }
 
 with Fs, Disk, FileInfo, FileControl = FakeDisk.new()
 
@@ -65,4 +65,27 @@ test "the end of a long passage can be read before answering" {
 
   worker.press("\x1b[6~")
   expect worker.sees("The end.") and worker.state.question_row == 0
+}
+
+test "an answer is recorded for the painting, the passage and the question on the screen" {
+  (n, at, kind) = (each(0..3), each(0..3), each(Kind.all))
+  is_yes = each(true, false)
+  var expected = catalog()
+  var worker = Worker.at_painting(expected, n)
+  worker.press("{down.repeat(at)}\rJune\r{down.repeat(Int(kind))}")
+  expect worker.sees("part {at} of story {n}.") and worker.highlighted.contains(kind.place)
+
+  worker.press(if is_yes { "y" } else { "n" })
+  expected.decide(PaintingId(n), at, Decision { kind, is_yes, stamp: worker.stamp() })
+  expect Worker.saved() == expected
+}
+
+test "the selected passage is still the one asked about once it's known who is deciding" {
+  var expected = catalog()
+  var worker = Worker.at_painting(expected, 1)
+  worker.press("\rJune\r{escape}")
+  worker.press("{down}\rwTom\rn")
+  stamp = worker.state.stamp("Tom")
+  expected.decide(PaintingId(1), 1, Decision { kind: :certificate, is_yes: false, stamp })
+  expect Worker.saved() == expected
 }

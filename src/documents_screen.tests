@@ -1,6 +1,7 @@
 import io
 import system { FakeDisk }
-import ./worker { Worker, clear_field, down, escape, right }
+import ./register { PaintingId }
+import ./worker { Worker, catalog, clear_field, down, escape, right }
 
 with Fs, Disk, FileInfo, FileControl = FakeDisk.new()
 
@@ -40,4 +41,41 @@ test "a change of preferred name lists each document, and says why" {
   worker.press(escape)
   worker.press("2e{clear_field}Mary Napaljarri\r\r3")
   expect worker.sees("To replace: 2") and worker.sees("Artist is now Mary Napaljarri.")
+}
+
+// Returns a worker who has selected a row in one of the two lists, and the document in that row.
+// Document 1 is current, 2 is out of date and 3 is urgent.
+fn at_each_row() -> (Worker, IssueId) {
+  var records = catalog()
+  records.swap_passages(PaintingId(2), 0, 1)
+  records.remove_passage(PaintingId(0), 0)
+  (keys, at) = each(("", 2), (down, 1), ("a", 2), ("a{down}", 1), ("a{down}{down}", 0))
+  var worker = Worker(records)
+  worker.press("3{keys}")
+  (worker, IssueId(at))
+}
+
+test "t takes back the selected document, and changes nothing else" {
+  var (worker, id) = at_each_row()
+  var expected = copy worker.state.survey.records
+  expect worker.highlighted.contains("Place {Int(id)}") and worker.sees("to Place {Int(id)}, as")
+
+  worker.press("t")
+  expect worker.sees("Document {Int(id) + 1} has been taken back")
+
+  worker.press("June\r")
+  expected.take_back(id, worker.stamp())
+  expect Worker.saved() == expected
+}
+
+test "Enter leads to a replacement for the selected document's painting and kind" {
+  var (worker, id) = at_each_row()
+  var expected = copy worker.state.survey.records
+  replaced = copy expected.issued(id)
+  worker.press("\r")
+  expect worker.sees(replaced.wording.details.catalog_number)
+
+  worker.press("wThe shop\r")
+  _ = expected.issue(replaced.painting, replaced.wording.kind, "The shop", worker.stamp().on)
+  expect Worker.saved() == expected
 }

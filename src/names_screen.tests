@@ -1,6 +1,6 @@
 import io
 import system { FakeDisk }
-import ./worker { Worker, escape }
+import ./worker { Worker, catalog, down, escape, last_year }
 
 with Fs, Disk, FileInfo, FileControl = FakeDisk.new()
 
@@ -43,4 +43,15 @@ test "a relative's name is withdrawn, caught in a story and restored" {
   worker.press("rhis family\r")
   expect worker.sees("Restored") and not worker.sees("needs replacing")
   expect io.list_names("center/documents") == ["0001-certificate.html"]
+}
+
+test "r restores the selected withdrawal, and not a namesake's" {
+  row = each(0..3)
+  var records = catalog()
+  for name in ["Maisie", "Jack", "Maisie"] { _ = records.withdraw_name(name, last_year()) }
+  var worker = Worker(records), expected = copy records.withdrawals
+  worker.press("4{down.repeat(row)}rJune\r")
+  expected[2 - row].restored = worker.stamp()
+  expect Worker.saved().withdrawals == expected
+  expect worker.sees("3 issued documents need") and io.list_names("center/documents").is_empty()
 }

@@ -1,6 +1,6 @@
 import io
 import system { FakeDisk }
-import ./worker { Worker, escape, right, up }
+import ./worker { Worker, catalog, down, escape, last_year, right, up }
 
 with Fs, Disk, FileInfo, FileControl = FakeDisk.new()
 
@@ -116,4 +116,27 @@ test "a held document is freed by leaving the passage out" {
 
 test "marking names never changes the words" (text: Text, withdrawals: List<names.Withdrawal>) {
   expect marked(text, Watchlist(withdrawals)).map(run => run.text).join("") == text
+}
+
+test "r reviews the document that's shown, and w writes it" {
+  (n, kind) = (each(0..3), each(Kind.all))
+  var expected = catalog()
+  _ = expected.withdraw_name("Maisie", last_year())
+  var worker = Worker.at_painting(expected, n)
+  worker.press("p{right.repeat(Int(kind))}")
+  expect worker.highlighted.starts_with(kind.title) and worker.sees("of story {n}.")
+
+  worker.press("r")
+  expect worker.sees("Review: {kind.title}")
+
+  worker.press("June\rwThe shop\r")
+  expected.review(PaintingId(n), kind, worker.stamp())
+  _ = expected.issue(PaintingId(n), kind, "The shop", worker.stamp().on)
+  expect Worker.saved() == expected
+}
+
+test "e opens the story of the painting that's previewed" {
+  var worker = Worker(catalog())
+  worker.press("3a{down}\re")
+  expect worker.state.screen == :story(PaintingId(2))
 }

@@ -1,5 +1,6 @@
 import system { FakeDisk }
-import ./worker { Worker, clear_field, down, escape, up }
+import ./register { ArtistId, Details }
+import ./worker { Worker, catalog, clear_field, down, escape, up }
 
 with Fs, Disk, FileInfo, FileControl = FakeDisk.new()
 
@@ -50,4 +51,44 @@ test "a passage is removed only after a yes" {
 
   worker.press("xy")
   expect words(worker).is_empty() and worker.sees("No story yet.")
+}
+
+test "each key changes the open painting and the selected passage, and nothing else" {
+  n = each(1, 2)
+  id = PaintingId(n)
+  var expected = catalog()
+  var worker = Worker.at_painting(expected, n)
+  worker.press(down)
+  match each(0..7) {
+    0 => {
+      worker.press("aMore.\r")
+      _ = expected.add_passage(id, "More.")
+    }
+    1 => {
+      worker.press("e More.\r")
+      expected.reword_passage(id, 1, "Maisie told part 1 of story {n}. More.")
+    }
+    2 => {
+      worker.press("-")
+      expected.swap_passages(id, 1, 0)
+    }
+    3 => {
+      worker.press("+")
+      expected.swap_passages(id, 1, 2)
+    }
+    4 => {
+      worker.press("xy")
+      expected.remove_passage(id, 1)
+    }
+    5 => {
+      worker.press("d\rKapi\r\r\r\r")
+      expected.update_details(id, Details { catalog_number: "C-{n}", title: "Kapi" })
+    }
+    else => {
+      worker.press("r{down}\r")
+      expected.reassign(id, ArtistId(1))
+    }
+  }
+
+  expect Worker.saved() == expected
 }

@@ -1,10 +1,12 @@
 // A worker at the keyboard, for the tests of each screen. There's no terminal, and each test file
 // provides a fake disk.
+import time { Date }
 import zone { Zone }
 import extra/term_ui as ui
 import ./app { App }
-import ./register { Register }
+import ./register { Artist, ArtistId, Details, PaintingId, Register }
 import ./store { Store }
+import ./story { Decision, Kind, Stamp }
 import ./view
 
 pub const up = "\x1b[A"
@@ -52,3 +54,41 @@ pub fn Worker.press(edit self, keys: Str) {
 pub fn Worker.sees(self, text: Str) -> Bool { @screen.contains(text) }
 
 pub fn Worker.saved() -> Register { Store("center").load() }
+
+// What's recorded when the worker types "June" today.
+pub fn Worker.stamp(self) -> Stamp { @state.stamp("June") }
+
+pub fn last_year() -> Stamp {
+  Stamp { by: "the artist", on: Date.of(2026, 5, 1) else panic("that's a date") }
+}
+
+// There are three of everything, and no id matches another by luck, so a key that acts on the wrong
+// one shows. Every passage is approved. The documents are C-1's listing, C-2's certificate and
+// C-0's wall label.
+pub fn catalog() -> Register {
+  var records = Register.new()
+  for name in ["Mary Smith", "Tom Jones", "Ada West"] { _ = records.add_artist(Artist { name }) }
+  for n in 0..3 {
+    id = records.add_painting(ArtistId((n + 1) % 3), Details { catalog_number: "C-{n}" })
+    for part in 0..3 {
+      at = records.add_passage(id, "Maisie told part {part} of story {n}.")
+      for kind in Kind.all {
+        records.decide(id, at, Decision { kind, is_yes: true, stamp: last_year() })
+      }
+    }
+  }
+
+  for n in 0..3 {
+    painting = PaintingId((n + 1) % 3)
+    _ = records.issue(painting, Kind.all[(n + 2) % 3], "Place {n}", last_year().on)
+  }
+
+  records
+}
+
+// The worker has opened the catalog's painting C-n.
+pub fn Worker.at_painting(take records: Register, n: Size) -> Worker {
+  var worker = Worker(records)
+  worker.press("{down.repeat(2 - n)}\r")
+  worker
+}
