@@ -1,5 +1,6 @@
+import io
 import system { FakeDisk }
-import ./worker { Worker, catalog, down, escape }
+import ./worker { Worker, catalog, down, escape, right, up }
 
 with Fs, Disk, FileInfo, FileControl = FakeDisk.new()
 
@@ -88,4 +89,11 @@ test "the selected passage is still the one asked about once it's known who is d
   stamp = worker.state.stamp("Tom")
   expected.decide(PaintingId(1), 1, Decision { kind: :certificate, is_yes: false, stamp })
   expect Worker.saved() == expected
+}
+
+test "a no for words that were entered twice keeps both out of the document" {
+  var worker = Worker.with_story(["One.", "One."])
+  worker.press("{up}\rthe artist\ryyy{down}\rnyypw\r{right}w\r")
+  expect not io.read_text("center/documents/0001-certificate.html").contains("One.")
+  expect io.read_text("center/documents/0002-wall-label.html").count("One.") == 2
 }

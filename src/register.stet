@@ -36,6 +36,28 @@ pub data Painting {
   reviews: List<Review> = [],
 }
 
+pub Painting is Json {
+  version = 2
+  fn upgrade(take old: PaintingV1) -> Painting {
+    Painting {
+      artist: old.artist,
+      details: old.details,
+      story: story.with_refusals_shared(old.story),
+      reviews: old.reviews,
+    }
+  }
+}
+
+// A painting as it was saved when a no didn't reach other passages with the same words.
+data PaintingV1 {
+  artist: ArtistId,
+  details: Details,
+  story: List<Passage> = [],
+  reviews: List<Review> = [],
+}
+
+pub PaintingV1 is Json
+
 // A document that went out, and exactly what it said.
 pub data Issue {
   painting: PaintingId,
@@ -162,7 +184,7 @@ pub fn Register.remove_passage(edit self, id: PaintingId, at: Size) {
 
 pub fn Register.decide(edit self, id: PaintingId, at: Size, take decision: Decision) {
   if is_blank(decision.stamp.by) { fail Refusal.no_name }
-  @paintings[Int(id)].story[at].decide(decision)
+  story.record_answer(edit @paintings[Int(id)].story, at, decision)
 }
 
 // Returns what this document would say if it were written now.

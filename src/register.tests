@@ -82,3 +82,50 @@ test "a withdrawal needs a name that could be found, and somebody who asked for 
   expect records.withdraw_name(each("", " - "), stamp()) fails :no_name
   expect records.withdraw_name("Tom", stamp("")) fails :no_name
 }
+
+fn answer(edit records: Register, at: Size, is_yes: Bool) {
+  records.decide(painting, at, Decision { kind: :listing, is_yes, stamp: stamp() })
+}
+
+test "a no reaches the same words, whatever their case or spacing, and outlasts its passage" {
+  var records = without_mary()
+  for words in ["Uluṟu is here.", "Uluṟu is here. And more."] { add_approved(edit records, words) }
+  _ = records.add_passage(painting, each("Uluṟu is here.", " ULUṞU  is\nhere. "))
+  answer(edit records, 2, false)
+  match each(0..3) {
+    0 => records.remove_passage(painting, 2)
+    1 => records.reword_passage(painting, 2, "Something else.")
+    else => {}
+  }
+
+  expect records.wording(painting, :listing).story == ["Uluṟu is here. And more."]
+  expect records.wording(painting, :certificate).story.size == 2
+}
+
+test "a yes is for one passage, even if another has the same words" {
+  var records = without_mary()
+  for _ in 0..2 { _ = records.add_passage(painting, "One.") }
+  if each(true, false) { answer(edit records, 0, false) }
+  answer(edit records, 1, true)
+  expect records.wording(painting, :listing).story == ["One."]
+
+  reopened = json.decode_saved<Register>(json.encode(records))
+  expect reopened == records
+}
+
+test "in a register from before a no reached the same words, the no stands" {
+  said = `"stamp":{"by":"June","on":"2027-01-07"}`
+  yes = `{"kind":"listing","is_yes":true,` + said + `},{"kind":"certificate","is_yes":true,` + said
+  no = `{"kind":"listing","is_yes":false,` + said
+  passages = [("One.", yes), ("One.", no), ("Two.", yes)].map(((words, answers)) => {
+    `{"words":"` + words + `","decisions":[` + answers + `}]}`
+  })
+
+  saved = `{"artists":[{"name":"Tom"}],"paintings":[{"artist":0,"details":{"catalog_number":"1"},`
+    + `"story":[`
+    + (if each(true, false) { passages } else { passages.reversed() }).join(",")
+    + `]}]}`
+  records = json.decode_saved<Register>(saved)
+  expect records.wording(painting, :listing).story == ["Two."]
+  expect records.wording(painting, :certificate).story.sorted() == ["One.", "Two."]
+}

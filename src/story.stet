@@ -1,6 +1,7 @@
 // The passages of an artist's account, and what has been agreed about each.
 import json { Json }
 import time { Date }
+import unicode
 
 // The kinds of document that a passage could appear in.
 pub table Kind | title: Str       | place: Str {
@@ -69,4 +70,39 @@ pub fn Passage.reword(edit self, words: Str) {
   }
 
   if words != @words { self = Passage.new(words) }
+}
+
+// Two texts with the same key are the same words, since nobody could hear a difference in case or
+// spacing.
+pub fn words_key(words: Str) -> Text { unicode.name_key(words).words().list().join(" ") }
+
+// Records an answer about one passage of a story. A yes is for that passage alone, but a no is
+// about the words, wherever the story has them. It's kept with each of those passages, so that it
+// still stands if this one is removed or reworded.
+pub fn record_answer(edit passages: List<Passage>, at: Size, decision: Decision) {
+  key = words_key(passages[at].words)
+  for other in 0..passages.size {
+    if other == at or (not decision.is_yes and words_key(passages[other].words) == key) {
+      passages[other].decide(decision)
+    }
+  }
+}
+
+// For a story that was saved when a no reached only one passage. Where the same words have a yes
+// and a no, nothing says which came last, so the no stands.
+pub fn with_refusals_shared(passages: [Passage]) -> List<Passage> {
+  var settled = copy passages
+  for refused in passages {
+    for kind in Kind.all {
+      decision = refused.latest(kind) else continue
+      if decision.is_yes { continue }
+      for edit passage in settled {
+        if passage.may_appear(kind) and words_key(passage.words) == words_key(refused.words) {
+          passage.decide(decision)
+        }
+      }
+    }
+  }
+
+  settled
 }
