@@ -3,7 +3,7 @@ import json { Json }
 import time { Date }
 import unicode
 import ./names { NameId, Watchlist, Withdrawal }
-import ./story { Decision, Kind, Passage, Stamp }
+import ./story { Decision, Kind, Passage, Stamp, has_consent, is_answered }
 import ./wording { Wording, approved_words }
 
 // Each id is a position in one of the register's lists.
@@ -92,6 +92,32 @@ pub type Register {
   // who took it back, and only once.
   claim every method { keeps_issues((old self).issues, @issues) }
 
+  // Only `decide` gives consent. Nothing else adds an answer, drops one from a passage, or moves it
+  // to other words or to another painting.
+  claim every method except [decide] { adds_no_answers((old self).paintings, @paintings) }
+
+  // A story is changed only by the operations that are for that, and each has its own claims.
+  claim every method except [add_passage, reword_passage, swap_passages, remove_passage, decide] {
+    keeps_stories((old self).paintings, @paintings)
+  }
+
+spec fn adds_no_answers(before: [Painting], after: [Painting]) -> Bool {
+  every at, painting in after {
+    every passage in painting.story {
+      passage.decisions.is_empty() or (at < before.size and before[at].story.has(passage))
+    }
+  }
+}
+
+spec fn keeps_stories(before: [Painting], after: [Painting]) -> Bool {
+  before.size <= after.size and every at, painting in before { after[at].story == painting.story }
+}
+
+spec fn keeps_other_paintings(before: [Painting], after: [Painting], id: PaintingId) -> Bool {
+  before.size == after.size
+    and every at, painting in before { at == Int(id) or after[at] == painting }
+}
+
 spec fn keeps_issues(before: [Issue], after: [Issue]) -> Bool {
   before.size <= after.size and every at in 0..before.size {
     after[at] == Issue { ..before[at], taken_back: after[at].taken_back }
@@ -107,6 +133,8 @@ pub fn Register.artist(self, id: ArtistId) -> read Artist { @artists[Int(id)] }
 pub fn Register.painting(self, id: PaintingId) -> read Painting { @paintings[Int(id)] }
 pub fn Register.issued(self, id: IssueId) -> read Issue { @issues[Int(id)] }
 pub fn Register.withdrawal(self, id: NameId) -> read Withdrawal { @withdrawals[Int(id)] }
+
+spec fn Register.story_of(self, id: PaintingId) -> [Passage] { @paintings[Int(id)].story }
 
 fn is_blank(text: Str) -> Bool { unicode.trim(text).is_empty() }
 
@@ -163,6 +191,14 @@ fn check_words(words: Str) {
 
 // Returns the new passage's position in the story.
 pub fn Register.add_passage(edit self, id: PaintingId, words: Str) -> Size {
+  require 0 <= Int(id) < @paintings.size
+
+  spec before = (old self).story_of(id)
+  claim keeps_other_paintings(old @paintings, @paintings, id)
+  claim if succeeds {
+    result == before.size and @story_of(id) == before + [Passage.new(words)]
+  }
+
   check_words(words)
   edit passages = @paintings[Int(id)].story
   passages.push(Passage.new(words))
@@ -170,19 +206,64 @@ pub fn Register.add_passage(edit self, id: PaintingId, words: Str) -> Size {
 }
 
 pub fn Register.reword_passage(edit self, id: PaintingId, at: Size, words: Str) {
+  require 0 <= Int(id) < @paintings.size
+
+  spec before = (old self).story_of(id)
+  claim keeps_other_paintings(old @paintings, @paintings, id)
+  claim @story_of(id).size == before.size
+    and every other, was in before { other == at or @story_of(id)[other] == was }
+  claim if succeeds { @story_of(id)[at].words == words }
+  claim if succeeds and words == before[at].words { @story_of(id) == before }
+  claim if succeeds and words != before[at].words { @story_of(id)[at].decisions.is_empty() }
+
   check_words(words)
   @paintings[Int(id)].story[at].reword(words)
 }
 
 pub fn Register.swap_passages(edit self, id: PaintingId, first: Size, second: Size) {
+  spec before = (old self).story_of(id)
+  claim keeps_other_paintings(old @paintings, @paintings, id)
+  claim @story_of(id)[first] == before[second] and @story_of(id)[second] == before[first]
+  claim @story_of(id).size == before.size
+    and every at, was in before { at == first or at == second or @story_of(id)[at] == was }
+
   @paintings[Int(id)].story.swap(first, second)
 }
 
 pub fn Register.remove_passage(edit self, id: PaintingId, at: Size) {
+  spec before = (old self).story_of(id)
+  claim keeps_other_paintings(old @paintings, @paintings, id)
+  claim @story_of(id) == before[..at] + before[at + 1..]
+
   _ = @paintings[Int(id)].story.remove(at)
 }
 
 pub fn Register.decide(edit self, id: PaintingId, at: Size, take decision: Decision) {
+  require 0 <= Int(id) < @paintings.size
+
+  spec before = (old self).story_of(id)
+  claim keeps_other_paintings(old @paintings, @paintings, id)
+  claim fails == is_blank(decision.stamp.by)
+  claim if succeeds {
+    is_answered(before, @story_of(id), at, decision)
+  } else {
+    @story_of(id) == before
+  }
+
+  // The only consent that's new is a yes, for the passage and the kind that were asked about.
+  claim every other, passage in @story_of(id) {
+    every kind: Kind {
+      if has_consent(passage, kind) and not has_consent(before[other], kind) {
+        other == at and kind == decision.kind and decision.is_yes
+      }
+    }
+  }
+
+  // After a yes the document has those words, and after a no it doesn't.
+  claim if succeeds {
+    approved_words(@story_of(id), decision.kind).has(before[at].words) == decision.is_yes
+  }
+
   if is_blank(decision.stamp.by) { fail Refusal.no_name }
   story.record_answer(edit @paintings[Int(id)].story, at, decision)
 }

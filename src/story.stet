@@ -76,10 +76,32 @@ pub fn Passage.reword(edit self, words: Str) {
 // spacing.
 pub fn words_key(words: Str) -> Text { unicode.name_key(words).words().list().join(" ") }
 
+// The answer was added to the passage at `at`, and a no also to those with the same words. Nothing
+// else changed.
+pub spec fn is_answered(before: [Passage], after: [Passage], at: Size, decision: Decision) -> Bool {
+  at < before.size and after.size == before.size and every other, was in before {
+    is_reached =
+      other == at or (not decision.is_yes and words_key(was.words) == words_key(before[at].words))
+    after[other].words == was.words
+      and after[other].decisions
+        == if is_reached { was.decisions + [decision] } else { was.decisions }
+  }
+}
+
 // Records an answer about one passage of a story. A yes is for that passage alone, but a no is
 // about the words, wherever the story has them. It's kept with each of those passages, so that it
 // still stands if this one is removed or reworded.
 pub fn record_answer(edit passages: List<Passage>, at: Size, decision: Decision) {
+  spec before = old passages
+  claim is_answered(before, passages, at, decision)
+
+  // After a no, those words have no consent anywhere in the story.
+  claim if not decision.is_yes {
+    every passage in passages {
+      if passage.words == before[at].words { not has_consent(passage, decision.kind) }
+    }
+  }
+
   key = words_key(passages[at].words)
   for other in 0..passages.size {
     if other == at or (not decision.is_yes and words_key(passages[other].words) == key) {
@@ -88,9 +110,19 @@ pub fn record_answer(edit passages: List<Passage>, at: Size, decision: Decision)
   }
 }
 
+spec fn gives_no_consent(before: [Passage], after: [Passage]) -> Bool {
+  after.size == before.size and every at, was in before {
+    after[at].words == was.words and every kind: Kind {
+      if has_consent(after[at], kind) { has_consent(was, kind) }
+    }
+  }
+}
+
 // For a story that was saved when a no reached only one passage. Where the same words have a yes
 // and a no, nothing says which came last, so the no stands.
 pub fn with_refusals_shared(passages: [Passage]) -> List<Passage> {
+  claim gives_no_consent(passages, result)
+
   var settled = copy passages
   for refused in passages {
     for kind in Kind.all {
