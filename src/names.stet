@@ -42,8 +42,8 @@ fn letters_of(text: Str) -> Letters {
 }
 
 // Returns whether `name` begins at this word. It may run on into an ending, as in "Maryku". It may
-// also be broken up differently, as in "Mary-Anne" for "Maryanne", but if its last part is, then
-// the word has to end with it, or "to meet" would count as "Tom".
+// also be broken up differently, as in "Mary-Anne" for "Maryanne", but not so that just its last
+// letter begins a longer word, or "to meet" would count as "Tom".
 fn Letters.has_at(self, word: Size, name: Letters) -> Bool {
   start = @starts[word]
   if not @bytes[start..].starts_with(name.bytes) { return false }
@@ -51,7 +51,9 @@ fn Letters.has_at(self, word: Size, name: Letters) -> Bool {
   end = start + name.bytes.size
   var last = word
   while last + 1 < @starts.size and @starts[last + 1] < end { last += 1 }
-  end == (@starts.get(last + 1) else @bytes.size) or name.starts.has(Size(@starts[last] - start))
+  end - @starts[last] > 1
+    or end == (@starts.get(last + 1) else @bytes.size)
+    or name.starts.has(Size(@starts[last] - start))
 }
 
 pub fn has_letters(name: Str) -> Bool { not letters_of(name).bytes.is_empty() }

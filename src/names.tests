@@ -51,6 +51,11 @@ test "a name is found however it's broken up" {
   expect finds("Mary Smith", "Mary Smithku")
 }
 
+test "a name that's broken up differently is found with an ending too" {
+  expect finds("Maryanne", each("Mary-Anneku", "Mary Anneku"))
+  expect finds("OBrien", "O’Brienku") and finds("Maryjo", "Mary-Joku")
+}
+
 test "a name isn't found in the middle of a word, or across the start of one" {
   expect not finds("Mary", each("Rosemary", "primary", "Mar", "Marty", ""))
   expect not finds("Tom", "to meet") and not finds("Mary Smith", "Mary Jones")
