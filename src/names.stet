@@ -45,8 +45,12 @@ fn letters_of(text: Str) -> Letters {
 // also be broken up differently, as in "Mary-Anne" for "Maryanne", but not so that just its last
 // letter begins a longer word, or "to meet" would count as "Tom".
 fn Letters.has_at(self, word: Size, name: Letters) -> Bool {
+  claim if result {
+    name.bytes.size > 0 and name.bytes[0] == @bytes[@starts[word]]
+  }
+
   start = @starts[word]
-  if not @bytes[start..].starts_with(name.bytes) { return false }
+  if name.bytes.is_empty() or not @bytes[start..].starts_with(name.bytes) { return false }
 
   end = start + name.bytes.size
   var last = word
@@ -82,32 +86,117 @@ pub fn parts_to_withdraw(name: Str, new_name: Str) -> List<Text> {
   parts
 }
 
+spec fn Letters.has_name(self, name: Letters) -> Bool {
+  any word in 0..@starts.size { @has_at(word, name) }
+}
+
+// The name is withdrawn now, and it's at some word of one of the texts. This is the plain search
+// that a Watchlist speeds up.
+pub spec fn is_found(withdrawal: Withdrawal, texts: [Text]) -> Bool {
+  withdrawal.restored is none
+    and any text in texts { letters_of(text).has_name(letters_of(withdrawal.name)) }
+}
+
 // The names that are withdrawn now, filed under their first byte.
-pub type Watchlist { by_initial: List<List<(NameId, Letters)>> }
+pub type Watchlist {
+  by_initial: List<List<(NameId, Letters)>>,
+  pub readonly withdrawals: ProofOnly<List<Withdrawal>>,
+}
+  claim is_index(@by_initial, @withdrawals)
+
+spec fn is_index(by_initial: [List<(NameId, Letters)>], withdrawals: [Withdrawal]) -> Bool {
+  by_initial.size == 256
+    and (every filed in by_initial {
+      every entry in filed {
+        at = Int(entry.0)
+        0 <= at < withdrawals.size
+          and withdrawals[at].restored is none
+          and entry.1 == letters_of(withdrawals[at].name)
+          and entry.1.bytes.size > 0
+      }
+    })
+    and every at, withdrawal in withdrawals {
+      name = letters_of(withdrawal.name)
+      if withdrawal.restored is none and name.bytes.size > 0 {
+        any entry in by_initial[name.bytes[0]] { Int(entry.0) == at }
+      }
+    }
+}
 
 pub fn Watchlist.new(withdrawals: [Withdrawal]) -> Watchlist {
+  claim result.withdrawals == withdrawals
+
   var by_initial = List.filled(256, List<(NameId, Letters)>())
   for at, withdrawal in withdrawals {
+    invariant is_index(by_initial, withdrawals[..at])
+
     name = letters_of(withdrawal.name)
     if withdrawal.restored is none and name.bytes.first() is some(initial) {
       by_initial[initial].push((NameId(at), name))
     }
   }
 
-  Watchlist { by_initial }
+  Watchlist { by_initial, withdrawals: proof_only(withdrawals) }
+}
+
+// This is the id of a withdrawal that hasn't been restored.
+spec fn Watchlist.is_watched(self, id: NameId) -> Bool {
+  0 <= Int(id) < @withdrawals.size and @withdrawals[Int(id)].restored is none
 }
 
 // Returns each name that's in any of the texts, once.
 pub fn Watchlist.found_in(self, texts: [Text]) -> List<NameId> {
+  claim every id: NameId {
+    result.has(id) == (0 <= Int(id) < @withdrawals.size and is_found(@withdrawals[Int(id)], texts))
+  }
+
   var found = List<NameId>()
-  for text in texts {
-    letters = letters_of(text)
-    for word, start in letters.starts {
-      for (id, name) in @by_initial[letters.bytes[start]] {
-        if letters.has_at(word, name) { _ = found.push_unique(id) }
-      }
+  for at, text in texts {
+    invariant every id: NameId {
+      found.has(id) == (@is_watched(id) and is_found(@withdrawals[Int(id)], texts[..at]))
     }
+
+    @find_in(letters_of(text), edit found)
   }
 
   found
+}
+
+fn Watchlist.find_in(self, letters: Letters, edit found: List<NameId>) {
+  claim every id: NameId {
+    found.has(id)
+      == ((old found).has(id)
+        or (@is_watched(id) and letters.has_name(letters_of(@withdrawals[Int(id)].name))))
+  }
+
+  for word in 0..letters.starts.size {
+    invariant every id: NameId {
+      found.has(id)
+        == ((old found).has(id)
+          or (@is_watched(id) and any done in 0..word {
+            letters.has_at(done, letters_of(@withdrawals[Int(id)].name))
+          }))
+    }
+
+    @find_at(letters, word, edit found)
+  }
+}
+
+fn Watchlist.find_at(self, letters: Letters, word: Size, edit found: List<NameId>) {
+  claim every id: NameId {
+    found.has(id)
+      == ((old found).has(id)
+        or (@is_watched(id) and letters.has_at(word, letters_of(@withdrawals[Int(id)].name))))
+  }
+
+  filed = @by_initial[letters.bytes[letters.starts[word]]]
+  for at, (id, name) in filed {
+    invariant every other: NameId {
+      found.has(other)
+        == ((old found).has(other)
+          or any entry in filed[..at] { entry.0 == other and letters.has_at(word, entry.1) })
+    }
+
+    if letters.has_at(word, name) { _ = found.push_unique(id) }
+  }
 }

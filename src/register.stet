@@ -2,7 +2,7 @@
 import json { Json }
 import time { Date }
 import unicode
-import ./names { NameId, Watchlist, Withdrawal }
+import ./names { NameId, Watchlist, Withdrawal, is_found }
 import ./story { Decision, Kind, Passage, Stamp, has_consent, is_answered }
 import ./wording { Wording, approved_words }
 
@@ -282,16 +282,24 @@ pub fn Register.wording(self, id: PaintingId, kind: Kind) -> Wording {
   }
 }
 
-pub fn Register.watchlist(self) -> Watchlist { Watchlist(@withdrawals) }
+pub fn Register.watchlist(self) -> Watchlist {
+  claim result.withdrawals == @withdrawals
 
-// For each withdrawn name that's found in this wording, somebody has reviewed the very same
-// wording.
-pub spec fn is_cleared(records: Register, id: PaintingId, wording: Wording) -> Bool {
-  every name in records.watchlist().found_in(wording.texts()) {
-    any review in records.paintings[Int(id)].reviews {
+  Watchlist(@withdrawals)
+}
+
+// This name is withdrawn and is found in this wording, and nobody has reviewed the very same
+// wording for it.
+pub spec fn is_held_by(records: Register, id: PaintingId, wording: Wording, name: NameId) -> Bool {
+  0 <= Int(name) < records.withdrawals.size
+    and is_found(records.withdrawals[Int(name)], wording.texts())
+    and not any review in records.paintings[Int(id)].reviews {
       review.wording == wording and review.passed.has(name)
     }
-  }
+}
+
+pub spec fn is_cleared(records: Register, id: PaintingId, wording: Wording) -> Bool {
+  every name: NameId { not is_held_by(records, id, wording, name) }
 }
 
 // Returns the withdrawn names that hold this document back. The caller passes the watchlist so that
@@ -302,7 +310,8 @@ pub fn Register.unreviewed(
   wording: Wording,
   watched: Watchlist,
 ) -> List<NameId> {
-  proved require watched == @watchlist()
+  proved require watched.withdrawals == @withdrawals
+  claim every name: NameId { result.has(name) == is_held_by(self, id, wording, name) }
   claim result.is_empty() == is_cleared(self, id, wording)
 
   reviews = @painting(id).reviews

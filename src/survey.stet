@@ -1,6 +1,6 @@
 // Which issued documents are still right. This is worked out once after each change.
-import ./names { Watchlist }
-import ./register { Issue, IssueId, Register, is_cleared }
+import ./names { NameId, Watchlist }
+import ./register { Issue, IssueId, Register, is_cleared, is_held_by }
 import ./story { has_consent }
 
 pub table Standing | title: Str    | needs_replacing: Bool {
@@ -12,8 +12,12 @@ pub table Standing | title: Str    | needs_replacing: Bool {
 
 // This document is still out, it would read the same if it were written now, and it could be.
 spec fn is_still_right(records: Register, issued: Issue) -> Bool {
+  painting = records.paintings[Int(issued.painting)]
+  approved = painting.story.filter(passage => has_consent(passage, issued.wording.kind))
   issued.taken_back is none
-    and issued.wording == records.wording(issued.painting, issued.wording.kind)
+    and issued.wording.artist == records.artists[Int(painting.artist)]
+    and issued.wording.details == painting.details
+    and issued.wording.story == approved.map(passage => passage.words)
     and is_cleared(records, issued.painting, issued.wording)
 }
 
@@ -29,7 +33,9 @@ spec fn does_no_harm(records: Register, issued: Issue) -> Bool {
 }
 
 fn standing_of(records: Register, issued: Issue, watched: Watchlist) -> Standing {
-  proved require watched == records.watchlist()
+  proved require watched.withdrawals == records.withdrawals and records.issues.has(issued)
+  claim (result is :taken_back) == (issued.taken_back is not none)
+  claim (result is :current) == is_still_right(records, issued)
 
   if issued.taken_back is not none { return :taken_back }
   if not records.unreviewed(issued.painting, issued.wording, watched).is_empty() {

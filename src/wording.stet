@@ -40,7 +40,8 @@ pub fn Wording.texts(self) -> List<Text> {
 }
 
 pub fn approved_words(passages: [Passage], kind: Kind) -> List<Text> {
-  claim result == passages.filter(passage => passage.may_appear(kind)).map(passage => passage.words)
+  claim result
+    == passages.filter(passage => has_consent(passage, kind)).map(passage => passage.words)
 
   // Nothing is there without consent, and nothing that has consent is dropped or shortened.
   claim every words in result {
