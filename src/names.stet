@@ -73,6 +73,8 @@ fn words_of(name: Str) -> List<Text> {
 // Returns what to watch for when `name` is withdrawn: all of it, and each of its words apart from
 // initials and those that are kept in `new_name`.
 pub fn parts_to_withdraw(name: Str, new_name: Str) -> List<Text> {
+  claim result.has(name)
+
   var parts: List<Text> = [name], seen = words_of(new_name).map(word => letters_of(word).bytes)
   seen.push(letters_of(name).bytes)
   for word in words_of(name) {
@@ -90,11 +92,14 @@ spec fn Letters.has_name(self, name: Letters) -> Bool {
   any word in 0..@starts.size { @has_at(word, name) }
 }
 
-// The name is withdrawn now, and it's at some word of one of the texts. This is the plain search
-// that a Watchlist speeds up.
+// The name is at some word of one of the texts. This is the plain search that a Watchlist speeds
+// up.
+pub spec fn is_in(name: Str, texts: [Text]) -> Bool {
+  any text in texts { letters_of(text).has_name(letters_of(name)) }
+}
+
 pub spec fn is_found(withdrawal: Withdrawal, texts: [Text]) -> Bool {
-  withdrawal.restored is none
-    and any text in texts { letters_of(text).has_name(letters_of(withdrawal.name)) }
+  withdrawal.restored is none and is_in(withdrawal.name, texts)
 }
 
 // The names that are withdrawn now, filed under their first byte.

@@ -88,6 +88,13 @@ pub type Register {
   claim every painting in @paintings { 0 <= Int(painting.artist) < @artists.size }
   claim every issued in @issues { 0 <= Int(issued.painting) < @paintings.size }
 
+  // No review can pass a name ahead of its withdrawal.
+  claim every painting in @paintings {
+    every review in painting.reviews {
+      every name in review.passed { 0 <= Int(name) < @withdrawals.size }
+    }
+  }
+
   // Whatever happens later, the record of an issued document stays. All that can be added to it is
   // who took it back, and only once.
   claim every method { keeps_issues((old self).issues, @issues) }
@@ -100,6 +107,18 @@ pub type Register {
   claim every method except [add_passage, reword_passage, swap_passages, remove_passage, decide] {
     keeps_stories((old self).paintings, @paintings)
   }
+
+  // A wording that's held can only be freed by `review` or `restore_name`.
+  claim every method except [review] { keeps_reviews((old self).paintings, @paintings) }
+  claim every method except [withdraw_name, replace_name, restore_name] {
+    @withdrawals == (old self).withdrawals
+  }
+
+spec fn keeps_reviews(before: [Painting], after: [Painting]) -> Bool {
+  every at, painting in after {
+    painting.reviews == if at < before.size { before[at].reviews } else { [] }
+  }
+}
 
 spec fn adds_no_answers(before: [Painting], after: [Painting]) -> Bool {
   every at, painting in after {
@@ -322,6 +341,18 @@ pub fn Register.unreviewed(
 
 // Lets this document go out as it reads now.
 pub fn Register.review(edit self, id: PaintingId, kind: Kind, take stamp: Stamp) {
+  claim fails == is_blank(stamp.by)
+  claim keeps_other_paintings(old @paintings, @paintings, id)
+  claim if succeeds { is_cleared(self, id, (old self).wording(id, kind)) }
+
+  // It frees no other wording, and so no other kind of document.
+  claim if succeeds {
+    every other: Wording, name: NameId {
+      other == (old self).wording(id, kind)
+        or is_held_by(self, id, other, name) == is_held_by(old self, id, other, name)
+    }
+  }
+
   if is_blank(stamp.by) { fail Refusal.no_name }
   wording = @wording(id, kind)
   passed = @unreviewed(id, wording, @watchlist())
@@ -358,6 +389,19 @@ pub fn Register.take_back(edit self, id: IssueId, take stamp: Stamp) {
   @issues[Int(id)].taken_back = stamp
 }
 
+// Every wording that has this name in it is held, whoever has reviewed it.
+spec fn holds_everywhere(records: Register, name: Str) -> Bool {
+  every id: PaintingId, wording: Wording {
+    if 0 <= Int(id) < records.paintings.size and names.is_in(name, wording.texts()) {
+      not is_cleared(records, id, wording)
+    }
+  }
+}
+
+spec fn only_adds(before: [Withdrawal], after: [Withdrawal]) -> Bool {
+  before.size <= after.size and after[..before.size] == before
+}
+
 // A name that's withdrawn already is added again. It's another person's this time, so the reviews
 // that passed it before don't count, and restoring it for one family doesn't speak for the other.
 // Returns what's now watched for.
@@ -367,6 +411,12 @@ pub fn Register.withdraw_name(
   stamp: Stamp,
   new_name: Str = "",
 ) -> List<Text> {
+  claim succeeds == (names.has_letters(full_name) and not is_blank(stamp.by))
+  claim only_adds(old @withdrawals, @withdrawals)
+  claim if succeeds {
+    result.has(full_name) and every name in result { holds_everywhere(self, name) }
+  }
+
   if not names.has_letters(full_name) or is_blank(stamp.by) { fail Refusal.no_name }
   parts = names.parts_to_withdraw(full_name, new_name)
   for name in parts { @withdrawals.push(Withdrawal { name, full_name, stamp }) }
@@ -374,12 +424,31 @@ pub fn Register.withdraw_name(
 }
 
 pub fn Register.restore_name(edit self, id: NameId, take stamp: Stamp) {
+  claim fails == is_blank(stamp.by)
+  claim if succeeds {
+    @withdrawal(id) == Withdrawal { ..(old self).withdrawal(id), restored: stamp }
+  }
+
+  // Every other withdrawal stands, even one of the same name.
+  claim @withdrawals.size == (old self).withdrawals.size and every at, was in old @withdrawals {
+    (succeeds and at == Int(id)) or @withdrawals[at] == was
+  }
+
   if is_blank(stamp.by) { fail Refusal.no_name }
   @withdrawals[Int(id)].restored = stamp
 }
 
 // Gives an artist a new name and withdraws the old one. Returns what's now watched for.
 pub fn Register.replace_name(edit self, id: ArtistId, new_name: Str, stamp: Stamp) -> List<Text> {
+  claim only_adds(old @withdrawals, @withdrawals)
+  claim if succeeds {
+    result.has((old self).artist(id).name) and every name in result { holds_everywhere(self, name) }
+  }
+
+  claim if succeeds { @artist(id).name == new_name }
+  claim @artists.size == (old self).artists.size
+    and every at, was in old @artists { at == Int(id) or @artists[at] == was }
+
   if is_blank(new_name) { fail Refusal.no_name }
   old_name = copy @artist(id).name
   parts = @withdraw_name(old_name, stamp, new_name)

@@ -77,6 +77,21 @@ test "a review doesn't cover other words, another name or a second withdrawal of
   expect is_held(records)
 }
 
+test "a name that two families withdrew holds a document until both have restored it" {
+  var records = without_mary()
+  add_approved(edit records, "Jack taught me.")
+  ids = [NameId(records.withdrawals.size), NameId(records.withdrawals.size + 1)]
+  for _ in ids { _ = records.withdraw_name("Jack", stamp()) }
+  first = each(0, 1)
+  expect records.restore_name(ids[first], stamp(" ")) fails :no_name
+
+  records.restore_name(ids[first], stamp())
+  expect is_held(records)
+
+  records.restore_name(ids[1 - first], stamp())
+  expect not is_held(records)
+}
+
 test "a withdrawal needs a name that could be found, and somebody who asked for it" {
   var records = without_mary()
   expect records.withdraw_name(each("", " - "), stamp()) fails :no_name

@@ -43,12 +43,27 @@ test "of two copies that start at once, only one gets the folder" with scenarios
   })
 }
 
+// A register that has no withdrawals, and a review that passed these.
+fn with_review(passed: Str) -> Text {
+  about = `"details":{"catalog_number":"1"}`
+  wording = `{"kind":"listing","artist":{"name":"Tom"},"story":[],` + about + `}`
+  review = `{"wording":` + wording + `,"stamp":{"by":"June","on":"2027-01-07"},"passed":` + passed
+  `{"artists":[{"name":"Tom"}],"paintings":[{"artist":0,`
+    + about
+    + `,"reviews":[`
+    + review
+    + `}]}]}`
+}
+
+expect json.decode_saved<Register>(with_review(`[]`)).paintings[0].reviews.size == 1
+
 test "a register that's damaged, or from a later version, is left alone" with scenarios {
   saved = each(
     "",
     `{"artists":[{"name":`,
     `{"paintings":[{"artist":0,"details":{"catalog_number":"1"}}]}`,
     `{"artists":[],"exhibitions":[]}`,
+    with_review(`[0]`),
   )
   on_machine(() => {
     write_file("center/register.json", saved)
