@@ -54,6 +54,9 @@
   begins a longer word, so "Tom" doesn't hold "to meet".
 - A document's file that has gone missing is written again. Other files in `documents/` are left
   alone. While that folder can't be put right, every screen says so, and it's tried every 5 seconds.
+- A file in `documents/` that's named like a document, but isn't in the register or doesn't say what
+  the register does, is moved to `unrecorded/`. Names are checked at each change, and words at each
+  start. Every screen says so until somebody deletes it from there.
 - A change that can't be saved isn't made, and its form stays open. If the disk fails at the very
   end of a save, the change may still be there at the next start.
 - Leaving a form with typing in it takes Esc or Ctrl-C twice. Closing the terminal loses that typing.

@@ -16,6 +16,10 @@ The folder is created if it's missing, and each change is saved as it's made.
   share it.
 - `documents/` has the issued documents that are still right, as web pages to print or send. One
   that becomes wrong is removed from there.
+- `unrecorded/` appears if a document's file doesn't match the register, as after restoring a
+  backup. Take back any of those that went out, and then delete them. **A backup also brings back
+  any consent or name that was withdrawn after it was made,** so enter those changes again before
+  you send anything.
 
 ## Using it
 

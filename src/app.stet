@@ -30,9 +30,11 @@ pub type App {
   // The state is copied at each key, so the register is shared between the copies.
   pub readonly survey: Frozen<Survey>,
   // How many documents had been issued when the documents folder was last known to be right.
-  published: Size,
+  published: Size = 0,
   // Why that folder isn't right now, or empty if it is.
   pub readonly folder_problem: Text = "",
+  // The files that were moved out of that folder because the register has no record of them.
+  pub readonly unrecorded: List<Text> = [],
   pub screen: Screen = :lists,
   pub tab: Tab = :paintings,
   // What the lists of paintings and artists are narrowed to.
@@ -53,8 +55,7 @@ pub type App {
 }
 
 pub fn App.new(take folder: Store, take register: Register, take local_zone: Zone) -> App {
-  published = register.issues.size
-  var state = App { folder, local_zone, published, survey: Frozen.of(Survey(register)) }
+  var state = App { folder, local_zone, survey: Frozen.of(Survey(register)) }
   state.publish()
   state
 }
@@ -71,7 +72,10 @@ pub fn App.change<R>(edit self, make: fn(edit Register) -> R fails Refusal) -> R
 
 // A failure here doesn't undo the change, which is saved already.
 pub fn App.publish(edit self) {
-  @folder.publish(@survey.value, @published) catch e {
+  {
+    @folder.publish(@survey.value, @published)
+    @unrecorded = @folder.unrecorded_names()
+  } catch e {
     @folder_problem = "Don't use the documents folder, which isn't up to date: {e}"
     return
   }

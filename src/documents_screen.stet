@@ -43,6 +43,7 @@ pub fn show(edit state: App) {
     surveyed.value.to_replace()
   }
 
+  if not state.unrecorded.is_empty() { show_unrecorded(state.unrecorded) }
   look.heading(
     if state.shows_all_documents { "All issued: {ids.size}" } else { "To replace: {ids.size}" }
   )
@@ -68,6 +69,15 @@ pub fn show(edit state: App) {
   if issued.taken_back is none and ui.is_pressed(:char('t'), help: "taken back") {
     state.prompt = prompts.take_back(id)
   }
+}
+
+fn show_unrecorded(names: [Text]) {
+  ui.text(
+    "These files don't match the register, as happens when it's restored from a backup. Don't send them. Take back any that went out, enter again any answers or names that were lost, and then delete the files from unrecorded/.",
+    style: look.caution,
+  )
+  ui.label(names.join(", "))
+  ui.separator()
 }
 
 fn explain(surveyed: Survey, id: IssueId) -> List<Text> {

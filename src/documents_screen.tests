@@ -79,3 +79,89 @@ test "Enter leads to a replacement for the selected document's painting and kind
   _ = expected.issue(replaced.painting, replaced.wording.kind, "The shop", worker.stamp().on)
   expect Worker.saved() == expected
 }
+
+// The worker quits, puts this copy of the register back, and starts the program again.
+fn restored_from(backup: [u8]) -> Worker {
+  io.save("center/register.json", backup)
+  Worker(Worker.saved())
+}
+
+fn files_in(folder: Str) -> List<Text> { io.list_names("center/{folder}") }
+
+test "a label that a restored register doesn't know of leaves the folder, and is listed" {
+  var worker = Worker.with_story(["One."])
+  worker.press("\rthe artist\ryyypw\r")
+  backup = io.read("center/register.json")
+  worker.press("{right}w\r")
+  label = io.read("center/documents/0002-wall-label.html")
+
+  worker = restored_from(backup)
+  worker.press("\r\rJune\r{down}n")
+  expect files_in("documents") == ["0001-certificate.html"]
+  expect io.read("center/unrecorded/0002-wall-label.html") == label
+  expect worker.sees("1 document isn't in the register")
+
+  worker = Worker(Worker.saved())
+  worker.press("3")
+  expect worker.sees("Don't send") and worker.sees("0002-wall-label.html")
+
+  io.remove("center/unrecorded/0002-wall-label.html")
+  worker.session.advance(5s)
+  worker.press("")
+  expect not worker.sees("register")
+}
+
+test "another document's file isn't taken for the recorded one, or lost, because of its name" {
+  is_refused = each(true, false)
+  var worker = Worker.with_story(["One.", "Two."])
+  worker.press("\rthe artist\ryyy")
+  unissued = io.read("center/register.json")
+  worker.press("pw\r{escape}")
+  if is_refused { worker.press("\rn") }
+  with_two = io.read("center/register.json")
+
+  worker = restored_from(unissued)
+  worker.press("\r\rJune\ryyypw\r")
+  _ = restored_from(with_two)
+  expect files_in("documents").size == if is_refused { 0 } else { 1 }
+  expect files_in("documents")
+    .all(name => not io.read_text("center/documents/{name}").contains("One."))
+
+  kept = files_in("unrecorded").map(name => io.read_text("center/unrecorded/{name}"))
+  expect kept.count(text => text.contains("One.")) == 1
+  expect kept.size == if is_refused { 1 } else { 2 }
+}
+
+test "a file whose words were shortened by hand is written again at the next start" {
+  _ = after_issuing()
+  written = io.read_text("center/documents/0002-wall-label.html")
+  io.save("center/documents/0002-wall-label.html", written.replace("One.", "O..."))
+  expect Worker(Worker.saved()).sees("1 document isn't in the register")
+  expect io.read_text("center/documents/0002-wall-label.html") == written
+}
+
+test "an ordinary start leaves every file alone, even one with an older style" {
+  _ = after_issuing()
+  written = io.read_text("center/documents/0002-wall-label.html")
+  io.save("center/documents/0002-wall-label.html", written.replace("Georgia", "Palatino"))
+  for name in ["2027-prices.html", "1-listing.html", "0009-listing.html.txt", "copy-listing.html"] {
+    io.save("center/documents/{name}", "")
+  }
+
+  before = copy Fs.files
+  expect not Worker(Worker.saved()).sees("register") and Fs.files == before
+}
+
+test "a file that can't be set aside doesn't keep a wrong one in the folder, and it's tried again" {
+  var worker = after_issuing()
+  io.save("center/documents/0009-listing.html", "One.")
+  Fs.denied = ["center/unrecorded"]
+  worker.press("\rn")
+  expect worker.sees("Don't use the documents folder")
+  expect files_in("documents") == ["0002-wall-label.html", "0009-listing.html"]
+
+  Fs.denied = []
+  worker.session.advance(5s)
+  worker.press("")
+  expect files_in("documents") == ["0002-wall-label.html"] and worker.sees("1 document isn't")
+}

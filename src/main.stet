@@ -20,15 +20,17 @@ data Options {
 Options is cli.Cli { folder as "FOLDER" }
 
 // Only two functions put anything in a file. One saves the register, and the other has to be given
-// a document that's on record and still right.
+// a document that's on record and still right. One more removes a document that isn't right, and
+// one moves a file out of the documents folder.
 claim never uses files except [
   files.read,
   io.lock,
   io.make_folders,
-  io.remove,
   io.sync,
   Store.save,
   Store.write_document,
+  Store.remove_document,
+  Store.set_aside,
 ]
 
 type Failure { message: LogLine }

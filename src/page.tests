@@ -1,7 +1,6 @@
 import html
 import time { Date }
 import ./register { Artist, Details, PaintingId }
-import ./story { Kind }
 import ./wording { Wording }
 
 fn page_with(kind: Kind, take passages: List<Text>) -> Text {
@@ -142,4 +141,42 @@ test "the page says nothing but its details, its story and its own few words" {
     } else {
       "{facts}|One.|Two.|{footer}"
     }
+}
+
+// Each start compares the files with what `render` gives now. So if this test has to change, then
+// `is_page_of` has to accept the old body too, or every document that's out would be set aside.
+test "the body is the same as in the files that have been written" {
+  facts = """
+    <dl>
+    <dt>Artist</dt><dd class="artist">Mary &lt;Smith&gt;</dd>
+    <dt>Language or community</dt><dd class="community">Luritja</dd>
+    <dt>Title</dt><dd class="title">Kapi &amp; Puḻi</dd>
+    <dt>Year</dt><dd class="year">2027</dd>
+    <dt>Medium</dt><dd class="medium">Acrylic</dd>
+    <dt>Size</dt><dd class="size">9 x 9</dd>
+    <dt>Catalog number</dt><dd class="catalog_number">27/1</dd>
+    </dl>
+    """
+  (kind, name, heading, signature) = each(
+    (
+      Kind.certificate,
+      "certificate",
+      "<h1>Certificate</h1>",
+      `<div class="signature">Signed for the art center</div>`,
+    ),
+    (Kind.wall_label, "wall_label", "", ""),
+    (Kind.listing, "listing", "", ""),
+  )
+  expect page_with(kind, ["One.", `"It's"`]).cut_text("</head>\n").1 == """
+    <body class="{name}">
+    {heading}
+    {facts}
+    <p>One.</p>
+    <p>&quot;It&#39;s&quot;</p>
+    {signature}
+    <footer>Document 7, issued 2027-01-07</footer>
+    </body>
+    </html>
+
+    """
 }

@@ -13,6 +13,8 @@ fn Store.register_path(self) -> Path { "{@folder}/register.json" }
 
 fn Store.documents(self) -> Path { "{@folder}/documents" }
 
+fn Store.unrecorded(self) -> Path { "{@folder}/unrecorded" }
+
 // Makes the folder if it's new, and keeps other copies of the program out of it, since each would
 // save over what the other had recorded.
 pub fn Store.lock(self) -> io.Lock {
@@ -34,10 +36,11 @@ pub fn Store.save(self, records: Register) {
 }
 
 // Makes the documents folder hold the current documents, and none that it would be wrong to send.
-// It goes by the saved register, so it also finishes what a crash interrupted. Documents from
-// position `first_new` on are written even if a file has their name, as one may if the register was
-// restored from a backup.
-pub fn Store.publish(self, surveyed: Survey, first_new: Size) {
+// It goes by the saved register, so it also finishes what a crash interrupted.
+//
+// After the register is restored from a backup, a file may be a document that it has no record of,
+// even under a recorded document's name. So from position `first_unchecked` on, files are read.
+pub fn Store.publish(self, surveyed: Survey, first_unchecked: Size) {
   io.make_folders(@documents())
   present = Set.of(io.list_names(@documents()))
   names = List.filled_by(
@@ -45,28 +48,72 @@ pub fn Store.publish(self, surveyed: Survey, first_new: Size) {
     at => page.file_name(IssueId(at), surveyed.records.issues[at]),
   )
 
+  recorded = Set.of(names)
+  var strays = present.keys().filter(name => not recorded.has(name) and page.is_file_name(name))
+
   // Removals come first, since they matter more and work on a full disk.
   var has_removed = false
   for at, name in names {
-    if surveyed.standing(IssueId(at)) is not :current and present.has(name) {
-      io.remove("{@documents()}/{name}", durable: false)
+    if surveyed.standing(IssueId(at)) is :current or not present.has(name) { continue }
+    if at < first_unchecked or @has_page_of(surveyed, IssueId(at)) {
+      @remove_document(surveyed, IssueId(at))
       has_removed = true
+    } else {
+      strays.push(name)
     }
   }
 
   // One name can affect thousands of files, so they share a sync.
   if has_removed { io.sync(@documents()) }
 
+  for name in strays { @set_aside(name) }
+
   for at, name in names {
-    if surveyed.standing(IssueId(at)) is :current and (at >= first_new or not present.has(name)) {
-      @write_document(surveyed, IssueId(at))
+    if surveyed.standing(IssueId(at)) is not :current { continue }
+    if present.has(name) {
+      if at < first_unchecked or @has_page_of(surveyed, IssueId(at)) { continue }
+      @set_aside(name)
     }
+
+    @write_document(surveyed, IssueId(at))
   }
+}
+
+fn Store.document_path(self, surveyed: Survey, id: IssueId) -> Path {
+  "{@documents()}/{page.file_name(id, surveyed.records.issued(id))}"
+}
+
+fn Store.has_page_of(self, surveyed: Survey, id: IssueId) -> Bool {
+  page.is_page_of(io.read(@document_path(surveyed, id)), id, surveyed.records.issued(id))
 }
 
 fn Store.write_document(self, surveyed: Survey, id: IssueId) {
   proved require surveyed.standing(id) is :current
 
-  issued = surveyed.records.issued(id)
-  io.save("{@documents()}/{page.file_name(id, issued)}", page.render(id, issued).text())
+  io.save(@document_path(surveyed, id), page.render(id, surveyed.records.issued(id)).text())
+}
+
+fn Store.remove_document(self, surveyed: Survey, id: IssueId) {
+  proved require surveyed.standing(id) is not :current
+
+  io.remove(@document_path(surveyed, id), durable: false)
+}
+
+// Nothing shows that this file has consent, so it can't stay. But it may be the only trace of a
+// document that went out, so it isn't removed, and doesn't replace another.
+fn Store.set_aside(self, name: Str) {
+  io.make_private_folders(@unrecorded())
+  var free_name = Text(name), count = 1
+  while io.exists("{@unrecorded()}/{free_name}") {
+    count += 1
+    free_name = "{name.trim_suffix(".html")}-{count}.html"
+  }
+
+  io.rename_new("{@documents()}/{name}", "{@unrecorded()}/{free_name}")
+}
+
+// Returns the names of the files that were set aside, and that nobody has dealt with yet.
+pub fn Store.unrecorded_names(self) -> List<Text> {
+  names = io.list_names(@unrecorded()) catch io.Error { reason: :missing, .. } { return [] }
+  names.filter(name => name.ends_with(".html"))
 }

@@ -134,3 +134,21 @@ test "whatever fails while consent is withdrawn, the next start has no file with
     expect screen(reopened).contains("1 issued document needs replacing") == is_withdrawn
   })
 }
+
+test "whatever fails while a file is set aside, it isn't lost, and the next start lists it"
+    with scenarios {
+  on_machine(() => {
+    write_file("center/documents/0001-listing.html", "One.")
+    power_loss()
+    simulate(() => {
+      running = start_command("center", has_terminal: true)
+      wait(1s)
+      if running.exit_code() is none { running.signal(:kill) }
+    })
+
+    wait(1s)
+    expect screen(open_program()).contains("in the register. See Documents.")
+    expect document_files().is_empty()
+    expect read_file("center/unrecorded/0001-listing.html") == "One."
+  })
+}

@@ -25,10 +25,9 @@ pub fn show(edit state: App) {
   ui.column(height: :fill, padding: (1, 0), () => {
     ui.column(height: :fill, () => show_screen(edit state))
     show_reminder(state)
-    if not state.folder_problem.is_empty() {
-      ui.text(state.folder_problem, style: look.bad)
-      if ui.every("publish", retry_interval) { state.publish() }
-    }
+    if not state.folder_problem.is_empty() { ui.text(state.folder_problem, style: look.bad) }
+    is_unsettled = not state.folder_problem.is_empty() or not state.unrecorded.is_empty()
+    if is_unsettled and ui.every("publish", retry_interval) { state.publish() }
 
     if not state.notice.is_empty() { ui.text(state.notice, style: look.caution) }
     if ui.is_pressed(:char('q'), help: "quit") { ui.quit() }
@@ -44,6 +43,13 @@ fn show_reminder(state: App) {
   if count > 0 {
     ui.label(
       "{count.with_noun("issued document needs", "issued documents need")} replacing. See Documents.",
+      style: look.bad,
+    )
+  }
+
+  if not state.unrecorded.is_empty() {
+    ui.label(
+      "{state.unrecorded.size.with_noun("document isn't", "documents aren't")} in the register. See Documents.",
       style: look.bad,
     )
   }

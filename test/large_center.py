@@ -59,14 +59,29 @@ def press(step, keys, expected):
     print(f"{step}: {time.monotonic() - started:.2f} s")
 
 
+def start():
+    keyboard, terminal = pty.openpty()
+    fcntl.ioctl(terminal, termios.TIOCSWINSZ, struct.pack("4H", 24, 80, 0, 0))
+    program = subprocess.Popen([os.environ["PROGRAM"], "center"], stdin=terminal, stdout=terminal)
+    os.close(terminal)
+    return keyboard, program
+
+
+def stop():
+    os.write(keyboard, b"q")
+    try:
+        while os.read(keyboard, 65536):
+            pass
+    except OSError:
+        pass  # On Linux, this is how a read says that the program has closed the terminal.
+    assert program.wait() == 0
+
+
 os.mkdir("center")
 with open("center/register.json", "w") as file:
     json.dump(make_register(), file)
 
-keyboard, terminal = pty.openpty()
-fcntl.ioctl(terminal, termios.TIOCSWINSZ, struct.pack("4H", 24, 80, 0, 0))
-program = subprocess.Popen([os.environ["PROGRAM"], "center"], stdin=terminal, stdout=terminal)
-os.close(terminal)
+keyboard, program = start()
 try:
     press("start, and write every file", "", "quit")
     assert len(os.listdir("center/documents")) == 2 * PAINTINGS
@@ -81,13 +96,12 @@ try:
     press("withdraw a name", "4wMaisie\rJune\r", f"{wrong:,} issued documents need")
     press("list the documents", "3", f"To replace: {wrong}")
     assert len(os.listdir("center/documents")) == 2 * PAINTINGS - wrong
+    stop()
 
-    os.write(keyboard, b"q")
-    try:
-        while os.read(keyboard, 65536):
-            pass
-    except OSError:
-        pass  # On Linux, this is how a read says that the program has closed the terminal.
-    assert program.wait() == 0
+    keyboard, program = start()
+    press("start again, and read every file", "", f"{wrong:,} issued documents need")
+    assert len(os.listdir("center/documents")) == 2 * PAINTINGS - wrong
+    assert not os.path.exists("center/unrecorded")
+    stop()
 finally:
     program.kill()
