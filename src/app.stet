@@ -2,7 +2,7 @@
 import time { Date }
 import zone { Zone }
 import ./prompts { Prompt }
-import ./register { PaintingId, Refusal, Register }
+import ./register { PaintingId, Refusal, Register, keeps_issues }
 import ./store { Store }
 import ./story { Stamp }
 import ./survey { Survey }
@@ -62,8 +62,23 @@ pub fn App.new(take folder: Store, take register: Register, take local_zone: Zon
 
 // Makes a change completely or not at all. The screen shows it only once it's on disk.
 pub fn App.change<R>(edit self, make: fn(edit Register) -> R fails Refusal) -> R {
+  // Whatever `make` does, the record of an issued document is never saved over.
+  claim before Store.save(_, saved) { keeps_issues((old self).survey.records.issues, saved.issues) }
+
+  // Files and screens go by a register only once it has been saved.
+  claim before Store.publish(_, surveyed, _) {
+    last Store.save(_, saved) returned _ and saved == surveyed.records
+  }
+
+  claim if succeeds {
+    last Store.save(_, saved) returned _ and saved == @survey.records
+  }
+
+  claim if fails { @survey.records == (old self).survey.records }
+
   var changed = copy @survey.records
   made = make(edit changed) catch refusal { fail NotDone { message: refusal.message } }
+  if not changed.has_issues_of(@survey.records) { panic("a change lost the record of a document") }
   @folder.save(changed) catch e { fail NotDone { message: "Not saved: {e}" } }
   @survey = Frozen.of(@survey.value.after_change(changed))
   @publish()

@@ -9,6 +9,8 @@ import terminal
 import zone
 import extra/term_ui as ui
 import ./app { App }
+import ./consent_screen
+import ./register
 import ./store { Store }
 import ./view
 
@@ -32,6 +34,12 @@ claim never uses files except [
   Store.remove_document,
   Store.set_aside,
 ]
+
+// Every change is saved by the one function that checks it.
+claim never uses Store.save except [App.change]
+
+// The only answers are those that are given on the consent screen.
+claim never uses register.Register.decide except [consent_screen.answer]
 
 type Failure { message: LogLine }
 

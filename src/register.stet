@@ -99,6 +99,9 @@ pub type Register {
   // who took it back, and only once.
   claim every method { keeps_issues((old self).issues, @issues) }
 
+  // No document is recorded as issued, or as taken back, except by the operation for that.
+  claim every method except [issue, take_back] { @issues == (old self).issues }
+
   // Only `decide` gives consent. Nothing else adds an answer, drops one from a passage, or moves it
   // to other words or to another painting.
   claim every method except [decide] { adds_no_answers((old self).paintings, @paintings) }
@@ -137,7 +140,7 @@ spec fn keeps_other_paintings(before: [Painting], after: [Painting], id: Paintin
     and every at, painting in before { at == Int(id) or after[at] == painting }
 }
 
-spec fn keeps_issues(before: [Issue], after: [Issue]) -> Bool {
+pub spec fn keeps_issues(before: [Issue], after: [Issue]) -> Bool {
   before.size <= after.size and every at in 0..before.size {
     after[at] == Issue { ..before[at], taken_back: after[at].taken_back }
       and (before[at].taken_back is none or after[at].taken_back == before[at].taken_back)
@@ -147,6 +150,15 @@ spec fn keeps_issues(before: [Issue], after: [Issue]) -> Bool {
 pub Register is Json { is_saved = true }
 
 pub fn Register.new() -> Register { Register {} }
+
+pub fn Register.has_issues_of(self, earlier: Register) -> Bool {
+  claim result == keeps_issues(earlier.issues, @issues)
+
+  earlier.issues.size <= @issues.size and every at, was in earlier.issues {
+    now = @issues[at]
+    now == was or (was.taken_back is none and now == Issue { ..was, taken_back: now.taken_back })
+  }
+}
 
 pub fn Register.artist(self, id: ArtistId) -> read Artist { @artists[Int(id)] }
 pub fn Register.painting(self, id: PaintingId) -> read Painting { @paintings[Int(id)] }
@@ -164,6 +176,8 @@ pub fn Register.add_artist(edit self, take artist: Artist) -> ArtistId {
 }
 
 pub fn Register.update_artist(edit self, id: ArtistId, take artist: Artist) {
+  claim if succeeds { @artist(id) == artist }
+
   if is_blank(artist.name) { fail Refusal.no_name }
   @artists[Int(id)] = artist
 }
@@ -374,7 +388,13 @@ pub fn Register.issue(
   claim if succeeds {
     @issued(result).painting == painting
       and @issued(result).wording == (old self).wording(painting, kind)
+      and @issued(result).destination == destination
+      and @issued(result).on == on
+      and @issued(result).taken_back is none
   }
+
+  claim @issues[..(old self).issues.size] == old @issues
+  claim if fails { @issues == old @issues }
 
   wording = @wording(painting, kind)
   if not @unreviewed(painting, wording, @watchlist()).is_empty() { fail Refusal.held }
@@ -384,6 +404,13 @@ pub fn Register.issue(
 
 // Records that a document has been taken down, returned or destroyed.
 pub fn Register.take_back(edit self, id: IssueId, take stamp: Stamp) {
+  require 0 <= Int(id) < @issues.size
+
+  claim succeeds == (not is_blank(stamp.by) and (old self).issued(id).taken_back is none)
+  claim if succeeds { @issued(id).taken_back == stamp }
+  claim @issues.size == (old self).issues.size
+    and every at, was in old @issues { (succeeds and at == Int(id)) or @issues[at] == was }
+
   if is_blank(stamp.by) { fail Refusal.no_name }
   if @issued(id).taken_back is not none { fail Refusal.already_taken_back }
   @issues[Int(id)].taken_back = stamp

@@ -107,6 +107,9 @@ pub fn Survey.to_replace(self) -> List<IssueId> {
     result.has(IssueId(at)) == (@standings[at] is not :current | :taken_back)
   }
 
+  // The reminder on every screen counts the same documents.
+  claim every at, standing in @standings { standing.needs_replacing == result.has(IssueId(at)) }
+
   @with_standing(:shows_withdrawn) + @with_standing(:outdated)
 }
 
