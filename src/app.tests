@@ -2,6 +2,7 @@
 // a plain model that's written from the spec.
 import io
 import system { FakeDisk }
+import ./names { NameId }
 import ./register { Artist, ArtistId, Details, IssueId }
 import ./story { Decision, Kind }
 
@@ -23,8 +24,11 @@ table Name | text: Str {
 type Step =
   | answer(Bool, Kind, Bool)  // whether it's the second passage, where, and whether it's a yes
   | reword(Bool, Sentence)
+  | retell(Sentence)  // removes the first passage, and adds this one at the end
+  | swap
   | rename(Name)
   | withdraw(Name)
+  | restore(u8)
   | review(Kind)
   | write(Kind)
   | take_back(u8)
@@ -35,7 +39,8 @@ type Paper { kind: Kind, lines: List<Text> }
 type Model {
   name: Text = "Mary",
   passages: List<(Text, List<Kind>)>,
-  withdrawn: List<Text> = [],
+  // A name that has been restored is none.
+  withdrawn: List<Text?> = [],
   // Each has how many withdrawals there had been by then.
   reviewed: List<(Paper, Int)> = [],
   // A document that has been taken back is none.
@@ -52,7 +57,8 @@ fn Model.paper(self, kind: Kind) -> Paper {
 }
 
 fn Model.is_blocked(self, paper: Paper) -> Bool {
-  for at, name in @withdrawn {
+  for at, slot in @withdrawn {
+    name = slot else continue
     is_reviewed = @reviewed.any(((seen, known)) => seen == paper and at < known)
     if paper.lines.any(line => line.contains(name)) and not is_reviewed { return true }
   }
@@ -62,16 +68,23 @@ fn Model.is_blocked(self, paper: Paper) -> Bool {
 
 fn Model.apply(edit self, step: Step) {
   match step {
-    :answer(second, kind, is_yes) => {
-      edit kinds = @passages[position(second)].1
-      kinds.retain(other => other != kind)
-      if is_yes { kinds.push(kind) }
+    :answer(second, kind, true) => @passages[position(second)].1.push(kind)
+    :answer(second, kind, false) => {
+      refused = copy @passages[position(second)].0
+      for edit passage in @passages {
+        if passage.0 == refused { passage.1.retain(other => other != kind) }
+      }
     }
     :reword(second, sentence) => if @passages[position(second)].0 != sentence.text {
       @passages[position(second)] = (sentence.text, [])
     }
+    :retell(sentence) => @passages = [@passages[1], (sentence.text, [])]
+    :swap => @passages.reverse()
     :rename(name) => @name = name.text
     :withdraw(name) => @withdrawn.push(name.text)
+    :restore(pick) => if not @withdrawn.is_empty() {
+      @withdrawn[Int(pick) % @withdrawn.size] = none
+    }
     :review(kind) => @reviewed.push((@paper(kind), @withdrawn.size))
     :write(kind) => if not @is_blocked(@paper(kind)) { @out.push(@paper(kind)) }
     :take_back(pick) => if not @out.is_empty() { @out[Int(pick) % @out.size] = none }
@@ -98,6 +111,14 @@ fn App.apply(edit self, step: Step) {
     :answer(second, kind, is_yes) =>
       records.decide(painting, position(second), Decision { kind, is_yes, stamp })
     :reword(second, sentence) => records.reword_passage(painting, position(second), sentence.text)
+    :retell(sentence) => {
+      records.remove_passage(painting, 0)
+      _ = records.add_passage(painting, sentence.text)
+    }
+    :swap => records.swap_passages(painting, 0, 1)
+    :restore(pick) => if not records.withdrawals.is_empty() {
+      records.restore_name(NameId(Int(pick) % records.withdrawals.size), stamp)
+    }
     :rename(name) => records.update_artist(ArtistId(0), Artist { name: name.text })
     :withdraw(name) => _ = records.withdraw_name(name.text, stamp)
     :review(kind) => records.review(painting, kind, stamp)
@@ -135,6 +156,10 @@ fn expect_agreement(state: App, model: Model) {
   }
 
   expect state.survey.standings == Survey(state.survey.records).standings
+  expect state.unrecorded.is_empty() and state.folder_problem.is_empty()
+  expect Kind.all.all(
+    kind => state.survey.records.wording(painting, kind).story == model.paper(kind).lines[1..]
+  )
   expect state.survey.records.issues.size == model.out.size
   expect state.survey.value.to_replace().map(id => Int(id)).sorted() == wrong
   expect io.list_names("center/documents").map(name => lines_in(name)) == right
@@ -142,8 +167,11 @@ fn expect_agreement(state: App, model: Model) {
 
 type Day = List<Step> where it.size <= 30
 
-test "the files and the list of replacements always match a plain model" (day: Day) {
-  first: [Sentence] = [:water, :aunt]
+test "the files and the list of replacements always match a plain model" (
+  second: Sentence,
+  day: Day,
+) {
+  first: [Sentence] = [:water, second]
   var state = open_center()
   var model = Model { passages: first.map(each => (Text(each.text), List<Kind>())) }
   state.change(records => {
