@@ -2,6 +2,10 @@
 
 ## Open questions about the spec
 
+- **Does a no reach the same words in another painting's story?** Not by itself. The spec takes
+  consent painting by painting, and an artist may allow words with one work and not with another.
+  The consent screen names the artist's other paintings that have those words, so that the worker
+  can ask. Nor does a no reach a longer passage that has the words inside it.
 - **How much of a name is withdrawn?** A story is likelier to say "Mary" than "Mary Napaljarri
   Smith". So each word of a withdrawn name is withdrawn too, apart from initials and the words that
   the artist's new name keeps. A family can have any one of them restored.

@@ -3,8 +3,8 @@ import extra/term_ui as ui
 import ./app { App }
 import ./look
 import ./prompts
-import ./register { PaintingId }
-import ./story { Decision, Kind, Passage }
+import ./register { PaintingId, Register }
+import ./story { Decision, Kind, Passage, words_key }
 
 pub fn show(edit state: App, id: PaintingId, at: Size) {
   surveyed = copy state.survey
@@ -18,6 +18,7 @@ pub fn show(edit state: App, id: PaintingId, at: Size) {
   })
 
   ui.separator()
+  show_repeats(records, id, at)
   ui.label("Deciding: {state.decider}")
   show_questions(edit state, passage)
 
@@ -25,6 +26,28 @@ pub fn show(edit state: App, id: PaintingId, at: Size) {
   if ui.is_pressed(:char('n'), help: "no") { answer(edit state, id, at, false) }
   if ui.is_pressed(:char('w'), help: "who is deciding") { state.prompt = prompts.decider(id, at) }
   if ui.is_pressed(:escape, help: "back") { state.screen = :story(id) }
+}
+
+// Says where else the artist has used these words, since a no may be meant for there too.
+fn show_repeats(records: Register, id: PaintingId, at: Size) {
+  painting = records.painting(id)
+  key = words_key(painting.story[at].words)
+  if painting.story.count(passage => words_key(passage.words) == key) > 1 {
+    ui.label("Another passage has the same words. A no counts for it too.", style: look.caution)
+  }
+
+  var numbers = List<Text>()
+  for position, other in records.paintings {
+    if position != Int(id)
+        and other.artist == painting.artist
+        and other.story.any(passage => words_key(passage.words) == key) {
+      numbers.push(other.details.catalog_number)
+    }
+  }
+
+  if not numbers.is_empty() {
+    ui.label("Same words, with their own answers, in: {numbers.join(", ")}", style: look.caution)
+  }
 }
 
 // These aren't a `ui.list`, which would take Page Up and Page Down from the passage.

@@ -97,3 +97,20 @@ test "a no for words that were entered twice keeps both out of the document" {
   expect not io.read_text("center/documents/0001-certificate.html").contains("One.")
   expect io.read_text("center/documents/0002-wall-label.html").count("One.") == 2
 }
+
+test "the worker is told where else the artist has used the same words" {
+  var records = catalog()
+  records.reassign(PaintingId(2), records.painting(PaintingId(0)).artist)
+  for n in 0..3 {
+    _ = records.add_passage(PaintingId(n), "Maisie told part 1 of  story 0.")
+  }
+
+  var worker = Worker.at_painting(records, 0)
+  worker.press("\rJune\r")
+  expect not worker.sees("ame words")
+
+  worker.press(escape)
+  worker.press("{down}\rn")
+  expect worker.sees("A no counts for it too.") and worker.sees("with their own answers, in: C-2")
+  expect not worker.sees("C-1") and Worker.saved().paintings[1..] == records.paintings[1..]
+}
