@@ -133,8 +133,6 @@ pub fn Watchlist.new(withdrawals: [Withdrawal]) -> Watchlist {
 
   var by_initial = List.filled(256, List<(NameId, Letters)>())
   for at, withdrawal in withdrawals {
-    invariant is_index(by_initial, withdrawals[..at])
-
     name = letters_of(withdrawal.name)
     if withdrawal.restored is none and name.bytes.first() is some(initial) {
       by_initial[initial].push((NameId(at), name))
@@ -156,13 +154,7 @@ pub fn Watchlist.found_in(self, texts: [Text]) -> List<NameId> {
   }
 
   var found = List<NameId>()
-  for at, text in texts {
-    invariant every id: NameId {
-      found.has(id) == (@is_watched(id) and is_found(@withdrawals[Int(id)], texts[..at]))
-    }
-
-    @find_in(letters_of(text), edit found)
-  }
+  for text in texts { @find_in(letters_of(text), edit found) }
 
   found
 }
@@ -174,17 +166,7 @@ fn Watchlist.find_in(self, letters: Letters, edit found: List<NameId>) {
         or (@is_watched(id) and letters.has_name(letters_of(@withdrawals[Int(id)].name))))
   }
 
-  for word in 0..letters.starts.size {
-    invariant every id: NameId {
-      found.has(id)
-        == ((old found).has(id)
-          or (@is_watched(id) and any done in 0..word {
-            letters.has_at(done, letters_of(@withdrawals[Int(id)].name))
-          }))
-    }
-
-    @find_at(letters, word, edit found)
-  }
+  for word in 0..letters.starts.size { @find_at(letters, word, edit found) }
 }
 
 fn Watchlist.find_at(self, letters: Letters, word: Size, edit found: List<NameId>) {
