@@ -1,3 +1,4 @@
+import file_details
 import io
 import system { FakeDisk }
 import ./register { PaintingId }
@@ -164,4 +165,12 @@ test "a file that can't be set aside doesn't keep a wrong one in the folder, and
   worker.session.advance(5s)
   worker.press("")
   expect files_in("documents") == ["0002-wall-label.html"] and worker.sees("1 document isn't")
+}
+
+test "words that have no consent are kept where only their owner can read them" {
+  _ = after_issuing()
+  io.save("center/documents/0009-listing.html", "Two.")
+  _ = Worker(Worker.saved())
+  expect file_details.metadata("center/register.json", true).map(file => file.mode & 0o777) == 0o600
+  expect file_details.metadata("center/unrecorded", true).map(file => file.mode & 0o777) == 0o700
 }

@@ -78,3 +78,12 @@ expect parts_to_withdraw("Mary-Anne J. O'Brien", "")
   == ["Mary-Anne J. O'Brien", "Mary", "Anne", "O'Brien"]
 
 expect parts_to_withdraw("Tjuḻa", "") == ["Tjuḻa"]
+
+test "each word of a withdrawn name is caught alone, unless the new name keeps it" {
+  words = ["Tjuḻa", "Jo", "O’Brien", "Napaljarri"]
+  kept = each("", "Jo", "Napaljarri")
+  parts = parts_to_withdraw(words.join(each(" ", "-", ", ", "\u{a0}")), "Kumanjayi {kept}")
+  for word in words {
+    expect parts.any(part => finds(part, "Ask {word}ku.")) == (word != kept)
+  }
+}
