@@ -2,6 +2,7 @@
 // a plain model that's written from the spec.
 import io
 import system { FakeDisk }
+import tasks
 import ./names { NameId }
 import ./register { Artist, ArtistId, Details, IssueId }
 import ./story { Decision, Kind }
@@ -190,4 +191,15 @@ test "the files and the list of replacements always match a plain model" (
     model.apply(step)
     expect_agreement(state, model)
   }
+}
+
+test "an answer is dated by the local day" {
+  folder = Store("center")
+  _lock = folder.lock()
+  alice_springs = zone.parse_posix("ACST-9:30") else panic("that's a zone")
+  state = App.new(folder, Register.new(), alice_springs)
+
+  // The clock starts just after 09:00 UTC on March 1.
+  _ = tasks.sleep(6h)
+  expect state.stamp("June").on.text() == "2027-03-02"
 }

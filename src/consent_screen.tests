@@ -114,3 +114,15 @@ test "the worker is told where else the artist has used the same words" {
   expect worker.sees("A no counts for it too.") and worker.sees("with their own answers, in: C-2")
   expect not worker.sees("C-1") and Worker.saved().paintings[1..] == records.paintings[1..]
 }
+
+test "every word of a very long passage can be read before answering" {
+  numbered = List.filled_by(600, at => "w{at}.")
+  var worker = Worker.with_story([numbered.join(" ")]), seen = ""
+  worker.press("\rthe artist\r")
+  for _ in 0..5 {
+    seen += worker.screen
+    worker.press("\x1b[6~")
+  }
+
+  expect numbered.all(word => seen.contains(word))
+}

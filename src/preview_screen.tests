@@ -140,3 +140,22 @@ test "e opens the story of the painting that's previewed" {
   worker.press("3a{down}\re")
   expect worker.state.screen == :story(PaintingId(2))
 }
+
+// The words on the screen, whichever lines they've been wrapped onto.
+fn flowing(screen: Str) -> Text { screen.words().list().join(" ") }
+
+test "the preview has long details whole, and the passages in order" {
+  title = List.filled_by(20, at => "title{at}").join(" ")
+  var worker = Worker.with_story(["One.", "Two.", "Three."])
+  worker.press("\rJune\ryyy{up}\ryyy{up}\ryyyd\r {title}\r\r\r\rp")
+  expect flowing(worker.screen).contains(
+    "Artist Mary Smith Language or community Luritja Title Rockhole {title} Year 2027 Catalog number 27-001 One. Two. Three."
+  )
+}
+
+test "where a document went is recorded in full" {
+  address = List.filled_by(40, at => "line{at}").join(" ")
+  var worker = Worker.with_story([])
+  worker.press("pw{address}\r")
+  expect Worker.saved().issues[0].destination == address
+}

@@ -92,3 +92,10 @@ test "each key changes the open painting and the selected passage, and nothing e
 
   expect Worker.saved() == expected
 }
+
+test "editing a passage doesn't tidy its spaces" {
+  var worker = Worker.with_story([" One.\n"])
+  more = each("", "Two. ")
+  worker.press("e{more}\r")
+  expect words(worker) == [" One.\n{more}"]
+}
