@@ -46,7 +46,8 @@
 - Spaces and line breaks in a passage are kept. One that's blank, or has a control character other
   than a tab or a line break, is refused.
 - A document gives no sign that a passage was left out, and may have no story at all.
-- Each write is a new document with its own number, so each copy can be tracked down.
+- Each write is a new document with its own number, so each copy can be tracked down. After a backup
+  is restored, the numbers of the documents that it lacks are used again.
 - Writing a replacement doesn't take the old document off the list. Taking it back does, for good.
   So does undoing the change, or a review of a document that still reads the same, and then its
   file comes back.

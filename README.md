@@ -39,26 +39,50 @@ The bottom line shows the keys that work. `1` to `4` choose a list, Esc goes bac
 
 ## What's proved
 
-- A document's story is exactly the passages whose latest answer for that kind of document is yes:
-  each one whole, and in order. An answer affects only its own kind, and rewording a passage clears
-  its consent.
-- Issuing a document is refused if, and only if, a withdrawn name was found in its details or story
-  and nobody has reviewed that very wording for that name. Finding the names is only tested.
-- An issued document is on the list to replace if, and only if, it hasn't been taken back and it
-  would now read differently or be refused. Any other that's still out has the artist's preferred
-  name, and only passages that have consent today. No file is written for any but those.
-- None of the register's operations removes or changes the record of an issued document, except to
-  add, once, who took it back.
+The proofs are about the register and the lists that are worked out from it. They stop short of the
+keys, the screen, the page's text and the disk.
+
+- **Consent.** A document's story is exactly the passages whose latest answer for that kind of
+  document is yes: each one whole, and in order. Only recording a yes gives consent, and only to
+  that passage and that kind. After a no, that painting's document doesn't have those words, even if
+  they were entered twice. Another painting's answers are never touched.
+- **Editing.** A passage that's new or reworded has no answers. Adding, rewording, moving or removing
+  one leaves the rest of the story as it was, and nothing but those and an answer changes a story.
+- **Held documents.** Issuing a document is refused if, and only if, a withdrawn name is found in
+  its details or story and nobody has reviewed that very wording for that withdrawal. The search
+  tries every withdrawn name at every word. Splitting text into words, and matching a name at one,
+  are only tested.
+- **Withdrawing a name** holds every wording that it's found in, whatever was reviewed before. A
+  wording is freed only by a review or by restoring the name. A review frees just that wording of
+  that painting, and restoring lifts just that withdrawal, not a namesake's.
+- **Replacing.** An issued document is on the list to replace if, and only if, it hasn't been taken
+  back and it would now read differently or be refused. Any other that's still out has the artist's
+  preferred name, and only passages that have consent today. No file is written for any but those.
+  Taking one document back takes back no other.
+- **The record.** None of the register's operations removes or changes the record of an issued
+  document, except to add, once, who took it back. A change is saved before it's acted on.
+
+## What's checked as it runs
+
+- Before each save, that the record of every issued document is still there. If not, nothing is
+  saved. This can't see records that were lost by restoring a backup.
+- As the register is read, that it's well formed, and that each artist, painting and withdrawal that
+  it refers to is there. A damaged one is refused and left alone.
 
 ## What's only tested
 
-- Finding withdrawn names. Case, accents, underlined letters, punctuation and endings don't hide
-  one. **A different spelling or a nickname does,** until it's withdrawn too.
-- That the preview and the web page carry the words exactly. The page has no height limit, but
-  nobody has yet looked at its layout in a browser or on paper.
-- That each key records what it says, against the passage, painting or name on the screen.
-- Saving, and removing wrong documents from the folder, through kills, power cuts and disk faults,
-  and that a second copy of the program is kept out. The register is checked as it's read, and a
-  damaged one is refused and left alone.
-- Speed. With 10,000 paintings and 20,000 documents, a change took about 0.4 s and withdrawing a
-  name 1.3 s. Writing all of `documents/` again, as after losing it, took up to 40 s at startup.
+- Matching withdrawn names, and splitting one into words that are withdrawn too. Case, accents,
+  underlined letters, punctuation and endings don't hide one, with the exceptions in NOTES.md. **A
+  different spelling or a nickname does,** until it's withdrawn too.
+- That a no also reaches words that differ only in case or spacing, and that it wins over a yes for
+  the same words in a register from an earlier version.
+- That the preview and the web page carry the words exactly. The page's style is held to a list of
+  properties that can't cut off or hide text, but nobody has yet looked at its layout in a browser or
+  on paper.
+- That each key records what it says, against the passage, painting, document or name on the screen.
+- That the documents which show something withdrawn are listed first.
+- Saving, removing wrong documents from the folder and setting aside unrecorded ones, through kills,
+  power cuts and disk faults, and that a second copy of the program is kept out.
+- Speed. With 10,000 paintings and 20,000 documents, starting took about 0.6 s, a change up to 0.4 s
+  and withdrawing a name up to 1.3 s. Writing all of `documents/` again, as after losing it, took up
+  to 40 s at startup.
