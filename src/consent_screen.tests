@@ -126,3 +126,9 @@ test "every word of a very long passage can be read before answering" {
 
   expect numbered.all(word => seen.contains(word))
 }
+
+test "when somebody else takes over, their answer is for the question that was being asked" {
+  var worker = Worker.with_story(["One."])
+  worker.press("\rthe artist\rnwJune\ry{escape}")
+  expect worker.sees("Certificate: no  Wall label: yes  Public listing: not asked")
+}
