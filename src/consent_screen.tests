@@ -132,3 +132,16 @@ test "when somebody else takes over, their answer is for the question that was b
   worker.press("\rthe artist\rnwJune\ry{escape}")
   expect worker.sees("Certificate: no  Wall label: yes  Public listing: not asked")
 }
+
+test "only an answer or an arrow changes the question, whichever form another key opens" {
+  kind = each(Kind.all)
+  var worker = Worker.with_story(["One."])
+  worker.press("\rthe artist\r{down.repeat(Int(kind))}")
+  others = worker.session.active_events()
+    .filter(event => { event is not :key(:up | :down | :char('y') | :char('n'), _) })
+
+  worker.session.send_event(others[each(0..others.size)])
+  worker.press("")
+  if worker.state.prompt is not none { worker.press(each("June\r", escape)) }
+  expect worker.highlighted.contains(kind.place) or not worker.sees("May it appear")
+}
