@@ -183,7 +183,9 @@ fn submit(edit state: App, prompt: Prompt) {
     :decider(id, at) => {
       if filled.answer(0).is_empty() { fail NotDone { message: Refusal.no_name.message } }
       state.decider = filled.answer(0)
-      state.open_consent(id, at)
+
+      // Somebody who takes over partway through is asked the question that was on the screen.
+      if state.screen != :consent(id, at) { state.open_consent(id, at) }
     }
     :issue(painting, kind) => {
       today = state.today()
