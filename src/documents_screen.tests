@@ -174,3 +174,11 @@ test "words that have no consent are kept where only their owner can read them" 
   expect file_details.metadata("center/register.json", true).map(file => file.mode & 0o777) == 0o600
   expect file_details.metadata("center/unrecorded", true).map(file => file.mode & 0o777) == 0o700
 }
+
+test "after its replacement is written, t takes back the document that was replaced" {
+  var worker = after_issuing()
+  worker.press("\rnnn{escape}")
+  worker.press("3a{down}\rwA. Buyer\r{escape}")
+  worker.press("tJune\r")
+  expect worker.state.survey.standings == [:taken_back, :shows_withdrawn, :current]
+}
