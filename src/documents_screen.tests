@@ -182,3 +182,24 @@ test "after its replacement is written, t takes back the document that was repla
   worker.press("tJune\r")
   expect worker.state.survey.standings == [:taken_back, :shows_withdrawn, :current]
 }
+
+test "a document stays selected for as long as it's listed, whatever moves in the list" {
+  var (worker, id) = at_each_row()
+  other = PaintingId(each(0..3))
+  stamp = worker.stamp()
+  worker.press("\r")
+  worker.state.change(records => match each(0..5) {
+    0 => _ = records.issue(other, :listing, "", stamp.on)
+    1 => records.remove_passage(other, 0)
+    2 => records.swap_passages(other, 0, 1)
+    3 => _ = records.withdraw_name("Maisie", stamp)
+    else => records.take_back(IssueId(Int(other)), stamp)
+  })
+
+  worker.press(escape)
+  if worker.sees("Place {Int(id)}") {
+    expect worker.highlighted.contains("Place {Int(id)}") and worker.sees("to Place {Int(id)}, as")
+  } else {
+    expect worker.state.survey.standings[Int(id)] is :current | :taken_back
+  }
+}
