@@ -2,7 +2,7 @@
 import time { Date }
 import zone { Zone }
 import ./prompts { Prompt }
-import ./register { PaintingId, Refusal, Register, keeps_issues }
+import ./register { IssueId, PaintingId, Refusal, Register, keeps_issues }
 import ./store { Store }
 import ./story { Stamp }
 import ./survey { Survey }
@@ -41,6 +41,8 @@ pub type App {
   pub readonly query: Text = "",
   pub painting_row: Size = 0,
   pub artist_row: Size = 0,
+  // A change can reorder the documents, so the row counts only if this one has left the list.
+  pub selected_document: IssueId? = none,
   pub document_row: Size = 0,
   pub shows_all_documents: Bool = false,
   pub name_row: Size = 0,

@@ -34,6 +34,7 @@ pub fn show(edit state: App) {
     help: if state.shows_all_documents { "only to replace" } else { "all issued" },
   ) {
     state.shows_all_documents = not state.shows_all_documents
+    state.selected_document = none
     state.document_row = 0
   }
 
@@ -53,11 +54,12 @@ pub fn show(edit state: App) {
     "documents",
     columns,
     ids.size,
-    state.document_row,
+    ids.find_where(id => state.selected_document == id) else state.document_row,
     (row, column) => { ui.label(cell(surveyed.value, ids[row], column)) },
   )
 
   id = ids[state.document_row]
+  state.selected_document = id
   issued = surveyed.records.issued(id)
   ui.separator()
   ui.text(explain(surveyed.value, id).join("\n"))
