@@ -87,3 +87,11 @@ test "each word of a withdrawn name is caught alone, unless the new name keeps i
     expect parts.any(part => finds(part, "Ask {word}ku.")) == (word != kept)
   }
 }
+
+test "a name is found when the space before it is missing or invisible" {
+  expect finds("Mary", each("AuntyMary", "old\u{200b}mary", "27MARY1", "JMary", "2mary"))
+}
+
+test "punctuation before a name's last letter doesn't hide it when it has an ending" {
+  expect finds("Tjula", each("Tjul_aku", "Tjul'aku", "Tjul´aku", "Tjul-aku"))
+}
