@@ -95,3 +95,26 @@ test "a name is found when the space before it is missing or invisible" {
 test "punctuation before a name's last letter doesn't hide it when it has an ending" {
   expect finds("Tjula", each("Tjul_aku", "Tjul'aku", "Tjul´aku", "Tjul-aku"))
 }
+
+test "nothing can hide a name that's written with its capital" (before: Text, after: Text) {
+  name = each("Mary", "Jo", "Ŋalu", "E\u{301}lise")
+  expect finds(name, "{before}{name}{after}")
+}
+
+test "only a letter or its accent can join a name to the word before it" (char: Char, after: Text) {
+  can_join = unicode.nfkd("{char}").char_list().any(part => {
+    unicode.is_letter(part)
+      or unicode.category(part) is :nonspacing_mark | :spacing_mark | :enclosing_mark
+  })
+
+  expect can_join or finds("Mary", "old{char}mary{after}")
+}
+
+test "no mark inside a name can hide it" (char: Char, after: Text) {
+  (head, tail) = each(("T", "jula"), ("Tj", "ula"), ("Tju", "la"), ("Tjul", "a"))
+  expect char.is_space() or has_letters("{char}") or finds("Tjula", "{head}{char}{tail}{after}")
+}
+
+test "an ordinary word in capitals doesn't have a name in its middle" {
+  expect not finds(each("Mary", "Ed"), "ROSEMARY AND SEED DREAMING")
+}
