@@ -54,9 +54,11 @@
 - Words that were issued or reviewed stay in the register after their passage is removed.
 - A review covers one painting's document of one kind, for as long as it reads exactly the same.
   If a name is withdrawn a second time, as for a namesake, it needs a new review.
-- A withdrawn name isn't looked for in the middle of a word, so "Mary" doesn't hold "Rosemary". It
-  may be split over several words, as "Maryanne" is in "Mary-Anneku", unless just its last letter
-  begins a longer word, so "Tom" doesn't hold "to meet".
+- A withdrawn name isn't looked for in the middle of a word, so "Mary" doesn't hold "Rosemary". But
+  a word also begins after a digit or an invisible character, and at a capital that's next to a
+  small letter, as in "27MARY" and "AuntyMary". A name may be split over several words, as
+  "Maryanne" is in "Mary-Anneku", unless just its last letter begins a longer word after a space, so
+  "Tom" doesn't hold "to meet".
 - A document's file that has gone missing is written again. Other files in `documents/` are left
   alone. While that folder can't be put right, every screen says so, and it's tried every 5 seconds.
 - A file in `documents/` that's named like a document, but isn't in the register or doesn't say what

@@ -9,41 +9,67 @@ pub type NameId = distinct Int
 // `name` is either the whole of `full_name` or one word of it.
 pub data Withdrawal { name: Text, full_name: Text, stamp: Stamp, restored: Stamp? = none }
 
-// A text's letters and digits, in lower case and without accents, and where each word starts.
-type Letters { bytes: List<u8> = [], starts: List<Size> = [] }
+// A text's letters and digits, in lower case and without accents. For each word, it has where that
+// starts, and whether white space parts it from the one before.
+type Letters { bytes: List<u8> = [], starts: List<Size> = [], is_spaced: List<Bool> = [] }
 
 fn is_apostrophe(char: Char) -> Bool { char is '\'' | '’' | 'ʼ' | 'ʻ' }
 
 fn is_letter(char: Char) -> Bool {
-  (unicode.is_letter(char) or unicode.is_digit(char)) and not is_apostrophe(char)
+  (unicode.is_letter(char) or unicode.is_digit(char))
+    and not is_apostrophe(char)
+    and not unicode.is_default_ignorable(char)
 }
 
-// Accents, underlines and invisible characters don't count, and don't end a word.
-fn is_ignored(char: Char) -> Bool {
+// This includes an underline.
+fn is_accent(char: Char) -> Bool {
   unicode.category(char) is :nonspacing_mark | :spacing_mark | :enclosing_mark
-    or unicode.is_default_ignorable(char)
+}
+
+// Whether the letter at this position begins a word. It may, even with no space or punctuation
+// before it, as in "27mary", "AuntyMARY" and "JMary".
+fn begins_word(chars: [Char], at: Size) -> Bool {
+  if at == 0 { return true }
+  (before, char) = (chars[at - 1], chars[at])
+  if not is_letter(before) or unicode.is_digit(before) != unicode.is_digit(char) { return true }
+  unicode.is_upper(char)
+    and (unicode.is_lower(before) or (chars.get(at + 1) is some(after) and unicode.is_lower(after)))
 }
 
 fn letters_of(text: Str) -> Letters {
-  var kept = "", starts = List<Size>(), is_in_word = false
-  for char in unicode.fold_full(unicode.nfkd(text)).chars {
-    if is_ignored(char) { continue }
-    if is_letter(char) {
-      if not is_in_word { starts.push(kept.size) }
+  var letters = Letters {}
+  for piece in unicode.words(text) { letters.add_piece(piece) }
 
-      // Spelling systems differ on how to write this sound.
-      if char == 'ŋ' { kept.add("ng") } else { kept.push_char(char) }
-    }
+  letters
+}
 
-    is_in_word = is_letter(char)
+// Adds a piece of text that has no white space in it.
+fn Letters.add_piece(edit self, piece: Str) {
+  first = @bytes.size
+  chars = if piece.is_ascii() {
+    piece.char_list()
+  } else {
+    unicode.nfkd(piece).char_list().filter(char => not is_accent(char))
   }
 
-  Letters { bytes: kept.into_bytes(), starts }
+  for at, char in chars {
+    if not is_letter(char) { continue }
+    if begins_word(chars, at) {
+      @starts.push(@bytes.size)
+      @is_spaced.push(@bytes.size == first)
+    }
+
+    match char {
+      '\0'..='\x7f' => @bytes.push(u8(Int(char)).lower_ascii())
+      'ŋ' | 'Ŋ' => @bytes.extend("ng")  // Spelling systems differ on how to write this sound.
+      else => @bytes.extend(unicode.fold_full("{char}"))
+    }
+  }
 }
 
 // Returns whether `name` begins at this word. It may run on into an ending, as in "Maryku". It may
 // also be broken up differently, as in "Mary-Anne" for "Maryanne", but not so that just its last
-// letter begins a longer word, or "to meet" would count as "Tom".
+// letter begins a longer word after a space, or "to meet" would count as "Tom".
 fn Letters.has_at(self, word: Size, name: Letters) -> Bool {
   claim if result {
     name.bytes.size > 0 and name.bytes[0] == @bytes[@starts[word]]
@@ -56,6 +82,7 @@ fn Letters.has_at(self, word: Size, name: Letters) -> Bool {
   var last = word
   while last + 1 < @starts.size and @starts[last + 1] < end { last += 1 }
   end - @starts[last] > 1
+    or not @is_spaced[last]
     or end == (@starts.get(last + 1) else @bytes.size)
     or name.starts.has(Size(@starts[last] - start))
 }
@@ -63,10 +90,13 @@ fn Letters.has_at(self, word: Size, name: Letters) -> Bool {
 pub fn has_letters(name: Str) -> Bool { not letters_of(name).bytes.is_empty() }
 
 fn words_of(name: Str) -> List<Text> {
-  parts = unicode.split_where(
-    name,
-    char => not (is_letter(char) or is_ignored(char) or is_apostrophe(char)),
-  )
+  parts = unicode.split_where(name, char => {
+    not (is_letter(char)
+      or is_accent(char)
+      or is_apostrophe(char)
+      or unicode.is_default_ignorable(char))
+  })
+
   parts.map(part => Text(part))
 }
 
