@@ -145,3 +145,9 @@ test "only an answer or an arrow changes the question, whichever form another ke
   if worker.state.prompt is not none { worker.press(each("June\r", escape)) }
   expect worker.highlighted.contains(kind.place) or not worker.sees("May it appear")
 }
+
+test "a no for a pasted copy, which has a no-break space, reaches the words that were typed" {
+  var worker = Worker.with_story(["Men only place."])
+  worker.press("\rthe artist\ryyya\x1b[200~Men only\u{a0}place.\x1b[201~\r\rnnnpw\r")
+  expect not io.read_text("center/documents/0001-certificate.html").contains("place")
+}
