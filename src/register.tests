@@ -144,3 +144,20 @@ test "in a register from before a no reached the same words, the no stands" {
   expect records.wording(painting, :listing).story == ["Two."]
   expect records.wording(painting, :certificate).story.sorted() == ["One.", "Two."]
 }
+
+test "a no reaches the same words whatever is blank between them, and no other words" (
+  choices: [u8; 5],
+) {
+  blanks = ["", " ", "\n\t", "\u{a0}", "\u{202f}", "\u{3000}", "\u{200b}", "\u{ad}", "\u{feff}"]
+  var spaced = ""
+  for at, word in ["", "Uluṟu", "rock", "hole", "."] {
+    spaced += word + blanks[choices[at] % blanks.size]
+  }
+
+  var records = without_mary()
+  others = ["Uluṟu rock.", "Uluṟu hole rock.", "Uluṟu rock holes."]
+  for words in [spaced, "Uluṟu rock hole."] { add_approved(edit records, words) }
+  for words in others { add_approved(edit records, words) }
+  answer(edit records, each(0, 1), false)
+  expect records.wording(painting, :listing).story.join("|") == others.join("|")
+}
