@@ -40,9 +40,9 @@
   with the local date. There's no sign-in, so it's whatever the worker types.
 - The answer that was recorded last stands, whatever the dates say. Earlier ones are kept until the
   passage is reworded or removed.
-- If a story has the same words twice, whatever their case or spacing, a no is recorded for both
-  passages, and a yes only for the one that was asked about. If a register from before this rule
-  has a yes and a no for the same words, the no stands.
+- If a story has the same words twice, whatever their case, spacing or invisible characters, a no is
+  recorded for both passages, and a yes only for the one that was asked about. If a register from
+  before this rule has a yes and a no for the same words, the no stands.
 - Spaces and line breaks in a passage are kept. One that's blank, or has a control character other
   than a tab or a line break, is refused.
 - A document gives no sign that a passage was left out, and may have no story at all.

@@ -37,12 +37,36 @@ pub data Painting {
 }
 
 pub Painting is Json {
-  version = 2
-  fn upgrade(take old: PaintingV1) -> Painting {
+  version = 3
+  fn upgrade(take old: PaintingV2) -> Painting {
     Painting {
       artist: old.artist,
       details: old.details,
-      story: story.with_refusals_shared(old.story),
+      story: story.with_refusals_shared(old.story, (a, b) => {
+        story.words_key(a) == story.words_key(b) and words_key_v2(a) != words_key_v2(b)
+      }),
+      reviews: old.reviews,
+    }
+  }
+}
+
+// A painting as it was saved when a no reached only the passages with the same `words_key_v2`.
+data PaintingV2 {
+  artist: ArtistId,
+  details: Details,
+  story: List<Passage> = [],
+  reviews: List<Review> = [],
+}
+
+fn words_key_v2(words: Str) -> Text { unicode.name_key(words).words().list().join(" ") }
+
+pub PaintingV2 is Json {
+  version = 2
+  fn upgrade(take old: PaintingV1) -> PaintingV2 {
+    PaintingV2 {
+      artist: old.artist,
+      details: old.details,
+      story: story.with_refusals_shared(old.story, (a, b) => words_key_v2(a) == words_key_v2(b)),
       reviews: old.reviews,
     }
   }

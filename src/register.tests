@@ -161,3 +161,18 @@ test "a no reaches the same words whatever is blank between them, and no other w
   answer(edit records, each(0, 1), false)
   expect records.wording(painting, :listing).story.join("|") == others.join("|")
 }
+
+test "in a register from before a no reached any spacing, a yes stands only if it came later" {
+  said = `"stamp":{"by":"June","on":"2027-01-07"}}`
+  yes = `{"kind":"listing","is_yes":true,` + said
+  no = `{"kind":"listing","is_yes":false,` + said
+  passages = [("At home.", no), ("At\u{a0}home.", yes), ("AT  HOME.", "{no},{yes}")].map(
+    ((words, answers)) => `{"words":"` + words + `","decisions":[` + answers + `]}`
+  )
+
+  saved = `{"artists":[{"name":"Tom"}],"paintings":[{"stet_version":2,"artist":0,`
+    + `"details":{"catalog_number":"1"},"story":[`
+    + passages.join(",")
+    + `]}]}`
+  expect json.decode_saved<Register>(saved).wording(painting, :listing).story == ["AT  HOME."]
+}

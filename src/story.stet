@@ -73,8 +73,12 @@ pub fn Passage.reword(edit self, words: Str) {
 }
 
 // Two texts with the same key are the same words, since nobody could hear a difference in case or
-// spacing.
-pub fn words_key(words: Str) -> Text { unicode.name_key(words).words().list().join(" ") }
+// spacing, or see an invisible character.
+pub fn words_key(words: Str) -> Text {
+  visible =
+    unicode.split_where(words, char => char.is_space() or unicode.is_default_ignorable(char))
+  unicode.name_key(visible.join(""))
+}
 
 // The answer was added to the passage at `at`, and a no also to those with the same words. Nothing
 // else changed.
@@ -118,9 +122,13 @@ spec fn gives_no_consent(before: [Passage], after: [Passage]) -> Bool {
   }
 }
 
-// For a story that was saved when a no reached only one passage. Where the same words have a yes
-// and a no, nothing says which came last, so the no stands.
-pub fn with_refusals_shared(passages: [Passage]) -> List<Passage> {
+// For a story that was saved when a no reached fewer passages. `was_missed` says whether a no for
+// some words failed to reach others that are the same. Where those have a yes, nothing says which
+// came last, so the no stands.
+pub fn with_refusals_shared(
+  passages: [Passage],
+  was_missed: fn(Str, Str) -> Bool,
+) -> List<Passage> {
   claim gives_no_consent(passages, result)
 
   var settled = copy passages
@@ -129,7 +137,7 @@ pub fn with_refusals_shared(passages: [Passage]) -> List<Passage> {
       decision = refused.latest(kind) else continue
       if decision.is_yes { continue }
       for edit passage in settled {
-        if passage.may_appear(kind) and words_key(passage.words) == words_key(refused.words) {
+        if passage.may_appear(kind) and was_missed(refused.words, passage.words) {
           passage.decide(decision)
         }
       }
