@@ -159,3 +159,10 @@ test "where a document went is recorded in full" {
   worker.press("pw{address}\r")
   expect Worker.saved().issues[0].destination == address
 }
+
+test "a name that's written as two words is pointed out, and not just a false alarm beside it" {
+  var worker = Worker.with_story(["At that time,\nMary Anne came."])
+  worker.press("\rthe artist\ryyy{escape}")
+  worker.press("4wMaryanne\rJune\rwTim\rJune\r1\rp")
+  expect worker.highlighted.words().list().join(" ") == "Certificate time, Mary Anne"
+}
