@@ -1,5 +1,6 @@
 import io
 import system { FakeDisk }
+import extra/tui
 import ./worker { Worker, catalog, down, escape, last_year, right, up }
 
 with Fs, Disk, FileInfo, FileControl = FakeDisk.new()
@@ -165,4 +166,27 @@ test "a name that's written as two words is pointed out, and not just a false al
   worker.press("\rthe artist\ryyy{escape}")
   worker.press("4wMaryanne\rJune\rwTim\rJune\r1\rp")
   expect worker.highlighted.words().list().join(" ") == "Certificate time, Mary Anne"
+}
+
+// The text with a barrier in place of each word that isn't in this style.
+fn only_in(style: tui.Style, runs: [Run]) -> Text {
+  runs.map(run => if run.style == style or run.text.is_blank() { run.text } else { " z " }).join("")
+}
+
+test "the marked words have every name that holds a text, and the others have none" (
+  choices: List<(u8, u8)>,
+) {
+  words = ["Mary", "Anneku", "Maryanne", "Jo", "Ḻa", "day", "a", "rock"]
+  gaps = [" ", "\n", "-", " — "]
+  var text = "Rock "
+  for (word, gap) in choices.first_items(8) {
+    text += words[word % words.size] + gaps[gap % gaps.size]
+  }
+
+  name = each("Maryanne", "Mary Jo", "Jola", "Ada", "Anne")
+  watched = Watchlist([names.Withdrawal { name, full_name: name, stamp: last_year() }])
+  runs = marked(text, watched).filter(run => run.text != "—")
+  expect watched.found_in([only_in(look.marked, runs)]) == watched.found_in([text])
+  expect watched.found_in([only_in(look.plain, runs)]).is_empty()
+  expect only_in(look.plain, runs).starts_with("Rock ")
 }
