@@ -217,3 +217,23 @@ fn Watchlist.find_at(self, letters: Letters, word: Size, edit found: List<NameId
     if letters.has_at(word, name) { _ = found.push_unique(id) }
   }
 }
+
+// Splits the text at its white space, and says for each piece whether any of a name is in it.
+pub fn Watchlist.pieces_named(self, text: Str) -> List<Bool> {
+  var letters = Letters {}, spans = List<(Size, Size)>()
+  for piece in unicode.words(text) {
+    start = letters.bytes.size
+    letters.add_piece(piece)
+    spans.push((start, letters.bytes.size))
+  }
+
+  var is_named = List.filled(letters.bytes.size, false)
+  for word, start in letters.starts {
+    for (_, name) in @by_initial[letters.bytes[start]] {
+      if not letters.has_at(word, name) { continue }
+      for at in start..start + name.bytes.size { is_named[at] = true }
+    }
+  }
+
+  spans.map(((start, end)) => is_named[start..end].has(true))
+}

@@ -1,4 +1,5 @@
 // Each of a painting's documents, as it would be written now.
+import unicode
 import extra/term_ui as ui
 import extra/tui { Run }
 import ./app { App }
@@ -8,8 +9,6 @@ import ./prompts
 import ./register { PaintingId, Refusal }
 import ./story { Kind, Passage }
 import ./wording { Wording }
-
-const spaces = ascii_set(" \t\n")
 
 pub fn show(edit state: App, id: PaintingId) {
   surveyed = copy state.survey
@@ -56,20 +55,18 @@ fn show_wording(shown: Wording, watched: Watchlist) {
   }
 }
 
-// Highlights each word that has a withdrawn name in it, to show the reviewer where to look.
+// Highlights each word that has any of a withdrawn name in it, to show the reviewer where to look.
 fn marked(text: Str, watched: Watchlist) -> List<Run> {
   var runs = List<Run>(), rest = text
-  while not rest.is_empty() {
-    end = rest.find_in(spaces) else rest.size
-    word = Text(rest[..end])
-    style = if watched.found_in([word]).is_empty() { look.plain } else { look.marked }
-    runs.push(Run { text: word, style })
-
-    next = rest.skip(end, spaces)
-    runs.push(Run { text: rest[end..next] })
-    rest = rest[next..]
+  for is_named in watched.pieces_named(text) {
+    (blank, from_word) = unicode.split_prefix_where(rest, char => char.is_space())
+    (word, after) = unicode.split_prefix_where(from_word, char => not char.is_space())
+    runs.push(Run { text: blank })
+    runs.push(Run { text: word, style: if is_named { look.marked } else { look.plain } })
+    rest = after
   }
 
+  runs.push(Run { text: rest })
   runs
 }
 

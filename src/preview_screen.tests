@@ -165,7 +165,7 @@ test "a name that's written as two words is pointed out, and not just a false al
   var worker = Worker.with_story(["At that time,\nMary Anne came."])
   worker.press("\rthe artist\ryyy{escape}")
   worker.press("4wMaryanne\rJune\rwTim\rJune\r1\rp")
-  expect worker.highlighted.words().list().join(" ") == "Certificate time, Mary Anne"
+  expect worker.highlighted.lines() == ["Certificate", "time,", "MaryAnne"]
 }
 
 // The text with a barrier in place of each word that isn't in this style.
