@@ -1,5 +1,6 @@
 import io
 import system { FakeDisk }
+import ./register { Artist, Details }
 import ./worker { Worker, catalog, down, escape, right, up }
 
 with Fs, Disk, FileInfo, FileControl = FakeDisk.new()
@@ -150,4 +151,22 @@ test "a no for a pasted copy, which has a no-break space, reaches the words that
   var worker = Worker.with_story(["Men only place."])
   worker.press("\rthe artist\ryyya\x1b[200~Men only\u{a0}place.\x1b[201~\r\rnnnpw\r")
   expect not io.read_text("center/documents/0001-certificate.html").contains("place")
+}
+
+// The worker is asked about a passage that the artist has also used for this many other paintings.
+fn at_repeated(words: Str, count: Size) -> Worker {
+  var records = Register.new()
+  artist = records.add_artist(Artist { name: "Mary Smith" })
+  for n in 0..=count {
+    id = records.add_painting(artist, Details { catalog_number: "27/{n.zero_pad(3)}" })
+    _ = records.add_passage(id, words)
+  }
+
+  var worker = Worker(records)
+  worker.press("\r\rJune\r")
+  worker
+}
+
+test "the tenth painting with the same words is named too" {
+  expect at_repeated("One.", 10).sees("27/009")
 }
