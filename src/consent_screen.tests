@@ -170,3 +170,18 @@ fn at_repeated(words: Str, count: Size) -> Worker {
 test "the tenth painting with the same words is named too" {
   expect at_repeated("One.", 10).sees("27/009")
 }
+
+test "however long the passage or the list, the worker is warned and can read all of both" {
+  (length, count) = (each(1, 300), each(1, 30, 200))
+  numbered = List.filled_by(length, at => "w{at}.")
+  var worker = at_repeated(numbered.join(" "), count), seen = ""
+  expect worker.sees("w0.") and worker.sees("Same words") and worker.sees("public listing?")
+
+  for _ in 0..5 {
+    seen += worker.screen
+    worker.press("\x1b[6~")
+  }
+
+  expect numbered.all(word => seen.contains(word))
+  for n in 0..count { expect seen.contains("27/{n.zero_pad(3)}") }
+}
