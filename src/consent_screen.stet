@@ -10,15 +10,23 @@ pub fn show(edit state: App, id: PaintingId, at: Size) {
   surveyed = copy state.survey
   records = surveyed.records
   passage = records.painting(id).story[at]
+  elsewhere = other_paintings_with(records, id, passage.words)
   look.heading("Passage {at + 1}")
   ui.separator()
   ui.scroll("words", takes_focus: false, () => {
     ui.text(passage.words)
+    if not elsewhere.is_empty() {
+      ui.text(
+        "\nSame words, with their own answers, in: {elsewhere.join(", ")}",
+        style: look.caution,
+      )
+    }
+
     show_history(passage)
   })
 
   ui.separator()
-  show_repeats(records, id, at)
+  show_repeats(records.painting(id).story, passage.words, elsewhere.size)
   ui.label("Deciding: {state.decider}")
   show_questions(edit state, passage)
 
@@ -28,25 +36,31 @@ pub fn show(edit state: App, id: PaintingId, at: Size) {
   if ui.is_pressed(:escape, help: "back") { state.screen = :story(id) }
 }
 
-// Says where else the artist has used these words, since a no may be meant for there too.
-fn show_repeats(records: Register, id: PaintingId, at: Size) {
-  painting = records.painting(id)
-  key = words_key(painting.story[at].words)
-  if painting.story.count(passage => words_key(passage.words) == key) > 1 {
-    ui.label("Another passage has the same words. A no counts for it too.", style: look.caution)
-  }
-
+// Returns the catalog numbers of the artist's other paintings that have these words.
+fn other_paintings_with(records: Register, id: PaintingId, words: Str) -> List<Text> {
+  key = words_key(words)
   var numbers = List<Text>()
   for position, other in records.paintings {
     if position != Int(id)
-        and other.artist == painting.artist
+        and other.artist == records.painting(id).artist
         and other.story.any(passage => words_key(passage.words) == key) {
       numbers.push(other.details.catalog_number)
     }
   }
 
-  if not numbers.is_empty() {
-    ui.label("Same words, with their own answers, in: {numbers.join(", ")}", style: look.caution)
+  numbers
+}
+
+// Warns that the artist has used these words elsewhere, since a no may be meant for there too.
+fn show_repeats(passages: [Passage], words: Str, other_paintings: Size) {
+  key = words_key(words)
+  if passages.count(passage => words_key(passage.words) == key) > 1 {
+    ui.label("Another passage has the same words. A no counts for it too.", style: look.caution)
+  }
+
+  if other_paintings > 0 {
+    count = other_paintings.with_noun("other painting", "other paintings")
+    ui.label("Same words in {count}, listed under the passage (Page Down).", style: look.caution)
   }
 }
 
