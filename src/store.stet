@@ -32,6 +32,9 @@ pub fn Store.load(self) -> Register {
 
 // The register has words that nobody has agreed to share, so only its owner can read the file.
 pub fn Store.save(self, records: Register) {
+  // Its caller acts on the change once this returns, so a failed write can't be passed over.
+  claim if succeeds { io.save_private returned _ }
+
   io.save_private(@register_path(), json.encode(records))
 }
 

@@ -36,6 +36,11 @@ pub fn Wording.texts(self) -> List<Text> {
   claim every fact: Fact { result.has(@fact(fact)) }
   claim every words in @story { result.has(words) }
 
+  // Nothing else can hold a document back.
+  claim every text in result {
+    @story.has(text) or any fact: Fact { text == @fact(fact) }
+  }
+
   Fact.all.map(fact => Text(@fact(fact))) + @story
 }
 
