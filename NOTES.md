@@ -2,10 +2,22 @@
 
 ## Open questions about the spec
 
+- **Should restoring a backup stop all documents until someone has checked it?** It doesn't. A no or
+  a withdrawal that's newer than the backup is lost, and the documents that it had removed are
+  written again, with no warning unless a newer document's file is still there. The alternative is a
+  count of changes kept outside the folder, so that the program could notice and hold everything.
+- **Will more than one computer use the records?** It's built for one. The lock may not keep out
+  another computer on a shared drive, and a register that's replaced while the program is open, by
+  hand or by a syncing service, is overwritten at the next change. The alternative is to check the
+  file before each save, and refuse if somebody else has changed it.
 - **Does a no reach the same words in another painting's story?** Not by itself. The spec takes
   consent painting by painting, and an artist may allow words with one work and not with another.
   The consent screen names the artist's other paintings that have those words, so that the worker
-  can ask. Nor does a no reach a longer passage that has the words inside it.
+  can ask. Nor does a no reach a longer passage that has the words inside it, one that differs in
+  punctuation or accents, or the painting's title, and the screen doesn't warn of those. The
+  alternative is to hold any document that has refused words, as for a withdrawn name.
+- **Does consent last when a painting is reassigned?** Yes, since that's for correcting a slip in
+  the catalog. The alternative is to clear its answers, so that the new artist is asked.
 - **How much of a name is withdrawn?** A story is likelier to say "Mary" than "Mary Napaljarri
   Smith". So each word of a withdrawn name is withdrawn too, apart from initials and the words that
   the artist's new name keeps. A family can have any one of them restored.
@@ -35,9 +47,10 @@
 - A painting's details and its artist's name need no consent, and go on all three documents. A blank
   one is left out. Only the name and the catalog number are required.
 - Catalog numbers are unique, whatever their case. Artists may share a name.
-- Artists and paintings can't be deleted. A painting can be reassigned, and keeps its answers.
+- Artists and paintings can't be deleted. A painting can be reassigned.
 - Who is deciding is asked once each time that a painting is opened. It's kept with each answer,
-  with the local date. There's no sign-in, so it's whatever the worker types.
+  with the local date. There's no sign-in, so it's whatever the worker types. Somebody who takes over
+  partway through a passage carries on from the same question.
 - The answer that was recorded last stands, whatever the dates say. Earlier ones are kept until the
   passage is reworded or removed.
 - If a story has the same words twice, whatever their case, spacing or invisible characters, a no is
@@ -51,6 +64,7 @@
 - Writing a replacement doesn't take the old document off the list. Taking it back does, for good.
   So does undoing the change, or a review of a document that still reads the same, and then its
   file comes back.
+- A document stays selected for as long as it's in the list, even if others are added or moved.
 - Words that were issued or reviewed stay in the register after their passage is removed.
 - A review covers one painting's document of one kind, for as long as it reads exactly the same.
   If a name is withdrawn a second time, as for a namesake, it needs a new review.

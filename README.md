@@ -10,7 +10,8 @@ changes, it lists the issued documents that need replacing.
     stet build
     tmp/main ~/art-center
 
-The folder is created if it's missing, and each change is saved as it's made.
+The folder is created if it's missing, and each change is saved as it's made. Use it from one
+computer at a time, and quit before you restore or replace anything in it.
 
 - `register.json` has everything, **including words that have no consent**. Back it up, and don't
   share it.
@@ -30,6 +31,7 @@ The bottom line shows the keys that work. `1` to `4` choose a list, Esc goes bac
 | Catalog a painting | `n`, choose the artist (or `n` to add one), Enter |
 | Take down its story | `a` for each passage |
 | Record or change consent | Enter on a passage, say who is deciding, then `y` or `n` for each document |
+| Read the rest of a long passage there | Page Down |
 | Preview and write | `p`, Left or Right for the kind of document, `w` |
 | Correct an artist's name | `2`, `e` |
 | Withdraw an artist's name, and give the one to use | `2`, `w` |
@@ -73,16 +75,18 @@ keys, the screen, the page's text and the disk.
 
 - Matching withdrawn names, and splitting one into words that are withdrawn too. Case, accents,
   underlined letters, punctuation and endings don't hide one, with the exceptions in NOTES.md. **A
-  different spelling or a nickname does,** until it's withdrawn too.
-- That a no also reaches words that differ only in case or spacing, and that it wins over a yes for
-  the same words in a register from an earlier version.
+  different spelling or a nickname does,** until it's withdrawn too. The preview's highlighting of
+  them is only tested too.
+- That a no also reaches words that differ only in case or spacing, and no other passages, and that
+  it wins over a yes for the same words in a register from an earlier version.
 - That the preview and the web page carry the words exactly. The page's style is held to a list of
   properties that can't cut off or hide text, but nobody has yet looked at its layout in a browser or
   on paper.
-- That each key records what it says, against the passage, painting, document or name on the screen.
+- That each key records what it says, against the passage, painting, document or name on the screen,
+  and that the selected question or document doesn't change by itself.
 - That the documents which show something withdrawn are listed first.
 - Saving, removing wrong documents from the folder and setting aside unrecorded ones, through kills,
-  power cuts and disk faults, and that a second copy of the program is kept out.
-- Speed. With 10,000 paintings and 20,000 documents, starting took about 0.6 s, a change up to 0.4 s
+  power cuts and disk faults, and that a second copy on the same computer is kept out.
+- Speed. With 10,000 paintings and 20,000 documents, starting took up to 1.4 s, a change up to 0.4 s
   and withdrawing a name up to 1.3 s. Writing all of `documents/` again, as after losing it, took up
   to 40 s at startup.
