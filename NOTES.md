@@ -6,30 +6,8 @@
   a withdrawal that's newer than the backup is lost, and the documents that it had removed are
   written again, with no warning unless a newer document's file is still there. The alternative is a
   count of changes kept outside the folder, so that the program could notice and hold everything.
-- **Will more than one computer use the records?** It's built for one. The lock may not keep out
-  another computer on a shared drive, and a register that's replaced while the program is open, by
-  hand or by a syncing service, is overwritten at the next change. The alternative is to check the
-  file before each save, and refuse if somebody else has changed it.
-- **Does a no reach the same words in another painting's story?** Not by itself. The spec takes
-  consent painting by painting, and an artist may allow words with one work and not with another.
-  The consent screen names the artist's other paintings that have those words, so that the worker
-  can ask. Nor does a no reach a longer passage that has the words inside it, one that differs in
-  punctuation or accents, or the painting's title, and the screen doesn't warn of those. The
-  alternative is to hold any document that has refused words, as for a withdrawn name.
 - **Does consent last when a painting is reassigned?** Yes, since that's for correcting a slip in
   the catalog. The alternative is to clear its answers, so that the new artist is asked.
-- **How much of a name is withdrawn?** A story is likelier to say "Mary" than "Mary Napaljarri
-  Smith". So each word of a withdrawn name is withdrawn too, apart from initials and the words that
-  the artist's new name keeps. A family can have any one of them restored.
-- **What counts as the name in free text?** Central Australian languages put endings on names, as
-  in "Maryku", so any word that begins with the name counts. "Tim" therefore also holds a document
-  that says "time". A false alarm costs a review, and a miss can't be taken back.
-- **Whose documents does a withdrawn name hold?** Everybody's, since one artist's story may name
-  another, and a namesake may have to give the name up too.
-- **May a reviewer let a withdrawn name through?** Yes. The spec blocks the document "until someone
-  reviews it", so a named reviewer can pass it as it stands.
-- **Does a new yes call for a replacement, as a new no does?** Yes. Any issued document that would
-  read differently today is listed, and those that show something withdrawn come first.
 
 ## Rules that must always hold
 
@@ -44,8 +22,9 @@
 
 ## Other rules that a user would notice
 
-- A painting's details and its artist's name need no consent, and go on all three documents. A blank
-  one is left out. Only the name and the catalog number are required.
+- The folder is for one computer at a time. The lock may not keep out another on a shared drive.
+- A painting's details, including its title, and its artist's name need no consent, and go on all
+  three documents. A blank one is left out. Only the name and the catalog number are required.
 - Catalog numbers are unique, whatever their case. Artists may share a name.
 - Artists and paintings can't be deleted. A painting can be reassigned.
 - Who is deciding is asked once each time that a painting is opened. It's kept with each answer,
@@ -56,16 +35,25 @@
 - If a story has the same words twice, whatever their case, spacing or invisible characters, a no is
   recorded for both passages, and a yes only for the one that was asked about. If a register from
   before this rule has a yes and a no for the same words, the no stands.
+- A no stays within its painting, since an artist may allow words with one work and not another.
+  The consent screen names the artist's other paintings that have the same words.
 - Spaces and line breaks in a passage are kept. One that's blank, or has a control character other
   than a tab or a line break, is refused.
 - A document gives no sign that a passage was left out, and may have no story at all.
 - Each write is a new document with its own number, so each copy can be tracked down. After a backup
   is restored, the numbers of the documents that it lacks are used again.
+- Any issued document that would read differently today is listed, even for a new yes. Those that
+  show something withdrawn come first.
 - Writing a replacement doesn't take the old document off the list. Taking it back does, for good.
   So does undoing the change, or a review of a document that still reads the same, and then its
   file comes back.
 - A document stays selected for as long as it's in the list, even if others are added or moved.
 - Words that were issued or reviewed stay in the register after their passage is removed.
+- Each word of a withdrawn name is withdrawn too, apart from initials and the words that the
+  artist's new name keeps. A family can have any one of them restored.
+- A withdrawn name holds anybody's documents, and a named reviewer may pass one as it stands.
+- Any word that begins with a withdrawn name counts, as "Maryku" does, so "Tim" also holds "time".
+  The name is found however it's split up, and with ŋ or ng.
 - A review covers one painting's document of one kind, for as long as it reads exactly the same.
   If a name is withdrawn a second time, as for a namesake, it needs a new review.
 - A withdrawn name isn't looked for in the middle of a word, so "Mary" doesn't hold "Rosemary". But
