@@ -118,3 +118,35 @@ test "no mark inside a name can hide it" (char: Char, after: Text) {
 test "an ordinary word in capitals doesn't have a name in its middle" {
   expect not finds(each("Mary", "Ed"), "ROSEMARY AND SEED DREAMING")
 }
+
+test "a name that's spelled out letter by letter is found" {
+  expect finds("Mary", "We wrote M A R Y in the sand.")
+}
+
+test "a name is found with ŋ or ng, whichever was withdrawn, and in either case" {
+  spellings = ["Ŋala", "ŋala", "ŊALA", "Ngala", "ngala", "NGALA"]
+  expect finds(each(spellings), "{each(spellings)} showed us the soak.")
+}
+
+// Writes the name with one of the gaps after each letter, and each ŋ in one of its spellings.
+fn split_up(name: Str, choices: [(u8, u8); 8]) -> Text {
+  gaps = ["", "", " ", " ", "\n", "-", ". ", "\u{a0}", "\u{200b}"]
+  engs = ["ŋ", "Ŋ", "ng", "Ng", "NG", "n g"]
+  var text = ""
+  for at, char in name.char_list() {
+    (eng, gap) = choices[at]
+    text += if char == 'ŋ' { Text(engs[eng % engs.size]) } else { "{char}" }
+    text += gaps[gap % gaps.size]
+  }
+
+  text
+}
+
+test "a name is found however it and the text are split up, and however each spells ŋ" (
+  as_withdrawn: [(u8, u8); 8],
+  as_told: [(u8, u8); 8],
+) {
+  name = each("Mary", "Jo", "ŋala", "Naŋala", "Yalaŋ")
+  after = each("", " in the sand.")
+  expect finds(split_up(name, as_withdrawn), "We wrote {split_up(name, as_told)}{after}")
+}

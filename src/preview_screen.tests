@@ -1,7 +1,7 @@
 import io
 import system { FakeDisk }
 import extra/tui
-import ./worker { Worker, catalog, down, escape, last_year, right, up }
+import ./worker { Worker, catalog, clear_field, down, escape, last_year, right, up }
 
 with Fs, Disk, FileInfo, FileControl = FakeDisk.new()
 
@@ -189,4 +189,18 @@ test "the marked words have every name that holds a text, and the others have no
   expect watched.found_in([only_in(look.marked, runs)]) == watched.found_in([text])
   expect watched.found_in([only_in(look.plain, runs)]).is_empty()
   expect only_in(look.plain, runs).starts_with("Rock ")
+}
+
+test "a certificate is held for a name that's spelled out, or has the other spelling of ŋ" {
+  (name, words) = each(
+    ("Mary", "We wrote M A R Y in the sand."),
+    ("Ŋala", "Ngala showed us the soak."),
+    ("Ngala", "Ŋala showed us the soak."),
+  )
+
+  var worker = Worker.with_story([words])
+  worker.press("\rthe artist\ryyy{escape}")
+  worker.press("2e{clear_field}Daisy\r\r4w{name}\rJune\r1\rpw\r")
+  expect worker.sees("Held for review. Withdrawn names in it: {name}")
+  expect Worker.saved().issues.is_empty()
 }
