@@ -84,7 +84,7 @@ test "Enter leads to a replacement for the selected document's painting and kind
 // The worker quits, puts this copy of the register back, and starts the program again.
 fn restored_from(backup: [u8]) -> Worker {
   io.save("center/register.json", backup)
-  Worker(Worker.saved())
+  Worker.start()
 }
 
 fn files_in(folder: Str) -> List<Text> { io.list_names("center/{folder}") }
@@ -102,7 +102,7 @@ test "a label that a restored register doesn't know of leaves the folder, and is
   expect io.read("center/unrecorded/0002-wall-label.html") == label
   expect worker.sees("1 document isn't in the register")
 
-  worker = Worker(Worker.saved())
+  worker = Worker.start()
   worker.press("3")
   expect worker.sees("Don't send") and worker.sees("0002-wall-label.html")
 
@@ -137,7 +137,7 @@ test "a file whose words were shortened by hand is written again at the next sta
   _ = after_issuing()
   written = io.read_text("center/documents/0002-wall-label.html")
   io.save("center/documents/0002-wall-label.html", written.replace("One.", "O..."))
-  expect Worker(Worker.saved()).sees("1 document isn't in the register")
+  expect Worker.start().sees("1 document isn't in the register")
   expect io.read_text("center/documents/0002-wall-label.html") == written
 }
 
@@ -150,7 +150,7 @@ test "an ordinary start leaves every file alone, even one with an older style" {
   }
 
   before = copy Fs.files
-  expect not Worker(Worker.saved()).sees("register") and Fs.files == before
+  expect not Worker.start().sees("register") and Fs.files == before
 }
 
 test "a file that can't be set aside doesn't keep a wrong one in the folder, and it's tried again" {
@@ -170,7 +170,7 @@ test "a file that can't be set aside doesn't keep a wrong one in the folder, and
 test "words that have no consent are kept where only their owner can read them" {
   _ = after_issuing()
   io.save("center/documents/0009-listing.html", "Two.")
-  _ = Worker(Worker.saved())
+  _ = Worker.start()
   expect file_details.metadata("center/register.json", true).map(file => file.mode & 0o777) == 0o600
   expect file_details.metadata("center/unrecorded", true).map(file => file.mode & 0o777) == 0o700
 }

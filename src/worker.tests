@@ -34,6 +34,9 @@ pub fn Worker.new(take records: Register = Register.new()) -> Worker {
   worker
 }
 
+// Starts the program on whatever is in its folder.
+pub fn Worker.start() -> Worker { Worker(Worker.saved()) }
+
 // Catalogs a painting by Mary Smith, and stays at its story, on the last passage.
 pub fn Worker.with_story(passages: [Str]) -> Worker {
   var worker = Worker()
