@@ -47,3 +47,68 @@ test "a register that's replaced while the program is open isn't saved over" {
   expect worker.sees("Certificate: no")
   expect worker.state.survey.records.issues[1].destination == "A gallery"
 }
+
+type Swap = replace | remove | empty | change_a_letter
+
+fn swap_register(swap: Swap) {
+  path: Path = "center/register.json"
+  match swap {
+    :replace => io.save(path, from_elsewhere())
+    :remove => io.remove(path)
+    :empty => io.save(path, "")
+    :change_a_letter => io.save(path, io.read_text(path).replace("Daisy", "Maisy"))
+  }
+}
+
+// From the preview, these make every kind of change but a review and restoring a name.
+const changes: List<Text> = [
+  "w\r",
+  "e\rJune\ry",
+  "e\rJune\rn",
+  "eaMore.\r",
+  "ee More.\r",
+  "exy",
+  "ed\rKapi\r\r\r\r",
+  "e\x1b[27u2nAlice\r\r",
+  "e\x1b[27u2wKumanjayi\rJune\r",
+  "e\x1b[27u3atJune\r",
+  "e\x1b[27u4wMary\rJune\r",
+]
+
+test "however the register is swapped, no change is saved and no file is written" {
+  var worker = after_certificate()
+  swap_register(each(Swap.all))
+  io.remove("center/documents/0001-certificate.html")
+  (swapped, before) = (register_file(), copy worker.state.survey.records)
+  worker.press(each(changes))
+  expect register_file() == swapped and worker.state.survey.records == before
+  expect worker.sees("Quit and start again.") and files_in("documents").is_empty()
+  expect Fs.files.keys().count(path => path.contains("register"))
+    == if swapped is none { 0 } else { 1 }
+}
+
+test "a document that was waiting to be written isn't, until the register is put back" {
+  var worker = after_certificate()
+  Fs.denied = ["center/documents"]
+  worker.press("w\r")
+  Fs.denied = []
+  saved = io.read("center/register.json")
+  swap_register(each(Swap.all))
+  worker.session.advance(5s)
+  worker.press("")
+  expect files_in("documents").size == 1 and worker.sees("Quit and start again.")
+
+  io.save("center/register.json", saved)
+  worker.session.advance(5s)
+  worker.press("w\r")
+  expect files_in("documents").size == 3 and not worker.sees("Quit")
+}
+
+test "what a failed save left behind isn't taken for somebody else's register" {
+  var worker = after_certificate()
+  Fs.failing_changes = [each(0..30)]
+  worker.press("e\rJune\rn")
+  Fs.failing_changes = []
+  worker.press("\x1b[27uaMore.\r")
+  expect Worker.saved().paintings[0].story.size == 2
+}
