@@ -19,6 +19,7 @@
 4. When we change a permission or a name, every issued document that is now wrong is listed, and
    stays listed until someone records that it has been taken back.
 5. Nothing goes out without being on record, and that record is never lost or rewritten.
+6. The program never saves over a register that it hasn't read.
 
 ## Other rules that a user would notice
 
@@ -68,4 +69,6 @@
   start. Every screen says so until somebody deletes it from there.
 - A change that can't be saved isn't made, and its form stays open. If the disk fails at the very
   end of a save, the change may still be there at the next start.
+- While `register.json` isn't what the program last read or saved, each change is refused with the
+  advice to quit and start again, and no file is written. Putting it back lets the work go on.
 - Leaving a form with typing in it takes Esc or Ctrl-C twice. Closing the terminal loses that typing.

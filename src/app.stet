@@ -1,14 +1,17 @@
 // The state of the interface, and the one path by which it changes the register.
+import io
 import time { Date }
 import zone { Zone }
 import ./prompts { Prompt }
 import ./register { IssueId, PaintingId, Refusal, Register, keeps_issues }
-import ./store { Store }
+import ./store { Store, Swapped }
 import ./story { Stamp }
 import ./survey { Survey }
 
 // A change wasn't made. The message tells the worker why.
 pub data NotDone { message: Text }
+
+const swapped_advice = "Quit and start again. Something else has changed register.json, so nothing can be saved or written."
 
 pub table Tab | key: Char | title: Str {
   paintings   | '1'       | "Paintings"
@@ -81,7 +84,10 @@ pub fn App.change<R>(edit self, make: fn(edit Register) -> R fails Refusal) -> R
   var changed = copy @survey.records
   made = make(edit changed) catch refusal { fail NotDone { message: refusal.message } }
   if not changed.has_issues_of(@survey.records) { panic("a change lost the record of a document") }
-  @folder.save(changed) catch e { fail NotDone { message: "Not saved: {e}" } }
+  @folder.save(changed) catch e {
+    fail NotDone { message: if e is Swapped(_) { swapped_advice } else { "Not saved: {e}" } }
+  }
+
   @survey = Frozen.of(@survey.value.after_change(changed))
   @publish()
   made
@@ -93,7 +99,11 @@ pub fn App.publish(edit self) {
     @folder.publish(@survey.value, @published)
     @unrecorded = @folder.unrecorded_names()
   } catch e {
-    @folder_problem = "Don't use the documents folder, which isn't up to date: {e}"
+    @folder_problem = match e {
+      Swapped(_) => swapped_advice
+      io.Error(reason) => "Don't use the documents folder, which isn't up to date: {reason}"
+    }
+
     return
   }
 

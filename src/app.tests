@@ -100,9 +100,10 @@ fn position(is_second: Bool) -> Size {
 const painting = PaintingId(0)
 
 fn open_center() -> App {
-  folder = Store("center")
+  var folder = Store("center")
   _lock = folder.lock()
-  App.new(folder, folder.load(), Zone.new_utc())
+  records = folder.load()
+  App.new(folder, records, Zone.new_utc())
 }
 
 fn App.apply(edit self, step: Step) {

@@ -59,7 +59,7 @@ fn run_on_screen(edit state: App) -> ui.Ending {
   ending
 }
 
-fn run(folder: Store) -> ui.Ending {
+fn run(take folder: Store) -> ui.Ending {
   _lock = folder.lock() catch e {
     if e.reason is :busy {
       fail Failure { message: "that folder is open in another window" }

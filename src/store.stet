@@ -1,11 +1,26 @@
 // The art center's folder on disk. No other module changes files.
+import codec
 import io
 import json
+import xxh
 import ./page
 import ./register { IssueId, Register }
 import ./survey { Survey }
 
-pub type Store { folder: Path }
+// register.json isn't what this program last read or saved.
+pub data Swapped {}
+
+// Tells one register's file from another. It's for noticing mistakes, and wouldn't stop a forger.
+fn fingerprint(contents: [u8]?) -> Text {
+  if contents is some(bytes) { codec.hex(xxh.xxh64(bytes).be_bytes()) } else { "no register" }
+}
+
+pub type Store {
+  folder: Path,
+  // The fingerprint of the register that was last read or saved, and that of each save since then,
+  // since one that failed may still have reached the disk.
+  known: List<Text> = [fingerprint(none)],
+}
 
 pub fn Store.new(folder: Path) -> Store { Store { folder } }
 
@@ -22,20 +37,42 @@ pub fn Store.lock(self) -> io.Lock {
   io.lock("{@folder}/", 0s)
 }
 
-pub fn Store.load(self) -> Register {
-  saved = io.read(@register_path()) catch io.Error { reason: :missing, .. } {
-    return Register.new()
-  }
+fn read_if_there(path: Path) -> List<u8>? {
+  io.read(path) catch io.Error { reason: :missing, .. } { return none }
+}
 
-  json.decode_saved<Register>(saved)
+pub fn Store.load(edit self) -> Register {
+  saved = read_if_there(@register_path())
+  @known = [fingerprint(saved)]
+  if saved is some(contents) { json.decode_saved<Register>(contents) } else { Register.new() }
+}
+
+fn Store.check_register(self) {
+  if not @known.has(fingerprint(read_if_there(@register_path()))) { fail Swapped {} }
 }
 
 // The register has words that nobody has agreed to share, so only its owner can read the file.
-pub fn Store.save(self, records: Register) {
+pub fn Store.save(edit self, records: Register) {
   // Its caller acts on the change once this returns, so a failed write can't be passed over.
-  claim if succeeds { io.save_private returned _ }
+  claim if succeeds { io.save_private returned _ and io.rename returned _ }
+  claim before io.rename(_, _, _) { last Store.check_register returned _ }
 
-  io.save_private(@register_path(), json.encode(records))
+  contents = json.encode(records)
+  saving = fingerprint(contents.bytes)
+
+  // Writing takes time, so it's done beside the register, which is checked at the last moment.
+  draft: Path = "{@folder}/register.json.new"
+  io.save_private(draft, contents)
+  {
+    @check_register()
+    _ = @known.push_unique(saving)
+    io.rename(draft, @register_path())
+  } catch e {
+    io.remove(draft)
+    fail e
+  }
+
+  @known = [saving]
 }
 
 // Makes the documents folder hold the current documents, and none that it would be wrong to send.
@@ -44,6 +81,8 @@ pub fn Store.save(self, records: Register) {
 // After the register is restored from a backup, a file may be a document that it has no record of,
 // even under a recorded document's name. So from position `first_unchecked` on, files are read.
 pub fn Store.publish(self, surveyed: Survey, first_unchecked: Size) {
+  claim before Store.write_document(_, _, _) { Store.check_register returned _ }
+
   io.make_folders(@documents())
   present = Set.of(io.list_names(@documents()))
   names = List.filled_by(
@@ -69,6 +108,7 @@ pub fn Store.publish(self, surveyed: Survey, first_unchecked: Size) {
   // One name can affect thousands of files, so they share a sync.
   if has_removed { io.sync(@documents()) }
 
+  @check_register()
   for name in strays { @set_aside(name) }
 
   for at, name in names {

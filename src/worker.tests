@@ -22,8 +22,10 @@ pub type Worker {
   pub highlighted: Text = "",
 }
 
-pub fn Worker.new(take records: Register = Register.new()) -> Worker {
-  folder = Store("center")
+pub fn Worker.new(
+  take records: Register = Register.new(),
+  take folder: Store = Store("center"),
+) -> Worker {
   _lock = folder.lock()
   var worker = Worker {
     state: App.new(folder, records, Zone.new_utc()),
@@ -35,7 +37,11 @@ pub fn Worker.new(take records: Register = Register.new()) -> Worker {
 }
 
 // Starts the program on whatever is in its folder.
-pub fn Worker.start() -> Worker { Worker(Worker.saved()) }
+pub fn Worker.start() -> Worker {
+  var folder = Store("center")
+  records = folder.load()
+  Worker(records, folder)
+}
 
 // Catalogs a painting by Mary Smith, and stays at its story, on the last passage.
 pub fn Worker.with_story(passages: [Str]) -> Worker {
@@ -56,7 +62,10 @@ pub fn Worker.press(edit self, keys: Str) {
 
 pub fn Worker.sees(self, text: Str) -> Bool { @screen.contains(text) }
 
-pub fn Worker.saved() -> Register { Store("center").load() }
+pub fn Worker.saved() -> Register {
+  var folder = Store("center")
+  folder.load()
+}
 
 // What's recorded when the worker types "June" today.
 pub fn Worker.stamp(self) -> Stamp { @state.stamp("June") }
