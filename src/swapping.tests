@@ -3,8 +3,8 @@ import io
 import json
 import system { FakeDisk }
 import ./register { PaintingId }
-import ./story { Decision }
-import ./worker { Worker, escape, last_year }
+import ./story { Decision, Kind }
+import ./worker { Worker, back, escape, last_year, right }
 
 with Fs, Disk, FileInfo, FileControl = FakeDisk.new()
 
@@ -44,7 +44,7 @@ test "a register that's replaced while the program is open isn't saved over" {
 
   worker = Worker.start()
   worker.press("\r")
-  expect worker.sees("Certificate: no")
+  expect worker.sees("Certificate: no") and is_on_hold(worker)
   expect worker.state.survey.records.issues[1].destination == "A gallery"
 }
 
@@ -69,10 +69,10 @@ const changes: List<Text> = [
   "ee More.\r",
   "exy",
   "ed\rKapi\r\r\r\r",
-  "e\x1b[27u2nAlice\r\r",
-  "e\x1b[27u2wKumanjayi\rJune\r",
-  "e\x1b[27u3atJune\r",
-  "e\x1b[27u4wMary\rJune\r",
+  "e{back}2nAlice\r\r",
+  "e{back}2wKumanjayi\rJune\r",
+  "e{back}3atJune\r",
+  "e{back}4wMary\rJune\r",
 ]
 
 test "however the register is swapped, no change is saved and no file is written" {
@@ -109,6 +109,74 @@ test "what a failed save left behind isn't taken for somebody else's register" {
   Fs.failing_changes = [each(0..30)]
   worker.press("e\rJune\rn")
   Fs.failing_changes = []
-  worker.press("\x1b[27uaMore.\r")
+  worker.press("{back}aMore.\r")
   expect Worker.saved().paintings[0].story.size == 2
+}
+
+fn is_on_hold(worker: Worker) -> Bool { worker.sees("On hold: the register") }
+
+fn restored_from(backup: [u8]) -> Worker {
+  io.save("center/register.json", backup)
+  Worker.start()
+}
+
+// A backup from before a no for the certificate has been put back.
+fn after_losing_a_no() -> Worker {
+  _ = after_certificate()
+  backup = io.read("center/register.json")
+  var worker = Worker.start()
+  worker.press("\r\rJune\rn")
+  restored_from(backup)
+}
+
+test "a restored backup holds every document until somebody confirms that it has been mended" {
+  var worker = after_losing_a_no()
+  expect files_in("documents").is_empty() and is_on_hold(worker)
+
+  worker.press("\rp")
+  for _ in Kind.all { worker.press("w\r{right}") }
+  expect files_in("documents").is_empty() and Worker.saved().issues.size == 1
+
+  worker.press("e\rJune\rn{back}")
+  for n in 0..5 { worker.press("aPart {n}.\r") }
+  worker = Worker.start()
+  expect is_on_hold(worker) and Worker.saved().paintings[0].story.size == 6
+
+  worker.press("c \r")
+  expect worker.sees("A name is needed.") and is_on_hold(worker)
+
+  worker.press("June\r3")
+  expect not is_on_hold(worker) and worker.sees("Urgent") and files_in("documents").is_empty()
+
+  worker.press("1\rp{right}w\r")
+  expect io.read_text("center/documents/0002-wall-label.html").contains(soak)
+
+  worker = Worker.start()
+  worker.press("3")
+  expect not is_on_hold(worker) and worker.sees("ended {worker.stamp().on} by June")
+}
+
+test "in a hold, a lost document's file is set aside, and the others come back afterwards" {
+  _ = after_certificate()
+  backup = io.read("center/register.json")
+  var worker = Worker.start()
+  worker.press("\rp{right}w\r")
+  worker = restored_from(backup)
+  expect is_on_hold(worker) and files_in("documents").is_empty()
+  expect files_in("unrecorded") == ["0002-wall-label.html"]
+
+  worker.press("cJune\r")
+  expect files_in("documents") == ["0001-certificate.html"]
+}
+
+test "a copy of the register that was last saved starts no hold" {
+  _ = after_certificate()
+  expect not is_on_hold(restored_from(io.read("center/register.json")))
+  expect files_in("documents") == ["0001-certificate.html"]
+}
+
+test "a register that has gone missing starts a hold" {
+  _ = after_certificate()
+  io.remove("center/register.json")
+  expect is_on_hold(Worker.start()) and files_in("documents").is_empty()
 }

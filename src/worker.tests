@@ -13,6 +13,7 @@ pub const up = "\x1b[A"
 pub const down = "\x1b[B"
 pub const right = "\x1b[C"
 pub const escape = "\x1b"
+pub const back = "\x1b[27u"  // This is Escape too, but other keys can follow it.
 pub const clear_field = "\x15"
 
 pub type Worker {
