@@ -109,7 +109,7 @@ test "whatever fails while writing, no file is without its record, and none is p
     expect records.paintings[0].story[0].decisions.size == 3
     expect document_files().is_empty() or records.issues.size == 1
 
-    _ = open_program()
+    expect not screen(open_program()).contains("On hold")
     expect document_files().size == records.issues.size
     for at, issued in records.issues {
       expect read_file("center/documents/0001-certificate.html")
@@ -130,8 +130,44 @@ test "whatever fails while consent is withdrawn, the next start has no file with
     reopened = open_program()
     is_withdrawn = not saved_register().paintings[0].story[0].may_appear(:certificate)
     expect is_withdrawn or not was_accepted
+    expect not screen(reopened).contains("On hold")
     expect document_files().is_empty() == is_withdrawn
     expect screen(reopened).contains("1 issued document needs replacing") == is_withdrawn
+  })
+}
+
+test "whatever fails in a new folder's first start and first save, there's no hold" with scenarios {
+  on_machine(() => {
+    simulate(() => {
+      running = start_command("center", has_terminal: true)
+      wait(1s)
+      if running.exit_code() is none { running.type_text("2nMary Smith\r\r") }
+      wait(1s)
+      if running.exit_code() is none { running.signal(:kill) }
+    })
+
+    wait(1s)
+    expect not screen(open_program()).contains("On hold")
+  })
+}
+
+test "whatever fails in the first start after a restore, the next one is held" with scenarios {
+  on_machine(() => {
+    running = with_approved_story()
+    press(running, "pw\r", "Wrote")
+    backup = read_file("center/register.json") else panic("the register is gone")
+    press(running, "e\rJune\rn", "needs replacing")
+    running.signal(:kill)
+    write_file("center/register.json", backup)
+    power_loss()
+    simulate(() => {
+      restored = start_command("center", has_terminal: true)
+      wait(1s)
+      if restored.exit_code() is none { restored.signal(:kill) }
+    })
+
+    wait(1s)
+    expect screen(open_program()).contains("On hold") and document_files().is_empty()
   })
 }
 

@@ -106,7 +106,7 @@ test "a document that was waiting to be written isn't, until the register is put
 
 test "what a failed save left behind isn't taken for somebody else's register" {
   var worker = after_certificate()
-  Fs.failing_changes = [each(0..30)]
+  Fs.failing_changes = [each(0..most_disk_changes)]
   worker.press("e\rJune\rn")
   Fs.failing_changes = []
   worker.press("{back}aMore.\r")
@@ -179,4 +179,131 @@ test "a register that has gone missing starts a hold" {
   _ = after_certificate()
   io.remove("center/register.json")
   expect is_on_hold(Worker.start()) and files_in("documents").is_empty()
+}
+
+type Event = add_artist | write | confirm | back_up | restart | restore(u8) | lose_register
+
+type History = List<Event> where it.size <= 8
+
+test "documents go out only from the register that was last saved, or after a confirmation" (
+  earlier: History,
+  later: History,
+) {
+  set_time_limit(120s)
+  var worker = after_certificate(), is_held = false
+  var backups: List<List<u8>?> = [register_file(), from_elsewhere()]
+  var last_saved = register_file()
+  worker.press("{back}{back}")
+  swap: List<Event> = [each(Event.restore(1), Event.lose_register)]
+  for event in earlier + swap + later {
+    (file_before, before) = (register_file(), Worker.saved())
+    match event {
+      :add_artist => worker.press("2nAlice\r\r")
+      :write => if not before.paintings.is_empty() { worker.press("1\rpw\r{back}{back}") }
+      :confirm => if is_held {
+        worker.press("cJune\r")
+        is_held = false
+      }
+      :back_up => backups.push(register_file())
+      :restart => {}
+      :restore(pick) => put_back(backups[pick % backups.size])
+      :lose_register => put_back(none)
+    }
+
+    if event is :restart | :restore(_) | :lose_register {
+      worker = Worker.start()
+      if register_file() != last_saved { is_held = true }
+    } else {
+      if register_file() != file_before { last_saved = register_file() }
+      is_written = event is :write and not is_held and not before.paintings.is_empty()
+      expect Worker.saved().issues.size == before.issues.size + if is_written { 1 } else { 0 }
+    }
+
+    current = worker.state.survey.standings.count(standing => standing is :current)
+    expect files_in("documents").size == if is_held { 0 } else { current }
+    expect is_on_hold(worker) == is_held
+  }
+}
+
+fn put_back(backup: [u8]?) {
+  if backup is some(contents) {
+    io.save("center/register.json", contents)
+  } else {
+    io.remove("center/register.json")
+  }
+}
+
+test "every screen and form shows the hold" {
+  var worker = after_losing_a_no()
+  worker.press(each("1", "2", "3", "4", "c", "2n", "\r", "\rp", "\rr", "\rx", "\ra", "\r\rJune\r"))
+  expect is_on_hold(worker) and worker.sees("entered again")
+}
+
+// The folder is new, or it's from a version that kept nothing but the register and the documents.
+fn make_older_folder(is_new: Bool) {
+  if not is_new { _ = after_certificate() }
+  io.make_folders("center")
+  for name in io.list_names("center") {
+    if name is not "register.json" | "documents" { io.remove("center/{name}") }
+  }
+}
+
+test "a new or older folder opens without a hold, and a swap is noticed from then on" {
+  is_new = each(true, false)
+  make_older_folder(is_new)
+  expect not is_on_hold(Worker.start()) and files_in("documents").is_empty() == is_new
+  expect is_on_hold(restored_from(`{"artists":[{"name":"Alice"}]}`))
+}
+
+test "an older folder that has documents but has lost its register is held" {
+  make_older_folder(false)
+  io.remove("center/register.json")
+  for _ in 0..2 { expect is_on_hold(Worker.start()) }
+}
+
+test "a full disk doesn't keep the program from starting, or change whether it's held" {
+  is_restored = each(true, false)
+  if is_restored { _ = after_certificate() } else { make_older_folder(false) }
+  if is_restored { io.save("center/register.json", from_elsewhere()) }
+  Fs.free_bytes = 0
+  expect is_on_hold(Worker.start()) == is_restored
+  expect files_in("documents").is_empty() == is_restored
+}
+
+// Types the keys, during which the disk fails once, or stops for good. Then the power may go too.
+fn press_through_fault(edit worker: Worker, keys: Str) {
+  at = each(0..most_disk_changes)
+  is_cut = each(true, false)
+  if is_cut { Disk.power_loss_after = at } else { Fs.failing_changes = [at] }
+  before = Fs.changes_tried
+  worker.press(keys)
+  expect Fs.changes_tried - before < most_disk_changes
+  Fs.failing_changes = []
+  if is_cut { Disk.restart(each(0..4)) }
+}
+
+// More than one key ever makes, so that a fault is tried at every one of them.
+const most_disk_changes = 40
+
+test "no fault in a save starts a hold, or lets a later restore go unnoticed" {
+  set_time_limit(120s)
+  var worker = after_certificate()
+  backup = io.read("center/register.json")
+  worker.press("e\rJune\r")
+  press_through_fault(edit worker, "n")
+  is_known = worker.sees("needs replacing")
+  if not is_known or each(true, false) { expect not is_on_hold(Worker.start()) }
+
+  has_no = not Worker.saved().paintings[0].story[0].may_appear(:certificate)
+  expect has_no or not is_known
+  expect is_on_hold(restored_from(backup)) == has_no
+}
+
+test "no fault in a save ends a hold, unless the confirmation is kept" {
+  set_time_limit(120s)
+  var worker = after_losing_a_no()
+  press_through_fault(edit worker, each("2nAlice\r\r", "cMaisie\r"))
+  is_confirmed = io.read("center/register.json").contains("Maisie")
+  expect is_on_hold(Worker.start()) != is_confirmed
+  expect files_in("documents").is_empty() != is_confirmed
 }
