@@ -2,10 +2,10 @@
 
 ## Open questions about the spec
 
-- **Should restoring a backup stop all documents until someone has checked it?** It doesn't. A no or
-  a withdrawal that's newer than the backup is lost, and the documents that it had removed are
-  written again, with no warning unless a newer document's file is still there. The alternative is a
-  count of changes kept outside the folder, so that the program could notice and hold everything.
+- **Should a register that's copied into an empty folder be held?** It isn't, since that looks like a
+  folder from an earlier version, which has to open without a hold. README.md's steps for restoring
+  avoid it. The alternative is to hold any register that this version wrote, if the folder has no
+  `last-saved.txt`, which would also hold a move to another computer.
 - **Does consent last when a painting is reassigned?** Yes, since that's for correcting a slip in
   the catalog. The alternative is to clear its answers, so that the new artist is asked.
 
@@ -19,7 +19,8 @@
 4. When we change a permission or a name, every issued document that is now wrong is listed, and
    stays listed until someone records that it has been taken back.
 5. Nothing goes out without being on record, and that record is never lost or rewritten.
-6. The program never saves over a register that it hasn't read.
+6. No document goes out from a register that was swapped for another until someone has confirmed it,
+   and the program never saves over one that it hasn't read.
 
 ## Other rules that a user would notice
 
@@ -69,6 +70,13 @@
   start. Every screen says so until somebody deletes it from there.
 - A change that can't be saved isn't made, and its form stays open. If the disk fails at the very
   end of a save, the change may still be there at the next start.
+- A hold starts if, at startup, the register is missing or isn't byte for byte the one last saved in
+  the folder. A kill, a power cut or a failed save never starts one. A folder from an earlier version
+  opens without one, unless it has documents and no register.
+- A hold lasts through restarts, and even if the right register is put back, until a named person
+  confirms. Each confirmation is kept in the register, and Documents shows the latest.
+- In a hold, documents keep their state in the list, but have no file. The files of those that are
+  current come back when it ends.
 - While `register.json` isn't what the program last read or saved, each change is refused with the
   advice to quit and start again, and no file is written. Putting it back lets the work go on.
 - Leaving a form with typing in it takes Esc or Ctrl-C twice. Closing the terminal loses that typing.

@@ -95,6 +95,13 @@ pub fn App.change<R>(edit self, make: fn(edit Register) -> R fails Refusal) -> R
 
 // A failure here doesn't undo the change, which is saved already.
 pub fn App.publish(edit self) {
+  @folder_problem.clear()
+
+  // Wrong documents are removed even if this fails, as it would on a full disk.
+  @folder.settle() catch e {
+    @folder_problem = "Don't restore a backup, which might not be noticed: {e}"
+  }
+
   {
     @folder.publish(@survey.value, @published)
     @unrecorded = @folder.unrecorded_names()
@@ -108,7 +115,6 @@ pub fn App.publish(edit self) {
   }
 
   @published = @survey.records.issues.size
-  @folder_problem.clear()
 }
 
 // For a change that one key makes, with no form to show a problem in. Returns whether it was made.

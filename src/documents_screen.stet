@@ -44,6 +44,10 @@ pub fn show(edit state: App) {
     surveyed.value.to_replace()
   }
 
+  if surveyed.records.confirmations.last() is some(stamp) {
+    ui.text("The last hold was ended {stamp.on} by {stamp.by}.", style: look.muted)
+  }
+
   if not state.unrecorded.is_empty() { show_unrecorded(state.unrecorded) }
   look.heading(
     if state.shows_all_documents { "All issued: {ids.size}" } else { "To replace: {ids.size}" }

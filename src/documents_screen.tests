@@ -81,10 +81,12 @@ test "Enter leads to a replacement for the selected document's painting and kind
   expect Worker.saved() == expected
 }
 
-// The worker quits, puts this copy of the register back, and starts the program again.
+// The worker quits, puts this copy of the register back, starts again and ends the hold.
 fn restored_from(backup: [u8]) -> Worker {
   io.save("center/register.json", backup)
-  Worker.start()
+  var worker = Worker.start()
+  worker.press("cJune\r")
+  worker
 }
 
 fn files_in(folder: Str) -> List<Text> { io.list_names("center/{folder}") }

@@ -10,6 +10,7 @@ import zone
 import extra/term_ui as ui
 import ./app { App }
 import ./consent_screen
+import ./prompts
 import ./register
 import ./store { Store }
 import ./view
@@ -21,15 +22,16 @@ data Options {
 
 Options is cli.Cli { folder as "FOLDER" }
 
-// Only two functions put anything in a file. One saves the register, and the other has to be given
-// a document that's on record and still right. One more removes a document that isn't right, and
-// one moves a file out of the documents folder.
+// Only three functions put anything in a file. One saves the register, one records which register
+// that was, and the third has to be given a document that's on record and may go out. One more
+// removes a document that may not, and one moves a file out of the documents folder.
 claim never uses files except [
   files.read,
   io.lock,
   io.make_folders,
   io.sync,
   Store.save,
+  Store.record_trust,
   Store.write_document,
   Store.remove_document,
   Store.set_aside,
@@ -40,6 +42,10 @@ claim never uses Store.save except [App.change]
 
 // The only answers are those that are given on the consent screen.
 claim never uses register.Register.decide except [consent_screen.answer]
+
+// A hold is started only as the register is read, and ended only by a form that somebody fills in.
+claim never uses register.Register.start_hold except [Store.load]
+claim never uses register.Register.end_hold except [prompts.submit]
 
 type Failure { message: LogLine }
 

@@ -28,7 +28,11 @@ pub fn show(edit state: App, id: PaintingId) {
       ui.text("Reviewed {review.stamp.on} by {review.stamp.by}.", style: look.good)
     }
 
-    if ui.is_pressed(:char('w'), help: "write") { state.prompt = prompts.issue(id, kind) }
+    if records.is_on_hold {
+      if ui.is_pressed(:char('w')) { state.notice = Refusal.on_hold.message }
+    } else if ui.is_pressed(:char('w'), help: "write") {
+      state.prompt = prompts.issue(id, kind)
+    }
   } else {
     ui.text("Held for review. Withdrawn names in it: {held.join(", ")}", style: look.bad)
     if ui.is_pressed(:char('r'), help: "review") { state.prompt = prompts.review(id, kind, held) }

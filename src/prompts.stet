@@ -20,6 +20,7 @@ type Purpose =
   | withdraw_name
   | restore_name(NameId)
   | review(PaintingId, Kind)
+  | end_hold
   | find
 
 pub type Prompt { purpose: Purpose, form: Form }
@@ -148,6 +149,11 @@ pub fn review(id: PaintingId, kind: Kind, held: [Text]) -> Prompt {
   }
 }
 
+pub fn end_hold() -> Prompt {
+  advice = "Sign only if every change that this register lacked has been entered again: each no, each withdrawn or changed name, and each reassignment. Its documents will then go out again."
+  Prompt { purpose: :end_hold, form: Form("End the hold", [field("Confirmed by")], advice) }
+}
+
 pub fn find() -> Prompt {
   Prompt { purpose: :find, form: Form("Find", [field("Look for")], action: "find") }
 }
@@ -218,6 +224,10 @@ fn submit(edit state: App, prompt: Prompt) {
     :review(id, kind) => {
       stamp = state.stamp(filled.answer(0))
       state.change(records => records.review(id, kind, stamp))
+    }
+    :end_hold => {
+      stamp = state.stamp(filled.answer(0))
+      state.change(records => records.end_hold(stamp))
     }
     :find => state.set_query(filled.answer(0))
   }

@@ -99,6 +99,7 @@ pub table Refusal      | message: Str {
   control_character    | "The words have a control character in them, which can't be printed."
   already_taken_back   | "That document has been taken back already."
   held                 | "It has a withdrawn name in it, so someone has to review it first."
+  on_hold              | "No document can be written during the hold."
 }
 
 // Nothing is ever removed from these lists, so an id lasts.
@@ -107,6 +108,10 @@ pub type Register {
   pub readonly paintings: List<Painting> = [],
   pub readonly issues: List<Issue> = [],
   pub readonly withdrawals: List<Withdrawal> = [],
+  // This register took the place of another, so it may lack a no or a withdrawal.
+  pub readonly is_on_hold: Bool = false,
+  // Who ended each hold, by confirming that the lost changes had been entered again.
+  pub readonly confirmations: List<Stamp> = [],
 }
   // A file that breaks this is refused as it's read.
   claim every painting in @paintings { 0 <= Int(painting.artist) < @artists.size }
@@ -140,6 +145,10 @@ pub type Register {
   claim every method except [withdraw_name, replace_name, restore_name] {
     @withdrawals == (old self).withdrawals
   }
+
+  // Only a confirmation ends a hold, and none is lost.
+  claim every method except [start_hold, end_hold] { @is_on_hold == (old self).is_on_hold }
+  claim every method except [end_hold] { @confirmations == (old self).confirmations }
 
 spec fn keeps_reviews(before: [Painting], after: [Painting]) -> Bool {
   every at, painting in after {
@@ -192,6 +201,25 @@ pub fn Register.withdrawal(self, id: NameId) -> read Withdrawal { @withdrawals[I
 spec fn Register.story_of(self, id: PaintingId) -> [Passage] { @paintings[Int(id)].story }
 
 fn is_blank(text: Str) -> Bool { unicode.trim(text).is_empty() }
+
+pub fn Register.start_hold(edit self) {
+  claim @is_on_hold
+
+  @is_on_hold = true
+}
+
+pub fn Register.end_hold(edit self, take stamp: Stamp) {
+  claim fails == is_blank(stamp.by)
+  claim if succeeds {
+    not @is_on_hold and @confirmations == old @confirmations + [stamp]
+  } else {
+    self == old self
+  }
+
+  if is_blank(stamp.by) { fail Refusal.no_name }
+  @confirmations.push(stamp)
+  @is_on_hold = false
+}
 
 pub fn Register.add_artist(edit self, take artist: Artist) -> ArtistId {
   if is_blank(artist.name) { fail Refusal.no_name }
@@ -404,7 +432,9 @@ pub fn Register.issue(
   destination: Str,
   on: Date,
 ) -> IssueId {
-  claim succeeds == is_cleared(old self, painting, (old self).wording(painting, kind))
+  claim succeeds
+    == (not (old self).is_on_hold
+      and is_cleared(old self, painting, (old self).wording(painting, kind)))
   claim if succeeds {
     Int(result) == (old self).issues.size and @issues.size == Int(result) + 1
   }
@@ -420,6 +450,7 @@ pub fn Register.issue(
   claim @issues[..(old self).issues.size] == old @issues
   claim if fails { @issues == old @issues }
 
+  if @is_on_hold { fail Refusal.on_hold }
   wording = @wording(painting, kind)
   if not @unreviewed(painting, wording, @watchlist()).is_empty() { fail Refusal.held }
   @issues.push(Issue { painting, wording, destination, on })

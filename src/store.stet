@@ -20,11 +20,18 @@ pub type Store {
   // The fingerprint of the register that was last read or saved, and that of each save since then,
   // since one that failed may still have reached the disk.
   known: List<Text> = [fingerprint(none)],
+  // The registers that the next start may open without starting a hold. There are none from the
+  // time that a swap is noticed until a register has been saved with the hold in it.
+  trusted: List<Text> = [fingerprint(none)],
+  // Whether last-saved.txt lists just those.
+  is_trust_recorded: Bool = false,
 }
 
 pub fn Store.new(folder: Path) -> Store { Store { folder } }
 
 fn Store.register_path(self) -> Path { "{@folder}/register.json" }
+
+fn Store.last_saved_path(self) -> Path { "{@folder}/last-saved.txt" }
 
 fn Store.documents(self) -> Path { "{@folder}/documents" }
 
@@ -41,10 +48,34 @@ fn read_if_there(path: Path) -> List<u8>? {
   io.read(path) catch io.Error { reason: :missing, .. } { return none }
 }
 
+fn names_in(folder: Path) -> List<Text> {
+  io.list_names(folder) catch io.Error { reason: :missing, .. } { [] }
+}
+
+// The register is on hold if it isn't the one that was last saved in this folder.
 pub fn Store.load(edit self) -> Register {
   saved = read_if_there(@register_path())
-  @known = [fingerprint(saved)]
-  if saved is some(contents) { json.decode_saved<Register>(contents) } else { Register.new() }
+  var records = if saved is some(contents) {
+    json.decode_saved<Register>(contents)
+  } else {
+    Register.new()
+  }
+
+  found = fingerprint(saved)
+  last_saved = read_if_there(@last_saved_path())
+    .map(listed => listed.utf8_lossy().lines().map(line => Text(line)))
+  is_swapped = if last_saved is some(listed) {
+    not listed.has(found)
+  } else {
+    // The folder is new, or from a version that didn't keep track.
+    saved is none and names_in(@documents()).any(name => page.is_file_name(name))
+  }
+
+  if is_swapped { records.start_hold() }
+  @known = [found]
+  @trusted = if is_swapped { [] } else { [found] }
+  @is_trust_recorded = last_saved == @trusted
+  records
 }
 
 fn Store.check_register(self) {
@@ -54,16 +85,21 @@ fn Store.check_register(self) {
 // The register has words that nobody has agreed to share, so only its owner can read the file.
 pub fn Store.save(edit self, records: Register) {
   // Its caller acts on the change once this returns, so a failed write can't be passed over.
-  claim if succeeds { io.save_private returned _ and io.rename returned _ }
+  claim if succeeds { io.rename returned _ and last Store.record_trust returned _ }
+  claim before io.rename(written, _, _) { io.save_private(written, _) returned _ }
   claim before io.rename(_, _, _) { last Store.check_register returned _ }
 
+  @check_register()
   contents = json.encode(records)
   saving = fingerprint(contents.bytes)
 
-  // Writing takes time, so it's done beside the register, which is checked at the last moment.
+  // Writing takes time, so it's done beside the register, which is checked again at the end.
   draft: Path = "{@folder}/register.json.new"
   io.save_private(draft, contents)
   {
+    // A crash could leave either register, and neither is to start a hold.
+    _ = @trusted.push_unique(saving)
+    @record_trust()
     @check_register()
     _ = @known.push_unique(saving)
     io.rename(draft, @register_path())
@@ -72,7 +108,25 @@ pub fn Store.save(edit self, records: Register) {
     fail e
   }
 
+  // Until this is done, the register from before the change could be put back unnoticed.
   @known = [saving]
+  @trusted = [saving]
+  @record_trust()
+}
+
+fn Store.record_trust(edit self) {
+  @is_trust_recorded = false
+  io.save_private(@last_saved_path(), @trusted.map(each => "{each}\n").join(""))
+  @is_trust_recorded = true
+}
+
+// Records what `load` found, so that it still counts at the next start.
+pub fn Store.settle(edit self) {
+  if @is_trust_recorded { return }
+
+  // A run that was killed may not have synced its register, and that has to last if this does.
+  io.sync(@folder)
+  @record_trust()
 }
 
 // Makes the documents folder hold the current documents, and none that it would be wrong to send.
@@ -96,7 +150,7 @@ pub fn Store.publish(self, surveyed: Survey, first_unchecked: Size) {
   // Removals come first, since they matter more and work on a full disk.
   var has_removed = false
   for at, name in names {
-    if surveyed.standing(IssueId(at)) is :current or not present.has(name) { continue }
+    if surveyed.may_go_out(IssueId(at)) or not present.has(name) { continue }
     if at < first_unchecked or @has_page_of(surveyed, IssueId(at)) {
       @remove_document(surveyed, IssueId(at))
       has_removed = true
@@ -112,7 +166,7 @@ pub fn Store.publish(self, surveyed: Survey, first_unchecked: Size) {
   for name in strays { @set_aside(name) }
 
   for at, name in names {
-    if surveyed.standing(IssueId(at)) is not :current { continue }
+    if not surveyed.may_go_out(IssueId(at)) { continue }
     if present.has(name) {
       if at < first_unchecked or @has_page_of(surveyed, IssueId(at)) { continue }
       @set_aside(name)
@@ -131,13 +185,13 @@ fn Store.has_page_of(self, surveyed: Survey, id: IssueId) -> Bool {
 }
 
 fn Store.write_document(self, surveyed: Survey, id: IssueId) {
-  proved require surveyed.standing(id) is :current
+  proved require not surveyed.records.is_on_hold and surveyed.standing(id) is :current
 
   io.save(@document_path(surveyed, id), page.render(id, surveyed.records.issued(id)).text())
 }
 
 fn Store.remove_document(self, surveyed: Survey, id: IssueId) {
-  proved require surveyed.standing(id) is not :current
+  proved require surveyed.records.is_on_hold or surveyed.standing(id) is not :current
 
   io.remove(@document_path(surveyed, id), durable: false)
 }
@@ -157,6 +211,5 @@ fn Store.set_aside(self, name: Str) {
 
 // Returns the names of the files that were set aside, and that nobody has dealt with yet.
 pub fn Store.unrecorded_names(self) -> List<Text> {
-  names = io.list_names(@unrecorded()) catch io.Error { reason: :missing, .. } { return [] }
-  names.filter(name => name.ends_with(".html"))
+  names_in(@unrecorded()).filter(name => name.ends_with(".html"))
 }

@@ -101,6 +101,13 @@ pub fn Survey.standing(self, id: IssueId) -> Standing {
   @standings[Int(id)]
 }
 
+// Whether this document belongs in the documents folder.
+pub fn Survey.may_go_out(self, id: IssueId) -> Bool {
+  claim result == (not @records.is_on_hold and is_still_right(@records, @records.issued(id)))
+
+  not @records.is_on_hold and @standing(id) is :current
+}
+
 // Returns the documents that need replacing, the urgent ones first.
 pub fn Survey.to_replace(self) -> List<IssueId> {
   claim every at in 0..@standings.size {

@@ -1,4 +1,5 @@
 // Somebody puts another register in the folder.
+import file_details
 import io
 import json
 import system { FakeDisk }
@@ -306,4 +307,21 @@ test "no fault in a save ends a hold, unless the confirmation is kept" {
   is_confirmed = io.read("center/register.json").contains("Maisie")
   expect is_on_hold(Worker.start()) != is_confirmed
   expect files_in("documents").is_empty() != is_confirmed
+}
+
+test "a refused change doesn't vouch for a swapped register that happens to have the same one" {
+  var worker = after_certificate(), records = Worker.saved()
+  _ = records.issue(PaintingId(0), :certificate, "", worker.stamp().on)
+  io.save("center/register.json", json.encode(records))
+  worker.press("w\r")
+  expect worker.sees("Quit and start again.") and is_on_hold(Worker.start())
+}
+
+test "a folder that was restored with read-only files can be saved to, and is private again" {
+  _ = after_certificate()
+  for name in ["register.json", "last-saved.txt"] { file_details.chmod("center/{name}", 0o444) }
+  var worker = Worker.start()
+  worker.press("2nAlice\r\r")
+  expect Worker.saved().artists.size == 2
+  expect file_details.metadata("center/register.json", true).map(file => file.mode & 0o777) == 0o600
 }

@@ -23,6 +23,7 @@ pub fn show(edit state: App) {
   })
 
   ui.column(height: :fill, padding: (1, 0), () => {
+    if state.survey.records.is_on_hold { show_hold(edit state) }
     ui.column(height: :fill, () => show_screen(edit state))
     show_reminder(state)
     if not state.folder_problem.is_empty() { ui.text(state.folder_problem, style: look.bad) }
@@ -36,6 +37,17 @@ pub fn show(edit state: App) {
   })
 
   prompts.show(edit state)
+}
+
+// This is at the top, where no form covers it.
+fn show_hold(edit state: App) {
+  ui.text(
+    "On hold: the register was missing, or wasn't the one last saved here. No document can go out until the lost changes are entered again and confirmed.",
+    style: look.bad,
+  )
+  if ui.is_pressed(:char('c'), help: "confirm and end the hold") {
+    state.prompt = prompts.end_hold()
+  }
 }
 
 fn show_reminder(state: App) {

@@ -103,5 +103,14 @@ try:
     assert len(os.listdir("center/documents")) == 2 * PAINTINGS - wrong
     assert not os.path.exists("center/unrecorded")
     stop()
+
+    with open("center/register.json", "w") as file:
+        json.dump(make_register(), file)
+    keyboard, program = start()
+    press("start from a backup, and remove every file", "", "On hold")
+    assert not os.listdir("center/documents")
+    press("end the hold, and write every file", "cJune\r3", "by June")
+    assert len(os.listdir("center/documents")) == 2 * PAINTINGS
+    stop()
 finally:
     program.kill()
