@@ -1,6 +1,6 @@
 import system { FakeDisk }
 import ./register { Artist, Details }
-import ./worker { Worker, catalog, clear_field, down, escape }
+import ./worker { Worker, back, catalog, clear_field, down, escape, up }
 
 with Fs, Disk, FileInfo, FileControl = FakeDisk.new()
 
@@ -86,4 +86,46 @@ test "each key acts on the selected artist, and nobody else" {
   }
 
   expect Worker.saved() == expected
+}
+
+// The worker is at Daisy's C-1. Its passage has yes, no and yes, and certificate 1 is out.
+fn at_daisys_painting() -> Worker {
+  var worker = Worker.start()
+  worker.press("2nAlice\r\rnDaisy\r\r\rC-1\r\r\r\r\raThis is my father's country.\r")
+  worker.press("\rDaisy\rynypw\r{back}")
+  worker
+}
+
+test "r and Enter don't give a painting to another artist" {
+  var worker = at_daisys_painting()
+  before = copy Fs.files
+  worker.press("r\r")
+  expect Fs.files == before and worker.sees("Certificate: yes")
+
+  worker.press("r{up}\r")
+  expect worker.sees("From Daisy") and worker.sees("To Alice")
+
+  worker.press(escape)
+  expect Fs.files == before and not worker.sees("To Alice")
+}
+
+test "a yes lapses when the painting is reassigned, even if it's moved back" {
+  lapsed = "Certificate: not asked  Wall label: no  Public listing: not asked"
+  var worker = at_daisys_painting()
+  worker.press("r{up}\ry")
+  expect worker.sees(lapsed) and worker.state.survey.standings == [:shows_withdrawn]
+
+  worker.press("p")
+  expect worker.sees("Alice") and not worker.sees("country")
+
+  worker.press("{back}r{down}\ry")
+  worker = Worker.start()
+  worker.press("\r")
+  expect worker.sees("Daisy") and worker.sees(lapsed)
+  expect worker.state.survey.standings == [:shows_withdrawn]
+
+  worker.press("\rDaisy\ry")
+  expect worker.state.survey.standings == [:current]
+  expect worker.screen.count("Certificate: yes, from Daisy") == 2
+  expect worker.screen.count("yes, from Daisy (lapsed") == 2 and worker.sees("no, from Daisy")
 }
