@@ -28,6 +28,7 @@ type Step =
   | retell(Sentence)  // removes the first passage, and adds this one at the end
   | swap
   | rename(Name)
+  | reassign(Bool)  // whether it goes to the second artist
   | withdraw(Name)
   | restore(u8)
   | review(Kind)
@@ -38,7 +39,8 @@ type Step =
 type Paper { kind: Kind, lines: List<Text> }
 
 type Model {
-  name: Text = "Mary",
+  names: List<Text> = ["Mary", "Kumanjayi"],
+  artist: Size = 0,
   passages: List<(Text, List<Kind>)>,
   // A name that has been restored is none.
   withdrawn: List<Text?> = [],
@@ -49,7 +51,7 @@ type Model {
 }
 
 fn Model.paper(self, kind: Kind) -> Paper {
-  var lines: List<Text> = [@name]
+  var lines: List<Text> = [@names[@artist]]
   for (words, kinds) in @passages {
     if kinds.has(kind) { lines.push(words) }
   }
@@ -81,7 +83,11 @@ fn Model.apply(edit self, step: Step) {
     }
     :retell(sentence) => @passages = [@passages[1], (sentence.text, [])]
     :swap => @passages.reverse()
-    :rename(name) => @name = name.text
+    :rename(name) => @names[0] = name.text
+    :reassign(second) => if @artist != position(second) {
+      @artist = position(second)
+      for edit passage in @passages { passage.1.clear() }
+    }
     :withdraw(name) => @withdrawn.push(name.text)
     :restore(pick) => if not @withdrawn.is_empty() {
       @withdrawn[Int(pick) % @withdrawn.size] = none
@@ -122,6 +128,7 @@ fn App.apply(edit self, step: Step) {
       records.restore_name(NameId(Int(pick) % records.withdrawals.size), stamp)
     }
     :rename(name) => records.update_artist(ArtistId(0), Artist { name: name.text })
+    :reassign(second) => records.reassign(painting, ArtistId(position(second)))
     :withdraw(name) => _ = records.withdraw_name(name.text, stamp)
     :review(kind) => records.review(painting, kind, stamp)
     :write(kind) => _ = records.issue(painting, kind, "", stamp.on)
@@ -178,6 +185,7 @@ test "the files and the list of replacements always match a plain model" (
   var model = Model { passages: first.map(each => (Text(each.text), List<Kind>())) }
   state.change(records => {
     artist = records.add_artist(Artist { name: "Mary" })
+    _ = records.add_artist(Artist { name: "Kumanjayi" })
     _ = records.add_painting(artist, Details { catalog_number: "1" })
     for sentence in first { _ = records.add_passage(painting, sentence.text) }
   })

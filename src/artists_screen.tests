@@ -129,3 +129,27 @@ test "a yes lapses when the painting is reassigned, even if it's moved back" {
   expect worker.screen.count("Certificate: yes, from Daisy") == 2
   expect worker.screen.count("yes, from Daisy (lapsed") == 2 and worker.sees("no, from Daisy")
 }
+
+test "the list opens on the painting's own artist, whoever was selected or looked for last" {
+  var records = catalog()
+  for n in 0..60 { _ = records.add_artist(Artist { name: "Painter {n}" }) }
+  artist = ArtistId(each(0, 2, 50))
+  _ = records.add_painting(artist, Details { catalog_number: "C-3" })
+  var worker = Worker(records)
+  worker.press(each("\r", "2{down}1\r", "/C-3\r\r", "\rr/Tom\r{back}{back}"))
+  worker.press("r")
+  expect worker.highlighted.contains(records.artist(artist).name)
+
+  worker.press("\r")
+  expect worker.state.survey.records == records and worker.sees("No story yet.")
+}
+
+test "only y confirms a reassignment" {
+  var worker = at_daisys_painting()
+  before = Worker.saved()
+  worker.press("r{up}\r")
+  others = worker.session.active_events().filter(event => event is not :key(:char('y'), _))
+  worker.session.send_event(others[each(0..others.size)])
+  worker.press("\r\r")
+  expect Worker.saved() == before
+}

@@ -135,6 +135,9 @@ pub type Register {
   // to other words or to another painting.
   claim every method except [decide] { adds_no_answers((old self).paintings, @paintings) }
 
+  // A painting that changes artist has no consent left.
+  claim every method { leaves_consent_behind((old self).paintings, @paintings) }
+
   // A story is changed only by the operations that are for that, and each has its own claims.
   claim every method except [add_passage, reword_passage, swap_passages, remove_passage, decide] {
     keeps_stories((old self).paintings, @paintings)
@@ -160,6 +163,14 @@ spec fn adds_no_answers(before: [Painting], after: [Painting]) -> Bool {
   every at, painting in after {
     every passage in painting.story {
       passage.decisions.is_empty() or (at < before.size and before[at].story.has(passage))
+    }
+  }
+}
+
+spec fn leaves_consent_behind(before: [Painting], after: [Painting]) -> Bool {
+  every at, painting in after {
+    if at < before.size and painting.artist != before[at].artist {
+      every passage in painting.story, kind: Kind { not has_consent(passage, kind) }
     }
   }
 }
