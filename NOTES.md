@@ -6,8 +6,6 @@
   folder from an earlier version, which has to open without a hold. README.md's steps for restoring
   avoid it. The alternative is to hold any register that this version wrote, if the folder has no
   `last-saved.txt`, which would also hold a move to another computer.
-- **Does consent last when a painting is reassigned?** Yes, since that's for correcting a slip in
-  the catalog. The alternative is to clear its answers, so that the new artist is asked.
 
 ## Rules that must always hold
 
@@ -21,6 +19,7 @@
 5. Nothing goes out without being on record, and that record is never lost or rewritten.
 6. No document goes out from a register that was swapped for another until someone has confirmed it,
    and the program never saves over one that it hasn't read.
+7. A yes counts only if it was given since the painting last changed artist.
 
 ## Other rules that a user would notice
 
@@ -28,7 +27,10 @@
 - A painting's details, including its title, and its artist's name need no consent, and go on all
   three documents. A blank one is left out. Only the name and the catalog number are required.
 - Catalog numbers are unique, whatever their case. Artists may share a name.
-- Artists and paintings can't be deleted. A painting can be reassigned.
+- Artists and paintings can't be deleted. A painting can be reassigned. The list opens on its own
+  artist, and choosing them changes nothing. Choosing another asks first, naming both, and takes `y`.
+- Reassigning turns each yes that stands into "not asked", even if there was a no before it or the
+  painting is moved back. A no stands, and every earlier answer can still be read.
 - Who is deciding is asked once each time that a painting is opened. It's kept with each answer,
   with the local date. There's no sign-in, so it's whatever the worker types. Somebody who takes over
   partway through a passage carries on from the same question.

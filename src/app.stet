@@ -3,7 +3,7 @@ import io
 import time { Date }
 import zone { Zone }
 import ./prompts { Prompt }
-import ./register { IssueId, PaintingId, Refusal, Register, keeps_issues }
+import ./register { ArtistId, IssueId, PaintingId, Refusal, Register, keeps_issues }
 import ./store { Store, Swapped }
 import ./story { Stamp }
 import ./survey { Survey }
@@ -55,6 +55,8 @@ pub type App {
   // Who is giving the answers for the open painting. It's empty until the worker has been asked.
   pub decider: Text = "",
   pub is_removing_passage: Bool = false,
+  // The artist who gets the open painting, if the worker confirms it.
+  pub reassigning_to: ArtistId? = none,
   pub prompt: Prompt? = none,
   pub notice: Text = "",
 }

@@ -4,7 +4,7 @@ import ./app { App }
 import ./find
 import ./look
 import ./prompts
-import ./register { ArtistId, PaintingId, Register }
+import ./register { Artist, ArtistId, PaintingId, Register }
 
 const columns = [
   ui.TableColumn { title: "Preferred name" },
@@ -37,15 +37,51 @@ pub fn show_reassign(edit state: App, painting: PaintingId) {
   look.heading("Whose painting is {surveyed.records.painting(painting).details.catalog_number}?")
   ui.separator()
   if choose(edit state, surveyed.records) is some(artist)
-      and ui.is_pressed(:enter, help: "reassign")
-      and state.try_change(records => records.reassign(painting, artist)) {
-    state.set_query("")
-    state.open_painting(painting)
+      and ui.is_pressed(:enter, help: "choose") {
+    if artist == surveyed.records.painting(painting).artist {
+      state.set_query("")
+      state.screen = :story(painting)
+    } else {
+      state.reassigning_to = artist
+    }
   }
 
   if state.query.is_empty() and ui.is_pressed(:escape, help: "back") {
     state.screen = :story(painting)
   }
+
+  if state.reassigning_to is some(artist) {
+    confirm_reassignment(edit state, surveyed.records, painting, artist)
+  }
+}
+
+fn confirm_reassignment(edit state: App, records: Register, id: PaintingId, artist: ArtistId) {
+  painting = records.painting(id)
+  ui.dialog("reassign", "Reassign {painting.details.catalog_number}?", () => {
+    ui.text("From {described(records.artist(painting.artist))}")
+    ui.text("To {described(records.artist(artist))}")
+    look.blank_line()
+    ui.text("Every yes will have to be asked for again, even if the painting is moved back.")
+    look.blank_line()
+    if ui.is_pressed(:char('y'), help: "reassign") {
+      state.reassigning_to = none
+      if state.try_change(changed => changed.reassign(id, artist)) {
+        state.set_query("")
+        state.open_painting(id)
+      }
+    }
+
+    if ui.is_pressed(:char('n'), help: "keep") or ui.is_pressed(:escape) {
+      state.reassigning_to = none
+    }
+
+    ui.key_help()
+  })
+}
+
+// Artists may share a name.
+fn described(artist: Artist) -> Text {
+  if artist.community.is_empty() { artist.name } else { "{artist.name} ({artist.community})" }
 }
 
 // Draws the list, and returns the artist who is selected, unless a search has found nobody.

@@ -60,7 +60,7 @@ test "a painting under the wrong artist is reassigned, and its documents are lis
   worker.press("2nTom Jones\r\r1\rr{down}{escape}")
   expect worker.sees("Mary Smith · 2027")
 
-  worker.press("r{down}\r")
+  worker.press("r{down}\ry")
   expect worker.sees("Tom Jones · 2027") and worker.sees("1 issued document needs replacing")
 }
 

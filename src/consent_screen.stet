@@ -82,10 +82,11 @@ fn show_questions(edit state: App, passage: Passage) {
 
 fn show_history(passage: Passage) {
   if not passage.decisions.is_empty() { ui.text("\nAnswers, the latest first:", style: look.muted) }
-  for _, decision in reverse passage.decisions {
+  for at, decision in reverse passage.decisions {
     word = if decision.is_yes { "yes" } else { "no" }
+    note = if passage.has_lapsed(at) { " (lapsed on reassignment)" } else { "" }
     ui.text(
-      "{decision.stamp.on}  {decision.kind.title}: {word}, from {decision.stamp.by}",
+      "{decision.stamp.on}  {decision.kind.title}: {word}, from {decision.stamp.by}{note}",
       style: look.muted,
     )
   }

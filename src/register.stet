@@ -132,16 +132,21 @@ pub type Register {
   claim every method except [issue, take_back] { @issues == (old self).issues }
 
   // Only `decide` gives consent. Nothing else adds an answer, drops one from a passage, or moves it
-  // to other words or to another painting.
-  claim every method except [decide] { adds_no_answers((old self).paintings, @paintings) }
+  // to other words or to another painting. `reassign` has its own claims to that effect.
+  claim every method except [decide, reassign] { adds_no_answers((old self).paintings, @paintings) }
 
   // A painting that changes artist has no consent left.
   claim every method { leaves_consent_behind((old self).paintings, @paintings) }
 
   // A story is changed only by the operations that are for that, and each has its own claims.
-  claim every method except [add_passage, reword_passage, swap_passages, remove_passage, decide] {
-    keeps_stories((old self).paintings, @paintings)
-  }
+  claim every method except [
+    add_passage,
+    reword_passage,
+    swap_passages,
+    remove_passage,
+    decide,
+    reassign,
+  ] { keeps_stories((old self).paintings, @paintings) }
 
   // A wording that's held can only be freed by `review` or `restore_name`.
   claim every method except [review] { keeps_reviews((old self).paintings, @paintings) }
@@ -270,9 +275,22 @@ pub fn Register.update_details(edit self, id: PaintingId, take details: Details)
 }
 
 pub fn Register.reassign(edit self, id: PaintingId, artist: ArtistId) {
-  require 0 <= Int(artist) < @artists.size
+  require 0 <= Int(id) < @paintings.size and 0 <= Int(artist) < @artists.size
 
-  @paintings[Int(id)].artist = artist
+  spec before = (old self).story_of(id)
+  claim keeps_other_paintings(old @paintings, @paintings, id)
+  claim @painting(id).artist == artist
+  claim if artist == (old self).painting(id).artist { self == old self }
+
+  // Every passage stays, with all of its answers.
+  claim @story_of(id).size == before.size and every at, was in before {
+    @story_of(id)[at].words == was.words and @story_of(id)[at].decisions == was.decisions
+  }
+
+  edit painting = @paintings[Int(id)]
+  if painting.artist == artist { return }
+  painting.artist = artist
+  for edit passage in painting.story { passage.lapse() }
 }
 
 // Words that couldn't be reproduced exactly are refused, and never tidied.

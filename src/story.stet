@@ -17,14 +17,21 @@ pub data Decision { kind: Kind, is_yes: Bool, stamp: Stamp }
 
 // `decisions` are about these very words. They're in the order that they were recorded, which
 // counts for more than their dates, since a computer's clock can be wrong.
-pub type Passage { pub readonly words: Text, pub readonly decisions: List<Decision> = [] }
+pub type Passage {
+  pub readonly words: Text,
+  pub readonly decisions: List<Decision> = [],
+  // How many of those are from before the painting last changed artist.
+  pub readonly inherited: Size = 0,
+}
+  claim @inherited <= @decisions.size
 
 pub Passage is Json
 
-// Somebody said yes for this kind of document, and nobody has said no since.
+// Since the painting last changed artist, somebody said yes for this kind of document, and nobody
+// has said no after that.
 pub spec fn has_consent(passage: Passage, kind: Kind) -> Bool {
   answers = passage.decisions
-  any yes in 0..answers.size {
+  any yes in passage.inherited..answers.size {
     answers[yes].kind == kind and answers[yes].is_yes and every later in yes + 1..answers.size {
       answers[later].kind != kind or answers[later].is_yes
     }
@@ -37,8 +44,14 @@ pub fn Passage.new(words: Str) -> Passage {
   Passage { words }
 }
 
+// Whether the answer at this position is a yes that no longer counts.
+pub fn Passage.has_lapsed(self, at: Size) -> Bool { at < @inherited and @decisions[at].is_yes }
+
+// Returns the answer that stands, or none if the artist has to be asked.
 pub fn Passage.latest(self, kind: Kind) -> read Decision? {
-  @decisions.last_where(decision => decision.kind == kind)
+  at = try @decisions.find_last_where(decision => decision.kind == kind)
+  if @has_lapsed(at) { return none }
+  @decisions.get(at)
 }
 
 pub fn Passage.may_appear(self, kind: Kind) -> Bool {
@@ -49,6 +62,7 @@ pub fn Passage.may_appear(self, kind: Kind) -> Bool {
 
 pub fn Passage.decide(edit self, take decision: Decision) {
   claim @words == old @words and @decisions == old @decisions + [decision]
+  claim @inherited == old @inherited
 
   // An answer takes effect, and only for the kind of document that was asked about.
   claim @may_appear(decision.kind) == decision.is_yes
@@ -57,6 +71,14 @@ pub fn Passage.decide(edit self, take decision: Decision) {
   }
 
   @decisions.push(decision)
+}
+
+// For when the painting changes artist.
+pub fn Passage.lapse(edit self) {
+  claim @words == old @words and @decisions == old @decisions
+  claim every kind: Kind { not has_consent(self, kind) }
+
+  @inherited = @decisions.size
 }
 
 pub fn Passage.reword(edit self, words: Str) {
@@ -87,6 +109,7 @@ pub spec fn is_answered(before: [Passage], after: [Passage], at: Size, decision:
     is_reached =
       other == at or (not decision.is_yes and words_key(was.words) == words_key(before[at].words))
     after[other].words == was.words
+      and after[other].inherited == was.inherited
       and after[other].decisions
         == if is_reached { was.decisions + [decision] } else { was.decisions }
   }

@@ -31,6 +31,7 @@ pub fn show(edit state: App, id: PaintingId) {
 
   if ui.is_pressed(:char('r'), help: "reassign") {
     state.set_query("")
+    state.artist_row = Int(painting.artist)
     state.screen = :reassign(id)
   }
 

@@ -85,7 +85,7 @@ test "each key changes the open painting and the selected passage, and nothing e
       expected.update_details(id, Details { catalog_number: "C-{n}", title: "Kapi" })
     }
     else => {
-      worker.press("r{down}\r")
+      worker.press("r/Tom\r\ry")
       expected.reassign(id, ArtistId(1))
     }
   }

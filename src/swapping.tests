@@ -3,9 +3,9 @@ import file_details
 import io
 import json
 import system { FakeDisk }
-import ./register { PaintingId }
+import ./register { Artist, PaintingId }
 import ./story { Decision, Kind }
-import ./worker { Worker, back, escape, last_year, right }
+import ./worker { Worker, back, down, escape, last_year, right }
 
 with Fs, Disk, FileInfo, FileControl = FakeDisk.new()
 
@@ -70,6 +70,7 @@ const changes: List<Text> = [
   "ee More.\r",
   "exy",
   "ed\rKapi\r\r\r\r",
+  "er{down}\ry",
   "e{back}2nAlice\r\r",
   "e{back}2wKumanjayi\rJune\r",
   "e{back}3atJune\r",
@@ -78,6 +79,7 @@ const changes: List<Text> = [
 
 test "however the register is swapped, no change is saved and no file is written" {
   var worker = after_certificate()
+  _ = worker.state.change(records => records.add_artist(Artist { name: "Ada" }))
   swap_register(each(Swap.all))
   io.remove("center/documents/0001-certificate.html")
   (swapped, before) = (register_file(), copy worker.state.survey.records)
