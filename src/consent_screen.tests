@@ -1,7 +1,7 @@
 import io
 import system { FakeDisk }
 import ./register { Artist, Details }
-import ./worker { Worker, catalog, down, escape, right, up }
+import ./worker { Worker, back, catalog, down, escape, last_year, right, up }
 
 with Fs, Disk, FileInfo, FileControl = FakeDisk.new()
 
@@ -184,4 +184,63 @@ test "however long the passage or the list, the worker is warned and can read al
 
   expect numbered.all(word => seen.contains(word))
   for n in 0..count { expect seen.contains("27/{n.zero_pad(3)}") }
+}
+
+// Daisy has a painting for each story, and every passage has three yeses.
+fn daisys_paintings(stories: [List<Text>]) -> Register {
+  var records = Register.new()
+  artist = records.add_artist(Artist { name: "Daisy" })
+  for n, passages in stories {
+    id = records.add_painting(artist, Details { catalog_number: "C-{n + 1}" })
+    for words in passages {
+      at = records.add_passage(id, words)
+      for kind in Kind.all {
+        records.decide(id, at, Decision { kind, is_yes: true, stamp: last_year() })
+      }
+    }
+  }
+
+  records
+}
+
+// Returns the numbers of the passages that a painting's document has. No two may be the same.
+fn numbers_in(kind: Kind, id: PaintingId = PaintingId(0)) -> List<Int> {
+  records = Worker.saved()
+  records.wording(id, kind).story.filter_map(words => {
+    records.painting(id).story.find_where(passage => passage.words == words).map(at => at + 1)
+  })
+}
+
+test "a no reaches other punctuation and a longer passage, and a later yes stands" {
+  passages: List<Text> = [
+    "The women dig at the soak.",
+    "the women dig, at the soak",
+    "We camped there. The women dig at the soak. Then rain came.",
+    "The women dig at the soakage.",
+    "The women dig",
+    "…",
+  ]
+
+  var worker = Worker(daisys_paintings([passages, [passages[0]]]))
+  worker.press("{down}\r\rDaisy\r")
+  said = copy worker.screen
+  worker.press("n")
+  expect numbers_in(:certificate) == [4, 5, 6] and numbers_in(:wall_label) == [1, 2, 3, 4, 5, 6]
+  expect said.contains("A no also reaches passages 2 and 3.")
+
+  worker.press("{back}{down}{down}\ry")
+  expect numbers_in(:certificate) == [3, 4, 5, 6]
+
+  worker.press("{back}{down.repeat(3)}\r{down}")
+  expect not worker.sees("also reaches")
+
+  worker.press("n")
+  expect numbers_in(:wall_label) == [1, 2, 3, 4, 5]
+  expect Kind.all.all(kind => numbers_in(kind, PaintingId(1)) == [1])
+}
+
+test "a no reaches the same words without their underlining" {
+  var worker = Worker(daisys_paintings([["We walked to Uluṟu.", "We walked to Uluru!"]]))
+  worker.press("\r{each("", down)}\rDaisy\r{down}{down}n")
+  expect numbers_in(:listing).is_empty() and numbers_in(:certificate) == [1, 2]
 }
