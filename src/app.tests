@@ -10,10 +10,18 @@ import ./story { Decision, Kind }
 with Fs, Disk, FileInfo, FileControl = FakeDisk.new()
 
 // There are few choices, so that steps often meet.
-table Sentence | text: Str {
-  water        | "There is water here."
-  aunt         | "Mary showed me."
-  uncle        | "Tom and Mary came."
+table Sentence | text: Str                              | plain: Str {
+  water        | "There is water here."                 | "there is water here"
+  water_again  | "there is wáter, here"                 | "there is water here"
+  aunt         | "Mary showed me."                      | "mary showed me"
+  both         | "Mary showed me. There is water here!" | "mary showed me there is water here"
+  uncle        | "Tom and Mary came."                   | "tom and mary came"
+}
+
+// The sentence's words, with a space on both sides of each.
+fn plain_words(text: Str) -> Text {
+  sentence = Sentence.all.first_where(each => each.text == text) else panic("it's in the table")
+  " {sentence.plain} "
 }
 
 table Name | text: Str {
@@ -73,9 +81,9 @@ fn Model.apply(edit self, step: Step) {
   match step {
     :answer(second, kind, true) => @passages[position(second)].1.push(kind)
     :answer(second, kind, false) => {
-      refused = copy @passages[position(second)].0
+      refused = plain_words(@passages[position(second)].0)
       for edit passage in @passages {
-        if passage.0 == refused { passage.1.retain(other => other != kind) }
+        if plain_words(passage.0).contains(refused) { passage.1.retain(other => other != kind) }
       }
     }
     :reword(second, sentence) => if @passages[position(second)].0 != sentence.text {

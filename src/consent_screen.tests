@@ -244,3 +244,22 @@ test "a no reaches the same words without their underlining" {
   worker.press("\r{each("", down)}\rDaisy\r{down}{down}n")
   expect numbers_in(:listing).is_empty() and numbers_in(:certificate) == [1, 2]
 }
+
+test "however many passages a no would reach, all of their numbers can be read first" {
+  count = each(1, 9, 40, 41, 300)
+  passages =
+    List.filled_by(2 * count + 1, at => Text(if at % 2 == 0 { "One. And." } else { "Two." }))
+  var worker = Worker(daisys_paintings([passages])), seen = ""
+  worker.press("\r\rDaisy\r")
+  expect worker.sees("A no also reaches") and worker.sees("One.") and worker.sees("public listing?")
+
+  for _ in 0..3 {
+    seen += worker.screen
+    worker.press("\x1b[6~")
+  }
+
+  numbers = seen.words().list().filter_map(word => word.trim_chars(ascii_set(",.")).to_int())
+  for at in 1..passages.size {
+    expect at + 1 == count or numbers.has(at + 1) == (at % 2 == 0)
+  }
+}

@@ -176,3 +176,86 @@ test "in a register from before a no reached any spacing, a yes stands only if i
     + `]}]}`
   expect json.decode_saved<Register>(saved).wording(painting, :listing).story == ["AT  HOME."]
 }
+
+// Each row is one word, in some of the ways that it might be typed.
+const spellings: List<List<Text>> = [
+  ["soak", "SOAK", "sóak", "so\u{301}ak"],
+  ["soakage", "SoakAge"],
+  ["Uluṟu", "uluru", "Ulur\u{331}u", "U\u{332}l\u{332}uru", "Ｕｌｕｒｕ"],
+  ["resoak", "ReSoak"],
+  ["27", "２７"],
+  ["27th"],
+]
+
+const marks: List<Text> = [" ", ", ", ". ", "\n", " — ", "-", "!” ", "…", "\u{a0}", "¹ "]
+
+// Chooses a word, its spelling and what follows it.
+type Told = List<(u8, u8, u8)> where it.size <= 4
+
+fn words_of(told: Told) -> List<Int> { told.map(((word, _, _)) => word % spellings.size) }
+
+fn typed(told: Told) -> Text {
+  var text = ""
+  for (word, spelling, mark) in told {
+    ways = spellings[word % spellings.size]
+    text += ways[spelling % ways.size] + marks[mark % marks.size]
+  }
+
+  text
+}
+
+test "a no takes out just the passages that have its words together, however they're typed" (
+  refused: Told,
+  others: [Told; 3],
+  retyping: (u8, u8),
+) {
+  if refused.is_empty() { return }
+  again =
+    refused.map(((word, spelling, mark)) => (word, spelling +% retyping.0, mark +% retyping.1))
+  passages: List<List<Told>> = [
+    [refused],
+    [again],
+    [others[0], again, others[1]],
+    [again[1..], others[2]],
+    [again[..1], others[0], again[1..]],
+    [others[1], others[2]],
+  ]
+
+  var records = without_mary(), kept = List<Text>()
+  said = words_of(refused)
+  for parts in passages {
+    (text, words) =
+      ("“{parts.map(part => typed(part)).join("")}", parts.flat_map(part => words_of(part)))
+    add_approved(edit records, text)
+    if not List.filled_by(words.size, at => words[at..].first_items(said.size) == said).has(true) {
+      kept.push(text)
+    }
+  }
+
+  answer(edit records, 0, false)
+  expect records.wording(painting, :listing).story == kept
+  expect records.wording(painting, :certificate).story.size == passages.size
+}
+
+test "a no for a passage with no letter or digit reaches only its copies" {
+  var records = without_mary()
+  for words in ["* * *", "***", "…", "* * * *", "One. * * * Two."] {
+    add_approved(edit records, words)
+  }
+
+  answer(edit records, 0, false)
+  expect records.wording(painting, :listing).story == ["…", "* * * *", "One. * * * Two."]
+}
+
+test "answers that were recorded when a no reached less stay as they are" {
+  said = `"stamp":{"by":"June","on":"2027-01-07"}}]}`
+  saved = `{"artists":[{"name":"Tom"}],"paintings":[{"stet_version":`
+    + each("1", "2", "3")
+    + `,"artist":0,"details":{"catalog_number":"1"},"story":[`
+    + `{"words":"At home.","decisions":[{"kind":"listing","is_yes":false,`
+    + said
+    + `,{"words":"At home!","decisions":[{"kind":"listing","is_yes":true,`
+    + said
+    + `]}]}`
+  expect json.decode_saved<Register>(saved).wording(painting, :listing).story == ["At home!"]
+}
