@@ -6,6 +6,12 @@
   folder from an earlier version, which has to open without a hold. README.md's steps for restoring
   avoid it. The alternative is to hold any register that this version wrote, if the folder has no
   `last-saved.txt`, which would also hold a move to another computer.
+- **Should a no reach words that are spread over two passages, or spelled with ng for ŋ?** It
+  doesn't. A no doesn't reach a shorter passage, so "The women dig" and "at the soak." keep their
+  yeses, and may be printed one after the other. ŋ and ng count as the same only in names.
+- **Should answers from before these rules be asked for again?** They stand as recorded. So an
+  earlier no doesn't reach a longer passage until it's given again, and a painting that an earlier
+  version reassigned keeps its yeses, since nothing records that it moved.
 
 ## Rules that must always hold
 
@@ -20,6 +26,7 @@
 6. No document goes out from a register that was swapped for another until someone has confirmed it,
    and the program never saves over one that it hasn't read.
 7. A yes counts only if it was given since the painting last changed artist.
+8. After my no, that document's story has my words only in a passage that I've approved since.
 
 ## Other rules that a user would notice
 
@@ -36,9 +43,14 @@
   partway through a passage carries on from the same question.
 - The answer that was recorded last stands, whatever the dates say. Earlier ones are kept until the
   passage is reworded or removed.
-- If a story has the same words twice, whatever their case, spacing or invisible characters, a no is
-  recorded for both passages, and a yes only for the one that was asked about. If a register from
-  before this rule has a yes and a no for the same words, the no stands.
+- A no is also recorded for each passage of the story that has the refused words together, beginning
+  and ending on whole words, whatever their case, spacing, punctuation, accents or underlining. It
+  doesn't reach a shorter one. A passage with no letter or digit reaches only its copies. The consent
+  screen gives the numbers first. A yes is only for the passage that was asked about.
+- For a no, anything but a letter, a digit or an accent ends a word. So one for "the soak" reaches
+  "the soak's edge" and "the soak-water", but not "the soakage".
+- Answers that were recorded when a no reached less stay as they are, except that if such a register
+  has a yes and a no for two copies, which differ at most in case or spacing, the no stands.
 - A no stays within its painting, since an artist may allow words with one work and not another.
   The consent screen names the artist's other paintings that have the same words.
 - Spaces and line breaks in a passage are kept. One that's blank, or has a control character other

@@ -4,17 +4,25 @@ import ./app { App }
 import ./look
 import ./prompts
 import ./register { PaintingId, Register }
-import ./story { Decision, Kind, Passage, words_key }
+import ./story { Decision, Kind, Passage, others_reached, words_key }
+
+// More passage numbers than this would crowd out the passage, so they go where they can scroll.
+const most_numbers_in_view = 40
 
 pub fn show(edit state: App, id: PaintingId, at: Size) {
   surveyed = copy state.survey
   records = surveyed.records
   passage = records.painting(id).story[at]
   elsewhere = other_paintings_with(records, id, passage.words)
+  reached = others_reached(records.painting(id).story, at)
   look.heading("Passage {at + 1}")
   ui.separator()
   ui.scroll("words", takes_focus: false, () => {
     ui.text(passage.words)
+    if reached.size > most_numbers_in_view {
+      ui.text("\n{reach_warning(reached)}", style: look.caution)
+    }
+
     if not elsewhere.is_empty() {
       ui.text(
         "\nSame words, with their own answers, in: {elsewhere.join(", ")}",
@@ -26,7 +34,7 @@ pub fn show(edit state: App, id: PaintingId, at: Size) {
   })
 
   ui.separator()
-  show_repeats(records.painting(id).story, passage.words, elsewhere.size)
+  show_repeats(reached, elsewhere.size)
   ui.label("Deciding: {state.decider}")
   show_questions(edit state, passage)
 
@@ -51,11 +59,22 @@ fn other_paintings_with(records: Register, id: PaintingId, words: Str) -> List<T
   numbers
 }
 
+fn reach_warning(reached: [Size]) -> Text {
+  var numbers = reached.map(at => "{at + 1}")
+  last = numbers.pop() else panic("there's nothing to warn of")
+  if numbers.is_empty() { return "A no also reaches passage {last}." }
+  "A no also reaches passages {numbers.join(", ")} and {last}."
+}
+
 // Warns that the artist has used these words elsewhere, since a no may be meant for there too.
-fn show_repeats(passages: [Passage], words: Str, other_paintings: Size) {
-  key = words_key(words)
-  if passages.count(passage => words_key(passage.words) == key) > 1 {
-    ui.label("Another passage has the same words. A no counts for it too.", style: look.caution)
+fn show_repeats(reached: [Size], other_paintings: Size) {
+  if reached.size > most_numbers_in_view {
+    ui.label(
+      "A no also reaches other passages, listed under this one (Page Down).",
+      style: look.caution,
+    )
+  } else if not reached.is_empty() {
+    ui.text(reach_warning(reached), style: look.caution)
   }
 
   if other_paintings > 0 {

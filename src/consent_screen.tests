@@ -108,11 +108,12 @@ test "the worker is told where else the artist has used the same words" {
 
   var worker = Worker.at_painting(records, 0)
   worker.press("\rJune\r")
-  expect not worker.sees("ame words")
+  expect not worker.sees("ame words") and not worker.sees("also reaches")
 
   worker.press(escape)
   worker.press("{down}\rn")
-  expect worker.sees("A no counts for it too.") and worker.sees("with their own answers, in: C-2")
+  expect worker.sees("A no also reaches passage 4.")
+    and worker.sees("with their own answers, in: C-2")
   expect not worker.sees("C-1") and Worker.saved().paintings[1..] == records.paintings[1..]
 }
 
@@ -258,8 +259,9 @@ test "however many passages a no would reach, all of their numbers can be read f
     worker.press("\x1b[6~")
   }
 
-  numbers = seen.words().list().filter_map(word => word.trim_chars(ascii_set(",.")).to_int())
-  for at in 1..passages.size {
-    expect at + 1 == count or numbers.has(at + 1) == (at % 2 == 0)
-  }
+  numbers = seen.replace("┃", " ")
+    .words()
+    .list()
+    .filter_map(word => word.trim_chars(ascii_set(",.")).to_int())
+  for at in 1..passages.size { expect numbers.has(at + 1) == (at % 2 == 0) }
 }

@@ -15,14 +15,14 @@ type Letters { bytes: List<u8> = [], starts: List<Size> = [], is_spaced: List<Bo
 
 fn is_apostrophe(char: Char) -> Bool { char is '\'' | '’' | 'ʼ' | 'ʻ' }
 
-fn is_letter(char: Char) -> Bool {
+pub fn is_letter(char: Char) -> Bool {
   (unicode.is_letter(char) or unicode.is_digit(char))
     and not is_apostrophe(char)
     and not unicode.is_default_ignorable(char)
 }
 
 // This includes an underline.
-fn is_accent(char: Char) -> Bool {
+pub fn is_accent(char: Char) -> Bool {
   unicode.category(char) is :nonspacing_mark | :spacing_mark | :enclosing_mark
 }
 

@@ -378,6 +378,13 @@ pub fn Register.decide(edit self, id: PaintingId, at: Size, take decision: Decis
     approved_words(@story_of(id), decision.kind).has(before[at].words) == decision.is_yes
   }
 
+  // Nor, after a no, does it have them inside another passage.
+  claim if succeeds and not decision.is_yes {
+    every words in approved_words(@story_of(id), decision.kind) {
+      not story.reaches(before[at].words, words)
+    }
+  }
+
   if is_blank(decision.stamp.by) { fail Refusal.no_name }
   story.record_answer(edit @paintings[Int(id)].story, at, decision)
 }

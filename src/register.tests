@@ -104,7 +104,7 @@ fn answer(edit records: Register, at: Size, is_yes: Bool) {
 
 test "a no reaches the same words, whatever their case or spacing, and outlasts its passage" {
   var records = without_mary()
-  for words in ["Uluṟu is here.", "Uluṟu is here. And more."] { add_approved(edit records, words) }
+  for words in ["Uluṟu is here.", "Uluṟu is near. And more."] { add_approved(edit records, words) }
   _ = records.add_passage(painting, each("Uluṟu is here.", " ULUṞU  is\nhere. "))
   answer(edit records, 2, false)
   match each(0..3) {
@@ -113,7 +113,7 @@ test "a no reaches the same words, whatever their case or spacing, and outlasts 
     else => {}
   }
 
-  expect records.wording(painting, :listing).story == ["Uluṟu is here. And more."]
+  expect records.wording(painting, :listing).story == ["Uluṟu is near. And more."]
   expect records.wording(painting, :certificate).story.size == 2
 }
 

@@ -2,6 +2,7 @@
 import json { Json }
 import time { Date }
 import unicode
+import ./names { is_accent, is_letter }
 
 // The kinds of document that a passage could appear in.
 pub table Kind | title: Str       | place: Str {
@@ -102,12 +103,62 @@ pub fn words_key(words: Str) -> Text {
   unicode.name_key(visible.join(""))
 }
 
-// The answer was added to the passage at `at`, and a no also to those with the same words. Nothing
-// else changed.
+// Returns the text's words, in lower case and without accents. Anything but a letter, a digit or an
+// accent parts one word from the next.
+fn plain_words(text: Str) -> List<Text> {
+  var words = List<Text>()
+  for typed in unicode.split_where(text, char => not is_letter(char) and not is_accent(char)) {
+    letters = unicode.split_where(unicode.nfkd(typed), char => not is_letter(char)).join("")
+    if not letters.is_empty() { words.push(unicode.fold_full(letters)) }
+  }
+
+  words
+}
+
+// Whether some words in a row have just these letters, however they're spaced.
+fn has_run(words: [Text], letters: Str) -> Bool {
+  for first in 0..words.size {
+    var rest = letters
+    for word in words[first..] {
+      rest = rest.strip_prefix(word) else break
+      if rest.is_empty() { return true }
+    }
+  }
+
+  false
+}
+
+// Whether a no for the `refused` words is also a no for the `other` passage: it's a copy, or it has
+// those words together. If `refused` has no letter or digit, only a copy counts.
+pub fn reaches(refused: Str, other: Str) -> Bool {
+  claim if other == refused { result }
+
+  words_key(other) == words_key(refused)
+    or has_run(plain_words(other), plain_words(refused).join(""))
+}
+
+// Returns the positions of the other passages that a no for the one at `at` would reach.
+pub fn others_reached(passages: [Passage], at: Size) -> List<Size> {
+  claim every other: Size {
+    result.has(other)
+      == (other < passages.size
+        and other != at
+        and reaches(passages[at].words, passages[other].words))
+  }
+
+  var reached = List<Size>()
+  for other, passage in passages {
+    if other != at and reaches(passages[at].words, passage.words) { reached.push(other) }
+  }
+
+  reached
+}
+
+// The answer was added to the passage at `at`, and a no also to those that it reaches. Nothing else
+// changed.
 pub spec fn is_answered(before: [Passage], after: [Passage], at: Size, decision: Decision) -> Bool {
   at < before.size and after.size == before.size and every other, was in before {
-    is_reached =
-      other == at or (not decision.is_yes and words_key(was.words) == words_key(before[at].words))
+    is_reached = other == at or (not decision.is_yes and reaches(before[at].words, was.words))
     after[other].words == was.words
       and after[other].inherited == was.inherited
       and after[other].decisions
@@ -129,9 +180,9 @@ pub fn record_answer(edit passages: List<Passage>, at: Size, decision: Decision)
     }
   }
 
-  key = words_key(passages[at].words)
+  refused = copy passages[at].words
   for other in 0..passages.size {
-    if other == at or (not decision.is_yes and words_key(passages[other].words) == key) {
+    if other == at or (not decision.is_yes and reaches(refused, passages[other].words)) {
       passages[other].decide(decision)
     }
   }
