@@ -150,7 +150,7 @@ pub fn review(id: PaintingId, kind: Kind, held: [Text]) -> Prompt {
 }
 
 pub fn end_hold() -> Prompt {
-  advice = "Sign only if every change that this register lacked has been entered again: each no, each withdrawn or changed name, and each reassignment. Its documents will then go out again."
+  advice = "Sign only if every change that this register lacked has been entered again: each no, name, reassignment and document taken back. Its documents will then go out again."
   Prompt { purpose: :end_hold, form: Form("End the hold", [field("Confirmed by")], advice) }
 }
 
