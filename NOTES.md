@@ -2,10 +2,10 @@
 
 ## Open questions about the spec
 
-- **Should a register that's copied into an empty folder be held?** It isn't, since that looks like a
-  folder from an earlier version, which has to open without a hold. README.md's steps for restoring
-  avoid it. The alternative is to hold any register that this version wrote, if the folder has no
-  `last-saved.txt`, which would also hold a move to another computer.
+- **Should a register that's copied into an empty folder be held?** It isn't, since that looks like
+  a folder from an earlier version, which has to open without a hold. README.md's steps for
+  restoring avoid it. The alternative is to hold any register that this version wrote, if the folder
+  has no `last-saved.txt`, which would also hold a move to another computer.
 - **Should a no reach words that are spread over two passages, or spelled with ng for ŋ?** It
   doesn't. A no doesn't reach a shorter passage, so "The women dig" and "at the soak." keep their
   yeses, and may be printed one after the other. ŋ and ng count as the same only in names.
@@ -35,18 +35,19 @@
   three documents. A blank one is left out. Only the name and the catalog number are required.
 - Catalog numbers are unique, whatever their case. Artists may share a name.
 - Artists and paintings can't be deleted. A painting can be reassigned. The list opens on its own
-  artist, and choosing them changes nothing. Choosing another asks first, naming both, and takes `y`.
+  artist, and choosing them changes nothing. Choosing another asks first, naming both, and takes
+  `y`.
 - Reassigning turns each yes that stands into "not asked", even if there was a no before it or the
   painting is moved back. A no stands, and every earlier answer can still be read.
 - Who is deciding is asked once each time that a painting is opened. It's kept with each answer,
-  with the local date. There's no sign-in, so it's whatever the worker types. Somebody who takes over
-  partway through a passage carries on from the same question.
+  with the local date. There's no sign-in, so it's whatever the worker types. Somebody who takes
+  over partway through a passage carries on from the same question.
 - The answer that was recorded last stands, whatever the dates say. Earlier ones are kept until the
   passage is reworded or removed.
 - A no is also recorded for each passage of the story that has the refused words together, beginning
   and ending on whole words, whatever their case, spacing, punctuation, accents or underlining. It
-  doesn't reach a shorter one. A passage with no letter or digit reaches only its copies. The consent
-  screen gives the numbers first. A yes is only for the passage that was asked about.
+  doesn't reach a shorter one. A passage with no letter or digit reaches only its copies. The
+  consent screen gives the numbers first. A yes is only for the passage that was asked about.
 - For a no, anything but a letter, a digit or an accent ends a word. So one for "the soak" reaches
   "the soak's edge" and "the soak-water", but not "the soakage".
 - Answers that were recorded when a no reached less stay as they are, except that if such a register
@@ -69,7 +70,7 @@
   artist's new name keeps. A family can have any one of them restored.
 - A withdrawn name holds anybody's documents, and a named reviewer may pass one as it stands.
 - Any word that begins with a withdrawn name counts, as "Maryku" does, so "Tim" also holds "time".
-  The name is found however it's split up, and with ŋ or ng.
+  The name is found with ŋ or ng, whichever it was withdrawn with.
 - A review covers one painting's document of one kind, for as long as it reads exactly the same.
   If a name is withdrawn a second time, as for a namesake, it needs a new review.
 - A withdrawn name isn't looked for in the middle of a word, so "Mary" doesn't hold "Rosemary". But
@@ -85,12 +86,13 @@
 - A change that can't be saved isn't made, and its form stays open. If the disk fails at the very
   end of a save, the change may still be there at the next start.
 - A hold starts if, at startup, the register is missing or isn't byte for byte the one last saved in
-  the folder. A kill, a power cut or a failed save never starts one. A folder from an earlier version
-  opens without one, unless it has documents and no register.
+  the folder. A kill, a power cut or a failed save never starts one. A folder from an earlier
+  version opens without one, unless it has documents and no register.
 - A hold lasts through restarts, and even if the right register is put back, until a named person
   confirms. Each confirmation is kept in the register, and Documents shows the latest.
 - In a hold, documents keep their state in the list, but have no file. The files of those that are
   current come back when it ends.
 - While `register.json` isn't what the program last read or saved, each change is refused with the
   advice to quit and start again, and no file is written. Putting it back lets the work go on.
-- Leaving a form with typing in it takes Esc or Ctrl-C twice. Closing the terminal loses that typing.
+- Leaving a form with typing in it takes Esc or Ctrl-C twice. Closing the terminal loses that
+  typing.

@@ -15,12 +15,27 @@ computer at a time, and quit before you restore or replace anything in it.
 
 - `register.json` has everything, **including words that have no consent**. Back it up, and don't
   share it.
+- `last-saved.txt` says which register was last saved here. Don't restore it or delete it.
 - `documents/` has the issued documents that are still right, as web pages to print or send. One
   that becomes wrong is removed from there.
 - `unrecorded/` appears if a document's file doesn't match the register, as after restoring a
-  backup. Take back any of those that went out, and then delete them. **A backup also brings back
-  any consent or name that was withdrawn after it was made,** so enter those changes again before
-  you send anything.
+  backup. Take back any of those that went out, and then delete them.
+
+## Restoring a backup
+
+A backup brings back any consent or name that was withdrawn after it was made. So if the register is
+missing at startup, or isn't the one last saved in that folder, every document is held. **Restoring
+the whole folder can't be noticed,** and nor can putting a register in a folder that this version
+has never opened. To restore safely:
+
+1. Quit. If the folder itself was lost, start the program on a new one, and quit again.
+2. Copy in `register.json`, and nothing else.
+3. Start the program. Every screen says "On hold", and `documents/` offers no document.
+4. Enter again every change that was made after the backup.
+5. Press `c`, and give your name. The documents that are still right come back.
+
+If the whole folder has been restored already, don't send anything from it. Follow these steps with
+a new folder, and its `register.json`.
 
 ## Using it
 
@@ -33,6 +48,7 @@ The bottom line shows the keys that work. `1` to `4` choose a list, Esc goes bac
 | Record or change consent | Enter on a passage, say who is deciding, then `y` or `n` for each document |
 | Read the rest of a long passage there | Page Down |
 | Preview and write | `p`, Left or Right for the kind of document, `w` |
+| Give a painting to another artist, who has to be asked again | `r`, choose the artist, Enter, `y` |
 | Correct an artist's name | `2`, `e` |
 | Withdraw an artist's name, and give the one to use | `2`, `w` |
 | Withdraw a nickname or somebody else's name | `4`, `w`. There, `r` restores one |
@@ -45,15 +61,23 @@ The proofs are about the register and the lists that are worked out from it. The
 keys, the screen, the page's text and the disk.
 
 - **Consent.** A document's story is exactly the passages whose latest answer for that kind of
-  document is yes: each one whole, and in order. Only recording a yes gives consent, and only to
-  that passage and that kind. After a no, that painting's document doesn't have those words, even if
-  they were entered twice. Another painting's answers are never touched.
-- **Editing.** A passage that's new or reworded has no answers. Adding, rewording, moving or removing
-  one leaves the rest of the story as it was, and nothing but those and an answer changes a story.
-- **Held documents.** Issuing a document is refused if, and only if, a withdrawn name is found in
-  its details or story and nobody has reviewed that very wording for that withdrawal. The search
-  tries every withdrawn name at every word. Splitting text into words, and matching a name at one,
-  are only tested.
+  document is a yes, given since the painting last changed artist: each one whole, and in order.
+  Only recording a yes gives consent, and only to that passage and that kind. After a no, that
+  painting's document has neither those words, even if they were entered twice, nor any passage that
+  the no was found to reach. Finding those is only tested. Another painting's answers are never
+  touched.
+- **Reassigning** to another artist leaves no passage with consent, and keeps every passage and
+  every recorded answer. Reassigning to the same artist changes nothing.
+- **Editing.** A passage that's new or reworded has no answers. Adding, rewording, moving or
+  removing one leaves the rest of the story as it was, and nothing but those, an answer and
+  reassigning changes a story.
+- **Held documents.** Issuing a document is refused if, and only if, the register is on hold, or a
+  withdrawn name is found in its details or story and nobody has reviewed that very wording for that
+  withdrawal. The search tries every withdrawn name at every word. Splitting text into words, and
+  matching a name at one, are only tested.
+- **The hold.** While the register is on hold, no document's file is written. No operation on it
+  ends the hold but a confirmation, which keeps its name and date. Noticing a restored register is
+  only tested.
 - **Withdrawing a name** holds every wording that it's found in, whatever was reviewed before. A
   wording is freed only by a review or by restoring the name. A review frees just that wording of
   that painting, and restoring lifts just that withdrawal, not a namesake's.
@@ -68,25 +92,31 @@ keys, the screen, the page's text and the disk.
 
 - Before each save, that the record of every issued document is still there. If not, nothing is
   saved. This can't see records that were lost by restoring a backup.
+- Before each save, and before documents are written, that `register.json` is what the program last
+  read or saved. If not, it's refused. A file that arrives in the instant between that check and the
+  save would still be lost.
 - As the register is read, that it's well formed, and that each artist, painting and withdrawal that
   it refers to is there. A damaged one is refused and left alone.
 
 ## What's only tested
 
 - Matching withdrawn names, and splitting one into words that are withdrawn too. Case, accents,
-  underlined letters, punctuation and endings don't hide one, with the exceptions in NOTES.md. **A
-  different spelling or a nickname does,** until it's withdrawn too. The preview's highlighting of
-  them is only tested too.
-- That a no also reaches words that differ only in case or spacing, and no other passages, and that
-  it wins over a yes for the same words in a register from an earlier version.
+  underlined letters, punctuation, endings, splitting it up and ŋ for ng don't hide one, with the
+  exceptions in NOTES.md. **A different spelling or a nickname does,** until it's withdrawn too. The
+  preview's highlighting of them is only tested too.
+- Which passages a no reaches, that the screen gives their numbers, and that a no wins over a yes
+  for a copy in a register from an earlier version.
+- That a no still shows as a no after reassigning, and a yes as "not asked".
+- That a restored or missing register starts a hold, which empties `documents/` and lasts through
+  restarts, and that no kill, power cut or failed save starts or ends one.
 - That the preview and the web page carry the words exactly. The page's style is held to a list of
-  properties that can't cut off or hide text, but nobody has yet looked at its layout in a browser or
-  on paper.
+  properties that can't cut off or hide text, but nobody has yet looked at its layout in a browser
+  or on paper.
 - That each key records what it says, against the passage, painting, document or name on the screen,
   and that the selected question or document doesn't change by itself.
 - That the documents which show something withdrawn are listed first.
 - Saving, removing wrong documents from the folder and setting aside unrecorded ones, through kills,
   power cuts and disk faults, and that a second copy on the same computer is kept out.
-- Speed. With 10,000 paintings and 20,000 documents, starting took up to 1.4 s, a change up to 0.4 s
-  and withdrawing a name up to 1.3 s. Writing all of `documents/` again, as after losing it, took up
-  to 40 s at startup.
+- Speed. With 10,000 paintings and 20,000 documents, starting took up to 1.4 s, a change up to 0.5 s
+  and withdrawing a name up to 1.3 s. Writing all of `documents/` again, as after losing it or when
+  a hold ends, took up to 40 s.
