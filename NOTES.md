@@ -2,22 +2,19 @@
 
 ## Open questions about the spec
 
-- **Should a register that's copied into an empty folder be held?** It isn't, since that looks like
-  a folder from an earlier version, which has to open without a hold. README.md's steps for
-  restoring avoid it. The alternative is to hold any register that this version wrote, if the folder
-  has no `last-saved.txt`, which would also hold a move to another computer.
-- **Should a no reach words that are spread over two passages, or spelled with ng for ŋ?** It
-  doesn't. A no doesn't reach a shorter passage, so "The women dig" and "at the soak." keep their
-  yeses, and may be printed one after the other. ŋ and ng count as the same only in names.
-- **Should answers from before these rules be asked for again?** They stand as recorded. So an
-  earlier no doesn't reach a longer passage until it's given again, and a painting that an earlier
-  version reassigned keeps its yeses, since nothing records that it moved.
+- **Should a closure follow a painting that's reassigned away?** It doesn't, since no closure touches
+  another artist's paintings. So a document that went out under the first artist's name is "Out of
+  date", and no longer Urgent, once the new artist has said yes to its words.
+- **Should the same answers bring a no for a passage that this story already had?** They don't. Only
+  the added passages' answers are given, so a passage that was here keeps its yes, even if the other
+  painting has a no for it.
 
 ## Rules that must always hold
 
 1. My words appear on a certificate, a wall label or a listing only if the latest answer recorded
    for those very words, and for that kind of document, is yes.
-2. Every passage that I approved appears whole, exactly as I approved it, and in my order.
+2. Every passage that I approved, and that isn't closed, appears whole, exactly as I approved it, and
+   in my order.
 3. No document goes out with a withdrawn name in it until someone has reviewed that wording for
    that name.
 4. When we change a permission or a name, every issued document that is now wrong is listed, and
@@ -27,6 +24,11 @@
    and the program never saves over one that it hasn't read.
 7. A yes counts only if it was given since the painting last changed artist.
 8. After my no, that document's story has my words only in a passage that I've approved since.
+9. While my words are closed for a kind of document, none of that kind goes out with them, on any
+   painting of mine, and every one that's already out is listed.
+10. Only a named person's reopening ends a closure, and it ends no other.
+11. Reusing a story never gives consent by itself. Every yes was given by a named person for that
+    painting.
 
 ## Other rules that a user would notice
 
@@ -50,10 +52,25 @@
   consent screen gives the numbers first. A yes is only for the passage that was asked about.
 - For a no, anything but a letter, a digit or an accent ends a word. So one for "the soak" reaches
   "the soak's edge" and "the soak-water", but not "the soakage".
+- Neither a no nor a closure reaches words that are spread over two passages, or another spelling,
+  even ng for ŋ. The screens for both say so.
+- A painting that an earlier version reassigned keeps its yeses, since nothing records that it moved.
 - Answers that were recorded when a no reached less stay as they are, except that if such a register
   has a yes and a no for two copies, which differ at most in case or spacing, the no stands.
 - A no stays within its painting, since an artist may allow words with one work and not another.
   The consent screen names the artist's other paintings that have the same words.
+- Reusing a story that has a passage twice adds both, unless this story had it already. Find there
+  searches catalog numbers, titles and words.
+- The same answers are offered once, straight after reusing, and always ask for a name. A no is
+  given even for a closed passage. A yes that lapsed isn't given, and doesn't count as skipped.
+- An artist's words are one entry only if they're identical, and are listed in the catalog's order,
+  the oldest painting first.
+- Closing starts with no kind chosen. It names each painting with a passage that it reaches,
+  whatever the answers, and its count leaves out documents that are listed already. All of an
+  artist's words can be closed before there are any.
+- Words that are closed already can be closed again, and each closure needs its own reopening. A
+  refused yes names the latest of them.
+- Reopening names a painting only if a passage there has a yes that would count again.
 - Spaces and line breaks in a passage are kept. One that's blank, or has a control character other
   than a tab or a line break, is refused.
 - A document gives no sign that a passage was left out, and may have no story at all.
@@ -86,8 +103,9 @@
 - A change that can't be saved isn't made, and its form stays open. If the disk fails at the very
   end of a save, the change may still be there at the next start.
 - A hold starts if, at startup, the register is missing or isn't byte for byte the one last saved in
-  the folder. A kill, a power cut or a failed save never starts one. A folder from an earlier
-  version opens without one, unless it has documents and no register.
+  the folder. A kill, a power cut or a failed save never starts one. A folder with no
+  `last-saved.txt` is held if this version saved its register, or if it has documents and no
+  register.
 - A hold lasts through restarts, and even if the right register is put back, until a named person
   confirms. Each confirmation is kept in the register, and Documents shows the latest.
 - In a hold, documents keep their state in the list, but have no file. The files of those that are
