@@ -112,6 +112,9 @@ pub type Register {
   pub readonly is_on_hold: Bool = false,
   // Who ended each hold, by confirming that the lost changes had been entered again.
   pub readonly confirmations: List<Stamp> = [],
+  // The folder that this register was saved in has a record of that, so a folder with none isn't
+  // its own. It's false only in a file from an earlier version.
+  pub readonly is_tracked: Bool = false,
 }
   // A file that breaks this is refused as it's read.
   claim every painting in @paintings { 0 <= Int(painting.artist) < @artists.size }
@@ -198,7 +201,7 @@ pub spec fn keeps_issues(before: [Issue], after: [Issue]) -> Bool {
 
 pub Register is Json { is_saved = true }
 
-pub fn Register.new() -> Register { Register {} }
+pub fn Register.new() -> Register { Register { is_tracked: true } }
 
 pub fn Register.has_issues_of(self, earlier: Register) -> Bool {
   claim result == keeps_issues(earlier.issues, @issues)
@@ -217,6 +220,8 @@ pub fn Register.withdrawal(self, id: NameId) -> read Withdrawal { @withdrawals[I
 spec fn Register.story_of(self, id: PaintingId) -> [Passage] { @paintings[Int(id)].story }
 
 fn is_blank(text: Str) -> Bool { unicode.trim(text).is_empty() }
+
+pub fn Register.start_tracking(edit self) { @is_tracked = true }
 
 pub fn Register.start_hold(edit self) {
   claim @is_on_hold

@@ -68,10 +68,15 @@ pub fn Store.load(edit self) -> Register {
     not listed.has(found)
   } else {
     // The folder is new, or from a version that didn't keep track.
-    saved is none and names_in(@documents()).any(name => page.is_file_name(name))
+    if saved is none {
+      names_in(@documents()).any(name => page.is_file_name(name))
+    } else {
+      records.is_tracked
+    }
   }
 
   if is_swapped { records.start_hold() }
+  records.start_tracking()
   @known = [found]
   @trusted = if is_swapped { [] } else { [found] }
   @is_trust_recorded = last_saved == @trusted

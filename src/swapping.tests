@@ -244,7 +244,12 @@ test "every screen and form shows the hold" {
 
 // The folder is new, or it's from a version that kept nothing but the register and the documents.
 fn make_older_folder(is_new: Bool) {
-  if not is_new { _ = after_certificate() }
+  if not is_new {
+    _ = after_certificate()
+    path: Path = "center/register.json"
+    io.save(path, io.read_text(path).replace(`,"is_tracked":true`, ""))
+  }
+
   io.make_folders("center")
   for name in io.list_names("center") {
     if name is not "register.json" | "documents" { io.remove("center/{name}") }
@@ -256,6 +261,27 @@ test "a new or older folder opens without a hold, and a swap is noticed from the
   make_older_folder(is_new)
   expect not is_on_hold(Worker.start()) and files_in("documents").is_empty() == is_new
   expect is_on_hold(restored_from(`{"artists":[{"name":"Alice"}]}`))
+}
+
+test "a register that's copied alone into a new folder is held there, and not where it came from" {
+  make_older_folder(each(true, false))
+  var worker = Worker.start()
+  worker.press("2nAlice\r\r")
+  io.make_folders("new")
+  io.copy_file("center/register.json", "new/register.json")
+  for _ in 0..2 { expect is_on_hold(Worker.start("new")) }
+  expect io.list_names("new/documents").is_empty() and not is_on_hold(Worker.start())
+
+  worker = Worker.start("new")
+  worker.press("cJune\r")
+  expect not is_on_hold(Worker.start("new"))
+  expect io.list_names("new/documents") == files_in("documents")
+}
+
+test "a register that arrives with its documents, but no record of its save, is held" {
+  _ = after_certificate()
+  io.remove("center/last-saved.txt")
+  expect is_on_hold(Worker.start()) and files_in("documents").is_empty()
 }
 
 test "an older folder that has documents but has lost its register is held" {

@@ -38,8 +38,8 @@ pub fn Worker.new(
 }
 
 // Starts the program on whatever is in its folder.
-pub fn Worker.start() -> Worker {
-  var folder = Store("center")
+pub fn Worker.start(path: Path = "center") -> Worker {
+  var folder = Store(path)
   records = folder.load()
   Worker(records, folder)
 }
