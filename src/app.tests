@@ -3,6 +3,7 @@
 import io
 import system { FakeDisk }
 import tasks
+import ./closures { ClosureId, Scope }
 import ./names { NameId }
 import ./register { Artist, ArtistId, Details, IssueId }
 import ./story { Decision, Kind }
@@ -39,12 +40,16 @@ type Step =
   | reassign(Bool)  // whether it goes to the second artist
   | withdraw(Name)
   | restore(u8)
+  | close(Bool, Sentence?, Kind, Kind)  // whether it's the second artist's, and none for all words
+  | reopen(u8)
   | review(Kind)
   | write(Kind)
   | take_back(u8)
   | restart
 
 type Paper { kind: Kind, lines: List<Text> }
+
+type Closed { artist: Size, sentence: Sentence?, kinds: List<Kind> }
 
 type Model {
   names: List<Text> = ["Mary", "Kumanjayi"],
@@ -56,12 +61,24 @@ type Model {
   reviewed: List<(Paper, Int)> = [],
   // A document that has been taken back is none.
   out: List<Paper?> = [],
+  // A closure that has been reopened has no kinds.
+  closed: List<Closed> = [],
+}
+
+fn Model.is_closed(self, words: Str, kind: Kind) -> Bool {
+  for closed in @closed {
+    if closed.artist != @artist or not closed.kinds.has(kind) { continue }
+    sentence = closed.sentence else return true
+    if plain_words(words).contains(plain_words(sentence.text)) { return true }
+  }
+
+  false
 }
 
 fn Model.paper(self, kind: Kind) -> Paper {
   var lines: List<Text> = [@names[@artist]]
   for (words, kinds) in @passages {
-    if kinds.has(kind) { lines.push(words) }
+    if kinds.has(kind) and not @is_closed(words, kind) { lines.push(words) }
   }
 
   Paper { kind, lines }
@@ -79,7 +96,9 @@ fn Model.is_blocked(self, paper: Paper) -> Bool {
 
 fn Model.apply(edit self, step: Step) {
   match step {
-    :answer(second, kind, true) => @passages[position(second)].1.push(kind)
+    :answer(second, kind, true) => if not @is_closed(@passages[position(second)].0, kind) {
+      @passages[position(second)].1.push(kind)
+    }
     :answer(second, kind, false) => {
       refused = plain_words(@passages[position(second)].0)
       for edit passage in @passages {
@@ -100,6 +119,10 @@ fn Model.apply(edit self, step: Step) {
     :restore(pick) => if not @withdrawn.is_empty() {
       @withdrawn[Int(pick) % @withdrawn.size] = none
     }
+    :close(second, sentence, kind, other) => {
+      @closed.push(Closed { artist: position(second), sentence, kinds: [kind, other] })
+    }
+    :reopen(pick) => if not @closed.is_empty() { @closed[Int(pick) % @closed.size].kinds.clear() }
     :review(kind) => @reviewed.push((@paper(kind), @withdrawn.size))
     :write(kind) => if not @is_blocked(@paper(kind)) { @out.push(@paper(kind)) }
     :take_back(pick) => if not @out.is_empty() { @out[Int(pick) % @out.size] = none }
@@ -138,6 +161,14 @@ fn App.apply(edit self, step: Step) {
     :rename(name) => records.update_artist(ArtistId(0), Artist { name: name.text })
     :reassign(second) => records.reassign(painting, ArtistId(position(second)))
     :withdraw(name) => _ = records.withdraw_name(name.text, stamp)
+    :close(second, sentence, kind, other) => {
+      scope: Scope = if sentence is some(closed) { :words(closed.text) } else { :all_words }
+      kinds = Kind.all.filter(each => each == kind or each == other)
+      records.close(ArtistId(position(second)), scope, kinds, stamp)
+    }
+    :reopen(pick) => if not records.closures.is_empty() {
+      records.reopen(ClosureId(Int(pick) % records.closures.size), stamp)
+    }
     :review(kind) => records.review(painting, kind, stamp)
     :write(kind) => _ = records.issue(painting, kind, "", stamp.on)
     :take_back(pick) => if not records.issues.is_empty() {
@@ -169,6 +200,10 @@ fn expect_agreement(state: App, model: Model) {
       right.push(paper.lines)
     } else {
       wrong.push(at)
+    }
+
+    if paper.lines[1..].any(words => model.is_closed(words, paper.kind)) {
+      expect state.survey.standings[at] is :shows_withdrawn
     }
   }
 

@@ -2,6 +2,7 @@
 import json { Json }
 import time { Date }
 import unicode
+import ./closures { Closure, ClosureId, Scope, is_closed }
 import ./names { NameId, Watchlist, Withdrawal, is_found }
 import ./story { Decision, Kind, Passage, Stamp, has_consent, is_answered }
 import ./wording { Wording, approved_words }
@@ -100,6 +101,9 @@ pub table Refusal      | message: Str {
   already_taken_back   | "That document has been taken back already."
   held                 | "It has a withdrawn name in it, so someone has to review it first."
   on_hold              | "No document can be written during the hold."
+  no_kind              | "Choose at least one kind of document."
+  closed               | "These words are closed, so a yes can't be recorded."
+  already_reopened     | "That closure has been reopened already."
 }
 
 // Nothing is ever removed from these lists, so an id lasts.
@@ -108,6 +112,7 @@ pub type Register {
   pub readonly paintings: List<Painting> = [],
   pub readonly issues: List<Issue> = [],
   pub readonly withdrawals: List<Withdrawal> = [],
+  pub readonly closures: List<Closure> = [],
   // This register took the place of another, so it may lack a no or a withdrawal.
   pub readonly is_on_hold: Bool = false,
   // Who ended each hold, by confirming that the lost changes had been entered again.
@@ -119,6 +124,7 @@ pub type Register {
   // A file that breaks this is refused as it's read.
   claim every painting in @paintings { 0 <= Int(painting.artist) < @artists.size }
   claim every issued in @issues { 0 <= Int(issued.painting) < @paintings.size }
+  claim every closure in @closures { 0 <= Int(closure.artist) < @artists.size }
 
   // No review can pass a name ahead of its withdrawal.
   claim every painting in @paintings {
@@ -156,6 +162,9 @@ pub type Register {
   claim every method except [withdraw_name, replace_name, restore_name] {
     @withdrawals == (old self).withdrawals
   }
+
+  // Nothing else starts, changes or ends a closure.
+  claim every method except [close, reopen] { @closures == (old self).closures }
 
   // Only a confirmation ends a hold, and none is lost.
   claim every method except [start_hold, end_hold] { @is_on_hold == (old self).is_on_hold }
@@ -216,6 +225,7 @@ pub fn Register.artist(self, id: ArtistId) -> read Artist { @artists[Int(id)] }
 pub fn Register.painting(self, id: PaintingId) -> read Painting { @paintings[Int(id)] }
 pub fn Register.issued(self, id: IssueId) -> read Issue { @issues[Int(id)] }
 pub fn Register.withdrawal(self, id: NameId) -> read Withdrawal { @withdrawals[Int(id)] }
+pub fn Register.closure(self, id: ClosureId) -> read Closure { @closures[Int(id)] }
 
 spec fn Register.story_of(self, id: PaintingId) -> [Passage] { @paintings[Int(id)].story }
 
@@ -357,12 +367,60 @@ pub fn Register.remove_passage(edit self, id: PaintingId, at: Size) {
   _ = @paintings[Int(id)].story.remove(at)
 }
 
+// Whether a passage with these words is closed on this painting.
+pub fn Register.is_closed_on(self, id: PaintingId, words: Str, kind: Kind) -> Bool {
+  claim result == is_closed(@closures, @painting(id).artist, words, kind)
+
+  artist = @painting(id).artist
+  @closures.any(closure => closure.covers(artist, words, kind))
+}
+
+pub fn Register.close(
+  edit self,
+  artist: ArtistId,
+  take scope: Scope,
+  take kinds: List<Kind>,
+  take stamp: Stamp,
+) {
+  require 0 <= Int(artist) < @artists.size
+
+  claim fails == (kinds.is_empty() or is_blank(stamp.by))
+  claim if succeeds {
+    @closures == old @closures + [Closure { artist, scope, kinds, stamp }]
+  } else {
+    self == old self
+  }
+
+  if kinds.is_empty() { fail Refusal.no_kind }
+  if is_blank(stamp.by) { fail Refusal.no_name }
+  @closures.push(Closure { artist, scope, kinds, stamp })
+}
+
+pub fn Register.reopen(edit self, id: ClosureId, take stamp: Stamp) {
+  require 0 <= Int(id) < @closures.size
+
+  claim succeeds == (not is_blank(stamp.by) and (old self).closure(id).reopened is none)
+  claim if succeeds {
+    @closure(id) == Closure { ..(old self).closure(id), reopened: stamp }
+  }
+
+  // Every other closure stands, even one of the same words.
+  claim @closures.size == (old self).closures.size
+    and every at, was in old @closures { (succeeds and at == Int(id)) or @closures[at] == was }
+
+  if is_blank(stamp.by) { fail Refusal.no_name }
+  if @closure(id).reopened is not none { fail Refusal.already_reopened }
+  @closures[Int(id)].reopened = stamp
+}
+
 pub fn Register.decide(edit self, id: PaintingId, at: Size, take decision: Decision) {
-  require 0 <= Int(id) < @paintings.size
+  require 0 <= Int(id) < @paintings.size and at < @painting(id).story.size
 
   spec before = (old self).story_of(id)
   claim keeps_other_paintings(old @paintings, @paintings, id)
-  claim fails == is_blank(decision.stamp.by)
+  claim fails
+    == (is_blank(decision.stamp.by)
+      or (decision.is_yes and (old self).is_closed_on(id, before[at].words, decision.kind)))
   claim if succeeds {
     is_answered(before, @story_of(id), at, decision)
   } else {
@@ -391,12 +449,18 @@ pub fn Register.decide(edit self, id: PaintingId, at: Size, take decision: Decis
   }
 
   if is_blank(decision.stamp.by) { fail Refusal.no_name }
+  if decision.is_yes and @is_closed_on(id, @painting(id).story[at].words, decision.kind) {
+    fail Refusal.closed
+  }
+
   story.record_answer(edit @paintings[Int(id)].story, at, decision)
 }
 
 // Returns what this document would say if it were written now.
 pub fn Register.wording(self, id: PaintingId, kind: Kind) -> Wording {
-  claim result.kind == kind and result.story == approved_words(@painting(id).story, kind)
+  claim result.kind == kind
+    and result.story == approved_words(@painting(id).story, kind)
+      .filter(words => not is_closed(@closures, @painting(id).artist, words, kind))
   claim result.artist == @artist(@painting(id).artist) and result.details == @painting(id).details
 
   painting = @painting(id)
@@ -404,7 +468,7 @@ pub fn Register.wording(self, id: PaintingId, kind: Kind) -> Wording {
     kind,
     artist: @artist(painting.artist),
     details: painting.details,
-    story: approved_words(painting.story, kind),
+    story: approved_words(painting.story, kind).filter(words => not @is_closed_on(id, words, kind)),
   }
 }
 

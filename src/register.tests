@@ -259,3 +259,25 @@ test "answers that were recorded when a no reached less stay as they are" {
     + `]}]}`
   expect json.decode_saved<Register>(saved).wording(painting, :listing).story == ["At home!"]
 }
+
+test "a closure needs a name and a kind, and reopening it needs a name and ends no other" {
+  var records = without_mary()
+  add_approved(edit records, "One.")
+  expect records.close(ArtistId(0), :all_words, [], stamp()) fails :no_kind
+  expect records.close(ArtistId(0), :all_words, [:listing], stamp(" ")) fails :no_name
+
+  for _ in 0..2 {
+    records.close(ArtistId(0), :words("One."), [:listing], stamp())
+  }
+
+  first = each(0, 1)
+  expect records.reopen(ClosureId(first), stamp(" ")) fails :no_name
+
+  records.reopen(ClosureId(first), stamp())
+  expect records.reopen(ClosureId(first), stamp("Tom")) fails :already_reopened
+  expect records.wording(painting, :listing).story.is_empty()
+  expect answer(edit records, 0, true) fails :closed
+
+  records.reopen(ClosureId(1 - first), stamp())
+  expect records.wording(painting, :listing).story == ["One."]
+}

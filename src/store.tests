@@ -57,6 +57,16 @@ fn with_review(passed: Str) -> Text {
 
 expect json.decode_saved<Register>(with_review(`[]`)).paintings[0].reviews.size == 1
 
+// A register that has one artist, and a closure for the artist with this id.
+fn with_closure(artist: Str) -> Text {
+  `{"artists":[{"name":"Tom"}],"closures":[{"scope":"all_words","kinds":["listing"],`
+    + `"stamp":{"by":"June","on":"2027-01-07"},"artist":`
+    + artist
+    + `}]}`
+}
+
+expect json.decode_saved<Register>(with_closure(`0`)).closures.size == 1
+
 test "a register that's damaged, or from a later version, is left alone" with scenarios {
   saved = each(
     "",
@@ -64,6 +74,7 @@ test "a register that's damaged, or from a later version, is left alone" with sc
     `{"paintings":[{"artist":0,"details":{"catalog_number":"1"}}]}`,
     `{"artists":[],"exhibitions":[]}`,
     with_review(`[0]`),
+    with_closure(`1`),
   )
   on_machine(() => {
     write_file("center/register.json", saved)

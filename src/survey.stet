@@ -1,4 +1,5 @@
 // Which issued documents are still right. This is worked out once after each change.
+import ./closures { artists_affected, is_closed }
 import ./names { NameId, Watchlist }
 import ./register { Issue, IssueId, Register, is_cleared, is_held_by }
 import ./story { has_consent }
@@ -17,18 +18,22 @@ spec fn is_still_right(records: Register, issued: Issue) -> Bool {
   issued.taken_back is none
     and issued.wording.artist == records.artists[Int(painting.artist)]
     and issued.wording.details == painting.details
-    and issued.wording.story == approved.map(passage => passage.words)
+    and issued.wording.story == approved
+      .map(passage => passage.words)
+      .filter(words => not is_closed(records.closures, painting.artist, words, issued.wording.kind))
     and is_cleared(records, issued.painting, issued.wording)
 }
 
-// Every passage in this document has consent today, and it has the name that the artist prefers.
+// Every passage in this document has consent today and isn't closed, and it has the name that the
+// artist prefers.
 spec fn does_no_harm(records: Register, issued: Issue) -> Bool {
   painting = records.paintings[Int(issued.painting)]
   issued.wording.artist.name == records.artists[Int(painting.artist)].name
     and every words in issued.wording.story {
-      any passage in painting.story {
-        passage.words == words and has_consent(passage, issued.wording.kind)
-      }
+      not is_closed(records.closures, painting.artist, words, issued.wording.kind)
+        and any passage in painting.story {
+          passage.words == words and has_consent(passage, issued.wording.kind)
+        }
     }
 }
 
@@ -70,10 +75,12 @@ pub fn Survey.after_change(self, take records: Register) -> Survey {
   if records.withdrawals != @records.withdrawals { return Survey(records) }
 
   watched = records.watchlist()
+  affected = artists_affected(@records.closures, records.closures)
   var standings = List<Standing>()
   for at, issued in records.issues {
     standings.push(
-      if is_untouched(@records, records, at) {
+      if is_untouched(@records, records, at)
+          and not affected.has(records.painting(issued.painting).artist) {
         @standings[at]
       } else {
         standing_of(records, issued, watched)

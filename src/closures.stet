@@ -1,0 +1,60 @@
+// Words that are closed on all of an artist's paintings, whatever was answered for each.
+import ./register { ArtistId }
+import ./story { Kind, Stamp }
+
+// A position in the register's list of closures.
+pub type ClosureId = distinct Int
+
+// The words are kept here, so that a closure outlasts the passage that it began with.
+pub type Scope = all_words | words(Text)
+
+pub fn Scope.reaches(self, words: Str) -> Bool {
+  claim if self is :words(closed) { result == story.reaches(closed, words) } else { result }
+
+  match self {
+    :all_words => true
+    :words(closed) => story.reaches(closed, words)
+  }
+}
+
+pub data Closure {
+  artist: ArtistId,
+  scope: Scope,
+  kinds: List<Kind>,
+  stamp: Stamp,
+  reopened: Stamp? = none,
+}
+
+pub fn Closure.covers(self, artist: ArtistId, words: Str, kind: Kind) -> Bool {
+  @artist == artist and @reopened is none and @kinds.has(kind) and @scope.reaches(words)
+}
+
+// Somebody closed these words of this artist's for this kind of document, and nobody has reopened
+// that closure.
+pub spec fn is_closed(closures: [Closure], artist: ArtistId, words: Str, kind: Kind) -> Bool {
+  any closure in closures {
+    closure.artist == artist
+      and closure.kinds.has(kind)
+      and closure.scope.reaches(words)
+      and closure.reopened is none
+  }
+}
+
+// Returns the artists whose closures differ between the two lists.
+pub fn artists_affected(before: [Closure], after: [Closure]) -> List<ArtistId> {
+  claim every artist: ArtistId, words: Text, kind: Kind {
+    result.has(artist)
+      or is_closed(before, artist, words, kind) == is_closed(after, artist, words, kind)
+  }
+
+  var artists = List<ArtistId>()
+  for at, closure in before {
+    if at >= after.size or after[at] != closure { artists.push(closure.artist) }
+  }
+
+  for at, closure in after {
+    if at >= before.size or before[at] != closure { artists.push(closure.artist) }
+  }
+
+  artists
+}
