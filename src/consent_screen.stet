@@ -3,8 +3,8 @@ import extra/term_ui as ui
 import ./app { App }
 import ./look
 import ./prompts
-import ./register { PaintingId, Register }
-import ./story { Decision, Kind, Passage, others_reached, words_key }
+import ./register { PaintingId, Refusal, Register }
+import ./story { Decision, Kind, Passage, Stamp, others_reached, words_key }
 
 // More passage numbers than this would crowd out the passage, so they go where they can scroll.
 const most_numbers_in_view = 40
@@ -35,8 +35,9 @@ pub fn show(edit state: App, id: PaintingId, at: Size) {
 
   ui.separator()
   show_repeats(reached, elsewhere.size)
+  ui.label("A no doesn't reach {story.beyond_reach}.", style: look.muted)
   ui.label("Deciding: {state.decider}")
-  show_questions(edit state, passage)
+  show_questions(edit state, passage, records.closed_kinds(id, passage.words))
 
   if ui.is_pressed(:char('y'), help: "yes") { answer(edit state, id, at, true) }
   if ui.is_pressed(:char('n'), help: "no") { answer(edit state, id, at, false) }
@@ -84,12 +85,12 @@ fn show_repeats(reached: [Size], other_paintings: Size) {
 }
 
 // These aren't a `ui.list`, which would take Page Up and Page Down from the passage.
-fn show_questions(edit state: App, passage: Passage) {
+fn show_questions(edit state: App, passage: Passage, closed: [Kind]) {
   for row, kind in Kind.all {
     style = if row == state.question_row { look.chosen } else { look.plain }
     ui.row(gap: 1, () => {
       ui.label("May it appear {kind.place}?", style: style, width: :fixed(40))
-      ui.styled_text([look.answer(passage, kind)])
+      ui.styled_text([look.answer(passage, kind, closed)])
     })
   }
 
@@ -111,12 +112,24 @@ fn show_history(passage: Passage) {
   }
 }
 
+// Returns who last closed this passage for this kind of document, if it's closed.
+fn closed_by(records: Register, id: PaintingId, at: Size, kind: Kind) -> Stamp? {
+  painting = records.painting(id)
+  words = painting.story[at].words
+  records.closures.last_where(closure => closure.covers(painting.artist, words, kind))?.stamp
+}
+
 // Records the answer to the selected question, and goes on to the next.
 fn answer(edit state: App, id: PaintingId, at: Size, is_yes: Bool) {
   decision = Decision {
     kind: Kind.all[state.question_row],
     is_yes,
     stamp: state.stamp(state.decider),
+  }
+
+  if is_yes and closed_by(state.survey.records, id, at, decision.kind) is some(stamp) {
+    state.notice = "{Refusal.closed.message} {stamp.by} closed them on {stamp.on}."
+    return
   }
 
   if not state.try_change(records => records.decide(id, at, decision)) { return }

@@ -1,5 +1,6 @@
 import io
 import system { FakeDisk }
+import ./daisy
 import ./register { Artist, Details }
 import ./worker { Worker, back, catalog, down, escape, last_year, right, up }
 
@@ -264,4 +265,24 @@ test "however many passages a no would reach, all of their numbers can be read f
     .list()
     .filter_map(word => word.trim_chars(ascii_set(",.")).to_int())
   for at in 1..passages.size { expect numbers.has(at + 1) == (at % 2 == 0) }
+}
+
+test "a closed passage reads closed, refuses a yes with who closed it and when, and takes a no" {
+  var records = daisy.center()
+  records.close(daisy.id, :words(daisy.cave), [:certificate, :listing], last_year())
+  var worker = Worker(records)
+  worker.press("\r")
+  expect daisy.answers_shown(worker)[1] == "closed, yes, closed"
+
+  worker.press("p")
+  expect worker.sees("2 included, 0 refused, 1 closed, 0 not asked") and not worker.sees("cave")
+
+  worker.press("e{down}\rJune\ry")
+  expect worker.sees("the artist closed them on") and worker.sees("2026-05-01.")
+  expect worker.screen.count("closed") == 4 and worker.state.survey.records == records
+  expect worker.sees("A no doesn't reach another spelling, or words spread over two passages.")
+
+  worker.press("ny{back}{back}3")
+  expect Worker.saved().paintings[0].story[1].decisions.size == 5
+  expect worker.sees("Urgent") and worker.sees("It has words that are closed.")
 }

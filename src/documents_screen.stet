@@ -96,9 +96,14 @@ fn explain(surveyed: Survey, id: IssueId) -> List<Text> {
     held =
       surveyed.records.unreviewed(issued.painting, issued.wording, surveyed.records.watchlist())
     if not held.is_empty() { lines.push("It has a withdrawn name.") }
-    lines.append(
-      differences(issued.wording, surveyed.records.wording(issued.painting, issued.wording.kind))
-    )
+    kind = issued.wording.kind
+    if issued.wording.story.any(
+      words => surveyed.records.is_closed_on(issued.painting, words, kind)
+    ) {
+      lines.push("It has words that are closed.")
+    }
+
+    lines.append(differences(issued.wording, surveyed.records.wording(issued.painting, kind)))
   }
 
   lines

@@ -6,8 +6,8 @@ import ./app { App }
 import ./look
 import ./names { Watchlist }
 import ./prompts
-import ./register { PaintingId, Refusal }
-import ./story { Kind, Passage }
+import ./register { PaintingId, Refusal, Register }
+import ./story { Kind }
 import ./wording { Wording }
 
 pub fn show(edit state: App, id: PaintingId) {
@@ -21,7 +21,7 @@ pub fn show(edit state: App, id: PaintingId) {
   held = records.unreviewed(id, shown, watched).map(name => records.withdrawal(name).name)
   ui.scroll(kind.name, () => show_wording(shown, watched))
   ui.separator()
-  ui.text(left_out(records.painting(id).story, kind), style: look.muted)
+  ui.text(left_out(records, id, kind), style: look.muted)
 
   if held.is_empty() {
     if records.painting(id).reviews.last_where(review => review.wording == shown) is some(review) {
@@ -75,9 +75,12 @@ fn marked(text: Str, watched: Watchlist) -> List<Run> {
 }
 
 // This is for the worker. The document itself gives no sign that anything was left out.
-fn left_out(passages: [Passage], kind: Kind) -> Text {
+fn left_out(records: Register, id: PaintingId, kind: Kind) -> Text {
+  whole = records.painting(id).story
+  passages = whole.filter(passage => not records.is_closed_on(id, passage.words, kind))
+  closed = if passages.size < whole.size { "{whole.size - passages.size} closed, " } else { "" }
   included = passages.count(passage => passage.may_appear(kind))
   unasked = passages.count(passage => passage.latest(kind) is none)
   refused = passages.size - included - unasked
-  "Passages: {included} included, {refused} refused, {unasked} not asked about. Left and Right show the other documents."
+  "Passages: {included} included, {refused} refused, {closed}{unasked} not asked about. Left and Right show the other documents."
 }

@@ -375,6 +375,10 @@ pub fn Register.is_closed_on(self, id: PaintingId, words: Str, kind: Kind) -> Bo
   @closures.any(closure => closure.covers(artist, words, kind))
 }
 
+pub fn Register.closed_kinds(self, id: PaintingId, words: Str) -> List<Kind> {
+  Kind.all.filter(kind => @is_closed_on(id, words, kind))
+}
+
 pub fn Register.close(
   edit self,
   artist: ArtistId,

@@ -137,6 +137,9 @@ pub fn reaches(refused: Str, other: Str) -> Bool {
     or has_run(plain_words(other), plain_words(refused).join(""))
 }
 
+// What `reaches` misses, as the screens tell it.
+pub const beyond_reach = "another spelling, or words spread over two passages"
+
 // Returns the positions of the other passages that a no for the one at `at` would reach.
 pub fn others_reached(passages: [Passage], at: Size) -> List<Size> {
   claim every other: Size {

@@ -1,11 +1,9 @@
 // One painting, as the worker and the artist go through it.
 import extra/term_ui as ui
-import extra/tui { Run }
 import ./app { App }
 import ./look
 import ./prompts
-import ./register { PaintingId }
-import ./story { Kind, Passage }
+import ./register { PaintingId, Register }
 
 pub fn show(edit state: App, id: PaintingId) {
   surveyed = copy state.survey
@@ -21,7 +19,7 @@ pub fn show(edit state: App, id: PaintingId) {
   if painting.story.is_empty() {
     ui.text("No story yet. Press a to add its first passage.")
   } else {
-    show_passages(edit state, id, painting.story)
+    show_passages(edit state, records, id)
   }
 
   if ui.is_pressed(:char('p'), help: "preview") { state.screen = :preview(id) }
@@ -38,9 +36,10 @@ pub fn show(edit state: App, id: PaintingId) {
   if ui.is_pressed(:escape, help: "back") { state.screen = :lists }
 }
 
-fn show_passages(edit state: App, id: PaintingId, passages: [Passage]) {
+fn show_passages(edit state: App, records: Register, id: PaintingId) {
+  passages = records.painting(id).story
   at = ui.list("passages", passages.size, state.passage_row, row => {
-    ui.styled_text(summary(row, passages[row]))
+    look.answers("{row + 1}.", passages[row], records.closed_kinds(id, passages[row].words))
     ui.text(passages[row].words)
     look.blank_line()
   })
@@ -69,16 +68,6 @@ fn show_passages(edit state: App, id: PaintingId, passages: [Passage]) {
 
   if ui.is_pressed(:char('x'), help: "remove") { state.is_removing_passage = true }
   if state.is_removing_passage { confirm_removal(edit state, id, at) }
-}
-
-fn summary(at: Size, passage: Passage) -> List<Run> {
-  var runs: List<Run> = [Run { text: "{at + 1}.", style: look.strong }]
-  for kind in Kind.all {
-    runs.push(Run { text: "  {kind.title}: " })
-    runs.push(look.answer(passage, kind))
-  }
-
-  runs
 }
 
 fn move_passage(edit state: App, id: PaintingId, from: Size, to: Size) {
