@@ -26,6 +26,8 @@ pub type Screen =
   | consent(PaintingId, Size)
   | preview(PaintingId)
   | reassign(PaintingId)
+  | words(ArtistId)
+  | entry(ArtistId, Text)
 
 pub type App {
   folder: Store,
@@ -40,10 +42,11 @@ pub type App {
   pub readonly unrecorded: List<Text> = [],
   pub screen: Screen = :lists,
   pub tab: Tab = :paintings,
-  // What the lists of paintings and artists are narrowed to.
+  // What the lists of paintings, artists and words are narrowed to.
   pub readonly query: Text = "",
   pub painting_row: Size = 0,
   pub artist_row: Size = 0,
+  pub entry_row: Size = 0,
   // A change can reorder the documents, so the row counts only if this one has left the list.
   pub selected_document: IssueId? = none,
   pub document_row: Size = 0,
@@ -133,6 +136,7 @@ pub fn App.set_query(edit self, query: Str) {
   @query = query
   @painting_row = 0
   @artist_row = 0
+  @entry_row = 0
 }
 
 pub fn App.open_tab(edit self, tab: Tab) {

@@ -22,6 +22,11 @@ pub fn show(edit state: App) {
     state.prompt = prompts.add_painting(id, records.artist(id))
   }
 
+  if ui.is_pressed(:char('s'), help: "their words") {
+    state.set_query("")
+    state.screen = :words(id)
+  }
+
   if ui.is_pressed(:char('w'), help: "withdraw their name") {
     state.prompt = prompts.replace_name(id, records.artist(id))
   }

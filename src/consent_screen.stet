@@ -37,7 +37,11 @@ pub fn show(edit state: App, id: PaintingId, at: Size) {
   show_repeats(reached, elsewhere.size)
   ui.label("A no doesn't reach {story.beyond_reach}.", style: look.muted)
   ui.label("Deciding: {state.decider}")
-  show_questions(edit state, passage, records.closed_kinds(id, passage.words))
+  show_questions(
+    edit state,
+    passage,
+    records.closed_kinds(records.painting(id).artist, passage.words),
+  )
 
   if ui.is_pressed(:char('y'), help: "yes") { answer(edit state, id, at, true) }
   if ui.is_pressed(:char('n'), help: "no") { answer(edit state, id, at, false) }

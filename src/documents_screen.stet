@@ -96,10 +96,8 @@ fn explain(surveyed: Survey, id: IssueId) -> List<Text> {
     held =
       surveyed.records.unreviewed(issued.painting, issued.wording, surveyed.records.watchlist())
     if not held.is_empty() { lines.push("It has a withdrawn name.") }
-    kind = issued.wording.kind
-    if issued.wording.story.any(
-      words => surveyed.records.is_closed_on(issued.painting, words, kind)
-    ) {
+    (artist, kind) = (surveyed.records.painting(issued.painting).artist, issued.wording.kind)
+    if issued.wording.story.any(words => surveyed.records.closes(artist, words, kind)) {
       lines.push("It has words that are closed.")
     }
 

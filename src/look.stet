@@ -32,4 +32,7 @@ pub fn answers(label: Str, passage: Passage, closed: [Kind]) {
   ui.styled_text(runs)
 }
 
+// As much of a passage as fits on one line.
+pub fn opening(words: Str) { ui.label(words.words().list().join(" ")) }
+
 pub fn blank_line() { ui.label("") }

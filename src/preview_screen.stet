@@ -76,8 +76,9 @@ fn marked(text: Str, watched: Watchlist) -> List<Run> {
 
 // This is for the worker. The document itself gives no sign that anything was left out.
 fn left_out(records: Register, id: PaintingId, kind: Kind) -> Text {
+  artist = records.painting(id).artist
   whole = records.painting(id).story
-  passages = whole.filter(passage => not records.is_closed_on(id, passage.words, kind))
+  passages = whole.filter(passage => not records.closes(artist, passage.words, kind))
   closed = if passages.size < whole.size { "{whole.size - passages.size} closed, " } else { "" }
   included = passages.count(passage => passage.may_appear(kind))
   unasked = passages.count(passage => passage.latest(kind) is none)

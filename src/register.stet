@@ -227,6 +227,19 @@ pub fn Register.issued(self, id: IssueId) -> read Issue { @issues[Int(id)] }
 pub fn Register.withdrawal(self, id: NameId) -> read Withdrawal { @withdrawals[Int(id)] }
 pub fn Register.closure(self, id: ClosureId) -> read Closure { @closures[Int(id)] }
 
+pub fn Register.paintings_of(self, artist: ArtistId) -> List<PaintingId> {
+  claim every id: PaintingId {
+    result.has(id) == (0 <= Int(id) < @paintings.size and @painting(id).artist == artist)
+  }
+
+  var ids = List<PaintingId>()
+  for at, painting in @paintings {
+    if painting.artist == artist { ids.push(PaintingId(at)) }
+  }
+
+  ids
+}
+
 spec fn Register.story_of(self, id: PaintingId) -> [Passage] { @paintings[Int(id)].story }
 
 fn is_blank(text: Str) -> Bool { unicode.trim(text).is_empty() }
@@ -367,16 +380,15 @@ pub fn Register.remove_passage(edit self, id: PaintingId, at: Size) {
   _ = @paintings[Int(id)].story.remove(at)
 }
 
-// Whether a passage with these words is closed on this painting.
-pub fn Register.is_closed_on(self, id: PaintingId, words: Str, kind: Kind) -> Bool {
-  claim result == is_closed(@closures, @painting(id).artist, words, kind)
+// Whether a passage with these words is closed, on any painting of this artist's.
+pub fn Register.closes(self, artist: ArtistId, words: Str, kind: Kind) -> Bool {
+  claim result == is_closed(@closures, artist, words, kind)
 
-  artist = @painting(id).artist
   @closures.any(closure => closure.covers(artist, words, kind))
 }
 
-pub fn Register.closed_kinds(self, id: PaintingId, words: Str) -> List<Kind> {
-  Kind.all.filter(kind => @is_closed_on(id, words, kind))
+pub fn Register.closed_kinds(self, artist: ArtistId, words: Str) -> List<Kind> {
+  Kind.all.filter(kind => @closes(artist, words, kind))
 }
 
 pub fn Register.close(
@@ -424,7 +436,8 @@ pub fn Register.decide(edit self, id: PaintingId, at: Size, take decision: Decis
   claim keeps_other_paintings(old @paintings, @paintings, id)
   claim fails
     == (is_blank(decision.stamp.by)
-      or (decision.is_yes and (old self).is_closed_on(id, before[at].words, decision.kind)))
+      or (decision.is_yes
+        and (old self).closes((old self).painting(id).artist, before[at].words, decision.kind)))
   claim if succeeds {
     is_answered(before, @story_of(id), at, decision)
   } else {
@@ -453,7 +466,8 @@ pub fn Register.decide(edit self, id: PaintingId, at: Size, take decision: Decis
   }
 
   if is_blank(decision.stamp.by) { fail Refusal.no_name }
-  if decision.is_yes and @is_closed_on(id, @painting(id).story[at].words, decision.kind) {
+  painting = @painting(id)
+  if decision.is_yes and @closes(painting.artist, painting.story[at].words, decision.kind) {
     fail Refusal.closed
   }
 
@@ -472,7 +486,8 @@ pub fn Register.wording(self, id: PaintingId, kind: Kind) -> Wording {
     kind,
     artist: @artist(painting.artist),
     details: painting.details,
-    story: approved_words(painting.story, kind).filter(words => not @is_closed_on(id, words, kind)),
+    story: approved_words(painting.story, kind)
+      .filter(words => not @closes(painting.artist, words, kind)),
   }
 }
 

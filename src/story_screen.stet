@@ -37,9 +37,10 @@ pub fn show(edit state: App, id: PaintingId) {
 }
 
 fn show_passages(edit state: App, records: Register, id: PaintingId) {
+  artist = records.painting(id).artist
   passages = records.painting(id).story
   at = ui.list("passages", passages.size, state.passage_row, row => {
-    look.answers("{row + 1}.", passages[row], records.closed_kinds(id, passages[row].words))
+    look.answers("{row + 1}.", passages[row], records.closed_kinds(artist, passages[row].words))
     ui.text(passages[row].words)
     look.blank_line()
   })

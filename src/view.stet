@@ -10,6 +10,7 @@ import ./paintings_screen
 import ./preview_screen
 import ./prompts
 import ./story_screen
+import ./words_screen
 
 const retry_interval = 5s
 
@@ -74,6 +75,8 @@ fn show_screen(edit state: App) {
     :consent(id, at) => consent_screen.show(edit state, id, at)
     :preview(id) => preview_screen.show(edit state, id)
     :reassign(id) => artists_screen.show_reassign(edit state, id)
+    :words(artist) => words_screen.show(edit state, artist)
+    :entry(artist, words) => words_screen.show_entry(edit state, artist, words)
   }
 }
 

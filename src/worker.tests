@@ -63,6 +63,17 @@ pub fn Worker.press(edit self, keys: Str) {
 
 pub fn Worker.sees(self, text: Str) -> Bool { @screen.contains(text) }
 
+// Pages down, and returns all that was shown on the way.
+pub fn Worker.read_through(edit self) -> Text {
+  var seen = ""
+  for _ in 0..20 {
+    seen += @screen
+    @press("\x1b[6~")
+  }
+
+  seen
+}
+
 pub fn Worker.saved() -> Register {
   var folder = Store("center")
   folder.load()
