@@ -2,11 +2,12 @@
 import io
 import time { Date }
 import zone { Zone }
+import ./closures { Scope }
 import ./prompts { Prompt }
 import ./register { ArtistId, IssueId, PaintingId, Refusal, Register, keeps_issues }
 import ./store { Store, Swapped }
-import ./story { Stamp }
-import ./survey { Survey }
+import ./story { Kind, Stamp }
+import ./survey { Reach, Survey }
 
 // A change wasn't made. The message tells the worker why.
 pub data NotDone { message: Text }
@@ -28,6 +29,7 @@ pub type Screen =
   | reassign(PaintingId)
   | words(ArtistId)
   | entry(ArtistId, Text)
+  | closing(ArtistId, Scope, Reach)
 
 pub type App {
   folder: Store,
@@ -60,6 +62,7 @@ pub type App {
   pub is_removing_passage: Bool = false,
   // The artist who gets the open painting, if the worker confirms it.
   pub reassigning_to: ArtistId? = none,
+  pub closing_kinds: List<Kind> = [],
   pub prompt: Prompt? = none,
   pub notice: Text = "",
 }
@@ -154,6 +157,12 @@ pub fn App.open_painting(edit self, id: PaintingId) {
 pub fn App.open_consent(edit self, id: PaintingId, at: Size) {
   @screen = :consent(id, at)
   @question_row = 0
+}
+
+// The reach is worked out once, since it takes a while, and no key on that screen can change it.
+pub fn App.open_closing(edit self, artist: ArtistId, scope: Scope) {
+  @screen = :closing(artist, scope, @survey.value.reach(artist, scope))
+  @closing_kinds.clear()
 }
 
 pub fn App.today(self) -> Date { @local_zone.to_local(Clock.now()).date }

@@ -1,5 +1,6 @@
 // Each form that the program can open: what it asks, and what's done with the answers.
 import ./app { App, NotDone }
+import ./closures { Scope }
 import ./form { Field, Form, field, long_field }
 import ./names { NameId }
 import ./page
@@ -20,6 +21,7 @@ type Purpose =
   | withdraw_name
   | restore_name(NameId)
   | review(PaintingId, Kind)
+  | close(ArtistId, Scope, List<Kind>)
   | end_hold
   | find
 
@@ -149,8 +151,16 @@ pub fn review(id: PaintingId, kind: Kind, held: [Text]) -> Prompt {
   }
 }
 
+pub fn close(artist: ArtistId, scope: Scope, kinds: [Kind], effect: Str) -> Prompt {
+  what = if scope is :all_words { "all of their words" } else { "these words" }
+  Prompt {
+    purpose: :close(artist, scope, kinds),
+    form: Form("Close {what}", [field("Closed by")], "For: {story.titles(kinds)}\n{effect}"),
+  }
+}
+
 pub fn end_hold() -> Prompt {
-  advice = "Sign only if every change that this register lacked has been entered again: each no, name, reassignment and document taken back. Its documents will then go out again."
+  advice = "Sign only if every change that this register lacked has been entered again: each no, closure, name, reassignment and document taken back. Its documents will then go out again."
   Prompt { purpose: :end_hold, form: Form("End the hold", [field("Confirmed by")], advice) }
 }
 
@@ -224,6 +234,12 @@ fn submit(edit state: App, prompt: Prompt) {
     :review(id, kind) => {
       stamp = state.stamp(filled.answer(0))
       state.change(records => records.review(id, kind, stamp))
+    }
+    :close(artist, scope, kinds) => {
+      stamp = state.stamp(filled.answer(0))
+      state.change(records => records.close(artist, scope, kinds, stamp))
+      state.screen = :words(artist)
+      state.notice = "Closed for: {story.titles(kinds)}."
     }
     :end_hold => {
       stamp = state.stamp(filled.answer(0))

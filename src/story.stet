@@ -11,6 +11,8 @@ pub table Kind | title: Str       | place: Str {
   listing      | "Public listing" | "in a public listing"
 }
 
+pub fn titles(kinds: [Kind]) -> Text { kinds.map(kind => kind.title).join(", ") }
+
 // Who said so, and when.
 pub data Stamp { by: Text, on: Date }
 

@@ -1,7 +1,7 @@
 // Which issued documents are still right. This is worked out once after each change.
-import ./closures { artists_affected, is_closed }
+import ./closures { Scope, artists_affected, is_closed }
 import ./names { NameId, Watchlist }
-import ./register { Issue, IssueId, Register, is_cleared, is_held_by }
+import ./register { ArtistId, Issue, IssueId, PaintingId, Register, is_cleared, is_held_by }
 import ./story { has_consent }
 
 pub table Standing | title: Str    | needs_replacing: Bool {
@@ -136,4 +136,22 @@ fn Survey.with_standing(self, wanted: Standing) -> List<IssueId> {
   }
 
   ids
+}
+
+// The paintings that a closure would reach, and their current documents, of every kind, that have
+// its words.
+pub data Reach { paintings: List<PaintingId>, documents: List<IssueId> }
+
+pub fn Survey.reach(self, artist: ArtistId, scope: Scope) -> Reach {
+  paintings = @records.paintings_of(artist).filter(id => {
+    @records.painting(id).story.any(passage => scope.reaches(passage.words))
+  })
+
+  documents = @with_standing(:current).filter(id => {
+    issued = @records.issued(id)
+    @records.painting(issued.painting).artist == artist
+      and issued.wording.story.any(words => scope.reaches(words))
+  })
+
+  Reach { paintings, documents }
 }

@@ -2,6 +2,7 @@
 import extra/term_ui as ui
 import ./app { App, Tab }
 import ./artists_screen
+import ./closures_screen
 import ./consent_screen
 import ./documents_screen
 import ./look
@@ -77,6 +78,7 @@ fn show_screen(edit state: App) {
     :reassign(id) => artists_screen.show_reassign(edit state, id)
     :words(artist) => words_screen.show(edit state, artist)
     :entry(artist, words) => words_screen.show_entry(edit state, artist, words)
+    :closing(artist, scope, reach) => closures_screen.show_closing(edit state, artist, scope, reach)
   }
 }
 

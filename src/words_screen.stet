@@ -35,8 +35,10 @@ pub fn show(edit state: App, artist: ArtistId) {
     ui.text("None of their paintings has a story.")
   } else if choose(edit state, entries) is some(words) {
     if ui.is_pressed(:enter, help: "read") { state.screen = :entry(artist, words) }
+    if ui.is_pressed(:char('x'), help: "close") { state.open_closing(artist, :words(words)) }
   }
 
+  if ui.is_pressed(:char('a'), help: "close all") { state.open_closing(artist, :all_words) }
   if state.query.is_empty() and ui.is_pressed(:escape, help: "back") {
     state.screen = :lists
     state.artist_row = Int(artist)
@@ -80,5 +82,6 @@ pub fn show_entry(edit state: App, artist: ArtistId, words: Str) {
     }
   })
 
+  if ui.is_pressed(:char('x'), help: "close") { state.open_closing(artist, :words(words)) }
   if ui.is_pressed(:escape, help: "back") { state.screen = :words(artist) }
 }
