@@ -2,7 +2,7 @@
 import io
 import time { Date }
 import zone { Zone }
-import ./closures { Scope }
+import ./closures { ClosureId, Scope }
 import ./prompts { Prompt }
 import ./register { ArtistId, IssueId, PaintingId, Refusal, Register, keeps_issues }
 import ./store { Store, Swapped }
@@ -30,6 +30,8 @@ pub type Screen =
   | words(ArtistId)
   | entry(ArtistId, Text)
   | closing(ArtistId, Scope, Reach)
+  | closures(ArtistId)
+  | closure(ClosureId, List<PaintingId>)
 
 pub type App {
   folder: Store,
@@ -53,6 +55,7 @@ pub type App {
   pub selected_document: IssueId? = none,
   pub document_row: Size = 0,
   pub shows_all_documents: Bool = false,
+  pub closure_row: Size = 0,
   pub name_row: Size = 0,
   pub passage_row: Size = 0,
   pub question_row: Size = 0,

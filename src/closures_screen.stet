@@ -1,7 +1,7 @@
-// Closing an artist's words on all of their paintings.
+// Closing an artist's words on all of their paintings, and reopening them.
 import extra/term_ui as ui
 import ./app { App }
-import ./closures { Scope }
+import ./closures { Closure, ClosureId, Scope }
 import ./look
 import ./prompts
 import ./register { ArtistId, PaintingId, Refusal, Register }
@@ -64,4 +64,65 @@ fn choose_kinds(edit chosen: List<Kind>) {
       chosen = Kind.all.filter(each => chosen.has(each) != (each == kind))
     }
   }
+}
+
+// The artist's closures, the latest first.
+pub fn show_list(edit state: App, artist: ArtistId) {
+  surveyed = copy state.survey
+  records = surveyed.records
+  look.heading("Closures for {records.artist(artist).name}")
+  ui.separator()
+
+  ids = List
+    .filled_by(records.closures.size, at => ClosureId(at))
+    .reversed()
+    .filter(id => { records.closure(id).artist == artist })
+
+  if ids.is_empty() { ui.text("None of their words has been closed.") }
+  state.closure_row = ui.list("closures", ids.size, state.closure_row, row => {
+    closure = records.closure(ids[row])
+    look.opening(described(closure.scope))
+    show_record(closure)
+    look.blank_line()
+  })
+
+  if ids.get(state.closure_row) is some(id) and ui.is_pressed(:enter, help: "read or reopen") {
+    state.screen = :closure(id, records.freed_by(id))
+  }
+
+  if ui.is_pressed(:escape, help: "back") { state.screen = :words(artist) }
+}
+
+fn show_record(closure: Closure) {
+  ui.text("For: {story.titles(closure.kinds)}")
+  ui.text(
+    "Closed {closure.stamp.on} by {closure.stamp.by}.",
+    style: if closure.reopened is none { look.bad } else { look.muted },
+  )
+  if closure.reopened is some(stamp) {
+    ui.text("Reopened {stamp.on} by {stamp.by}.", style: look.good)
+  }
+}
+
+// `freed` has the paintings on which words would come back.
+pub fn show_closure(edit state: App, id: ClosureId, freed: [PaintingId]) {
+  surveyed = copy state.survey
+  records = surveyed.records
+  closure = records.closure(id)
+  look.heading("A closure for {records.artist(closure.artist).name}")
+  ui.separator()
+  ui.scroll("closure", () => {
+    show_record(closure)
+    ui.text("\n{described(closure.scope)}")
+    show_paintings("Words would come back on", records, freed)
+  })
+
+  if closure.reopened is none {
+    effect = "Reopening brings words back on {freed.size.with_noun("painting", "paintings")}."
+    ui.separator()
+    ui.text(effect, style: look.caution)
+    if ui.is_pressed(:char('r'), help: "reopen") { state.prompt = prompts.reopen(id, effect) }
+  }
+
+  if ui.is_pressed(:escape, help: "back") { state.screen = :closures(closure.artist) }
 }

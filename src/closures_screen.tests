@@ -1,7 +1,7 @@
 import io
 import system { FakeDisk }
 import ./daisy { alice, answers_on, camp, cave, country, home, issue, paint, rain, story_in }
-import ./worker { Worker, back, down, up }
+import ./worker { Worker, back, down, last_year, right, up }
 
 with Fs, Disk, FileInfo, FileControl = FakeDisk.new()
 
@@ -73,7 +73,10 @@ test "a closure outlasts its passage, and covers what comes to the artist later"
 
   worker.press("{back}xy")
   worker = Worker.start()
-  worker.press("/C-2\r\ra{camp}\r{home}/C-3\r\rr{down}\ry{home}/C-1\r\re {cave}\r")
+  worker.press("{her_words}l")
+  expect worker.sees(cave) and worker.sees("For: Certificate, Wall label, Public listing")
+
+  worker.press("{home}1/C-2\r\ra{camp}\r{home}/C-3\r\rr{down}\ry{home}/C-1\r\re {cave}\r")
   for n in 1..=3 {
     expect answers_on(edit worker, n)[0] == "closed, closed, closed"
   }
@@ -112,4 +115,74 @@ test "words can be closed during the hold on a register that was copied to a new
   worker.press("June\rcJune\r")
   expect not worker.sees("On hold") and standings(worker) == ["Urgent"]
   expect io.list_names("new/documents").is_empty() and not Worker.start().sees("On hold")
+}
+
+test "reopening ends one closure, and the answers count again where no other covers them" {
+  var records = daisy.center()
+  records.close(alice, :all_words, [:listing], last_year())
+  var worker = Worker(records)
+  worker.press("{close_cave}1\rJune\ra123\rMay\r{home}1\rp")
+  for _ in Kind.all {
+    expect worker.sees("Daisy") and worker.sees("0 included") and not worker.sees(country)
+    worker.press(right)
+  }
+
+  worker.press("e\rJune\r{down}n{her_words}l\rr \r")
+  expect worker.sees("A name is needed.")
+
+  worker.press("Tom\r")
+  expect story_in(1, :certificate) == [country, rain]
+  expect story_in(1, :wall_label) == [cave] and story_in(1, :listing) == [country]
+  expect standings(worker) == ["Urgent"] and io.list_names("center/documents").is_empty()
+
+  worker.press("{down}\rrAda\r")
+  expect standings(worker) == ["Current"] and io.list_names("center/documents").size == 1
+
+  worker = Worker.start()
+  worker.press("{her_words}l")
+  today = worker.stamp().on
+  for name in ["June", "May"] { expect worker.sees("Closed {today} by {name}.") }
+  for name in ["Tom", "Ada"] { expect worker.sees("Reopened {today} by {name}.") }
+  expect not worker.sees("2026") and Worker.saved().closures[0] == records.closures[0]
+
+  worker.press("{down}\rr")
+  expect worker.sees(cave) and worker.sees("by Ada") and worker.state.prompt is none
+}
+
+test "reopening first names just the paintings on which words would come back" {
+  var records = with_five_documents()
+  paint(edit records, [(cave, "y-y"), ("{cave} Yes.", "yny")])
+  records.close(daisy.id, :words(camp), [:wall_label], last_year())
+  var worker = Worker(records)
+  worker.press("{close_cave}2\rJune\rl\r")
+  expect worker.sees("Words would come back on: C-1") and worker.sees("back on 1 painting.")
+}
+
+test "however long the words or the list of paintings, all can be read before deciding" {
+  numbered = List.filled_by(600, at => "w{at}.")
+  var records = daisy.center()
+  words = numbered.join(" ")
+  for _ in 0..100 { paint(edit records, [(words, "y--")]) }
+  records.start_hold()
+  var worker = Worker(records)
+  worker.press("{her_words}/w0\rx1{each("", "\rJune\rl\r")}")
+  expect worker.sees("100 paintings") and worker.sees("On hold") and worker.sees("quit")
+
+  seen = worker.read_through()
+  expect numbered.all(word => seen.contains(word))
+  for n in 2..=101 { expect seen.contains("C-{n}") }
+}
+
+test "a closure or a reopening that can't be saved isn't made, and can be tried again" {
+  var records = daisy.center()
+  records.close(daisy.id, :all_words, [:listing], last_year())
+  var worker = Worker(records)
+  worker.press(her_words + each("x123\r", "l\rr"))
+  room = replace(edit Fs.free_bytes, 0)
+  worker.press("June\r")
+  expect worker.sees("Not saved") and worker.state.survey.records == records
+
+  Fs.free_bytes = room
+  worker.press("\r")
+  expect Worker.saved().closures != records.closures and worker.state.prompt is none
 }

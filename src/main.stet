@@ -43,6 +43,10 @@ claim never uses Store.save except [App.change]
 // The only answers are those that are given on the consent screen.
 claim never uses register.Register.decide except [consent_screen.answer]
 
+// Words are closed and reopened only by a form that somebody fills in.
+claim never uses register.Register.close except [prompts.submit]
+claim never uses register.Register.reopen except [prompts.submit]
+
 // A hold is started only as the register is read, and ended only by a form that somebody fills in.
 claim never uses register.Register.start_hold except [Store.load]
 claim never uses register.Register.end_hold except [prompts.submit]

@@ -1,6 +1,6 @@
 // Each form that the program can open: what it asks, and what's done with the answers.
 import ./app { App, NotDone }
-import ./closures { Scope }
+import ./closures { ClosureId, Scope }
 import ./form { Field, Form, field, long_field }
 import ./names { NameId }
 import ./page
@@ -22,6 +22,7 @@ type Purpose =
   | restore_name(NameId)
   | review(PaintingId, Kind)
   | close(ArtistId, Scope, List<Kind>)
+  | reopen(ClosureId)
   | end_hold
   | find
 
@@ -159,6 +160,11 @@ pub fn close(artist: ArtistId, scope: Scope, kinds: [Kind], effect: Str) -> Prom
   }
 }
 
+pub fn reopen(id: ClosureId, effect: Str) -> Prompt {
+  advice = "{effect} The recorded answers will count again, unless another closure covers them."
+  Prompt { purpose: :reopen(id), form: Form("Reopen this closure", [field("Reopened by")], advice) }
+}
+
 pub fn end_hold() -> Prompt {
   advice = "Sign only if every change that this register lacked has been entered again: each no, closure, name, reassignment and document taken back. Its documents will then go out again."
   Prompt { purpose: :end_hold, form: Form("End the hold", [field("Confirmed by")], advice) }
@@ -240,6 +246,11 @@ fn submit(edit state: App, prompt: Prompt) {
       state.change(records => records.close(artist, scope, kinds, stamp))
       state.screen = :words(artist)
       state.notice = "Closed for: {story.titles(kinds)}."
+    }
+    :reopen(id) => {
+      stamp = state.stamp(filled.answer(0))
+      state.change(records => records.reopen(id, stamp))
+      state.screen = :closures(state.survey.records.closure(id).artist)
     }
     :end_hold => {
       stamp = state.stamp(filled.answer(0))

@@ -412,6 +412,19 @@ pub fn Register.close(
   @closures.push(Closure { artist, scope, kinds, stamp })
 }
 
+// Returns the paintings on which words would come back if this closure were reopened.
+pub fn Register.freed_by(self, id: ClosureId) -> List<PaintingId> {
+  closure = @closure(id)
+  others = @closures[..Int(id)] + @closures[Int(id) + 1..]
+  @paintings_of(closure.artist).filter(painting => {
+    @painting(painting).story.any(passage => Kind.all.any(kind => {
+      passage.may_appear(kind)
+        and closure.covers(closure.artist, passage.words, kind)
+        and not others.any(other => other.covers(closure.artist, passage.words, kind))
+    }))
+  })
+}
+
 pub fn Register.reopen(edit self, id: ClosureId, take stamp: Stamp) {
   require 0 <= Int(id) < @closures.size
 

@@ -79,6 +79,8 @@ fn show_screen(edit state: App) {
     :words(artist) => words_screen.show(edit state, artist)
     :entry(artist, words) => words_screen.show_entry(edit state, artist, words)
     :closing(artist, scope, reach) => closures_screen.show_closing(edit state, artist, scope, reach)
+    :closures(artist) => closures_screen.show_list(edit state, artist)
+    :closure(id, freed) => closures_screen.show_closure(edit state, id, freed)
   }
 }
 

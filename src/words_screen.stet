@@ -39,6 +39,11 @@ pub fn show(edit state: App, artist: ArtistId) {
   }
 
   if ui.is_pressed(:char('a'), help: "close all") { state.open_closing(artist, :all_words) }
+  if ui.is_pressed(:char('l'), help: "closures") {
+    state.screen = :closures(artist)
+    state.closure_row = 0
+  }
+
   if state.query.is_empty() and ui.is_pressed(:escape, help: "back") {
     state.screen = :lists
     state.artist_row = Int(artist)
