@@ -27,6 +27,7 @@ pub type Screen =
   | consent(PaintingId, Size)
   | preview(PaintingId)
   | reassign(PaintingId)
+  | reuse(PaintingId)
   | words(ArtistId)
   | entry(ArtistId, Text)
   | closing(ArtistId, Scope, Reach)
@@ -51,6 +52,7 @@ pub type App {
   pub painting_row: Size = 0,
   pub artist_row: Size = 0,
   pub entry_row: Size = 0,
+  pub source_row: Size = 0,
   // A change can reorder the documents, so the row counts only if this one has left the list.
   pub selected_document: IssueId? = none,
   pub document_row: Size = 0,
@@ -143,6 +145,7 @@ pub fn App.set_query(edit self, query: Str) {
   @painting_row = 0
   @artist_row = 0
   @entry_row = 0
+  @source_row = 0
 }
 
 pub fn App.open_tab(edit self, tab: Tab) {

@@ -4,6 +4,7 @@ import time { Date }
 import unicode
 import ./closures { Closure, ClosureId, Scope, is_closed }
 import ./names { NameId, Watchlist, Withdrawal, is_found }
+import ./reuse
 import ./story { Decision, Kind, Passage, Stamp, has_consent, is_answered }
 import ./wording { Wording, approved_words }
 
@@ -150,6 +151,7 @@ pub type Register {
   // A story is changed only by the operations that are for that, and each has its own claims.
   claim every method except [
     add_passage,
+    reuse_story,
     reword_passage,
     swap_passages,
     remove_passage,
@@ -345,6 +347,20 @@ pub fn Register.add_passage(edit self, id: PaintingId, words: Str) -> Size {
   edit passages = @paintings[Int(id)].story
   passages.push(Passage.new(words))
   passages.size - 1
+}
+
+// Adds the source's passages that this painting lacks, without their answers.
+pub fn Register.reuse_story(edit self, id: PaintingId, source: PaintingId) {
+  require 0 <= Int(id) < @paintings.size and 0 <= Int(source) < @paintings.size
+  require @painting(id).artist == @painting(source).artist
+
+  spec before = (old self).painting(id).story
+  spec added = reuse.to_add((old self).painting(source).story, before)
+  claim keeps_other_paintings(old @paintings, @paintings, id)
+  claim @story_of(id) == before + added.map(passage => Passage.new(passage.words))
+
+  originals = reuse.to_add(@painting(source).story, @painting(id).story)
+  @paintings[Int(id)].story.append(originals.map(passage => Passage.new(passage.words)))
 }
 
 pub fn Register.reword_passage(edit self, id: PaintingId, at: Size, words: Str) {

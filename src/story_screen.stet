@@ -16,6 +16,11 @@ pub fn show(edit state: App, id: PaintingId) {
   ui.separator()
 
   if ui.is_pressed(:char('a'), help: "add passage") { state.prompt = prompts.add_passage(id) }
+  if ui.is_pressed(:char('u'), help: "reuse a story") {
+    state.set_query("")
+    state.screen = :reuse(id)
+  }
+
   if painting.story.is_empty() {
     ui.text("No story yet. Press a to add its first passage.")
   } else {

@@ -10,6 +10,7 @@ import ./names_screen
 import ./paintings_screen
 import ./preview_screen
 import ./prompts
+import ./reuse_screen
 import ./story_screen
 import ./words_screen
 
@@ -76,6 +77,7 @@ fn show_screen(edit state: App) {
     :consent(id, at) => consent_screen.show(edit state, id, at)
     :preview(id) => preview_screen.show(edit state, id)
     :reassign(id) => artists_screen.show_reassign(edit state, id)
+    :reuse(id) => reuse_screen.show_sources(edit state, id)
     :words(artist) => words_screen.show(edit state, artist)
     :entry(artist, words) => words_screen.show_entry(edit state, artist, words)
     :closing(artist, scope, reach) => closures_screen.show_closing(edit state, artist, scope, reach)
