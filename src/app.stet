@@ -28,11 +28,15 @@ pub type Screen =
   | preview(PaintingId)
   | reassign(PaintingId)
   | reuse(PaintingId)
+  | same_answers(PaintingId, source: PaintingId, first: Size)
   | words(ArtistId)
   | entry(ArtistId, Text)
   | closing(ArtistId, Scope, Reach)
   | closures(ArtistId)
   | closure(ClosureId, List<PaintingId>)
+
+// Where the worker is in the lists of paintings and artists.
+data Place { query: Text = "", painting_row: Size = 0, artist_row: Size = 0 }
 
 pub type App {
   folder: Store,
@@ -51,6 +55,7 @@ pub type App {
   pub readonly query: Text = "",
   pub painting_row: Size = 0,
   pub artist_row: Size = 0,
+  kept_place: Place = Place {},
   pub entry_row: Size = 0,
   pub source_row: Size = 0,
   // A change can reorder the documents, so the row counts only if this one has left the list.
@@ -146,6 +151,18 @@ pub fn App.set_query(edit self, query: Str) {
   @artist_row = 0
   @entry_row = 0
   @source_row = 0
+}
+
+// For a screen with a search of its own, which calls `restore_place` as it's left.
+pub fn App.keep_place(edit self) {
+  @kept_place = Place { query: @query, painting_row: @painting_row, artist_row: @artist_row }
+  @set_query("")
+}
+
+pub fn App.restore_place(edit self) {
+  @query = @kept_place.query
+  @painting_row = @kept_place.painting_row
+  @artist_row = @kept_place.artist_row
 }
 
 pub fn App.open_tab(edit self, tab: Tab) {

@@ -23,7 +23,7 @@ pub fn show(edit state: App) {
   }
 
   if ui.is_pressed(:char('s'), help: "their words") {
-    state.set_query("")
+    state.keep_place()
     state.screen = :words(id)
   }
 

@@ -64,7 +64,7 @@ fn other_paintings_with(records: Register, id: PaintingId, words: Str) -> List<T
   numbers
 }
 
-fn reach_warning(reached: [Size]) -> Text {
+pub fn reach_warning(reached: [Size]) -> Text {
   var numbers = reached.map(at => "{at + 1}")
   last = numbers.pop() else panic("there's nothing to warn of")
   if numbers.is_empty() { return "A no also reaches passage {last}." }

@@ -40,8 +40,10 @@ claim never uses files except [
 // Every change is saved by the one function that checks it.
 claim never uses Store.save except [App.change]
 
-// The only answers are those that are given on the consent screen.
+// The only answers are those that are given on the consent screen, or by the form for giving
+// the same answers.
 claim never uses register.Register.decide except [consent_screen.answer]
+claim never uses register.Register.repeat_answers except [prompts.submit]
 
 // Words are closed and reopened only by a form that somebody fills in.
 claim never uses register.Register.close except [prompts.submit]

@@ -15,6 +15,7 @@ type Purpose =
   | add_passage(PaintingId)
   | reword_passage(PaintingId, Size)
   | decider(PaintingId, Size)
+  | same_answers(PaintingId, source: PaintingId, first: Size)
   | issue(PaintingId, Kind)
   | take_back(IssueId)
   | replace_name(ArtistId)
@@ -102,6 +103,14 @@ pub fn decider(id: PaintingId, at: Size) -> Prompt {
   Prompt {
     purpose: :decider(id, at),
     form: Form("Who is deciding?", [field("Decided by")], advice),
+  }
+}
+
+pub fn same_answers(id: PaintingId, source: PaintingId, first: Size) -> Prompt {
+  advice = "They'll be recorded as new answers for this painting, with this name and today's date. A yes is skipped if its words are closed, or refused in this story already."
+  Prompt {
+    purpose: :same_answers(id, source, first),
+    form: Form("Give the same answers", [field("Decided by")], advice),
   }
 }
 
@@ -208,6 +217,12 @@ fn submit(edit state: App, prompt: Prompt) {
 
       // Somebody who takes over partway through is asked the question that was on the screen.
       if state.screen != :consent(id, at) { state.open_consent(id, at) }
+    }
+    :same_answers(id, source, first) => {
+      stamp = state.stamp(filled.answer(0))
+      skipped = state.change(records => records.repeat_answers(id, source, first, stamp))
+      state.screen = :story(id)
+      state.notice = "Gave the same answers, with {skipped.with_noun("yes", "yeses")} skipped."
     }
     :issue(painting, kind) => {
       today = state.today()

@@ -141,9 +141,12 @@ pub type Register {
   // No document is recorded as issued, or as taken back, except by the operation for that.
   claim every method except [issue, take_back] { @issues == (old self).issues }
 
-  // Only `decide` gives consent. Nothing else adds an answer, drops one from a passage, or moves it
-  // to other words or to another painting. `reassign` has its own claims to that effect.
-  claim every method except [decide, reassign] { adds_no_answers((old self).paintings, @paintings) }
+  // Only `decide` and `repeat_answers` give consent. Nothing else adds an answer, drops one from a
+  // passage, or moves it to other words or to another painting. `reassign` has its own claims to
+  // that effect.
+  claim every method except [decide, repeat_answers, reassign] {
+    adds_no_answers((old self).paintings, @paintings)
+  }
 
   // A painting that changes artist has no consent left.
   claim every method { leaves_consent_behind((old self).paintings, @paintings) }
@@ -156,6 +159,7 @@ pub type Register {
     swap_passages,
     remove_passage,
     decide,
+    repeat_answers,
     reassign,
   ] { keeps_stories((old self).paintings, @paintings) }
 
@@ -501,6 +505,31 @@ pub fn Register.decide(edit self, id: PaintingId, at: Size, take decision: Decis
   }
 
   story.record_answer(edit @paintings[Int(id)].story, at, decision)
+}
+
+// Gives the passages from `first` on, which were just reused from the source, the answers that
+// stand there. Returns how many yeses were skipped.
+pub fn Register.repeat_answers(
+  edit self,
+  id: PaintingId,
+  source: PaintingId,
+  first: Size,
+  stamp: Stamp,
+) -> Int {
+  require 0 <= Int(id) < @paintings.size and 0 <= Int(source) < @paintings.size
+  require reuse.is_reused(@painting(id).story, first, @painting(source).story)
+
+  if is_blank(stamp.by) { fail Refusal.no_name }
+  painting = @painting(id)
+  originals = reuse.to_add(@painting(source).story, painting.story[..first])
+  var passages = copy painting.story
+  reuse.repeat_noes(edit passages, originals, stamp)
+  skipped = reuse.repeat_yeses(edit passages, originals, stamp, (words, kind) => {
+    @closes(painting.artist, words, kind) or reuse.is_refused_in(painting.story, words, kind)
+  })
+
+  @paintings[Int(id)].story = passages
+  skipped
 }
 
 // Returns what this document would say if it were written now.

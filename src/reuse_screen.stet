@@ -1,9 +1,13 @@
 // Reusing the story of another of the artist's paintings.
 import extra/term_ui as ui
 import ./app { App }
+import ./consent_screen { reach_warning }
 import ./find
 import ./look
+import ./prompts
 import ./register { Painting, PaintingId }
+import ./reuse
+import ./story { Kind, Passage, others_reached }
 
 const columns = [
   ui.TableColumn { title: "Catalog no.", width: :at_most(16) },
@@ -44,7 +48,10 @@ pub fn show_sources(edit state: App, id: PaintingId) {
     ui.text("None of this artist's other paintings has a story.")
   }
 
-  if state.query.is_empty() and ui.is_pressed(:escape, help: "back") { state.screen = :story(id) }
+  if state.query.is_empty() and ui.is_pressed(:escape, help: "back") {
+    state.restore_place()
+    state.screen = :story(id)
+  }
 }
 
 fn show_cell(painting: Painting, column: Size) {
@@ -59,11 +66,54 @@ fn add_passages(edit state: App, id: PaintingId, source: PaintingId) {
   first = state.survey.records.painting(id).story.size
   if not state.try_change(records => records.reuse_story(id, source)) { return }
 
-  state.set_query("")
-  state.screen = :story(id)
+  state.restore_place()
   if state.survey.records.painting(id).story.size == first {
+    state.screen = :story(id)
     state.notice = "Nothing was added, since this story has all of those passages."
   } else {
+    state.screen = :same_answers(id, source, first)
     state.passage_row = first
   }
+}
+
+// The passages from `first` on have just been added from the source.
+pub fn show_same_answers(edit state: App, id: PaintingId, source: PaintingId, first: Size) {
+  surveyed = copy state.survey
+  records = surveyed.records
+  painting = records.painting(id)
+  (from, to) = (records.painting(source).details.catalog_number, painting.details.catalog_number)
+  originals = reuse.to_add(records.painting(source).story, painting.story[..first])
+  look.heading("Added {originals.size.with_noun("passage", "passages")} to {to}")
+  ui.text("These are the answers on {from}. None has been given for {to} yet.")
+  ui.separator()
+  ui.scroll_list("added", originals.size, row => {
+    original = originals[row]
+    closed = records.closed_kinds(painting.artist, original.words)
+    look.answers("{first + row + 1}.", original, closed)
+    ui.text(original.words)
+    show_noes(original, closed, painting.story[..first])
+    look.blank_line()
+  })
+
+  if ui.is_pressed(:char('y'), help: "give the same answers") {
+    state.prompt = prompts.same_answers(id, source, first)
+  }
+
+  if ui.is_pressed(:char('n'), help: "leave them not asked") or ui.is_pressed(:escape) {
+    state.screen = :story(id)
+  }
+}
+
+// Says what this passage's noes would do that its line of answers doesn't show.
+fn show_noes(original: Passage, closed: [Kind], existing: [Passage]) {
+  refused = Kind.all.filter(kind => original.is_refused(kind))
+  if refused.is_empty() { return }
+
+  hidden = refused.filter(kind => closed.has(kind))
+  if not hidden.is_empty() {
+    ui.text("It also has a no for: {story.titles(hidden)}.", style: look.caution)
+  }
+
+  reached = others_reached(existing + [original], existing.size)
+  if not reached.is_empty() { ui.text(reach_warning(reached), style: look.caution) }
 }

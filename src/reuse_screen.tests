@@ -1,7 +1,7 @@
 import system { FakeDisk }
 import ./daisy { alice, answers_on, camp, cave, country, home, paint, rain, story_in }
 import ./story { Kind }
-import ./worker { Worker, back, down }
+import ./worker { Worker, back, down, last_year }
 
 with Fs, Disk, FileInfo, FileControl = FakeDisk.new()
 
@@ -27,7 +27,7 @@ test "only the artist's other stories are offered, and one that's reused has no 
   worker.press("{home}/C-2\r\ru")
   expect worker.sees("C-1") and not worker.sees("C-3") and not worker.sees("C-4")
 
-  worker.press("\r{back}")
+  worker.press("\r{each(back, "n")}")
   expect words_on(2) == [country, cave, rain]
   expect answers_on(edit worker, 2) == [unasked, unasked, unasked]
   expect Kind.all.all(kind => story_in(2, kind).is_empty())
@@ -51,4 +51,105 @@ test "just the passages that the story already had exactly are left out" {
     expect words_on(1) == [country, cave, rain, camp, " {rain}\n", camp]
     expect worker.sees("Nothing was added") == again
   }
+}
+
+test "the same answers need a name, are recorded as new, and stay within their painting" {
+  var records = daisy.center()
+  paint(edit records, [])
+  if each(true, false) { records.start_hold() }
+  var worker = Worker(records)
+  source = answers_on(edit worker, 1)
+  reuse_on(edit worker, 2, 1)
+  expect daisy.answers_shown(worker) == source and worker.sees(rain)
+
+  worker.press("y \r")
+  expect worker.sees("A name is needed.") and story_in(2, :certificate).is_empty()
+
+  worker.press("June\r")
+  expect worker.sees("0 yeses skipped") and answers_on(edit worker, 2) == source
+  stamps =
+    Worker.saved().paintings[1].story.flat_map(passage => passage.decisions).map(each => each.stamp)
+  expect stamps == List.filled(7, worker.stamp())
+
+  reuse_on(edit worker, 2, 1)
+  expect worker.sees("Nothing was added") and words_on(2).size == 3
+
+  worker.press("\rJune\rn{back}{down}{down}e Again.\r")
+  expect story_in(2, :certificate) == [cave] and Worker.saved().paintings[0] == records.paintings[0]
+  expect worker.state.survey.standings == [:current]
+}
+
+test "a no that stood in the story keeps a yes out, and a no that's repeated reaches what was there" {
+  var records = daisy.center()
+  paint(edit records, [(cave, "n--")])
+  paint(edit records, [(cave, "yyy"), (camp, "yyy")])
+  paint(edit records, [(camp, "yyy")])
+  var worker = Worker(records)
+  reuse_on(edit worker, 2, 3)
+  worker.press("yJune\r")
+  expect worker.sees("1 yes skipped") and words_on(2) == [cave, camp]
+  expect answers_on(edit worker, 2) == ["no, not asked, not asked", "not asked, yes, yes"]
+
+  reuse_on(edit worker, 4, 1)
+  expect worker.sees("A no also reaches passage 1.")
+
+  worker.press("yJune\r")
+  expect words_on(4) == [camp, country, cave, rain]
+  expect answers_on(edit worker, 4)[0] == "yes, yes, no"
+}
+
+test "a yes for closed words is skipped, so reopening doesn't bring them out" {
+  var records = daisy.center()
+  paint(edit records, [])
+  records.close(daisy.id, :words(cave), [:wall_label], last_year())
+  var worker = Worker(records)
+  reuse_on(edit worker, 2, 1)
+  worker.press("yJune\r")
+  expect worker.sees("1 yes skipped") and answers_on(edit worker, 2)[1] == "yes, closed, no"
+
+  worker.press("{home}2{down}sl\r")
+  expect worker.sees("come back on: C-1") and not worker.sees("C-2")
+
+  worker.press("rJune\r")
+  expect answers_on(edit worker, 1)[1] == "yes, yes, no"
+  expect answers_on(edit worker, 2)[1] == "yes, not asked, no"
+}
+
+test "a no that a closure hides is pointed out, and given" {
+  var records = daisy.center()
+  paint(edit records, [])
+  records.close(daisy.id, :all_words, Kind.all, last_year())
+  var worker = Worker(records)
+  reuse_on(edit worker, 2, 1)
+  expect worker.sees("It also has a no for: Public listing.")
+
+  worker.press("yJune\r")
+  expect worker.sees("6 yeses skipped")
+    and Worker.saved().paintings[1].story[1].is_refused(:listing)
+}
+
+test "however long the added passages are, all of them can be read first" {
+  numbered = List.filled_by(1200, at => "w{at}.")
+  var records = daisy.center()
+  (one, two) = (numbered[..600].join(" "), numbered[600..].join(" "))
+  paint(edit records, [(one, "yyy"), (two, "nnn")])
+  var worker = Worker(records)
+  reuse_on(edit worker, 1, 2)
+  seen = worker.read_through()
+  expect numbered.all(word => seen.contains(word))
+}
+
+test "one closure reaches all thirty certificates of a story that was reused" {
+  var records = daisy.center()
+  for _ in 2..=30 { paint(edit records, []) }
+  var worker = Worker(records)
+  for _ in 2..=30 { worker.press("\ru\x1b[F\ryJune\rpw\r{home}{down}") }
+  worker.press("2{down}s")
+  expect worker.screen.count(" 30") == 3 and worker.state.survey.value.to_replace().is_empty()
+
+  worker.press("{down}x1")
+  expect worker.sees("It reaches 30 paintings. 30 current documents would become Urgent.")
+
+  worker.press("\rJune\r")
+  expect worker.state.survey.standings.count(standing => standing is :shows_withdrawn) == 30
 }

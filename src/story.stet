@@ -63,6 +63,10 @@ pub fn Passage.may_appear(self, kind: Kind) -> Bool {
   @latest(kind) is some(decision) and decision.is_yes
 }
 
+pub fn Passage.is_refused(self, kind: Kind) -> Bool {
+  @latest(kind) is some(decision) and not decision.is_yes
+}
+
 pub fn Passage.decide(edit self, take decision: Decision) {
   claim @words == old @words and @decisions == old @decisions + [decision]
   claim @inherited == old @inherited

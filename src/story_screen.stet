@@ -17,7 +17,7 @@ pub fn show(edit state: App, id: PaintingId) {
 
   if ui.is_pressed(:char('a'), help: "add passage") { state.prompt = prompts.add_passage(id) }
   if ui.is_pressed(:char('u'), help: "reuse a story") {
-    state.set_query("")
+    state.keep_place()
     state.screen = :reuse(id)
   }
 

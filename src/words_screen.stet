@@ -45,8 +45,8 @@ pub fn show(edit state: App, artist: ArtistId) {
   }
 
   if state.query.is_empty() and ui.is_pressed(:escape, help: "back") {
+    state.restore_place()
     state.screen = :lists
-    state.artist_row = Int(artist)
   }
 }
 
