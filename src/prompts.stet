@@ -220,6 +220,8 @@ fn submit(edit state: App, prompt: Prompt) {
     }
     :same_answers(id, source, first) => {
       stamp = state.stamp(filled.answer(0))
+
+      // allow(slow-guard): it compares two stories, once.
       skipped = state.change(records => records.repeat_answers(id, source, first, stamp))
       state.screen = :story(id)
       state.notice = "Gave the same answers, with {skipped.with_noun("yes", "yeses")} skipped."

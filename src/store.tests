@@ -4,6 +4,8 @@ import server/scenarios {
   HostProcess, becomes_true, power_loss, read_file, start_command, wait, write_file,
 }
 import ./main as program
+import ./register { ArtistId }
+import ./story { Kind }
 
 fn on_machine(scene: fn()) { scenarios.run(program.main, autostart: false, scene) }
 
@@ -197,5 +199,38 @@ test "whatever fails while a file is set aside, it isn't lost, and the next star
     expect screen(open_program()).contains("in the register. See Documents.")
     expect document_files().is_empty()
     expect read_file("center/unrecorded/0001-listing.html") == "One."
+  })
+}
+
+// The keys lead from Artists to the change's form. `whole` is `stories_allowed` once it's made.
+table Sweeping | keys: Str                | accepted: Str   | whole: Int {
+  same_answers | "\r27-002\r\r\r\r\ru\ry" | "Gave the same" | 6
+  close        | "sx123\r"                | "Closed for"    | 0
+  reopen       | "sx123\rMay\rl\rr"       | "Closures for"  | 3
+}
+
+// Counts the documents, of every painting and kind, that would have a story.
+fn stories_allowed(records: Register) -> Int {
+  records.paintings_of(ArtistId(0)).sum(id => {
+    Kind.all.count(kind => not records.wording(id, kind).story.is_empty())
+  })
+}
+
+test "whatever fails, the same answers, a closure or a reopening is saved whole or not at all"
+    with scenarios {
+  set_time_limit(120s)
+  change = each(Sweeping.all)
+  on_machine(() => {
+    running = with_approved_story()
+    press(running, "pw\r", "Wrote")
+    press(running, "\x1b[27u\x1b[27u2{change.keys}", "Esc cancel")
+    before = saved_register()
+    type_through_faults(running, "June\r")
+    was_accepted = screen(running).contains(change.accepted)
+
+    expect not screen(open_program()).contains("On hold")
+    after = saved_register()
+    expect if after == before { not was_accepted } else { stories_allowed(after) == change.whole }
+    expect document_files().is_empty() == (stories_allowed(after) == 0)
   })
 }

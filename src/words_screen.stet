@@ -7,7 +7,7 @@ import ./register { ArtistId, Register }
 
 const columns = [
   ui.TableColumn { title: "Words" },
-  ui.TableColumn { title: "Paintings", width: :fixed(9), align: :right },
+  ui.TableColumn { title: "Paintings", width: :fixed(9) },
 ]
 
 // Returns each different passage, in the catalog's order, with how many paintings have it.

@@ -19,11 +19,15 @@ PAINTINGS = int(sys.argv[1]) if len(sys.argv) > 1 else 1000
 ARTISTS = 200
 KINDS = ["certificate", "wall_label", "listing"]
 STAMP = {"by": "the artist", "on": "2027-01-07"}
+BACK, DOWN, END = "\x1b[27u", "\x1b[B", "\x1b[F"
 SENTENCE = "The women walked from Uluṟu to the rockhole, and sat down there to sing all night. "
 
 
 def make_register():
-    """Each painting has a story of 180 words and two documents. One in ten mentions Maisie."""
+    """Each painting has a story of 180 words and two documents. One in ten mentions Maisie.
+
+    One in twenty is Painter 0's.
+    """
     artists = [{"name": f"Painter {n}"} for n in range(ARTISTS)]
     decisions = [{"kind": kind, "is_yes": True, "stamp": STAMP} for kind in KINDS]
     paintings, issues = [], []
@@ -31,11 +35,12 @@ def make_register():
         story = [f"{part} of {n}. {SENTENCE * 4}" for part in range(3)]
         if n % 10 == 0:
             story.append("Maisie showed me.")
+        artist = 0 if n % 20 == 0 else n % ARTISTS
         details = {"catalog_number": f"C-{n}", "title": "Rockhole"}
         passages = [{"words": words, "decisions": decisions} for words in story]
-        paintings.append({"artist": n % ARTISTS, "details": details, "story": passages})
+        paintings.append({"artist": artist, "details": details, "story": passages})
         for kind in KINDS[:2]:
-            wording = {"kind": kind, "artist": artists[n % ARTISTS], "details": details, "story": story}
+            wording = {"kind": kind, "artist": artists[artist], "details": details, "story": story}
             issues.append({"painting": n, "wording": wording, "destination": "", "on": STAMP["on"]})
 
     names = [f"{chr(ord('A') + n % 26)}xname{n}" for n in range(300)]
@@ -86,11 +91,30 @@ try:
     press("start, and write every file", "", "quit")
     assert len(os.listdir("center/documents")) == 2 * PAINTINGS
 
+    hers = len(range(0, PAINTINGS, 20))
+    press("list an artist's words", "2s", "The words of Painter 0")
+    press("move down 30 of them", DOWN * 30, "2 of 180.")
+    press("find some", "/showed\r", "Found 1")
+    press("read them", "\r", "C-20 Certificate: yes")
+    press("scroll 30 times", DOWN * 29 + END, f"C-{20 * (hers - 1)} Certificate: yes")
+    press("see what closing reaches", "x12", f"{2 * hers:,} current documents would")
+    press("close them", "\rJune\r", f"{2 * hers:,} issued documents need")
+    assert len(os.listdir("center/documents")) == 2 * (PAINTINGS - hers)
+    press("see what reopening frees", "l\r", f"back on {hers:,} paintings")
+    press("reopen them", "rJune\r", "Closures for Painter 0")
+    assert len(os.listdir("center/documents")) == 2 * PAINTINGS
+
+    press("add a painting", BACK * 3 + "\rNew\r\r\r\r\r", "No story yet")
+    press("list the stories to reuse", "u", "Reuse which")
+    press("reuse one", "\r", "Added 4 passages")
+    press("give the same answers", "yJune\rp", "4 included")
+    press("back", BACK * 2, "Paintings")
+
     press("find", f"/C-{PAINTINGS - 1}\r", "Found 1")
     press("open", "\r\rJune\r", "Deciding: June")
     press("record a no", "n", "1 issued document needs")
     press("leave", "yy", "add passage")
-    press("back", "\x1b[27u", "Paintings")
+    press("back", BACK, "Paintings")
 
     wrong = 1 + 2 * len(range(0, PAINTINGS, 10))
     press("withdraw a name", "4wMaisie\rJune\r", f"{wrong:,} issued documents need")
