@@ -40,21 +40,6 @@ pub spec fn is_closed(closures: [Closure], artist: ArtistId, words: Str, kind: K
   }
 }
 
-// Returns the artists whose closures differ between the two lists.
-pub fn artists_affected(before: [Closure], after: [Closure]) -> List<ArtistId> {
-  claim every artist: ArtistId, words: Text, kind: Kind {
-    result.has(artist)
-      or is_closed(before, artist, words, kind) == is_closed(after, artist, words, kind)
-  }
-
-  var artists = List<ArtistId>()
-  for at, closure in before {
-    if at >= after.size or after[at] != closure { artists.push(closure.artist) }
-  }
-
-  for at, closure in after {
-    if at >= before.size or before[at] != closure { artists.push(closure.artist) }
-  }
-
-  artists
+pub spec fn left_open(closures: [Closure], artist: ArtistId, told: [Text], kind: Kind) -> [Text] {
+  told.filter(words => not is_closed(closures, artist, words, kind))
 }

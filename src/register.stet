@@ -2,7 +2,7 @@
 import json { Json }
 import time { Date }
 import unicode
-import ./closures { Closure, ClosureId, Scope, is_closed }
+import ./closures { Closure, ClosureId, Scope, is_closed, left_open }
 import ./names { NameId, Watchlist, Withdrawal, is_found }
 import ./reuse
 import ./story { Decision, Kind, Passage, Stamp, has_consent, is_answered }
@@ -519,34 +519,64 @@ pub fn Register.repeat_answers(
   require 0 <= Int(id) < @paintings.size and 0 <= Int(source) < @paintings.size
   require reuse.is_reused(@painting(id).story, first, @painting(source).story)
 
+  spec before = (old self).painting(id).story
+  claim keeps_other_paintings(old @paintings, @paintings, id)
+  claim fails == is_blank(stamp.by)
+  claim if fails { self == old self }
+  claim reuse.only_adds_answers(before, @story_of(id), stamp)
+
+  // The only consent that's new is for an added passage whose words have it on the source, and that
+  // neither a closure nor an earlier no reaches.
+  claim every at, passage in @story_of(id) {
+    every kind: Kind {
+      if has_consent(passage, kind) and not has_consent(before[at], kind) {
+        at >= first
+          and approved_words((old self).painting(source).story, kind).has(passage.words)
+          and not is_closed(@closures, @painting(id).artist, passage.words, kind)
+          and not reuse.is_refused_in(before, passage.words, kind)
+      }
+    }
+  }
+
   if is_blank(stamp.by) { fail Refusal.no_name }
   painting = @painting(id)
   originals = reuse.to_add(@painting(source).story, painting.story[..first])
-  var passages = copy painting.story
-  reuse.repeat_noes(edit passages, originals, stamp)
-  skipped = reuse.repeat_yeses(edit passages, originals, stamp, (words, kind) => {
-    @closes(painting.artist, words, kind) or reuse.is_refused_in(painting.story, words, kind)
+  yeses = reuse.yeses_on(originals, first)
+  allowed = yeses.filter(yes => {
+    words = painting.story[yes.at].words
+    not @closes(painting.artist, words, yes.kind)
+      and not reuse.is_refused_in(painting.story, words, yes.kind)
   })
 
-  @paintings[Int(id)].story = passages
-  skipped
+  edit passages = @paintings[Int(id)].story
+  reuse.repeat_noes(edit passages, originals, stamp)
+  reuse.give_yeses(edit passages, allowed, stamp)
+  yeses.size - allowed.size
 }
 
 // Returns what this document would say if it were written now.
 pub fn Register.wording(self, id: PaintingId, kind: Kind) -> Wording {
   claim result.kind == kind
-    and result.story == approved_words(@painting(id).story, kind)
-      .filter(words => not is_closed(@closures, @painting(id).artist, words, kind))
+    and result.story
+      == left_open(@closures, @painting(id).artist, approved_words(@painting(id).story, kind), kind)
+
+  // Whatever was answered, it has no words that a standing closure of its artist's reaches.
+  claim every closure in @closures, words in result.story {
+    not closure.covers(@painting(id).artist, words, kind)
+  }
+
   claim result.artist == @artist(@painting(id).artist) and result.details == @painting(id).details
 
   painting = @painting(id)
-  Wording {
-    kind,
-    artist: @artist(painting.artist),
-    details: painting.details,
-    story: approved_words(painting.story, kind)
-      .filter(words => not @closes(painting.artist, words, kind)),
+  approved = approved_words(painting.story, kind)
+  var open = List<Text>()
+  for at, words in approved {
+    invariant open == left_open(@closures, painting.artist, approved[..at], kind)
+
+    if not @closes(painting.artist, words, kind) { open.push(words) }
   }
+
+  Wording { kind, artist: @artist(painting.artist), details: painting.details, story: open }
 }
 
 pub fn Register.watchlist(self) -> Watchlist {

@@ -1,5 +1,5 @@
 // Carrying a story from one of an artist's paintings to another.
-import ./story { Decision, Kind, Passage, Stamp, has_consent, reaches }
+import ./story { Decision, Kind, Passage, Stamp, gives_no_consent, has_consent, reaches }
 
 // Returns the source's passages that reusing it adds to a story which has the `existing` ones.
 pub fn to_add(source: [Passage], existing: [Passage]) -> List<Passage> {
@@ -20,11 +20,33 @@ pub fn is_refused_in(passages: [Passage], words: Str, kind: Kind) -> Bool {
   passages.any(passage => passage.is_refused(kind) and reaches(passage.words, words))
 }
 
-// Here and in `repeat_yeses`, the story ends with the words of the `originals`.
+// Every passage keeps its words and its answers, and any new answer has this name and date.
+pub spec fn only_adds_answers(before: [Passage], after: [Passage], stamp: Stamp) -> Bool {
+  after.size == before.size and every at, was in before {
+    after[at].words == was.words
+      and was.decisions.size <= after[at].decisions.size
+      and every nth, decision in after[at].decisions {
+        if nth < was.decisions.size {
+          decision == was.decisions[nth]
+        } else {
+          decision.stamp == stamp
+        }
+      }
+  }
+}
+
+// The story ends with the copies of the `originals`.
 pub fn repeat_noes(edit passages: List<Passage>, originals: [Passage], stamp: Stamp) {
+  spec before = old passages
+  claim only_adds_answers(before, passages, stamp) and gives_no_consent(before, passages)
+
   first = passages.size - originals.size
   for at, original in originals {
+    invariant only_adds_answers(before, passages, stamp) and gives_no_consent(before, passages)
+
     for kind in Kind.all {
+      invariant only_adds_answers(before, passages, stamp) and gives_no_consent(before, passages)
+
       if original.is_refused(kind) {
         story.record_answer(edit passages, first + at, Decision { kind, is_yes: false, stamp })
       }
@@ -32,25 +54,37 @@ pub fn repeat_noes(edit passages: List<Passage>, originals: [Passage], stamp: St
   }
 }
 
-// Returns how many yeses were skipped.
-pub fn repeat_yeses(
-  edit passages: List<Passage>,
-  originals: [Passage],
-  stamp: Stamp,
-  is_barred: fn(Str, Kind) -> Bool,
-) -> Int {
-  first = passages.size - originals.size
-  var skipped = 0
+// A passage, by its position in the story, and a kind of document.
+pub data Question { at: Size, kind: Kind }
+
+// Returns the yeses that stand on the `originals`, whose copies begin at `first`.
+pub fn yeses_on(originals: [Passage], first: Size) -> List<Question> {
+  claim every yes in result {
+    first <= yes.at < first + originals.size and has_consent(originals[yes.at - first], yes.kind)
+  }
+
+  var yeses = List<Question>()
   for at, original in originals {
     for kind in Kind.all {
-      if not original.may_appear(kind) { continue }
-      if is_barred(original.words, kind) {
-        skipped += 1
-      } else {
-        story.record_answer(edit passages, first + at, Decision { kind, is_yes: true, stamp })
+      if original.may_appear(kind) { yeses.push(Question { at: first + at, kind }) }
+    }
+  }
+
+  yeses
+}
+
+pub fn give_yeses(edit passages: List<Passage>, yeses: [Question], stamp: Stamp) {
+  spec before = old passages
+  claim only_adds_answers(before, passages, stamp)
+  claim every at, passage in passages {
+    every kind: Kind {
+      if has_consent(passage, kind) {
+        has_consent(before[at], kind) or yeses.has(Question { at, kind })
       }
     }
   }
 
-  skipped
+  for yes in yeses {
+    passages[yes.at].decide(Decision { kind: yes.kind, is_yes: true, stamp })
+  }
 }

@@ -197,7 +197,7 @@ pub fn record_answer(edit passages: List<Passage>, at: Size, decision: Decision)
   }
 }
 
-spec fn gives_no_consent(before: [Passage], after: [Passage]) -> Bool {
+pub spec fn gives_no_consent(before: [Passage], after: [Passage]) -> Bool {
   after.size == before.size and every at, was in before {
     after[at].words == was.words and every kind: Kind {
       if has_consent(after[at], kind) { has_consent(was, kind) }

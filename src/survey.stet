@@ -1,5 +1,5 @@
 // Which issued documents are still right. This is worked out once after each change.
-import ./closures { Scope, artists_affected, is_closed }
+import ./closures { Scope, is_closed, left_open }
 import ./names { NameId, Watchlist }
 import ./register { ArtistId, Issue, IssueId, PaintingId, Register, is_cleared, is_held_by }
 import ./story { has_consent }
@@ -14,13 +14,13 @@ pub table Standing | title: Str    | needs_replacing: Bool {
 // This document is still out, it would read the same if it were written now, and it could be.
 spec fn is_still_right(records: Register, issued: Issue) -> Bool {
   painting = records.paintings[Int(issued.painting)]
-  approved = painting.story.filter(passage => has_consent(passage, issued.wording.kind))
+  kind = issued.wording.kind
+  approved =
+    painting.story.filter(passage => has_consent(passage, kind)).map(passage => passage.words)
   issued.taken_back is none
     and issued.wording.artist == records.artists[Int(painting.artist)]
     and issued.wording.details == painting.details
-    and issued.wording.story == approved
-      .map(passage => passage.words)
-      .filter(words => not is_closed(records.closures, painting.artist, words, issued.wording.kind))
+    and issued.wording.story == left_open(records.closures, painting.artist, approved, kind)
     and is_cleared(records, issued.painting, issued.wording)
 }
 
@@ -37,10 +37,19 @@ spec fn does_no_harm(records: Register, issued: Issue) -> Bool {
     }
 }
 
+// This document is still out, with words that are now closed for its kind.
+spec fn shows_closed(records: Register, issued: Issue) -> Bool {
+  artist = records.paintings[Int(issued.painting)].artist
+  issued.taken_back is none and any words in issued.wording.story {
+    is_closed(records.closures, artist, words, issued.wording.kind)
+  }
+}
+
 fn standing_of(records: Register, issued: Issue, watched: Watchlist) -> Standing {
   proved require watched.withdrawals == records.withdrawals and records.issues.has(issued)
   claim (result is :taken_back) == (issued.taken_back is not none)
   claim (result is :current) == is_still_right(records, issued)
+  claim if shows_closed(records, issued) { result is :shows_withdrawn }
 
   if issued.taken_back is not none { return :taken_back }
   if not records.unreviewed(issued.painting, issued.wording, watched).is_empty() {
@@ -57,6 +66,7 @@ pub type Survey { pub readonly records: Register, pub readonly standings: List<S
   claim every at, issued in @records.issues {
     (@standings[at] is :taken_back) == (issued.taken_back is not none)
       and (@standings[at] is :current) == is_still_right(@records, issued)
+      and (@standings[at] is :shows_withdrawn or not shows_closed(@records, issued))
   }
 
 pub fn Survey.new(take records: Register) -> Survey {
@@ -72,15 +82,15 @@ pub fn Survey.new(take records: Register) -> Survey {
 pub fn Survey.after_change(self, take records: Register) -> Survey {
   claim result.records == records
 
-  if records.withdrawals != @records.withdrawals { return Survey(records) }
+  if records.withdrawals != @records.withdrawals or records.closures != @records.closures {
+    return Survey(records)
+  }
 
   watched = records.watchlist()
-  affected = artists_affected(@records.closures, records.closures)
   var standings = List<Standing>()
   for at, issued in records.issues {
     standings.push(
-      if is_untouched(@records, records, at)
-          and not affected.has(records.painting(issued.painting).artist) {
+      if is_untouched(@records, records, at) {
         @standings[at]
       } else {
         standing_of(records, issued, watched)
@@ -104,6 +114,7 @@ pub fn Survey.standing(self, id: IssueId) -> Standing {
   claim (result is :taken_back) == (issued.taken_back is not none)
   claim (result is :current) == is_still_right(@records, issued)
   claim if result is :current { does_no_harm(@records, issued) }
+  claim if shows_closed(@records, issued) { result is :shows_withdrawn }
 
   @standings[Int(id)]
 }
