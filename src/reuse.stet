@@ -45,8 +45,6 @@ pub fn repeat_noes(edit passages: List<Passage>, originals: [Passage], stamp: St
     invariant only_adds_answers(before, passages, stamp) and gives_no_consent(before, passages)
 
     for kind in Kind.all {
-      invariant only_adds_answers(before, passages, stamp) and gives_no_consent(before, passages)
-
       if original.is_refused(kind) {
         story.record_answer(edit passages, first + at, Decision { kind, is_yes: false, stamp })
       }
