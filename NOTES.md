@@ -54,7 +54,7 @@
   "the soak's edge" and "the soak-water", but not "the soakage".
 - Neither a no nor a closure reaches words that are spread over two passages, or another spelling,
   even ng for ŋ. The screens for both say so.
-- A painting that an earlier version reassigned keeps its yeses, since nothing records that it moved.
+- A painting that was reassigned before yeses lapsed keeps them, since nothing records the move.
 - Answers that were recorded when a no reached less stay as they are, except that if such a register
   has a yes and a no for two copies, which differ at most in case or spacing, the no stands.
 - A no stays within its painting, since an artist may allow words with one work and not another.

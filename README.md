@@ -23,10 +23,11 @@ computer at a time, and quit before you restore or replace anything in it.
 
 ## Restoring a backup
 
-A backup brings back any consent or name that was withdrawn after it was made. So if the register is
-missing at startup, or isn't the one last saved in that folder, every document is held. **Restoring
-the whole folder can't be noticed,** and nor can putting a register in a folder that this version
-has never opened. To restore safely:
+A backup brings back any consent, closed words or name that was withdrawn after it was made. So if
+the register is missing at startup, or isn't the one last saved in that folder, every document is
+held. That includes one that's copied alone into a new folder. **Restoring the whole folder can't be
+noticed,** and nor can putting an earlier version's register in a folder that has never been opened.
+To restore safely:
 
 1. Quit. If the folder itself was lost, start the program on a new one, and quit again.
 2. Copy in `register.json`, and nothing else.
@@ -45,31 +46,50 @@ The bottom line shows the keys that work. `1` to `4` choose a list, Esc goes bac
 |-|-|
 | Catalog a painting | `n`, choose the artist (or `n` to add one), Enter |
 | Take down its story | `a` for each passage |
+| Reuse the story of another of the artist's paintings | `u`, choose it, Enter, then `y` to give the same answers or `n` not to |
 | Record or change consent | Enter on a passage, say who is deciding, then `y` or `n` for each document |
 | Read the rest of a long passage there | Page Down |
 | Preview and write | `p`, Left or Right for the kind of document, `w` |
 | Give a painting to another artist, who has to be asked again | `r`, choose the artist, Enter, `y` |
+| Read an artist's words, on all of their paintings | `2`, `s`, Enter on an entry |
+| Close words on all of those paintings | There, `x` for an entry or `a` for all, `1` to `3` for the kinds, Enter |
+| Read or reopen a closure | There, `l`, Enter, and `r` to reopen |
 | Correct an artist's name | `2`, `e` |
 | Withdraw an artist's name, and give the one to use | `2`, `w` |
 | Withdraw a nickname or somebody else's name | `4`, `w`. There, `r` restores one |
 | Let a held document go out as it is | `r` in its preview |
 | Replace a document | `3`, Enter to preview and write the new one, then `t` once the old one is taken back |
 
+A no stays within its painting. A closure covers every painting of that artist, even later ones, and
+changes no answer. Both reach any passage that has the words together, whatever its case,
+punctuation or accents. **Neither reaches words that are spread over two passages, or another
+spelling,** even ng for ŋ. Look through the artist's words for those, and refuse or close them too.
+
 ## What's proved
 
 The proofs are about the register and the lists that are worked out from it. They stop short of the
 keys, the screen, the page's text and the disk.
 
-- **Consent.** A document's story is exactly the passages whose latest answer for that kind of
-  document is a yes, given since the painting last changed artist: each one whole, and in order.
-  Only recording a yes gives consent, and only to that passage and that kind. After a no, that
-  painting's document has neither those words, even if they were entered twice, nor any passage that
-  the no was found to reach. Finding those is only tested. Another painting's answers are never
-  touched.
+- **Consent.** A document's story is exactly the passages that aren't closed, and whose latest
+  answer for that kind of document is a yes, given since the painting last changed artist: each one
+  whole, and in order. Only recording a yes gives consent, and only to that passage and that kind.
+  After a no for one passage, that painting's document has neither those words, even if they were
+  entered twice, nor any passage that the no was found to reach. Finding those is only tested.
+  Another painting's answers are never touched.
+- **Closing.** While a closure stands, no document of its kinds, for any painting of that artist, is
+  issued with a passage that it's found to reach, and each one that's out with such a passage is
+  Urgent. That always includes its exact words, or every passage if all were closed. Finding others
+  is only tested. A yes for a closed passage is refused, and a no isn't. Closing and reopening need
+  a name, and change no answer. Only reopening ends a closure, and it ends no other.
+- **Reusing** a story adds just the passages that this one lacked, exactly, in order and with no
+  answers. Giving the same answers needs a name, which each new answer has, and keeps every earlier
+  answer. It gives consent only to an added passage whose words have it on the source, and that no
+  closure or earlier no is found to reach. That it does give all the other yeses, and the noes, is
+  only tested.
 - **Reassigning** to another artist leaves no passage with consent, and keeps every passage and
   every recorded answer. Reassigning to the same artist changes nothing.
 - **Editing.** A passage that's new or reworded has no answers. Adding, rewording, moving or
-  removing one leaves the rest of the story as it was, and nothing but those, an answer and
+  removing one leaves the rest of the story as it was, and nothing but those, reusing, answering and
   reassigning changes a story.
 - **Held documents.** Issuing a document is refused if, and only if, the register is on hold, or a
   withdrawn name is found in its details or story and nobody has reviewed that very wording for that
@@ -106,9 +126,12 @@ keys, the screen, the page's text and the disk.
   preview's highlighting of them is only tested too.
 - Which passages a no reaches, that the screen gives their numbers, and that a no wins over a yes
   for a copy in a register from an earlier version.
+- The list of an artist's words, the paintings and the number of documents that are given before
+  closing or reopening, and the number of yeses that were skipped.
+- That the same answers, a closure and a reopening are each saved whole or not at all.
 - That a no still shows as a no after reassigning, and a yes as "not asked".
-- That a restored or missing register starts a hold, which empties `documents/` and lasts through
-  restarts, and that no kill, power cut or failed save starts or ends one.
+- That a restored, missing or copied register starts a hold, which empties `documents/` and lasts
+  through restarts, and that no kill, power cut or failed save starts or ends one.
 - That the preview and the web page carry the words exactly. The page's style is held to a list of
   properties that can't cut off or hide text, but nobody has yet looked at its layout in a browser
   or on paper.
@@ -119,4 +142,6 @@ keys, the screen, the page's text and the disk.
   power cuts and disk faults, and that a second copy on the same computer is kept out.
 - Speed. With 10,000 paintings and 20,000 documents, starting took up to 1.4 s, a change up to 0.5 s
   and withdrawing a name up to 1.3 s. Writing all of `documents/` again, as after losing it or when
-  a hold ends, took up to 40 s.
+  a hold ends, took up to 40 s. For an artist with 500 of those paintings, closing or reopening took
+  0.6 s, and a key in their words under 0.01 s. Standing closures slow starting, closing, reopening
+  and withdrawing a name: with 450 of them, 52 for that artist, closing took 3.3 s.
