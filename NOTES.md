@@ -2,12 +2,9 @@
 
 ## Open questions about the spec
 
-- **Should a closure follow a painting that's reassigned away?** It doesn't, since no closure touches
-  another artist's paintings. So a document that went out under the first artist's name is "Out of
-  date", and no longer Urgent, once the new artist has said yes to its words.
-- **Should the same answers bring a no for a passage that this story already had?** They don't. Only
-  the added passages' answers are given, so a passage that was here keeps its yes, even if the other
-  painting has a no for it.
+- **Should a withdrawn name hold a certificate when it's in the buyer's name?** It does, by rule 3,
+  though the ticket says that saving the form writes the certificate. So if "Helen" is withdrawn, a
+  certificate for Helen Okafor needs a review first, and one that's already out is Urgent.
 
 ## Rules that must always hold
 
@@ -29,6 +26,9 @@
 10. Only a named person's reopening ends a closure, and it ends no other.
 11. Reusing a story never gives consent by itself. Every yes was given by a named person for that
     painting.
+12. A buyer's name is on their certificate whole, as it was typed, and is never carried onto another
+    document without the worker seeing it in the form.
+13. What's typed under "Going to" is never printed.
 
 ## Other rules that a user would notice
 
@@ -63,6 +63,7 @@
   searches catalog numbers, titles and words.
 - The same answers are offered once, straight after reusing, and always ask for a name. A no is
   given even for a closed passage. A yes that lapsed isn't given, and doesn't count as skipped.
+  They're only for the added passages, so one that was here keeps its yes.
 - An artist's words are one entry only if they're identical, and are listed in the catalog's order,
   the oldest painting first.
 - Closing starts with no kind chosen. It names each painting with a passage that it reaches,
@@ -70,14 +71,21 @@
   artist's words can be closed before there are any.
 - Words that are closed already can be closed again, and each closure needs its own reopening. A
   refused yes names the latest of them.
+- A closure doesn't follow a painting that's reassigned away. So its old document is "Out of date",
+  and no longer Urgent, once the new artist has said yes to its words.
 - Reopening names a painting only if a passage there has a yes that would count again.
 - Spaces and line breaks in a passage are kept. One that's blank, or has a control character other
   than a tab or a line break, is refused.
 - A document gives no sign that a passage was left out, and may have no story at all.
 - Each write is a new document with its own number, so each copy can be tracked down. After a backup
   is restored, the numbers of the documents that it lacks are used again.
-- Any issued document that would read differently today is listed, even for a new yes. Those that
-  show something withdrawn come first.
+- A buyer is one line, needs no consent and belongs to one certificate. Spaces at its ends are
+  dropped, and a blank one is left out. Documents shows two rows of it, and the preview all of it.
+- Any issued document that would read differently today, for the same buyer, is listed, even for a
+  new yes. Those that show something withdrawn come first.
+- A preview that's opened from Documents has that document's buyer, and its form starts with that
+  buyer and its "Going to", whatever its state. That's only for its own kind, and lasts until the
+  preview is left, even to edit the story.
 - Writing a replacement doesn't take the old document off the list. Taking it back does, for good.
   So does undoing the change, or a review of a document that still reads the same, and then its
   file comes back.
@@ -88,8 +96,11 @@
 - A withdrawn name holds anybody's documents, and a named reviewer may pass one as it stands.
 - Any word that begins with a withdrawn name counts, as "Maryku" does, so "Tim" also holds "time".
   The name is found with ŋ or ng, whichever it was withdrawn with.
-- A review covers one painting's document of one kind, for as long as it reads exactly the same.
+- A review covers one painting's document of one kind, for as long as it reads exactly the same,
+  apart from its buyer. But a name that's in a buyer is passed only by a review with that very buyer.
   If a name is withdrawn a second time, as for a namesake, it needs a new review.
+- If a buyer has a withdrawn name, saving the form writes nothing, and adds a field, "Reviewed by".
+  The worker can change the buyer, or have it signed, which reviews and writes in one step.
 - A withdrawn name isn't looked for in the middle of a word, so "Mary" doesn't hold "Rosemary". But
   a word also begins after a digit or an invisible character, and at a capital that's next to a
   small letter, as in "27MARY" and "AuntyMary". A name may be split over several words, as
