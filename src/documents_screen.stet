@@ -101,7 +101,8 @@ fn explain(surveyed: Survey, id: IssueId) -> List<Text> {
       lines.push("It has words that are closed.")
     }
 
-    lines.append(differences(issued.wording, surveyed.records.wording(issued.painting, kind)))
+    now = surveyed.records.wording(issued.painting, kind, issued.wording.buyer)
+    lines.append(differences(issued.wording, now))
   }
 
   lines

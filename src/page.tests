@@ -3,7 +3,7 @@ import time { Date }
 import ./register { Artist, Details, PaintingId }
 import ./wording { Wording }
 
-fn page_with(kind: Kind, take passages: List<Text>) -> Text {
+fn page_with(kind: Kind, take passages: List<Text>, buyer: Str = "") -> Text {
   wording = Wording {
     kind,
     artist: Artist { name: "Mary <Smith>", community: "Luritja" },
@@ -15,6 +15,7 @@ fn page_with(kind: Kind, take passages: List<Text>) -> Text {
       size: "9 x 9",
     },
     story: passages,
+    buyer,
   }
 
   on = Date.of(2027, 1, 7) else panic("that's a date")
@@ -59,6 +60,14 @@ test "any passages come through exactly" (kind: Kind, passages: List<Text>) {
   // The register refuses NUL and CR, along with other control characters. HTML can't carry them.
   allowed = passages.map(words => words.replace("\x00", "").replace("\r", ""))
   expect texts_of(page_with(kind, allowed), "p") == allowed
+}
+
+test "any buyer comes through exactly, after the catalog number" (typed: Text) {
+  // HTML can't carry NUL or CR, and neither can be typed into a form.
+  buyer = "<Zoë> &  " + typed.replace("\x00", "").replace("\r", "")
+  source = page_with(:certificate, ["One."], buyer)
+  expect texts_of(source, "dt").last_items(2) == ["Catalog number", "Buyer"]
+  expect texts_of(source, "dd").last_items(2) == ["27/1", buyer]
 }
 
 data StyleRule { selector: Text, property: Text, value: Text }

@@ -555,7 +555,7 @@ pub fn Register.repeat_answers(
 }
 
 // Returns what this document would say if it were written now.
-pub fn Register.wording(self, id: PaintingId, kind: Kind) -> Wording {
+pub fn Register.wording(self, id: PaintingId, kind: Kind, buyer: Str = "") -> Wording {
   claim result.kind == kind
     and result.story
       == left_open(@closures, @painting(id).artist, approved_words(@painting(id).story, kind), kind)
@@ -566,6 +566,7 @@ pub fn Register.wording(self, id: PaintingId, kind: Kind) -> Wording {
   }
 
   claim result.artist == @artist(@painting(id).artist) and result.details == @painting(id).details
+  claim result.buyer == buyer
 
   painting = @painting(id)
   approved = approved_words(painting.story, kind)
@@ -576,7 +577,7 @@ pub fn Register.wording(self, id: PaintingId, kind: Kind) -> Wording {
     if not @closes(painting.artist, words, kind) { open.push(words) }
   }
 
-  Wording { kind, artist: @artist(painting.artist), details: painting.details, story: open }
+  Wording { kind, artist: @artist(painting.artist), details: painting.details, story: open, buyer }
 }
 
 pub fn Register.watchlist(self) -> Watchlist {
@@ -643,17 +644,20 @@ pub fn Register.issue(
   kind: Kind,
   destination: Str,
   on: Date,
+  buyer: Str = "",
 ) -> IssueId {
+  require kind is :certificate or buyer.is_empty()
+
   claim succeeds
     == (not (old self).is_on_hold
-      and is_cleared(old self, painting, (old self).wording(painting, kind)))
+      and is_cleared(old self, painting, (old self).wording(painting, kind, buyer)))
   claim if succeeds {
     Int(result) == (old self).issues.size and @issues.size == Int(result) + 1
   }
 
   claim if succeeds {
     @issued(result).painting == painting
-      and @issued(result).wording == (old self).wording(painting, kind)
+      and @issued(result).wording == (old self).wording(painting, kind, buyer)
       and @issued(result).destination == destination
       and @issued(result).on == on
       and @issued(result).taken_back is none
@@ -663,7 +667,7 @@ pub fn Register.issue(
   claim if fails { @issues == old @issues }
 
   if @is_on_hold { fail Refusal.on_hold }
-  wording = @wording(painting, kind)
+  wording = @wording(painting, kind, buyer)
   if not @unreviewed(painting, wording, @watchlist()).is_empty() { fail Refusal.held }
   @issues.push(Issue { painting, wording, destination, on })
   IssueId(@issues.size - 1)

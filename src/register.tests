@@ -20,8 +20,8 @@ fn without_mary() -> Register {
   records
 }
 
-fn is_held(take records: Register, kind: Kind = :listing) -> Bool {
-  _ = records.issue(painting, kind, "", stamp().on) catch :held { return true }
+fn is_held(take records: Register, kind: Kind = :listing, buyer: Str = "") -> Bool {
+  _ = records.issue(painting, kind, "", stamp().on, buyer) catch :held { return true }
   false
 }
 
@@ -47,6 +47,11 @@ test "a withdrawn name holds a document, whichever field it's in" {
   }
 
   expect is_held(records, each(Kind.all))
+}
+
+test "a withdrawn name in a buyer holds that certificate, and no other" {
+  expect is_held(without_mary(), :certificate, "Mary Okafor")
+  expect not is_held(without_mary(), :certificate, "Helen Okafor")
 }
 
 test "a name in a passage that's left out holds nothing" {
@@ -258,6 +263,21 @@ test "answers that were recorded when a no reached less stay as they are" {
     + said
     + `]}]}`
   expect json.decode_saved<Register>(saved).wording(painting, :listing).story == ["At home!"]
+}
+
+test "a review from before certificates had buyers still frees its document" {
+  said = `"stamp":{"by":"June","on":"2027-01-07"}`
+  saved = `{"artists":[{"name":"Tom"}],"withdrawals":[{"name":"Tom","full_name":"Tom",`
+    + said
+    + `}],"paintings":[{"stet_version":`
+    + each("1", "2", "3")
+    + `,"artist":0,"details":{"catalog_number":"1"},"reviews":[{"wording":{"kind":"certificate",`
+    + `"artist":{"name":"Tom"},"details":{"catalog_number":"1"},"story":[]},"passed":[0],`
+    + said
+    + `}]}]}`
+  records = json.decode_saved<Register>(saved)
+  expect not is_held(records, :certificate) and is_held(records, :listing)
+  expect is_held(records, :certificate, "Tom Okafor")
 }
 
 test "a closure needs a name and a kind, and reopening it needs a name and ends no other" {

@@ -11,7 +11,8 @@ pub table Standing | title: Str    | needs_replacing: Bool {
   taken_back       | "Taken back"  | false
 }
 
-// This document is still out, it would read the same if it were written now, and it could be.
+// This document is still out, it would read the same if it were written now for the same buyer, and
+// it could be.
 spec fn is_still_right(records: Register, issued: Issue) -> Bool {
   painting = records.paintings[Int(issued.painting)]
   kind = issued.wording.kind
@@ -56,7 +57,7 @@ fn standing_of(records: Register, issued: Issue, watched: Watchlist) -> Standing
     return :shows_withdrawn
   }
 
-  now = records.wording(issued.painting, issued.wording.kind)
+  now = records.wording(issued.painting, issued.wording.kind, issued.wording.buyer)
   if issued.wording == now { return :current }
   if issued.wording.story.all(words => now.story.has(words)) { :outdated } else { :shows_withdrawn }
 }

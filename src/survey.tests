@@ -94,3 +94,22 @@ test "a withdrawn name makes each document that has it urgent, until it's review
   records.restore_name(NameId(0), stamp())
   expect Survey(records).to_replace().is_empty()
 }
+
+// Documents 4 and 5 are certificates with buyers.
+fn with_buyers() -> Register {
+  var records = all_issued()
+  for buyer in ["Helen Okafor", "Mary Jones"] {
+    _ = records.issue(painting, :certificate, "", stamp().on, buyer)
+  }
+
+  records
+}
+
+test "a buyer puts a certificate on the list only if it has a withdrawn name" {
+  var records = with_buyers()
+  expect Survey(records).to_replace().is_empty()
+
+  _ = records.withdraw_name("Helen", stamp())
+  expect Survey(records).to_replace() == [IssueId(3)]
+  expect Survey(records).standing(IssueId(3)) is :shows_withdrawn
+}

@@ -3,7 +3,14 @@
 import ./register { Artist, Details }
 import ./story { Kind, Passage, has_consent }
 
-pub data Wording { kind: Kind, artist: Artist, details: Details, story: List<Text> }
+pub data Wording {
+  kind: Kind,
+  artist: Artist,
+  details: Details,
+  story: List<Text>,
+  // Who a certificate is made out to, if anybody. It's the one part that isn't the painting's.
+  buyer: Text = "",
+}
 
 // Everything in a document apart from the story, in the order that it's shown.
 pub table Fact   | label: Str {
@@ -14,6 +21,7 @@ pub table Fact   | label: Str {
   medium         | "Medium"
   size           | "Size"
   catalog_number | "Catalog number"
+  buyer          | "Buyer"
 }
 
 pub fn Wording.fact(self, fact: Fact) -> Str {
@@ -25,6 +33,7 @@ pub fn Wording.fact(self, fact: Fact) -> Str {
     :medium => @details.medium
     :size => @details.size
     :catalog_number => @details.catalog_number
+    :buyer => @buyer
   }
 }
 
