@@ -587,12 +587,15 @@ pub fn Register.watchlist(self) -> Watchlist {
 }
 
 // This name is withdrawn and is found in this wording, and nobody has reviewed the very same
-// wording for it.
+// wording for it. The review may have had another buyer, unless the name is in this buyer.
 pub spec fn is_held_by(records: Register, id: PaintingId, wording: Wording, name: NameId) -> Bool {
   0 <= Int(name) < records.withdrawals.size
     and is_found(records.withdrawals[Int(name)], wording.texts())
     and not any review in records.paintings[Int(id)].reviews {
-      review.wording == wording and review.passed.has(name)
+      review.passed.has(name)
+        and review.wording.is_same_but_for_buyer(wording)
+        and (review.wording.buyer == wording.buyer
+          or not is_found(records.withdrawals[Int(name)], [wording.buyer]))
     }
 }
 
@@ -613,27 +616,41 @@ pub fn Register.unreviewed(
   claim result.is_empty() == is_cleared(self, id, wording)
 
   reviews = @painting(id).reviews
+  in_buyer = watched.found_in([wording.buyer])
   watched.found_in(wording.texts()).filter(name => {
-    not reviews.any(review => review.wording == wording and review.passed.has(name))
+    not reviews.any(review => {
+      review.passed.has(name)
+        and review.wording.is_same_but_for_buyer(wording)
+        and (review.wording.buyer == wording.buyer or not in_buyer.has(name))
+    })
   })
 }
 
 // Lets this document go out as it reads now.
-pub fn Register.review(edit self, id: PaintingId, kind: Kind, take stamp: Stamp) {
+pub fn Register.review(edit self, id: PaintingId, kind: Kind, take stamp: Stamp, buyer: Str = "") {
   claim fails == is_blank(stamp.by)
   claim keeps_other_paintings(old @paintings, @paintings, id)
-  claim if succeeds { is_cleared(self, id, (old self).wording(id, kind)) }
+  claim if succeeds { is_cleared(self, id, (old self).wording(id, kind, buyer)) }
 
-  // It frees no other wording, and so no other kind of document.
+  // It frees no wording that differs by more than its buyer, and so no other kind of document.
   claim if succeeds {
     every other: Wording, name: NameId {
-      other == (old self).wording(id, kind)
+      (old self).wording(id, kind, buyer).is_same_but_for_buyer(other)
         or is_held_by(self, id, other, name) == is_held_by(old self, id, other, name)
     }
   }
 
+  // Nor does it pass a name that's in another buyer.
+  claim every other: Wording {
+    every at, withdrawal in @withdrawals {
+      if other.buyer != buyer and is_found(withdrawal, [other.buyer]) {
+        is_held_by(self, id, other, NameId(at)) == is_held_by(old self, id, other, NameId(at))
+      }
+    }
+  }
+
   if is_blank(stamp.by) { fail Refusal.no_name }
-  wording = @wording(id, kind)
+  wording = @wording(id, kind, buyer)
   passed = @unreviewed(id, wording, @watchlist())
   @paintings[Int(id)].reviews.push(Review { wording, passed, stamp })
 }

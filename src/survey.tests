@@ -113,3 +113,13 @@ test "a buyer puts a certificate on the list only if it has a withdrawn name" {
   expect Survey(records).to_replace() == [IssueId(3)]
   expect Survey(records).standing(IssueId(3)) is :shows_withdrawn
 }
+
+test "a review frees the certificate for any buyer, except another who has the name too" {
+  var records = with_buyers()
+  _ = records.withdraw_name("Mary", stamp())
+  records.review(painting, :certificate, stamp(), each("", "Helen Okafor", "Mary Jonas"))
+  expect Survey(records).to_replace() == [IssueId(1), IssueId(2), IssueId(4)]
+
+  records.review(painting, :certificate, stamp(), "Mary Jones")
+  expect Survey(records).to_replace() == [IssueId(1), IssueId(2)]
+}

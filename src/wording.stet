@@ -12,6 +12,15 @@ pub data Wording {
   buyer: Text = "",
 }
 
+pub fn Wording.is_same_but_for_buyer(self, other: Wording) -> Bool {
+  claim result == (Wording { ..self, buyer: other.buyer } == other)
+
+  @kind == other.kind
+    and @artist == other.artist
+    and @details == other.details
+    and @story == other.story
+}
+
 // Everything in a document apart from the story, in the order that it's shown.
 pub table Fact   | label: Str {
   artist         | "Artist"
