@@ -55,7 +55,7 @@ test "a change that can't be saved isn't made, and can be tried again" {
 
 test "a painting under the wrong artist is reassigned, and its documents are listed" {
   var worker = Worker.with_story([])
-  worker.press("pw\r{escape}")
+  worker.press("pw\r\r{escape}")
   worker.press(escape)
   worker.press("2nTom Jones\r\r1\rr{down}{escape}")
   expect worker.sees("Mary Smith · 2027")
@@ -92,7 +92,7 @@ test "each key acts on the selected artist, and nobody else" {
 fn at_daisys_painting() -> Worker {
   var worker = Worker.start()
   worker.press("2nAlice\r\rnDaisy\r\r\rC-1\r\r\r\r\raThis is my father's country.\r")
-  worker.press("\rDaisy\rynypw\r{back}")
+  worker.press("\rDaisy\rynypw\r\r{back}")
   worker
 }
 

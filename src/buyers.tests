@@ -1,11 +1,128 @@
 // A certificate's buyer, from the keys that are pressed to the files that are written.
+import html
 import io
 import system { FakeDisk }
-import ./worker { Worker }
+import ./daisy { cave, country, home, paint }
+import ./register { Artist, Register }
+import ./worker { Worker, back, down, right }
 
 with Fs, Disk, FileInfo, FileControl = FakeDisk.new()
 
 fn certificate_path(number: Int) -> Path { "center/documents/000{number}-certificate.html" }
+
+fn certificate(number: Int) -> Text { io.read_text(certificate_path(number)) }
+
+// Returns what a certificate says between its catalog number and its signature, as a browser would
+// read it.
+fn after_catalog_number(number: Int) -> List<Text> {
+  var said = List<Text>()
+  for token in html.tokens(certificate(number)) {
+    if token is :text(text) and not text.is_blank() { said.push(text) }
+  }
+
+  at = said.find("C-1") else panic("it has no catalog number")
+  copy said[at + 1..said.size - 2]
+}
+
+// The worker is at the preview of C-1's certificate, and nothing has been issued.
+fn at_preview() -> Worker {
+  var records = Register.new()
+  artist = records.add_artist(Artist { name: "Daisy" })
+  paint(edit records, [(country, "yyy"), (cave, "yyy")], artist)
+  var worker = Worker(records)
+  worker.press("\rp")
+  worker
+}
+
+fn after_selling_to_helen() -> Worker {
+  var worker = at_preview()
+  worker.press("wPost to 4 Gap Road\r  Helen Okafor \r")
+  worker
+}
+
+// Returns what's in the open form's field with this label, if it has one.
+fn in_field(worker: Worker, label: Str) -> Text? {
+  rest = try worker.screen.cut_text("│ {label}:").1
+  Text(rest.cut_text("│").0.trim())
+}
+
+const long_buyer: Text = List.filled(12, Text("The Riverbend Collection")).join(" ")
+
+test "the buyer is printed after the catalog number, and where it's going isn't" {
+  var worker = after_selling_to_helen()
+  expect after_catalog_number(1) == ["Buyer", "Helen Okafor", country, cave]
+  expect not certificate(1).contains("Gap Road")
+
+  worker.press("{home}3a")
+  expect worker.sees("Current") and worker.sees("Buyer: Helen Okafor") and not worker.sees("is now")
+}
+
+test "each certificate has its own buyer or none, and they're all current" {
+  var worker = after_selling_to_helen()
+  worker.press("{each("", "{back}p")}w")
+  expect in_field(worker, "Going to") == "" and in_field(worker, "Buyer") == ""
+  expect worker.sees(`"Going to" is private`) and worker.sees(`"Buyer" is printed`)
+
+  worker.press("\rRiverbend Gallery\rw\r   \r")
+  expect worker.state.survey.standings == [:current, :current, :current]
+  expect after_catalog_number(2) == ["Buyer", "Riverbend Gallery", country, cave]
+  expect not certificate(2).contains("Helen") and not certificate(3).contains("Buyer")
+}
+
+test "a wall label and a listing don't ask for a buyer, or name one" {
+  (moves, name) = each((1, "0002-wall-label.html"), (2, "0002-listing.html"))
+  var worker = after_selling_to_helen()
+  worker.press("{right.repeat(moves)}w")
+  expect in_field(worker, "Going to") == "" and not worker.sees("Buyer")
+
+  worker.press("Front gallery\r")
+  page = io.read_text("center/documents/{name}")
+  expect ["Buyer", "Helen", "gallery"].all(word => not page.contains(word))
+}
+
+test "any buyer is on the page whole, and leaves Documents its list and its keys" {
+  buyer = each(Text("Zoë & 李明 <Trust>"), long_buyer, long_buyer.repeat(20))
+  var worker = after_selling_to_helen()
+  worker.press("w\r\x1b[200~{buyer}\x1b[201~\r{home}3a")
+  expect after_catalog_number(2) == ["Buyer", buyer, country, cave]
+  expect worker.sees("Buyer: {buyer.first_bytes(49)}") and not worker.sees("Helen")
+  expect worker.screen.count("Current") == 2
+  expect worker.sees("preview the replacement") and worker.sees("quit")
+
+  worker.press(down)
+  expect worker.sees("Buyer: Helen Okafor")
+}
+
+test "a long buyer can be read whole in the form" {
+  var worker = at_preview()
+  worker.press("w\r{long_buyer}")
+  expect worker.screen.count("Riverbend") == 12
+
+  worker.press("\r")
+  expect after_catalog_number(1)[1] == long_buyer
+}
+
+test "a buyer is one line, whatever is typed or pasted" {
+  var worker = at_preview()
+  worker.press("w\r{each("Helen\nOkafor", "\x1b[200~Helen\r\nOka\x00for\r\n\x1b[201~")}\r")
+  expect after_catalog_number(1)[1] == "Helen Okafor"
+}
+
+test "a file that's written again has its buyer" {
+  var worker = after_selling_to_helen()
+  written = certificate(1)
+  worker.press("{home}2s{down}x1\rJune\r")
+  expect not io.exists(certificate_path(1))
+
+  worker.press("l\rrJune\r")
+  expect certificate(1) == written
+
+  io.remove(certificate_path(1))
+  for _ in 0..2 {
+    _ = Worker.start()
+    expect certificate(1) == written and not io.exists("center/unrecorded")
+  }
+}
 
 // This is what the last version without buyers wrote, byte for byte, apart from the page's head.
 fn write_earlier_folder() {

@@ -96,7 +96,7 @@ test "closing all of an artist's words leaves the details, and other artists' wo
   worker.press("123")
   expect worker.sees("It reaches: C-1, C-2, C-3") and worker.sees("3 current documents would")
 
-  worker.press("\rJune\r{home}1/C-1\r\rpw\r")
+  worker.press("\rJune\r{home}1/C-1\r\rpw\r\r")
   expect standings(worker) == ["Urgent", "Urgent", "Urgent", "Urgent", "Current", "Current"]
 
   page = io.read_text("center/documents/0006-certificate.html")

@@ -95,7 +95,7 @@ test "the selected passage is still the one asked about once it's known who is d
 
 test "a no for words that were entered twice keeps both out of the document" {
   var worker = Worker.with_story(["One.", "One."])
-  worker.press("{up}\rthe artist\ryyy{down}\rnyypw\r{right}w\r")
+  worker.press("{up}\rthe artist\ryyy{down}\rnyypw\r\r{right}w\r")
   expect not io.read_text("center/documents/0001-certificate.html").contains("One.")
   expect io.read_text("center/documents/0002-wall-label.html").count("One.") == 2
 }
@@ -151,7 +151,7 @@ test "only an answer or an arrow changes the question, whichever form another ke
 
 test "a no for a pasted copy, which has a no-break space, reaches the words that were typed" {
   var worker = Worker.with_story(["Men only place."])
-  worker.press("\rthe artist\ryyya\x1b[200~Men only\u{a0}place.\x1b[201~\r\rnnnpw\r")
+  worker.press("\rthe artist\ryyya\x1b[200~Men only\u{a0}place.\x1b[201~\r\rnnnpw\r\r")
   expect not io.read_text("center/documents/0001-certificate.html").contains("place")
 }
 

@@ -16,6 +16,9 @@ const columns = [
   ui.TableColumn { title: "Went to" },
 ]
 
+// A long name mustn't crowd out the list.
+const most_buyer_rows = 2
+
 fn cell(surveyed: Survey, id: IssueId, column: Size) -> Text {
   issued = surveyed.records.issued(id)
   match column {
@@ -66,6 +69,10 @@ pub fn show(edit state: App) {
   state.selected_document = id
   issued = surveyed.records.issued(id)
   ui.separator()
+  if not issued.wording.buyer.is_empty() {
+    ui.column(height: :at_most(most_buyer_rows), () => ui.text("Buyer: {issued.wording.buyer}"))
+  }
+
   ui.text(explain(surveyed.value, id).join("\n"))
   if ui.is_pressed(:enter, help: "preview the replacement") {
     state.screen = :preview(issued.painting)

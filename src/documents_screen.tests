@@ -2,14 +2,14 @@ import file_details
 import io
 import system { FakeDisk }
 import ./register { PaintingId }
-import ./worker { Worker, catalog, clear_field, down, escape, right }
+import ./worker { Worker, catalog, clear_field, down, escape, right, save_keys }
 
 with Fs, Disk, FileInfo, FileControl = FakeDisk.new()
 
 // A certificate and a wall label are out, and the worker is at the story.
 fn after_issuing() -> Worker {
   var worker = Worker.with_story(["One."])
-  worker.press("\rthe artist\ryyypwA. Buyer\r{right}wFront gallery\r{escape}")
+  worker.press("\rthe artist\ryyypwA. Buyer\r\r{right}wFront gallery\r{escape}")
   worker
 }
 
@@ -76,7 +76,7 @@ test "Enter leads to a replacement for the selected document's painting and kind
   worker.press("\r")
   expect worker.sees(replaced.wording.details.catalog_number)
 
-  worker.press("wThe shop\r")
+  worker.press("wThe shop{save_keys(replaced.wording.kind)}")
   _ = expected.issue(replaced.painting, replaced.wording.kind, "The shop", worker.stamp().on)
   expect Worker.saved() == expected
 }
@@ -93,7 +93,7 @@ fn files_in(folder: Str) -> List<Text> { io.list_names("center/{folder}") }
 
 test "a label that a restored register doesn't know of leaves the folder, and is listed" {
   var worker = Worker.with_story(["One."])
-  worker.press("\rthe artist\ryyypw\r")
+  worker.press("\rthe artist\ryyypw\r\r")
   backup = io.read("center/register.json")
   worker.press("{right}w\r")
   label = io.read("center/documents/0002-wall-label.html")
@@ -119,12 +119,12 @@ test "another document's file isn't taken for the recorded one, or lost, because
   var worker = Worker.with_story(["One.", "Two."])
   worker.press("\rthe artist\ryyy")
   unissued = io.read("center/register.json")
-  worker.press("pw\r{escape}")
+  worker.press("pw\r\r{escape}")
   if is_refused { worker.press("\rn") }
   with_two = io.read("center/register.json")
 
   worker = restored_from(unissued)
-  worker.press("\r\rJune\ryyypw\r")
+  worker.press("\r\rJune\ryyypw\r\r")
   _ = restored_from(with_two)
   expect files_in("documents").size == if is_refused { 0 } else { 1 }
   expect files_in("documents")
@@ -180,7 +180,7 @@ test "words that have no consent are kept where only their owner can read them" 
 test "after its replacement is written, t takes back the document that was replaced" {
   var worker = after_issuing()
   worker.press("\rnnn{escape}")
-  worker.press("3a{down}\rwA. Buyer\r{escape}")
+  worker.press("3a{down}\rwA. Buyer\r\r{escape}")
   worker.press("tJune\r")
   expect worker.state.survey.standings == [:taken_back, :shows_withdrawn, :current]
 }

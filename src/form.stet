@@ -3,13 +3,24 @@ import unicode
 import extra/term_ui as ui
 import ./look
 
-pub type Field { label: Text, initial: Text, value: Text, is_long: Bool = false }
+pub type Field {
+  label: Text,
+  initial: Text,
+  value: Text,
+  is_long: Bool = false,
+  max_rows: Size = 1,
+}
 
 pub fn field(label: Str, value: Str = "") -> Field { Field { label, initial: value, value } }
 
 // A field of several lines.
 pub fn long_field(label: Str, value: Str = "") -> Field {
-  Field { ..field(label, value), is_long: true }
+  Field { ..field(label, value), is_long: true, max_rows: long_field_rows }
+}
+
+// A field of one line, which wraps so that it can be read without scrolling.
+pub fn wrapping_field(label: Str, value: Str = "") -> Field {
+  Field { ..field(label, value), max_rows: long_field_rows }
 }
 
 const long_field_rows = 10
@@ -82,13 +93,16 @@ fn Form.show_field(edit self, at: Size) -> Bool {
   edit shown = @fields[at]
   if shown.is_long {
     ui.label("{shown.label}:", style: ui.theme().muted)
-    return ui.text_input("field {at}", edit shown.value, max_rows: long_field_rows)
+    return ui.text_input("field {at}", edit shown.value, max_rows: shown.max_rows)
   }
 
   ui.row(gap: 1, () => {
     ui.label("{shown.label}:", style: ui.theme().muted, width: :fixed(22))
-    is_entered = ui.text_input("field {at}", edit shown.value)
+    is_entered = ui.text_input("field {at}", edit shown.value, max_rows: shown.max_rows)
   })
+
+  // An input that wraps also takes line breaks, whether they're typed or pasted.
+  if shown.value.has('\n') { shown.value = shown.value.replace("\n", " ") }
 
   is_entered
 }

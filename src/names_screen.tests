@@ -7,7 +7,7 @@ with Fs, Disk, FileInfo, FileControl = FakeDisk.new()
 // A certificate with this passage is out, and the worker is at the lists.
 fn after_issuing(words: Str) -> Worker {
   var worker = Worker.with_story([words])
-  worker.press("\rthe artist\ryyypwA. Buyer\r{escape}")
+  worker.press("\rthe artist\ryyypwA. Buyer\r\r{escape}")
   worker.press(escape)
   worker
 }
@@ -22,7 +22,7 @@ test "withdrawing an artist's name renames them, and lists what has the old name
   worker.press("3")
   expect worker.sees("Urgent") and worker.sees("It has a withdrawn name.")
 
-  worker.press("\rw\r")
+  worker.press("\rw\r\r")
   certificate = io.read_text("center/documents/0002-certificate.html")
   expect certificate.contains("Kumanjayi Smith") and not certificate.contains("Mary")
 }

@@ -1,7 +1,7 @@
 import io
 import system { FakeDisk }
 import extra/tui
-import ./worker { Worker, catalog, clear_field, down, escape, last_year, right, up }
+import ./worker { Worker, catalog, clear_field, down, escape, last_year, right, save_keys, up }
 
 with Fs, Disk, FileInfo, FileControl = FakeDisk.new()
 
@@ -34,7 +34,7 @@ test "a long passage wraps and scrolls, and every word of it can be read" {
 
 test "the document that's written is the one that was previewed, and it's on record" {
   var worker = Worker.with_story(["For buyers.", "For everyone."])
-  worker.press("\rthe artist\ryyy{up}\rynnpwA. Buyer\r")
+  worker.press("\rthe artist\ryyy{up}\rynnpwA. Buyer\r\r")
   expect worker.sees("Wrote documents/0001-certificate.html")
   expect io.read_text("center/documents/0001-certificate.html")
     .contains("<p>For buyers.</p>\n<p>For everyone.</p>")
@@ -49,14 +49,14 @@ test "the document that's written is the one that was previewed, and it's on rec
 test "a document that can't be recorded isn't written" {
   var worker = Worker.with_story([])
   Fs.free_bytes = 0
-  worker.press("pw\r")
+  worker.press("pw\r\r")
   expect worker.sees("Not saved") and io.list_names("center/documents").is_empty()
 }
 
 test "a document that can't be written yet is written once it can be" {
   var worker = Worker.with_story([])
   Fs.denied = ["center/documents"]
-  worker.press("pw\r")
+  worker.press("pw\r\r")
   expect worker.sees("Don't use the documents folder") and not worker.sees("Wrote")
 
   Fs.denied = []
@@ -69,14 +69,14 @@ test "a document that can't be written yet is written once it can be" {
 test "a leftover file isn't mistaken for a new document" {
   var worker = Worker.with_story([])
   io.save("center/documents/0001-certificate.html", "From before the backup was restored")
-  worker.press("pw\r")
+  worker.press("pw\r\r")
   expect io.read_text("center/documents/0001-certificate.html").contains("Mary Smith")
 }
 
 test "a document leaves the folder while it's wrong, and nothing else there is touched" {
   var worker = Worker.with_story(["One."])
   io.save("center/documents/price list.txt", "")
-  worker.press("\rthe artist\ryyypw\r{right}w\r{escape}")
+  worker.press("\rthe artist\ryyypw\r\r{right}w\r{escape}")
   worker.press("\rn")
   expect io.list_names("center/documents") == ["0002-wall-label.html", "price list.txt"]
 
@@ -97,10 +97,10 @@ test "a withdrawn name in the story is pointed out, and blocks writing until a r
   expect worker.sees("Held for review. Withdrawn names in it: Mary")
   expect worker.highlighted.lines() == ["Certificate", "Mary's"]
 
-  worker.press("w\r")
+  worker.press("w\r\r")
   expect worker.state.survey.records.issues.is_empty()
 
-  worker.press("rJune\rw\r")
+  worker.press("rJune\rw\r\r")
   expect io.read_text("center/documents/0001-certificate.html").contains("rockhole")
   expect worker.sees("by June.")
 
@@ -111,7 +111,7 @@ test "a withdrawn name in the story is pointed out, and blocks writing until a r
 test "a held document is freed by leaving the passage out" {
   var worker = at_held_certificate()
   worker.press("e\rJune\rn{escape}")
-  worker.press("pw\r")
+  worker.press("pw\r\r")
   expect not io.read_text("center/documents/0001-certificate.html").contains("Mary")
 }
 
@@ -130,7 +130,7 @@ test "r reviews the document that's shown, and w writes it" {
   worker.press("r")
   expect worker.sees("Review: {kind.title}")
 
-  worker.press("June\rwThe shop\r")
+  worker.press("June\rwThe shop{save_keys(kind)}")
   expected.review(PaintingId(n), kind, worker.stamp())
   _ = expected.issue(PaintingId(n), kind, "The shop", worker.stamp().on)
   expect Worker.saved() == expected
@@ -157,7 +157,7 @@ test "the preview has long details whole, and the passages in order" {
 test "where a document went is recorded in full" {
   address = List.filled_by(40, at => "line{at}").join(" ")
   var worker = Worker.with_story([])
-  worker.press("pw{address}\r")
+  worker.press("pw{address}\r\r")
   expect Worker.saved().issues[0].destination == address
 }
 
@@ -200,7 +200,7 @@ test "a certificate is held for a name that's spelled out, or has the other spel
 
   var worker = Worker.with_story([words])
   worker.press("\rthe artist\ryyy{escape}")
-  worker.press("2e{clear_field}Daisy\r\r4w{name}\rJune\r1\rpw\r")
+  worker.press("2e{clear_field}Daisy\r\r4w{name}\rJune\r1\rpw\r\r")
   expect worker.sees("Held for review. Withdrawn names in it: {name}")
   expect Worker.saved().issues.is_empty()
 }

@@ -1,7 +1,7 @@
 // Each form that the program can open: what it asks, and what's done with the answers.
 import ./app { App, NotDone }
 import ./closures { ClosureId, Scope }
-import ./form { Field, Form, field, long_field }
+import ./form { Field, Form, field, long_field, wrapping_field }
 import ./names { NameId }
 import ./page
 import ./register { Artist, ArtistId, Details, IssueId, PaintingId, Refusal }
@@ -115,11 +115,17 @@ pub fn same_answers(id: PaintingId, source: PaintingId, first: Size) -> Prompt {
 }
 
 pub fn issue(id: PaintingId, kind: Kind) -> Prompt {
-  advice = "Say who will have it or where it will be, so that it can be found if it has to be replaced. This doesn't go in the document."
-  Prompt {
-    purpose: :issue(id, kind),
-    form: Form("Write: {kind.title}", [field("Going to")], advice),
+  var fields: List<Field> = [field("Going to")]
+  var advice =
+    "Say who will have it or where it will be, so that it can be found if it has to be replaced."
+  if kind is :certificate {
+    fields.push(wrapping_field("Buyer"))
+    advice += "\n\"Going to\" is private, and is never printed.\n\"Buyer\" is printed on the certificate, and may be left blank."
+  } else {
+    advice += " This doesn't go in the document."
   }
+
+  Prompt { purpose: :issue(id, kind), form: Form("Write: {kind.title}", fields, advice) }
 }
 
 pub fn take_back(id: IssueId) -> Prompt {
@@ -228,7 +234,8 @@ fn submit(edit state: App, prompt: Prompt) {
     }
     :issue(painting, kind) => {
       today = state.today()
-      id = state.change(records => records.issue(painting, kind, filled.answer(0), today))
+      buyer = if kind is :certificate { filled.answer(1) } else { "" }
+      id = state.change(records => records.issue(painting, kind, filled.answer(0), today, buyer))
       name = page.file_name(id, state.survey.records.issued(id))
       state.notice = if state.folder_problem.is_empty() {
         "Wrote documents/{name}"

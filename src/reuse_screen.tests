@@ -143,7 +143,7 @@ test "one closure reaches all thirty certificates of a story that was reused" {
   var records = daisy.center()
   for _ in 2..=30 { paint(edit records, []) }
   var worker = Worker(records)
-  for _ in 2..=30 { worker.press("\ru\x1b[F\ryJune\rpw\r{home}{down}") }
+  for _ in 2..=30 { worker.press("\ru\x1b[F\ryJune\rpw\r\r{home}{down}") }
   worker.press("2{down}s")
   expect worker.screen.count(" 30") == 3 and worker.state.survey.value.to_replace().is_empty()
 

@@ -117,7 +117,7 @@ fn with_approved_story() -> HostProcess {
 test "whatever fails while writing, no file is without its record, and none is partly written"
     with scenarios {
   on_machine(() => {
-    type_through_faults(with_approved_story(), "pw\r")
+    type_through_faults(with_approved_story(), "pw\r\r")
     records = saved_register()
     expect records.paintings[0].story[0].decisions.size == 3
     expect document_files().is_empty() or records.issues.size == 1
@@ -135,7 +135,7 @@ test "whatever fails while consent is withdrawn, the next start has no file with
     with scenarios {
   on_machine(() => {
     running = with_approved_story()
-    press(running, "pw\r", "Wrote")
+    press(running, "pw\r\r", "Wrote")
     press(running, "e\rJune\r", "Deciding: June")
     type_through_faults(running, "n")
     was_accepted = screen(running).contains("needs replacing")
@@ -167,7 +167,7 @@ test "whatever fails in a new folder's first start and first save, there's no ho
 test "whatever fails in the first start after a restore, the next one is held" with scenarios {
   on_machine(() => {
     running = with_approved_story()
-    press(running, "pw\r", "Wrote")
+    press(running, "pw\r\r", "Wrote")
     backup = read_file("center/register.json") else panic("the register is gone")
     press(running, "e\rJune\rn", "needs replacing")
     running.signal(:kill)
@@ -222,7 +222,7 @@ test "whatever fails, the same answers, a closure or a reopening is saved whole 
   change = each(Sweeping.all)
   on_machine(() => {
     running = with_approved_story()
-    press(running, "pw\r", "Wrote")
+    press(running, "pw\r\r", "Wrote")
     press(running, "\x1b[27u\x1b[27u2{change.keys}", "Esc cancel")
     before = saved_register()
     type_through_faults(running, "June\r")

@@ -18,7 +18,7 @@ fn files_in(folder: Str) -> List<Text> { io.list_names("center/{folder}") }
 // The worker is at the preview of Daisy's C-1, whose passage has three yeses. Certificate 1 is out.
 fn after_certificate() -> Worker {
   var worker = Worker.start()
-  worker.press("2nDaisy\r\r\rC-1\r\r\r\r\ra{soak}\r\rDaisy\ryyypw\r")
+  worker.press("2nDaisy\r\r\rC-1\r\r\r\r\ra{soak}\r\rDaisy\ryyypw\r\r")
   worker
 }
 
@@ -35,7 +35,7 @@ test "a register that's replaced while the program is open isn't saved over" {
   var worker = after_certificate()
   replacement = from_elsewhere()
   io.save("center/register.json", replacement)
-  worker.press("w\r")
+  worker.press("w\r\r")
   expect worker.sees("Quit and start again.")
 
   worker.press(escape)
@@ -63,7 +63,7 @@ fn swap_register(swap: Swap) {
 
 // From the preview, these make every kind of change but a review and restoring a name.
 const changes: List<Text> = [
-  "w\r",
+  "w\r\r",
   "e\rJune\ry",
   "e\rJune\rn",
   "eaMore.\r",
@@ -93,7 +93,7 @@ test "however the register is swapped, no change is saved and no file is written
 test "a document that was waiting to be written isn't, until the register is put back" {
   var worker = after_certificate()
   Fs.denied = ["center/documents"]
-  worker.press("w\r")
+  worker.press("w\r\r")
   Fs.denied = []
   saved = io.read("center/register.json")
   swap_register(each(Swap.all))
@@ -103,7 +103,7 @@ test "a document that was waiting to be written isn't, until the register is put
 
   io.save("center/register.json", saved)
   worker.session.advance(5s)
-  worker.press("w\r")
+  worker.press("w\r\r")
   expect files_in("documents").size == 3 and not worker.sees("Quit")
 }
 
@@ -137,7 +137,7 @@ test "a restored backup holds every document until somebody confirms that it has
   expect files_in("documents").is_empty() and is_on_hold(worker)
 
   worker.press("\rp")
-  for _ in Kind.all { worker.press("w\r{right}") }
+  for _ in Kind.all { worker.press("w\r\r{right}") }
   expect files_in("documents").is_empty() and Worker.saved().issues.size == 1
 
   worker.press("e\rJune\rn{back}")
@@ -202,7 +202,7 @@ test "documents go out only from the register that was last saved, or after a co
     (file_before, before) = (register_file(), Worker.saved())
     match event {
       :add_artist => worker.press("2nAlice\r\r")
-      :write => if not before.paintings.is_empty() { worker.press("1\rpw\r{back}{back}") }
+      :write => if not before.paintings.is_empty() { worker.press("1\rpw\r\r{back}{back}") }
       :confirm => if is_held {
         worker.press("cJune\r")
         is_held = false
@@ -341,7 +341,7 @@ test "a refused change doesn't vouch for a swapped register that happens to have
   var worker = after_certificate(), records = Worker.saved()
   _ = records.issue(PaintingId(0), :certificate, "", worker.stamp().on)
   io.save("center/register.json", json.encode(records))
-  worker.press("w\r")
+  worker.press("w\r\r")
   expect worker.sees("Quit and start again.") and is_on_hold(Worker.start())
 }
 

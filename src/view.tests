@@ -6,7 +6,7 @@ with Fs, Disk, FileInfo, FileControl = FakeDisk.new()
 // A painting has a story, a document that needs replacing and a withdrawn name.
 fn busy_worker() -> Worker {
   var worker = Worker.with_story(["One.", "Mary's place."])
-  worker.press("\rthe artist\ryyypw\r{escape}")
+  worker.press("\rthe artist\ryyypw\r\r{escape}")
   worker.press(escape)
   worker.press("2wKumanjayi\rJune\r")
   worker

@@ -16,6 +16,11 @@ pub const escape = "\x1b"
 pub const back = "\x1b[27u"  // This is Escape too, but other keys can follow it.
 pub const clear_field = "\x15"
 
+// From the first field of the form for writing a document, this saves it.
+pub fn save_keys(kind: Kind) -> Str {
+  if kind is :certificate { "\r\r" } else { "\r" }
+}
+
 pub type Worker {
   pub state: App,
   pub session: ui.Session,
