@@ -25,7 +25,7 @@ pub type Screen =
   | lists
   | story(PaintingId)
   | consent(PaintingId, Size)
-  | preview(PaintingId)
+  | preview(PaintingId, replacing: IssueId?)
   | reassign(PaintingId)
   | reuse(PaintingId)
   | same_answers(PaintingId, source: PaintingId, first: Size)

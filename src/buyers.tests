@@ -4,7 +4,8 @@ import io
 import system { FakeDisk }
 import ./daisy { cave, country, home, paint }
 import ./register { Artist, Register }
-import ./worker { Worker, back, down, right }
+import ./story { Kind }
+import ./worker { Worker, back, catalog, clear_field, down, left, right }
 
 with Fs, Disk, FileInfo, FileControl = FakeDisk.new()
 
@@ -122,6 +123,57 @@ test "a file that's written again has its buyer" {
     _ = Worker.start()
     expect certificate(1) == written and not io.exists("center/unrecorded")
   }
+}
+
+test "a replacement's form starts with the old certificate's destination and buyer" {
+  var worker = after_selling_to_helen()
+  worker.press("e{down}\rDaisy\rn{home}3")
+  expect worker.sees("Urgent")
+
+  worker.press("\rw")
+  expect in_field(worker, "Going to") == "Post to 4 Gap Road"
+  expect in_field(worker, "Buyer") == "Helen Okafor"
+
+  worker.press("\r\r{back}")
+  expect after_catalog_number(2) == ["Buyer", "Helen Okafor", country]
+  expect Worker.saved().issues[1].destination == "Post to 4 Gap Road"
+  expect worker.sees("To replace: 1") and worker.sees("0001-certificate.html")
+
+  worker.press("\r{right}w")
+  expect worker.sees("Write: Wall label") and in_field(worker, "Going to") == ""
+
+  worker.press("{home}1\rp{left}w")
+  expect in_field(worker, "Going to") == "" and in_field(worker, "Buyer") == ""
+}
+
+test "a replacement's destination and buyer can be changed, and the old record isn't" {
+  buyer = each("", "Riverbend Gallery")
+  var worker = after_selling_to_helen()
+  worker.press("{home}3a\rw{clear_field}The shop\r{clear_field}{buyer}\r")
+  expect Worker.saved().issues.map(issued => "{issued.destination}/{issued.wording.buyer}")
+    == ["Post to 4 Gap Road/Helen Okafor", "The shop/{buyer}"]
+  expect not certificate(2).contains("Helen")
+}
+
+test "only the form for the replaced document's own kind starts with its destination" {
+  (n, kind) = (each(0..3), each(Kind.all))
+  records = catalog()
+  var worker = Worker(records)
+  moves = Int(kind) - Int(records.issues[n].wording.kind)
+  worker.press(
+    "3a{down.repeat(2 - n)}\r{(if moves < 0 { left } else { right }).repeat(moves.abs())}w"
+  )
+  expect worker.sees("Write: {kind.title}")
+  expect in_field(worker, "Going to") == if moves == 0 { "Place {n}" } else { "" }
+}
+
+test "nothing is carried over once the replacement's preview has been left" {
+  var worker = after_selling_to_helen()
+  worker.press("{home}3a\r{each("e", "w{back}e", "{back}1\r")}pw")
+  expect in_field(worker, "Going to") == "" and in_field(worker, "Buyer") == ""
+
+  worker.press("\r\r")
+  expect not certificate(2).contains("Helen")
 }
 
 // This is what the last version without buyers wrote, byte for byte, apart from the page's head.

@@ -75,7 +75,7 @@ pub fn show(edit state: App) {
 
   ui.text(explain(surveyed.value, id).join("\n"))
   if ui.is_pressed(:enter, help: "preview the replacement") {
-    state.screen = :preview(issued.painting)
+    state.screen = :preview(issued.painting, id)
     state.preview_tab = Int(issued.wording.kind)
   }
 

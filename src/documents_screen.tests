@@ -23,7 +23,7 @@ test "a label whose passage is withdrawn is listed, replaced and taken back" {
   expect worker.sees("Urgent") and worker.sees("Front gallery") and not worker.sees("A. Buyer")
   expect worker.sees("It has 1 passage without consent now.")
 
-  worker.press("\rwFront gallery\r{escape}")
+  worker.press("\rw\r{escape}")
   expect not io.read_text("center/documents/0003-wall-label.html").contains("One.")
   expect worker.sees("To replace: 1")
 
@@ -76,7 +76,7 @@ test "Enter leads to a replacement for the selected document's painting and kind
   worker.press("\r")
   expect worker.sees(replaced.wording.details.catalog_number)
 
-  worker.press("wThe shop{save_keys(replaced.wording.kind)}")
+  worker.press("w{clear_field}The shop{save_keys(replaced.wording.kind)}")
   _ = expected.issue(replaced.painting, replaced.wording.kind, "The shop", worker.stamp().on)
   expect Worker.saved() == expected
 }
@@ -180,7 +180,7 @@ test "words that have no consent are kept where only their owner can read them" 
 test "after its replacement is written, t takes back the document that was replaced" {
   var worker = after_issuing()
   worker.press("\rnnn{escape}")
-  worker.press("3a{down}\rwA. Buyer\r\r{escape}")
+  worker.press("3a{down}\rw\r\r{escape}")
   worker.press("tJune\r")
   expect worker.state.survey.standings == [:taken_back, :shows_withdrawn, :current]
 }

@@ -6,16 +6,17 @@ import ./app { App }
 import ./look
 import ./names { Watchlist }
 import ./prompts
-import ./register { PaintingId, Refusal, Register }
+import ./register { IssueId, PaintingId, Refusal, Register }
 import ./story { Kind }
 import ./wording { Wording }
 
-pub fn show(edit state: App, id: PaintingId) {
+pub fn show(edit state: App, id: PaintingId, replacing: IssueId?) {
   surveyed = copy state.survey
   records = surveyed.records
   ui.tabs("kind", Kind.all.map(kind => kind.title), edit state.preview_tab, takes_focus: false)
   kind = Kind.all[state.preview_tab]
   ui.separator()
+  (destination, buyer) = carried_over(records, replacing, kind)
   shown = records.wording(id, kind)
   watched = records.watchlist()
   held = records.unreviewed(id, shown, watched).map(name => records.withdrawal(name).name)
@@ -31,7 +32,7 @@ pub fn show(edit state: App, id: PaintingId) {
     if records.is_on_hold {
       if ui.is_pressed(:char('w')) { state.notice = Refusal.on_hold.message }
     } else if ui.is_pressed(:char('w'), help: "write") {
-      state.prompt = prompts.issue(id, kind)
+      state.prompt = prompts.issue(id, kind, destination, buyer)
     }
   } else {
     ui.text("Held for review. Withdrawn names in it: {held.join(", ")}", style: look.bad)
@@ -42,6 +43,15 @@ pub fn show(edit state: App, id: PaintingId) {
   if ui.is_pressed(:char('e'), help: "edit the story") { state.open_painting(id) }
   if ui.is_pressed(:escape, help: "back") {
     state.screen = if state.tab is :documents { :lists } else { :story(id) }
+  }
+}
+
+// Returns the destination and the buyer that a document of this kind starts with.
+fn carried_over(records: Register, replacing: IssueId?, kind: Kind) -> (Text, Text) {
+  if replacing is some(id) and records.issued(id).wording.kind == kind {
+    (records.issued(id).destination, records.issued(id).wording.buyer)
+  } else {
+    ("", "")
   }
 }
 

@@ -114,12 +114,12 @@ pub fn same_answers(id: PaintingId, source: PaintingId, first: Size) -> Prompt {
   }
 }
 
-pub fn issue(id: PaintingId, kind: Kind) -> Prompt {
-  var fields: List<Field> = [field("Going to")]
+pub fn issue(id: PaintingId, kind: Kind, destination: Str, buyer: Str) -> Prompt {
+  var fields: List<Field> = [field("Going to", destination)]
   var advice =
     "Say who will have it or where it will be, so that it can be found if it has to be replaced."
   if kind is :certificate {
-    fields.push(wrapping_field("Buyer"))
+    fields.push(wrapping_field("Buyer", buyer))
     advice += "\n\"Going to\" is private, and is never printed.\n\"Buyer\" is printed on the certificate, and may be left blank."
   } else {
     advice += " This doesn't go in the document."

@@ -27,7 +27,7 @@ pub fn show(edit state: App, id: PaintingId) {
     show_passages(edit state, records, id)
   }
 
-  if ui.is_pressed(:char('p'), help: "preview") { state.screen = :preview(id) }
+  if ui.is_pressed(:char('p'), help: "preview") { state.screen = :preview(id, none) }
   if ui.is_pressed(:char('d'), help: "details") {
     state.prompt = prompts.edit_painting(id, details)
   }

@@ -75,7 +75,7 @@ fn show_screen(edit state: App) {
     :lists => show_lists(edit state)
     :story(id) => story_screen.show(edit state, id)
     :consent(id, at) => consent_screen.show(edit state, id, at)
-    :preview(id) => preview_screen.show(edit state, id)
+    :preview(id, replacing) => preview_screen.show(edit state, id, replacing)
     :reassign(id) => artists_screen.show_reassign(edit state, id)
     :reuse(id) => reuse_screen.show_sources(edit state, id)
     :same_answers(id, source, first) =>

@@ -12,6 +12,7 @@ import ./view
 pub const up = "\x1b[A"
 pub const down = "\x1b[B"
 pub const right = "\x1b[C"
+pub const left = "\x1b[D"
 pub const escape = "\x1b"
 pub const back = "\x1b[27u"  // This is Escape too, but other keys can follow it.
 pub const clear_field = "\x15"
