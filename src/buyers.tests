@@ -176,6 +176,45 @@ test "nothing is carried over once the replacement's preview has been left" {
   expect not certificate(2).contains("Helen")
 }
 
+// Helen's certificate is out, her name has been withdrawn, and the worker is at Documents.
+fn after_withdrawing_helen() -> Worker {
+  var worker = after_selling_to_helen()
+  worker.press("{home}4wHelen\rJune\r3")
+  worker
+}
+
+test "a certificate whose buyer has a withdrawn name is urgent, until it's reviewed with that buyer" {
+  var worker = after_withdrawing_helen()
+  expect worker.sees("Urgent") and worker.sees("It has a withdrawn name.")
+  expect not io.exists(certificate_path(1))
+
+  worker.press("\r")
+  expect worker.sees("Held for review") and worker.highlighted.lines() == ["Certificate", "Helen"]
+
+  worker.press("rMay\r")
+  expect worker.sees("by May.") and worker.state.survey.standings == [:current]
+  expect after_catalog_number(1)[1] == "Helen Okafor"
+}
+
+test "a certificate that's held for its buyer can be replaced by one with another name" {
+  var worker = after_withdrawing_helen()
+  worker.press("\rw\r{clear_field}Ms Okafor\r")
+  expect after_catalog_number(2)[1] == "Ms Okafor"
+  expect worker.state.survey.standings == [:shows_withdrawn, :current]
+}
+
+test "one review of the painting's own words does for every buyer" {
+  var worker = after_selling_to_helen()
+  worker.press("w\r\r{home}4wDaisy\rJune\r{each("3\r", "1\rp")}w")
+  expect worker.sees("someone has to review it first") and not worker.sees("Going to")
+
+  worker.press("rMay\r{home}1\rp")
+  expect worker.sees("by May.")
+
+  worker.press("w\rRiverbend Gallery\r")
+  expect worker.state.survey.standings == [:current, :current, :current]
+}
+
 // This is what the last version without buyers wrote, byte for byte, apart from the page's head.
 fn write_earlier_folder() {
   said = `","is_yes":true,"stamp":{"by":"Daisy","on":"2027-01-07"}}`

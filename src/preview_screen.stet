@@ -6,7 +6,7 @@ import ./app { App }
 import ./look
 import ./names { Watchlist }
 import ./prompts
-import ./register { IssueId, PaintingId, Refusal, Register }
+import ./register { IssueId, PaintingId, Refusal, Register, Review }
 import ./story { Kind }
 import ./wording { Wording }
 
@@ -17,27 +17,30 @@ pub fn show(edit state: App, id: PaintingId, replacing: IssueId?) {
   kind = Kind.all[state.preview_tab]
   ui.separator()
   (destination, buyer) = carried_over(records, replacing, kind)
-  shown = records.wording(id, kind)
+  shown = records.wording(id, kind, buyer)
   watched = records.watchlist()
   held = records.unreviewed(id, shown, watched).map(name => records.withdrawal(name).name)
   ui.scroll(kind.name, () => show_wording(shown, watched))
   ui.separator()
   ui.text(left_out(records, id, kind), style: look.muted)
 
-  if held.is_empty() {
-    if records.painting(id).reviews.last_where(review => review.wording == shown) is some(review) {
-      ui.text("Reviewed {review.stamp.on} by {review.stamp.by}.", style: look.good)
-    }
-
-    if records.is_on_hold {
-      if ui.is_pressed(:char('w')) { state.notice = Refusal.on_hold.message }
-    } else if ui.is_pressed(:char('w'), help: "write") {
-      state.prompt = prompts.issue(id, kind, destination, buyer)
-    }
-  } else {
+  if not held.is_empty() {
     ui.text("Held for review. Withdrawn names in it: {held.join(", ")}", style: look.bad)
-    if ui.is_pressed(:char('r'), help: "review") { state.prompt = prompts.review(id, kind, held) }
+    if ui.is_pressed(:char('r'), help: "review") {
+      state.prompt = prompts.review(id, kind, buyer, held)
+    }
+  } else if latest_review(records.painting(id).reviews, shown) is some(review) {
+    ui.text("Reviewed {review.stamp.on} by {review.stamp.by}.", style: look.good)
+  }
+
+  // A name that's only in the buyer doesn't keep the form shut, since it can be changed there.
+  if not held.is_empty()
+      and not records.unreviewed(id, records.wording(id, kind), watched).is_empty() {
     if ui.is_pressed(:char('w')) { state.notice = Refusal.held.message }
+  } else if records.is_on_hold {
+    if ui.is_pressed(:char('w')) { state.notice = Refusal.on_hold.message }
+  } else if ui.is_pressed(:char('w'), help: "write") {
+    state.prompt = prompts.issue(id, kind, destination, buyer)
   }
 
   if ui.is_pressed(:char('e'), help: "edit the story") { state.open_painting(id) }
@@ -53,6 +56,11 @@ fn carried_over(records: Register, replacing: IssueId?, kind: Kind) -> (Text, Te
   } else {
     ("", "")
   }
+}
+
+fn latest_review(reviews: [Review], shown: Wording) -> read Review? {
+  reviews.last_where(review => review.wording == shown)
+    else reviews.last_where(review => review.wording.is_same_but_for_buyer(shown))
 }
 
 fn show_wording(shown: Wording, watched: Watchlist) {

@@ -21,7 +21,7 @@ type Purpose =
   | replace_name(ArtistId)
   | withdraw_name
   | restore_name(NameId)
-  | review(PaintingId, Kind)
+  | review(PaintingId, Kind, buyer: Text)
   | close(ArtistId, Scope, List<Kind>)
   | reopen(ClosureId)
   | end_hold
@@ -159,10 +159,10 @@ pub fn restore_name(id: NameId, name: Str) -> Prompt {
   }
 }
 
-pub fn review(id: PaintingId, kind: Kind, held: [Text]) -> Prompt {
+pub fn review(id: PaintingId, kind: Kind, buyer: Str, held: [Text]) -> Prompt {
   advice = "Sign only if you've read all of this document, and it may go out as it is, with: {held.join(", ")}. If it may not, press Esc, and change its words or its consent."
   Prompt {
-    purpose: :review(id, kind),
+    purpose: :review(id, kind, buyer),
     form: Form("Review: {kind.title}", [field("Reviewed by")], advice),
   }
 }
@@ -261,9 +261,9 @@ fn submit(edit state: App, prompt: Prompt) {
       stamp = state.stamp(filled.answer(0))
       state.change(records => records.restore_name(id, stamp))
     }
-    :review(id, kind) => {
+    :review(id, kind, buyer) => {
       stamp = state.stamp(filled.answer(0))
-      state.change(records => records.review(id, kind, stamp))
+      state.change(records => records.review(id, kind, stamp, buyer))
     }
     :close(artist, scope, kinds) => {
       stamp = state.stamp(filled.answer(0))
