@@ -3,7 +3,7 @@ import html
 import io
 import system { FakeDisk }
 import ./daisy { cave, country, home, paint }
-import ./register { Artist, Register }
+import ./register { Artist, PaintingId, Register }
 import ./story { Kind }
 import ./worker { Worker, back, catalog, clear_field, down, left, right }
 
@@ -201,6 +201,55 @@ test "a certificate that's held for its buyer can be replaced by one with anothe
   worker.press("\rw\r{clear_field}Ms Okafor\r")
   expect after_catalog_number(2)[1] == "Ms Okafor"
   expect worker.state.survey.standings == [:shows_withdrawn, :current]
+}
+
+// The worker has tried to save a certificate for a buyer who has a withdrawn name.
+fn at_held_buyer() -> Worker {
+  var worker = at_preview()
+  worker.press("{home}4wHelen Smith\rJune\r1\rpwThe shop\rHelen Okafor\r")
+  worker
+}
+
+test "a buyer with a withdrawn name isn't written until somebody signs for that buyer" {
+  var worker = at_held_buyer(), expected = Worker.saved()
+  expect worker.sees("Held for review. Withdrawn names in it: Helen") and expected.issues.is_empty()
+  expect in_field(worker, "Going to") == "The shop" and in_field(worker, "Buyer") == "Helen Okafor"
+
+  worker.press("\r \r")
+  expect worker.sees("A name is needed.") and Worker.saved() == expected
+
+  worker.press("June\r")
+  expected.review(PaintingId(0), :certificate, worker.stamp(), "Helen Okafor")
+  _ = expected.issue(PaintingId(0), :certificate, "The shop", worker.stamp().on, "Helen Okafor")
+  expect Worker.saved() == expected and after_catalog_number(1)[1] == "Helen Okafor"
+
+  worker.press("w\rHelen Jones\r")
+  expect worker.sees("Held for review") and Worker.saved() == expected
+}
+
+test "a held buyer can be changed, and then nothing is reviewed" {
+  var worker = at_held_buyer()
+  worker.press("{clear_field}Ms Okafor\r{each("", "June")}\r")
+  expect after_catalog_number(1)[1] == "Ms Okafor"
+    and Worker.saved().paintings[0].reviews.is_empty()
+}
+
+test "a signature doesn't pass a name that the form hadn't listed" {
+  var worker = at_held_buyer()
+  before = Worker.saved()
+  worker.press("-Smith\rJune\r")
+  expect worker.sees("in it: Helen, Smith") and in_field(worker, "Reviewed by") == ""
+  expect Worker.saved() == before
+}
+
+test "leaving a held buyer's form takes two tries, and saves nothing" {
+  var worker = at_held_buyer()
+  before = Worker.saved()
+  worker.press(back)
+  expect worker.sees("This isn't saved.")
+
+  worker.press(back)
+  expect not worker.sees("Helen") and Worker.saved() == before
 }
 
 test "one review of the painting's own words does for every buyer" {

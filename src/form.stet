@@ -30,7 +30,7 @@ pub type Form {
   advice: Text,
   // What Enter does in the last field.
   action: Text,
-  fields: List<Field>,
+  pub readonly fields: List<Field>,
   pub problem: Text = "",
   // What the fields held when the worker was warned that leaving would lose it.
   warned_about: List<Text>? = none,

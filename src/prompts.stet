@@ -4,8 +4,8 @@ import ./closures { ClosureId, Scope }
 import ./form { Field, Form, field, long_field, wrapping_field }
 import ./names { NameId }
 import ./page
-import ./register { Artist, ArtistId, Details, IssueId, PaintingId, Refusal }
-import ./story { Kind }
+import ./register { Artist, ArtistId, Details, IssueId, PaintingId, Refusal, Register }
+import ./story { Kind, Stamp }
 
 type Purpose =
   | add_artist
@@ -16,7 +16,7 @@ type Purpose =
   | reword_passage(PaintingId, Size)
   | decider(PaintingId, Size)
   | same_answers(PaintingId, source: PaintingId, first: Size)
-  | issue(PaintingId, Kind)
+  | issue(PaintingId, Kind, buyer_to_review: Text?)
   | take_back(IssueId)
   | replace_name(ArtistId)
   | withdraw_name
@@ -114,18 +114,31 @@ pub fn same_answers(id: PaintingId, source: PaintingId, first: Size) -> Prompt {
   }
 }
 
+const what_is_printed = """
+  "Going to" is private, and is never printed.
+  "Buyer" is printed on the certificate, and may be left blank.
+  """
+
 pub fn issue(id: PaintingId, kind: Kind, destination: Str, buyer: Str) -> Prompt {
   var fields: List<Field> = [field("Going to", destination)]
   var advice =
     "Say who will have it or where it will be, so that it can be found if it has to be replaced."
   if kind is :certificate {
     fields.push(wrapping_field("Buyer", buyer))
-    advice += "\n\"Going to\" is private, and is never printed.\n\"Buyer\" is printed on the certificate, and may be left blank."
+    advice += "\n{what_is_printed}"
   } else {
     advice += " This doesn't go in the document."
   }
 
-  Prompt { purpose: :issue(id, kind), form: Form("Write: {kind.title}", fields, advice) }
+  Prompt { purpose: :issue(id, kind, none), form: Form("Write: {kind.title}", fields, advice) }
+}
+
+// A certificate's form as it was filled in, with one more field for whoever reviews its buyer.
+fn review_buyer(id: PaintingId, filled: Form, held: [Text]) -> Prompt {
+  advice = "Change the buyer, or have it reviewed. Sign only if you've read all of this certificate, and it may go out with this buyer.\n{what_is_printed}"
+  var asking = Form("Write: Certificate", filled.fields[..2] + [field("Reviewed by")], advice)
+  asking.problem = "Held for review. Withdrawn names in it: {held.join(", ")}"
+  Prompt { purpose: :issue(id, :certificate, filled.answer(1)), form: asking }
 }
 
 pub fn take_back(id: IssueId) -> Prompt {
@@ -194,6 +207,46 @@ fn report_withdrawn(edit state: App, parts: [Text]) {
   state.name_row = 0
 }
 
+fn names_holding(records: Register, id: PaintingId, kind: Kind, buyer: Str) -> List<Text> {
+  held = records.unreviewed(id, records.wording(id, kind, buyer), records.watchlist())
+  held.map(name => records.withdrawal(name).name)
+}
+
+fn submit_issue(
+  edit state: App,
+  filled: Form,
+  painting: PaintingId,
+  kind: Kind,
+  buyer_to_review: Text?,
+) {
+  buyer = if kind is :certificate { filled.answer(1) } else { "" }
+
+  // The form doesn't open for a document that's held, so these can only be in the buyer.
+  held = names_holding(state.survey.records, painting, kind, buyer)
+
+  // A signature counts only for the buyer whose withdrawn names the form has listed.
+  if not held.is_empty() and buyer_to_review != buyer {
+    state.prompt = review_buyer(painting, filled, held)
+    return
+  }
+
+  today = state.today()
+  id = state.change(records => {
+    if not held.is_empty() {
+      records.review(painting, kind, Stamp { by: filled.answer(2), on: today }, buyer)
+    }
+
+    records.issue(painting, kind, filled.answer(0), today, buyer)
+  })
+
+  name = page.file_name(id, state.survey.records.issued(id))
+  state.notice = if state.folder_problem.is_empty() {
+    "Wrote documents/{name}"
+  } else {
+    "Document {id.number()} is on record. Its file will be written when that's mended."
+  }
+}
+
 fn submit(edit state: App, prompt: Prompt) {
   filled = prompt.form
   match prompt.purpose {
@@ -232,17 +285,7 @@ fn submit(edit state: App, prompt: Prompt) {
       state.screen = :story(id)
       state.notice = "Gave the same answers, with {skipped.with_noun("yes", "yeses")} skipped."
     }
-    :issue(painting, kind) => {
-      today = state.today()
-      buyer = if kind is :certificate { filled.answer(1) } else { "" }
-      id = state.change(records => records.issue(painting, kind, filled.answer(0), today, buyer))
-      name = page.file_name(id, state.survey.records.issued(id))
-      state.notice = if state.folder_problem.is_empty() {
-        "Wrote documents/{name}"
-      } else {
-        "Document {id.number()} is on record. Its file will be written when that's mended."
-      }
-    }
+    :issue(id, kind, buyer_to_review) => submit_issue(edit state, filled, id, kind, buyer_to_review)
     :take_back(id) => {
       stamp = state.stamp(filled.answer(0))
       state.change(records => records.take_back(id, stamp))

@@ -15,7 +15,7 @@ fn busy_worker() -> Worker {
 // The keys that lead to each screen and to a dialog.
 const routes: List<Text> = [
   "1", "2", "3", "4", "1\r", "1\rp", "1\rr", "1\rx", "1\ra", "1\r\rJune\r", "2s", "2s\r",
-  "2sx1", "2sa1\r", "2\rC-2\r\r\r\r\ru",
+  "2sx1", "2sa1\r", "2\rC-2\r\r\r\r\ru", "3\rrJune\rw\rMary\r",
   "2\rC-3\r\r\r\r\ru\r", "2sx1\rJune\rl", "2sa2\rJune\rl\r",
 ]
 
