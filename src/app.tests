@@ -42,12 +42,16 @@ type Step =
   | restore(u8)
   | close(Bool, Sentence?, Kind, Kind)  // whether it's the second artist's, and none for all words
   | reopen(u8)
-  | review(Kind)
-  | write(Kind)
+  | review(Kind, Name?)  // the name is the buyer's, if it's a certificate
+  | write(Kind, Name?)
   | take_back(u8)
   | restart
 
-type Paper { kind: Kind, lines: List<Text> }
+type Paper { kind: Kind, lines: List<Text>, buyer: Text }
+
+fn buyer_of(kind: Kind, name: Name?) -> Text {
+  if kind is :certificate and name is some(first) { "{first.text} Okafor" } else { "" }
+}
 
 type Closed { artist: Size, sentence: Sentence?, kinds: List<Kind> }
 
@@ -75,20 +79,24 @@ fn Model.is_closed(self, words: Str, kind: Kind) -> Bool {
   false
 }
 
-fn Model.paper(self, kind: Kind) -> Paper {
+fn Model.paper(self, kind: Kind, buyer: Str = "") -> Paper {
   var lines: List<Text> = [@names[@artist]]
   for (words, kinds) in @passages {
     if kinds.has(kind) and not @is_closed(words, kind) { lines.push(words) }
   }
 
-  Paper { kind, lines }
+  Paper { kind, lines, buyer }
 }
 
 fn Model.is_blocked(self, paper: Paper) -> Bool {
   for at, slot in @withdrawn {
     name = slot else continue
-    is_reviewed = @reviewed.any(((seen, known)) => seen == paper and at < known)
-    if paper.lines.any(line => line.contains(name)) and not is_reviewed { return true }
+    reviews = @reviewed.filter(((seen, known)) => {
+      seen.kind == paper.kind and seen.lines == paper.lines and at < known
+    })
+
+    if paper.lines.any(line => line.contains(name)) and reviews.is_empty() { return true }
+    if paper.buyer.contains(name) and not reviews.any(((seen, _)) => seen == paper) { return true }
   }
 
   false
@@ -123,8 +131,11 @@ fn Model.apply(edit self, step: Step) {
       @closed.push(Closed { artist: position(second), sentence, kinds: [kind, other] })
     }
     :reopen(pick) => if not @closed.is_empty() { @closed[Int(pick) % @closed.size].kinds.clear() }
-    :review(kind) => @reviewed.push((@paper(kind), @withdrawn.size))
-    :write(kind) => if not @is_blocked(@paper(kind)) { @out.push(@paper(kind)) }
+    :review(kind, name) => @reviewed.push((@paper(kind, buyer_of(kind, name)), @withdrawn.size))
+    :write(kind, name) => {
+      paper = @paper(kind, buyer_of(kind, name))
+      if not @is_blocked(paper) { @out.push(paper) }
+    }
     :take_back(pick) => if not @out.is_empty() { @out[Int(pick) % @out.size] = none }
     :restart => {}
   }
@@ -169,8 +180,8 @@ fn App.apply(edit self, step: Step) {
     :reopen(pick) => if not records.closures.is_empty() {
       records.reopen(ClosureId(Int(pick) % records.closures.size), stamp)
     }
-    :review(kind) => records.review(painting, kind, stamp)
-    :write(kind) => _ = records.issue(painting, kind, "", stamp.on)
+    :review(kind, name) => records.review(painting, kind, stamp, buyer_of(kind, name))
+    :write(kind, name) => _ = records.issue(painting, kind, "", stamp.on, buyer_of(kind, name))
     :take_back(pick) => if not records.issues.is_empty() {
       records.take_back(IssueId(Int(pick) % records.issues.size), stamp)
     }
@@ -192,12 +203,18 @@ fn lines_in(name: Str) -> List<Text> {
   lines
 }
 
+fn buyer_in(name: Str) -> Text {
+  page = io.read_text("center/documents/{name}")
+  rest = page.cut_text(`<dt>Buyer</dt><dd class="buyer">`).1 else return ""
+  rest.cut('<').0
+}
+
 fn expect_agreement(state: App, model: Model) {
-  var right = List<List<Text>>(), wrong = List<Int>()
+  var right = List<(List<Text>, Text)>(), wrong = List<Int>()
   for at, slot in model.out {
     paper = slot else continue
-    if paper == model.paper(paper.kind) and not model.is_blocked(paper) {
-      right.push(paper.lines)
+    if paper == model.paper(paper.kind, paper.buyer) and not model.is_blocked(paper) {
+      right.push((paper.lines, paper.buyer))
     } else {
       wrong.push(at)
     }
@@ -214,7 +231,7 @@ fn expect_agreement(state: App, model: Model) {
   )
   expect state.survey.records.issues.size == model.out.size
   expect state.survey.value.to_replace().map(id => Int(id)).sorted() == wrong
-  expect io.list_names("center/documents").map(name => lines_in(name)) == right
+  expect io.list_names("center/documents").map(name => (lines_in(name), buyer_in(name))) == right
 }
 
 type Day = List<Step> where it.size <= 30
@@ -236,7 +253,8 @@ test "the files and the list of replacements always match a plain model" (
   opening: List<Step> = [
     :answer(false, :certificate, true),
     :answer(true, :certificate, true),
-    :write(:certificate),
+    :write(:certificate, none),
+    :write(:certificate, :mary),
   ]
   for step in opening + day {
     state.apply(step)

@@ -26,7 +26,7 @@ SENTENCE = "The women walked from Uluṟu to the rockhole, and sat down there to
 def make_register():
     """Each painting has a story of 180 words and two documents. One in ten mentions Maisie.
 
-    One in twenty is Painter 0's.
+    One in twenty is Painter 0's. Every certificate has a buyer.
     """
     artists = [{"name": f"Painter {n}"} for n in range(ARTISTS)]
     decisions = [{"kind": kind, "is_yes": True, "stamp": STAMP} for kind in KINDS]
@@ -41,6 +41,8 @@ def make_register():
         paintings.append({"artist": artist, "details": details, "story": passages})
         for kind in KINDS[:2]:
             wording = {"kind": kind, "artist": artists[artist], "details": details, "story": story}
+            if kind == "certificate":
+                wording["buyer"] = f"Collector {n}"
             issues.append({"painting": n, "wording": wording, "destination": "", "on": STAMP["on"]})
 
     names = [f"{chr(ord('A') + n % 26)}xname{n}" for n in range(300)]
@@ -135,6 +137,13 @@ try:
     assert not os.listdir("center/documents")
     press("end the hold, and write every file", "cJune\r3", "by June")
     assert len(os.listdir("center/documents")) == 2 * PAINTINGS
+
+    press("select a certificate", "a" + DOWN, f"Buyer: Collector {PAINTINGS - 1}")
+    press("start its replacement", "\rw", "Write: Certificate")
+    press("give it a buyer with a withdrawn name", "\r and Axname0\r", "Held for review")
+    press("review and write it", "\rJune\r", "by June.")
+    with open(f"center/documents/{2 * PAINTINGS + 1:04}-certificate.html", encoding="utf-8") as file:
+        assert f">Collector {PAINTINGS - 1} and Axname0<" in file.read()
     stop()
 finally:
     program.kill()
