@@ -62,3 +62,8 @@ pub fn render(id: IssueId, issue: Issue) -> Html {
 
     """
 }
+
+// Wherever a document is going, its page is the same.
+pub proof fn destination_is_private(id: IssueId, issue: Issue, destination: Text) {
+  claim render(id, issue).text() == render(id, Issue { ..issue, destination }).text()
+}

@@ -641,12 +641,16 @@ pub fn Register.review(edit self, id: PaintingId, kind: Kind, take stamp: Stamp,
   }
 
   // Nor does it pass a name that's in another buyer.
-  claim every other: Wording {
-    every at, withdrawal in @withdrawals {
-      if other.buyer != buyer and is_found(withdrawal, [other.buyer]) {
-        is_held_by(self, id, other, NameId(at)) == is_held_by(old self, id, other, NameId(at))
+  claim if succeeds {
+    every other: Wording {
+      every at, withdrawal in @withdrawals {
+        if other.buyer != buyer and is_found(withdrawal, [other.buyer]) {
+          is_held_by(self, id, other, NameId(at)) == is_held_by(old self, id, other, NameId(at))
+        }
       }
     }
+  } else {
+    self == old self
   }
 
   if is_blank(stamp.by) { fail Refusal.no_name }
@@ -678,6 +682,18 @@ pub fn Register.issue(
       and @issued(result).destination == destination
       and @issued(result).on == on
       and @issued(result).taken_back is none
+  }
+
+  // The buyer is on record whole, and any withdrawn name in it was reviewed with that very buyer.
+  claim if succeeds { @issued(result).wording.buyer == buyer }
+  claim if succeeds {
+    every at, withdrawal in @withdrawals {
+      if is_found(withdrawal, [@issued(result).wording.buyer]) {
+        any review in @painting(painting).reviews {
+          review.wording == @issued(result).wording and review.passed.has(NameId(at))
+        }
+      }
+    }
   }
 
   claim @issues[..(old self).issues.size] == old @issues

@@ -1,8 +1,9 @@
 // Which issued documents are still right. This is worked out once after each change.
 import ./closures { Scope, is_closed, left_open }
-import ./names { NameId, Watchlist }
+import ./names { NameId, Watchlist, is_found }
 import ./register { ArtistId, Issue, IssueId, PaintingId, Register, is_cleared, is_held_by }
 import ./story { has_consent }
+import ./wording { Fact }
 
 pub table Standing | title: Str    | needs_replacing: Bool {
   shows_withdrawn  | "Urgent"      | true
@@ -60,6 +61,37 @@ fn standing_of(records: Register, issued: Issue, watched: Watchlist) -> Standing
   now = records.wording(issued.painting, issued.wording.kind, issued.wording.buyer)
   if issued.wording == now { return :current }
   if issued.wording.story.all(words => now.story.has(words)) { :outdated } else { :shows_withdrawn }
+}
+
+// If a certificate is current, so is one that differs only by a buyer who has no withdrawn name.
+pub proof fn any_buyer_will_do(records: Register, first: Issue, second: Issue) {
+  require records.issues.has(first) and records.issues.has(second) and second.taken_back is none
+  require first.painting == second.painting and first.wording.is_same_but_for_buyer(second.wording)
+  require every withdrawal in records.withdrawals {
+    not is_found(withdrawal, [second.wording.buyer])
+  }
+
+  require first.wording.texts() returns _ and second.wording.texts() returns _
+
+  claim if is_still_right(records, first) { is_still_right(records, second) }
+
+  prove every fact: Fact {
+    fact is :buyer or first.wording.fact(fact) == second.wording.fact(fact)
+  }
+
+  prove every text in second.wording.texts() {
+    text == second.wording.buyer or first.wording.texts().has(text)
+  }
+
+  prove every withdrawal in records.withdrawals {
+    if is_found(withdrawal, second.wording.texts()) { is_found(withdrawal, first.wording.texts()) }
+  }
+
+  prove every name: NameId {
+    if is_held_by(records, second.painting, second.wording, name) {
+      is_held_by(records, first.painting, first.wording, name)
+    }
+  }
 }
 
 pub type Survey { pub readonly records: Register, pub readonly standings: List<Standing> }
