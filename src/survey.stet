@@ -3,7 +3,6 @@ import ./closures { Scope, is_closed, left_open }
 import ./names { NameId, Watchlist, is_found }
 import ./register { ArtistId, Issue, IssueId, PaintingId, Register, is_cleared, is_held_by }
 import ./story { has_consent }
-import ./wording { Fact }
 
 pub table Standing | title: Str    | needs_replacing: Bool {
   shows_withdrawn  | "Urgent"      | true
@@ -75,22 +74,12 @@ pub proof fn any_buyer_will_do(records: Register, first: Issue, second: Issue) {
 
   claim if is_still_right(records, first) { is_still_right(records, second) }
 
-  prove every fact: Fact {
-    fact is :buyer or first.wording.fact(fact) == second.wording.fact(fact)
-  }
-
   prove every text in second.wording.texts() {
     text == second.wording.buyer or first.wording.texts().has(text)
   }
 
   prove every withdrawal in records.withdrawals {
     if is_found(withdrawal, second.wording.texts()) { is_found(withdrawal, first.wording.texts()) }
-  }
-
-  prove every name: NameId {
-    if is_held_by(records, second.painting, second.wording, name) {
-      is_held_by(records, first.painting, first.wording, name)
-    }
   }
 }
 
