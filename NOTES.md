@@ -97,8 +97,8 @@
 - Any word that begins with a withdrawn name counts, as "Maryku" does, so "Tim" also holds "time".
   The name is found with ŋ or ng, whichever it was withdrawn with.
 - A review covers one painting's document of one kind, for as long as it reads exactly the same,
-  apart from its buyer. But a name that's in a buyer is passed only by a review with that very buyer.
-  If a name is withdrawn a second time, as for a namesake, it needs a new review.
+  apart from its buyer. But a name that's in a buyer is passed only by a review with that very
+  buyer. If a name is withdrawn a second time, as for a namesake, it needs a new review.
 - If a buyer has a withdrawn name, saving the form writes nothing, and adds a field, "Reviewed by".
   The worker can change the buyer, or have it signed, which reviews and writes in one step.
 - A withdrawn name isn't looked for in the middle of a word, so "Mary" doesn't hold "Rosemary". But

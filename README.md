@@ -50,6 +50,7 @@ The bottom line shows the keys that work. `1` to `4` choose a list, Esc goes bac
 | Record or change consent | Enter on a passage, say who is deciding, then `y` or `n` for each document |
 | Read the rest of a long passage there | Page Down |
 | Preview and write | `p`, Left or Right for the kind of document, `w` |
+| Make a certificate out to its buyer | In that form, fill in "Buyer", which is printed. "Going to" never is |
 | Give a painting to another artist, who has to be asked again | `r`, choose the artist, Enter, `y` |
 | Read an artist's words, on all of their paintings | `2`, `s`, Enter on an entry |
 | Close words on all of those paintings | There, `x` for an entry or `a` for all, `1` to `3` for the kinds, Enter |
@@ -57,8 +58,12 @@ The bottom line shows the keys that work. `1` to `4` choose a list, Esc goes bac
 | Correct an artist's name | `2`, `e` |
 | Withdraw an artist's name, and give the one to use | `2`, `w` |
 | Withdraw a nickname or somebody else's name | `4`, `w`. There, `r` restores one |
-| Let a held document go out as it is | `r` in its preview |
+| Let a held document go out as it is | `r` in its preview. If it's out already, open that from `3`, so that it has its buyer |
+| Write for a buyer who has a withdrawn name | Save the form, and then have "Reviewed by" filled in |
 | Replace a document | `3`, Enter to preview and write the new one, then `t` once the old one is taken back |
+
+A replacement's form starts with the old document's "Going to" and any "Buyer". Either can be
+changed.
 
 A no stays within its painting. A closure covers every painting of that artist, even later ones, and
 changes no answer. Both reach any passage that has the words together, whatever its case,
@@ -68,7 +73,7 @@ spelling,** even ng for ŋ. Look through the artist's words for those, and refus
 ## What's proved
 
 The proofs are about the register and the lists that are worked out from it. They stop short of the
-keys, the screen, the page's text and the disk.
+keys, the screen, the disk and, apart from "Going to", the page's text.
 
 - **Consent.** A document's story is exactly the passages that aren't closed, and whose latest
   answer for that kind of document is a yes, given since the painting last changed artist: each one
@@ -91,20 +96,26 @@ keys, the screen, the page's text and the disk.
 - **Editing.** A passage that's new or reworded has no answers. Adding, rewording, moving or
   removing one leaves the rest of the story as it was, and nothing but those, reusing, answering and
   reassigning changes a story.
+- **Buyers.** A certificate is recorded with exactly the buyer that it's issued for. If one is
+  Current, so is any of that painting's that's still out and differs only by its buyer, unless a
+  withdrawn name is found in that buyer. A page is the same whatever is recorded as its "Going to".
+  That the form puts each field in its own place is only tested.
 - **Held documents.** Issuing a document is refused if, and only if, the register is on hold, or a
-  withdrawn name is found in its details or story and nobody has reviewed that very wording for that
-  withdrawal. The search tries every withdrawn name at every word. Splitting text into words, and
-  matching a name at one, are only tested.
+  withdrawn name is found in its details, buyer or story and nobody has reviewed that very wording
+  for that withdrawal. The review may have had another buyer, unless the name is found in this one.
+  The search tries every withdrawn name at every word. Splitting text into words, and matching a
+  name at one, are only tested.
 - **The hold.** While the register is on hold, no document's file is written. No operation on it
   ends the hold but a confirmation, which keeps its name and date. Noticing a restored register is
   only tested.
 - **Withdrawing a name** holds every wording that it's found in, whatever was reviewed before. A
   wording is freed only by a review or by restoring the name. A review frees just that wording of
-  that painting, and restoring lifts just that withdrawal, not a namesake's.
+  that painting, give or take its buyer, and passes no name that's found in another buyer. Restoring
+  lifts just that withdrawal, not a namesake's.
 - **Replacing.** An issued document is on the list to replace if, and only if, it hasn't been taken
-  back and it would now read differently or be refused. Any other that's still out has the artist's
-  preferred name, and only passages that have consent today. No file is written for any but those.
-  Taking one document back takes back no other.
+  back and, for the same buyer, it would now read differently or be refused. Any other that's still
+  out has the artist's preferred name, and only passages that have consent today. No file is written
+  for any but those. Taking one document back takes back no other.
 - **The record.** None of the register's operations removes or changes the record of an issued
   document, except to add, once, who took it back. A change is saved before it's acted on.
 
@@ -135,6 +146,8 @@ keys, the screen, the page's text and the disk.
 - That the preview and the web page carry the words exactly. The page's style is held to a list of
   properties that can't cut off or hide text, but nobody has yet looked at its layout in a browser
   or on paper.
+- That a buyer is on the page whole, even in a file that's written again, that only a replacement's
+  form starts filled in, and that a folder from before there were buyers opens as it was.
 - That each key records what it says, against the passage, painting, document or name on the screen,
   and that the selected question or document doesn't change by itself.
 - That the documents which show something withdrawn are listed first.
