@@ -72,52 +72,61 @@ spelling,** even ng for ŋ. Look through the artist's words for those, and refus
 
 ## What's proved
 
-The proofs are about the register and the lists that are worked out from it. They stop short of the
-keys, the screen, the disk and, apart from "Going to", the page's text.
+These rules are proved of the register, and of the lists that are worked out from it. Two things
+that they rely on are only tested:
 
-- **Consent.** A document's story is exactly the passages that aren't closed, and whose latest
-  answer for that kind of document is a yes, given since the painting last changed artist: each one
-  whole, and in order. Only recording a yes gives consent, and only to that passage and that kind.
-  After a no for one passage, that painting's document has neither those words, even if they were
-  entered twice, nor any passage that the no was found to reach. Finding those is only tested.
-  Another painting's answers are never touched.
-- **Closing.** While a closure stands, no document of its kinds, for any painting of that artist, is
-  issued with a passage that it's found to reach, and each one that's out with such a passage is
-  Urgent. That always includes its exact words, or every passage if all were closed. Finding others
-  is only tested. A yes for a closed passage is refused, and a no isn't. Closing and reopening need
-  a name, and change no answer. Only reopening ends a closure, and it ends no other.
-- **Reusing** a story adds just the passages that this one lacked, exactly, in order and with no
-  answers. Giving the same answers needs a name, which each new answer has, and keeps every earlier
-  answer. It gives consent only to an added passage whose words have it on the source, and that no
-  closure or earlier no is found to reach. That it does give all the other yeses, and the noes, is
-  only tested.
+- **Finding words.** Where a rule says "found", the proof starts from what the search found: the
+  passages that a no or a closure reaches, or a withdrawn name in a text.
+- **The keys, the screen, the printed page and the disk.** That includes the form putting each field
+  in its own place, the register reading back as it was saved, and noticing a restored backup.
+
+The rules:
+
+- **Consent.** A document's story is exactly the passages that have consent and aren't closed, each
+  one whole and in order. A passage has consent if its latest answer for that kind of document is a
+  yes, given since the painting last changed artist. Only recording a yes gives consent, and only to
+  that passage and that kind. Consent and closing apply to the story alone, so **a title is printed
+  even if it has refused or closed words.**
+- **A no** takes that kind's consent from the passage, from its exact copies in the story, and from
+  any other passage there that it's found to reach. A later yes gives it back to the one passage
+  that was asked about. No answer touches another painting.
+- **Closing.** While a closure stands, the passages that it's found to reach are left out of its
+  kinds of document, on every painting that's now that artist's. Each such document that's already
+  out with one is Urgent. A closure always reaches its exact words, or every passage if all were
+  closed. A yes for a closed passage is refused, but a no is recorded. Closing and reopening need a
+  person's name, and change no answer. Only reopening ends a closure, and it ends no other.
+- **Reusing** a story adds just the passages that this one lacked, word for word, in order and with
+  no answers.
+- **Giving the same answers** needs a person's name, puts it on each new answer, and keeps every
+  earlier answer. An added passage gets consent only if its words have consent on the other
+  painting, and no closure or earlier no is found to reach it. No other passage gets any. That the
+  rest of the yeses, and the noes, really are given is only tested.
 - **Reassigning** to another artist leaves no passage with consent, and keeps every passage and
-  every recorded answer. Reassigning to the same artist changes nothing.
+  every recorded answer. Choosing the same artist changes nothing. A painting that an early version
+  of this program reassigned still has its old yeses, so ask for those again.
 - **Editing.** A passage that's new or reworded has no answers. Adding, rewording, moving or
-  removing one leaves the rest of the story as it was, and nothing but those, reusing, answering and
-  reassigning changes a story.
-- **Buyers.** A certificate is recorded with exactly the buyer that it's issued for. If one is
-  Current, so is any of that painting's that's still out and differs only by its buyer, unless a
-  withdrawn name is found in that buyer. A page is the same whatever is recorded as its "Going to".
-  That the form puts each field in its own place is only tested.
-- **Held documents.** Issuing a document is refused if, and only if, the register is on hold, or a
-  withdrawn name is found in its details, buyer or story and nobody has reviewed that very wording
-  for that withdrawal. The review may have had another buyer, unless the name is found in this one.
-  The search tries every withdrawn name at every word. Splitting text into words, and matching a
-  name at one, are only tested.
-- **The hold.** While the register is on hold, no document's file is written. No operation on it
-  ends the hold but a confirmation, which keeps its name and date. Noticing a restored register is
-  only tested.
-- **Withdrawing a name** holds every wording that it's found in, whatever was reviewed before. A
-  wording is freed only by a review or by restoring the name. A review frees just that wording of
-  that painting, give or take its buyer, and passes no name that's found in another buyer. Restoring
-  lifts just that withdrawal, not a namesake's.
-- **Replacing.** An issued document is on the list to replace if, and only if, it hasn't been taken
-  back and, for the same buyer, it would now read differently or be refused. Any other that's still
-  out has the artist's preferred name, and only passages that have consent today. No file is written
-  for any but those. Taking one document back takes back no other.
-- **The record.** None of the register's operations removes or changes the record of an issued
-  document, except to add, once, who took it back. A change is saved before it's acted on.
+  removing one leaves the rest of the story as it was. The only other things that change a story are
+  reusing, answering and reassigning.
+- **Buyers.** A certificate is recorded with exactly the buyer that it's issued for. Having a
+  different buyer never makes it need replacing, unless a withdrawn name is found in that buyer.
+- **"Going to"** makes no difference to a document's page.
+- **Issuing** a document is refused in just two cases: the register is on hold, or a withdrawn name
+  is found in it that no review has passed. Every withdrawn name is looked for at every word of the
+  artist's name and community, the painting's details, the buyer and the story.
+- **Withdrawing a name** holds every document that it's found in, whatever was reviewed before.
+  While a document reads the same, only a review or restoring the name frees it. Restoring lifts
+  just that withdrawal, not a namesake's.
+- **A review** is for one painting's document of one kind, exactly as it reads. It also covers that
+  certificate for another buyer, unless the name is found in that buyer.
+- **The hold.** While the register is on hold, no document's file is written. Only a confirmation
+  ends the hold, and its name and date are kept.
+- **Replacing.** The list to replace has exactly the documents that haven't been taken back and that
+  would now, for the same buyer, read differently or be held for a withdrawn name. The others that
+  are still out are Current. Each of those has the artist's preferred name, and only passages that
+  have consent today. A file is written only for a Current document. Taking one document back takes
+  back no other.
+- **The record** of an issued document is never removed from the register or changed, except to add,
+  once, who took it back. A change is acted on only after saving it has succeeded.
 
 ## What's checked as it runs
 
@@ -135,8 +144,8 @@ keys, the screen, the disk and, apart from "Going to", the page's text.
   underlined letters, punctuation, endings, splitting it up and ŋ for ng don't hide one, with the
   exceptions in NOTES.md. **A different spelling or a nickname does,** until it's withdrawn too. The
   preview's highlighting of them is only tested too.
-- Which passages a no reaches, that the screen gives their numbers, and that a no wins over a yes
-  for a copy in a register from an earlier version.
+- Which passages a no or a closure reaches, that the consent screen gives their numbers, and that a
+  no wins over a yes for a copy in a register from an earlier version.
 - The list of an artist's words, the paintings and the number of documents that are given before
   closing or reopening, and the number of yeses that were skipped.
 - That the same answers, a closure and a reopening are each saved whole or not at all.
