@@ -1,7 +1,7 @@
 // Daisy, who paints the same story many times, for the tests of reusing and closing words.
 import ./register { Artist, ArtistId, Details, PaintingId, Register }
 import ./story { Decision, Kind }
-import ./worker { Worker, back, last_year }
+import ./worker { Worker, back, down, last_year }
 
 pub const alice = ArtistId(0)
 pub const id = ArtistId(1)
@@ -10,6 +10,8 @@ pub const country = "This is my father's country."
 pub const cave = "The old men sang at the cave."
 pub const rain = "Then the rain came."
 pub const camp = "We camped. The old men sang, at the cave! We went home."
+pub const longer = "We camped. The old men sang at the cave."
+pub const shorter = "The old men sang"
 
 // Adds C-n, where n is its place in the catalog. A passage comes with a letter for each kind of
 // document: y, n, or - for not asked.
@@ -39,6 +41,19 @@ pub fn center() -> Register {
   records
 }
 
+// Daisy's C-1 has `country` and `cave`, and she has another painting for each of these stories.
+// Every passage has three yeses, and nothing has been issued.
+pub fn approved(stories: [List<Text>] = []) -> Register {
+  var records = Register.new()
+  for name in ["Alice", "Daisy"] { _ = records.add_artist(Artist { name }) }
+  paint(edit records, [(country, "yyy"), (cave, "yyy")])
+  for passages in stories {
+    paint(edit records, passages.map(words => (words[..], "yyy")))
+  }
+
+  records
+}
+
 // From any screen, these go back to the lists.
 pub const home: Text = back.repeat(5)
 
@@ -54,6 +69,16 @@ pub fn answers_shown(worker: Worker) -> List<Text> {
 pub fn answers_on(edit worker: Worker, n: Int) -> List<Text> {
   worker.press("{home}1/C-{n}\r\r")
   answers_shown(worker)
+}
+
+// From any screen, opens C-n and reuses the source's story.
+pub fn reuse_on(edit worker: Worker, n: Int, source: Int) {
+  worker.press("{home}1/C-{n}\r\ru/C-{source}\r\r")
+}
+
+// From any screen, opens the consent screen for this passage of C-n, with June deciding.
+pub fn ask_about(edit worker: Worker, n: Int, passage: Int) {
+  worker.press("{home}1/C-{n}\r\r{down.repeat(passage - 1)}\rJune\r")
 }
 
 // Returns the story in C-n's document, going by what has been saved.

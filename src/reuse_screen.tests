@@ -1,16 +1,11 @@
 import system { FakeDisk }
-import ./daisy { alice, answers_on, camp, cave, country, home, paint, rain, story_in }
+import ./daisy { alice, answers_on, camp, cave, country, home, paint, rain, reuse_on, story_in }
 import ./story { Kind }
 import ./worker { Worker, back, down, last_year }
 
 with Fs, Disk, FileInfo, FileControl = FakeDisk.new()
 
 const unasked = "not asked, not asked, not asked"
-
-// From any screen, opens C-n and reuses the source's story.
-fn reuse_on(edit worker: Worker, n: Int, source: Int) {
-  worker.press("{home}1/C-{n}\r\ru/C-{source}\r\r")
-}
 
 fn words_on(n: Int) -> List<Text> {
   Worker.saved().paintings[n - 1].story.map(passage => passage.words)
