@@ -148,6 +148,11 @@ pub type Register {
     adds_no_answers((old self).paintings, @paintings)
   }
 
+  // Whatever is done to a story, only a new answer ends a no.
+  claim every method except [decide, repeat_answers] {
+    keeps_noes((old self).paintings, @paintings)
+  }
+
   // A painting that changes artist has no consent left.
   claim every method { leaves_consent_behind((old self).paintings, @paintings) }
 
@@ -186,6 +191,18 @@ spec fn adds_no_answers(before: [Painting], after: [Painting]) -> Bool {
   every at, painting in after {
     every passage in painting.story {
       passage.decisions.is_empty() or (at < before.size and before[at].story.has(passage))
+    }
+  }
+}
+
+spec fn has_no(painting: Painting, words: Str, kind: Kind) -> Bool {
+  any passage in painting.story { passage.words == words and passage.is_refused(kind) }
+}
+
+spec fn keeps_noes(before: [Painting], after: [Painting]) -> Bool {
+  before.size <= after.size and every at, was in before {
+    every passage in was.story, kind: Kind {
+      if passage.is_refused(kind) { has_no(after[at], passage.words, kind) }
     }
   }
 }
