@@ -2,9 +2,7 @@
 
 ## Open questions about the spec
 
-- **Should a withdrawn name hold a certificate when it's in the buyer's name?** It does, by rule 3,
-  though the ticket says that saving the form writes the certificate. So if "Helen" is withdrawn, a
-  certificate for Helen Okafor needs a review first, and one that's already out is Urgent.
+None.
 
 ## Rules that must always hold
 
@@ -29,6 +27,8 @@
 12. A buyer's name is on their certificate whole, as it was typed, and is never carried onto another
     document without the worker seeing it in the form.
 13. What's typed under "Going to" is never printed.
+14. The same answers never undo my earlier no on that painting, even if its passage was removed or
+    reworded.
 
 ## Other rules that a user would notice
 
@@ -45,7 +45,10 @@
   with the local date. There's no sign-in, so it's whatever the worker types. Somebody who takes
   over partway through a passage carries on from the same question.
 - The answer that was recorded last stands, whatever the dates say. Earlier ones are kept until the
-  passage is reworded or removed.
+  passage is reworded or removed. Then its painting keeps just each no that stood, for good, even
+  through reassigning or a later yes for the same words. A kept no changes no answer or document.
+- While a passage has no answer for a kind, even if it's closed, its consent screen gives one no for
+  that kind that would reach it, standing or kept, with who refused and when. A yes is still allowed.
 - A no is also recorded for each passage of the story that has the refused words together, beginning
   and ending on whole words, whatever their case, spacing, punctuation, accents or underlining. It
   doesn't reach a shorter one. A passage with no letter or digit reaches only its copies. The
@@ -63,7 +66,8 @@
   searches catalog numbers, titles and words.
 - The same answers are offered once, straight after reusing, and always ask for a name. A no is
   given even for a closed passage. A yes that lapsed isn't given, and doesn't count as skipped.
-  They're only for the added passages, so one that was here keeps its yes.
+  They're only for the added passages, so one that was here keeps its yes. A yes is skipped, and
+  counted, if a closure or a no on this painting, standing or kept, would reach it.
 - An artist's words are one entry only if they're identical, and are listed in the catalog's order,
   the oldest painting first.
 - Closing starts with no kind chosen. It names each painting with a passage that it reaches,
@@ -90,10 +94,11 @@
   So does undoing the change, or a review of a document that still reads the same, and then its
   file comes back.
 - A document stays selected for as long as it's in the list, even if others are added or moved.
-- Words that were issued or reviewed stay in the register after their passage is removed.
+- Words that were issued, reviewed or refused stay in the register after their passage is removed.
 - Each word of a withdrawn name is withdrawn too, apart from initials and the words that the
   artist's new name keeps. A family can have any one of them restored.
-- A withdrawn name holds anybody's documents, and a named reviewer may pass one as it stands.
+- A withdrawn name holds anybody's documents, even if it's only in a buyer, and a named reviewer may
+  pass one as it stands.
 - Any word that begins with a withdrawn name counts, as "Maryku" does, so "Tim" also holds "time".
   The name is found with ŋ or ng, whichever it was withdrawn with.
 - A review covers one painting's document of one kind, for as long as it reads exactly the same,

@@ -65,9 +65,12 @@ The bottom line shows the keys that work. `1` to `4` choose a list, Esc goes bac
 A replacement's form starts with the old document's "Going to" and any "Buyer". Either can be
 changed.
 
-A no stays within its painting. A closure covers every painting of that artist, even later ones, and
-changes no answer. Both reach any passage that has the words together, whatever its case,
-punctuation or accents. **Neither reaches words that are spread over two passages, or another
+A no stays within its painting, which keeps it even if its passage is removed or reworded. The same
+answers skip a yes for those words, and the consent screen says who refused them and when.
+
+A closure covers every painting of that artist, even later ones, and changes no answer. Both a no
+and a closure reach any passage that has the words together, whatever its case, punctuation or
+accents. **Neither reaches words that are spread over two passages, or another
 spelling,** even ng for ŋ. Look through the artist's words for those, and refuse or close them too.
 
 ## What's proved
@@ -90,6 +93,9 @@ The rules:
 - **A no** takes that kind's consent from the passage, from its exact copies in the story, and from
   any other passage there that it's found to reach. A later yes gives it back to the one passage
   that was asked about. No answer touches another painting.
+- **Keeping a no.** Removing or rewording a passage keeps each no that stood on it with its
+  painting, with the words, the kind, the name and the date. Nothing else adds a kept no, and nothing
+  removes one. Only a new answer ends a no that stands.
 - **Closing.** While a closure stands, the passages that it's found to reach are left out of its
   kinds of document, on every painting that's now that artist's. Each such document that's already
   out with one is Urgent. A closure always reaches its exact words, or every passage if all were
@@ -99,8 +105,8 @@ The rules:
   no answers.
 - **Giving the same answers** needs a person's name, puts it on each new answer, and keeps every
   earlier answer. An added passage gets consent only if its words have consent on the other
-  painting, and no closure or earlier no is found to reach it. No other passage gets any. That the
-  rest of the yeses, and the noes, really are given is only tested.
+  painting, and no closure, nor any no on this painting, standing or kept, is found to reach it. No
+  other passage gets any. That the rest of the yeses, and the noes, really are given is only tested.
 - **Reassigning** to another artist leaves no passage with consent, and keeps every passage and
   every recorded answer. Choosing the same artist changes nothing. A painting that an early version
   of this program reassigned still has its old yeses, so ask for those again.
@@ -146,6 +152,7 @@ The rules:
   preview's highlighting of them is only tested too.
 - Which passages a no or a closure reaches, that the consent screen gives their numbers, and that a
   no wins over a yes for a copy in a register from an earlier version.
+- That the consent screen says who refused a passage's words before, and when.
 - The list of an artist's words, the paintings and the number of documents that are given before
   closing or reopening, and the number of yeses that were skipped.
 - That the same answers, a closure and a reopening are each saved whole or not at all.

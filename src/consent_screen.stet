@@ -1,13 +1,17 @@
 // One passage in full, and the question for each kind of document.
+import unicode
 import extra/term_ui as ui
 import ./app { App }
 import ./look
 import ./prompts
-import ./register { PaintingId, Refusal, Register }
+import ./register { Painting, PaintingId, Refusal, Register }
 import ./story { Decision, Kind, Passage, Stamp, others_reached, words_key }
 
 // More passage numbers than this would crowd out the passage, so they go where they can scroll.
 const most_numbers_in_view = 40
+
+// A longer name would wrap, so it's cut short there, and given whole where it can scroll.
+const widest_name_in_view = 36
 
 pub fn show(edit state: App, id: PaintingId, at: Size) {
   surveyed = copy state.survey
@@ -15,10 +19,17 @@ pub fn show(edit state: App, id: PaintingId, at: Size) {
   passage = records.painting(id).story[at]
   elsewhere = other_paintings_with(records, id, passage.words)
   reached = others_reached(records.painting(id).story, at)
+  earlier = earlier_noes(records.painting(id), passage)
   look.heading("Passage {at + 1}")
   ui.separator()
   ui.scroll("words", takes_focus: false, () => {
     ui.text(passage.words)
+    for (kind, stamp) in earlier {
+      if unicode.display_width(stamp.by) > widest_name_in_view {
+        ui.text("\n{no_warning(kind, stamp)}", style: look.bad)
+      }
+    }
+
     if reached.size > most_numbers_in_view {
       ui.text("\n{reach_warning(reached)}", style: look.caution)
     }
@@ -34,6 +45,11 @@ pub fn show(edit state: App, id: PaintingId, at: Size) {
   })
 
   ui.separator()
+  for (kind, stamp) in earlier {
+    by = unicode.truncate(stamp.by, widest_name_in_view)
+    ui.label(no_warning(kind, Stamp { ..stamp, by }), style: look.bad)
+  }
+
   show_repeats(reached, elsewhere.size)
   ui.label("A no doesn't reach {story.beyond_reach}.", style: look.muted)
   ui.label("Deciding: {state.decider}")
@@ -47,6 +63,19 @@ pub fn show(edit state: App, id: PaintingId, at: Size) {
   if ui.is_pressed(:char('n'), help: "no") { answer(edit state, id, at, false) }
   if ui.is_pressed(:char('w'), help: "who is deciding") { state.prompt = prompts.decider(id, at) }
   if ui.is_pressed(:escape, help: "back") { state.screen = :story(id) }
+}
+
+// Returns each kind that the passage hasn't been asked about, though a no on its painting would
+// reach it, with who gave that no.
+fn earlier_noes(painting: Painting, passage: Passage) -> List<(Kind, Stamp)> {
+  Kind.all.filter(kind => passage.latest(kind) is none).filter_map(kind => {
+    stamp = try painting.refused_by(passage.words, kind)
+    (kind, stamp)
+  })
+}
+
+fn no_warning(kind: Kind, stamp: Stamp) -> Text {
+  "{kind.title}: refused on {stamp.on} by {stamp.by}"
 }
 
 // Returns the catalog numbers of the artist's other paintings that have these words.

@@ -107,7 +107,7 @@ pub fn decider(id: PaintingId, at: Size) -> Prompt {
 }
 
 pub fn same_answers(id: PaintingId, source: PaintingId, first: Size) -> Prompt {
-  advice = "They'll be recorded as new answers for this painting, with this name and today's date. A yes is skipped if its words are closed, or refused in this story already."
+  advice = "They'll be recorded as new answers for this painting, with this name and today's date. A yes is skipped if its words are closed, or have been refused on this painting."
   Prompt {
     purpose: :same_answers(id, source, first),
     form: Form("Give the same answers", [field("Decided by")], advice),

@@ -5,7 +5,7 @@ import unicode
 import ./closures { Closure, ClosureId, Scope, is_closed, left_open }
 import ./names { NameId, Watchlist, Withdrawal, is_found }
 import ./reuse
-import ./story { Decision, Kind, Passage, Stamp, has_consent, is_answered }
+import ./story { Decision, Kind, No, Passage, Stamp, has_consent, is_answered }
 import ./wording { Wording, approved_words }
 
 // Each id is a position in one of the register's lists.
@@ -36,6 +36,30 @@ pub data Painting {
   details: Details,
   story: List<Passage> = [],
   reviews: List<Review> = [],
+  // The noes that stood on passages when they were removed or reworded.
+  kept_noes: List<No> = [],
+}
+
+spec fn has_no(painting: Painting, words: Str, kind: Kind) -> Bool {
+  (any passage in painting.story { passage.words == words and passage.is_refused(kind) })
+    or any no in painting.kept_noes { no.words == words and no.kind == kind }
+}
+
+// A no on this painting, standing or kept, would reach these words.
+spec fn is_refused_on(painting: Painting, words: Str, kind: Kind) -> Bool {
+  any refused: Text {
+    has_no(painting, refused, kind) and story.reaches(refused, words)
+  }
+}
+
+// Returns who gave a no on this painting that would reach these words, if anybody did.
+pub fn Painting.refused_by(self, words: Str, kind: Kind) -> Stamp? {
+  claim (result is not none) == is_refused_on(self, words, kind)
+
+  standing =
+    @story.first_where(passage => passage.is_refused(kind) and story.reaches(passage.words, words))
+  if standing is some(passage) { return passage.latest(kind)?.stamp }
+  @kept_noes.last_where(no => no.kind == kind and story.reaches(no.words, words))?.stamp
 }
 
 pub Painting is Json {
@@ -153,6 +177,11 @@ pub type Register {
     keeps_noes((old self).paintings, @paintings)
   }
 
+  // A no that's kept is kept for good. The two exceptions claim that they only add to them.
+  claim every method except [reword_passage, remove_passage] {
+    keeps_kept_noes((old self).paintings, @paintings)
+  }
+
   // A painting that changes artist has no consent left.
   claim every method { leaves_consent_behind((old self).paintings, @paintings) }
 
@@ -195,8 +224,10 @@ spec fn adds_no_answers(before: [Painting], after: [Painting]) -> Bool {
   }
 }
 
-spec fn has_no(painting: Painting, words: Str, kind: Kind) -> Bool {
-  any passage in painting.story { passage.words == words and passage.is_refused(kind) }
+spec fn keeps_kept_noes(before: [Painting], after: [Painting]) -> Bool {
+  before.size <= after.size and every at, painting in after {
+    painting.kept_noes == if at < before.size { before[at].kept_noes } else { [] }
+  }
 }
 
 spec fn keeps_noes(before: [Painting], after: [Painting]) -> Bool {
@@ -394,9 +425,14 @@ pub fn Register.reword_passage(edit self, id: PaintingId, at: Size, words: Str) 
   claim if succeeds { @story_of(id)[at].words == words }
   claim if succeeds and words == before[at].words { @story_of(id) == before }
   claim if succeeds and words != before[at].words { @story_of(id)[at].decisions.is_empty() }
+  claim @painting(id).kept_noes
+    == (old self).painting(id).kept_noes
+      + if succeeds and words != before[at].words { before[at].noes() } else { [] }
 
   check_words(words)
-  @paintings[Int(id)].story[at].reword(words)
+  edit painting = @paintings[Int(id)]
+  if words != painting.story[at].words { painting.kept_noes += painting.story[at].noes() }
+  painting.story[at].reword(words)
 }
 
 pub fn Register.swap_passages(edit self, id: PaintingId, first: Size, second: Size) {
@@ -413,8 +449,10 @@ pub fn Register.remove_passage(edit self, id: PaintingId, at: Size) {
   spec before = (old self).story_of(id)
   claim keeps_other_paintings(old @paintings, @paintings, id)
   claim @story_of(id) == before[..at] + before[at + 1..]
+  claim @painting(id).kept_noes == (old self).painting(id).kept_noes + before[at].noes()
 
-  _ = @paintings[Int(id)].story.remove(at)
+  edit painting = @paintings[Int(id)]
+  painting.kept_noes += painting.story.remove(at).noes()
 }
 
 // Whether a passage with these words is closed, on any painting of this artist's.
@@ -550,7 +588,7 @@ pub fn Register.repeat_answers(
         at >= first
           and approved_words((old self).painting(source).story, kind).has(passage.words)
           and not is_closed(@closures, @painting(id).artist, passage.words, kind)
-          and not reuse.is_refused_in(before, passage.words, kind)
+          and not is_refused_on((old self).painting(id), passage.words, kind)
       }
     }
   }
@@ -561,8 +599,7 @@ pub fn Register.repeat_answers(
   yeses = reuse.yeses_on(originals, first)
   allowed = yeses.filter(yes => {
     words = painting.story[yes.at].words
-    not @closes(painting.artist, words, yes.kind)
-      and not reuse.is_refused_in(painting.story, words, yes.kind)
+    not @closes(painting.artist, words, yes.kind) and painting.refused_by(words, yes.kind) is none
   })
 
   edit passages = @paintings[Int(id)].story

@@ -1,5 +1,5 @@
 // Carrying a story from one of an artist's paintings to another.
-import ./story { Decision, Kind, Passage, Stamp, gives_no_consent, has_consent, reaches }
+import ./story { Decision, Kind, Passage, Stamp, gives_no_consent, has_consent }
 
 // Returns the source's passages that reusing it adds to a story which has the `existing` ones.
 pub fn to_add(source: [Passage], existing: [Passage]) -> List<Passage> {
@@ -13,11 +13,6 @@ pub fn is_reused(passages: [Passage], first: Size, source: [Passage]) -> Bool {
   first <= passages.size
     and passages[first..]
       == to_add(source, passages[..first]).map(original => Passage.new(original.words))
-}
-
-// Whether a no that stands in this story would reach the words.
-pub fn is_refused_in(passages: [Passage], words: Str, kind: Kind) -> Bool {
-  passages.any(passage => passage.is_refused(kind) and reaches(passage.words, words))
 }
 
 // Every passage keeps its words and its answers, and any new answer has this name and date.

@@ -18,6 +18,9 @@ pub data Stamp { by: Text, on: Date }
 
 pub data Decision { kind: Kind, is_yes: Bool, stamp: Stamp }
 
+// A no that stood on a passage with these words.
+pub data No { words: Text, kind: Kind, stamp: Stamp }
+
 // `decisions` are about these very words. They're in the order that they were recorded, which
 // counts for more than their dates, since a computer's clock can be wrong.
 pub type Passage {
@@ -65,6 +68,20 @@ pub fn Passage.may_appear(self, kind: Kind) -> Bool {
 
 pub fn Passage.is_refused(self, kind: Kind) -> Bool {
   @latest(kind) is some(decision) and not decision.is_yes
+}
+
+// Returns the noes that stand.
+pub fn Passage.noes(self) -> List<No> {
+  claim every kind: Kind {
+    @is_refused(kind) == any no in result { no.kind == kind }
+  }
+
+  claim every no in result { no.words == @words and @latest(no.kind)?.stamp == no.stamp }
+
+  Kind.all.filter_map(kind => {
+    decision = try @latest(kind)
+    if decision.is_yes { none } else { No { words: @words, kind, stamp: decision.stamp } }
+  })
 }
 
 pub fn Passage.decide(edit self, take decision: Decision) {

@@ -83,6 +83,7 @@ fn move_passage(edit state: App, id: PaintingId, from: Size, to: Size) {
 fn confirm_removal(edit state: App, id: PaintingId, at: Size) {
   ui.dialog("remove", "Remove passage {at + 1}?", () => {
     ui.text("Its words and its answers can't be got back.")
+    ui.text("Any no that stands on it is kept with this painting.")
     look.blank_line()
     if ui.is_pressed(:char('y'), help: "remove") {
       _ = state.try_change(records => records.remove_passage(id, at))
