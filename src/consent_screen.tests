@@ -1,6 +1,6 @@
 import io
 import system { FakeDisk }
-import ./daisy
+import ./daisy { ask_about, cave, country, longer, paint, shorter }
 import ./register { Artist, Details }
 import ./worker { Worker, back, catalog, down, escape, last_year, right, up }
 
@@ -116,6 +116,24 @@ test "the worker is told where else the artist has used the same words" {
   expect worker.sees("A no also reaches passage 4.")
     and worker.sees("with their own answers, in: C-2")
   expect not worker.sees("C-1") and Worker.saved().paintings[1..] == records.paintings[1..]
+}
+
+test "the worker is told of each of the artist's other paintings that a no would reach" {
+  var records = daisy.approved([[cave], [cave.trim_suffix(".")]])
+  paint(edit records, [(longer, "---")])
+  paint(edit records, [(shorter, "yyy"), (country.replace("'", "’"), "yyy")])
+  paint(edit records, [(cave, "yyy")], daisy.alice)
+  var worker = Worker(records)
+  ask_about(edit worker, 1, 2)
+  expect worker.sees("Same words in 3 other paintings") and worker.sees("in: C-2, C-3, C-4")
+  expect worker.screen.count("C-") == 3
+
+  ask_about(edit worker, 1, 1)
+  expect worker.sees("Same words in 1 other painting") and worker.sees("in: C-5")
+  expect worker.screen.count("C-") == 1
+
+  ask_about(edit worker, 4, 1)
+  expect worker.sees(longer) and not worker.sees("Same words") and not worker.sees("C-")
 }
 
 test "every word of a very long passage can be read before answering" {

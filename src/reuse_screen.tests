@@ -93,6 +93,17 @@ test "a no that stood in the story keeps a yes out, and a no that's repeated rea
   expect answers_on(edit worker, 4)[0] == "yes, yes, no"
 }
 
+test "before a no is repeated, the worker is told of the other paintings that it would reach" {
+  var records = daisy.center()
+  for words in [camp, country] { paint(edit records, [(words, "yyy")]) }
+  paint(edit records, [(cave, "yyy")], alice)
+  paint(edit records, [])
+  var worker = Worker(records)
+  reuse_on(edit worker, 5, 1)
+  expect worker.sees("Same words, with their own answers, in: C-1, C-2")
+  expect not worker.sees("C-3") and not worker.sees("C-4")
+}
+
 test "a yes for closed words is skipped, so reopening doesn't bring them out" {
   var records = daisy.center()
   paint(edit records, [])
