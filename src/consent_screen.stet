@@ -5,7 +5,7 @@ import ./app { App }
 import ./look
 import ./prompts
 import ./register { Painting, PaintingId, Refusal, Register }
-import ./story { Decision, Kind, Passage, Stamp, others_reached, words_key }
+import ./story { Decision, Kind, Passage, Stamp, others_reached }
 
 // More passage numbers than this would crowd out the passage, so they go where they can scroll.
 const most_numbers_in_view = 40
@@ -17,7 +17,8 @@ pub fn show(edit state: App, id: PaintingId, at: Size) {
   surveyed = copy state.survey
   records = surveyed.records
   passage = records.painting(id).story[at]
-  elsewhere = other_paintings_with(records, id, passage.words)
+  elsewhere = records.others_with(id, passage.words)
+    .map(other => records.painting(other).details.catalog_number)
   reached = others_reached(records.painting(id).story, at)
   earlier = earlier_noes(records.painting(id), passage)
   look.heading("Passage {at + 1}")
@@ -76,21 +77,6 @@ fn earlier_noes(painting: Painting, passage: Passage) -> List<(Kind, Stamp)> {
 
 fn no_warning(kind: Kind, stamp: Stamp) -> Text {
   "{kind.title}: refused on {stamp.on} by {stamp.by}"
-}
-
-// Returns the catalog numbers of the artist's other paintings that have these words.
-fn other_paintings_with(records: Register, id: PaintingId, words: Str) -> List<Text> {
-  key = words_key(words)
-  var numbers = List<Text>()
-  for position, other in records.paintings {
-    if position != Int(id)
-        and other.artist == records.painting(id).artist
-        and other.story.any(passage => words_key(passage.words) == key) {
-      numbers.push(other.details.catalog_number)
-    }
-  }
-
-  numbers
 }
 
 pub fn reach_warning(reached: [Size]) -> Text {

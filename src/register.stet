@@ -294,6 +294,23 @@ pub fn Register.paintings_of(self, artist: ArtistId) -> List<PaintingId> {
   ids
 }
 
+// Returns the artist's other paintings that a no for these words would reach, if it were given
+// there.
+pub fn Register.others_with(self, id: PaintingId, words: Str) -> List<PaintingId> {
+  claim every other: PaintingId {
+    result.has(other)
+      == (0 <= Int(other) < @paintings.size
+        and other != id
+        and @painting(other).artist == @painting(id).artist
+        and any passage in @painting(other).story { story.reaches(words, passage.words) })
+  }
+
+  key = story.words_key(words)
+  @paintings_of(@painting(id).artist).filter(other => {
+    other != id and @painting(other).story.any(passage => story.words_key(passage.words) == key)
+  })
+}
+
 spec fn Register.story_of(self, id: PaintingId) -> [Passage] { @paintings[Int(id)].story }
 
 fn is_blank(text: Str) -> Bool { unicode.trim(text).is_empty() }
