@@ -29,6 +29,7 @@ None.
 13. What's typed under "Going to" is never printed.
 14. The same answers never undo my earlier no on that painting, even if its passage was removed or
     reworded.
+15. Before my no, the worker is told of every other painting of mine that it would reach.
 
 ## Other rules that a user would notice
 
@@ -61,7 +62,9 @@ None.
 - Answers that were recorded when a no reached less stay as they are, except that if such a register
   has a yes and a no for two copies, which differ at most in case or spacing, the no stands.
 - A no stays within its painting, since an artist may allow words with one work and not another.
-  The consent screen names the artist's other paintings that have the same words.
+  The consent screen counts and names the artist's other paintings with a passage that a no for these
+  words would reach, whatever the answers there. The offer of the same answers names them too, under
+  each passage that has a no.
 - Reusing a story that has a passage twice adds both, unless this story had it already. Find there
   searches catalog numbers, titles and words.
 - The same answers are offered once, straight after reusing, and always ask for a name. A no is

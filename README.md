@@ -66,7 +66,8 @@ A replacement's form starts with the old document's "Going to" and any "Buyer". 
 changed.
 
 A no stays within its painting, which keeps it even if its passage is removed or reworded. The same
-answers skip a yes for those words, and the consent screen says who refused them and when.
+answers skip a yes for those words, and the consent screen says who refused them and when. That
+screen also names the artist's other paintings that have the words, which need their own no.
 
 A closure covers every painting of that artist, even later ones, and changes no answer. Both a no
 and a closure reach any passage that has the words together, whatever its case, punctuation or
@@ -93,6 +94,8 @@ The rules:
 - **A no** takes that kind's consent from the passage, from its exact copies in the story, and from
   any other passage there that it's found to reach. A later yes gives it back to the one passage
   that was asked about. No answer touches another painting.
+- **The other paintings** that are listed for some words are exactly that artist's others with a
+  passage that a no for those words is found to reach.
 - **Keeping a no.** Removing or rewording a passage keeps each no that stood on it with its
   painting, with the words, the kind, the name and the date. Nothing else adds a kept no, and nothing
   removes one. Only a new answer ends a no that stands.
@@ -152,7 +155,8 @@ The rules:
   preview's highlighting of them is only tested too.
 - Which passages a no or a closure reaches, that the consent screen gives their numbers, and that a
   no wins over a yes for a copy in a register from an earlier version.
-- That the consent screen says who refused a passage's words before, and when.
+- That the consent screen says who refused a passage's words before, and when, and that it and the
+  offer of the same answers show the list of other paintings.
 - The list of an artist's words, the paintings and the number of documents that are given before
   closing or reopening, and the number of yeses that were skipped.
 - That the same answers, a closure and a reopening are each saved whole or not at all.

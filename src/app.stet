@@ -24,11 +24,11 @@ pub table Tab | key: Char | title: Str {
 pub type Screen =
   | lists
   | story(PaintingId)
-  | consent(PaintingId, Size)
+  | consent(PaintingId, Size, elsewhere: List<PaintingId>)
   | preview(PaintingId, replacing: IssueId?)
   | reassign(PaintingId)
   | reuse(PaintingId)
-  | same_answers(PaintingId, source: PaintingId, first: Size)
+  | same_answers(PaintingId, source: PaintingId, first: Size, elsewhere: List<List<PaintingId>>)
   | words(ArtistId)
   | entry(ArtistId, Text)
   | closing(ArtistId, Scope, Reach)
@@ -177,8 +177,10 @@ pub fn App.open_painting(edit self, id: PaintingId) {
   @decider.clear()
 }
 
+// The other paintings are found once, since it takes a while, and no answer can change them.
 pub fn App.open_consent(edit self, id: PaintingId, at: Size) {
-  @screen = :consent(id, at)
+  records = @survey.records
+  @screen = :consent(id, at, records.others_with(id, records.painting(id).story[at].words))
   @question_row = 0
 }
 

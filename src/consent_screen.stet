@@ -13,12 +13,11 @@ const most_numbers_in_view = 40
 // A longer name would wrap, so it's cut short there, and given whole where it can scroll.
 const widest_name_in_view = 36
 
-pub fn show(edit state: App, id: PaintingId, at: Size) {
+// `elsewhere` has the artist's other paintings that have these words.
+pub fn show(edit state: App, id: PaintingId, at: Size, elsewhere: [PaintingId]) {
   surveyed = copy state.survey
   records = surveyed.records
   passage = records.painting(id).story[at]
-  elsewhere = records.others_with(id, passage.words)
-    .map(other => records.painting(other).details.catalog_number)
   reached = others_reached(records.painting(id).story, at)
   earlier = earlier_noes(records.painting(id), passage)
   look.heading("Passage {at + 1}")
@@ -36,10 +35,7 @@ pub fn show(edit state: App, id: PaintingId, at: Size) {
     }
 
     if not elsewhere.is_empty() {
-      ui.text(
-        "\nSame words, with their own answers, in: {elsewhere.join(", ")}",
-        style: look.caution,
-      )
+      ui.text("\n{elsewhere_warning(records, elsewhere)}", style: look.caution)
     }
 
     show_history(passage)
@@ -77,6 +73,11 @@ fn earlier_noes(painting: Painting, passage: Passage) -> List<(Kind, Stamp)> {
 
 fn no_warning(kind: Kind, stamp: Stamp) -> Text {
   "{kind.title}: refused on {stamp.on} by {stamp.by}"
+}
+
+pub fn elsewhere_warning(records: Register, elsewhere: [PaintingId]) -> Text {
+  numbers = elsewhere.map(other => records.painting(other).details.catalog_number)
+  "Same words, with their own answers, in: {numbers.join(", ")}"
 }
 
 pub fn reach_warning(reached: [Size]) -> Text {

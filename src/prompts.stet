@@ -275,7 +275,7 @@ fn submit(edit state: App, prompt: Prompt) {
       state.decider = filled.answer(0)
 
       // Somebody who takes over partway through is asked the question that was on the screen.
-      if state.screen != :consent(id, at) { state.open_consent(id, at) }
+      if state.screen is not :consent(_, _, _) { state.open_consent(id, at) }
     }
     :same_answers(id, source, first) => {
       stamp = state.stamp(filled.answer(0))

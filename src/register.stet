@@ -305,9 +305,8 @@ pub fn Register.others_with(self, id: PaintingId, words: Str) -> List<PaintingId
         and any passage in @painting(other).story { story.reaches(words, passage.words) })
   }
 
-  key = story.words_key(words)
   @paintings_of(@painting(id).artist).filter(other => {
-    other != id and @painting(other).story.any(passage => story.words_key(passage.words) == key)
+    other != id and @painting(other).story.any(passage => story.reaches(words, passage.words))
   })
 }
 

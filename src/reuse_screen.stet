@@ -1,11 +1,11 @@
 // Reusing the story of another of the artist's paintings.
 import extra/term_ui as ui
 import ./app { App }
-import ./consent_screen { reach_warning }
+import ./consent_screen { elsewhere_warning, reach_warning }
 import ./find
 import ./look
 import ./prompts
-import ./register { Painting, PaintingId }
+import ./register { Painting, PaintingId, Register }
 import ./reuse
 import ./story { Kind, Passage, others_reached }
 
@@ -71,13 +71,33 @@ fn add_passages(edit state: App, id: PaintingId, source: PaintingId) {
     state.screen = :story(id)
     state.notice = "Nothing was added, since this story has all of those passages."
   } else {
-    state.screen = :same_answers(id, source, first)
+    elsewhere = refused_elsewhere(state.survey.records, id, source, first)
+    state.screen = :same_answers(id, source, first, elsewhere)
     state.passage_row = first
   }
 }
 
+// For each added passage, returns the artist's other paintings that have its words, if it has a no.
+fn refused_elsewhere(
+  records: Register,
+  id: PaintingId,
+  source: PaintingId,
+  first: Size,
+) -> List<List<PaintingId>> {
+  originals = reuse.to_add(records.painting(source).story, records.painting(id).story[..first])
+  originals.map(original => {
+    if original.noes().is_empty() { [] } else { records.others_with(id, original.words) }
+  })
+}
+
 // The passages from `first` on have just been added from the source.
-pub fn show_same_answers(edit state: App, id: PaintingId, source: PaintingId, first: Size) {
+pub fn show_same_answers(
+  edit state: App,
+  id: PaintingId,
+  source: PaintingId,
+  first: Size,
+  elsewhere: [List<PaintingId>],
+) {
   surveyed = copy state.survey
   records = surveyed.records
   painting = records.painting(id)
@@ -92,6 +112,10 @@ pub fn show_same_answers(edit state: App, id: PaintingId, source: PaintingId, fi
     look.answers("{first + row + 1}.", original, closed)
     ui.text(original.words)
     show_noes(original, closed, painting.story[..first])
+    if not elsewhere[row].is_empty() {
+      ui.text(elsewhere_warning(records, elsewhere[row]), style: look.caution)
+    }
+
     look.blank_line()
   })
 

@@ -74,12 +74,12 @@ fn show_screen(edit state: App) {
   match state.screen {
     :lists => show_lists(edit state)
     :story(id) => story_screen.show(edit state, id)
-    :consent(id, at) => consent_screen.show(edit state, id, at)
+    :consent(id, at, elsewhere) => consent_screen.show(edit state, id, at, elsewhere)
     :preview(id, replacing) => preview_screen.show(edit state, id, replacing)
     :reassign(id) => artists_screen.show_reassign(edit state, id)
     :reuse(id) => reuse_screen.show_sources(edit state, id)
-    :same_answers(id, source, first) =>
-      reuse_screen.show_same_answers(edit state, id, source, first)
+    :same_answers(id, source, first, elsewhere) =>
+      reuse_screen.show_same_answers(edit state, id, source, first, elsewhere)
     :words(artist) => words_screen.show(edit state, artist)
     :entry(artist, words) => words_screen.show_entry(edit state, artist, words)
     :closing(artist, scope, reach) => closures_screen.show_closing(edit state, artist, scope, reach)

@@ -19,7 +19,7 @@ PAINTINGS = int(sys.argv[1]) if len(sys.argv) > 1 else 1000
 ARTISTS = 200
 KINDS = ["certificate", "wall_label", "listing"]
 STAMP = {"by": "the artist", "on": "2027-01-07"}
-BACK, DOWN, END = "\x1b[27u", "\x1b[B", "\x1b[F"
+BACK, UP, DOWN, END = "\x1b[27u", "\x1b[A", "\x1b[B", "\x1b[F"
 SENTENCE = "The women walked from Uluṟu to the rockhole, and sat down there to sing all night. "
 
 
@@ -110,6 +110,10 @@ try:
     press("list the stories to reuse", "u", "Reuse which")
     press("reuse one", "\r", "Added 4 passages")
     press("give the same answers", "yJune\rp", "4 included")
+    press("choose the passage that's on all of them", "e" + END, "add passage")
+    press("ask about it", "\rJune\r", f"Same words in {hers:,} other paintings")
+    press("move between its questions 30 times", (DOWN + UP) * 15 + "w", "Who is deciding?")
+    press("carry on", "June\r", "Deciding: June")
     press("back", BACK * 2, "Paintings")
 
     press("find", f"/C-{PAINTINGS - 1}\r", "Found 1")
