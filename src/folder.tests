@@ -1,0 +1,48 @@
+// What's left in documents/ and unrecorded/ after a kill or a restore.
+import io
+import system { FakeDisk }
+import ./daisy { approved, ask_about, home }
+import ./worker { Worker }
+
+with Fs, Disk, FileInfo, FileControl = FakeDisk.new()
+
+fn files_in(folder: Str) -> List<Text> { io.list_names("center/{folder}") }
+
+// Saves Daisy's C-1, with nothing issued, and returns a backup of that.
+fn first_backup() -> List<u8> {
+  var worker = Worker(approved())
+  worker.press("2e\r\r")
+  io.read("center/register.json")
+}
+
+fn write_certificate(buyer: Str) {
+  var worker = Worker.start()
+  worker.press("\rpw\r{buyer}\r")
+}
+
+fn restored_from(backup: [u8]) -> Worker {
+  io.save("center/register.json", backup)
+  Worker.start()
+}
+
+fn refuse_cave(edit worker: Worker) {
+  ask_about(edit worker, 1, 2)
+  worker.press("n{home}")
+}
+
+// A kill left a file with this name while the real program was writing a certificate.
+const unfinished = ".0001-certificate.html.5f1c0e7a9b3d2468.saving~"
+
+test "a certificate that a kill left unfinished doesn't outlast a restore" {
+  backup = first_backup()
+  own: List<Text> = [".notes", "prices.txt"]
+  for name in own { io.save("center/documents/{name}", "Ours.") }
+  write_certificate("Helen Okafor")
+  io.rename("center/documents/0001-certificate.html", "center/documents/{unfinished}")
+  var worker = restored_from(backup)
+  expect worker.sees("On hold") and files_in("documents") == own
+
+  refuse_cave(edit worker)
+  worker.press("cJune\r")
+  expect not Worker.start().sees("On hold") and files_in("documents") == own
+}
