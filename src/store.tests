@@ -131,6 +131,29 @@ test "whatever fails while writing, no file is without its record, and none is p
   })
 }
 
+test "whatever fails while writing, a start on another register clears it away, and only it"
+    with scenarios {
+  set_time_limit(120s)
+  is_damaged = each(false, true)
+  own = [".notes", ".notes.5f1c0e7a9b3d2468.saving~", ".0001-certificate.html.swp", "prices.txt"]
+  on_machine(() => {
+    running = with_approved_story()
+    backup = read_file("center/register.json") else panic("the register is gone")
+    for name in own { write_file("center/documents/{name}", "Ours.") }
+    type_through_faults(running, "pw\r\r")
+    write_file("center/register.json", if is_damaged { "" } else { backup })
+    _ = start_command("center", has_terminal: true)
+    wait(1s)
+
+    // Without a register, nothing says that a finished certificate has become wrong.
+    left = document_files()
+      .map(path => Text(path.cut_last('/').1 else ""))
+      .filter(name => not (is_damaged and name == "0001-certificate.html"))
+    expect left.filter(name => not own.has(name)).is_empty()
+    expect own.all(name => read_file("center/documents/{name}") == "Ours.")
+  })
+}
+
 test "whatever fails while consent is withdrawn, the next start has no file with the passage"
     with scenarios {
   on_machine(() => {
