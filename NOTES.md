@@ -30,6 +30,7 @@ None.
 14. The same answers never undo my earlier no on that painting, even if its passage was removed or
     reworded.
 15. Before my no, the worker is told of every other painting of mine that it would reach.
+16. The program leaves nothing in `documents/` that may not go out.
 
 ## Other rules that a user would notice
 
@@ -116,6 +117,8 @@ None.
   "Tom" doesn't hold "to meet".
 - A document's file that has gone missing is written again. Other files in `documents/` are left
   alone. While that folder can't be put right, every screen says so, and it's tried every 5 seconds.
+- The hidden file of a document whose writing was cut short is deleted at the next start or change.
+  If the register can't be read, that's all that a start does, and finished documents stay.
 - A file in `documents/` that's named like a document, but isn't in the register or doesn't say what
   the register does, is moved to `unrecorded/`. Names are checked at each change, and words at each
   start. Every screen says so until somebody deletes it from there.

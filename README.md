@@ -17,7 +17,8 @@ computer at a time, and quit before you restore or replace anything in it.
   share it.
 - `last-saved.txt` says which register was last saved here. Don't restore it or delete it.
 - `documents/` has the issued documents that are still right, as web pages to print or send. One
-  that becomes wrong is removed from there.
+  that becomes wrong is removed from there, and so is any that a crash left unfinished. Your own
+  files there are left alone.
 - `unrecorded/` appears if a document's file doesn't match the register, as after restoring a
   backup. Take back any of those that went out, and then delete them.
 
@@ -171,8 +172,8 @@ The rules:
 - That each key records what it says, against the passage, painting, document or name on the screen,
   and that the selected question or document doesn't change by itself.
 - That the documents which show something withdrawn are listed first.
-- Saving, removing wrong documents from the folder and setting aside unrecorded ones, through kills,
-  power cuts and disk faults, and that a second copy on the same computer is kept out.
+- Saving, removing wrong or unfinished documents from the folder and setting aside unrecorded ones,
+  through kills, power cuts and disk faults, and that a second copy on the same computer is kept out.
 - Speed. With 10,000 paintings and 20,000 documents, starting took up to 1.4 s, a change up to 0.5 s
   and withdrawing a name up to 1.3 s. Writing all of `documents/` again, as after losing it or when
   a hold ends, took up to 40 s. For an artist with 500 of those paintings, closing or reopening took

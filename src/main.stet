@@ -24,7 +24,8 @@ Options is cli.Cli { folder as "FOLDER" }
 
 // Only three functions put anything in a file. One saves the register, one records which register
 // that was, and the third has to be given a document that's on record and may go out. One more
-// removes a document that may not, and one moves a file out of the documents folder.
+// removes a document that may not, one removes any that was left unfinished, and one moves a file
+// out of the documents folder.
 claim never uses files except [
   files.read,
   io.lock,
@@ -34,6 +35,7 @@ claim never uses files except [
   Store.record_trust,
   Store.write_document,
   Store.remove_document,
+  Store.remove_unfinished,
   Store.set_aside,
 ]
 
@@ -79,6 +81,9 @@ fn run(take folder: Store) -> ui.Ending {
 
     fail Failure { message: "can't use the folder: {e}" }
   }
+
+  // Publishing does this too, but the start may not get that far.
+  folder.remove_unfinished() catch e { Log.line("story-consent: can't tidy documents/: {e}") }
 
   records = folder.load() catch e { fail Failure { message: "can't read the register: {e}" } }
   local_zone = zone.local(system.time_zone()) catch e { fail Failure { message: "{e}" } }

@@ -1,5 +1,6 @@
 // The art center's folder on disk. No other module changes files.
 import codec
+import file_trees
 import io
 import json
 import xxh
@@ -166,6 +167,7 @@ pub fn Store.publish(self, surveyed: Survey, first_unchecked: Size) {
 
   // One name can affect thousands of files, so they share a sync.
   if has_removed { io.sync(@documents()) }
+  if present.any(name => is_unfinished_document(name)) { @remove_unfinished() }
 
   @check_register()
   for name in strays { @set_aside(name) }
@@ -178,6 +180,19 @@ pub fn Store.publish(self, surveyed: Survey, first_unchecked: Size) {
     }
 
     @write_document(surveyed, IssueId(at))
+  }
+}
+
+// `io.save` writes to a hidden file that's named after the real one, and a kill leaves it there.
+fn is_unfinished_document(name: Str) -> Bool {
+  hidden = name.strip_prefix(".") else return false
+  file_trees.is_unfinished(name) and page.is_file_name("{hidden.cut_text(".html.").0}.html")
+}
+
+// These never went out, so they needn't be kept, whatever the register says.
+pub fn Store.remove_unfinished(self) {
+  for name in names_in(@documents()) {
+    if is_unfinished_document(name) { io.remove("{@documents()}/{name}") }
   }
 }
 
