@@ -46,3 +46,42 @@ test "a certificate that a kill left unfinished doesn't outlast a restore" {
   worker.press("cJune\r")
   expect not Worker.start().sees("On hold") and files_in("documents") == own
 }
+
+// Whether Documents says that this file, and no other, isn't in the register.
+fn warns_of(edit worker: Worker, name: Str) -> Bool {
+  worker.press("{home}3")
+  worker.sees("1 document isn't in the register") and worker.sees(name)
+}
+
+fn warns_of_none(edit worker: Worker) -> Bool {
+  worker.press("{home}3")
+  not worker.sees("the register.") and not worker.sees("unrecorded/")
+}
+
+test "a file that was set aside isn't warned of while the register has its record" {
+  (backup, name) = (first_backup(), "0001-certificate.html")
+  write_certificate("Helen Okafor")
+  right = io.read("center/register.json")
+  var worker = restored_from(backup)
+  expect warns_of(edit worker, name)
+
+  worker = restored_from(right)
+  worker.press("cJune\r3a")
+  expect worker.sees("Current") and files_in("documents") == [name]
+  expect warns_of_none(edit worker)
+
+  refuse_cave(edit worker)
+  expect warns_of_none(edit worker) and worker.sees("Urgent")
+
+  worker = Worker.start()
+  expect warns_of_none(edit worker) and files_in("unrecorded") == [name]
+
+  worker = restored_from(backup)
+  expect warns_of(edit worker, name)
+
+  refuse_cave(edit worker)
+  worker.press("cJune\r\rpw\rRiverbend Gallery\r")
+  expect io.read_text("center/documents/{name}").contains("Riverbend Gallery")
+  expect warns_of(edit worker, name)
+  expect io.read_text("center/unrecorded/{name}").contains("Helen Okafor")
+}
