@@ -85,3 +85,48 @@ test "a file that was set aside isn't warned of while the register has its recor
   expect warns_of(edit worker, name)
   expect io.read_text("center/unrecorded/{name}").contains("Helen Okafor")
 }
+
+type Event = write(Bool) | refuse | take_back | restore(u8) | restart | scribble(u8)
+
+type History = List<Event> where 4 <= it.size <= 12
+
+// A register, and the page of each of its documents, as it was first written.
+data Backup { register: List<u8>, pages: List<List<u8>> }
+
+test "after any restores, the files warned of are just those that the register didn't write" (
+  history: History,
+) {
+  set_time_limit(120s)
+  var backups: List<Backup> = [Backup { register: first_backup(), pages: [] }]
+  var worker = Worker.start(), pages = List<List<u8>>(), set_aside = List<Text>()
+  io.make_folders("center/unrecorded")
+  opening: List<Event> = [:write(true), :restore(0)]
+  for event in opening + history {
+    match event {
+      :write(is_helen) => {
+        if worker.sees("On hold") { worker.press("cJune\r") }
+        worker.press("{home}1\rpw\r{if is_helen { "Helen" } else { "Tom" }}\r{home}")
+        pages.push(io.read("center/documents/{(pages.size + 1).zero_pad(4)}-certificate.html"))
+        backups.push(Backup { register: io.read("center/register.json"), pages })
+      }
+      :refuse => refuse_cave(edit worker)
+      :take_back => if worker.sees("replacing") { worker.press("3tJune\r") }
+      :restore(pick) => {
+        backup = backups[pick % backups.size]
+        worker = restored_from(backup.register)
+        pages = backup.pages
+      }
+      :restart => worker = Worker.start()
+      :scribble(pick) => {
+        path: Path = "center/unrecorded/{set_aside[pick % set_aside.size]}"
+        io.save(path, io.read_text(path).replace("country", "own country"))
+        worker.press("2e\r\r")
+      }
+    }
+
+    expect set_aside.all(name => files_in("unrecorded").has(name))
+    set_aside = files_in("unrecorded")
+    expect worker.state.unrecorded
+      == set_aside.filter(name => not pages.has(io.read("center/unrecorded/{name}")))
+  }
+}
