@@ -121,7 +121,8 @@ None.
   If the register can't be read, that's all that a start does, and finished documents stay.
 - A file in `documents/` that's named like a document, but isn't in the register or doesn't say what
   the register does, is moved to `unrecorded/`. Names are checked at each change, and words at each
-  start. Every screen says so until somebody deletes it from there.
+  start. Every screen says so until somebody deletes it from there, except while it says just what
+  the register has for the document whose number it's named with, whatever that document's state.
 - A change that can't be saved isn't made, and its form stays open. If the disk fails at the very
   end of a save, the change may still be there at the next start.
 - A hold starts if, at startup, the register is missing or isn't byte for byte the one last saved in

@@ -20,7 +20,9 @@ computer at a time, and quit before you restore or replace anything in it.
   that becomes wrong is removed from there, and so is any that a crash left unfinished. Your own
   files there are left alone.
 - `unrecorded/` appears if a document's file doesn't match the register, as after restoring a
-  backup. Take back any of those that went out, and then delete them.
+  backup. Documents names those files. Take back any that went out, and then delete them. One that
+  matches the register again, as after putting the right one back, stays there and isn't named.
+  Don't send anything from that folder.
 
 ## Restoring a backup
 
@@ -174,6 +176,7 @@ The rules:
 - That the documents which show something withdrawn are listed first.
 - Saving, removing wrong or unfinished documents from the folder and setting aside unrecorded ones,
   through kills, power cuts and disk faults, and that a second copy on the same computer is kept out.
+- That a file in `unrecorded/` is warned of just while it doesn't match the register.
 - Speed. With 10,000 paintings and 20,000 documents, starting took up to 1.4 s, a change up to 0.5 s
   and withdrawing a name up to 1.3 s. Writing all of `documents/` again, as after losing it or when
   a hold ends, took up to 40 s. For an artist with 500 of those paintings, closing or reopening took

@@ -47,7 +47,7 @@ pub type App {
   published: Size = 0,
   // Why that folder isn't right now, or empty if it is.
   pub readonly folder_problem: Text = "",
-  // The files that were moved out of that folder because the register has no record of them.
+  // The files that were moved out of that folder and that the register still has no record of.
   pub readonly unrecorded: List<Text> = [],
   pub screen: Screen = :lists,
   pub tab: Tab = :paintings,
@@ -122,7 +122,7 @@ pub fn App.publish(edit self) {
 
   {
     @folder.publish(@survey.value, @published)
-    @unrecorded = @folder.unrecorded_names()
+    @unrecorded = @folder.unrecorded_names(@survey.records)
   } catch e {
     @folder_problem = match e {
       Swapped(_) => swapped_advice

@@ -16,6 +16,9 @@ fn fingerprint(contents: [u8]?) -> Text {
   if contents is some(bytes) { codec.hex(xxh.xxh64(bytes).be_bytes()) } else { "no register" }
 }
 
+// Whether a file said what the register has for its document, when it had this `Stat`.
+data Verdict { stat: io.Stat, is_recorded: Bool }
+
 pub type Store {
   folder: Path,
   // The fingerprint of the register that was last read or saved, and that of each save since then,
@@ -26,6 +29,8 @@ pub type Store {
   trusted: List<Text> = [fingerprint(none)],
   // Whether last-saved.txt lists just those.
   is_trust_recorded: Bool = false,
+  // A record's page never changes, so a file in unrecorded/ is read again only if the file does.
+  verdicts: Frozen<Map<Text, Verdict>> = Frozen.of(Map()),
 }
 
 pub fn Store.new(folder: Path) -> Store { Store { folder } }
@@ -229,7 +234,30 @@ fn Store.set_aside(self, name: Str) {
   io.rename_new("{@documents()}/{name}", "{@unrecorded()}/{free_name}")
 }
 
-// Returns the names of the files that were set aside, and that nobody has dealt with yet.
-pub fn Store.unrecorded_names(self) -> List<Text> {
-  names_in(@unrecorded()).filter(name => name.ends_with(".html"))
+// Returns the names of the files that were set aside, and that nobody has dealt with yet, apart
+// from those that say just what the register has for their document, as after putting the right one
+// back.
+pub fn Store.unrecorded_names(edit self, records: Register) -> List<Text> {
+  entries = io.list(@unrecorded()) catch io.Error { reason: :missing, .. } { [] }
+  var names = List<Text>(), verdicts = Map<Text, Verdict>()
+  for entry in entries {
+    if not entry.name.ends_with(".html") { continue }
+    verdict = @verdict_on(entry, records)
+    if verdict is some(found) { verdicts[entry.name] = found }
+    if verdict?.is_recorded != true { names.push(entry.name) }
+  }
+
+  @verdicts = Frozen.of(verdicts)
+  names
+}
+
+// Returns none if the register has no document with this file's number, or it can't be read.
+fn Store.verdict_on(self, entry: io.Entry, records: Register) -> Verdict? {
+  number = try entry.name.cut('-').0.to_int()
+  if not (1 <= number <= records.issues.size) { return none }
+  if @verdicts.value.get(entry.name) is some(known) and known.stat == entry.stat { return known }
+
+  contents = io.read("{@unrecorded()}/{entry.name}") catch _ { return none }
+  id = IssueId(number - 1)
+  Verdict { stat: entry.stat, is_recorded: page.is_page_of(contents, id, records.issued(id)) }
 }

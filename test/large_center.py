@@ -64,6 +64,7 @@ def press(step, keys, expected):
         assert select.select([keyboard], [], [], 120)[0], f"{step}: it didn't show {expected}"
         output += os.read(keyboard, 65536)
     print(f"{step}: {time.monotonic() - started:.2f} s")
+    return letters(output)
 
 
 def start():
@@ -148,6 +149,19 @@ try:
     press("review and write it", "\rJune\r", "by June.")
     with open(f"center/documents/{2 * PAINTINGS + 1:04}-certificate.html", encoding="utf-8") as file:
         assert f">Collector {PAINTINGS - 1} and Axname0<" in file.read()
+    stop()
+
+    files = len(os.listdir("center/documents"))
+    os.rename("center/register.json", "right.json")
+    keyboard, program = start()
+    press("start with no register, and set every file aside", "", f"{files:,} documents aren't")
+    stop()
+
+    os.rename("right.json", "center/register.json")
+    keyboard, program = start()
+    assert b"aren't" not in press("put it back, and read every one of them", "", "quit")
+    assert b"aren't" not in press("make a change beside them", "2nAda\r\r/Ada\r", "Found 1")
+    assert len(os.listdir("center/unrecorded")) == files
     stop()
 finally:
     program.kill()
