@@ -4,6 +4,7 @@ import time { Date }
 import unicode
 import ./closures { Closure, ClosureId, Scope, is_closed, left_open }
 import ./names { NameId, Watchlist, Withdrawal, is_found }
+import ./printable { has_control }
 import ./reuse
 import ./story { Decision, Kind, No, Passage, Stamp, has_consent, is_answered }
 import ./wording { Wording, approved_words }
@@ -206,9 +207,33 @@ pub type Register {
   // Nothing else starts, changes or ends a closure.
   claim every method except [close, reopen] { @closures == (old self).closures }
 
+  // A control character is printed only if it was on record already, from an earlier version.
+  claim every method { adds_no_controls(old self, self) }
+
   // Only a confirmation ends a hold, and none is lost.
   claim every method except [start_hold, end_hold] { @is_on_hold == (old self).is_on_hold }
   claim every method except [end_hold] { @confirmations == (old self).confirmations }
+
+spec fn is_kept_or_printable(was: Text?, now: Text) -> Bool { was == now or not has_control(now) }
+
+spec fn adds_no_controls(before: Register, after: Register) -> Bool {
+  (every at, artist in after.artists {
+    was = before.artists.get(at)
+    is_kept_or_printable(was?.name, artist.name)
+      and is_kept_or_printable(was?.community, artist.community)
+  })
+    and (every at, painting in after.paintings {
+      (was, now) = (before.paintings.get(at)?.details, painting.details)
+      is_kept_or_printable(was?.catalog_number, now.catalog_number)
+        and is_kept_or_printable(was?.title, now.title)
+        and is_kept_or_printable(was?.year, now.year)
+        and is_kept_or_printable(was?.medium, now.medium)
+        and is_kept_or_printable(was?.size, now.size)
+    })
+    and every at, issued in after.issues {
+      is_kept_or_printable(before.issues.get(at)?.wording.buyer, issued.wording.buyer)
+    }
+}
 
 spec fn keeps_reviews(before: [Painting], after: [Painting]) -> Bool {
   every at, painting in after {
@@ -394,11 +419,7 @@ pub fn Register.reassign(edit self, id: PaintingId, artist: ArtistId) {
 // Words that couldn't be reproduced exactly are refused, and never tidied.
 fn check_words(words: Str) {
   if is_blank(words) { fail Refusal.no_words }
-  for char in words.chars {
-    if unicode.category(char) is :control and char is not '\n' | '\t' {
-      fail Refusal.control_character
-    }
-  }
+  if has_control(words) { fail Refusal.control_character }
 }
 
 // Returns the new passage's position in the story.
