@@ -84,11 +84,15 @@ None.
 - Reopening names a painting only if a passage there has a yes that would count again.
 - Spaces and line breaks in a passage are kept. One that's blank, or has a control character other
   than a tab or a line break, is refused.
+- The other printed fields refuse the same control characters, even at their ends, and the form stays
+  open and names the first such field. One that was recorded earlier is still printed, but has to be
+  taken out before its form can be saved again, even in a replacement's buyer.
 - A document gives no sign that a passage was left out, and may have no story at all.
 - Each write is a new document with its own number, so each copy can be tracked down. After a backup
   is restored, the numbers of the documents that it lacks are used again.
 - A buyer is one line, needs no consent and belongs to one certificate. Spaces at its ends are
-  dropped, and a blank one is left out. Documents shows two rows of it, and the preview all of it.
+  dropped, and one with nothing visible is blank, and left out. Documents shows two rows of it, and
+  the preview all of it.
 - Any issued document that would read differently today, for the same buyer, is listed, even for a
   new yes. Those that show something withdrawn come first.
 - A preview that's opened from Documents has that document's buyer, and its form starts with that

@@ -83,7 +83,7 @@ These rules are proved of the register, and of the lists that are worked out fro
 that they rely on are only tested:
 
 - **Finding words.** Where a rule says "found", the proof starts from what the search found: the
-  passages that a no or a closure reaches, or a withdrawn name in a text.
+  passages that a no or a closure reaches, or a withdrawn name or a control character in a text.
 - **The keys, the screen, the printed page and the disk.** That includes the form putting each field
   in its own place, the register reading back as it was saved, and noticing a restored backup.
 
@@ -122,9 +122,12 @@ The rules:
 - **Buyers.** A certificate is recorded with exactly the buyer that it's issued for. Having a
   different buyer never makes it need replacing, unless a withdrawn name is found in that buyer.
 - **"Going to"** makes no difference to a document's page.
-- **Issuing** a document is refused in just two cases: the register is on hold, or a withdrawn name
-  is found in it that no review has passed. Every withdrawn name is looked for at every word of the
-  artist's name and community, the painting's details, the buyer and the story.
+- **Control characters.** No change puts one that's found into an artist's name or community, a
+  painting's details or a buyer. One that an earlier version recorded stays.
+- **Issuing** a document is refused in just three cases: the register is on hold, a control character
+  is found in the buyer, or a withdrawn name is found in the document that no review has passed.
+  Every withdrawn name is looked for at every word of the artist's name and community, the painting's
+  details, the buyer and the story.
 - **Withdrawing a name** holds every document that it's found in, whatever was reviewed before.
   While a document reads the same, only a review or restoring the name frees it. Restoring lifts
   just that withdrawal, not a namesake's.
@@ -171,6 +174,8 @@ The rules:
   or on paper.
 - That a buyer is on the page whole, even in a file that's written again, that only a replacement's
   form starts filled in, and that a folder from before there were buyers opens as it was.
+- That a passage refuses control characters, that a form names the field which has one, and that a
+  buyer with nothing visible is blank.
 - That each key records what it says, against the passage, painting, document or name on the screen,
   and that the selected question or document doesn't change by itself.
 - That the documents which show something withdrawn are listed first.

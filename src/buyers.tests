@@ -105,7 +105,7 @@ test "a long buyer can be read whole in the form" {
 
 test "a buyer is one line, whatever is typed or pasted" {
   var worker = at_preview()
-  worker.press("w\r{each("Helen\nOkafor", "\x1b[200~Helen\r\nOka\x00for\r\n\x1b[201~")}\r")
+  worker.press("w\r{each("Helen\nOkafor", "\x1b[200~Helen\r\nOkafor\r\n\x1b[201~")}\r")
   expect after_catalog_number(1)[1] == "Helen Okafor"
 }
 

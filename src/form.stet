@@ -2,6 +2,7 @@
 import unicode
 import extra/term_ui as ui
 import ./look
+import ./printable { has_control }
 
 pub type Field {
   label: Text,
@@ -9,6 +10,7 @@ pub type Field {
   value: Text,
   is_long: Bool = false,
   max_rows: Size = 1,
+  is_printed: Bool = false,
 }
 
 pub fn field(label: Str, value: Str = "") -> Field { Field { label, initial: value, value } }
@@ -22,6 +24,9 @@ pub fn long_field(label: Str, value: Str = "") -> Field {
 pub fn wrapping_field(label: Str, value: Str = "") -> Field {
   Field { ..field(label, value), max_rows: long_field_rows }
 }
+
+// The form isn't submitted while such a field has a control character, which a paste can bring.
+pub fn Field.printed(take self) -> Field { Field { ..self, is_printed: true } }
 
 const long_field_rows = 10
 
@@ -61,6 +66,12 @@ fn Form.try_to_leave(edit self) -> Bool {
   false
 }
 
+fn Form.try_to_submit(edit self) -> Bool {
+  at = @fields.find_where(each => each.is_printed and has_control(each.value)) else return true
+  @problem = "\"{@fields[at].label}\" has a control character in it, which can't be printed."
+  false
+}
+
 pub fn Form.show(edit self) -> Outcome {
   var outcome = Outcome.open
   title = copy @title
@@ -72,7 +83,11 @@ pub fn Form.show(edit self) -> Outcome {
 
     for at in 0..@fields.size {
       if @show_field(at) {
-        if at + 1 < @fields.size { ui.focus("field {at + 1}") } else { outcome = :submitted }
+        if at + 1 < @fields.size {
+          ui.focus("field {at + 1}")
+        } else if @try_to_submit() {
+          outcome = :submitted
+        }
       }
     }
 

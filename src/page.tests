@@ -63,7 +63,7 @@ test "any passages come through exactly" (kind: Kind, passages: List<Text>) {
 }
 
 test "any buyer comes through exactly, after the catalog number" (typed: Text) {
-  // HTML can't carry NUL or CR, and neither can be typed into a form.
+  // HTML can't carry NUL or CR, and a buyer that has one is refused.
   buyer = "<Zoë> &  " + typed.replace("\x00", "").replace("\r", "")
   source = page_with(:certificate, ["One."], buyer)
   expect texts_of(source, "dt").last_items(2) == ["Catalog number", "Buyer"]

@@ -5,6 +5,7 @@ import extra/tui { Run }
 import ./app { App }
 import ./look
 import ./names { Watchlist }
+import ./printable { if_visible }
 import ./prompts
 import ./register { IssueId, PaintingId, Refusal, Register, Review }
 import ./story { Kind }
@@ -52,7 +53,7 @@ pub fn show(edit state: App, id: PaintingId, replacing: IssueId?) {
 // Returns the destination and the buyer that a document of this kind starts with.
 fn carried_over(records: Register, replacing: IssueId?, kind: Kind) -> (Text, Text) {
   if replacing is some(id) and records.issued(id).wording.kind == kind {
-    (records.issued(id).destination, records.issued(id).wording.buyer)
+    (records.issued(id).destination, if_visible(records.issued(id).wording.buyer))
   } else {
     ("", "")
   }

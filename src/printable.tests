@@ -46,7 +46,7 @@ test "a buyer with a vertical tab is refused, until a space is put in its place"
 
 test "every printed field refuses a control character, wherever it is, and says which has it" {
   field = each(Printed.all)
-  text = each("Ke\x07la", "\x0bKela", "Kela\u{85}")
+  text = each("Ke\x07la", "Ke\x00la", "\x0bKela", "Kela\u{85}")
   var worker = Worker(approved())
   worker.press("{field.to}{pasted(text)}{field.on}")
   expect is_refused(worker, field.label) and worker.state.survey.records == approved()

@@ -4,6 +4,7 @@ import ./closures { ClosureId, Scope }
 import ./form { Field, Form, field, long_field, wrapping_field }
 import ./names { NameId }
 import ./page
+import ./printable { if_visible }
 import ./register { Artist, ArtistId, Details, IssueId, PaintingId, Refusal, Register }
 import ./story { Kind, Stamp }
 
@@ -30,7 +31,10 @@ type Purpose =
 pub type Prompt { purpose: Purpose, form: Form }
 
 fn artist_fields(artist: Artist) -> List<Field> {
-  [field("Preferred name", artist.name), field("Language or community", artist.community)]
+  [
+    field("Preferred name", artist.name).printed(),
+    field("Language or community", artist.community).printed(),
+  ]
 }
 
 fn artist_from(filled: Form) -> Artist {
@@ -49,11 +53,11 @@ pub fn edit_artist(id: ArtistId, artist: Artist) -> Prompt {
 
 fn details_fields(details: Details) -> List<Field> {
   [
-    field("Catalog number", details.catalog_number),
-    field("Title", details.title),
-    field("Year", details.year),
-    field("Medium", details.medium),
-    field("Size", details.size),
+    field("Catalog number", details.catalog_number).printed(),
+    field("Title", details.title).printed(),
+    field("Year", details.year).printed(),
+    field("Medium", details.medium).printed(),
+    field("Size", details.size).printed(),
   ]
 }
 
@@ -124,7 +128,7 @@ pub fn issue(id: PaintingId, kind: Kind, destination: Str, buyer: Str) -> Prompt
   var advice =
     "Say who will have it or where it will be, so that it can be found if it has to be replaced."
   if kind is :certificate {
-    fields.push(wrapping_field("Buyer", buyer))
+    fields.push(wrapping_field("Buyer", buyer).printed())
     advice += "\n{what_is_printed}"
   } else {
     advice += " This doesn't go in the document."
@@ -151,7 +155,7 @@ pub fn take_back(id: IssueId) -> Prompt {
 
 pub fn replace_name(id: ArtistId, artist: Artist) -> Prompt {
   advice = "The old name will be watched for in every document, and so will each word of it that the new name doesn't keep."
-  fields = [field("Name to use now"), field("Asked for by")]
+  fields = [field("Name to use now").printed(), field("Asked for by")]
   Prompt {
     purpose: :replace_name(id),
     form: Form("Withdraw the name {artist.name}", fields, advice),
@@ -219,7 +223,7 @@ fn submit_issue(
   kind: Kind,
   buyer_to_review: Text?,
 ) {
-  buyer = if kind is :certificate { filled.answer(1) } else { "" }
+  buyer = if kind is :certificate { if_visible(filled.answer(1)) } else { "" }
 
   // The form doesn't open for a document that's held, so these can only be in the buyer.
   held = names_holding(state.survey.records, painting, kind, buyer)

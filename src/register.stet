@@ -339,6 +339,12 @@ spec fn Register.story_of(self, id: PaintingId) -> [Passage] { @paintings[Int(id
 
 fn is_blank(text: Str) -> Bool { unicode.trim(text).is_empty() }
 
+fn check_printable(text: Str) {
+  claim fails == has_control(text)
+
+  if has_control(text) { fail Refusal.control_character }
+}
+
 pub fn Register.start_tracking(edit self) { @is_tracked = true }
 
 pub fn Register.start_hold(edit self) {
@@ -360,8 +366,14 @@ pub fn Register.end_hold(edit self, take stamp: Stamp) {
   @is_on_hold = false
 }
 
-pub fn Register.add_artist(edit self, take artist: Artist) -> ArtistId {
+fn check_artist(artist: Artist) {
   if is_blank(artist.name) { fail Refusal.no_name }
+  check_printable(artist.name)
+  check_printable(artist.community)
+}
+
+pub fn Register.add_artist(edit self, take artist: Artist) -> ArtistId {
+  check_artist(artist)
   @artists.push(artist)
   ArtistId(@artists.size - 1)
 }
@@ -369,13 +381,17 @@ pub fn Register.add_artist(edit self, take artist: Artist) -> ArtistId {
 pub fn Register.update_artist(edit self, id: ArtistId, take artist: Artist) {
   claim if succeeds { @artist(id) == artist }
 
-  if is_blank(artist.name) { fail Refusal.no_name }
+  check_artist(artist)
   @artists[Int(id)] = artist
 }
 
 // `owner` is the painting that the details are for, if it's in the catalog already.
 fn Register.check_details(self, details: Details, owner: PaintingId?) {
   if is_blank(details.catalog_number) { fail Refusal.no_catalog_number }
+  for text in [details.catalog_number, details.title, details.year, details.medium, details.size] {
+    check_printable(text)
+  }
+
   for at, other in @paintings {
     if owner != PaintingId(at)
         and unicode.equals_no_case(other.details.catalog_number, details.catalog_number) {
@@ -419,7 +435,7 @@ pub fn Register.reassign(edit self, id: PaintingId, artist: ArtistId) {
 // Words that couldn't be reproduced exactly are refused, and never tidied.
 fn check_words(words: Str) {
   if is_blank(words) { fail Refusal.no_words }
-  if has_control(words) { fail Refusal.control_character }
+  check_printable(words)
 }
 
 // Returns the new passage's position in the story.
@@ -762,6 +778,7 @@ pub fn Register.issue(
 
   claim succeeds
     == (not (old self).is_on_hold
+      and not has_control(buyer)
       and is_cleared(old self, painting, (old self).wording(painting, kind, buyer)))
   claim if succeeds {
     Int(result) == (old self).issues.size and @issues.size == Int(result) + 1
@@ -791,6 +808,7 @@ pub fn Register.issue(
   claim if fails { @issues == old @issues }
 
   if @is_on_hold { fail Refusal.on_hold }
+  check_printable(buyer)
   wording = @wording(painting, kind, buyer)
   if not @unreviewed(painting, wording, @watchlist()).is_empty() { fail Refusal.held }
   @issues.push(Issue { painting, wording, destination, on })
@@ -872,6 +890,7 @@ pub fn Register.replace_name(edit self, id: ArtistId, new_name: Str, stamp: Stam
     and every at, was in old @artists { at == Int(id) or @artists[at] == was }
 
   if is_blank(new_name) { fail Refusal.no_name }
+  check_printable(new_name)
   old_name = copy @artist(id).name
   parts = @withdraw_name(old_name, stamp, new_name)
   @artists[Int(id)].name = new_name

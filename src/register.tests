@@ -30,6 +30,12 @@ test "words with a control character are refused" {
   expect records.add_passage(painting, each("a\x00b", "a\rb", "a\x1b[2Jb")) fails :control_character
 }
 
+test "a new name with a control character withdraws nothing" {
+  var records = without_mary()
+  expect records.replace_name(ArtistId(0), "Kuman\x07jayi", stamp()) fails :control_character
+  expect records == without_mary()
+}
+
 test "a withdrawn name holds a document, whichever field it's in" {
   var records = without_mary()
   expect not is_held(records)
