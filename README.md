@@ -32,11 +32,15 @@ held. That includes one that's copied alone into a new folder. **Restoring the w
 noticed,** and nor can putting an earlier version's register in a folder that has never been opened.
 To restore safely:
 
-1. Quit. If the folder itself was lost, start the program on a new one, and quit again.
-2. Copy in `register.json`, and nothing else.
-3. Start the program. Every screen says "On hold", and `documents/` offers no document.
-4. Enter again every change that was made after the backup.
-5. Press `c`, and give your name. The documents that are still right come back.
+1. If the program still opens, note what Documents lists as needing replacing, and where each one
+   went. The backup may not know of them.
+2. Quit, and keep a copy of the newer `register.json` outside the folder, even if it's damaged. It
+   may be the only record of what was done after the backup.
+3. If the folder itself was lost, start the program on a new one, and quit again.
+4. Copy in the backup's `register.json`, and nothing else.
+5. Start the program. Every screen says "On hold", and `documents/` offers no document.
+6. Enter again every change that was made after the backup.
+7. Press `c`, and give your name. The documents that are still right come back.
 
 If the whole folder has been restored already, don't send anything from it. Follow these steps with
 a new folder, and its `register.json`.
@@ -74,8 +78,9 @@ screen also names the artist's other paintings that have the words, which need t
 
 A closure covers every painting of that artist, even later ones, and changes no answer. Both a no
 and a closure reach any passage that has the words together, whatever its case, punctuation or
-accents. **Neither reaches words that are spread over two passages, or another
-spelling,** even ng for ŋ. Look through the artist's words for those, and refuse or close them too.
+accents. **Neither reaches words that are spread over two passages, or another spelling,** even ng
+for ŋ. The letters ø, ł and ı count as other spellings of o, l and i, and not as accented ones. Look
+through the artist's words for those, and refuse or close them too.
 
 ## What's proved
 
@@ -158,7 +163,8 @@ The rules:
 - Matching withdrawn names, and splitting one into words that are withdrawn too. Case, accents,
   underlined letters, punctuation, endings, splitting it up and ŋ for ng don't hide one, with the
   exceptions in NOTES.md. **A different spelling or a nickname does,** until it's withdrawn too. The
-  preview's highlighting of them is only tested too.
+  letters ø, ł and ı count as other spellings of o, l and i, so "Søren" doesn't hold "Soren". The
+  preview's highlighting of names is only tested too.
 - Which passages a no or a closure reaches, that the consent screen gives their numbers, and that a
   no wins over a yes for a copy in a register from an earlier version.
 - That the consent screen says who refused a passage's words before, and when, and that it and the

@@ -248,6 +248,15 @@ test "a no takes out just the passages that have its words together, however the
   expect records.wording(painting, :certificate).story.size == passages.size
 }
 
+test "ø, ł and ı are other spellings of o, l and i, for a no and for a withdrawn name" {
+  (one, other) = each(("søak", "soak"), ("Ułuru", "Uluru"), ("kapı", "kapi"))
+  var records = without_mary()
+  for words in [one, other] { add_approved(edit records, words) }
+  _ = records.withdraw_name(one, stamp())
+  answer(edit records, 0, false)
+  expect records.wording(painting, :listing).story == [other] and not is_held(records)
+}
+
 test "a no for a passage with no letter or digit reaches only its copies" {
   var records = without_mary()
   for words in ["* * *", "***", "…", "* * * *", "One. * * * Two."] {
