@@ -2,7 +2,9 @@
 
 ## Open questions about the spec
 
-None.
+- **Should a start that can't read the register also empty `documents/`?** It deletes unfinished
+  files, and leaves finished documents, since nothing says that they've become wrong and they may be
+  the only trace of what went out. They're dealt with at the first start that has a register.
 
 ## Rules that must always hold
 
@@ -50,7 +52,8 @@ None.
   passage is reworded or removed. Then its painting keeps just each no that stood, for good, even
   through reassigning or a later yes for the same words. A kept no changes no answer or document.
 - While a passage has no answer for a kind, even if it's closed, its consent screen gives one no for
-  that kind that would reach it, standing or kept, with who refused and when. A yes is still allowed.
+  that kind that would reach it, standing or kept, with who refused and when. That doesn't stop a
+  yes.
 - A no is also recorded for each passage of the story that has the refused words together, beginning
   and ending on whole words, whatever their case, spacing, punctuation, accents or underlining. It
   doesn't reach a shorter one. A passage with no letter or digit reaches only its copies. The
@@ -62,8 +65,8 @@ None.
 - A painting that was reassigned before yeses lapsed keeps them, since nothing records the move.
 - Answers that were recorded when a no reached less stay as they are, except that if such a register
   has a yes and a no for two copies, which differ at most in case or spacing, the no stands.
-- A no stays within its painting, since an artist may allow words with one work and not another.
-  The consent screen counts and names the artist's other paintings with a passage that a no for these
+- A no stays within its painting, since an artist may allow words with one work and not another. The
+  consent screen counts and names the artist's other paintings with a passage that a no for these
   words would reach, whatever the answers there. The offer of the same answers names them too, under
   each passage that has a no.
 - Reusing a story that has a passage twice adds both, unless this story had it already. Find there
@@ -84,9 +87,9 @@ None.
 - Reopening names a painting only if a passage there has a yes that would count again.
 - Spaces and line breaks in a passage are kept. One that's blank, or has a control character other
   than a tab or a line break, is refused.
-- The other printed fields refuse the same control characters, even at their ends, and the form stays
-  open and names the first such field. One that was recorded earlier is still printed, but has to be
-  taken out before its form can be saved again, even in a replacement's buyer.
+- The other printed fields refuse the same control characters, even at their ends, and the form
+  stays open and names the first such field. One that was recorded earlier is still printed, but has
+  to be taken out before its form can be saved again, even in a replacement's buyer.
 - A document gives no sign that a passage was left out, and may have no story at all.
 - Each write is a new document with its own number, so each copy can be tracked down. After a backup
   is restored, the numbers of the documents that it lacks are used again.
@@ -122,7 +125,6 @@ None.
 - A document's file that has gone missing is written again. Other files in `documents/` are left
   alone. While that folder can't be put right, every screen says so, and it's tried every 5 seconds.
 - The hidden file of a document whose writing was cut short is deleted at the next start or change.
-  If the register can't be read, that's all that a start does, and finished documents stay.
 - A file in `documents/` that's named like a document, but isn't in the register or doesn't say what
   the register does, is moved to `unrecorded/`. Names are checked at each change, and words at each
   start. Every screen says so until somebody deletes it from there, except while it says just what

@@ -105,8 +105,9 @@ The rules:
 - **The other paintings** that are listed for some words are exactly that artist's others with a
   passage that a no for those words is found to reach.
 - **Keeping a no.** Removing or rewording a passage keeps each no that stood on it with its
-  painting, with the words, the kind, the name and the date. Nothing else adds a kept no, and nothing
-  removes one. Only a new answer ends a no that stands.
+  painting, with the words, the kind, the name and the date. Nothing else adds a kept no, and
+  nothing removes one. A no stands if it's the passage's last answer for its kind, even after
+  reassigning.
 - **Closing.** While a closure stands, the passages that it's found to reach are left out of its
   kinds of document, on every painting that's now that artist's. Each such document that's already
   out with one is Urgent. A closure always reaches its exact words, or every passage if all were
@@ -129,10 +130,10 @@ The rules:
 - **"Going to"** makes no difference to a document's page.
 - **Control characters.** No change puts one that's found into an artist's name or community, a
   painting's details or a buyer. One that an earlier version recorded stays.
-- **Issuing** a document is refused in just three cases: the register is on hold, a control character
-  is found in the buyer, or a withdrawn name is found in the document that no review has passed.
-  Every withdrawn name is looked for at every word of the artist's name and community, the painting's
-  details, the buyer and the story.
+- **Issuing** a document is refused in just three cases: the register is on hold, a control
+  character is found in the buyer, or a withdrawn name is found in the document that no review has
+  passed. Every withdrawn name is looked for at every word of the artist's name and community, the
+  painting's details, the buyer and the story.
 - **Withdrawing a name** holds every document that it's found in, whatever was reviewed before.
   While a document reads the same, only a review or restoring the name frees it. Restoring lifts
   just that withdrawal, not a namesake's.
@@ -186,10 +187,13 @@ The rules:
   and that the selected question or document doesn't change by itself.
 - That the documents which show something withdrawn are listed first.
 - Saving, removing wrong or unfinished documents from the folder and setting aside unrecorded ones,
-  through kills, power cuts and disk faults, and that a second copy on the same computer is kept out.
+  through kills, power cuts and disk faults, and that a second copy on the same computer is kept
+  out.
 - That a file in `unrecorded/` is warned of just while it doesn't match the register.
 - Speed. With 10,000 paintings and 20,000 documents, starting took up to 1.4 s, a change up to 0.5 s
   and withdrawing a name up to 1.3 s. Writing all of `documents/` again, as after losing it or when
   a hold ends, took up to 40 s. For an artist with 500 of those paintings, closing or reopening took
-  0.6 s, and a key in their words under 0.01 s. Standing closures slow starting, closing, reopening
-  and withdrawing a name: with 450 of them, 52 for that artist, closing took 3.3 s.
+  0.6 s, and a key in their words under 0.01 s. Opening their consent screen took 0.02 s, and moving
+  in it under 0.01 s. With 20,000 files in `unrecorded/`, a change took 0.4 s. Standing closures
+  slow starting, closing, reopening and withdrawing a name: with 450 of them, 52 for that artist,
+  closing took 3.3 s.

@@ -67,6 +67,13 @@ pub fn Passage.may_appear(self, kind: Kind) -> Bool {
 }
 
 pub fn Passage.is_refused(self, kind: Kind) -> Bool {
+  // The last answer for this kind was a no, even if the painting has changed artist since.
+  claim result == any at, no in @decisions {
+    no.kind == kind
+      and not no.is_yes
+      and every later in at + 1..@decisions.size { @decisions[later].kind != kind }
+  }
+
   @latest(kind) is some(decision) and not decision.is_yes
 }
 
