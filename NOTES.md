@@ -1,11 +1,5 @@
 # Notes
 
-## Open questions about the spec
-
-- **Should a start that can't read the register also empty `documents/`?** It deletes unfinished
-  files, and leaves finished documents, since nothing says that they've become wrong and they may be
-  the only trace of what went out. They're dealt with at the first start that has a register.
-
 ## Rules that must always hold
 
 1. My words appear on a certificate, a wall label or a listing only if the latest answer recorded

@@ -24,6 +24,9 @@ computer at a time, and quit before you restore or replace anything in it.
   matches the register again, as after putting the right one back, stays there and isn't named.
   Don't send anything from that folder.
 
+If the program says that it can't read the register, send nothing until it opens again. It leaves
+the finished documents in `documents/`, but can't tell whether they're still right.
+
 ## Restoring a backup
 
 A backup brings back any consent, closed words or name that was withdrawn after it was made. So if
