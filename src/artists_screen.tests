@@ -1,4 +1,5 @@
 import system { FakeDisk }
+import ./daisy
 import ./register { Artist, Details }
 import ./worker { Worker, back, catalog, clear_field, down, escape, up }
 
@@ -152,4 +153,13 @@ test "only y confirms a reassignment" {
   worker.session.send_event(others[each(0..others.size)])
   worker.press("\r\r")
   expect Worker.saved() == before
+}
+
+test "the question before reassigning tells two artists of one name apart" {
+  var worker = daisy.typed_in()
+  worker.press("2e\rWarlpiri\rnDaisy\rLuritja\r1\rr{down}\r")
+  expect worker.sees("From Daisy (Warlpiri)") and worker.sees("To Daisy (Luritja)")
+
+  worker.press("n{back}")
+  expect daisy.answers_shown(worker) == ["yes, yes, yes", "yes, yes, yes"]
 }

@@ -5,7 +5,7 @@ import system { FakeDisk }
 import ./daisy { cave, country, home, paint }
 import ./register { Artist, PaintingId, Register }
 import ./story { Kind }
-import ./worker { Worker, back, catalog, clear_field, down, left, right }
+import ./worker { Worker, back, catalog, clear_field, down, left, right, up }
 
 with Fs, Disk, FileInfo, FileControl = FakeDisk.new()
 
@@ -262,6 +262,30 @@ test "one review of the painting's own words does for every buyer" {
 
   worker.press("w\rRiverbend Gallery\r")
   expect worker.state.survey.standings == [:current, :current, :current]
+}
+
+test "each certificate's preview names whoever reviewed its own buyer" {
+  var worker = daisy.typed_in()
+  worker.press("4wHelen Smith\rJune\r{down}")
+  expect worker.highlighted.contains("Helen") and not worker.highlighted.contains("Smith")
+  expect worker.sees("Helen Smith was withdrawn")
+
+  worker.press("1\rpw\rHelen Okafor\r\rMay\rw\rHelen Jones\r\rTom\r{home}3a")
+  expect worker.state.survey.standings == [:current, :current]
+
+  worker.press("{down}\r")
+  expect worker.sees("Helen Okafor") and worker.sees("Reviewed {worker.stamp().on} by May.")
+
+  worker.press("{back}{up}\r")
+  expect worker.sees("Helen Jones") and worker.sees("Reviewed {worker.stamp().on} by Tom.")
+}
+
+test "a control character isn't refused in where it's going, since that isn't printed" {
+  var worker = daisy.typed_in()
+  worker.press("\rpw\x1b[200~4 Gap\x0bRoad\x1b[201~\rHelen Okafor\r")
+  expect after_catalog_number(1) == ["Buyer", "Helen Okafor", country, cave]
+  expect ["Going to", "Gap", "\x0b", "Road"].all(text => not certificate(1).contains(text))
+  expect Worker.saved().issues[0].destination == "4 Gap\x0bRoad"
 }
 
 // This is what the last version without buyers wrote, byte for byte, apart from the page's head.

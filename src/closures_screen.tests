@@ -1,6 +1,8 @@
 import io
 import system { FakeDisk }
-import ./daisy { alice, answers_on, camp, cave, country, home, issue, paint, rain, story_in }
+import ./daisy {
+  alice, answers_on, ask_about, camp, cave, country, home, issue, paint, rain, story_in,
+}
 import ./worker { Worker, back, down, last_year, right, up }
 
 with Fs, Disk, FileInfo, FileControl = FakeDisk.new()
@@ -185,4 +187,28 @@ test "a closure or a reopening that can't be saved isn't made, and can be tried 
   Fs.free_bytes = room
   worker.press("\r")
   expect Worker.saved().closures != records.closures and worker.state.prompt is none
+}
+
+test "a refused yes names whoever made the latest closure that stands" {
+  var worker = daisy.typed_in()
+  worker.press("{close_cave}1\rJune\ra1\rMay\r")
+  ask_about(edit worker, 1, 2)
+  worker.press("y")
+  expect worker.sees("a yes can't be recorded. May closed them")
+
+  worker.press("{her_words}l\rrJune\r")
+  ask_about(edit worker, 1, 2)
+  worker.press("y")
+  expect worker.sees("a yes can't be recorded. June closed them")
+  expect Worker.saved().paintings[0].story[1].decisions.size == 3
+}
+
+test "a closure doesn't follow a painting to another artist" {
+  var worker = daisy.typed_in()
+  worker.press("\rpw\r\r{close_cave}1\rJune\r{home}1\rr{up}\ry\rJune\ry")
+  expect standings(worker) == ["Urgent"]
+
+  worker.press("{back}{down}\ry{home}3")
+  expect standings(worker) == ["Out of date"] and worker.sees("Artist is now Alice.")
+  expect io.list_names("center/documents").is_empty()
 }

@@ -54,6 +54,14 @@ pub fn approved(stories: [List<Text>] = []) -> Register {
   records
 }
 
+// The same as `approved()`, but typed into a new folder today, with June answering. The worker is
+// back at Paintings.
+pub fn typed_in() -> Worker {
+  var worker = Worker.start()
+  worker.press("2nAlice\r\rnDaisy\r\r\rC-1\r\r\r\r\ra{country}\r\rJune\ryyya{cave}\r\ryyy{back}")
+  worker
+}
+
 // From any screen, these go back to the lists.
 pub const home: Text = back.repeat(5)
 

@@ -86,6 +86,21 @@ test "a file that was set aside isn't warned of while the register has its recor
   expect io.read_text("center/unrecorded/{name}").contains("Helen Okafor")
 }
 
+test "a second file that's set aside under one name doesn't replace the first" {
+  var worker = daisy.typed_in()
+  for (buyer, confirmer) in [("Helen Okafor", "June"), ("Riverbend Gallery", "May")] {
+    backup = io.read("center/register.json")
+    write_certificate(buyer)
+    worker = restored_from(backup)
+    worker.press("c{confirmer}\r3")
+  }
+
+  expect worker.sees("The last hold was ended {worker.stamp().on} by May.")
+  expect worker.sees("2 documents aren't in the register") and files_in("documents").is_empty()
+  expect io.read_text("center/unrecorded/0001-certificate.html").contains("Helen Okafor")
+  expect io.read_text("center/unrecorded/0001-certificate-2.html").contains("Riverbend Gallery")
+}
+
 type Event = write(Bool) | refuse | take_back | restore(u8) | restart | scribble(u8)
 
 type History = List<Event> where 4 <= it.size <= 12

@@ -117,3 +117,13 @@ test "however long the name of who refused, it can be read, and so can the quest
   seen = worker.read_through().split_text("\n").filter(line => not line.contains("Deciding"))
   expect names.all(name => seen.any(line => line.contains(name)))
 }
+
+test "a no is still pointed out on a passage that's closed" {
+  var worker = daisy.typed_in()
+  ask_about(edit worker, 1, 2)
+  worker.press("n{back}a{longer}\r{home}2{down}s{down}x1\rJune\r")
+  expect answers_on(edit worker, 1)[2] == "closed, not asked, not asked"
+
+  ask_about(edit worker, 1, 3)
+  expect warnings(worker) == [warning(worker, :certificate)]
+}

@@ -159,3 +159,16 @@ test "one closure reaches all thirty certificates of a story that was reused" {
   worker.press("\rJune\r")
   expect worker.state.survey.standings.count(standing => standing is :shows_withdrawn) == 30
 }
+
+test "the search in Paintings outlasts looking for a story to reuse, and reusing it" {
+  var worker = daisy.typed_in()
+  worker.press("2{down}\rC-2\r\r\r\r\ra{country}\ra{daisy.longer}\r{back}")
+  worker.press("/C-1\r\ru/camped\r{back.repeat(3)}")
+  expect worker.sees(`Found 1 with "C-1"`) and not worker.sees("C-2")
+
+  worker.press("\ru\rn\rJune\r")
+  expect worker.sees("Passage 3") and worker.sees(daisy.longer)
+
+  worker.press(back.repeat(2))
+  expect worker.sees(`Found 1 with "C-1"`) and not worker.sees("C-2")
+}
