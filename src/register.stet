@@ -6,8 +6,10 @@ import ./closures { Closure, ClosureId, Scope, is_closed, left_open }
 import ./names { NameId, Watchlist, Withdrawal, is_found }
 import ./printable { has_control }
 import ./reuse
-import ./story { Decision, Kind, No, Passage, Stamp, has_consent, is_answered }
+import ./story { Decision, Kind, No, Passage, Stamp, gives_no_consent, has_consent, is_answered }
 import ./wording { Wording, approved_words }
+
+part register/old_versions
 
 // Each id is a position in one of the register's lists.
 pub type ArtistId = distinct Int
@@ -32,6 +34,7 @@ pub data Details {
 // Somebody read this exact wording, and let it go out with these withdrawn names found in it.
 pub data Review { wording: Wording, passed: List<NameId>, stamp: Stamp }
 
+// How this is saved, and was by earlier versions, is in register/old_versions.stet.
 pub data Painting {
   artist: ArtistId,
   details: Details,
@@ -62,52 +65,6 @@ pub fn Painting.refused_by(self, words: Str, kind: Kind) -> Stamp? {
   if standing is some(passage) { return passage.latest(kind)?.stamp }
   @kept_noes.last_where(no => no.kind == kind and story.reaches(no.words, words))?.stamp
 }
-
-pub Painting is Json {
-  version = 3
-  fn upgrade(take old: PaintingV2) -> Painting {
-    Painting {
-      artist: old.artist,
-      details: old.details,
-      story: story.with_refusals_shared(old.story, (a, b) => {
-        story.words_key(a) == story.words_key(b) and words_key_v2(a) != words_key_v2(b)
-      }),
-      reviews: old.reviews,
-    }
-  }
-}
-
-// A painting as it was saved when a no reached only the passages with the same `words_key_v2`.
-data PaintingV2 {
-  artist: ArtistId,
-  details: Details,
-  story: List<Passage> = [],
-  reviews: List<Review> = [],
-}
-
-fn words_key_v2(words: Str) -> Text { unicode.name_key(words).words().list().join(" ") }
-
-pub PaintingV2 is Json {
-  version = 2
-  fn upgrade(take old: PaintingV1) -> PaintingV2 {
-    PaintingV2 {
-      artist: old.artist,
-      details: old.details,
-      story: story.with_refusals_shared(old.story, (a, b) => words_key_v2(a) == words_key_v2(b)),
-      reviews: old.reviews,
-    }
-  }
-}
-
-// A painting as it was saved when a no didn't reach other passages with the same words.
-data PaintingV1 {
-  artist: ArtistId,
-  details: Details,
-  story: List<Passage> = [],
-  reviews: List<Review> = [],
-}
-
-pub PaintingV1 is Json
 
 // A document that went out, and exactly what it said.
 pub data Issue {

@@ -228,28 +228,3 @@ pub spec fn gives_no_consent(before: [Passage], after: [Passage]) -> Bool {
     }
   }
 }
-
-// For a story that was saved when a no reached fewer passages. `was_missed` says whether a no for
-// some words failed to reach others that are the same. Where those have a yes, nothing says which
-// came last, so the no stands.
-pub fn with_refusals_shared(
-  passages: [Passage],
-  was_missed: fn(Str, Str) -> Bool,
-) -> List<Passage> {
-  claim gives_no_consent(passages, result)
-
-  var settled = copy passages
-  for refused in passages {
-    for kind in Kind.all {
-      decision = refused.latest(kind) else continue
-      if decision.is_yes { continue }
-      for edit passage in settled {
-        if passage.may_appear(kind) and was_missed(refused.words, passage.words) {
-          passage.decide(decision)
-        }
-      }
-    }
-  }
-
-  settled
-}
