@@ -29,6 +29,18 @@ pub fn Closure.covers(self, artist: ArtistId, words: Str, kind: Kind) -> Bool {
   @artist == artist and @reopened is none and @kinds.has(kind) and @scope.reaches(words)
 }
 
+// Returns the first of these closures that covers the words, if any does.
+pub fn first_covering(
+  closures: [Closure],
+  artist: ArtistId,
+  words: Str,
+  kind: Kind,
+) -> read Closure? {
+  claim (result is not none) == is_closed(closures, artist, words, kind)
+
+  closures.first_where(closure => closure.covers(artist, words, kind))
+}
+
 // Somebody closed these words of this artist's for this kind of document, and nobody has reopened
 // that closure.
 pub spec fn is_closed(closures: [Closure], artist: ArtistId, words: Str, kind: Kind) -> Bool {

@@ -132,13 +132,6 @@ fn show_history(passage: Passage) {
   }
 }
 
-// Returns who last closed this passage for this kind of document, if it's closed.
-fn closed_by(records: Register, id: PaintingId, at: Size, kind: Kind) -> Stamp? {
-  painting = records.painting(id)
-  words = painting.story[at].words
-  records.closures.last_where(closure => closure.covers(painting.artist, words, kind))?.stamp
-}
-
 // Records the answer to the selected question, and goes on to the next.
 fn answer(edit state: App, id: PaintingId, at: Size, is_yes: Bool) {
   decision = Decision {
@@ -147,7 +140,10 @@ fn answer(edit state: App, id: PaintingId, at: Size, is_yes: Bool) {
     stamp: state.stamp(state.decider),
   }
 
-  if is_yes and closed_by(state.survey.records, id, at, decision.kind) is some(stamp) {
+  painting = state.survey.records.painting(id)
+  words = painting.story[at].words
+  if is_yes
+      and state.survey.records.closed_by(painting.artist, words, decision.kind) is some(stamp) {
     state.notice = "{Refusal.closed.message} {stamp.by} closed them on {stamp.on}."
     return
   }

@@ -5,7 +5,12 @@ part of register
 pub fn Register.closes(self, artist: ArtistId, words: Str, kind: Kind) -> Bool {
   claim result == is_closed(@closures, artist, words, kind)
 
-  @closures.any(closure => closure.covers(artist, words, kind))
+  first_covering(@closures, artist, words, kind) is not none
+}
+
+// Returns who last closed these words for this kind of document, if they're closed.
+pub fn Register.closed_by(self, artist: ArtistId, words: Str, kind: Kind) -> Stamp? {
+  first_covering(@closures.reversed(), artist, words, kind)?.stamp
 }
 
 pub fn Register.closed_kinds(self, artist: ArtistId, words: Str) -> List<Kind> {
@@ -41,7 +46,7 @@ pub fn Register.freed_by(self, id: ClosureId) -> List<PaintingId> {
     @painting(painting).story.any(passage => Kind.all.any(kind => {
       passage.may_appear(kind)
         and closure.covers(closure.artist, passage.words, kind)
-        and not others.any(other => other.covers(closure.artist, passage.words, kind))
+        and first_covering(others, closure.artist, passage.words, kind) is none
     }))
   })
 }
