@@ -1,7 +1,8 @@
 import system { FakeDisk }
 import ./daisy
+import ./keys { back, clear_field, down, escape, up }
 import ./register { Artist, Details }
-import ./worker { Worker, back, catalog, clear_field, down, escape, up }
+import ./worker { Worker, catalog }
 
 with Fs, Disk, FileInfo, FileControl = FakeDisk.new()
 

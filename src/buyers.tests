@@ -2,10 +2,11 @@
 import html
 import io
 import system { FakeDisk }
-import ./daisy { cave, country, home, paint }
+import ./daisy { cave, country, paint }
+import ./keys { back, clear_field, down, home, left, pasted, right, up }
 import ./register { Artist, PaintingId, Register }
 import ./story { Kind }
-import ./worker { Worker, back, catalog, clear_field, down, left, right, up }
+import ./worker { Worker, catalog }
 
 with Fs, Disk, FileInfo, FileControl = FakeDisk.new()
 
@@ -84,7 +85,7 @@ test "a wall label and a listing don't ask for a buyer, or name one" {
 test "any buyer is on the page whole, and leaves Documents its list and its keys" {
   buyer = each(Text("Zoë & 李明 <Trust>"), long_buyer, long_buyer.repeat(20))
   var worker = after_selling_to_helen()
-  worker.press("w\r\x1b[200~{buyer}\x1b[201~\r{home}3a")
+  worker.press("w\r{pasted(buyer)}\r{home}3a")
   expect after_catalog_number(2) == ["Buyer", buyer, country, cave]
   expect worker.sees("Buyer: {buyer.first_bytes(49)}") and not worker.sees("Helen")
   expect worker.screen.count("Current") == 2
@@ -105,7 +106,7 @@ test "a long buyer can be read whole in the form" {
 
 test "a buyer is one line, whatever is typed or pasted" {
   var worker = at_preview()
-  worker.press("w\r{each("Helen\nOkafor", "\x1b[200~Helen\r\nOkafor\r\n\x1b[201~")}\r")
+  worker.press("w\r{each("Helen\nOkafor", pasted("Helen\r\nOkafor\r\n"))}\r")
   expect after_catalog_number(1)[1] == "Helen Okafor"
 }
 
@@ -282,7 +283,7 @@ test "each certificate's preview names whoever reviewed its own buyer" {
 
 test "a control character isn't refused in where it's going, since that isn't printed" {
   var worker = daisy.typed_in()
-  worker.press("\rpw\x1b[200~4 Gap\x0bRoad\x1b[201~\rHelen Okafor\r")
+  worker.press("\rpw{pasted("4 Gap\x0bRoad")}\rHelen Okafor\r")
   expect after_catalog_number(1) == ["Buyer", "Helen Okafor", country, cave]
   expect ["Going to", "Gap", "\x0b", "Road"].all(text => not certificate(1).contains(text))
   expect Worker.saved().issues[0].destination == "4 Gap\x0bRoad"

@@ -1,9 +1,8 @@
 import io
 import system { FakeDisk }
-import ./daisy {
-  alice, answers_on, ask_about, camp, cave, country, home, issue, paint, rain, story_in,
-}
-import ./worker { Worker, back, down, last_year, right, up }
+import ./daisy { alice, answers_on, ask_about, camp, cave, country, issue, paint, rain, story_in }
+import ./keys { back, down, escape, home, right, up }
+import ./worker { Worker, last_year }
 
 with Fs, Disk, FileInfo, FileControl = FakeDisk.new()
 
@@ -54,8 +53,8 @@ test "Esc, a blank name or no kind closes nothing" {
   records = with_five_documents()
   var worker = Worker(records)
   (keys, shown) = each(
-    ("1\x1b", "The words of Daisy"),
-    ("1\r\x1b", "[x] Certificate"),
+    ("1{escape}", "The words of Daisy"),
+    ("1\r{escape}", "[x] Certificate"),
     ("1\r \r", "A name is needed."),
     ("\r", "Choose at least one kind"),
     ("11\r", "Choose at least one kind"),

@@ -1,8 +1,9 @@
 import io
 import system { FakeDisk }
 import ./daisy { ask_about, cave, country, longer, paint, shorter }
+import ./keys { back, down, escape, page_down, pasted, right, up }
 import ./register { Artist, Details }
-import ./worker { Worker, back, catalog, down, escape, last_year, right, up }
+import ./worker { Worker, catalog, last_year }
 
 with Fs, Disk, FileInfo, FileControl = FakeDisk.new()
 
@@ -66,7 +67,7 @@ test "the end of a long passage can be read before answering" {
   worker.press("\rthe artist\r")
   expect not worker.sees("The end.")
 
-  worker.press("\x1b[6~")
+  worker.press(page_down)
   expect worker.sees("The end.") and worker.state.question_row == 0
 }
 
@@ -138,13 +139,9 @@ test "the worker is told of each of the artist's other paintings that a no would
 
 test "every word of a very long passage can be read before answering" {
   numbered = List.filled_by(600, at => "w{at}.")
-  var worker = Worker.with_story([numbered.join(" ")]), seen = ""
+  var worker = Worker.with_story([numbered.join(" ")])
   worker.press("\rthe artist\r")
-  for _ in 0..5 {
-    seen += worker.screen
-    worker.press("\x1b[6~")
-  }
-
+  seen = worker.read_through(pages: 5)
   expect numbered.all(word => seen.contains(word))
 }
 
@@ -169,7 +166,7 @@ test "only an answer or an arrow changes the question, whichever form another ke
 
 test "a no for a pasted copy, which has a no-break space, reaches the words that were typed" {
   var worker = Worker.with_story(["Men only place."])
-  worker.press("\rthe artist\ryyya\x1b[200~Men only\u{a0}place.\x1b[201~\r\rnnnpw\r\r")
+  worker.press("\rthe artist\ryyya{pasted("Men only\u{a0}place.")}\r\rnnnpw\r\r")
   expect not io.read_text("center/documents/0001-certificate.html").contains("place")
 }
 
@@ -194,14 +191,10 @@ test "the tenth painting with the same words is named too" {
 test "however long the passage or the list, the worker is warned and can read all of both" {
   (length, count) = (each(1, 300), each(1, 30, 200))
   numbered = List.filled_by(length, at => "w{at}.")
-  var worker = at_repeated(numbered.join(" "), count), seen = ""
+  var worker = at_repeated(numbered.join(" "), count)
   expect worker.sees("w0.") and worker.sees("Same words") and worker.sees("public listing?")
 
-  for _ in 0..5 {
-    seen += worker.screen
-    worker.press("\x1b[6~")
-  }
-
+  seen = worker.read_through(pages: 5)
   expect numbered.all(word => seen.contains(word))
   for n in 0..count { expect seen.contains("27/{n.zero_pad(3)}") }
 }
@@ -269,15 +262,11 @@ test "however many passages a no would reach, all of their numbers can be read f
   count = each(1, 9, 40, 41, 300)
   passages =
     List.filled_by(2 * count + 1, at => Text(if at % 2 == 0 { "One. And." } else { "Two." }))
-  var worker = Worker(daisys_paintings([passages])), seen = ""
+  var worker = Worker(daisys_paintings([passages]))
   worker.press("\r\rDaisy\r")
   expect worker.sees("A no also reaches") and worker.sees("One.") and worker.sees("public listing?")
 
-  for _ in 0..3 {
-    seen += worker.screen
-    worker.press("\x1b[6~")
-  }
-
+  seen = worker.read_through(pages: 3)
   numbers = seen.replace("┃", " ")
     .words()
     .list()

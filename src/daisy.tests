@@ -1,7 +1,8 @@
 // Daisy, who paints the same story many times, for the tests of reusing and closing words.
+import ./keys { back, down, home }
 import ./register { Artist, ArtistId, Details, PaintingId, Register }
 import ./story { Decision, Kind }
-import ./worker { Worker, back, down, last_year }
+import ./worker { Worker, last_year }
 
 pub const alice = ArtistId(0)
 pub const id = ArtistId(1)
@@ -61,9 +62,6 @@ pub fn typed_in() -> Worker {
   worker.press("2nAlice\r\rnDaisy\r\r\rC-1\r\r\r\r\ra{country}\r\rJune\ryyya{cave}\r\ryyy{back}")
   worker
 }
-
-// From any screen, these go back to the lists.
-pub const home: Text = back.repeat(5)
 
 // Returns each line of answers on the screen, as in "yes, no, not asked".
 pub fn answers_shown(worker: Worker) -> List<Text> {

@@ -1,8 +1,9 @@
 import file_details
 import io
 import system { FakeDisk }
+import ./keys { clear_field, down, escape, right, save_keys }
 import ./register { PaintingId }
-import ./worker { Worker, catalog, clear_field, down, escape, right, save_keys }
+import ./worker { Worker, catalog }
 
 with Fs, Disk, FileInfo, FileControl = FakeDisk.new()
 

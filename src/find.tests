@@ -1,5 +1,6 @@
 import system { FakeDisk }
-import ./worker { Worker, escape }
+import ./keys { escape }
+import ./worker { Worker }
 
 with Fs, Disk, FileInfo, FileControl = FakeDisk.new()
 

@@ -1,7 +1,8 @@
 // What's left in documents/ and unrecorded/ after a kill or a restore.
 import io
 import system { FakeDisk }
-import ./daisy { approved, ask_about, home }
+import ./daisy { approved, ask_about }
+import ./keys { home }
 import ./worker { Worker }
 
 with Fs, Disk, FileInfo, FileControl = FakeDisk.new()

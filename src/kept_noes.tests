@@ -1,10 +1,11 @@
 // A no outlasts its passage, from the keys that are pressed to the documents that follow.
 import system { FakeDisk }
 import ./daisy {
-  answers_on, approved, ask_about, cave, country, home, longer, paint, reuse_on, shorter, story_in,
+  answers_on, approved, ask_about, cave, country, longer, paint, reuse_on, shorter, story_in,
 }
+import ./keys { back, clear_field, down, home, up }
 import ./story { Kind }
-import ./worker { Worker, back, clear_field, down, up }
+import ./worker { Worker }
 
 with Fs, Disk, FileInfo, FileControl = FakeDisk.new()
 

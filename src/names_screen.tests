@@ -1,6 +1,7 @@
 import io
 import system { FakeDisk }
-import ./worker { Worker, catalog, down, escape, last_year }
+import ./keys { down, escape }
+import ./worker { Worker, catalog, last_year }
 
 with Fs, Disk, FileInfo, FileControl = FakeDisk.new()
 

@@ -1,6 +1,7 @@
 import system { FakeDisk }
+import ./keys { clear_field, escape }
 import ./register { Details }
-import ./worker { Worker, clear_field, escape }
+import ./worker { Worker }
 
 with Fs, Disk, FileInfo, FileControl = FakeDisk.new()
 

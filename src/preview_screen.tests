@@ -1,7 +1,8 @@
 import io
 import system { FakeDisk }
 import extra/tui
-import ./worker { Worker, catalog, clear_field, down, escape, last_year, right, save_keys, up }
+import ./keys { clear_field, down, escape, right, save_keys, up }
+import ./worker { Worker, catalog, last_year }
 
 with Fs, Disk, FileInfo, FileControl = FakeDisk.new()
 
@@ -22,13 +23,9 @@ test "each preview has just the passages that were approved for it" {
 
 test "a long passage wraps and scrolls, and every word of it can be read" {
   numbered = List.filled_by(600, at => "w{at}.")
-  var worker = Worker.with_story([numbered.join(" ")]), seen = ""
+  var worker = Worker.with_story([numbered.join(" ")])
   worker.press("\rthe artist\ryyyp")
-  for _ in 0..5 {
-    seen += worker.screen
-    worker.press("\x1b[6~")
-  }
-
+  seen = worker.read_through(pages: 5)
   expect numbered.all(word => seen.contains(word))
 }
 

@@ -1,27 +1,26 @@
 // What's pasted into the fields that are printed.
 import io
 import system { FakeDisk }
-import ./daisy { approved, home }
-import ./worker { Worker, down, left }
+import ./daisy { approved }
+import ./keys { down, home, left, pasted }
+import ./worker { Worker }
 
 with Fs, Disk, FileInfo, FileControl = FakeDisk.new()
-
-fn pasted(text: Str) -> Text { "\x1b[200~{text}\x1b[201~" }
 
 fn certificate() -> Text { io.read_text("center/documents/0001-certificate.html") }
 
 // From the lists, `to` leads to the field, and `on` goes on from it and saves the form.
-table Printed   | label: Str              | to: Str                | on: Str {
+table Printed   | label: Str              | to: Text               | on: Str {
   name          | "Preferred name"        | "2n"                   | "\r\r"
   community     | "Language or community" | "2nAda\r"              | "\r"
-  new_name      | "Preferred name"        | "2\x1b[Be"             | "\r\r"
-  new_community | "Language or community" | "2\x1b[Be\r"           | "\r"
-  name_now      | "Name to use now"       | "2\x1b[Bw"             | "\rJune\r"
-  number        | "Catalog number"        | "2\x1b[B\r"            | "\r\r\r\r\r"
-  title         | "Title"                 | "2\x1b[B\rC-2\r"       | "\r\r\r\r"
-  year          | "Year"                  | "2\x1b[B\rC-2\r\r"     | "\r\r\r"
-  medium        | "Medium"                | "2\x1b[B\rC-2\r\r\r"   | "\r\r"
-  size          | "Size"                  | "2\x1b[B\rC-2\r\r\r\r" | "\r"
+  new_name      | "Preferred name"        | "2{down}e"             | "\r\r"
+  new_community | "Language or community" | "2{down}e\r"           | "\r"
+  name_now      | "Name to use now"       | "2{down}w"             | "\rJune\r"
+  number        | "Catalog number"        | "2{down}\r"            | "\r\r\r\r\r"
+  title         | "Title"                 | "2{down}\rC-2\r"       | "\r\r\r\r"
+  year          | "Year"                  | "2{down}\rC-2\r\r"     | "\r\r\r"
+  medium        | "Medium"                | "2{down}\rC-2\r\r\r"   | "\r\r"
+  size          | "Size"                  | "2{down}\rC-2\r\r\r\r" | "\r"
   new_number    | "Catalog number"        | "\rd"                  | "\r\r\r\r\r"
   new_title     | "Title"                 | "\rd\r"                | "\r\r\r\r"
   new_year      | "Year"                  | "\rd\r\r"              | "\r\r\r"

@@ -1,7 +1,8 @@
 import system { FakeDisk }
-import ./daisy { alice, answers_on, camp, cave, country, home, paint, rain, reuse_on, story_in }
+import ./daisy { alice, answers_on, camp, cave, country, paint, rain, reuse_on, story_in }
+import ./keys { back, down, end, home }
 import ./story { Kind }
-import ./worker { Worker, back, down, last_year }
+import ./worker { Worker, last_year }
 
 with Fs, Disk, FileInfo, FileControl = FakeDisk.new()
 
@@ -149,7 +150,7 @@ test "one closure reaches all thirty certificates of a story that was reused" {
   var records = daisy.center()
   for _ in 2..=30 { paint(edit records, []) }
   var worker = Worker(records)
-  for _ in 2..=30 { worker.press("\ru\x1b[F\ryJune\rpw\r\r{home}{down}") }
+  for _ in 2..=30 { worker.press("\ru{end}\ryJune\rpw\r\r{home}{down}") }
   worker.press("2{down}s")
   expect worker.screen.count(" 30") == 3 and worker.state.survey.value.to_replace().is_empty()
 

@@ -3,6 +3,7 @@ import extra/tui
 import server/scenarios {
   HostProcess, becomes_true, power_loss, read_file, start_command, wait, write_file,
 }
+import ./keys { back }
 import ./main as program
 import ./register { ArtistId }
 import ./story { Kind }
@@ -246,7 +247,7 @@ test "whatever fails, the same answers, a closure or a reopening is saved whole 
   on_machine(() => {
     running = with_approved_story()
     press(running, "pw\r\r", "Wrote")
-    press(running, "\x1b[27u\x1b[27u2{change.keys}", "Esc cancel")
+    press(running, "{back}{back}2{change.keys}", "Esc cancel")
     before = saved_register()
     type_through_faults(running, "June\r")
     was_accepted = screen(running).contains(change.accepted)

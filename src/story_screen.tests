@@ -1,6 +1,7 @@
 import system { FakeDisk }
+import ./keys { clear_field, down, escape, pasted, up }
 import ./register { ArtistId, Details }
-import ./worker { Worker, catalog, clear_field, down, escape, up }
+import ./worker { Worker, catalog }
 
 with Fs, Disk, FileInfo, FileControl = FakeDisk.new()
 
@@ -16,7 +17,7 @@ test "a passage is kept exactly as it was typed" {
 
 test "a pasted passage keeps its lines and tabs" {
   var worker = Worker.with_story([])
-  worker.press("a\x1b[200~One.\r\nTwo.\r\tThree.\x1b[201~\r")
+  worker.press("a{pasted("One.\r\nTwo.\r\tThree.")}\r")
   expect words(worker) == ["One.\nTwo.\n\tThree."]
 }
 

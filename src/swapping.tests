@@ -3,9 +3,10 @@ import file_details
 import io
 import json
 import system { FakeDisk }
+import ./keys { back, down, escape, right }
 import ./register { Artist, PaintingId }
 import ./story { Decision, Kind }
-import ./worker { Worker, back, down, escape, last_year, right }
+import ./worker { Worker, last_year }
 
 with Fs, Disk, FileInfo, FileControl = FakeDisk.new()
 

@@ -1,6 +1,7 @@
 import system { FakeDisk }
 import ./daisy { alice, answers_shown, camp, cave, paint }
-import ./worker { Worker, back, down, last_year }
+import ./keys { back, down }
+import ./worker { Worker, last_year }
 
 with Fs, Disk, FileInfo, FileControl = FakeDisk.new()
 

@@ -4,23 +4,11 @@ import time { Date }
 import zone { Zone }
 import extra/term_ui as ui
 import ./app { App }
+import ./keys { down, page_down }
 import ./register { Artist, ArtistId, Details, PaintingId, Register }
 import ./store { Store }
 import ./story { Decision, Kind, Stamp }
 import ./view
-
-pub const up = "\x1b[A"
-pub const down = "\x1b[B"
-pub const right = "\x1b[C"
-pub const left = "\x1b[D"
-pub const escape = "\x1b"
-pub const back = "\x1b[27u"  // This is Escape too, but other keys can follow it.
-pub const clear_field = "\x15"
-
-// From the first field of the form for writing a document, this saves it.
-pub fn save_keys(kind: Kind) -> Str {
-  if kind is :certificate { "\r\r" } else { "\r" }
-}
 
 pub type Worker {
   pub state: App,
@@ -70,11 +58,11 @@ pub fn Worker.press(edit self, keys: Str) {
 pub fn Worker.sees(self, text: Str) -> Bool { @screen.contains(text) }
 
 // Pages down, and returns all that was shown on the way.
-pub fn Worker.read_through(edit self) -> Text {
+pub fn Worker.read_through(edit self, pages: Size = 20) -> Text {
   var seen = ""
-  for _ in 0..20 {
+  for _ in 0..pages {
     seen += @screen
-    @press("\x1b[6~")
+    @press(page_down)
   }
 
   seen
