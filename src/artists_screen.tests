@@ -2,7 +2,8 @@ import system { FakeDisk }
 import ./daisy
 import ./keys { back, clear_field, down, escape, up }
 import ./register { Artist, Details }
-import ./worker { Worker, catalog }
+import ./samples { catalog }
+import ./worker { Worker }
 
 with Fs, Disk, FileInfo, FileControl = FakeDisk.new()
 
@@ -162,5 +163,5 @@ test "the question before reassigning tells two artists of one name apart" {
   expect worker.sees("From Daisy (Warlpiri)") and worker.sees("To Daisy (Luritja)")
 
   worker.press("n{back}")
-  expect daisy.answers_shown(worker) == ["yes, yes, yes", "yes, yes, yes"]
+  expect worker.answers_shown() == ["yes, yes, yes", "yes, yes, yes"]
 }

@@ -5,8 +5,9 @@ import system { FakeDisk }
 import ./daisy { cave, country, paint }
 import ./keys { back, clear_field, down, home, left, pasted, right, up }
 import ./register { Artist, PaintingId, Register }
+import ./samples { catalog }
 import ./story { Kind }
-import ./worker { Worker, catalog }
+import ./worker { Worker }
 
 with Fs, Disk, FileInfo, FileControl = FakeDisk.new()
 

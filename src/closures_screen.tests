@@ -1,8 +1,9 @@
 import io
 import system { FakeDisk }
-import ./daisy { alice, answers_on, ask_about, camp, cave, country, issue, paint, rain, story_in }
+import ./daisy { alice, camp, cave, country, issue, paint, rain, story_in }
 import ./keys { back, down, escape, home, right, up }
-import ./worker { Worker, last_year }
+import ./samples { last_year }
+import ./worker { Worker }
 
 with Fs, Disk, FileInfo, FileControl = FakeDisk.new()
 
@@ -45,7 +46,7 @@ test "closing an entry says what it reaches, and then makes just those documents
   expect standings(worker) == ["Urgent", "Urgent", "Current", "Current", "Current"]
   expect io.list_names("center/documents").map(name => name[3]) == ['3', '4', '5']
   expect story_in(1, :certificate) == [country, rain]
-  expect answers_on(edit worker, 1)[1] == "closed, yes, no"
+  expect worker.answers_on(1)[1] == "closed, yes, no"
   expect Worker.saved().paintings == records.paintings
 }
 
@@ -78,12 +79,10 @@ test "a closure outlasts its passage, and covers what comes to the artist later"
   expect worker.sees(cave) and worker.sees("For: Certificate, Wall label, Public listing")
 
   worker.press("{home}1/C-2\r\ra{camp}\r{home}/C-3\r\rr{down}\ry{home}/C-1\r\re {cave}\r")
-  for n in 1..=3 {
-    expect answers_on(edit worker, n)[0] == "closed, closed, closed"
-  }
+  for n in 1..=3 { expect worker.answers_on(n)[0] == "closed, closed, closed" }
 
   worker.press("{home}/C-2\r\rr{up}\ry")
-  expect answers_on(edit worker, 2) == ["not asked, not asked, not asked"]
+  expect worker.answers_on(2) == ["not asked, not asked, not asked"]
 
   worker.press("\rAlice\ry")
   expect story_in(2, :certificate) == [camp]
@@ -191,12 +190,12 @@ test "a closure or a reopening that can't be saved isn't made, and can be tried 
 test "a refused yes names whoever made the latest closure that stands" {
   var worker = daisy.typed_in()
   worker.press("{close_cave}1\rJune\ra1\rMay\r")
-  ask_about(edit worker, 1, 2)
+  worker.ask_about(1, 2)
   worker.press("y")
   expect worker.sees("a yes can't be recorded. May closed them")
 
   worker.press("{her_words}l\rrJune\r")
-  ask_about(edit worker, 1, 2)
+  worker.ask_about(1, 2)
   worker.press("y")
   expect worker.sees("a yes can't be recorded. June closed them")
   expect Worker.saved().paintings[0].story[1].decisions.size == 3

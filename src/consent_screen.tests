@@ -1,9 +1,10 @@
 import io
 import system { FakeDisk }
-import ./daisy { ask_about, cave, country, longer, paint, shorter }
+import ./daisy { cave, country, longer, paint, shorter }
 import ./keys { back, down, escape, page_down, pasted, right, up }
 import ./register { Artist, Details }
-import ./worker { Worker, catalog, last_year }
+import ./samples { catalog, last_year }
+import ./worker { Worker }
 
 with Fs, Disk, FileInfo, FileControl = FakeDisk.new()
 
@@ -125,15 +126,15 @@ test "the worker is told of each of the artist's other paintings that a no would
   paint(edit records, [(shorter, "yyy"), (country.replace("'", "’"), "yyy")])
   paint(edit records, [(cave, "yyy")], daisy.alice)
   var worker = Worker(records)
-  ask_about(edit worker, 1, 2)
+  worker.ask_about(1, 2)
   expect worker.sees("Same words in 3 other paintings") and worker.sees("in: C-2, C-3, C-4")
   expect worker.screen.count("C-") == 3
 
-  ask_about(edit worker, 1, 1)
+  worker.ask_about(1, 1)
   expect worker.sees("Same words in 1 other painting") and worker.sees("in: C-5")
   expect worker.screen.count("C-") == 1
 
-  ask_about(edit worker, 4, 1)
+  worker.ask_about(4, 1)
   expect worker.sees(longer) and not worker.sees("Same words") and not worker.sees("C-")
 }
 
@@ -199,23 +200,6 @@ test "however long the passage or the list, the worker is warned and can read al
   for n in 0..count { expect seen.contains("27/{n.zero_pad(3)}") }
 }
 
-// Daisy has a painting for each story, and every passage has three yeses.
-fn daisys_paintings(stories: [List<Text>]) -> Register {
-  var records = Register.new()
-  artist = records.add_artist(Artist { name: "Daisy" })
-  for n, passages in stories {
-    id = records.add_painting(artist, Details { catalog_number: "C-{n + 1}" })
-    for words in passages {
-      at = records.add_passage(id, words)
-      for kind in Kind.all {
-        records.decide(id, at, Decision { kind, is_yes: true, stamp: last_year() })
-      }
-    }
-  }
-
-  records
-}
-
 // Returns the numbers of the passages that a painting's document has. No two may be the same.
 fn numbers_in(kind: Kind, id: PaintingId = PaintingId(0)) -> List<Int> {
   records = Worker.saved()
@@ -234,7 +218,7 @@ test "a no reaches other punctuation and a longer passage, and a later yes stand
     "…",
   ]
 
-  var worker = Worker(daisys_paintings([passages, [passages[0]]]))
+  var worker = Worker(daisy.with_stories([passages, [passages[0]]]))
   worker.press("{down}\r\rDaisy\r")
   said = copy worker.screen
   worker.press("n")
@@ -253,7 +237,7 @@ test "a no reaches other punctuation and a longer passage, and a later yes stand
 }
 
 test "a no reaches the same words without their underlining" {
-  var worker = Worker(daisys_paintings([["We walked to Uluṟu.", "We walked to Uluru!"]]))
+  var worker = Worker(daisy.with_stories([["We walked to Uluṟu.", "We walked to Uluru!"]]))
   worker.press("\r{each("", down)}\rDaisy\r{down}{down}n")
   expect numbers_in(:listing).is_empty() and numbers_in(:certificate) == [1, 2]
 }
@@ -262,7 +246,7 @@ test "however many passages a no would reach, all of their numbers can be read f
   count = each(1, 9, 40, 41, 300)
   passages =
     List.filled_by(2 * count + 1, at => Text(if at % 2 == 0 { "One. And." } else { "Two." }))
-  var worker = Worker(daisys_paintings([passages]))
+  var worker = Worker(daisy.with_stories([passages]))
   worker.press("\r\rDaisy\r")
   expect worker.sees("A no also reaches") and worker.sees("One.") and worker.sees("public listing?")
 
@@ -279,7 +263,7 @@ test "a closed passage reads closed, refuses a yes with who closed it and when, 
   records.close(daisy.id, :words(daisy.cave), [:certificate, :listing], last_year())
   var worker = Worker(records)
   worker.press("\r")
-  expect daisy.answers_shown(worker)[1] == "closed, yes, closed"
+  expect worker.answers_shown()[1] == "closed, yes, closed"
 
   worker.press("p")
   expect worker.sees("2 included, 0 refused, 1 closed, 0 not asked") and not worker.sees("cave")

@@ -3,7 +3,8 @@ import io
 import system { FakeDisk }
 import ./keys { clear_field, down, escape, right, save_keys }
 import ./register { PaintingId }
-import ./worker { Worker, catalog }
+import ./samples { catalog }
+import ./worker { Worker }
 
 with Fs, Disk, FileInfo, FileControl = FakeDisk.new()
 

@@ -1,7 +1,7 @@
 // What's left in documents/ and unrecorded/ after a kill or a restore.
 import io
 import system { FakeDisk }
-import ./daisy { approved, ask_about }
+import ./daisy { approved }
 import ./keys { home }
 import ./worker { Worker }
 
@@ -27,7 +27,7 @@ fn restored_from(backup: [u8]) -> Worker {
 }
 
 fn refuse_cave(edit worker: Worker) {
-  ask_about(edit worker, 1, 2)
+  worker.ask_about(1, 2)
   worker.press("n{home}")
 }
 

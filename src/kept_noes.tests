@@ -1,8 +1,6 @@
 // A no outlasts its passage, from the keys that are pressed to the documents that follow.
 import system { FakeDisk }
-import ./daisy {
-  answers_on, approved, ask_about, cave, country, longer, paint, reuse_on, shorter, story_in,
-}
+import ./daisy { approved, cave, country, longer, paint, shorter, story_in }
 import ./keys { back, clear_field, down, home, up }
 import ./story { Kind }
 import ./worker { Worker }
@@ -12,13 +10,13 @@ with Fs, Disk, FileInfo, FileControl = FakeDisk.new()
 // C-2 has these passages. June has refused `cave` on C-1, and the worker is at it in the story.
 fn after_refusing(kind: Kind, on_source: List<Text>) -> Worker {
   var worker = Worker(approved([on_source]))
-  ask_about(edit worker, 1, 2)
+  worker.ask_about(1, 2)
   worker.press("{down.repeat(Int(kind))}n{home}1/C-1\r\r{down}")
   worker
 }
 
 fn give_same_answers(edit worker: Worker, n: Int = 1) {
-  reuse_on(edit worker, n, 2)
+  worker.reuse_on(n, 2)
   worker.press("yJune\r")
 }
 
@@ -37,9 +35,9 @@ test "a no outlasts its passage, and is pointed out until there's a new answer" 
   worker = Worker.start()
   give_same_answers(edit worker)
   expect story_in(1, :certificate) == [country] and worker.sees("1 yes skipped")
-  expect answers_on(edit worker, 1)[1] == "not asked, yes, yes"
+  expect worker.answers_on(1)[1] == "not asked, yes, yes"
 
-  ask_about(edit worker, 1, 2)
+  worker.ask_about(1, 2)
   expect warnings(worker) == [warning(worker, :certificate)]
 
   worker.press("y")
@@ -57,7 +55,7 @@ test "a no that was followed by a yes isn't kept, even if the passage was saved 
   var worker = after_refusing(:certificate, [country, cave])
   worker.press("{each("", "e\r")}\rJune\ry{back}xy")
   give_same_answers(edit worker)
-  expect worker.sees("0 yeses skipped") and answers_on(edit worker, 1)[1] == "yes, yes, yes"
+  expect worker.sees("0 yeses skipped") and worker.answers_on(1)[1] == "yes, yes, yes"
 }
 
 test "a no outlasts rewording, and reaches a longer passage but not a shorter one" {
@@ -65,12 +63,12 @@ test "a no outlasts rewording, and reaches a longer passage but not a shorter on
   worker.press("e{clear_field}They danced.\r")
   give_same_answers(edit worker)
   expect worker.sees("1 yes skipped")
-  expect answers_on(edit worker, 1)[2..] == ["not asked, yes, yes", "yes, yes, yes"]
+  expect worker.answers_on(1)[2..] == ["not asked, yes, yes", "yes, yes, yes"]
 
-  ask_about(edit worker, 1, 3)
+  worker.ask_about(1, 3)
   expect warnings(worker) == [warning(worker, :certificate)]
 
-  ask_about(edit worker, 1, each(2, 4))
+  worker.ask_about(1, each(2, 4))
   expect warnings(worker).is_empty()
 }
 
@@ -81,7 +79,7 @@ test "a no that stands is pointed out on a new passage that has its words" {
   expect warnings(worker) == [warning(worker, kind)]
 
   worker.press("{down.repeat(Int(kind))}n")
-  ask_about(edit worker, 1, 3)
+  worker.ask_about(1, 3)
   expect warnings(worker).is_empty()
 }
 
@@ -89,7 +87,7 @@ test "a kept no lasts through reassigning, and stays within its painting" {
   var worker = after_refusing(:wall_label, [country, cave])
   worker.press("xyr{up}\ryr{down}\ry")
   give_same_answers(edit worker)
-  expect worker.sees("1 yes skipped") and answers_on(edit worker, 1)[1] == "yes, not asked, yes"
+  expect worker.sees("1 yes skipped") and worker.answers_on(1)[1] == "yes, not asked, yes"
 
   worker.press("{home}2{down}\rC-3\r\r\r\r\r")
   give_same_answers(edit worker, 3)
@@ -121,10 +119,10 @@ test "however long the name of who refused, it can be read, and so can the quest
 
 test "a no is still pointed out on a passage that's closed" {
   var worker = daisy.typed_in()
-  ask_about(edit worker, 1, 2)
+  worker.ask_about(1, 2)
   worker.press("n{back}a{longer}\r{home}2{down}s{down}x1\rJune\r")
-  expect answers_on(edit worker, 1)[2] == "closed, not asked, not asked"
+  expect worker.answers_on(1)[2] == "closed, not asked, not asked"
 
-  ask_about(edit worker, 1, 3)
+  worker.ask_about(1, 3)
   expect warnings(worker) == [warning(worker, :certificate)]
 }

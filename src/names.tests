@@ -1,9 +1,6 @@
-import time { Date }
+import ./samples { stamp }
 
-fn withdrawn(name: Str) -> Withdrawal {
-  on = Date.of(2027, 1, 7) else panic("that's a date")
-  Withdrawal { name, full_name: name, stamp: Stamp { by: "June", on } }
-}
+fn withdrawn(name: Str) -> Withdrawal { Withdrawal { name, full_name: name, stamp: stamp() } }
 
 fn finds(name: Str, text: Str) -> Bool {
   not Watchlist([withdrawn(name)]).found_in([text]).is_empty()

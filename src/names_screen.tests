@@ -1,7 +1,8 @@
 import io
 import system { FakeDisk }
 import ./keys { down, escape }
-import ./worker { Worker, catalog, last_year }
+import ./samples { catalog, last_year }
+import ./worker { Worker }
 
 with Fs, Disk, FileInfo, FileControl = FakeDisk.new()
 

@@ -2,7 +2,8 @@ import io
 import system { FakeDisk }
 import extra/tui
 import ./keys { clear_field, down, escape, right, save_keys, up }
-import ./worker { Worker, catalog, last_year }
+import ./samples { catalog, last_year }
+import ./worker { Worker }
 
 with Fs, Disk, FileInfo, FileControl = FakeDisk.new()
 

@@ -1,14 +1,10 @@
-const painting = PaintingId(0)
+import ./samples { answer, stamp }
 
-fn stamp(by: Str = "June") -> Stamp {
-  Stamp { by, on: Date.of(2027, 1, 7) else panic("that's a date") }
-}
+const painting = PaintingId(0)
 
 fn add_approved(edit records: Register, words: Str) {
   at = records.add_passage(painting, words)
-  for kind in Kind.all {
-    records.decide(painting, at, Decision { kind, is_yes: true, stamp: stamp() })
-  }
+  for kind in Kind.all { answer(edit records, at, kind, true) }
 }
 
 // Tom's painting, after another artist's name has been withdrawn.
@@ -109,15 +105,11 @@ test "a withdrawal needs a name that could be found, and somebody who asked for 
   expect records.withdraw_name("Tom", stamp("")) fails :no_name
 }
 
-fn answer(edit records: Register, at: Size, is_yes: Bool) {
-  records.decide(painting, at, Decision { kind: :listing, is_yes, stamp: stamp() })
-}
-
 test "a no reaches the same words, whatever their case or spacing, and outlasts its passage" {
   var records = without_mary()
   for words in ["Uluṟu is here.", "Uluṟu is near. And more."] { add_approved(edit records, words) }
   _ = records.add_passage(painting, each("Uluṟu is here.", " ULUṞU  is\nhere. "))
-  answer(edit records, 2, false)
+  answer(edit records, 2, :listing, false)
   match each(0..3) {
     0 => records.remove_passage(painting, 2)
     1 => records.reword_passage(painting, 2, "Something else.")
@@ -131,8 +123,8 @@ test "a no reaches the same words, whatever their case or spacing, and outlasts 
 test "a yes is for one passage, even if another has the same words" {
   var records = without_mary()
   for _ in 0..2 { _ = records.add_passage(painting, "One.") }
-  if each(true, false) { answer(edit records, 0, false) }
-  answer(edit records, 1, true)
+  if each(true, false) { answer(edit records, 0, :listing, false) }
+  answer(edit records, 1, :listing, true)
   expect records.wording(painting, :listing).story == ["One."]
 
   reopened = json.decode_saved<Register>(json.encode(records))
@@ -169,7 +161,7 @@ test "a no reaches the same words whatever is blank between them, and no other w
   others = ["Uluṟu rock.", "Uluṟu hole rock.", "Uluṟu rock holes."]
   for words in [spaced, "Uluṟu rock hole."] { add_approved(edit records, words) }
   for words in others { add_approved(edit records, words) }
-  answer(edit records, each(0, 1), false)
+  answer(edit records, each(0, 1), :listing, false)
   expect records.wording(painting, :listing).story.join("|") == others.join("|")
 }
 
@@ -243,7 +235,7 @@ test "a no takes out just the passages that have its words together, however the
     }
   }
 
-  answer(edit records, 0, false)
+  answer(edit records, 0, :listing, false)
   expect records.wording(painting, :listing).story == kept
   expect records.wording(painting, :certificate).story.size == passages.size
 }
@@ -253,7 +245,7 @@ test "ø, ł and ı are other spellings of o, l and i, for a no and for a withdr
   var records = without_mary()
   for words in [one, other] { add_approved(edit records, words) }
   _ = records.withdraw_name(one, stamp())
-  answer(edit records, 0, false)
+  answer(edit records, 0, :listing, false)
   expect records.wording(painting, :listing).story == [other] and not is_held(records)
 }
 
@@ -263,7 +255,7 @@ test "a no for a passage with no letter or digit reaches only its copies" {
     add_approved(edit records, words)
   }
 
-  answer(edit records, 0, false)
+  answer(edit records, 0, :listing, false)
   expect records.wording(painting, :listing).story == ["…", "* * * *", "One. * * * Two."]
 }
 
@@ -311,7 +303,7 @@ test "a closure needs a name and a kind, and reopening it needs a name and ends 
   records.reopen(ClosureId(first), stamp())
   expect records.reopen(ClosureId(first), stamp("Tom")) fails :already_reopened
   expect records.wording(painting, :listing).story.is_empty()
-  expect answer(edit records, 0, true) fails :closed
+  expect answer(edit records, 0, :listing, true) fails :closed
 
   records.reopen(ClosureId(1 - first), stamp())
   expect records.wording(painting, :listing).story == ["One."]

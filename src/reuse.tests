@@ -1,7 +1,7 @@
 // Compares reusing a story, and giving the same answers, with a plain model.
 import ./daisy
 import ./register { PaintingId }
-import ./worker { last_year }
+import ./samples { last_year }
 
 // A no reaches a phrase whose `plain` contains its own.
 table Phrase | text: Str     | plain: Str {

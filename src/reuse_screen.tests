@@ -1,8 +1,9 @@
 import system { FakeDisk }
-import ./daisy { alice, answers_on, camp, cave, country, paint, rain, reuse_on, story_in }
+import ./daisy { alice, camp, cave, country, paint, rain, story_in }
 import ./keys { back, down, end, home }
+import ./samples { last_year }
 import ./story { Kind }
-import ./worker { Worker, last_year }
+import ./worker { Worker }
 
 with Fs, Disk, FileInfo, FileControl = FakeDisk.new()
 
@@ -25,7 +26,7 @@ test "only the artist's other stories are offered, and one that's reused has no 
 
   worker.press("\r{each(back, "n")}")
   expect words_on(2) == [country, cave, rain]
-  expect answers_on(edit worker, 2) == [unasked, unasked, unasked]
+  expect worker.answers_on(2) == [unasked, unasked, unasked]
   expect Kind.all.all(kind => story_in(2, kind).is_empty())
 }
 
@@ -43,7 +44,7 @@ test "just the passages that the story already had exactly are left out" {
   paint(edit records, [(camp, "---"), (cave, "---"), (" {rain}\n", "---"), (camp, "---")])
   var worker = Worker(records)
   for again in [false, true] {
-    reuse_on(edit worker, 1, 2)
+    worker.reuse_on(1, 2)
     expect words_on(1) == [country, cave, rain, camp, " {rain}\n", camp]
     expect worker.sees("Nothing was added") == again
   }
@@ -54,20 +55,20 @@ test "the same answers need a name, are recorded as new, and stay within their p
   paint(edit records, [])
   if each(true, false) { records.start_hold() }
   var worker = Worker(records)
-  source = answers_on(edit worker, 1)
-  reuse_on(edit worker, 2, 1)
-  expect daisy.answers_shown(worker) == source and worker.sees(rain)
+  source = worker.answers_on(1)
+  worker.reuse_on(2, 1)
+  expect worker.answers_shown() == source and worker.sees(rain)
 
   worker.press("y \r")
   expect worker.sees("A name is needed.") and story_in(2, :certificate).is_empty()
 
   worker.press("June\r")
-  expect worker.sees("0 yeses skipped") and answers_on(edit worker, 2) == source
+  expect worker.sees("0 yeses skipped") and worker.answers_on(2) == source
   stamps =
     Worker.saved().paintings[1].story.flat_map(passage => passage.decisions).map(each => each.stamp)
   expect stamps == List.filled(7, worker.stamp())
 
-  reuse_on(edit worker, 2, 1)
+  worker.reuse_on(2, 1)
   expect worker.sees("Nothing was added") and words_on(2).size == 3
 
   worker.press("\rJune\rn{back}{down}{down}e Again.\r")
@@ -81,17 +82,17 @@ test "a no that stood in the story keeps a yes out, and a no that's repeated rea
   paint(edit records, [(cave, "yyy"), (camp, "yyy")])
   paint(edit records, [(camp, "yyy")])
   var worker = Worker(records)
-  reuse_on(edit worker, 2, 3)
+  worker.reuse_on(2, 3)
   worker.press("yJune\r")
   expect worker.sees("1 yes skipped") and words_on(2) == [cave, camp]
-  expect answers_on(edit worker, 2) == ["no, not asked, not asked", "not asked, yes, yes"]
+  expect worker.answers_on(2) == ["no, not asked, not asked", "not asked, yes, yes"]
 
-  reuse_on(edit worker, 4, 1)
+  worker.reuse_on(4, 1)
   expect worker.sees("A no also reaches passage 1.")
 
   worker.press("yJune\r")
   expect words_on(4) == [camp, country, cave, rain]
-  expect answers_on(edit worker, 4)[0] == "yes, yes, no"
+  expect worker.answers_on(4)[0] == "yes, yes, no"
 }
 
 test "before a no is repeated, the worker is told of the other paintings that it would reach" {
@@ -100,7 +101,7 @@ test "before a no is repeated, the worker is told of the other paintings that it
   paint(edit records, [(cave, "yyy")], alice)
   paint(edit records, [])
   var worker = Worker(records)
-  reuse_on(edit worker, 5, 1)
+  worker.reuse_on(5, 1)
   expect worker.sees("Same words, with their own answers, in: C-1, C-2")
   expect not worker.sees("C-3") and not worker.sees("C-4")
 }
@@ -110,16 +111,16 @@ test "a yes for closed words is skipped, so reopening doesn't bring them out" {
   paint(edit records, [])
   records.close(daisy.id, :words(cave), [:wall_label], last_year())
   var worker = Worker(records)
-  reuse_on(edit worker, 2, 1)
+  worker.reuse_on(2, 1)
   worker.press("yJune\r")
-  expect worker.sees("1 yes skipped") and answers_on(edit worker, 2)[1] == "yes, closed, no"
+  expect worker.sees("1 yes skipped") and worker.answers_on(2)[1] == "yes, closed, no"
 
   worker.press("{home}2{down}sl\r")
   expect worker.sees("come back on: C-1") and not worker.sees("C-2")
 
   worker.press("rJune\r")
-  expect answers_on(edit worker, 1)[1] == "yes, yes, no"
-  expect answers_on(edit worker, 2)[1] == "yes, not asked, no"
+  expect worker.answers_on(1)[1] == "yes, yes, no"
+  expect worker.answers_on(2)[1] == "yes, not asked, no"
 }
 
 test "a no that a closure hides is pointed out, and given" {
@@ -127,7 +128,7 @@ test "a no that a closure hides is pointed out, and given" {
   paint(edit records, [])
   records.close(daisy.id, :all_words, Kind.all, last_year())
   var worker = Worker(records)
-  reuse_on(edit worker, 2, 1)
+  worker.reuse_on(2, 1)
   expect worker.sees("It also has a no for: Public listing.")
 
   worker.press("yJune\r")
@@ -141,7 +142,7 @@ test "however long the added passages are, all of them can be read first" {
   (one, two) = (numbered[..600].join(" "), numbered[600..].join(" "))
   paint(edit records, [(one, "yyy"), (two, "nnn")])
   var worker = Worker(records)
-  reuse_on(edit worker, 1, 2)
+  worker.reuse_on(1, 2)
   seen = worker.read_through()
   expect numbered.all(word => seen.contains(word))
 }

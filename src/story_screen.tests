@@ -1,7 +1,8 @@
 import system { FakeDisk }
 import ./keys { clear_field, down, escape, pasted, up }
 import ./register { ArtistId, Details }
-import ./worker { Worker, catalog }
+import ./samples { catalog }
+import ./worker { Worker }
 
 with Fs, Disk, FileInfo, FileControl = FakeDisk.new()
 

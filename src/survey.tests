@@ -1,17 +1,9 @@
-import time { Date }
 import ./names { NameId }
 import ./register { Artist, ArtistId, Details, PaintingId }
-import ./story { Decision, Kind, Stamp }
+import ./samples { answer, stamp }
+import ./story { Kind }
 
 const painting = PaintingId(0)
-
-fn stamp() -> Stamp {
-  Stamp { by: "June", on: Date.of(2027, 1, 7) else panic("that's a date") }
-}
-
-fn answer(edit records: Register, at: Size, kind: Kind, is_yes: Bool) {
-  records.decide(painting, at, Decision { kind, is_yes, stamp: stamp() })
-}
 
 // One document of each kind is out, with the first two of three passages.
 fn all_issued() -> Register {

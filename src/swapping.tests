@@ -5,8 +5,9 @@ import json
 import system { FakeDisk }
 import ./keys { back, down, escape, right }
 import ./register { Artist, PaintingId }
+import ./samples { last_year }
 import ./story { Decision, Kind }
-import ./worker { Worker, last_year }
+import ./worker { Worker }
 
 with Fs, Disk, FileInfo, FileControl = FakeDisk.new()
 

@@ -1,7 +1,8 @@
 import system { FakeDisk }
-import ./daisy { alice, answers_shown, camp, cave, paint }
+import ./daisy { alice, camp, cave, paint }
 import ./keys { back, down }
-import ./worker { Worker, last_year }
+import ./samples { last_year }
+import ./worker { Worker }
 
 with Fs, Disk, FileInfo, FileControl = FakeDisk.new()
 
@@ -25,7 +26,7 @@ test "an entry is found by its words, and read with each painting's answers" {
   expect worker.sees("Found 2") and worker.sees(cave) and worker.sees(camp)
 
   worker.press("\r")
-  expect answers_shown(worker) == ["yes, closed, no", "no, closed, not asked"]
+  expect worker.answers_shown() == ["yes, closed, no", "no, closed, not asked"]
   expect worker.sees("C-1  Certificate: yes") and worker.sees("C-2  Certificate: no")
 
   worker.press("{back}/zz\r\r")

@@ -1,13 +1,12 @@
 // A worker at the keyboard, for the tests of each screen. There's no terminal, and each test file
 // provides a fake disk.
-import time { Date }
 import zone { Zone }
 import extra/term_ui as ui
 import ./app { App }
-import ./keys { down, page_down }
-import ./register { Artist, ArtistId, Details, PaintingId, Register }
+import ./keys { down, home, page_down }
+import ./register { Register }
 import ./store { Store }
-import ./story { Decision, Kind, Stamp }
+import ./story { Stamp }
 import ./view
 
 pub type Worker {
@@ -68,6 +67,35 @@ pub fn Worker.read_through(edit self, pages: Size = 20) -> Text {
   seen
 }
 
+// Returns each line of answers on the screen, as in "yes, no, not asked".
+pub fn Worker.answers_shown(self) -> List<Text> {
+  @screen.lines().filter_map(line => {
+    answers = try line.cut_text("  Certificate: ").1
+    Text(answers.replace("  Wall label:", ",").replace("  Public listing:", ",").trim())
+  })
+}
+
+// From any screen, opens the painting whose catalog number is C-n.
+pub fn Worker.open(edit self, n: Int) { @press("{home}1/C-{n}\r\r") }
+
+// Opens C-n, and returns what its passages read.
+pub fn Worker.answers_on(edit self, n: Int) -> List<Text> {
+  @open(n)
+  @answers_shown()
+}
+
+// Opens C-n and reuses the source's story.
+pub fn Worker.reuse_on(edit self, n: Int, source: Int) {
+  @open(n)
+  @press("u/C-{source}\r\r")
+}
+
+// Opens the consent screen for this passage of C-n, with June deciding.
+pub fn Worker.ask_about(edit self, n: Int, passage: Int) {
+  @open(n)
+  @press("{down.repeat(passage - 1)}\rJune\r")
+}
+
 pub fn Worker.saved() -> Register {
   var folder = Store("center")
   folder.load()
@@ -75,34 +103,6 @@ pub fn Worker.saved() -> Register {
 
 // What's recorded when the worker types "June" today.
 pub fn Worker.stamp(self) -> Stamp { @state.stamp("June") }
-
-pub fn last_year() -> Stamp {
-  Stamp { by: "the artist", on: Date.of(2026, 5, 1) else panic("that's a date") }
-}
-
-// There are three of everything, and no id matches another by luck, so a key that acts on the wrong
-// one shows. Every passage is approved. The documents are C-1's listing, C-2's certificate and
-// C-0's wall label.
-pub fn catalog() -> Register {
-  var records = Register.new()
-  for name in ["Mary Smith", "Tom Jones", "Ada West"] { _ = records.add_artist(Artist { name }) }
-  for n in 0..3 {
-    id = records.add_painting(ArtistId((n + 1) % 3), Details { catalog_number: "C-{n}" })
-    for part in 0..3 {
-      at = records.add_passage(id, "Maisie told part {part} of story {n}.")
-      for kind in Kind.all {
-        records.decide(id, at, Decision { kind, is_yes: true, stamp: last_year() })
-      }
-    }
-  }
-
-  for n in 0..3 {
-    painting = PaintingId((n + 1) % 3)
-    _ = records.issue(painting, Kind.all[(n + 2) % 3], "Place {n}", last_year().on)
-  }
-
-  records
-}
 
 // The worker has opened the catalog's painting C-n.
 pub fn Worker.at_painting(take records: Register, n: Size) -> Worker {
