@@ -4,6 +4,7 @@ import io
 import system { FakeDisk }
 import tasks
 import ./closures { ClosureId, Scope }
+import ./disk { files_in }
 import ./names { NameId }
 import ./register { Artist, ArtistId, Details, IssueId }
 import ./story { Decision, Kind }
@@ -231,7 +232,7 @@ fn expect_agreement(state: App, model: Model) {
   )
   expect state.survey.records.issues.size == model.out.size
   expect state.survey.value.to_replace().map(id => Int(id)).sorted() == wrong
-  expect io.list_names("center/documents").map(name => (lines_in(name), buyer_in(name))) == right
+  expect files_in("documents").map(name => (lines_in(name), buyer_in(name))) == right
 }
 
 type Day = List<Step> where it.size <= 30

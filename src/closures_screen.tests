@@ -1,6 +1,7 @@
 import io
 import system { FakeDisk }
 import ./daisy { alice, camp, cave, country, issue, paint, rain, story_in }
+import ./disk { files_in }
 import ./keys { back, down, escape, home, right, up }
 import ./samples { last_year }
 import ./worker { Worker }
@@ -44,7 +45,7 @@ test "closing an entry says what it reaches, and then makes just those documents
 
   worker.press("\rJune\r")
   expect standings(worker) == ["Urgent", "Urgent", "Current", "Current", "Current"]
-  expect io.list_names("center/documents").map(name => name[3]) == ['3', '4', '5']
+  expect files_in("documents").map(name => name[3]) == ['3', '4', '5']
   expect story_in(1, :certificate) == [country, rain]
   expect worker.answers_on(1)[1] == "closed, yes, no"
   expect Worker.saved().paintings == records.paintings
@@ -62,7 +63,7 @@ test "Esc, a blank name or no kind closes nothing" {
   )
   worker.press(close_cave + keys)
   expect worker.sees(shown) and worker.state.survey.records == records
-  expect io.list_names("center/documents").size == 5
+  expect files_in("documents").size == 5
 }
 
 test "a closure outlasts its passage, and covers what comes to the artist later" {
@@ -133,10 +134,10 @@ test "reopening ends one closure, and the answers count again where no other cov
   worker.press("Tom\r")
   expect story_in(1, :certificate) == [country, rain]
   expect story_in(1, :wall_label) == [cave] and story_in(1, :listing) == [country]
-  expect standings(worker) == ["Urgent"] and io.list_names("center/documents").is_empty()
+  expect standings(worker) == ["Urgent"] and files_in("documents").is_empty()
 
   worker.press("{down}\rrAda\r")
-  expect standings(worker) == ["Current"] and io.list_names("center/documents").size == 1
+  expect standings(worker) == ["Current"] and files_in("documents").size == 1
 
   worker = Worker.start()
   worker.press("{her_words}l")
@@ -208,5 +209,5 @@ test "a closure doesn't follow a painting to another artist" {
 
   worker.press("{back}{down}\ry{home}3")
   expect standings(worker) == ["Out of date"] and worker.sees("Artist is now Alice.")
-  expect io.list_names("center/documents").is_empty()
+  expect files_in("documents").is_empty()
 }

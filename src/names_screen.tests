@@ -1,5 +1,6 @@
 import io
 import system { FakeDisk }
+import ./disk { files_in }
 import ./keys { down, escape }
 import ./samples { catalog, last_year }
 import ./worker { Worker }
@@ -19,7 +20,7 @@ test "withdrawing an artist's name renames them, and lists what has the old name
   worker.press("2wKumanjayi Smith\rJune, her daughter\r")
   expect worker.sees("Now watching for: Mary Smith, Mary.")
     and worker.sees("1 issued document needs")
-  expect io.list_names("center/documents").is_empty()
+  expect files_in("documents").is_empty()
 
   worker.press("3")
   expect worker.sees("Urgent") and worker.sees("It has a withdrawn name.")
@@ -44,7 +45,7 @@ test "a relative's name is withdrawn, caught in a story and restored" {
 
   worker.press("rhis family\r")
   expect worker.sees("Restored") and not worker.sees("needs replacing")
-  expect io.list_names("center/documents") == ["0001-certificate.html"]
+  expect files_in("documents") == ["0001-certificate.html"]
 }
 
 test "r restores the selected withdrawal, and not a namesake's" {
@@ -55,5 +56,5 @@ test "r restores the selected withdrawal, and not a namesake's" {
   worker.press("4{down.repeat(row)}rJune\r")
   expected[2 - row].restored = worker.stamp()
   expect Worker.saved().withdrawals == expected
-  expect worker.sees("3 issued documents need") and io.list_names("center/documents").is_empty()
+  expect worker.sees("3 issued documents need") and files_in("documents").is_empty()
 }

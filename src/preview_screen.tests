@@ -1,6 +1,7 @@
 import io
 import system { FakeDisk }
 import extra/tui
+import ./disk { files_in }
 import ./keys { clear_field, down, escape, right, save_keys, up }
 import ./samples { catalog, last_year }
 import ./worker { Worker }
@@ -48,7 +49,7 @@ test "a document that can't be recorded isn't written" {
   var worker = Worker.with_story([])
   Fs.free_bytes = 0
   worker.press("pw\r\r")
-  expect worker.sees("Not saved") and io.list_names("center/documents").is_empty()
+  expect worker.sees("Not saved") and files_in("documents").is_empty()
 }
 
 test "a document that can't be written yet is written once it can be" {
@@ -60,8 +61,7 @@ test "a document that can't be written yet is written once it can be" {
   Fs.denied = []
   worker.session.advance(5s)
   worker.press("")
-  expect io.list_names("center/documents") == ["0001-certificate.html"]
-    and not worker.sees("Don't use")
+  expect files_in("documents") == ["0001-certificate.html"] and not worker.sees("Don't use")
 }
 
 test "a leftover file isn't mistaken for a new document" {
@@ -76,7 +76,7 @@ test "a document leaves the folder while it's wrong, and nothing else there is t
   io.save("center/documents/price list.txt", "")
   worker.press("\rthe artist\ryyypw\r\r{right}w\r{escape}")
   worker.press("\rn")
-  expect io.list_names("center/documents") == ["0002-wall-label.html", "price list.txt"]
+  expect files_in("documents") == ["0002-wall-label.html", "price list.txt"]
 
   worker.press("{up}y")
   expect io.read_text("center/documents/0001-certificate.html").contains("One.")

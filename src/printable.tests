@@ -2,6 +2,7 @@
 import io
 import system { FakeDisk }
 import ./daisy { approved }
+import ./disk { files_in }
 import ./keys { down, home, left, pasted }
 import ./worker { Worker }
 
@@ -37,7 +38,7 @@ test "a buyer with a vertical tab is refused, until a space is put in its place"
   var worker = Worker(approved())
   worker.press("\rpw\r{pasted("Helen\x0bOkafor")}\r")
   expect is_refused(worker, "Buyer") and worker.state.survey.records == approved()
-  expect io.list_names("center/documents").is_empty()
+  expect files_in("documents").is_empty()
 
   worker.press("{left.repeat(6)}\x7f \r")
   expect certificate().contains(">Helen Okafor<")

@@ -1,8 +1,10 @@
-// Somebody puts another register in the folder.
+// Somebody puts another register in the folder: whether that's noticed, and the hold that follows.
+// What becomes of the files that it has no record of is for folder.tests.
 import file_details
 import io
 import json
 import system { FakeDisk }
+import ./disk { back_up, files_in }
 import ./keys { back, down, escape, right }
 import ./register { Artist, PaintingId }
 import ./samples { last_year }
@@ -14,8 +16,6 @@ with Fs, Disk, FileInfo, FileControl = FakeDisk.new()
 const soak = "The women dig at the soak."
 
 fn register_file() -> List<u8>? { Fs.files.get("center/register.json") }
-
-fn files_in(folder: Str) -> List<Text> { io.list_names("center/{folder}") }
 
 // The worker is at the preview of Daisy's C-1, whose passage has three yeses. Certificate 1 is out.
 fn after_certificate() -> Worker {
@@ -47,7 +47,7 @@ test "a register that's replaced while the program is open isn't saved over" {
 
   worker = Worker.start()
   worker.press("\r")
-  expect worker.sees("Certificate: no") and is_on_hold(worker)
+  expect worker.sees("Certificate: no") and worker.is_on_hold()
   expect worker.state.survey.records.issues[1].destination == "A gallery"
 }
 
@@ -97,7 +97,7 @@ test "a document that was waiting to be written isn't, until the register is put
   Fs.denied = ["center/documents"]
   worker.press("w\r\r")
   Fs.denied = []
-  saved = io.read("center/register.json")
+  saved = back_up()
   swap_register(each(Swap.all))
   worker.session.advance(5s)
   worker.press("")
@@ -118,25 +118,18 @@ test "what a failed save left behind isn't taken for somebody else's register" {
   expect Worker.saved().paintings[0].story.size == 2
 }
 
-fn is_on_hold(worker: Worker) -> Bool { worker.sees("On hold: the register") }
-
-fn restored_from(backup: [u8]) -> Worker {
-  io.save("center/register.json", backup)
-  Worker.start()
-}
-
 // A backup from before a no for the certificate has been put back.
 fn after_losing_a_no() -> Worker {
   _ = after_certificate()
-  backup = io.read("center/register.json")
+  backup = back_up()
   var worker = Worker.start()
   worker.press("\r\rJune\rn")
-  restored_from(backup)
+  Worker.restored_from(backup)
 }
 
 test "a restored backup holds every document until somebody confirms that it has been mended" {
   var worker = after_losing_a_no()
-  expect files_in("documents").is_empty() and is_on_hold(worker)
+  expect files_in("documents").is_empty() and worker.is_on_hold()
 
   worker.press("\rp")
   for _ in Kind.all { worker.press("w\r\r{right}") }
@@ -145,45 +138,32 @@ test "a restored backup holds every document until somebody confirms that it has
   worker.press("e\rJune\rn{back}")
   for n in 0..5 { worker.press("aPart {n}.\r") }
   worker = Worker.start()
-  expect is_on_hold(worker) and Worker.saved().paintings[0].story.size == 6
+  expect worker.is_on_hold() and Worker.saved().paintings[0].story.size == 6
 
   worker.press("c \r")
-  expect worker.sees("A name is needed.") and is_on_hold(worker)
+  expect worker.sees("A name is needed.") and worker.is_on_hold()
 
   worker.press("June\r3")
-  expect not is_on_hold(worker) and worker.sees("Urgent") and files_in("documents").is_empty()
+  expect not worker.is_on_hold() and worker.sees("Urgent") and files_in("documents").is_empty()
 
   worker.press("1\rp{right}w\r")
   expect io.read_text("center/documents/0002-wall-label.html").contains(soak)
 
   worker = Worker.start()
   worker.press("3")
-  expect not is_on_hold(worker) and worker.sees("ended {worker.stamp().on} by June")
-}
-
-test "in a hold, a lost document's file is set aside, and the others come back afterwards" {
-  _ = after_certificate()
-  backup = io.read("center/register.json")
-  var worker = Worker.start()
-  worker.press("\rp{right}w\r")
-  worker = restored_from(backup)
-  expect is_on_hold(worker) and files_in("documents").is_empty()
-  expect files_in("unrecorded") == ["0002-wall-label.html"]
-
-  worker.press("cJune\r")
-  expect files_in("documents") == ["0001-certificate.html"]
+  expect not worker.is_on_hold() and worker.sees("ended {worker.stamp().on} by June")
 }
 
 test "a copy of the register that was last saved starts no hold" {
   _ = after_certificate()
-  expect not is_on_hold(restored_from(io.read("center/register.json")))
+  expect not Worker.restored_from(back_up()).is_on_hold()
   expect files_in("documents") == ["0001-certificate.html"]
 }
 
 test "a register that has gone missing starts a hold" {
   _ = after_certificate()
   io.remove("center/register.json")
-  expect is_on_hold(Worker.start()) and files_in("documents").is_empty()
+  expect Worker.start().is_on_hold() and files_in("documents").is_empty()
 }
 
 type Event = add_artist | write | confirm | back_up | restart | restore(u8) | lose_register
@@ -226,7 +206,7 @@ test "documents go out only from the register that was last saved, or after a co
 
     current = worker.state.survey.standings.count(standing => standing is :current)
     expect files_in("documents").size == if is_held { 0 } else { current }
-    expect is_on_hold(worker) == is_held
+    expect worker.is_on_hold() == is_held
   }
 }
 
@@ -241,7 +221,7 @@ fn put_back(backup: [u8]?) {
 test "every screen and form shows the hold" {
   var worker = after_losing_a_no()
   worker.press(each("1", "2", "3", "4", "c", "2n", "\r", "\rp", "\rr", "\rx", "\ra", "\r\rJune\r"))
-  expect is_on_hold(worker) and worker.sees("entered again")
+  expect worker.is_on_hold() and worker.sees("entered again")
 }
 
 // The folder is new, or it's from a version that kept nothing but the register and the documents.
@@ -261,8 +241,8 @@ fn make_older_folder(is_new: Bool) {
 test "a new or older folder opens without a hold, and a swap is noticed from then on" {
   is_new = each(true, false)
   make_older_folder(is_new)
-  expect not is_on_hold(Worker.start()) and files_in("documents").is_empty() == is_new
-  expect is_on_hold(restored_from(`{"artists":[{"name":"Alice"}]}`))
+  expect not Worker.start().is_on_hold() and files_in("documents").is_empty() == is_new
+  expect Worker.restored_from(`{"artists":[{"name":"Alice"}]}`).is_on_hold()
 }
 
 test "a register that's copied alone into a new folder is held there, and not where it came from" {
@@ -271,25 +251,25 @@ test "a register that's copied alone into a new folder is held there, and not wh
   worker.press("2nAlice\r\r")
   io.make_folders("new")
   io.copy_file("center/register.json", "new/register.json")
-  for _ in 0..2 { expect is_on_hold(Worker.start("new")) }
-  expect io.list_names("new/documents").is_empty() and not is_on_hold(Worker.start())
+  for _ in 0..2 { expect Worker.start("new").is_on_hold() }
+  expect io.list_names("new/documents").is_empty() and not Worker.start().is_on_hold()
 
   worker = Worker.start("new")
   worker.press("cJune\r")
-  expect not is_on_hold(Worker.start("new"))
+  expect not Worker.start("new").is_on_hold()
   expect io.list_names("new/documents") == files_in("documents")
 }
 
 test "a register that arrives with its documents, but no record of its save, is held" {
   _ = after_certificate()
   io.remove("center/last-saved.txt")
-  expect is_on_hold(Worker.start()) and files_in("documents").is_empty()
+  expect Worker.start().is_on_hold() and files_in("documents").is_empty()
 }
 
 test "an older folder that has documents but has lost its register is held" {
   make_older_folder(false)
   io.remove("center/register.json")
-  for _ in 0..2 { expect is_on_hold(Worker.start()) }
+  for _ in 0..2 { expect Worker.start().is_on_hold() }
 }
 
 test "a full disk doesn't keep the program from starting, or change whether it's held" {
@@ -297,7 +277,7 @@ test "a full disk doesn't keep the program from starting, or change whether it's
   if is_restored { _ = after_certificate() } else { make_older_folder(false) }
   if is_restored { io.save("center/register.json", from_elsewhere()) }
   Fs.free_bytes = 0
-  expect is_on_hold(Worker.start()) == is_restored
+  expect Worker.start().is_on_hold() == is_restored
   expect files_in("documents").is_empty() == is_restored
 }
 
@@ -319,15 +299,15 @@ const most_disk_changes = 40
 test "no fault in a save starts a hold, or lets a later restore go unnoticed" {
   set_time_limit(120s)
   var worker = after_certificate()
-  backup = io.read("center/register.json")
+  backup = back_up()
   worker.press("e\rJune\r")
   press_through_fault(edit worker, "n")
   is_known = worker.sees("needs replacing")
-  if not is_known or each(true, false) { expect not is_on_hold(Worker.start()) }
+  if not is_known or each(true, false) { expect not Worker.start().is_on_hold() }
 
   has_no = not Worker.saved().paintings[0].story[0].may_appear(:certificate)
   expect has_no or not is_known
-  expect is_on_hold(restored_from(backup)) == has_no
+  expect Worker.restored_from(backup).is_on_hold() == has_no
 }
 
 test "no fault in a save ends a hold, unless the confirmation is kept" {
@@ -335,7 +315,7 @@ test "no fault in a save ends a hold, unless the confirmation is kept" {
   var worker = after_losing_a_no()
   press_through_fault(edit worker, each("2nAlice\r\r", "cMaisie\r"))
   is_confirmed = io.read("center/register.json").contains("Maisie")
-  expect is_on_hold(Worker.start()) != is_confirmed
+  expect Worker.start().is_on_hold() != is_confirmed
   expect files_in("documents").is_empty() != is_confirmed
 }
 
@@ -344,7 +324,7 @@ test "a refused change doesn't vouch for a swapped register that happens to have
   _ = records.issue(PaintingId(0), :certificate, "", worker.stamp().on)
   io.save("center/register.json", json.encode(records))
   worker.press("w\r\r")
-  expect worker.sees("Quit and start again.") and is_on_hold(Worker.start())
+  expect worker.sees("Quit and start again.") and Worker.start().is_on_hold()
 }
 
 test "a folder that was restored with read-only files can be saved to, and is private again" {

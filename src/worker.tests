@@ -1,9 +1,10 @@
 // A worker at the keyboard, for the tests of each screen. There's no terminal, and each test file
 // provides a fake disk.
+import io
 import zone { Zone }
 import extra/term_ui as ui
 import ./app { App }
-import ./keys { down, home, page_down }
+import ./keys { down, escape, home, page_down, right }
 import ./register { Register }
 import ./store { Store }
 import ./story { Stamp }
@@ -37,11 +38,24 @@ pub fn Worker.start(path: Path = "center") -> Worker {
   Worker(records, folder)
 }
 
+// Puts this copy of the register back, and starts the program.
+pub fn Worker.restored_from(backup: [u8]) -> Worker {
+  io.save("center/register.json", backup)
+  Worker.start()
+}
+
 // Catalogs a painting by Mary Smith, and stays at its story, on the last passage.
 pub fn Worker.with_story(passages: [Str]) -> Worker {
   var worker = Worker()
   worker.press("2nMary Smith\rLuritja\r\r27-001\rRockhole\r2027\r\r\r")
   for words in passages { worker.press("a{words}\r") }
+  worker
+}
+
+// A certificate and a wall label are out, and the worker is at the story.
+pub fn Worker.after_issuing() -> Worker {
+  var worker = Worker.with_story(["One."])
+  worker.press("\rthe artist\ryyypwA. Buyer\r\r{right}wFront gallery\r{escape}")
   worker
 }
 
@@ -55,6 +69,8 @@ pub fn Worker.press(edit self, keys: Str) {
 }
 
 pub fn Worker.sees(self, text: Str) -> Bool { @screen.contains(text) }
+
+pub fn Worker.is_on_hold(self) -> Bool { @sees("On hold: the register") }
 
 // Pages down, and returns all that was shown on the way.
 pub fn Worker.read_through(edit self, pages: Size = 20) -> Text {
