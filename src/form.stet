@@ -4,31 +4,29 @@ import extra/term_ui as ui
 import ./look
 import ./printable { has_control }
 
+table Shape     | max_rows: Size {
+  line          | 1
+  wrapping_line | 10
+  several_lines | 10
+}
+
 pub type Field {
   label: Text,
   initial: Text,
   value: Text,
-  is_long: Bool = false,
-  max_rows: Size = 1,
+  shape: Shape = :line,
   is_printed: Bool = false,
 }
 
 pub fn field(label: Str, value: Str = "") -> Field { Field { label, initial: value, value } }
 
-// A field of several lines.
-pub fn long_field(label: Str, value: Str = "") -> Field {
-  Field { ..field(label, value), is_long: true, max_rows: long_field_rows }
-}
+// It's still one line, but can be read without scrolling.
+pub fn Field.wrapping(take self) -> Field { Field { ..self, shape: :wrapping_line } }
 
-// A field of one line, which wraps so that it can be read without scrolling.
-pub fn wrapping_field(label: Str, value: Str = "") -> Field {
-  Field { ..field(label, value), max_rows: long_field_rows }
-}
+pub fn Field.with_several_lines(take self) -> Field { Field { ..self, shape: :several_lines } }
 
 // The form isn't submitted while such a field has a control character, which a paste can bring.
 pub fn Field.printed(take self) -> Field { Field { ..self, is_printed: true } }
-
-const long_field_rows = 10
 
 pub type Form {
   title: Text,
@@ -93,7 +91,12 @@ pub fn Form.show(edit self) -> Outcome {
 
     ui.text(@problem, style: ui.theme().error)
     enter = if @fields.size > 1 { "next field, then {@action}" } else { @action }
-    new_line = if @fields.any(each => each.is_long) { "   Ctrl-J new line" } else { "" }
+    new_line = if @fields.any(each => each.shape is :several_lines) {
+      "   Ctrl-J new line"
+    } else {
+      ""
+    }
+
     ui.label("Enter {enter}{new_line}   Esc cancel", style: ui.theme().muted)
     if ui.is_pressed(:escape) and @try_to_leave() { outcome = :canceled }
     if ui.is_pressed(:char('c'), mods: :ctrl) and @try_to_leave() { outcome = :canceled }
@@ -106,14 +109,14 @@ pub fn Form.show(edit self) -> Outcome {
 fn Form.show_field(edit self, at: Size) -> Bool {
   var is_entered = false
   edit shown = @fields[at]
-  if shown.is_long {
+  if shown.shape is :several_lines {
     ui.label("{shown.label}:", style: ui.theme().muted)
-    return ui.text_input("field {at}", edit shown.value, max_rows: shown.max_rows)
+    return ui.text_input("field {at}", edit shown.value, max_rows: shown.shape.max_rows)
   }
 
   ui.row(gap: 1, () => {
     ui.label("{shown.label}:", style: ui.theme().muted, width: :fixed(22))
-    is_entered = ui.text_input("field {at}", edit shown.value, max_rows: shown.max_rows)
+    is_entered = ui.text_input("field {at}", edit shown.value, max_rows: shown.shape.max_rows)
   })
 
   // An input that wraps also takes line breaks, whether they're typed or pasted.

@@ -1,7 +1,7 @@
 // Each form that the program can open: what it asks, and what's done with the answers.
 import ./app { App, NotDone }
 import ./closures { ClosureId, Scope }
-import ./form { Field, Form, field, long_field, wrapping_field }
+import ./form { Field, Form, field }
 import ./names { NameId }
 import ./page
 import ./printable { if_visible }
@@ -92,12 +92,12 @@ pub fn add_passage(id: PaintingId) -> Prompt {
   advice = "Start another passage wherever the artist might choose differently."
   Prompt {
     purpose: :add_passage(id),
-    form: Form("New passage", [long_field("The artist's words")], advice),
+    form: Form("New passage", [field("The artist's words").with_several_lines()], advice),
   }
 }
 
 pub fn reword_passage(id: PaintingId, at: Size, words: Str) -> Prompt {
-  fields = [long_field("The artist's words", words)]
+  fields = [field("The artist's words", words).with_several_lines()]
   advice = "Consent is for exact words. If you change them, the artist has to be asked again."
   Prompt { purpose: :reword_passage(id, at), form: Form("Edit passage {at + 1}", fields, advice) }
 }
@@ -128,7 +128,7 @@ pub fn issue(id: PaintingId, kind: Kind, destination: Str, buyer: Str) -> Prompt
   var advice =
     "Say who will have it or where it will be, so that it can be found if it has to be replaced."
   if kind is :certificate {
-    fields.push(wrapping_field("Buyer", buyer).printed())
+    fields.push(field("Buyer", buyer).wrapping().printed())
     advice += "\n{what_is_printed}"
   } else {
     advice += " This doesn't go in the document."
