@@ -4,6 +4,21 @@ import extra/term_ui as ui
 import ./look
 import ./printable { has_control }
 
+// An answer is read by its field's name. No form has two fields with the same one.
+pub type FieldName =
+  | name
+  | community
+  | catalog_number
+  | title
+  | year
+  | medium
+  | size
+  | words
+  | destination
+  | buyer
+  | query
+  | signature
+
 table Shape     | max_rows: Size {
   line          | 1
   wrapping_line | 10
@@ -11,6 +26,7 @@ table Shape     | max_rows: Size {
 }
 
 pub type Field {
+  name: FieldName,
   label: Text,
   initial: Text,
   value: Text,
@@ -18,7 +34,9 @@ pub type Field {
   is_printed: Bool = false,
 }
 
-pub fn field(label: Str, value: Str = "") -> Field { Field { label, initial: value, value } }
+pub fn field(name: FieldName, label: Str, value: Str = "") -> Field {
+  Field { name, label, initial: value, value }
+}
 
 // It's still one line, but can be read without scrolling.
 pub fn Field.wrapping(take self) -> Field { Field { ..self, shape: :wrapping_line } }
@@ -33,7 +51,7 @@ pub type Form {
   advice: Text,
   // What Enter does in the last field.
   action: Text,
-  pub readonly fields: List<Field>,
+  fields: List<Field>,
   pub problem: Text = "",
   // What the fields held when the worker was warned that leaving would lose it.
   warned_about: List<Text>? = none,
@@ -50,10 +68,16 @@ pub fn Form.new(
   Form { title, advice, action, fields }
 }
 
-// Returns what's in the field at this position, without spaces around it.
-pub fn Form.answer(self, at: Size) -> Text { unicode.trim(@fields[at].value) }
+// Returns the field as it has been filled in.
+pub fn Form.field_named(self, name: FieldName) -> read Field {
+  @fields.first_where(each => each.name == name)
+    else panic("a form is asked only for its own fields")
+}
 
-pub fn Form.exact_answer(self, at: Size) -> Str { @fields[at].value }
+// Returns what's in the field, without spaces around it.
+pub fn Form.answer(self, name: FieldName) -> Text { unicode.trim(@exact_answer(name)) }
+
+pub fn Form.exact_answer(self, name: FieldName) -> Str { @field_named(name).value }
 
 // Typing can't be got back, so it takes two tries to leave it behind.
 fn Form.try_to_leave(edit self) -> Bool {

@@ -30,15 +30,20 @@ type Purpose =
 
 pub type Prompt { purpose: Purpose, form: Form }
 
+// The field for whoever answers for a change.
+fn signature(label: Str) -> Field { field(:signature, label) }
+
+fn stamp_from(state: App, filled: Form) -> Stamp { state.stamp(filled.answer(:signature)) }
+
 fn artist_fields(artist: Artist) -> List<Field> {
   [
-    field("Preferred name", artist.name).printed(),
-    field("Language or community", artist.community).printed(),
+    field(:name, "Preferred name", artist.name).printed(),
+    field(:community, "Language or community", artist.community).printed(),
   ]
 }
 
 fn artist_from(filled: Form) -> Artist {
-  Artist { name: filled.answer(0), community: filled.answer(1) }
+  Artist { name: filled.answer(:name), community: filled.answer(:community) }
 }
 
 pub fn add_artist() -> Prompt {
@@ -53,21 +58,21 @@ pub fn edit_artist(id: ArtistId, artist: Artist) -> Prompt {
 
 fn details_fields(details: Details) -> List<Field> {
   [
-    field("Catalog number", details.catalog_number).printed(),
-    field("Title", details.title).printed(),
-    field("Year", details.year).printed(),
-    field("Medium", details.medium).printed(),
-    field("Size", details.size).printed(),
+    field(:catalog_number, "Catalog number", details.catalog_number).printed(),
+    field(:title, "Title", details.title).printed(),
+    field(:year, "Year", details.year).printed(),
+    field(:medium, "Medium", details.medium).printed(),
+    field(:size, "Size", details.size).printed(),
   ]
 }
 
 fn details_from(filled: Form) -> Details {
   Details {
-    catalog_number: filled.answer(0),
-    title: filled.answer(1),
-    year: filled.answer(2),
-    medium: filled.answer(3),
-    size: filled.answer(4),
+    catalog_number: filled.answer(:catalog_number),
+    title: filled.answer(:title),
+    year: filled.answer(:year),
+    medium: filled.answer(:medium),
+    size: filled.answer(:size),
   }
 }
 
@@ -92,12 +97,12 @@ pub fn add_passage(id: PaintingId) -> Prompt {
   advice = "Start another passage wherever the artist might choose differently."
   Prompt {
     purpose: :add_passage(id),
-    form: Form("New passage", [field("The artist's words").with_several_lines()], advice),
+    form: Form("New passage", [field(:words, "The artist's words").with_several_lines()], advice),
   }
 }
 
 pub fn reword_passage(id: PaintingId, at: Size, words: Str) -> Prompt {
-  fields = [field("The artist's words", words).with_several_lines()]
+  fields = [field(:words, "The artist's words", words).with_several_lines()]
   advice = "Consent is for exact words. If you change them, the artist has to be asked again."
   Prompt { purpose: :reword_passage(id, at), form: Form("Edit passage {at + 1}", fields, advice) }
 }
@@ -106,7 +111,7 @@ pub fn decider(id: PaintingId, at: Size) -> Prompt {
   advice = "Write \"the artist\", or a family member's name and relationship. It's kept with each answer, and never goes in a document."
   Prompt {
     purpose: :decider(id, at),
-    form: Form("Who is deciding?", [field("Decided by")], advice),
+    form: Form("Who is deciding?", [signature("Decided by")], advice),
   }
 }
 
@@ -114,7 +119,7 @@ pub fn same_answers(id: PaintingId, source: PaintingId, first: Size) -> Prompt {
   advice = "They'll be recorded as new answers for this painting, with this name and today's date. A yes is skipped if its words are closed, or have been refused on this painting."
   Prompt {
     purpose: :same_answers(id, source, first),
-    form: Form("Give the same answers", [field("Decided by")], advice),
+    form: Form("Give the same answers", [signature("Decided by")], advice),
   }
 }
 
@@ -124,11 +129,11 @@ const what_is_printed = """
   """
 
 pub fn issue(id: PaintingId, kind: Kind, destination: Str, buyer: Str) -> Prompt {
-  var fields: List<Field> = [field("Going to", destination)]
+  var fields: List<Field> = [field(:destination, "Going to", destination)]
   var advice =
     "Say who will have it or where it will be, so that it can be found if it has to be replaced."
   if kind is :certificate {
-    fields.push(field("Buyer", buyer).wrapping().printed())
+    fields.push(field(:buyer, "Buyer", buyer).wrapping().printed())
     advice += "\n{what_is_printed}"
   } else {
     advice += " This doesn't go in the document."
@@ -140,22 +145,26 @@ pub fn issue(id: PaintingId, kind: Kind, destination: Str, buyer: Str) -> Prompt
 // A certificate's form as it was filled in, with one more field for whoever reviews its buyer.
 fn review_buyer(id: PaintingId, filled: Form, held: [Text]) -> Prompt {
   advice = "Change the buyer, or have it reviewed. Sign only if you've read all of this certificate, and it may go out with this buyer.\n{what_is_printed}"
-  var asking = Form("Write: Certificate", filled.fields[..2] + [field("Reviewed by")], advice)
+  var asking = Form(
+    "Write: Certificate",
+    [filled.field_named(:destination), filled.field_named(:buyer), signature("Reviewed by")],
+    advice,
+  )
   asking.problem = "Held for review. Withdrawn names in it: {held.join(", ")}"
-  Prompt { purpose: :issue(id, :certificate, filled.answer(1)), form: asking }
+  Prompt { purpose: :issue(id, :certificate, filled.answer(:buyer)), form: asking }
 }
 
 pub fn take_back(id: IssueId) -> Prompt {
   advice = "Go on only if it has been taken down, returned or destroyed. It will never be listed for replacement again."
   Prompt {
     purpose: :take_back(id),
-    form: Form("Document {id.number()} has been taken back", [field("Confirmed by")], advice),
+    form: Form("Document {id.number()} has been taken back", [signature("Confirmed by")], advice),
   }
 }
 
 pub fn replace_name(id: ArtistId, artist: Artist) -> Prompt {
   advice = "The old name will be watched for in every document, and so will each word of it that the new name doesn't keep."
-  fields = [field("Name to use now").printed(), field("Asked for by")]
+  fields = [field(:name, "Name to use now").printed(), signature("Asked for by")]
   Prompt {
     purpose: :replace_name(id),
     form: Form("Withdraw the name {artist.name}", fields, advice),
@@ -164,7 +173,7 @@ pub fn replace_name(id: ArtistId, artist: Artist) -> Prompt {
 
 pub fn withdraw_name() -> Prompt {
   advice = "This name, and each word of it, will be watched for in every document. Leave out any word that may still be used, such as a skin name."
-  fields = [field("Name to withdraw"), field("Asked for by")]
+  fields = [field(:name, "Name to withdraw"), signature("Asked for by")]
   Prompt { purpose: :withdraw_name, form: Form("Withdraw a name", fields, advice) }
 }
 
@@ -172,7 +181,7 @@ pub fn restore_name(id: NameId, name: Str) -> Prompt {
   advice = "Just this line is restored. Any others that came from the same name stay withdrawn."
   Prompt {
     purpose: :restore_name(id),
-    form: Form("Restore {name}", [field("Asked for by")], advice),
+    form: Form("Restore {name}", [signature("Asked for by")], advice),
   }
 }
 
@@ -180,7 +189,7 @@ pub fn review(id: PaintingId, kind: Kind, buyer: Str, held: [Text]) -> Prompt {
   advice = "Sign only if you've read all of this document, and it may go out as it is, with: {held.join(", ")}. If it may not, press Esc, and change its words or its consent."
   Prompt {
     purpose: :review(id, kind, buyer),
-    form: Form("Review: {kind.title}", [field("Reviewed by")], advice),
+    form: Form("Review: {kind.title}", [signature("Reviewed by")], advice),
   }
 }
 
@@ -188,22 +197,25 @@ pub fn close(artist: ArtistId, scope: Scope, kinds: [Kind], effect: Str) -> Prom
   what = if scope is :all_words { "all of their words" } else { "these words" }
   Prompt {
     purpose: :close(artist, scope, kinds),
-    form: Form("Close {what}", [field("Closed by")], "For: {story.titles(kinds)}\n{effect}"),
+    form: Form("Close {what}", [signature("Closed by")], "For: {story.titles(kinds)}\n{effect}"),
   }
 }
 
 pub fn reopen(id: ClosureId, effect: Str) -> Prompt {
   advice = "{effect} The recorded answers will count again, unless another closure covers them."
-  Prompt { purpose: :reopen(id), form: Form("Reopen this closure", [field("Reopened by")], advice) }
+  Prompt {
+    purpose: :reopen(id),
+    form: Form("Reopen this closure", [signature("Reopened by")], advice),
+  }
 }
 
 pub fn end_hold() -> Prompt {
   advice = "Sign only if every change that this register lacked has been entered again: each no, closure, name, reassignment and document taken back. Its documents will then go out again."
-  Prompt { purpose: :end_hold, form: Form("End the hold", [field("Confirmed by")], advice) }
+  Prompt { purpose: :end_hold, form: Form("End the hold", [signature("Confirmed by")], advice) }
 }
 
 pub fn find() -> Prompt {
-  Prompt { purpose: :find, form: Form("Find", [field("Look for")], action: "find") }
+  Prompt { purpose: :find, form: Form("Find", [field(:query, "Look for")], action: "find") }
 }
 
 fn report_withdrawn(edit state: App, parts: [Text]) {
@@ -223,7 +235,7 @@ fn submit_issue(
   kind: Kind,
   buyer_to_review: Text?,
 ) {
-  buyer = if kind is :certificate { if_visible(filled.answer(1)) } else { "" }
+  buyer = if kind is :certificate { if_visible(filled.answer(:buyer)) } else { "" }
 
   // The form doesn't open for a document that's held, so these can only be in the buyer.
   held = names_holding(state.survey.records, painting, kind, buyer)
@@ -237,10 +249,10 @@ fn submit_issue(
   today = state.today()
   id = state.change(records => {
     if not held.is_empty() {
-      records.review(painting, kind, Stamp { by: filled.answer(2), on: today }, buyer)
+      records.review(painting, kind, Stamp { by: filled.answer(:signature), on: today }, buyer)
     }
 
-    records.issue(painting, kind, filled.answer(0), today, buyer)
+    records.issue(painting, kind, filled.answer(:destination), today, buyer)
   })
 
   name = page.file_name(id, state.survey.records.issued(id))
@@ -268,21 +280,21 @@ fn submit(edit state: App, prompt: Prompt) {
     }
     :edit_painting(id) => state.change(records => records.update_details(id, details_from(filled)))
     :add_passage(id) => {
-      at = state.change(records => records.add_passage(id, filled.exact_answer(0)))
+      at = state.change(records => records.add_passage(id, filled.exact_answer(:words)))
       state.passage_row = at
     }
     :reword_passage(id, at) => {
-      state.change(records => records.reword_passage(id, at, filled.exact_answer(0)))
+      state.change(records => records.reword_passage(id, at, filled.exact_answer(:words)))
     }
     :decider(id, at) => {
-      if filled.answer(0).is_empty() { fail NotDone { message: Refusal.no_name.message } }
-      state.decider = filled.answer(0)
+      if filled.answer(:signature).is_empty() { fail NotDone { message: Refusal.no_name.message } }
+      state.decider = filled.answer(:signature)
 
       // Somebody who takes over partway through is asked the question that was on the screen.
       if state.screen is not :consent(_, _, _) { state.open_consent(id, at) }
     }
     :same_answers(id, source, first) => {
-      stamp = state.stamp(filled.answer(0))
+      stamp = stamp_from(state, filled)
 
       // allow(slow-guard): it compares two stories, once.
       skipped = state.change(records => records.repeat_answers(id, source, first, stamp))
@@ -291,43 +303,43 @@ fn submit(edit state: App, prompt: Prompt) {
     }
     :issue(id, kind, buyer_to_review) => submit_issue(edit state, filled, id, kind, buyer_to_review)
     :take_back(id) => {
-      stamp = state.stamp(filled.answer(0))
+      stamp = stamp_from(state, filled)
       state.change(records => records.take_back(id, stamp))
     }
     :replace_name(id) => {
-      stamp = state.stamp(filled.answer(1))
-      parts = state.change(records => records.replace_name(id, filled.answer(0), stamp))
+      stamp = stamp_from(state, filled)
+      parts = state.change(records => records.replace_name(id, filled.answer(:name), stamp))
       report_withdrawn(edit state, parts)
     }
     :withdraw_name => {
-      stamp = state.stamp(filled.answer(1))
-      parts = state.change(records => records.withdraw_name(filled.answer(0), stamp))
+      stamp = stamp_from(state, filled)
+      parts = state.change(records => records.withdraw_name(filled.answer(:name), stamp))
       report_withdrawn(edit state, parts)
     }
     :restore_name(id) => {
-      stamp = state.stamp(filled.answer(0))
+      stamp = stamp_from(state, filled)
       state.change(records => records.restore_name(id, stamp))
     }
     :review(id, kind, buyer) => {
-      stamp = state.stamp(filled.answer(0))
+      stamp = stamp_from(state, filled)
       state.change(records => records.review(id, kind, stamp, buyer))
     }
     :close(artist, scope, kinds) => {
-      stamp = state.stamp(filled.answer(0))
+      stamp = stamp_from(state, filled)
       state.change(records => records.close(artist, scope, kinds, stamp))
       state.screen = :words(artist)
       state.notice = "Closed for: {story.titles(kinds)}."
     }
     :reopen(id) => {
-      stamp = state.stamp(filled.answer(0))
+      stamp = stamp_from(state, filled)
       state.change(records => records.reopen(id, stamp))
       state.screen = :closures(state.survey.records.closure(id).artist)
     }
     :end_hold => {
-      stamp = state.stamp(filled.answer(0))
+      stamp = stamp_from(state, filled)
       state.change(records => records.end_hold(stamp))
     }
-    :find => state.set_query(filled.answer(0))
+    :find => state.set_query(filled.answer(:query))
   }
 }
 
