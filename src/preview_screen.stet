@@ -20,13 +20,13 @@ pub fn show(edit state: App, id: PaintingId, replacing: IssueId?) {
   (destination, buyer) = carried_over(records, replacing, kind)
   shown = records.wording(id, kind, buyer)
   watched = records.watchlist()
-  held = records.unreviewed(id, shown, watched).map(name => records.withdrawal(name).name)
+  held = records.names_holding(id, shown, watched)
   ui.scroll(kind.name, () => show_wording(shown, watched))
   ui.separator()
   ui.text(left_out(records, id, kind), style: look.muted)
 
   if not held.is_empty() {
-    ui.text("Held for review. Withdrawn names in it: {held.join(", ")}", style: look.bad)
+    ui.text(prompts.held_warning(held), style: look.bad)
     if ui.is_pressed(:char('r'), help: "review") {
       state.prompt = prompts.review(id, kind, buyer, held)
     }

@@ -5,7 +5,7 @@ import ./form { Field, Form, field }
 import ./names { NameId }
 import ./page
 import ./printable { if_visible }
-import ./register { Artist, ArtistId, Details, IssueId, PaintingId, Refusal, Register }
+import ./register { Artist, ArtistId, Details, IssueId, PaintingId, Refusal }
 import ./story { Kind, Stamp }
 
 type Purpose =
@@ -17,7 +17,8 @@ type Purpose =
   | reword_passage(PaintingId, Size)
   | decider(PaintingId, Size)
   | same_answers(PaintingId, source: PaintingId, first: Size)
-  | issue(PaintingId, Kind, buyer_to_review: Text?)
+  | issue(PaintingId, Kind)
+  | review_buyer(PaintingId, listed: Text)
   | take_back(IssueId)
   | replace_name(ArtistId)
   | withdraw_name
@@ -139,19 +140,56 @@ pub fn issue(id: PaintingId, kind: Kind, destination: Str, buyer: Str) -> Prompt
     advice += " This doesn't go in the document."
   }
 
-  Prompt { purpose: :issue(id, kind, none), form: Form("Write: {kind.title}", fields, advice) }
+  Prompt { purpose: :issue(id, kind), form: Form("Write: {kind.title}", fields, advice) }
+}
+
+fn buyer_from(filled: Form) -> Text { if_visible(filled.answer(:buyer)) }
+
+fn submit_issue(edit state: App, filled: Form, id: PaintingId, kind: Kind) {
+  buyer = if kind is :certificate { buyer_from(filled) } else { "" }
+
+  // The form doesn't open for a document that's held, so these can only be in the buyer.
+  records = state.survey.records
+  held = records.names_holding(id, records.wording(id, kind, buyer), records.watchlist())
+  if not held.is_empty() {
+    state.prompt = review_buyer(id, filled, held)
+    return
+  }
+
+  (destination, today) = (filled.answer(:destination), state.today())
+  issued = state.change(changed => changed.issue(id, kind, destination, today, buyer))
+  report_written(edit state, issued)
+}
+
+fn report_written(edit state: App, id: IssueId) {
+  name = page.file_name(id, state.survey.records.issued(id))
+  state.notice = if state.folder_problem.is_empty() {
+    "Wrote documents/{name}"
+  } else {
+    "Document {id.number()} is on record. Its file will be written when that's mended."
+  }
 }
 
 // A certificate's form as it was filled in, with one more field for whoever reviews its buyer.
 fn review_buyer(id: PaintingId, filled: Form, held: [Text]) -> Prompt {
   advice = "Change the buyer, or have it reviewed. Sign only if you've read all of this certificate, and it may go out with this buyer.\n{what_is_printed}"
-  var asking = Form(
-    "Write: Certificate",
-    [filled.field_named(:destination), filled.field_named(:buyer), signature("Reviewed by")],
-    advice,
-  )
-  asking.problem = "Held for review. Withdrawn names in it: {held.join(", ")}"
-  Prompt { purpose: :issue(id, :certificate, filled.answer(:buyer)), form: asking }
+  fields = [filled.field_named(:destination), filled.field_named(:buyer), signature("Reviewed by")]
+  var asking = Form("Write: Certificate", fields, advice)
+  asking.problem = held_warning(held)
+  Prompt { purpose: :review_buyer(id, buyer_from(filled)), form: asking }
+}
+
+fn submit_review_buyer(edit state: App, filled: Form, id: PaintingId, listed: Str) {
+  // A signature counts only for the buyer whose withdrawn names the form has listed.
+  if buyer_from(filled) != listed { return submit_issue(edit state, filled, id, :certificate) }
+
+  stamp = stamp_from(state, filled)
+  issued = state.change(records => {
+    records.review(id, :certificate, stamp, listed)
+    records.issue(id, :certificate, filled.answer(:destination), stamp.on, listed)
+  })
+
+  report_written(edit state, issued)
 }
 
 pub fn take_back(id: IssueId) -> Prompt {
@@ -183,6 +221,10 @@ pub fn restore_name(id: NameId, name: Str) -> Prompt {
     purpose: :restore_name(id),
     form: Form("Restore {name}", [signature("Asked for by")], advice),
   }
+}
+
+pub fn held_warning(held: [Text]) -> Text {
+  "Held for review. Withdrawn names in it: {held.join(", ")}"
 }
 
 pub fn review(id: PaintingId, kind: Kind, buyer: Str, held: [Text]) -> Prompt {
@@ -223,46 +265,6 @@ fn report_withdrawn(edit state: App, parts: [Text]) {
   state.name_row = 0
 }
 
-fn names_holding(records: Register, id: PaintingId, kind: Kind, buyer: Str) -> List<Text> {
-  held = records.unreviewed(id, records.wording(id, kind, buyer), records.watchlist())
-  held.map(name => records.withdrawal(name).name)
-}
-
-fn submit_issue(
-  edit state: App,
-  filled: Form,
-  painting: PaintingId,
-  kind: Kind,
-  buyer_to_review: Text?,
-) {
-  buyer = if kind is :certificate { if_visible(filled.answer(:buyer)) } else { "" }
-
-  // The form doesn't open for a document that's held, so these can only be in the buyer.
-  held = names_holding(state.survey.records, painting, kind, buyer)
-
-  // A signature counts only for the buyer whose withdrawn names the form has listed.
-  if not held.is_empty() and buyer_to_review != buyer {
-    state.prompt = review_buyer(painting, filled, held)
-    return
-  }
-
-  today = state.today()
-  id = state.change(records => {
-    if not held.is_empty() {
-      records.review(painting, kind, Stamp { by: filled.answer(:signature), on: today }, buyer)
-    }
-
-    records.issue(painting, kind, filled.answer(:destination), today, buyer)
-  })
-
-  name = page.file_name(id, state.survey.records.issued(id))
-  state.notice = if state.folder_problem.is_empty() {
-    "Wrote documents/{name}"
-  } else {
-    "Document {id.number()} is on record. Its file will be written when that's mended."
-  }
-}
-
 fn submit(edit state: App, prompt: Prompt) {
   filled = prompt.form
   match prompt.purpose {
@@ -301,7 +303,8 @@ fn submit(edit state: App, prompt: Prompt) {
       state.screen = :story(id)
       state.notice = "Gave the same answers, with {skipped.with_noun("yes", "yeses")} skipped."
     }
-    :issue(id, kind, buyer_to_review) => submit_issue(edit state, filled, id, kind, buyer_to_review)
+    :issue(id, kind) => submit_issue(edit state, filled, id, kind)
+    :review_buyer(id, listed) => submit_review_buyer(edit state, filled, id, listed)
     :take_back(id) => {
       stamp = stamp_from(state, filled)
       state.change(records => records.take_back(id, stamp))

@@ -115,6 +115,18 @@ pub fn Register.unreviewed(
   })
 }
 
+// Like `unreviewed`, with the names as they were typed.
+pub fn Register.names_holding(
+  self,
+  id: PaintingId,
+  wording: Wording,
+  watched: Watchlist,
+) -> List<Text> {
+  proved require watched.withdrawals == @withdrawals
+
+  @unreviewed(id, wording, watched).map(name => @withdrawal(name).name)
+}
+
 // Lets this document go out as it reads now.
 pub fn Register.review(edit self, id: PaintingId, kind: Kind, take stamp: Stamp, buyer: Str = "") {
   claim fails == is_blank(stamp.by)
