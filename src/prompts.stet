@@ -1,4 +1,5 @@
-// Each form that the program can open: what it asks, and what's done with the answers.
+// Each form that the program can open: what it asks, and then its `submit_` function, which acts
+// on the answers.
 import ./app { App, NotDone }
 import ./closures { ClosureId, Scope }
 import ./form { Field, Form, field }
@@ -51,10 +52,20 @@ pub fn add_artist() -> Prompt {
   Prompt { purpose: :add_artist, form: Form("New artist", artist_fields(Artist { name: "" })) }
 }
 
+fn submit_add_artist(edit state: App, filled: Form) {
+  id = state.change(records => records.add_artist(artist_from(filled)))
+  state.set_query("")
+  state.artist_row = Int(id)
+}
+
 pub fn edit_artist(id: ArtistId, artist: Artist) -> Prompt {
   advice =
     "This doesn't withdraw the old name. If it mustn't be used any more, press Esc and then w."
   Prompt { purpose: :edit_artist(id), form: Form("Edit the artist", artist_fields(artist), advice) }
+}
+
+fn submit_edit_artist(edit state: App, filled: Form, id: ArtistId) {
+  state.change(records => records.update_artist(id, artist_from(filled)))
 }
 
 fn details_fields(details: Details) -> List<Field> {
@@ -87,11 +98,22 @@ pub fn add_painting(id: ArtistId, artist: Artist) -> Prompt {
   }
 }
 
+fn submit_add_painting(edit state: App, filled: Form, artist: ArtistId) {
+  id = state.change(records => records.add_painting(artist, details_from(filled)))
+  state.open_tab(:paintings)
+  state.painting_row = 0
+  state.open_painting(id)
+}
+
 pub fn edit_painting(id: PaintingId, details: Details) -> Prompt {
   Prompt {
     purpose: :edit_painting(id),
     form: Form("Edit the details", details_fields(details), details_advice),
   }
+}
+
+fn submit_edit_painting(edit state: App, filled: Form, id: PaintingId) {
+  state.change(records => records.update_details(id, details_from(filled)))
 }
 
 pub fn add_passage(id: PaintingId) -> Prompt {
@@ -102,10 +124,19 @@ pub fn add_passage(id: PaintingId) -> Prompt {
   }
 }
 
+fn submit_add_passage(edit state: App, filled: Form, id: PaintingId) {
+  at = state.change(records => records.add_passage(id, filled.exact_answer(:words)))
+  state.passage_row = at
+}
+
 pub fn reword_passage(id: PaintingId, at: Size, words: Str) -> Prompt {
   fields = [field(:words, "The artist's words", words).with_several_lines()]
   advice = "Consent is for exact words. If you change them, the artist has to be asked again."
   Prompt { purpose: :reword_passage(id, at), form: Form("Edit passage {at + 1}", fields, advice) }
+}
+
+fn submit_reword_passage(edit state: App, filled: Form, id: PaintingId, at: Size) {
+  state.change(records => records.reword_passage(id, at, filled.exact_answer(:words)))
 }
 
 pub fn decider(id: PaintingId, at: Size) -> Prompt {
@@ -116,12 +147,36 @@ pub fn decider(id: PaintingId, at: Size) -> Prompt {
   }
 }
 
+fn submit_decider(edit state: App, filled: Form, id: PaintingId, at: Size) {
+  name = filled.answer(:signature)
+  if name.is_empty() { fail NotDone { message: Refusal.no_name.message } }
+  state.decider = name
+
+  // Somebody who takes over partway through is asked the question that was on the screen.
+  if state.screen is not :consent(_, _, _) { state.open_consent(id, at) }
+}
+
 pub fn same_answers(id: PaintingId, source: PaintingId, first: Size) -> Prompt {
   advice = "They'll be recorded as new answers for this painting, with this name and today's date. A yes is skipped if its words are closed, or have been refused on this painting."
   Prompt {
     purpose: :same_answers(id, source, first),
     form: Form("Give the same answers", [signature("Decided by")], advice),
   }
+}
+
+fn submit_same_answers(
+  edit state: App,
+  filled: Form,
+  id: PaintingId,
+  source: PaintingId,
+  first: Size,
+) {
+  stamp = stamp_from(state, filled)
+
+  // allow(slow-guard): it compares two stories, once.
+  skipped = state.change(records => records.repeat_answers(id, source, first, stamp))
+  state.screen = :story(id)
+  state.notice = "Gave the same answers, with {skipped.with_noun("yes", "yeses")} skipped."
 }
 
 const what_is_printed = """
@@ -200,6 +255,11 @@ pub fn take_back(id: IssueId) -> Prompt {
   }
 }
 
+fn submit_take_back(edit state: App, filled: Form, id: IssueId) {
+  stamp = stamp_from(state, filled)
+  state.change(records => records.take_back(id, stamp))
+}
+
 pub fn replace_name(id: ArtistId, artist: Artist) -> Prompt {
   advice = "The old name will be watched for in every document, and so will each word of it that the new name doesn't keep."
   fields = [field(:name, "Name to use now").printed(), signature("Asked for by")]
@@ -209,10 +269,27 @@ pub fn replace_name(id: ArtistId, artist: Artist) -> Prompt {
   }
 }
 
+fn submit_replace_name(edit state: App, filled: Form, id: ArtistId) {
+  stamp = stamp_from(state, filled)
+  parts = state.change(records => records.replace_name(id, filled.answer(:name), stamp))
+  report_withdrawn(edit state, parts)
+}
+
 pub fn withdraw_name() -> Prompt {
   advice = "This name, and each word of it, will be watched for in every document. Leave out any word that may still be used, such as a skin name."
   fields = [field(:name, "Name to withdraw"), signature("Asked for by")]
   Prompt { purpose: :withdraw_name, form: Form("Withdraw a name", fields, advice) }
+}
+
+fn submit_withdraw_name(edit state: App, filled: Form) {
+  stamp = stamp_from(state, filled)
+  parts = state.change(records => records.withdraw_name(filled.answer(:name), stamp))
+  report_withdrawn(edit state, parts)
+}
+
+fn report_withdrawn(edit state: App, parts: [Text]) {
+  state.notice = "Now watching for: {parts.join(", ")}."
+  state.name_row = 0
 }
 
 pub fn restore_name(id: NameId, name: Str) -> Prompt {
@@ -221,6 +298,11 @@ pub fn restore_name(id: NameId, name: Str) -> Prompt {
     purpose: :restore_name(id),
     form: Form("Restore {name}", [signature("Asked for by")], advice),
   }
+}
+
+fn submit_restore_name(edit state: App, filled: Form, id: NameId) {
+  stamp = stamp_from(state, filled)
+  state.change(records => records.restore_name(id, stamp))
 }
 
 pub fn held_warning(held: [Text]) -> Text {
@@ -235,12 +317,24 @@ pub fn review(id: PaintingId, kind: Kind, buyer: Str, held: [Text]) -> Prompt {
   }
 }
 
+fn submit_review(edit state: App, filled: Form, id: PaintingId, kind: Kind, buyer: Str) {
+  stamp = stamp_from(state, filled)
+  state.change(records => records.review(id, kind, stamp, buyer))
+}
+
 pub fn close(artist: ArtistId, scope: Scope, kinds: [Kind], effect: Str) -> Prompt {
   what = if scope is :all_words { "all of their words" } else { "these words" }
   Prompt {
     purpose: :close(artist, scope, kinds),
     form: Form("Close {what}", [signature("Closed by")], "For: {story.titles(kinds)}\n{effect}"),
   }
+}
+
+fn submit_close(edit state: App, filled: Form, artist: ArtistId, scope: Scope, kinds: [Kind]) {
+  stamp = stamp_from(state, filled)
+  state.change(records => records.close(artist, scope, kinds, stamp))
+  state.screen = :words(artist)
+  state.notice = "Closed for: {story.titles(kinds)}."
 }
 
 pub fn reopen(id: ClosureId, effect: Str) -> Prompt {
@@ -251,98 +345,50 @@ pub fn reopen(id: ClosureId, effect: Str) -> Prompt {
   }
 }
 
+fn submit_reopen(edit state: App, filled: Form, id: ClosureId) {
+  stamp = stamp_from(state, filled)
+  state.change(records => records.reopen(id, stamp))
+  state.screen = :closures(state.survey.records.closure(id).artist)
+}
+
 pub fn end_hold() -> Prompt {
   advice = "Sign only if every change that this register lacked has been entered again: each no, closure, name, reassignment and document taken back. Its documents will then go out again."
   Prompt { purpose: :end_hold, form: Form("End the hold", [signature("Confirmed by")], advice) }
+}
+
+fn submit_end_hold(edit state: App, filled: Form) {
+  stamp = stamp_from(state, filled)
+  state.change(records => records.end_hold(stamp))
 }
 
 pub fn find() -> Prompt {
   Prompt { purpose: :find, form: Form("Find", [field(:query, "Look for")], action: "find") }
 }
 
-fn report_withdrawn(edit state: App, parts: [Text]) {
-  state.notice = "Now watching for: {parts.join(", ")}."
-  state.name_row = 0
-}
+fn submit_find(edit state: App, filled: Form) { state.set_query(filled.answer(:query)) }
 
 fn submit(edit state: App, prompt: Prompt) {
   filled = prompt.form
   match prompt.purpose {
-    :add_artist => {
-      id = state.change(records => records.add_artist(artist_from(filled)))
-      state.set_query("")
-      state.artist_row = Int(id)
-    }
-    :edit_artist(id) => state.change(records => records.update_artist(id, artist_from(filled)))
-    :add_painting(artist) => {
-      id = state.change(records => records.add_painting(artist, details_from(filled)))
-      state.open_tab(:paintings)
-      state.painting_row = 0
-      state.open_painting(id)
-    }
-    :edit_painting(id) => state.change(records => records.update_details(id, details_from(filled)))
-    :add_passage(id) => {
-      at = state.change(records => records.add_passage(id, filled.exact_answer(:words)))
-      state.passage_row = at
-    }
-    :reword_passage(id, at) => {
-      state.change(records => records.reword_passage(id, at, filled.exact_answer(:words)))
-    }
-    :decider(id, at) => {
-      if filled.answer(:signature).is_empty() { fail NotDone { message: Refusal.no_name.message } }
-      state.decider = filled.answer(:signature)
-
-      // Somebody who takes over partway through is asked the question that was on the screen.
-      if state.screen is not :consent(_, _, _) { state.open_consent(id, at) }
-    }
-    :same_answers(id, source, first) => {
-      stamp = stamp_from(state, filled)
-
-      // allow(slow-guard): it compares two stories, once.
-      skipped = state.change(records => records.repeat_answers(id, source, first, stamp))
-      state.screen = :story(id)
-      state.notice = "Gave the same answers, with {skipped.with_noun("yes", "yeses")} skipped."
-    }
+    :add_artist => submit_add_artist(edit state, filled)
+    :edit_artist(id) => submit_edit_artist(edit state, filled, id)
+    :add_painting(artist) => submit_add_painting(edit state, filled, artist)
+    :edit_painting(id) => submit_edit_painting(edit state, filled, id)
+    :add_passage(id) => submit_add_passage(edit state, filled, id)
+    :reword_passage(id, at) => submit_reword_passage(edit state, filled, id, at)
+    :decider(id, at) => submit_decider(edit state, filled, id, at)
+    :same_answers(id, source, first) => submit_same_answers(edit state, filled, id, source, first)
     :issue(id, kind) => submit_issue(edit state, filled, id, kind)
     :review_buyer(id, listed) => submit_review_buyer(edit state, filled, id, listed)
-    :take_back(id) => {
-      stamp = stamp_from(state, filled)
-      state.change(records => records.take_back(id, stamp))
-    }
-    :replace_name(id) => {
-      stamp = stamp_from(state, filled)
-      parts = state.change(records => records.replace_name(id, filled.answer(:name), stamp))
-      report_withdrawn(edit state, parts)
-    }
-    :withdraw_name => {
-      stamp = stamp_from(state, filled)
-      parts = state.change(records => records.withdraw_name(filled.answer(:name), stamp))
-      report_withdrawn(edit state, parts)
-    }
-    :restore_name(id) => {
-      stamp = stamp_from(state, filled)
-      state.change(records => records.restore_name(id, stamp))
-    }
-    :review(id, kind, buyer) => {
-      stamp = stamp_from(state, filled)
-      state.change(records => records.review(id, kind, stamp, buyer))
-    }
-    :close(artist, scope, kinds) => {
-      stamp = stamp_from(state, filled)
-      state.change(records => records.close(artist, scope, kinds, stamp))
-      state.screen = :words(artist)
-      state.notice = "Closed for: {story.titles(kinds)}."
-    }
-    :reopen(id) => {
-      stamp = stamp_from(state, filled)
-      state.change(records => records.reopen(id, stamp))
-      state.screen = :closures(state.survey.records.closure(id).artist)
-    }
-    :end_hold => {
-      stamp = stamp_from(state, filled)
-      state.change(records => records.end_hold(stamp))
-    }
-    :find => state.set_query(filled.answer(:query))
+    :take_back(id) => submit_take_back(edit state, filled, id)
+    :replace_name(id) => submit_replace_name(edit state, filled, id)
+    :withdraw_name => submit_withdraw_name(edit state, filled)
+    :restore_name(id) => submit_restore_name(edit state, filled, id)
+    :review(id, kind, buyer) => submit_review(edit state, filled, id, kind, buyer)
+    :close(artist, scope, kinds) => submit_close(edit state, filled, artist, scope, kinds)
+    :reopen(id) => submit_reopen(edit state, filled, id)
+    :end_hold => submit_end_hold(edit state, filled)
+    :find => submit_find(edit state, filled)
   }
 }
 
