@@ -5,6 +5,7 @@ import zone { Zone }
 import ./closures { ClosureId, Scope }
 import ./prompts { Prompt }
 import ./register { ArtistId, IssueId, PaintingId, Refusal, Register, keeps_issues }
+import ./reuse { Reused }
 import ./store { Store, Swapped }
 import ./story { Kind, Stamp }
 import ./survey { Reach, Survey }
@@ -28,7 +29,7 @@ pub type Screen =
   | preview(PaintingId, replacing: IssueId?)
   | reassign(PaintingId)
   | reuse(PaintingId)
-  | same_answers(PaintingId, source: PaintingId, first: Size, elsewhere: List<List<PaintingId>>)
+  | same_answers(Reused, elsewhere: List<List<PaintingId>>)
   | words(ArtistId)
   | entry(ArtistId, Text)
   | closing(ArtistId, Scope, Reach)

@@ -7,6 +7,7 @@ import ./names { NameId }
 import ./page
 import ./printable { if_visible }
 import ./register { Artist, ArtistId, Details, IssueId, PaintingId, Refusal }
+import ./reuse { Reused }
 import ./story { Kind, Stamp }
 
 type Purpose =
@@ -17,7 +18,7 @@ type Purpose =
   | add_passage(PaintingId)
   | reword_passage(PaintingId, Size)
   | decider(PaintingId, Size)
-  | same_answers(PaintingId, source: PaintingId, first: Size)
+  | same_answers(Reused)
   | issue(PaintingId, Kind)
   | review_buyer(PaintingId, listed: Text)
   | take_back(IssueId)
@@ -156,26 +157,20 @@ fn submit_decider(edit state: App, filled: Form, id: PaintingId, at: Size) {
   if state.screen is not :consent(_, _, _) { state.open_consent(id, at) }
 }
 
-pub fn same_answers(id: PaintingId, source: PaintingId, first: Size) -> Prompt {
+pub fn same_answers(reused: Reused) -> Prompt {
   advice = "They'll be recorded as new answers for this painting, with this name and today's date. A yes is skipped if its words are closed, or have been refused on this painting."
   Prompt {
-    purpose: :same_answers(id, source, first),
+    purpose: :same_answers(reused),
     form: Form("Give the same answers", [signature("Decided by")], advice),
   }
 }
 
-fn submit_same_answers(
-  edit state: App,
-  filled: Form,
-  id: PaintingId,
-  source: PaintingId,
-  first: Size,
-) {
+fn submit_same_answers(edit state: App, filled: Form, reused: Reused) {
   stamp = stamp_from(state, filled)
 
   // allow(slow-guard): it compares two stories, once.
-  skipped = state.change(records => records.repeat_answers(id, source, first, stamp))
-  state.screen = :story(id)
+  skipped = state.change(records => records.repeat_answers(reused, stamp))
+  state.screen = :story(reused.painting)
   state.notice = "Gave the same answers, with {skipped.with_noun("yes", "yeses")} skipped."
 }
 
@@ -377,7 +372,7 @@ fn submit(edit state: App, prompt: Prompt) {
     :add_passage(id) => submit_add_passage(edit state, filled, id)
     :reword_passage(id, at) => submit_reword_passage(edit state, filled, id, at)
     :decider(id, at) => submit_decider(edit state, filled, id, at)
-    :same_answers(id, source, first) => submit_same_answers(edit state, filled, id, source, first)
+    :same_answers(reused) => submit_same_answers(edit state, filled, reused)
     :issue(id, kind) => submit_issue(edit state, filled, id, kind)
     :review_buyer(id, listed) => submit_review_buyer(edit state, filled, id, listed)
     :take_back(id) => submit_take_back(edit state, filled, id)

@@ -8,7 +8,7 @@ import unicode
 import ./closures { Closure, ClosureId, Scope, first_covering, is_closed, left_open }
 import ./names { NameId, Watchlist, Withdrawal, is_found }
 import ./printable { has_control }
-import ./reuse
+import ./reuse { Reused }
 import ./story { Decision, Kind, No, Passage, Stamp, gives_no_consent, has_consent, is_answered }
 import ./wording { Wording, approved_words }
 

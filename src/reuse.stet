@@ -1,4 +1,5 @@
 // Carrying a story from one of an artist's paintings to another.
+import ./register { PaintingId }
 import ./story { Decision, Kind, Passage, Stamp, gives_no_consent, has_consent }
 
 // Returns the source's passages that reusing it adds to a story which has the `existing` ones.
@@ -8,11 +9,15 @@ pub fn to_add(source: [Passage], existing: [Passage]) -> List<Passage> {
   source.filter(passage => not existing.any(had => had.words == passage.words))
 }
 
-// Whether the story's passages from `first` on are as reusing the source leaves them.
-pub fn is_reused(passages: [Passage], first: Size, source: [Passage]) -> Bool {
-  first <= passages.size
-    and passages[first..]
-      == to_add(source, passages[..first]).map(original => Passage.new(original.words))
+// The passages that have just been added to a painting's story. The `originals` are as the source
+// has them, with its answers, and their copies begin at position `first`.
+pub data Reused { painting: PaintingId, source: PaintingId, first: Size, originals: List<Passage> }
+
+// Whether the painting's story and the source's are still as reusing left them.
+pub fn Reused.fits(self, passages: [Passage], source: [Passage]) -> Bool {
+  @first <= passages.size
+    and @originals == to_add(source, passages[..@first])
+    and passages[@first..] == @originals.map(original => Passage.new(original.words))
 }
 
 // Every passage keeps its words and its answers, and any new answer has this name and date.

@@ -95,7 +95,7 @@ test "the same answers match a plain model" (
   records.close(daisy.id, :words(closed.0.text), [closed.1], stamp)
   had = lines_of(records.painting(id).story)
   expected = model(had, gone, lines_of(records.painting(source).story), closed)
-  records.reuse_story(id, source)
-  skipped = records.repeat_answers(id, source, had.size, stamp)
+  reused = records.reuse_story(id, source)
+  skipped = records.repeat_answers(reused, stamp)
   expect (lines_of(records.painting(id).story), skipped) == expected
 }

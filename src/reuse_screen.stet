@@ -6,7 +6,7 @@ import ./find
 import ./look
 import ./prompts
 import ./register { Painting, PaintingId, Register }
-import ./reuse
+import ./reuse { Reused }
 import ./story { Kind, Passage, others_reached }
 
 const columns = [
@@ -63,55 +63,47 @@ fn show_cell(painting: Painting, column: Size) {
 }
 
 fn add_passages(edit state: App, id: PaintingId, source: PaintingId) {
-  first = state.survey.records.painting(id).story.size
-  if not state.try_change(records => records.reuse_story(id, source)) { return }
+  reused = state.change(records => records.reuse_story(id, source)) catch not_done {
+    state.notice = not_done.message
+    return
+  }
 
   state.restore_place()
-  if state.survey.records.painting(id).story.size == first {
+  if reused.originals.is_empty() {
     state.screen = :story(id)
     state.notice = "Nothing was added, since this story has all of those passages."
   } else {
-    elsewhere = refused_elsewhere(state.survey.records, id, source, first)
-    state.screen = :same_answers(id, source, first, elsewhere)
-    state.passage_row = first
+    state.screen = :same_answers(reused, refused_elsewhere(state.survey.records, reused))
+    state.passage_row = reused.first
   }
 }
 
 // For each added passage, returns the artist's other paintings that have its words, if it has a no.
-fn refused_elsewhere(
-  records: Register,
-  id: PaintingId,
-  source: PaintingId,
-  first: Size,
-) -> List<List<PaintingId>> {
-  originals = reuse.to_add(records.painting(source).story, records.painting(id).story[..first])
-  originals.map(original => {
-    if original.noes().is_empty() { [] } else { records.others_with(id, original.words) }
+fn refused_elsewhere(records: Register, reused: Reused) -> List<List<PaintingId>> {
+  reused.originals.map(original => {
+    if original.noes().is_empty() {
+      []
+    } else {
+      records.others_with(reused.painting, original.words)
+    }
   })
 }
 
-// The passages from `first` on have just been added from the source.
-pub fn show_same_answers(
-  edit state: App,
-  id: PaintingId,
-  source: PaintingId,
-  first: Size,
-  elsewhere: [List<PaintingId>],
-) {
+pub fn show_same_answers(edit state: App, reused: Reused, elsewhere: [List<PaintingId>]) {
   surveyed = copy state.survey
   records = surveyed.records
-  painting = records.painting(id)
-  (from, to) = (records.painting(source).details.catalog_number, painting.details.catalog_number)
-  originals = reuse.to_add(records.painting(source).story, painting.story[..first])
+  (painting, originals) = (records.painting(reused.painting), reused.originals)
+  from = records.painting(reused.source).details.catalog_number
+  to = painting.details.catalog_number
   look.heading("Added {originals.size.with_noun("passage", "passages")} to {to}")
   ui.text("These are the answers on {from}. None has been given for {to} yet.")
   ui.separator()
   ui.scroll_list("added", originals.size, row => {
     original = originals[row]
     closed = records.closed_kinds(painting.artist, original.words)
-    look.answers("{first + row + 1}.", original, closed)
+    look.answers("{reused.first + row + 1}.", original, closed)
     ui.text(original.words)
-    show_noes(original, closed, painting.story[..first])
+    show_noes(original, closed, painting.story[..reused.first])
     if not elsewhere[row].is_empty() {
       ui.text(elsewhere_warning(records, elsewhere[row]), style: look.caution)
     }
@@ -120,11 +112,11 @@ pub fn show_same_answers(
   })
 
   if ui.is_pressed(:char('y'), help: "give the same answers") {
-    state.prompt = prompts.same_answers(id, source, first)
+    state.prompt = prompts.same_answers(reused)
   }
 
   if ui.is_pressed(:char('n'), help: "leave them not asked") or ui.is_pressed(:escape) {
-    state.screen = :story(id)
+    state.screen = :story(reused.painting)
   }
 }
 

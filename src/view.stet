@@ -78,8 +78,8 @@ fn show_screen(edit state: App) {
     :preview(id, replacing) => preview_screen.show(edit state, id, replacing)
     :reassign(id) => artists_screen.show_reassign(edit state, id)
     :reuse(id) => reuse_screen.show_sources(edit state, id)
-    :same_answers(id, source, first, elsewhere) =>
-      reuse_screen.show_same_answers(edit state, id, source, first, elsewhere)
+    :same_answers(reused, elsewhere) =>
+      reuse_screen.show_same_answers(edit state, reused, elsewhere)
     :words(artist) => words_screen.show(edit state, artist)
     :entry(artist, words) => words_screen.show_entry(edit state, artist, words)
     :closing(artist, scope, reach) => closures_screen.show_closing(edit state, artist, scope, reach)

@@ -46,18 +46,13 @@ pub fn Register.decide(edit self, id: PaintingId, at: Size, take decision: Decis
   story.record_answer(edit @paintings[Int(id)].story, at, decision)
 }
 
-// Gives the passages from `first` on, which were just reused from the source, the answers that
-// stand there. Returns how many yeses were skipped.
-pub fn Register.repeat_answers(
-  edit self,
-  id: PaintingId,
-  source: PaintingId,
-  first: Size,
-  stamp: Stamp,
-) -> Int {
-  require 0 <= Int(id) < @paintings.size and 0 <= Int(source) < @paintings.size
-  require reuse.is_reused(@painting(id).story, first, @painting(source).story)
+// Gives the passages that were just reused the answers that stand on their originals. Returns how
+// many yeses were skipped.
+pub fn Register.repeat_answers(edit self, reused: Reused, stamp: Stamp) -> Int {
+  require 0 <= Int(reused.painting) < @paintings.size and 0 <= Int(reused.source) < @paintings.size
+  require reused.fits(@painting(reused.painting).story, @painting(reused.source).story)
 
+  spec id = reused.painting
   spec before = (old self).painting(id).story
   claim keeps_other_paintings(old @paintings, @paintings, id)
   claim fails == is_blank(stamp.by)
@@ -69,8 +64,8 @@ pub fn Register.repeat_answers(
   claim every at, passage in @story_of(id) {
     every kind: Kind {
       if has_consent(passage, kind) and not has_consent(before[at], kind) {
-        at >= first
-          and approved_words((old self).painting(source).story, kind).has(passage.words)
+        at >= reused.first
+          and approved_words((old self).painting(reused.source).story, kind).has(passage.words)
           and not is_closed(@closures, @painting(id).artist, passage.words, kind)
           and not is_refused_on((old self).painting(id), passage.words, kind)
       }
@@ -78,16 +73,15 @@ pub fn Register.repeat_answers(
   }
 
   if is_blank(stamp.by) { fail Refusal.no_name }
-  painting = @painting(id)
-  originals = reuse.to_add(@painting(source).story, painting.story[..first])
-  yeses = reuse.yeses_on(originals, first)
+  painting = @painting(reused.painting)
+  yeses = reuse.yeses_on(reused.originals, reused.first)
   allowed = yeses.filter(yes => {
     words = painting.story[yes.at].words
     not @closes(painting.artist, words, yes.kind) and painting.refused_by(words, yes.kind) is none
   })
 
-  edit passages = @paintings[Int(id)].story
-  reuse.repeat_noes(edit passages, originals, stamp)
+  edit passages = @paintings[Int(reused.painting)].story
+  reuse.repeat_noes(edit passages, reused.originals, stamp)
   reuse.give_yeses(edit passages, allowed, stamp)
   yeses.size - allowed.size
 }

@@ -24,7 +24,7 @@ pub fn Register.add_passage(edit self, id: PaintingId, words: Str) -> Size {
 }
 
 // Adds the source's passages that this painting lacks, without their answers.
-pub fn Register.reuse_story(edit self, id: PaintingId, source: PaintingId) {
+pub fn Register.reuse_story(edit self, id: PaintingId, source: PaintingId) -> Reused {
   require 0 <= Int(id) < @paintings.size and 0 <= Int(source) < @paintings.size
   require @painting(id).artist == @painting(source).artist
 
@@ -32,9 +32,12 @@ pub fn Register.reuse_story(edit self, id: PaintingId, source: PaintingId) {
   spec added = reuse.to_add((old self).painting(source).story, before)
   claim keeps_other_paintings(old @paintings, @paintings, id)
   claim @story_of(id) == before + added.map(passage => Passage.new(passage.words))
+  claim result == Reused { painting: id, source, first: before.size, originals: added }
 
+  first = @painting(id).story.size
   originals = reuse.to_add(@painting(source).story, @painting(id).story)
   @paintings[Int(id)].story.append(originals.map(passage => Passage.new(passage.words)))
+  Reused { painting: id, source, first, originals }
 }
 
 pub fn Register.reword_passage(edit self, id: PaintingId, at: Size, words: Str) {
