@@ -2,13 +2,12 @@
 import io
 import time { Date }
 import zone { Zone }
-import ./closures { ClosureId, Scope }
 import ./prompts { Prompt }
-import ./register { ArtistId, IssueId, PaintingId, Refusal, Register, keeps_issues }
-import ./reuse { Reused }
+import ./register { IssueId, Refusal, Register, keeps_issues }
+import ./screens { Screens }
 import ./store { Store, Swapped }
-import ./story { Kind, Stamp }
-import ./survey { Reach, Survey }
+import ./story { Stamp }
+import ./survey { Survey }
 
 // A change wasn't made. The message tells the worker why.
 pub data NotDone { message: Text }
@@ -22,23 +21,6 @@ pub table Tab | key: Char | title: Str {
   names       | '4'       | "Withdrawn names"
 }
 
-pub type Screen =
-  | lists
-  | story(PaintingId)
-  | consent(PaintingId, Size, elsewhere: List<PaintingId>)
-  | preview(PaintingId, replacing: IssueId?)
-  | reassign(PaintingId)
-  | reuse(PaintingId)
-  | same_answers(Reused, elsewhere: List<List<PaintingId>>)
-  | words(ArtistId)
-  | entry(ArtistId, Text)
-  | closing(ArtistId, Scope, Reach)
-  | closures(ArtistId)
-  | closure(ClosureId, List<PaintingId>)
-
-// Where the worker is in the lists of paintings and artists.
-data Place { query: Text = "", painting_row: Size = 0, artist_row: Size = 0 }
-
 pub type App {
   folder: Store,
   local_zone: Zone,
@@ -50,30 +32,17 @@ pub type App {
   pub readonly folder_problem: Text = "",
   // The files that were moved out of that folder and that the register still has no record of.
   pub readonly unrecorded: List<Text> = [],
-  pub screen: Screen = :lists,
+  pub screens: Screens = Screens(),
   pub tab: Tab = :paintings,
-  // What the lists of paintings, artists and words are narrowed to.
+  // What the lists of paintings and artists are narrowed to.
   pub readonly query: Text = "",
   pub painting_row: Size = 0,
   pub artist_row: Size = 0,
-  kept_place: Place = Place {},
-  pub entry_row: Size = 0,
-  pub source_row: Size = 0,
   // A change can reorder the documents, so the row counts only if this one has left the list.
   pub selected_document: IssueId? = none,
   pub document_row: Size = 0,
   pub shows_all_documents: Bool = false,
-  pub closure_row: Size = 0,
   pub name_row: Size = 0,
-  pub passage_row: Size = 0,
-  pub question_row: Size = 0,
-  pub preview_tab: Size = 0,
-  // Who is giving the answers for the open painting. It's empty until the worker has been asked.
-  pub decider: Text = "",
-  pub is_removing_passage: Bool = false,
-  // The artist who gets the open painting, if the worker confirms it.
-  pub reassigning_to: ArtistId? = none,
-  pub closing_kinds: List<Kind> = [],
   pub prompt: Prompt? = none,
   pub notice: Text = "",
 }
@@ -150,45 +119,11 @@ pub fn App.set_query(edit self, query: Str) {
   @query = query
   @painting_row = 0
   @artist_row = 0
-  @entry_row = 0
-  @source_row = 0
-}
-
-// For a screen with a search of its own, which calls `restore_place` as it's left.
-pub fn App.keep_place(edit self) {
-  @kept_place = Place { query: @query, painting_row: @painting_row, artist_row: @artist_row }
-  @set_query("")
-}
-
-pub fn App.restore_place(edit self) {
-  @query = @kept_place.query
-  @painting_row = @kept_place.painting_row
-  @artist_row = @kept_place.artist_row
 }
 
 pub fn App.open_tab(edit self, tab: Tab) {
-  @screen = :lists
   @tab = tab
   if not @query.is_empty() { @set_query("") }
-}
-
-pub fn App.open_painting(edit self, id: PaintingId) {
-  @screen = :story(id)
-  @passage_row = 0
-  @decider.clear()
-}
-
-// The other paintings are found once, since it takes a while, and no answer can change them.
-pub fn App.open_consent(edit self, id: PaintingId, at: Size) {
-  records = @survey.records
-  @screen = :consent(id, at, records.others_with(id, records.painting(id).story[at].words))
-  @question_row = 0
-}
-
-// The reach is worked out once, since it takes a while, and no key on that screen can change it.
-pub fn App.open_closing(edit self, artist: ArtistId, scope: Scope) {
-  @screen = :closing(artist, scope, @survey.value.reach(artist, scope))
-  @closing_kinds.clear()
 }
 
 pub fn App.today(self) -> Date { @local_zone.to_local(Clock.now()).date }

@@ -6,7 +6,7 @@ import tasks
 import ./closures { ClosureId, Scope }
 import ./disk { files_in }
 import ./names { NameId }
-import ./register { Artist, ArtistId, Details, IssueId }
+import ./register { Artist, ArtistId, Details, IssueId, PaintingId }
 import ./story { Decision, Kind }
 
 with Fs, Disk, FileInfo, FileControl = FakeDisk.new()

@@ -5,6 +5,7 @@ import ./find
 import ./look
 import ./prompts
 import ./register { Artist, ArtistId, PaintingId, Register }
+import ./words_screen { WordList }
 
 const columns = [
   ui.TableColumn { title: "Preferred name" },
@@ -22,10 +23,7 @@ pub fn show(edit state: App) {
     state.prompt = prompts.add_painting(id, records.artist(id))
   }
 
-  if ui.is_pressed(:char('s'), help: "their words") {
-    state.keep_place()
-    state.screen = :words(id)
-  }
+  if ui.is_pressed(:char('s'), help: "their words") { state.screens.open(:words(WordList(id))) }
 
   if ui.is_pressed(:char('w'), help: "withdraw their name") {
     state.prompt = prompts.replace_name(id, records.artist(id))
@@ -36,31 +34,49 @@ pub fn show(edit state: App) {
   }
 }
 
-// For a painting that was cataloged under the wrong artist.
-pub fn show_reassign(edit state: App, painting: PaintingId) {
+// For a painting that was cataloged under the wrong artist. It has no list of its own, but uses
+// that of Artists, with its search and its selection.
+pub type Reassigning {
+  painting: PaintingId,
+  // The artist who gets the painting, if the worker confirms it.
+  to: ArtistId? = none,
+}
+
+pub fn open_reassign(edit state: App, painting: PaintingId) {
+  state.set_query("")
+  state.artist_row = Int(state.survey.records.painting(painting).artist)
+  state.screens.open(:reassign(Reassigning { painting }))
+}
+
+pub fn show_reassign(edit state: App, edit screen: Reassigning) {
   surveyed = copy state.survey
+  painting = screen.painting
   look.heading("Whose painting is {surveyed.records.painting(painting).details.catalog_number}?")
   ui.separator()
   if choose(edit state, surveyed.records) is some(artist)
       and ui.is_pressed(:enter, help: "choose") {
     if artist == surveyed.records.painting(painting).artist {
       state.set_query("")
-      state.screen = :story(painting)
+      state.screens.go_back()
     } else {
-      state.reassigning_to = artist
+      screen.to = artist
     }
   }
 
-  if state.query.is_empty() and ui.is_pressed(:escape, help: "back") {
-    state.screen = :story(painting)
-  }
+  if state.query.is_empty() and ui.is_pressed(:escape, help: "back") { state.screens.go_back() }
 
-  if state.reassigning_to is some(artist) {
-    confirm_reassignment(edit state, surveyed.records, painting, artist)
+  if screen.to is some(artist) {
+    confirm_reassignment(edit state, edit screen, surveyed.records, artist)
   }
 }
 
-fn confirm_reassignment(edit state: App, records: Register, id: PaintingId, artist: ArtistId) {
+fn confirm_reassignment(
+  edit state: App,
+  edit screen: Reassigning,
+  records: Register,
+  artist: ArtistId,
+) {
+  id = screen.painting
   painting = records.painting(id)
   ui.dialog("reassign", "Reassign {painting.details.catalog_number}?", () => {
     ui.text("From {described(records.artist(painting.artist))}")
@@ -69,16 +85,14 @@ fn confirm_reassignment(edit state: App, records: Register, id: PaintingId, arti
     ui.text("Every yes will have to be asked for again, even if the painting is moved back.")
     look.blank_line()
     if ui.is_pressed(:char('y'), help: "reassign") {
-      state.reassigning_to = none
+      screen.to = none
       if state.try_change(changed => changed.reassign(id, artist)) {
         state.set_query("")
-        state.open_painting(id)
+        state.screens.open_story(id)
       }
     }
 
-    if ui.is_pressed(:char('n'), help: "keep") or ui.is_pressed(:escape) {
-      state.reassigning_to = none
-    }
+    if ui.is_pressed(:char('n'), help: "keep") or ui.is_pressed(:escape) { screen.to = none }
 
     ui.key_help()
   })
@@ -95,7 +109,7 @@ fn choose(edit state: App, records: Register) -> ArtistId? {
     find.matches(state.query, [records.artist(id).name, records.artist(id).community])
   })
 
-  find.show(edit state, ids.size)
+  if find.show(edit state, state.query, ids.size) { state.set_query("") }
 
   state.artist_row = ui.table_list(
     "artists",

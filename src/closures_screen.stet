@@ -6,9 +6,24 @@ import ./look
 import ./prompts
 import ./register { ArtistId, PaintingId, Refusal, Register }
 import ./story { Kind }
-import ./survey { Reach }
+import ./survey { Reach, Survey }
 
-pub fn show_closing(edit state: App, artist: ArtistId, scope: Scope, reach: Reach) {
+pub type Closing {
+  artist: ArtistId,
+  scope: Scope,
+  // This is worked out once, since it takes a while, and no key on this screen can change it.
+  reach: Reach,
+  kinds: List<Kind> = [],
+}
+
+pub fn Closing.new(surveyed: Survey, artist: ArtistId, scope: Scope) -> Closing {
+  Closing { artist, scope, reach: surveyed.reach(artist, scope) }
+}
+
+pub fn show_closing(edit state: App, edit screen: Closing) {
+  artist = screen.artist
+  scope = screen.scope
+  reach = screen.reach
   surveyed = copy state.survey
   records = surveyed.records
   paintings = reach.paintings.size.with_noun("painting", "paintings")
@@ -24,8 +39,8 @@ pub fn show_closing(edit state: App, artist: ArtistId, scope: Scope, reach: Reac
     ui.label("A closure doesn't reach {story.beyond_reach}.", style: look.muted)
   }
 
-  choose_kinds(edit state.closing_kinds)
-  kinds = state.closing_kinds
+  choose_kinds(edit screen.kinds)
+  kinds = screen.kinds
   urgent = reach.documents.count(id => kinds.has(records.issued(id).wording.kind))
   documents = urgent.with_noun("current document", "current documents")
   effect = "It reaches {paintings}. {documents} would become Urgent."
@@ -39,7 +54,7 @@ pub fn show_closing(edit state: App, artist: ArtistId, scope: Scope, reach: Reac
     }
   }
 
-  if ui.is_pressed(:escape, help: "back") { state.screen = :words(artist) }
+  if ui.is_pressed(:escape, help: "back") { state.screens.go_back() }
 }
 
 fn described(scope: Scope) -> Str {
@@ -67,7 +82,12 @@ fn choose_kinds(edit chosen: List<Kind>) {
 }
 
 // The artist's closures, the latest first.
-pub fn show_list(edit state: App, artist: ArtistId) {
+pub type ClosureList { artist: ArtistId, row: Size = 0 }
+
+pub fn ClosureList.new(artist: ArtistId) -> ClosureList { ClosureList { artist } }
+
+pub fn show_list(edit state: App, edit screen: ClosureList) {
+  artist = screen.artist
   surveyed = copy state.survey
   records = surveyed.records
   look.heading("Closures for {records.artist(artist).name}")
@@ -79,18 +99,18 @@ pub fn show_list(edit state: App, artist: ArtistId) {
     .filter(id => { records.closure(id).artist == artist })
 
   if ids.is_empty() { ui.text("None of their words has been closed.") }
-  state.closure_row = ui.list("closures", ids.size, state.closure_row, row => {
+  screen.row = ui.list("closures", ids.size, screen.row, row => {
     closure = records.closure(ids[row])
     look.opening(described(closure.scope))
     show_record(closure)
     look.blank_line()
   })
 
-  if ids.get(state.closure_row) is some(id) and ui.is_pressed(:enter, help: "read or reopen") {
-    state.screen = :closure(id, records.freed_by(id))
+  if ids.get(screen.row) is some(id) and ui.is_pressed(:enter, help: "read or reopen") {
+    state.screens.open(:closure(ClosureReading { id, freed: records.freed_by(id) }))
   }
 
-  if ui.is_pressed(:escape, help: "back") { state.screen = :words(artist) }
+  if ui.is_pressed(:escape, help: "back") { state.screens.go_back() }
 }
 
 fn show_record(closure: Closure) {
@@ -105,7 +125,10 @@ fn show_record(closure: Closure) {
 }
 
 // `freed` has the paintings on which words would come back.
-pub fn show_closure(edit state: App, id: ClosureId, freed: [PaintingId]) {
+pub type ClosureReading { id: ClosureId, freed: List<PaintingId> }
+
+pub fn show_closure(edit state: App, screen: ClosureReading) {
+  (id, freed) = (screen.id, screen.freed)
   surveyed = copy state.survey
   records = surveyed.records
   closure = records.closure(id)
@@ -124,5 +147,5 @@ pub fn show_closure(edit state: App, id: ClosureId, freed: [PaintingId]) {
     if ui.is_pressed(:char('r'), help: "reopen") { state.prompt = prompts.reopen(id, effect) }
   }
 
-  if ui.is_pressed(:escape, help: "back") { state.screen = :closures(closure.artist) }
+  if ui.is_pressed(:escape, help: "back") { state.screens.go_back() }
 }

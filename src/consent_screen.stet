@@ -13,8 +13,24 @@ const most_numbers_in_view = 40
 // A longer name would wrap, so it's cut short there, and given whole where it can scroll.
 const widest_name_in_view = 36
 
-// `elsewhere` has the artist's other paintings that have these words.
-pub fn show(edit state: App, id: PaintingId, at: Size, elsewhere: [PaintingId]) {
+pub type Asking {
+  painting: PaintingId,
+  // The passage's position in the story.
+  at: Size,
+  // The artist's other paintings that have these words. They're found once, since it takes a while,
+  // and no answer can change them.
+  elsewhere: List<PaintingId>,
+  pub readonly question_row: Size = 0,
+}
+
+pub fn open(edit state: App, painting: PaintingId, at: Size) {
+  records = state.survey.records
+  elsewhere = records.others_with(painting, records.painting(painting).story[at].words)
+  state.screens.open(:consent(Asking { painting, at, elsewhere }))
+}
+
+pub fn show(edit state: App, edit screen: Asking) {
+  (id, at) = (screen.painting, screen.at)
   surveyed = copy state.survey
   records = surveyed.records
   passage = records.painting(id).story[at]
@@ -34,8 +50,8 @@ pub fn show(edit state: App, id: PaintingId, at: Size, elsewhere: [PaintingId]) 
       ui.text("\n{reach_warning(reached)}", style: look.caution)
     }
 
-    if not elsewhere.is_empty() {
-      ui.text("\n{elsewhere_warning(records, elsewhere)}", style: look.caution)
+    if not screen.elsewhere.is_empty() {
+      ui.text("\n{elsewhere_warning(records, screen.elsewhere)}", style: look.caution)
     }
 
     show_history(passage)
@@ -47,19 +63,19 @@ pub fn show(edit state: App, id: PaintingId, at: Size, elsewhere: [PaintingId]) 
     ui.label(no_warning(kind, Stamp { ..stamp, by }), style: look.bad)
   }
 
-  show_repeats(reached, elsewhere.size)
+  show_repeats(reached, screen.elsewhere.size)
   ui.label("A no doesn't reach {story.beyond_reach}.", style: look.muted)
-  ui.label("Deciding: {state.decider}")
+  ui.label("Deciding: {state.screens.story().decider}")
   show_questions(
-    edit state,
+    edit screen,
     passage,
     records.closed_kinds(records.painting(id).artist, passage.words),
   )
 
-  if ui.is_pressed(:char('y'), help: "yes") { answer(edit state, id, at, true) }
-  if ui.is_pressed(:char('n'), help: "no") { answer(edit state, id, at, false) }
+  if ui.is_pressed(:char('y'), help: "yes") { answer(edit state, edit screen, true) }
+  if ui.is_pressed(:char('n'), help: "no") { answer(edit state, edit screen, false) }
   if ui.is_pressed(:char('w'), help: "who is deciding") { state.prompt = prompts.decider(id, at) }
-  if ui.is_pressed(:escape, help: "back") { state.screen = :story(id) }
+  if ui.is_pressed(:escape, help: "back") { state.screens.go_back() }
 }
 
 // Returns each kind that the passage hasn't been asked about, though a no on its painting would
@@ -105,18 +121,18 @@ fn show_repeats(reached: [Size], other_paintings: Size) {
 }
 
 // These aren't a `ui.list`, which would take Page Up and Page Down from the passage.
-fn show_questions(edit state: App, passage: Passage, closed: [Kind]) {
+fn show_questions(edit screen: Asking, passage: Passage, closed: [Kind]) {
   for row, kind in Kind.all {
-    style = if row == state.question_row { look.chosen } else { look.plain }
+    style = if row == screen.question_row { look.chosen } else { look.plain }
     ui.row(gap: 1, () => {
       ui.label("May it appear {kind.place}?", style: style, width: :fixed(40))
       ui.styled_text([look.answer(passage, kind, closed)])
     })
   }
 
-  if ui.is_pressed(:up, help: "previous") and state.question_row > 0 { state.question_row -= 1 }
-  if ui.is_pressed(:down, help: "next") and state.question_row + 1 < Kind.all.size {
-    state.question_row += 1
+  if ui.is_pressed(:up, help: "previous") and screen.question_row > 0 { screen.question_row -= 1 }
+  if ui.is_pressed(:down, help: "next") and screen.question_row + 1 < Kind.all.size {
+    screen.question_row += 1
   }
 }
 
@@ -133,11 +149,12 @@ fn show_history(passage: Passage) {
 }
 
 // Records the answer to the selected question, and goes on to the next.
-fn answer(edit state: App, id: PaintingId, at: Size, is_yes: Bool) {
+fn answer(edit state: App, edit screen: Asking, is_yes: Bool) {
+  (id, at) = (screen.painting, screen.at)
   decision = Decision {
-    kind: Kind.all[state.question_row],
+    kind: Kind.all[screen.question_row],
     is_yes,
-    stamp: state.stamp(state.decider),
+    stamp: state.stamp(state.screens.story().decider),
   }
 
   painting = state.survey.records.painting(id)
@@ -149,9 +166,9 @@ fn answer(edit state: App, id: PaintingId, at: Size, is_yes: Bool) {
   }
 
   if not state.try_change(records => records.decide(id, at, decision)) { return }
-  if state.question_row + 1 < Kind.all.size {
-    state.question_row += 1
+  if screen.question_row + 1 < Kind.all.size {
+    screen.question_row += 1
   } else {
-    state.screen = :story(id)
+    state.screens.go_back()
   }
 }

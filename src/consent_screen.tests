@@ -55,12 +55,16 @@ test "consent lasts only while the words are the same" {
   expect worker.sees("Certificate: not asked  Wall label: not asked  Public listing: not asked")
 }
 
+fn is_at_first_question(worker: Worker) -> Bool {
+  worker.state.screens.shown() is some(:consent(screen)) and screen.question_row == 0
+}
+
 test "an answer that can't be saved is asked for again" {
   var worker = Worker.with_story(["One."])
   worker.press("\rthe artist\r")
   Fs.free_bytes = 0
   worker.press("y")
-  expect worker.sees("Not saved") and worker.state.question_row == 0
+  expect worker.sees("Not saved") and is_at_first_question(worker)
 }
 
 test "the end of a long passage can be read before answering" {
@@ -69,7 +73,7 @@ test "the end of a long passage can be read before answering" {
   expect not worker.sees("The end.")
 
   worker.press(page_down)
-  expect worker.sees("The end.") and worker.state.question_row == 0
+  expect worker.sees("The end.") and is_at_first_question(worker)
 }
 
 test "an answer is recorded for the painting, the passage and the question on the screen" {

@@ -3,6 +3,7 @@ import extra/term_ui as ui
 import ./app { App }
 import ./look
 import ./page
+import ./preview_screen { Preview }
 import ./prompts
 import ./register { IssueId }
 import ./survey { Survey }
@@ -75,8 +76,8 @@ pub fn show(edit state: App) {
 
   ui.text(explain(surveyed.value, id).join("\n"))
   if ui.is_pressed(:enter, help: "preview the replacement") {
-    state.screen = :preview(issued.painting, id)
-    state.preview_tab = Int(issued.wording.kind)
+    state.screens.open(:preview(Preview { painting: issued.painting, replacing: id }))
+    state.screens.preview_tab = Int(issued.wording.kind)
   }
 
   if issued.taken_back is none and ui.is_pressed(:char('t'), help: "taken back") {

@@ -39,7 +39,7 @@ pub fn show(edit state: App) {
     ])
   })
 
-  find.show(edit state, ids.size)
+  if find.show(edit state, state.query, ids.size) { state.set_query("") }
   if ids.is_empty() { return }
 
   state.painting_row = ui.table_list(
@@ -50,5 +50,5 @@ pub fn show(edit state: App) {
     (row, column) => { ui.label(cell(records, ids[row], column)) },
   )
 
-  if ui.is_pressed(:enter, help: "open") { state.open_painting(ids[state.painting_row]) }
+  if ui.is_pressed(:enter, help: "open") { state.screens.open_story(ids[state.painting_row]) }
 }

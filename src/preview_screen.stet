@@ -11,13 +11,22 @@ import ./register { IssueId, PaintingId, Refusal, Register, Review }
 import ./story { Kind }
 import ./wording { Wording }
 
-pub fn show(edit state: App, id: PaintingId, replacing: IssueId?) {
+// `replacing` is the document that it was opened from, in Documents.
+pub data Preview { painting: PaintingId, replacing: IssueId? = none }
+
+pub fn show(edit state: App, screen: Preview) {
+  id = screen.painting
   surveyed = copy state.survey
   records = surveyed.records
-  ui.tabs("kind", Kind.all.map(kind => kind.title), edit state.preview_tab, takes_focus: false)
-  kind = Kind.all[state.preview_tab]
+  ui.tabs(
+    "kind",
+    Kind.all.map(kind => kind.title),
+    edit state.screens.preview_tab,
+    takes_focus: false,
+  )
+  kind = Kind.all[state.screens.preview_tab]
   ui.separator()
-  (destination, buyer) = carried_over(records, replacing, kind)
+  (destination, buyer) = carried_over(records, screen.replacing, kind)
   shown = records.wording(id, kind, buyer)
   watched = records.watchlist()
   held = records.names_holding(id, shown, watched)
@@ -44,9 +53,9 @@ pub fn show(edit state: App, id: PaintingId, replacing: IssueId?) {
     state.prompt = prompts.issue(id, kind, destination, buyer)
   }
 
-  if ui.is_pressed(:char('e'), help: "edit the story") { state.open_painting(id) }
+  if ui.is_pressed(:char('e'), help: "edit the story") { state.screens.open_story(id) }
   if ui.is_pressed(:escape, help: "back") {
-    state.screen = if state.tab is :documents { :lists } else { :story(id) }
+    if state.tab is :documents { state.screens.go_back_to_lists() } else { state.screens.go_back() }
   }
 }
 

@@ -4,6 +4,7 @@ import extra/tui
 import ./disk { files_in }
 import ./keys { clear_field, down, escape, right, save_keys, up }
 import ./samples { catalog, last_year }
+import ./story_screen { OpenStory }
 import ./worker { Worker }
 
 with Fs, Disk, FileInfo, FileControl = FakeDisk.new()
@@ -137,7 +138,7 @@ test "r reviews the document that's shown, and w writes it" {
 test "e opens the story of the painting that's previewed" {
   var worker = Worker(catalog())
   worker.press("3a{down}\re")
-  expect worker.state.screen == :story(PaintingId(2))
+  expect worker.state.screens.shown() == :story(OpenStory(PaintingId(2)))
 }
 
 // The words on the screen, whichever lines they've been wrapped onto.

@@ -2,6 +2,8 @@
 // on the answers.
 import ./app { App, NotDone }
 import ./closures { ClosureId, Scope }
+import ./consent_screen
+import ./find { look_for }
 import ./form { Field, Form, field }
 import ./names { NameId }
 import ./page
@@ -103,7 +105,7 @@ fn submit_add_painting(edit state: App, filled: Form, artist: ArtistId) {
   id = state.change(records => records.add_painting(artist, details_from(filled)))
   state.open_tab(:paintings)
   state.painting_row = 0
-  state.open_painting(id)
+  state.screens.open_story(id)
 }
 
 pub fn edit_painting(id: PaintingId, details: Details) -> Prompt {
@@ -127,7 +129,7 @@ pub fn add_passage(id: PaintingId) -> Prompt {
 
 fn submit_add_passage(edit state: App, filled: Form, id: PaintingId) {
   at = state.change(records => records.add_passage(id, filled.exact_answer(:words)))
-  state.passage_row = at
+  state.screens.story().row = at
 }
 
 pub fn reword_passage(id: PaintingId, at: Size, words: Str) -> Prompt {
@@ -151,10 +153,10 @@ pub fn decider(id: PaintingId, at: Size) -> Prompt {
 fn submit_decider(edit state: App, filled: Form, id: PaintingId, at: Size) {
   name = filled.answer(:signature)
   if name.is_empty() { fail NotDone { message: Refusal.no_name.message } }
-  state.decider = name
+  state.screens.story().decider = name
 
   // Somebody who takes over partway through is asked the question that was on the screen.
-  if state.screen is not :consent(_, _, _) { state.open_consent(id, at) }
+  if state.screens.shown() is not some(:consent(_)) { consent_screen.open(edit state, id, at) }
 }
 
 pub fn same_answers(reused: Reused) -> Prompt {
@@ -170,7 +172,7 @@ fn submit_same_answers(edit state: App, filled: Form, reused: Reused) {
 
   // allow(slow-guard): it compares two stories, once.
   skipped = state.change(records => records.repeat_answers(reused, stamp))
-  state.screen = :story(reused.painting)
+  state.screens.go_back()
   state.notice = "Gave the same answers, with {skipped.with_noun("yes", "yeses")} skipped."
 }
 
@@ -328,7 +330,7 @@ pub fn close(artist: ArtistId, scope: Scope, kinds: [Kind], effect: Str) -> Prom
 fn submit_close(edit state: App, filled: Form, artist: ArtistId, scope: Scope, kinds: [Kind]) {
   stamp = stamp_from(state, filled)
   state.change(records => records.close(artist, scope, kinds, stamp))
-  state.screen = :words(artist)
+  state.screens.go_back()
   state.notice = "Closed for: {story.titles(kinds)}."
 }
 
@@ -343,7 +345,7 @@ pub fn reopen(id: ClosureId, effect: Str) -> Prompt {
 fn submit_reopen(edit state: App, filled: Form, id: ClosureId) {
   stamp = stamp_from(state, filled)
   state.change(records => records.reopen(id, stamp))
-  state.screen = :closures(state.survey.records.closure(id).artist)
+  state.screens.go_back()
 }
 
 pub fn end_hold() -> Prompt {
@@ -360,7 +362,7 @@ pub fn find() -> Prompt {
   Prompt { purpose: :find, form: Form("Find", [field(:query, "Look for")], action: "find") }
 }
 
-fn submit_find(edit state: App, filled: Form) { state.set_query(filled.answer(:query)) }
+fn submit_find(edit state: App, filled: Form) { look_for(edit state, filled.answer(:query)) }
 
 fn submit(edit state: App, prompt: Prompt) {
   filled = prompt.form

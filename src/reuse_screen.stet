@@ -2,7 +2,7 @@
 import extra/term_ui as ui
 import ./app { App }
 import ./consent_screen { elsewhere_warning, reach_warning }
-import ./find
+import ./find { Search }
 import ./look
 import ./prompts
 import ./register { Painting, PaintingId, Register }
@@ -20,7 +20,13 @@ fn is_found(painting: Painting, query: Str) -> Bool {
     or painting.story.any(passage => find.matches(query, [passage.words]))
 }
 
-pub fn show_sources(edit state: App, id: PaintingId) {
+// The stories that could be reused for this painting.
+pub type Sources { painting: PaintingId, pub search: Search = Search {} }
+
+pub fn Sources.new(painting: PaintingId) -> Sources { Sources { painting } }
+
+pub fn show_sources(edit state: App, edit screen: Sources) {
+  id = screen.painting
   surveyed = copy state.survey
   records = surveyed.records
   look.heading("Reuse which painting's story for {records.painting(id).details.catalog_number}?")
@@ -28,29 +34,28 @@ pub fn show_sources(edit state: App, id: PaintingId) {
 
   sources = records.paintings_of(records.painting(id).artist).reversed().filter(other => {
     painting = records.painting(other)
-    other != id and not painting.story.is_empty() and is_found(painting, state.query)
+    other != id and not painting.story.is_empty() and is_found(painting, screen.search.query)
   })
 
-  find.show(edit state, sources.size)
+  if find.show(edit state, screen.search.query, sources.size) { screen.search = Search {} }
   if not sources.is_empty() {
-    state.source_row = ui.table_list(
+    screen.search.row = ui.table_list(
       "sources",
       columns,
       sources.size,
-      state.source_row,
+      screen.search.row,
       (row, column) => { show_cell(records.painting(sources[row]), column) },
     )
 
     if ui.is_pressed(:enter, help: "add its passages") {
-      add_passages(edit state, id, sources[state.source_row])
+      add_passages(edit state, id, sources[screen.search.row])
     }
-  } else if state.query.is_empty() {
+  } else if screen.search.query.is_empty() {
     ui.text("None of this artist's other paintings has a story.")
   }
 
-  if state.query.is_empty() and ui.is_pressed(:escape, help: "back") {
-    state.restore_place()
-    state.screen = :story(id)
+  if screen.search.query.is_empty() and ui.is_pressed(:escape, help: "back") {
+    state.screens.go_back()
   }
 }
 
@@ -68,13 +73,13 @@ fn add_passages(edit state: App, id: PaintingId, source: PaintingId) {
     return
   }
 
-  state.restore_place()
   if reused.originals.is_empty() {
-    state.screen = :story(id)
+    state.screens.go_back()
     state.notice = "Nothing was added, since this story has all of those passages."
   } else {
-    state.screen = :same_answers(reused, refused_elsewhere(state.survey.records, reused))
-    state.passage_row = reused.first
+    elsewhere = refused_elsewhere(state.survey.records, reused)
+    state.screens.story().row = reused.first
+    state.screens.open_instead(:same_answers(SameAnswers { reused, elsewhere }))
   }
 }
 
@@ -89,7 +94,12 @@ fn refused_elsewhere(records: Register, reused: Reused) -> List<List<PaintingId>
   })
 }
 
-pub fn show_same_answers(edit state: App, reused: Reused, elsewhere: [List<PaintingId>]) {
+// The offer of the source's answers. `elsewhere` is what `refused_elsewhere` found, since that
+// takes a while.
+pub type SameAnswers { reused: Reused, elsewhere: List<List<PaintingId>> }
+
+pub fn show_same_answers(edit state: App, screen: SameAnswers) {
+  (reused, elsewhere) = (screen.reused, screen.elsewhere)
   surveyed = copy state.survey
   records = surveyed.records
   (painting, originals) = (records.painting(reused.painting), reused.originals)
@@ -116,7 +126,7 @@ pub fn show_same_answers(edit state: App, reused: Reused, elsewhere: [List<Paint
   }
 
   if ui.is_pressed(:char('n'), help: "leave them not asked") or ui.is_pressed(:escape) {
-    state.screen = :story(reused.painting)
+    state.screens.go_back()
   }
 }
 

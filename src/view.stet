@@ -40,6 +40,7 @@ pub fn show(edit state: App) {
   })
 
   prompts.show(edit state)
+  state.screens.finish_move()
 }
 
 // This is at the top, where no form covers it.
@@ -71,21 +72,22 @@ fn show_reminder(state: App) {
 }
 
 fn show_screen(edit state: App) {
-  match state.screen {
-    :lists => show_lists(edit state)
-    :story(id) => story_screen.show(edit state, id)
-    :consent(id, at, elsewhere) => consent_screen.show(edit state, id, at, elsewhere)
-    :preview(id, replacing) => preview_screen.show(edit state, id, replacing)
-    :reassign(id) => artists_screen.show_reassign(edit state, id)
-    :reuse(id) => reuse_screen.show_sources(edit state, id)
-    :same_answers(reused, elsewhere) =>
-      reuse_screen.show_same_answers(edit state, reused, elsewhere)
-    :words(artist) => words_screen.show(edit state, artist)
-    :entry(artist, words) => words_screen.show_entry(edit state, artist, words)
-    :closing(artist, scope, reach) => closures_screen.show_closing(edit state, artist, scope, reach)
-    :closures(artist) => closures_screen.show_list(edit state, artist)
-    :closure(id, freed) => closures_screen.show_closure(edit state, id, freed)
+  var shown = state.screens.take_shown() else return show_lists(edit state)
+  match edit shown {
+    :story(screen) => story_screen.show(edit state, edit screen)
+    :consent(screen) => consent_screen.show(edit state, edit screen)
+    :preview(screen) => preview_screen.show(edit state, screen)
+    :reassign(screen) => artists_screen.show_reassign(edit state, edit screen)
+    :reuse(screen) => reuse_screen.show_sources(edit state, edit screen)
+    :same_answers(screen) => reuse_screen.show_same_answers(edit state, screen)
+    :words(screen) => words_screen.show(edit state, edit screen)
+    :entry(screen) => words_screen.show_entry(edit state, screen)
+    :closing(screen) => closures_screen.show_closing(edit state, edit screen)
+    :closures(screen) => closures_screen.show_list(edit state, edit screen)
+    :closure(screen) => closures_screen.show_closure(edit state, screen)
   }
+
+  state.screens.put_back(shown)
 }
 
 fn show_lists(edit state: App) {

@@ -1,7 +1,8 @@
 // Everything that one artist has said, across all of their paintings.
 import extra/term_ui as ui
 import ./app { App }
-import ./find
+import ./closures_screen { Closing, ClosureList }
+import ./find { Search }
 import ./look
 import ./register { ArtistId, Register }
 
@@ -24,7 +25,12 @@ fn entries_of(records: Register, artist: ArtistId) -> Map<Text, Int> {
   entries
 }
 
-pub fn show(edit state: App, artist: ArtistId) {
+pub type WordList { artist: ArtistId, pub search: Search = Search {} }
+
+pub fn WordList.new(artist: ArtistId) -> WordList { WordList { artist } }
+
+pub fn show(edit state: App, edit screen: WordList) {
+  artist = screen.artist
   surveyed = copy state.survey
   records = surveyed.records
   look.heading("The words of {records.artist(artist).name}")
@@ -33,41 +39,42 @@ pub fn show(edit state: App, artist: ArtistId) {
   entries = entries_of(records, artist)
   if entries.is_empty() {
     ui.text("None of their paintings has a story.")
-  } else if choose(edit state, entries) is some(words) {
-    if ui.is_pressed(:enter, help: "read") { state.screen = :entry(artist, words) }
-    if ui.is_pressed(:char('x'), help: "close") { state.open_closing(artist, :words(words)) }
+  } else if choose(edit state, edit screen.search, entries) is some(words) {
+    if ui.is_pressed(:enter, help: "read") { state.screens.open(:entry(Entry { artist, words })) }
+    if ui.is_pressed(:char('x'), help: "close") {
+      state.screens.open(:closing(Closing(surveyed.value, artist, :words(words))))
+    }
   }
 
-  if ui.is_pressed(:char('a'), help: "close all") { state.open_closing(artist, :all_words) }
+  if ui.is_pressed(:char('a'), help: "close all") {
+    state.screens.open(:closing(Closing(surveyed.value, artist, :all_words)))
+  }
+
   if ui.is_pressed(:char('l'), help: "closures") {
-    state.screen = :closures(artist)
-    state.closure_row = 0
+    state.screens.open(:closures(ClosureList(artist)))
   }
 
-  if state.query.is_empty() and ui.is_pressed(:escape, help: "back") {
-    state.restore_place()
-    state.screen = :lists
+  if screen.search.query.is_empty() and ui.is_pressed(:escape, help: "back") {
+    state.screens.go_back()
   }
 }
 
 // Draws the list, and returns the words that are selected, unless a search has found none.
-fn choose(edit state: App, entries: Map<Text, Int>) -> Text? {
-  found = entries.entry_list().filter(entry => find.matches(state.query, [entry.key]))
-  find.show(edit state, found.size)
-  state.entry_row = ui.table_list(
-    "entries",
-    columns,
-    found.size,
-    state.entry_row,
-    (row, column) => {
-      if column == 0 { look.opening(found[row].key) } else { ui.label("{found[row].value}") }
-    },
-  )
+fn choose(edit state: App, edit search: Search, entries: Map<Text, Int>) -> Text? {
+  found = entries.entry_list().filter(entry => find.matches(search.query, [entry.key]))
+  if find.show(edit state, search.query, found.size) { search = Search {} }
+  search.row = ui.table_list("entries", columns, found.size, search.row, (row, column) => {
+    if column == 0 { look.opening(found[row].key) } else { ui.label("{found[row].value}") }
+  })
 
-  found.get(state.entry_row)?.key
+  found.get(search.row)?.key
 }
 
-pub fn show_entry(edit state: App, artist: ArtistId, words: Str) {
+// One of those passages in full, with its answers on each painting.
+pub type Entry { artist: ArtistId, words: Text }
+
+pub fn show_entry(edit state: App, screen: Entry) {
+  (artist, words) = (screen.artist, screen.words)
   surveyed = copy state.survey
   records = surveyed.records
   look.heading("A passage from {records.artist(artist).name}")
@@ -87,6 +94,9 @@ pub fn show_entry(edit state: App, artist: ArtistId, words: Str) {
     }
   })
 
-  if ui.is_pressed(:char('x'), help: "close") { state.open_closing(artist, :words(words)) }
-  if ui.is_pressed(:escape, help: "back") { state.screen = :words(artist) }
+  if ui.is_pressed(:char('x'), help: "close") {
+    state.screens.open_instead(:closing(Closing(surveyed.value, artist, :words(words))))
+  }
+
+  if ui.is_pressed(:escape, help: "back") { state.screens.go_back() }
 }
