@@ -2,8 +2,9 @@
 import io
 import time { Date }
 import zone { Zone }
+import ./lists { Lists }
 import ./prompts { Prompt }
-import ./register { IssueId, Refusal, Register, keeps_issues }
+import ./register { Refusal, Register, keeps_issues }
 import ./screens { Screens }
 import ./store { Store, Swapped }
 import ./story { Stamp }
@@ -13,13 +14,6 @@ import ./survey { Survey }
 pub data NotDone { message: Text }
 
 const swapped_advice = "Quit and start again. Something else has changed register.json, so nothing can be saved or written."
-
-pub table Tab | key: Char | title: Str {
-  paintings   | '1'       | "Paintings"
-  artists     | '2'       | "Artists"
-  documents   | '3'       | "Documents"
-  names       | '4'       | "Withdrawn names"
-}
 
 pub type App {
   folder: Store,
@@ -32,17 +26,8 @@ pub type App {
   pub readonly folder_problem: Text = "",
   // The files that were moved out of that folder and that the register still has no record of.
   pub readonly unrecorded: List<Text> = [],
+  pub lists: Lists = Lists(),
   pub screens: Screens = Screens(),
-  pub tab: Tab = :paintings,
-  // What the lists of paintings and artists are narrowed to.
-  pub readonly query: Text = "",
-  pub painting_row: Size = 0,
-  pub artist_row: Size = 0,
-  // A change can reorder the documents, so the row counts only if this one has left the list.
-  pub selected_document: IssueId? = none,
-  pub document_row: Size = 0,
-  pub shows_all_documents: Bool = false,
-  pub name_row: Size = 0,
   pub prompt: Prompt? = none,
   pub notice: Text = "",
 }
@@ -113,17 +98,6 @@ pub fn App.try_change(edit self, make: fn(edit Register) fails Refusal) -> Bool 
   }
 
   true
-}
-
-pub fn App.set_query(edit self, query: Str) {
-  @query = query
-  @painting_row = 0
-  @artist_row = 0
-}
-
-pub fn App.open_tab(edit self, tab: Tab) {
-  @tab = tab
-  if not @query.is_empty() { @set_query("") }
 }
 
 pub fn App.today(self) -> Date { @local_zone.to_local(Clock.now()).date }

@@ -43,8 +43,8 @@ pub type Reassigning {
 }
 
 pub fn open_reassign(edit state: App, painting: PaintingId) {
-  state.set_query("")
-  state.artist_row = Int(state.survey.records.painting(painting).artist)
+  state.lists.set_query("")
+  state.lists.artist_row = Int(state.survey.records.painting(painting).artist)
   state.screens.open(:reassign(Reassigning { painting }))
 }
 
@@ -56,14 +56,16 @@ pub fn show_reassign(edit state: App, edit screen: Reassigning) {
   if choose(edit state, surveyed.records) is some(artist)
       and ui.is_pressed(:enter, help: "choose") {
     if artist == surveyed.records.painting(painting).artist {
-      state.set_query("")
+      state.lists.set_query("")
       state.screens.go_back()
     } else {
       screen.to = artist
     }
   }
 
-  if state.query.is_empty() and ui.is_pressed(:escape, help: "back") { state.screens.go_back() }
+  if state.lists.query.is_empty() and ui.is_pressed(:escape, help: "back") {
+    state.screens.go_back()
+  }
 
   if screen.to is some(artist) {
     confirm_reassignment(edit state, edit screen, surveyed.records, artist)
@@ -87,7 +89,7 @@ fn confirm_reassignment(
     if ui.is_pressed(:char('y'), help: "reassign") {
       screen.to = none
       if state.try_change(changed => changed.reassign(id, artist)) {
-        state.set_query("")
+        state.lists.set_query("")
         state.screens.open_story(id)
       }
     }
@@ -106,21 +108,21 @@ fn described(artist: Artist) -> Text {
 // Draws the list, and returns the artist who is selected, unless a search has found nobody.
 fn choose(edit state: App, records: Register) -> ArtistId? {
   ids = List.filled_by(records.artists.size, at => ArtistId(at)).filter(id => {
-    find.matches(state.query, [records.artist(id).name, records.artist(id).community])
+    find.matches(state.lists.query, [records.artist(id).name, records.artist(id).community])
   })
 
-  if find.show(edit state, state.query, ids.size) { state.set_query("") }
+  if find.show(edit state, state.lists.query, ids.size) { state.lists.set_query("") }
 
-  state.artist_row = ui.table_list(
+  state.lists.artist_row = ui.table_list(
     "artists",
     columns,
     ids.size,
-    state.artist_row,
+    state.lists.artist_row,
     (row, column) => {
       artist = records.artist(ids[row])
       ui.label(if column == 0 { artist.name } else { artist.community })
     },
   )
 
-  ids.get(state.artist_row)
+  ids.get(state.lists.artist_row)
 }

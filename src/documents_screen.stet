@@ -31,18 +31,26 @@ fn cell(surveyed: Survey, id: IssueId, column: Size) -> Text {
   }
 }
 
+pub type DocumentList {
+  shows_all: Bool = false,
+  // A change can reorder the documents, so the row counts only if this one has left the list.
+  selected: IssueId? = none,
+  row: Size = 0,
+}
+
+pub fn DocumentList.new() -> DocumentList { DocumentList {} }
+
 pub fn show(edit state: App) {
   surveyed = copy state.survey
+  edit list = state.lists.documents
   if ui.is_pressed(
     :char('a'),
-    help: if state.shows_all_documents { "only to replace" } else { "all issued" },
+    help: if list.shows_all { "only to replace" } else { "all issued" },
   ) {
-    state.shows_all_documents = not state.shows_all_documents
-    state.selected_document = none
-    state.document_row = 0
+    list = DocumentList { shows_all: not list.shows_all }
   }
 
-  ids = if state.shows_all_documents {
+  ids = if list.shows_all {
     List.filled_by(surveyed.standings.size, at => IssueId(at)).reversed()
   } else {
     surveyed.value.to_replace()
@@ -53,21 +61,19 @@ pub fn show(edit state: App) {
   }
 
   if not state.unrecorded.is_empty() { show_unrecorded(state.unrecorded) }
-  look.heading(
-    if state.shows_all_documents { "All issued: {ids.size}" } else { "To replace: {ids.size}" }
-  )
+  look.heading(if list.shows_all { "All issued: {ids.size}" } else { "To replace: {ids.size}" })
   if ids.is_empty() { return }
 
-  state.document_row = ui.table_list(
+  list.row = ui.table_list(
     "documents",
     columns,
     ids.size,
-    ids.find_where(id => state.selected_document == id) else state.document_row,
+    ids.find_where(id => list.selected == id) else list.row,
     (row, column) => { ui.label(cell(surveyed.value, ids[row], column)) },
   )
 
-  id = ids[state.document_row]
-  state.selected_document = id
+  id = ids[list.row]
+  list.selected = id
   issued = surveyed.records.issued(id)
   ui.separator()
   if not issued.wording.buyer.is_empty() {

@@ -26,6 +26,6 @@ pub fn look_for(edit state: App, query: Str) {
   match edit state.screens.shown() {
     some(:words(screen)) => screen.search = Search { query }
     some(:reuse(screen)) => screen.search = Search { query }
-    else => state.set_query(query)
+    else => state.lists.set_query(query)
   }
 }

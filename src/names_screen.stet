@@ -31,17 +31,17 @@ pub fn show(edit state: App) {
     )
   }
 
-  state.name_row = ui.table_list(
+  state.lists.name_row = ui.table_list(
     "names",
     columns,
     withdrawals.size,
-    state.name_row,
+    state.lists.name_row,
     (row, column) => {
       ui.label(cell(withdrawals[withdrawals.size - 1 - row], column))
     },
   )
 
-  at = withdrawals.size - 1 - state.name_row
+  at = withdrawals.size - 1 - state.lists.name_row
   selected = withdrawals[at]
   ui.separator()
   ui.text("{selected.full_name} was withdrawn {selected.stamp.on} by {selected.stamp.by}.")

@@ -23,7 +23,7 @@ pub fn show(edit state: App) {
   surveyed = copy state.survey
   records = surveyed.records
   if ui.is_pressed(:char('n'), help: "new painting") {
-    state.open_tab(:artists)
+    state.lists.open_tab(:artists)
     state.notice = "Choose the artist and press Enter, or press n to add them."
   }
 
@@ -32,23 +32,23 @@ pub fn show(edit state: App) {
   ids = List.filled_by(records.paintings.size, at => PaintingId(at)).reversed().filter(id => {
     painting = records.painting(id)
     artist = records.artist(painting.artist)
-    find.matches(state.query, [
+    find.matches(state.lists.query, [
       painting.details.catalog_number,
       painting.details.title,
       artist.name,
     ])
   })
 
-  if find.show(edit state, state.query, ids.size) { state.set_query("") }
+  if find.show(edit state, state.lists.query, ids.size) { state.lists.set_query("") }
   if ids.is_empty() { return }
 
-  state.painting_row = ui.table_list(
+  state.lists.painting_row = ui.table_list(
     "paintings",
     columns,
     ids.size,
-    state.painting_row,
+    state.lists.painting_row,
     (row, column) => { ui.label(cell(records, ids[row], column)) },
   )
 
-  if ui.is_pressed(:enter, help: "open") { state.screens.open_story(ids[state.painting_row]) }
+  if ui.is_pressed(:enter, help: "open") { state.screens.open_story(ids[state.lists.painting_row]) }
 }

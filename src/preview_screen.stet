@@ -55,7 +55,11 @@ pub fn show(edit state: App, screen: Preview) {
 
   if ui.is_pressed(:char('e'), help: "edit the story") { state.screens.open_story(id) }
   if ui.is_pressed(:escape, help: "back") {
-    if state.tab is :documents { state.screens.go_back_to_lists() } else { state.screens.go_back() }
+    if state.lists.tab is :documents {
+      state.screens.go_back_to_lists()
+    } else {
+      state.screens.go_back()
+    }
   }
 }
 

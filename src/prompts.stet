@@ -57,8 +57,8 @@ pub fn add_artist() -> Prompt {
 
 fn submit_add_artist(edit state: App, filled: Form) {
   id = state.change(records => records.add_artist(artist_from(filled)))
-  state.set_query("")
-  state.artist_row = Int(id)
+  state.lists.set_query("")
+  state.lists.artist_row = Int(id)
 }
 
 pub fn edit_artist(id: ArtistId, artist: Artist) -> Prompt {
@@ -103,8 +103,8 @@ pub fn add_painting(id: ArtistId, artist: Artist) -> Prompt {
 
 fn submit_add_painting(edit state: App, filled: Form, artist: ArtistId) {
   id = state.change(records => records.add_painting(artist, details_from(filled)))
-  state.open_tab(:paintings)
-  state.painting_row = 0
+  state.lists.open_tab(:paintings)
+  state.lists.painting_row = 0
   state.screens.open_story(id)
 }
 
@@ -286,7 +286,7 @@ fn submit_withdraw_name(edit state: App, filled: Form) {
 
 fn report_withdrawn(edit state: App, parts: [Text]) {
   state.notice = "Now watching for: {parts.join(", ")}."
-  state.name_row = 0
+  state.lists.name_row = 0
 }
 
 pub fn restore_name(id: NameId, name: Str) -> Prompt {

@@ -1,10 +1,11 @@
 // The frame around every screen: the tabs, the latest notice, the keys and any open form.
 import extra/term_ui as ui
-import ./app { App, Tab }
+import ./app { App }
 import ./artists_screen
 import ./closures_screen
 import ./consent_screen
 import ./documents_screen
+import ./lists { Tab }
 import ./look
 import ./names_screen
 import ./paintings_screen
@@ -96,14 +97,14 @@ fn show_lists(edit state: App) {
     () => for tab in Tab.all {
       ui.label(
         " {tab.key} {tab.title} ",
-        style: if tab == state.tab { look.chosen } else { look.plain },
+        style: if tab == state.lists.tab { look.chosen } else { look.plain },
       )
-      if ui.is_pressed(:char(tab.key)) { state.open_tab(tab) }
+      if ui.is_pressed(:char(tab.key)) { state.lists.open_tab(tab) }
     },
   )
 
   ui.separator()
-  match state.tab {
+  match state.lists.tab {
     :paintings => paintings_screen.show(edit state)
     :artists => artists_screen.show(edit state)
     :documents => documents_screen.show(edit state)
