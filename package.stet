@@ -5,5 +5,5 @@ limits src/main.stet
   may read /etc/localtime, /usr/share/zoneinfo
   may edit $1
   may run nothing
-  only src/store may use files except files.read
-  only src/store, src/main may use files.read
+  only src/store, src/document_folder may use files except files.read
+  only src/store, src/document_folder, src/main may use files.read

@@ -2,6 +2,7 @@
 import io
 import time { Date }
 import zone { Zone }
+import ./document_folder { DocumentFolder }
 import ./lists { Lists }
 import ./prompts { Prompt }
 import ./register { Refusal, Register, keeps_issues }
@@ -17,6 +18,7 @@ const swapped_advice = "Quit and start again. Something else has changed registe
 
 pub type App {
   folder: Store,
+  documents: DocumentFolder,
   local_zone: Zone,
   // The state is copied at each key, so the register is shared between the copies.
   pub readonly survey: Frozen<Survey>,
@@ -33,7 +35,8 @@ pub type App {
 }
 
 pub fn App.new(take folder: Store, take register: Register, take local_zone: Zone) -> App {
-  var state = App { folder, local_zone, survey: Frozen.of(Survey(register)) }
+  documents = folder.document_folder()
+  var state = App { folder, documents, local_zone, survey: Frozen.of(Survey(register)) }
   state.publish()
   state
 }
@@ -44,7 +47,7 @@ pub fn App.change<R>(edit self, make: fn(edit Register) -> R fails Refusal) -> R
   claim before Store.save(_, saved) { keeps_issues((old self).survey.records.issues, saved.issues) }
 
   // Files and screens go by a register only once it has been saved.
-  claim before Store.publish(_, surveyed, _) {
+  claim before DocumentFolder.publish(_, surveyed, _, _) {
     last Store.save(_, saved) returned _ and saved == surveyed.records
   }
 
@@ -76,8 +79,8 @@ pub fn App.publish(edit self) {
   }
 
   {
-    @folder.publish(@survey.value, @published)
-    @unrecorded = @folder.unrecorded_names(@survey.records)
+    @documents.publish(@survey.value, @published, @folder)
+    @unrecorded = @documents.unrecorded_names(@survey.records)
   } catch e {
     @folder_problem = match e {
       Swapped(_) => swapped_advice

@@ -10,6 +10,7 @@ import zone
 import extra/term_ui as ui
 import ./app { App }
 import ./consent_screen
+import ./document_folder { DocumentFolder }
 import ./prompts
 import ./register
 import ./store { Store }
@@ -33,10 +34,10 @@ claim never uses files except [
   io.sync,
   Store.save,
   Store.record_trust,
-  Store.write_document,
-  Store.remove_document,
-  Store.remove_unfinished,
-  Store.set_aside,
+  DocumentFolder.write_document,
+  DocumentFolder.remove_document,
+  DocumentFolder.remove_unfinished,
+  DocumentFolder.set_aside,
 ]
 
 // Every change is saved by the one function that checks it.
@@ -83,7 +84,9 @@ fn run(take folder: Store) -> ui.Ending {
   }
 
   // Publishing does this too, but the start may not get that far.
-  folder.remove_unfinished() catch e { Log.line("story-consent: can't tidy documents/: {e}") }
+  folder.document_folder().remove_unfinished() catch e {
+    Log.line("story-consent: can't tidy documents/: {e}")
+  }
 
   records = folder.load() catch e { fail Failure { message: "can't read the register: {e}" } }
   local_zone = zone.local(system.time_zone()) catch e { fail Failure { message: "{e}" } }

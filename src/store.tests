@@ -5,8 +5,9 @@ import server/scenarios {
 }
 import ./keys { back }
 import ./main as program
-import ./register { ArtistId }
+import ./register { ArtistId, IssueId }
 import ./story { Kind }
+import ./page
 
 fn on_machine(scene: fn()) { scenarios.run(program.main, autostart: false, scene) }
 

@@ -1,0 +1,154 @@
+// Looks after documents/, which has the documents that may go out, and unrecorded/, which has the
+// files that were found there and don't match the register.
+import file_trees
+import io
+import ./page
+import ./register { IssueId, Register }
+import ./store { Store }
+import ./survey { Survey }
+
+// Whether a file said what the register has for its document, when it had this `Stat`.
+data Verdict { stat: io.Stat, is_recorded: Bool }
+
+pub type DocumentFolder {
+  // The art center's folder, which has both.
+  center: Path,
+  // A record's page never changes, so a file in unrecorded/ is read again only if the file does.
+  verdicts: Frozen<Map<Text, Verdict>> = Frozen.of(Map()),
+}
+
+pub fn DocumentFolder.new(center: Path) -> DocumentFolder { DocumentFolder { center } }
+
+fn DocumentFolder.documents(self) -> Path { "{@center}/documents" }
+
+fn DocumentFolder.unrecorded(self) -> Path { "{@center}/unrecorded" }
+
+fn names_in(folder: Path) -> List<Text> {
+  io.list_names(folder) catch io.Error { reason: :missing, .. } { [] }
+}
+
+pub fn DocumentFolder.has_documents(self) -> Bool {
+  names_in(@documents()).any(name => page.is_file_name(name))
+}
+
+// Makes the documents folder hold the current documents, and none that it would be wrong to send.
+// It goes by the saved register, so it also finishes what a crash interrupted.
+//
+// After the register is restored from a backup, a file may be a document that it has no record of,
+// even under a recorded document's name. So from position `first_unchecked` on, files are read.
+pub fn DocumentFolder.publish(self, surveyed: Survey, first_unchecked: Size, store: Store) {
+  claim before DocumentFolder.write_document(_, _, _) { Store.check_register returned _ }
+
+  io.make_folders(@documents())
+  present = Set.of(io.list_names(@documents()))
+  names = List.filled_by(
+    surveyed.standings.size,
+    at => page.file_name(IssueId(at), surveyed.records.issues[at]),
+  )
+
+  recorded = Set.of(names)
+  var strays = present.keys().filter(name => not recorded.has(name) and page.is_file_name(name))
+
+  // Removals come first, since they matter more and work on a full disk.
+  var has_removed = false
+  for at, name in names {
+    if surveyed.may_go_out(IssueId(at)) or not present.has(name) { continue }
+    if at < first_unchecked or @has_page_of(surveyed, IssueId(at)) {
+      @remove_document(surveyed, IssueId(at))
+      has_removed = true
+    } else {
+      strays.push(name)
+    }
+  }
+
+  // One name can affect thousands of files, so they share a sync.
+  if has_removed { io.sync(@documents()) }
+  if present.any(name => is_unfinished_document(name)) { @remove_unfinished() }
+
+  store.check_register()
+  for name in strays { @set_aside(name) }
+
+  for at, name in names {
+    if not surveyed.may_go_out(IssueId(at)) { continue }
+    if present.has(name) {
+      if at < first_unchecked or @has_page_of(surveyed, IssueId(at)) { continue }
+      @set_aside(name)
+    }
+
+    @write_document(surveyed, IssueId(at))
+  }
+}
+
+// `io.save` writes to a hidden file that's named after the real one, and a kill leaves it there.
+fn is_unfinished_document(name: Str) -> Bool {
+  hidden = name.strip_prefix(".") else return false
+  file_trees.is_unfinished(name) and page.is_file_name("{hidden.cut_text(".html.").0}.html")
+}
+
+// These never went out, so they needn't be kept, whatever the register says.
+pub fn DocumentFolder.remove_unfinished(self) {
+  for name in names_in(@documents()) {
+    if is_unfinished_document(name) { io.remove("{@documents()}/{name}") }
+  }
+}
+
+fn DocumentFolder.document_path(self, surveyed: Survey, id: IssueId) -> Path {
+  "{@documents()}/{page.file_name(id, surveyed.records.issued(id))}"
+}
+
+fn DocumentFolder.has_page_of(self, surveyed: Survey, id: IssueId) -> Bool {
+  page.is_page_of(io.read(@document_path(surveyed, id)), id, surveyed.records.issued(id))
+}
+
+fn DocumentFolder.write_document(self, surveyed: Survey, id: IssueId) {
+  proved require not surveyed.records.is_on_hold and surveyed.standing(id) is :current
+
+  io.save(@document_path(surveyed, id), page.render(id, surveyed.records.issued(id)).text())
+}
+
+fn DocumentFolder.remove_document(self, surveyed: Survey, id: IssueId) {
+  proved require surveyed.records.is_on_hold or surveyed.standing(id) is not :current
+
+  io.remove(@document_path(surveyed, id), durable: false)
+}
+
+// Nothing shows that this file has consent, so it can't stay. But it may be the only trace of a
+// document that went out, so it isn't removed, and doesn't replace another.
+fn DocumentFolder.set_aside(self, name: Str) {
+  io.make_private_folders(@unrecorded())
+  var free_name = Text(name), count = 1
+  while io.exists("{@unrecorded()}/{free_name}") {
+    count += 1
+    free_name = "{name.trim_suffix(".html")}-{count}.html"
+  }
+
+  io.rename_new("{@documents()}/{name}", "{@unrecorded()}/{free_name}")
+}
+
+// Returns the names of the files that were set aside, and that nobody has dealt with yet, apart
+// from those that say just what the register has for their document, as after putting the right one
+// back.
+pub fn DocumentFolder.unrecorded_names(edit self, records: Register) -> List<Text> {
+  entries = io.list(@unrecorded()) catch io.Error { reason: :missing, .. } { [] }
+  var names = List<Text>(), verdicts = Map<Text, Verdict>()
+  for entry in entries {
+    if not entry.name.ends_with(".html") { continue }
+    verdict = @verdict_on(entry, records)
+    if verdict is some(found) { verdicts[entry.name] = found }
+    if verdict?.is_recorded != true { names.push(entry.name) }
+  }
+
+  @verdicts = Frozen.of(verdicts)
+  names
+}
+
+// Returns none if the register has no document with this file's number, or it can't be read.
+fn DocumentFolder.verdict_on(self, entry: io.Entry, records: Register) -> Verdict? {
+  number = try entry.name.cut('-').0.to_int()
+  if not (1 <= number <= records.issues.size) { return none }
+  if @verdicts.value.get(entry.name) is some(known) and known.stat == entry.stat { return known }
+
+  contents = io.read("{@unrecorded()}/{entry.name}") catch _ { return none }
+  id = IssueId(number - 1)
+  Verdict { stat: entry.stat, is_recorded: page.is_page_of(contents, id, records.issued(id)) }
+}
