@@ -17,14 +17,12 @@ pub data NotDone { message: Text }
 const swapped_advice = "Quit and start again. Something else has changed register.json, so nothing can be saved or written."
 
 pub type App {
-  folder: Store,
+  store: Store,
   documents: DocumentFolder,
   local_zone: Zone,
   // The state is copied at each key, so the register is shared between the copies.
   pub readonly survey: Frozen<Survey>,
-  // How many documents had been issued when the documents folder was last known to be right.
-  published: Size = 0,
-  // Why that folder isn't right now, or empty if it is.
+  // Why the documents folder isn't right now, or empty if it is.
   pub readonly folder_problem: Text = "",
   // The files that were moved out of that folder and that the register still has no record of.
   pub readonly unrecorded: List<Text> = [],
@@ -34,9 +32,9 @@ pub type App {
   pub notice: Text = "",
 }
 
-pub fn App.new(take folder: Store, take register: Register, take local_zone: Zone) -> App {
-  documents = folder.document_folder()
-  var state = App { folder, documents, local_zone, survey: Frozen.of(Survey(register)) }
+pub fn App.new(take store: Store, take register: Register, take local_zone: Zone) -> App {
+  documents = store.document_folder()
+  var state = App { store, documents, local_zone, survey: Frozen.of(Survey(register)) }
   state.publish()
   state
 }
@@ -47,7 +45,7 @@ pub fn App.change<R>(edit self, make: fn(edit Register) -> R fails Refusal) -> R
   claim before Store.save(_, saved) { keeps_issues((old self).survey.records.issues, saved.issues) }
 
   // Files and screens go by a register only once it has been saved.
-  claim before DocumentFolder.publish(_, surveyed, _, _) {
+  claim before DocumentFolder.publish(_, surveyed, _) {
     last Store.save(_, saved) returned _ and saved == surveyed.records
   }
 
@@ -60,7 +58,7 @@ pub fn App.change<R>(edit self, make: fn(edit Register) -> R fails Refusal) -> R
   var changed = copy @survey.records
   made = make(edit changed) catch refusal { fail NotDone { message: refusal.message } }
   if not changed.has_issues_of(@survey.records) { panic("a change lost the record of a document") }
-  @folder.save(changed) catch e {
+  @store.save(changed) catch e {
     fail NotDone { message: if e is Swapped(_) { swapped_advice } else { "Not saved: {e}" } }
   }
 
@@ -74,14 +72,11 @@ pub fn App.publish(edit self) {
   @folder_problem.clear()
 
   // Wrong documents are removed even if this fails, as it would on a full disk.
-  @folder.settle() catch e {
+  @store.settle() catch e {
     @folder_problem = "Don't restore a backup, which might not be noticed: {e}"
   }
 
-  {
-    @documents.publish(@survey.value, @published, @folder)
-    @unrecorded = @documents.unrecorded_names(@survey.records)
-  } catch e {
+  @unrecorded = @documents.publish(@survey.value, @store) catch e {
     @folder_problem = match e {
       Swapped(_) => swapped_advice
       io.Error(reason) => "Don't use the documents folder, which isn't up to date: {reason}"
@@ -89,8 +84,6 @@ pub fn App.publish(edit self) {
 
     return
   }
-
-  @published = @survey.records.issues.size
 }
 
 // For a change that one key makes, with no form to show a problem in. Returns whether it was made.

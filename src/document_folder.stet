@@ -13,6 +13,8 @@ data Verdict { stat: io.Stat, is_recorded: Bool }
 pub type DocumentFolder {
   // The art center's folder, which has both.
   center: Path,
+  // How many documents had been issued when documents/ was last known to be right.
+  checked: Size = 0,
   // A record's page never changes, so a file in unrecorded/ is read again only if the file does.
   verdicts: Frozen<Map<Text, Verdict>> = Frozen.of(Map()),
 }
@@ -31,47 +33,80 @@ pub fn DocumentFolder.has_documents(self) -> Bool {
   names_in(@documents()).any(name => page.is_file_name(name))
 }
 
-// Makes the documents folder hold the current documents, and none that it would be wrong to send.
-// It goes by the saved register, so it also finishes what a crash interrupted.
-//
-// After the register is restored from a backup, a file may be a document that it has no record of,
-// even under a recorded document's name. So from position `first_unchecked` on, files are read.
-pub fn DocumentFolder.publish(self, surveyed: Survey, first_unchecked: Size, store: Store) {
+// `present` has the names that were in documents/ as publishing began, and `recorded` has the name
+// of each issued document's file, in the register's order.
+data Listing { present: Set<Text>, recorded: List<Text> }
+
+// Returns the files that are named like documents, but not like any that's on record.
+fn Listing.unknown(self) -> List<Text> {
+  known = Set.of(@recorded)
+  @present.keys().filter(name => not known.has(name) and page.is_file_name(name))
+}
+
+// Makes documents/ hold the current documents, and none that it would be wrong to send. It goes by
+// the saved register, so it also finishes what a crash interrupted. Returns the files in
+// unrecorded/ that the worker has to be warned of.
+pub fn DocumentFolder.publish(edit self, surveyed: Survey, store: Store) -> List<Text> {
   claim before DocumentFolder.write_document(_, _, _) { Store.check_register returned _ }
 
-  io.make_folders(@documents())
-  present = Set.of(io.list_names(@documents()))
-  names = List.filled_by(
-    surveyed.standings.size,
-    at => page.file_name(IssueId(at), surveyed.records.issues[at]),
-  )
-
-  recorded = Set.of(names)
-  var strays = present.keys().filter(name => not recorded.has(name) and page.is_file_name(name))
+  listing = @list(surveyed.records)
 
   // Removals come first, since they matter more and work on a full disk.
-  var has_removed = false
-  for at, name in names {
-    if surveyed.may_go_out(IssueId(at)) or not present.has(name) { continue }
-    if at < first_unchecked or @has_page_of(surveyed, IssueId(at)) {
+  mismatched = @remove_wrong(surveyed, listing)
+  if listing.present.any(name => is_unfinished_document(name)) { @remove_unfinished() }
+
+  store.check_register()
+  for name in listing.unknown() + mismatched { @set_aside(name) }
+  @write_missing(surveyed, listing)
+
+  warned_of = @unrecorded_names(surveyed.records)
+  @checked = surveyed.records.issues.size
+  warned_of
+}
+
+fn DocumentFolder.list(self, records: Register) -> Listing {
+  io.make_folders(@documents())
+  Listing {
+    present: Set.of(io.list_names(@documents())),
+    recorded: List.filled_by(
+      records.issues.size,
+      at => page.file_name(IssueId(at), records.issues[at]),
+    ),
+  }
+}
+
+// Whether the file that has this document's name really is that document. After a restore it may be
+// one that the register has no record of, so it's read unless that has been done already.
+fn DocumentFolder.is_as_recorded(self, surveyed: Survey, id: IssueId) -> Bool {
+  Int(id) < @checked
+    or page.is_page_of(io.read(@document_path(surveyed, id)), id, surveyed.records.issued(id))
+}
+
+// Removes each document that may not go out. Returns the files that it left because they have such
+// a document's name, but say something else.
+fn DocumentFolder.remove_wrong(self, surveyed: Survey, listing: Listing) -> List<Text> {
+  var mismatched = List<Text>(), has_removed = false
+  for at, name in listing.recorded {
+    if surveyed.may_go_out(IssueId(at)) or not listing.present.has(name) { continue }
+    if @is_as_recorded(surveyed, IssueId(at)) {
       @remove_document(surveyed, IssueId(at))
       has_removed = true
     } else {
-      strays.push(name)
+      mismatched.push(name)
     }
   }
 
   // One name can affect thousands of files, so they share a sync.
   if has_removed { io.sync(@documents()) }
-  if present.any(name => is_unfinished_document(name)) { @remove_unfinished() }
+  mismatched
+}
 
-  store.check_register()
-  for name in strays { @set_aside(name) }
-
-  for at, name in names {
+// Writes each document that may go out and isn't there, after setting aside any file in its way.
+fn DocumentFolder.write_missing(self, surveyed: Survey, listing: Listing) {
+  for at, name in listing.recorded {
     if not surveyed.may_go_out(IssueId(at)) { continue }
-    if present.has(name) {
-      if at < first_unchecked or @has_page_of(surveyed, IssueId(at)) { continue }
+    if listing.present.has(name) {
+      if @is_as_recorded(surveyed, IssueId(at)) { continue }
       @set_aside(name)
     }
 
@@ -94,10 +129,6 @@ pub fn DocumentFolder.remove_unfinished(self) {
 
 fn DocumentFolder.document_path(self, surveyed: Survey, id: IssueId) -> Path {
   "{@documents()}/{page.file_name(id, surveyed.records.issued(id))}"
-}
-
-fn DocumentFolder.has_page_of(self, surveyed: Survey, id: IssueId) -> Bool {
-  page.is_page_of(io.read(@document_path(surveyed, id)), id, surveyed.records.issued(id))
 }
 
 fn DocumentFolder.write_document(self, surveyed: Survey, id: IssueId) {
@@ -128,7 +159,7 @@ fn DocumentFolder.set_aside(self, name: Str) {
 // Returns the names of the files that were set aside, and that nobody has dealt with yet, apart
 // from those that say just what the register has for their document, as after putting the right one
 // back.
-pub fn DocumentFolder.unrecorded_names(edit self, records: Register) -> List<Text> {
+fn DocumentFolder.unrecorded_names(edit self, records: Register) -> List<Text> {
   entries = io.list(@unrecorded()) catch io.Error { reason: :missing, .. } { [] }
   var names = List<Text>(), verdicts = Map<Text, Verdict>()
   for entry in entries {
