@@ -1,4 +1,5 @@
 // Words that are closed on all of an artist's paintings, whatever was answered for each.
+import ./matching
 import ./register { ArtistId }
 import ./story { Kind, Stamp }
 
@@ -9,11 +10,11 @@ pub type ClosureId = distinct Int
 pub type Scope = all_words | words(Text)
 
 pub fn Scope.reaches(self, words: Str) -> Bool {
-  claim if self is :words(closed) { result == story.reaches(closed, words) } else { result }
+  claim if self is :words(closed) { result == matching.reaches(closed, words) } else { result }
 
   match self {
     :all_words => true
-    :words(closed) => story.reaches(closed, words)
+    :words(closed) => matching.reaches(closed, words)
   }
 }
 

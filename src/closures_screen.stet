@@ -3,6 +3,7 @@ import extra/term_ui as ui
 import ./app { App }
 import ./closures { Closure, ClosureId, Scope }
 import ./look
+import ./matching
 import ./prompts
 import ./register { ArtistId, PaintingId, Refusal, Register }
 import ./story { Kind }
@@ -36,7 +37,7 @@ pub fn show_closing(edit state: App, edit screen: Closing) {
 
   ui.separator()
   if scope is :words(_) {
-    ui.label("A closure doesn't reach {story.beyond_reach}.", style: look.muted)
+    ui.label("A closure doesn't reach {matching.beyond_reach}.", style: look.muted)
   }
 
   choose_kinds(edit screen.kinds)

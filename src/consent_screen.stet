@@ -3,6 +3,7 @@ import unicode
 import extra/term_ui as ui
 import ./app { App }
 import ./look
+import ./matching
 import ./prompts
 import ./register { Painting, PaintingId, Refusal, Register }
 import ./story { Decision, Kind, Passage, Stamp, others_reached }
@@ -64,7 +65,7 @@ pub fn show(edit state: App, edit screen: Asking) {
   }
 
   show_repeats(reached, screen.elsewhere.size)
-  ui.label("A no doesn't reach {story.beyond_reach}.", style: look.muted)
+  ui.label("A no doesn't reach {matching.beyond_reach}.", style: look.muted)
   ui.label("Deciding: {state.screens.story().decider}")
   show_questions(
     edit screen,

@@ -1,6 +1,8 @@
 // Finds withdrawn names in free text. Where it's in doubt it finds too much, since a person then
-// looks at the document.
+// looks at the document. So it splits and folds words differently from a no or a closure, as
+// matching.stet explains.
 import unicode
+import ./matching { is_accent, is_apostrophe, is_letter }
 import ./story { Stamp }
 
 // A position in the register's list of withdrawals.
@@ -12,19 +14,6 @@ pub data Withdrawal { name: Text, full_name: Text, stamp: Stamp, restored: Stamp
 // A text's letters and digits, in lower case and without accents. For each word, it has where that
 // starts, and whether white space parts it from the one before.
 type Letters { bytes: List<u8> = [], starts: List<Size> = [], is_spaced: List<Bool> = [] }
-
-fn is_apostrophe(char: Char) -> Bool { char is '\'' | '’' | 'ʼ' | 'ʻ' }
-
-pub fn is_letter(char: Char) -> Bool {
-  (unicode.is_letter(char) or unicode.is_digit(char))
-    and not is_apostrophe(char)
-    and not unicode.is_default_ignorable(char)
-}
-
-// This includes an underline.
-pub fn is_accent(char: Char) -> Bool {
-  unicode.category(char) is :nonspacing_mark | :spacing_mark | :enclosing_mark
-}
 
 // Whether the letter at this position begins a word. It may, even with no space or punctuation
 // before it, as in "27mary", "AuntyMARY" and "JMary".

@@ -6,6 +6,7 @@ import json { Json }
 import time { Date }
 import unicode
 import ./closures { Closure, ClosureId, Scope, first_covering, is_closed, left_open }
+import ./matching
 import ./names { NameId, Watchlist, Withdrawal, is_found }
 import ./printable { has_control }
 import ./reuse { Reused }

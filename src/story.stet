@@ -1,8 +1,7 @@
 // The passages of an artist's account, and what has been agreed about each.
 import json { Json }
 import time { Date }
-import unicode
-import ./names { is_accent, is_letter }
+import ./matching { reaches }
 
 // The kinds of document that a passage could appear in.
 pub table Kind | title: Str       | place: Str {
@@ -124,51 +123,6 @@ pub fn Passage.reword(edit self, words: Str) {
 
   if words != @words { self = Passage.new(words) }
 }
-
-// Two texts with the same key are the same words, since nobody could hear a difference in case or
-// spacing, or see an invisible character.
-pub fn words_key(words: Str) -> Text {
-  visible =
-    unicode.split_where(words, char => char.is_space() or unicode.is_default_ignorable(char))
-  unicode.name_key(visible.join(""))
-}
-
-// Returns the text's words, in lower case and without accents. Anything but a letter, a digit or an
-// accent parts one word from the next.
-fn plain_words(text: Str) -> List<Text> {
-  var words = List<Text>()
-  for typed in unicode.split_where(text, char => not is_letter(char) and not is_accent(char)) {
-    letters = unicode.split_where(unicode.nfkd(typed), char => not is_letter(char)).join("")
-    if not letters.is_empty() { words.push(unicode.fold_full(letters)) }
-  }
-
-  words
-}
-
-// Whether some words in a row have just these letters, however they're spaced.
-fn has_run(words: [Text], letters: Str) -> Bool {
-  for first in 0..words.size {
-    var rest = letters
-    for word in words[first..] {
-      rest = rest.strip_prefix(word) else break
-      if rest.is_empty() { return true }
-    }
-  }
-
-  false
-}
-
-// Whether a no for the `refused` words is also a no for the `other` passage: it's a copy, or it has
-// those words together. If `refused` has no letter or digit, only a copy counts.
-pub fn reaches(refused: Str, other: Str) -> Bool {
-  claim if other == refused { result }
-
-  words_key(other) == words_key(refused)
-    or has_run(plain_words(other), plain_words(refused).join(""))
-}
-
-// What `reaches` misses, as the screens tell it.
-pub const beyond_reach = "another spelling, or words spread over two passages"
 
 // Returns the positions of the other passages that a no for the one at `at` would reach.
 pub fn others_reached(passages: [Passage], at: Size) -> List<Size> {

@@ -33,7 +33,7 @@ pub fn Register.decide(edit self, id: PaintingId, at: Size, take decision: Decis
   // Nor, after a no, does it have them inside another passage.
   claim if succeeds and not decision.is_yes {
     every words in approved_words(@story_of(id), decision.kind) {
-      not story.reaches(before[at].words, words)
+      not matching.reaches(before[at].words, words)
     }
   }
 
@@ -94,7 +94,7 @@ spec fn has_no(painting: Painting, words: Str, kind: Kind) -> Bool {
 // A no on this painting, standing or kept, would reach these words.
 spec fn is_refused_on(painting: Painting, words: Str, kind: Kind) -> Bool {
   any refused: Text {
-    has_no(painting, refused, kind) and story.reaches(refused, words)
+    has_no(painting, refused, kind) and matching.reaches(refused, words)
   }
 }
 
@@ -102,10 +102,11 @@ spec fn is_refused_on(painting: Painting, words: Str, kind: Kind) -> Bool {
 pub fn Painting.refused_by(self, words: Str, kind: Kind) -> Stamp? {
   claim (result is not none) == is_refused_on(self, words, kind)
 
-  standing =
-    @story.first_where(passage => passage.is_refused(kind) and story.reaches(passage.words, words))
+  standing = @story.first_where(
+    passage => passage.is_refused(kind) and matching.reaches(passage.words, words)
+  )
   if standing is some(passage) { return passage.latest(kind)?.stamp }
-  @kept_noes.last_where(no => no.kind == kind and story.reaches(no.words, words))?.stamp
+  @kept_noes.last_where(no => no.kind == kind and matching.reaches(no.words, words))?.stamp
 }
 
 // Returns the artist's other paintings that a no for these words would reach, if it were given
@@ -116,10 +117,10 @@ pub fn Register.others_with(self, id: PaintingId, words: Str) -> List<PaintingId
       == (0 <= Int(other) < @paintings.size
         and other != id
         and @painting(other).artist == @painting(id).artist
-        and any passage in @painting(other).story { story.reaches(words, passage.words) })
+        and any passage in @painting(other).story { matching.reaches(words, passage.words) })
   }
 
   @paintings_of(@painting(id).artist).filter(other => {
-    other != id and @painting(other).story.any(passage => story.reaches(words, passage.words))
+    other != id and @painting(other).story.any(passage => matching.reaches(words, passage.words))
   })
 }

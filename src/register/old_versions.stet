@@ -8,7 +8,7 @@ pub Painting is Json {
       artist: old.artist,
       details: old.details,
       story: with_refusals_shared(old.story, (a, b) => {
-        story.words_key(a) == story.words_key(b) and words_key_v2(a) != words_key_v2(b)
+        matching.words_key(a) == matching.words_key(b) and words_key_v2(a) != words_key_v2(b)
       }),
       reviews: old.reviews,
     }
