@@ -272,6 +272,22 @@ test "answers that were recorded when a no reached less stay as they are" {
   expect json.decode_saved<Register>(saved).wording(painting, :listing).story == ["At home!"]
 }
 
+test "the count of answers from before a reassignment keeps its name in the file" {
+  saved = `{"artists":[{"name":"Tom"}],"paintings":[{"stet_version":3,"artist":0,`
+    + `"details":{"catalog_number":"1"},"story":[{"words":"One.","inherited":1,"decisions":[`
+    + `{"kind":"listing","is_yes":true,"stamp":{"by":"June","on":"2027-01-07"}}]}]}]}`
+  records = json.decode_saved<Register>(saved)
+  expect records.wording(painting, :listing).story.is_empty()
+  expect json.encode(records).contains(`"inherited":1`)
+
+  var problem = ""
+  _ = json.decode_saved<Register>(saved.replace(`"inherited":1`, `"inherited":2`)) catch e {
+    problem = "{e}"
+  }
+
+  expect problem.ends_with(`breaks a rule on "decisions" and "inherited"`)
+}
+
 test "a review from before certificates had buyers still frees its document" {
   said = `"stamp":{"by":"June","on":"2027-01-07"}`
   saved = `{"artists":[{"name":"Tom"}],"withdrawals":[{"name":"Tom","full_name":"Tom",`

@@ -15,7 +15,7 @@ const columns = [
   ui.TableColumn { title: "Story" },
 ]
 
-fn is_found(painting: Painting, query: Str) -> Bool {
+fn matches_search(painting: Painting, query: Str) -> Bool {
   find.matches(query, [painting.details.catalog_number, painting.details.title])
     or painting.story.any(passage => find.matches(query, [passage.words]))
 }
@@ -34,7 +34,7 @@ pub fn show_sources(edit state: App, edit screen: Sources) {
 
   sources = records.paintings_of(records.painting(id).artist).reversed().filter(other => {
     painting = records.painting(other)
-    other != id and not painting.story.is_empty() and is_found(painting, screen.search.query)
+    other != id and not painting.story.is_empty() and matches_search(painting, screen.search.query)
   })
 
   if find.show(edit state, screen.search.query, sources.size) { screen.search = Search {} }

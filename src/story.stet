@@ -26,17 +26,18 @@ pub type Passage {
   pub readonly words: Text,
   pub readonly decisions: List<Decision> = [],
   // How many of those are from before the painting last changed artist.
-  pub readonly inherited: Size = 0,
-}
-  claim @inherited <= @decisions.size
+  pub readonly before_reassignment: Size = 0,
+} where before_reassignment <= decisions.size, `breaks a rule on "decisions" and "inherited"`
+  claim @before_reassignment <= @decisions.size
 
-pub Passage is Json
+// Files have always called that count "inherited", and so does the message for a damaged one.
+pub Passage is Json { before_reassignment as "inherited" }
 
 // Since the painting last changed artist, somebody said yes for this kind of document, and nobody
 // has said no after that.
 pub spec fn has_consent(passage: Passage, kind: Kind) -> Bool {
   answers = passage.decisions
-  any yes in passage.inherited..answers.size {
+  any yes in passage.before_reassignment..answers.size {
     answers[yes].kind == kind and answers[yes].is_yes and every later in yes + 1..answers.size {
       answers[later].kind != kind or answers[later].is_yes
     }
@@ -50,7 +51,9 @@ pub fn Passage.new(words: Str) -> Passage {
 }
 
 // Whether the answer at this position is a yes that no longer counts.
-pub fn Passage.has_lapsed(self, at: Size) -> Bool { at < @inherited and @decisions[at].is_yes }
+pub fn Passage.has_lapsed(self, at: Size) -> Bool {
+  at < @before_reassignment and @decisions[at].is_yes
+}
 
 // Returns the answer that stands, or none if the artist has to be asked.
 pub fn Passage.latest(self, kind: Kind) -> read Decision? {
@@ -92,7 +95,7 @@ pub fn Passage.noes(self) -> List<No> {
 
 pub fn Passage.decide(edit self, take decision: Decision) {
   claim @words == old @words and @decisions == old @decisions + [decision]
-  claim @inherited == old @inherited
+  claim @before_reassignment == old @before_reassignment
 
   // An answer takes effect, and only for the kind of document that was asked about.
   claim @may_appear(decision.kind) == decision.is_yes
@@ -108,7 +111,7 @@ pub fn Passage.lapse(edit self) {
   claim @words == old @words and @decisions == old @decisions
   claim every kind: Kind { not has_consent(self, kind) }
 
-  @inherited = @decisions.size
+  @before_reassignment = @decisions.size
 }
 
 pub fn Passage.reword(edit self, words: Str) {
@@ -147,7 +150,7 @@ pub spec fn is_answered(before: [Passage], after: [Passage], at: Size, decision:
   at < before.size and after.size == before.size and every other, was in before {
     is_reached = other == at or (not decision.is_yes and reaches(before[at].words, was.words))
     after[other].words == was.words
-      and after[other].inherited == was.inherited
+      and after[other].before_reassignment == was.before_reassignment
       and after[other].decisions
         == if is_reached { was.decisions + [decision] } else { was.decisions }
   }
