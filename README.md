@@ -1,11 +1,13 @@
 # Artwork story consent form
 
-An art center's intake form for the terminal. A worker sits with an artist, enters a painting and
+This is a terminal program for an art center. A worker sits with an artist, enters a painting and
 its story, and records for each passage whether it may appear on a buyer's certificate, a wall label
-or a public listing. The form previews and writes each document. When a permission or a name
-changes, it lists the issued documents that need replacing.
+or a public listing. The program builds each document from those answers. When a permission or a
+name changes later, it lists the issued documents that need replacing.
 
 ## Running it
+
+Build the program, and give it a folder to keep the records in:
 
     stet build
     tmp/main ~/art-center
@@ -27,28 +29,36 @@ computer at a time, and quit before you restore or replace anything in it.
 If the program says that it can't read the register, send nothing until it opens again. It leaves
 the finished documents in `documents/`, but can't tell whether they're still right.
 
-## Restoring a backup
+## An example
 
-A backup brings back any consent, closed words or name that was withdrawn after it was made. So if
-the register is missing at startup, or isn't the one last saved in that folder, every document is
-held. That includes one that's copied alone into a new folder. **Restoring the whole folder can't be
-noticed,** and nor can putting an earlier version's register in a folder that has never been opened.
-To restore safely:
+This goes from an empty folder to a certificate, and then to its replacement. Start the program with
+`tmp/main example`, and press the keys in order. Type what's in quotes, without the quotes.
 
-1. If the program still opens, note what Documents lists as needing replacing, and where each one
-   went. The backup may not know of them.
-2. Quit, and keep a copy of the newer `register.json` outside the folder, even if it's damaged. It
-   may be the only record of what was done after the backup.
-3. If the folder itself was lost, start the program on a new one, and quit again.
-4. Copy in the backup's `register.json`, and nothing else.
-5. Start the program. Every screen says "On hold", and `documents/` offers no document.
-6. Enter again every change that was made after the backup.
-7. Press `c`, and give your name. The documents that are still right come back.
+1. **Add the artist.** Press `n` and `n` again, type "Daisy", and press Enter twice.
+2. **Catalog her painting.** Press Enter, type "C-1", and press Enter five times, which leaves the
+   other details blank.
+3. **Take down its story.** Press `a`, type "This is my father's country." and press Enter. Do the
+   same for "The old men sang at the cave." and for "Then the rain came."
+4. **Ask about the third passage,** which is selected. Press Enter, type "Daisy" as who is deciding,
+   and press Enter. Press `y` three times, once for each kind of document.
+5. **Ask about the others.** She refuses the second, so press Up, Enter and `n` three times. She
+   allows the first, so press Up, Enter and `y` three times.
+6. **Write a certificate.** Press `p` to preview it, and then `w`. Type "4 Gap Road" for where it's
+   going, and press Enter. Type "Helen Okafor" for its buyer, and press Enter.
 
-If the whole folder has been restored already, don't send anything from it. Follow these steps with
-a new folder, and its `register.json`.
+The certificate is `example/documents/0001-certificate.html`. It has the first and third passages,
+and no sign of the cave. Later, Daisy decides that the rain shouldn't be on a certificate either.
 
-## Using it
+7. **Record her no.** Press Esc, Down twice, Enter and `n`. The screen says "1 issued document needs
+   replacing", and the certificate's file is removed.
+8. **Find what to replace.** Press Esc twice, and then `3`. Certificate 1 is Urgent, and went to 4
+   Gap Road.
+9. **Write the replacement.** Press Enter and `w`. The form has the same address and buyer, so press
+   Enter twice. `example/documents/0002-certificate.html` has only the first passage.
+10. **Record that the old one has come back.** Press Esc and `t`, type "June" as who confirms it,
+    and press Enter. The list says "To replace: 0". Press `q` to quit.
+
+## The other jobs
 
 The bottom line shows the keys that work. `1` to `4` choose a list, Esc goes back and `q` quits.
 
@@ -81,122 +91,107 @@ screen also names the artist's other paintings that have the words, which need t
 
 A closure covers every painting of that artist, even later ones, and changes no answer. Both a no
 and a closure reach any passage that has the words together, whatever its case, punctuation or
-accents. **Neither reaches words that are spread over two passages, or another spelling,** even ng
-for ŋ. The letters ø, ł and ı count as other spellings of o, l and i, and not as accented ones. Look
-through the artist's words for those, and refuse or close them too.
+accents.
+
+## Restoring a backup
+
+A backup brings back any consent, closed words or name that was withdrawn after it was made. So if
+the register is missing at startup, or isn't the one last saved in that folder, every document is
+held. That includes one that's copied alone into a new folder. **Restoring the whole folder can't be
+noticed,** so follow these steps:
+
+1. If the program still opens, note what Documents lists as needing replacing, and where each one
+   went. The backup may not know of them.
+2. Quit, and keep a copy of the newer `register.json` outside the folder, even if it's damaged. It
+   may be the only record of what was done after the backup.
+3. If the folder itself was lost, start the program on a new one, and quit again.
+4. Copy in the backup's `register.json`, and nothing else.
+5. Start the program. Every screen says "On hold", and `documents/` offers no document.
+6. Enter again every change that was made after the backup.
+7. Press `c`, and give your name. The documents that are still right come back.
+
+If the whole folder has been restored already, don't send anything from it. Follow these steps with
+a new folder, and its `register.json`.
+
+## Known limits
+
+Words that can still go out:
+
+- **A title is printed even if it has refused or closed words.** Consent and closing apply only to
+  the story.
+- **Neither a no nor a closure reaches another spelling,** even ng for ŋ, or words that are spread
+  over two passages, or a passage that has only some of them. Look through the artist's words for
+  those, and refuse or close them too.
+- **A nickname or another spelling of a withdrawn name isn't found** until it's withdrawn too. Nor
+  is a name in the middle of a word, or inside text that has no spaces, such as Chinese.
+- The letters ø, ł and ı count as other spellings of o, l and i, both in names and in passages. So
+  "Søren" doesn't hold "Soren".
+- An artist who's entered twice has to be closed twice.
+- A copy that's made by hand in `documents/` outlasts a no.
+
+The folder, and earlier versions of the program:
+
+- No hold starts if the whole folder is restored, or if an earlier version's register is put in a
+  folder that has never been opened.
+- The lock may not keep out another computer on a shared drive.
+- A `register.json` that's a link stops being linked when it's saved.
+- **Don't go back to an earlier version.** It would refuse the register, or drop the kept noes.
+- A no whose passage was removed before noes were kept is gone.
+- An early version's no didn't reach a longer passage or other punctuation, and a painting that an
+  early version reassigned still has its old yeses. Ask for those answers again.
+
+The screens and pages:
+
+- At 80 by 24, during a restore, Documents may have no room for its list.
+- The initial Ŋ is withdrawn as if it were a name, though other initials aren't.
+- Documents explains a repeated passage as "rearranged".
+- Backing out of reassigning loses the search.
+- Two catalog numbers can look the same, as when one has an invisible character.
+- Nobody has yet looked at a document's layout in a browser or on paper.
+- Many standing closures slow starting, closing, reopening and withdrawing a name. With 450 of them
+  and 10,000 paintings, closing took 3.3 s.
 
 ## What's proved
 
-These rules are proved of the register, and of the lists that are worked out from it. Two things
-that they rely on are only tested:
-
-- **Finding words.** Where a rule says "found", the proof starts from what the search found: the
-  passages that a no or a closure reaches, or a withdrawn name or a control character in a text.
-- **The keys, the screen, the printed page and the disk.** That includes the form putting each field
-  in its own place, the register reading back as it was saved, and noticing a restored backup.
-
-The rules:
+`stet prove` proves these rules of the register, and of the lists that are worked out from it. Where
+a rule says "found", the proof starts from what a search found, and the search is only tested.
+`stet prove --list-claims` gives every claim in full.
 
 - **Consent.** A document's story is exactly the passages that have consent and aren't closed, each
-  one whole and in order. A passage has consent if its latest answer for that kind of document is a
-  yes, given since the painting last changed artist. Only recording a yes gives consent, and only to
-  that passage and that kind. Consent and closing apply to the story alone, so **a title is printed
-  even if it has refused or closed words.**
-- **A no** takes that kind's consent from the passage, from its exact copies in the story, and from
-  any other passage there that it's found to reach. A later yes gives it back to the one passage
-  that was asked about. No answer touches another painting.
-- **The other paintings** that are listed for some words are exactly that artist's others with a
-  passage that a no for those words is found to reach.
-- **Keeping a no.** Removing or rewording a passage keeps each no that stood on it with its
-  painting, with the words, the kind, the name and the date. Nothing else adds a kept no, and
-  nothing removes one. A no stands if it's the passage's last answer for its kind, even after
-  reassigning.
-- **Closing.** While a closure stands, the passages that it's found to reach are left out of its
-  kinds of document, on every painting that's now that artist's. Each such document that's already
-  out with one is Urgent. A closure always reaches its exact words, or every passage if all were
-  closed. A yes for a closed passage is refused, but a no is recorded. Closing and reopening need a
-  person's name, and change no answer. Only reopening ends a closure, and it ends no other.
-- **Reusing** a story adds just the passages that this one lacked, word for word, in order and with
-  no answers.
-- **Giving the same answers** needs a person's name, puts it on each new answer, and keeps every
-  earlier answer. An added passage gets consent only if its words have consent on the other
-  painting, and no closure, nor any no on this painting, standing or kept, is found to reach it. No
-  other passage gets any. That the rest of the yeses, and the noes, really are given is only tested.
-- **Reassigning** to another artist leaves no passage with consent, and keeps every passage and
-  every recorded answer. Choosing the same artist changes nothing. A painting that an early version
-  of this program reassigned still has its old yeses, so ask for those again.
-- **Editing.** A passage that's new or reworded has no answers. Adding, rewording, moving or
-  removing one leaves the rest of the story as it was. The only other things that change a story are
-  reusing, answering and reassigning.
-- **Buyers.** A certificate is recorded with exactly the buyer that it's issued for. Having a
-  different buyer never makes it need replacing, unless a withdrawn name is found in that buyer.
-- **"Going to"** makes no difference to a document's page.
-- **Control characters.** No change puts one that's found into an artist's name or community, a
-  painting's details or a buyer. One that an earlier version recorded stays.
-- **Issuing** a document is refused in just three cases: the register is on hold, a control
-  character is found in the buyer, or a withdrawn name is found in the document that no review has
-  passed. Every withdrawn name is looked for at every word of the artist's name and community, the
-  painting's details, the buyer and the story.
-- **Withdrawing a name** holds every document that it's found in, whatever was reviewed before.
-  While a document reads the same, only a review or restoring the name frees it. Restoring lifts
-  just that withdrawal, not a namesake's.
-- **A review** is for one painting's document of one kind, exactly as it reads. It also covers that
-  certificate for another buyer, unless the name is found in that buyer.
-- **The hold.** While the register is on hold, no document's file is written. Only a confirmation
-  ends the hold, and its name and date are kept.
-- **Replacing.** The list to replace has exactly the documents that haven't been taken back and that
-  would now, for the same buyer, read differently or be held for a withdrawn name. The others that
-  are still out are Current. Each of those has the artist's preferred name, and only passages that
-  have consent today. A file is written only for a Current document. Taking one document back takes
-  back no other.
-- **The record** of an issued document is never removed from the register or changed, except to add,
-  once, who took it back. A change is acted on only after saving it has succeeded.
+  one whole and in order. Consent is a latest answer of yes, for that passage and that kind of
+  document, since the painting last changed artist. New, reworded and reused passages have none.
+- **A no** takes consent from every passage of that story that it's found to reach, and one that
+  stands is kept if its passage is removed or reworded. The other paintings that are listed for it
+  are exactly the artist's others that it's found to reach.
+- **The same answers** give consent only to an added passage that has it on the other painting, and
+  that no closure, nor any no on this painting, is found to reach.
+- **A closure** refuses a yes for the passages that it's found to reach, keeps them out of its kinds
+  of document, and makes Urgent each such document that's out with one. Only a named person's
+  reopening ends it.
+- **Issuing** is refused in just three cases: the register is on hold, a control character is found
+  in the buyer, or a withdrawn name is found that no review has passed. A review counts only for
+  that document exactly as it read, or with another buyer in whom the name isn't found.
+- **The list to replace** has exactly the documents that are still out and would now, for the same
+  buyer, read differently or be held for a name. A file is written only for a Current document, and
+  never during a hold, which only a named person's confirmation ends.
+- **The record** of an issued document has exactly its buyer, and is never removed or changed,
+  except to add who took it back. "Going to" makes no difference to its page.
 
-## What's checked as it runs
-
-- Before each save, that the record of every issued document is still there. If not, nothing is
-  saved. This can't see records that were lost by restoring a backup.
-- Before each save, and before documents are written, that `register.json` is what the program last
-  read or saved. If not, it's refused. A file that arrives in the instant between that check and the
-  save would still be lost.
-- As the register is read, that it's well formed, and that each artist, painting and withdrawal that
-  it refers to is there. A damaged one is refused and left alone.
+Three more things are checked each time that the program reads or saves. It refuses a damaged
+register, a change that would lose a document's record, and a save over a `register.json` that
+something else has changed, unless that happens in the instant between the check and the save.
 
 ## What's only tested
 
-- Matching withdrawn names, and splitting one into words that are withdrawn too. Case, accents,
-  underlined letters, punctuation, endings, splitting it up and ŋ for ng don't hide one, with the
-  exceptions in NOTES.md. **A different spelling or a nickname does,** until it's withdrawn too. The
-  letters ø, ł and ı count as other spellings of o, l and i, so "Søren" doesn't hold "Soren". The
-  preview's highlighting of names is only tested too.
-- Which passages a no or a closure reaches, that the consent screen gives their numbers, and that a
-  no wins over a yes for a copy in a register from an earlier version.
-- That the consent screen says who refused a passage's words before, and when, and that it and the
-  offer of the same answers show the list of other paintings.
-- The list of an artist's words, the paintings and the number of documents that are given before
-  closing or reopening, and the number of yeses that were skipped.
-- That the same answers, a closure and a reopening are each saved whole or not at all.
-- That a no still shows as a no after reassigning, and a yes as "not asked".
-- That a restored, missing or copied register starts a hold, which empties `documents/` and lasts
-  through restarts, and that no kill, power cut or failed save starts or ends one.
-- That the preview and the web page carry the words exactly. The page's style is held to a list of
-  properties that can't cut off or hide text, but nobody has yet looked at its layout in a browser
-  or on paper.
-- That a buyer is on the page whole, even in a file that's written again, that only a replacement's
-  form starts filled in, and that a folder from before there were buyers opens as it was.
-- That a passage refuses control characters, that a form names the field which has one, and that a
-  buyer with nothing visible is blank.
-- That each key records what it says, against the passage, painting, document or name on the screen,
-  and that the selected question or document doesn't change by itself.
-- That the documents which show something withdrawn are listed first.
-- Saving, removing wrong or unfinished documents from the folder and setting aside unrecorded ones,
-  through kills, power cuts and disk faults, and that a second copy on the same computer is kept
-  out.
-- That a file in `unrecorded/` is warned of just while it doesn't match the register.
-- Speed. With 10,000 paintings and 20,000 documents, starting took up to 1.4 s, a change up to 0.5 s
-  and withdrawing a name up to 1.3 s. Writing all of `documents/` again, as after losing it or when
-  a hold ends, took up to 40 s. For an artist with 500 of those paintings, closing or reopening took
-  0.6 s, and a key in their words under 0.01 s. Opening their consent screen took 0.02 s, and moving
-  in it under 0.01 s. With 20,000 files in `unrecorded/`, a change took 0.4 s. Standing closures
-  slow starting, closing, reopening and withdrawing a name: with 450 of them, 52 for that artist,
-  closing took 3.3 s.
+`stet test --scripts` runs the tests. These things have tests, but no proof:
+
+- **Finding words:** which passages a no or a closure reaches, and finding a withdrawn name or a
+  control character in a text.
+- **The keys and the screens:** that each key records what it says, that each warning and count is
+  right, and that the same answers really give the noes and the rest of the yeses.
+- **The page:** that it and the preview carry the words exactly, with no style that could hide them.
+- **The disk:** saving and reading back, opening earlier folders, noticing a restored backup, and
+  keeping `documents/` and `unrecorded/` right through kills, power cuts and disk faults.
+- **Speed.** With 10,000 paintings and 20,000 documents, starting took up to 1.4 s, a change up to
+  0.6 s and withdrawing a name up to 1.3 s. Writing all of `documents/` again, as when a hold ends,
+  took up to 40 s.
