@@ -32,7 +32,7 @@ the finished documents in `documents/`, but can't tell whether they're still rig
 ## An example
 
 This goes from an empty folder to a certificate, and then to its replacement. Start the program with
-`tmp/main example`, and press the keys in order. Type what's in quotes, without the quotes.
+`tmp/main tmp/demo`, and press the keys in order. Type what's in quotes, without the quotes.
 
 1. **Add the artist.** Press `n` and `n` again, type "Daisy", and press Enter twice.
 2. **Catalog her painting.** Press Enter, type "C-1", and press Enter five times, which leaves the
@@ -46,7 +46,7 @@ This goes from an empty folder to a certificate, and then to its replacement. St
 6. **Write a certificate.** Press `p` to preview it, and then `w`. Type "4 Gap Road" for where it's
    going, and press Enter. Type "Helen Okafor" for its buyer, and press Enter.
 
-The certificate is `example/documents/0001-certificate.html`. It has the first and third passages,
+The certificate is `tmp/demo/documents/0001-certificate.html`. It has the first and third passages,
 and no sign of the cave. Later, Daisy decides that the rain shouldn't be on a certificate either.
 
 7. **Record her no.** Press Esc, Down twice, Enter and `n`. The screen says "1 issued document needs
@@ -54,7 +54,7 @@ and no sign of the cave. Later, Daisy decides that the rain shouldn't be on a ce
 8. **Find what to replace.** Press Esc twice, and then `3`. Certificate 1 is Urgent, and went to 4
    Gap Road.
 9. **Write the replacement.** Press Enter and `w`. The form has the same address and buyer, so press
-   Enter twice. `example/documents/0002-certificate.html` has only the first passage.
+   Enter twice. `tmp/demo/documents/0002-certificate.html` has only the first passage.
 10. **Record that the old one has come back.** Press Esc and `t`, type "June" as who confirms it,
     and press Enter. The list says "To replace: 0". Press `q` to quit.
 
